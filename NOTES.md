@@ -1,0 +1,18 @@
+# Notes
+
+## Open questions
+- **Is a pair that breaks a rule both ways round one violation or two?** The spec doesn't say. Here
+  it's two, since a violation is an ordered pair. So "same postcode, different city" reports both
+  (a, b) and (b, a).
+- **How small is a small set of suspects?** Finding the very smallest is NP-hard. Here it means that
+  no suspect could be put back.
+
+## Rules that must always hold
+1. I get exactly the violations that comparing every pair would find, each once, even if values tie.
+2. The count is the number of violations that I'd get by listing them.
+3. A record is never paired with itself.
+4. If I remove the suspects, no violation is left.
+5. No record is blamed for nothing. Each suspect conflicts with a record that stays, and is in at
+   least as many violations as that record.
+6. Counting violations and picking suspects don't take a step for each pair, even if nearly every
+   pair is a violation.
