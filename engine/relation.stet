@@ -1,0 +1,45 @@
+// A rule with its records' values replaced by ranks, so that the searches only deal in integers.
+
+// How the first record's value has to compare with the second's.
+pub table Comparison | allows_less: Bool | allows_tie: Bool | allows_greater: Bool {
+  equal              | false             | true             | false
+  not_equal          | true              | false            | true
+  less               | true              | false            | false
+  at_most            | true              | true             | false
+  greater            | false             | false            | true
+  at_least           | false             | true             | true
+}
+
+// One comparison, with each record's rank as the first of a pair and as the second.
+pub data Condition { comparison: Comparison, first_ranks: List<Int>, second_ranks: List<Int> }
+
+pub fn Condition.holds(self, first: Int, second: Int) -> Bool {
+  (first_rank, second_rank) = (@first_ranks[first], @second_ranks[second])
+  if first_rank < second_rank { return @comparison.allows_less }
+  if first_rank > second_rank { return @comparison.allows_greater }
+  @comparison.allows_tie
+}
+
+// The pairs of positions that meet all of some conditions. A position may match itself here.
+pub type Relation {
+  pub readonly first_count: Size,
+  pub readonly second_count: Size,
+  pub readonly conditions: List<Condition>,
+}
+
+// Returns the relation that holds for every pair.
+pub fn Relation.new(size: Size) -> Relation {
+  Relation { first_count: size, second_count: size, conditions: [] }
+}
+
+pub fn Relation.add(edit self, take condition: Condition) {
+  require condition.first_ranks.size == @first_count, condition.second_ranks.size == @second_count
+
+  // A search takes the conditions in order, and equalities rule out the most for the least work.
+  at = if condition.comparison is :equal { 0 } else { @conditions.size }
+  @conditions.insert(at, condition)
+}
+
+pub fn Relation.holds(self, first: Int, second: Int) -> Bool {
+  @conditions.all(condition => condition.holds(first, second))
+}
