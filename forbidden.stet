@@ -42,6 +42,53 @@ pub fn Rule.greater<T, K: Ordered + Key + Copy>(take self, field: fn(T) -> K) ->
   @with_one_field(:greater, ranks.by_order(@records.map(field)))
 }
 
+// Adds the condition that a field of the first record equals another field of the second.
+pub fn Rule.equal<T, K: Key + Copy>(take self, first: fn(T) -> K, second: fn(T) -> K) -> Rule<T> {
+  @with_two_fields(:equal, ranks.by_equality(@records.map(first) + @records.map(second)))
+}
+
+// Adds the condition that a field of the first record differs from another field of the second.
+pub fn Rule.not_equal<T, K: Key + Copy>(
+  take self,
+  first: fn(T) -> K,
+  second: fn(T) -> K,
+) -> Rule<T> {
+  @with_two_fields(:not_equal, ranks.by_equality(@records.map(first) + @records.map(second)))
+}
+
+// Adds any comparison between a field of the first record and a field of the second.
+pub fn Rule.compare<T, K: Ordered + Key + Copy>(
+  take self,
+  first: fn(T) -> K,
+  comparison: Comparison,
+  second: fn(T) -> K,
+) -> Rule<T> {
+  @with_two_fields(comparison, ranks.by_order(@records.map(first) + @records.map(second)))
+}
+
+// Does what `compare` does, for floats. As usual, a NaN meets only :not_equal, and -0.0 equals 0.0.
+// The other calls ask for a Key to keep floats out, since no rank can stand for a tuple with a NaN.
+pub fn Rule.compare_floats(
+  take self,
+  first: fn(T) -> F64,
+  comparison: Comparison,
+  second: fn(T) -> F64,
+) -> Rule<T> {
+  values = @records.map(first) + @records.map(second)
+  var ranked = ranks.by_order(values.map(value => if value.is_nan() { 0.0 } else { value }))
+
+  // A NaN goes beyond all the other ranks, at the end where an inequality can't hold.
+  (low, high) = (-1, values.size)
+  (first_nan, second_nan) = if comparison.allows_less { (high, low) } else { (low, high) }
+  for at, value in values {
+    if value.is_nan() {
+      ranked[at] = if at < @records.size { first_nan } else { second_nan }
+    }
+  }
+
+  @with_two_fields(comparison, ranked)
+}
+
 // Says whether the records at two positions violate the rule, in that order.
 pub fn Rule.forbids(self, first: Int, second: Int) -> Bool {
   require 0 <= first < @records.size, 0 <= second < @records.size
@@ -51,5 +98,12 @@ pub fn Rule.forbids(self, first: Int, second: Int) -> Bool {
 
 fn Rule.with_one_field(take self, comparison: Comparison, take ranked: List<Int>) -> Rule<T> {
   @relation.add(Condition { comparison, first_ranks: ranked, second_ranks: ranked })
+  self
+}
+
+// The two fields were ranked together, so `ranked` has all of the first and then all of the second.
+fn Rule.with_two_fields(take self, comparison: Comparison, take ranked: List<Int>) -> Rule<T> {
+  second_ranks = ranked.split_off(@records.size)
+  @relation.add(Condition { comparison, first_ranks: ranked, second_ranks })
   self
 }

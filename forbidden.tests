@@ -1,3 +1,5 @@
+import ./tests/model
+
 type Status = open | shipped
 
 data Order { product: Text = "tea", quantity: Int, cents: Int, status: Status = :open }
@@ -39,4 +41,45 @@ test "a field needs no order to be the same or different" {
   expect Rule.over(statuses).same(status => status).forbids(1, 3)
   expect Rule.over(statuses).different(status => status).forbids(0, 2)
   expect not Rule.over(statuses).different(status => status).forbids(1, 3)
+}
+
+data Stay { start: Int, end: Int }
+
+fn overlap(stays: [Stay]) -> Rule<Stay> {
+  Rule.over(stays)
+    .compare(stay => stay.start, :less, stay => stay.end)
+    .compare(stay => stay.end, :greater, stay => stay.start)
+}
+
+const sample_stays: List<Stay> = [
+  Stay { start: 1, end: 4 },
+  Stay { start: 3, end: 6 },
+  Stay { start: 6, end: 9 },
+]
+
+test "one field can be compared with another" {
+  rule = overlap(sample_stays)
+  expect rule.forbids(0, 1) and rule.forbids(1, 0)
+  expect not rule.forbids(1, 2) and not rule.forbids(1, 1)
+}
+
+test "a field can be compared with a constant" {
+  orders = [Order { quantity: 1, cents: 5 }, Order { quantity: 1, cents: 5, status: :shipped }]
+  is_open = Rule.over(orders).equal(order => order.status, _ => Status.open)
+  expect is_open.forbids(0, 1) and not is_open.forbids(1, 0)
+
+  is_not_open = Rule.over(orders).not_equal(order => order.status, _ => Status.open)
+  expect is_not_open.forbids(1, 0) and not is_not_open.forbids(0, 1)
+}
+
+test "floats compare as they do with the operators" {
+  (nan, infinity) = (0.0 / 0.0, F64.infinity())
+  values = [nan, -infinity, -1.5, -0.0, nan, 0.0, 1.5, 1.5, infinity, -nan]
+  comparison = each(Comparison.all)
+  rule = Rule.over(values).compare_floats(value => value, comparison, value => value)
+  for first, a in values {
+    for second, b in values {
+      expect rule.forbids(first, second) == (first != second and model.compares(a, comparison, b))
+    }
+  }
 }

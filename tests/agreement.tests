@@ -1,0 +1,56 @@
+// Runs the package and the model on the same random tables and rules.
+import forbidden { Rule }
+import random
+import ./model { Clause, Row }
+
+// Tables are large enough to be split several times. The fewer values they have, the more tie.
+type RowCount = Int where 0 <= it <= 120
+type ValueCount = Int where 1 <= it <= 60
+data Table { size: RowCount, values: [ValueCount; 3], seed: u32 }
+
+fn Table.rows(self) -> List<Row> {
+  var rng = random.new(@seed)
+  List.filled_by(@size, _ => [rng.below(@values[0]), rng.below(@values[1]), rng.below(@values[2])])
+}
+
+// Uses the most specific call for each clause, so that all of them are tried.
+fn rule_of(rows: [Row], clauses: [Clause]) -> Rule<Row> {
+  from rows
+
+  var rule = Rule.over(rows)
+  for clause in clauses {
+    (a, b) = (clause.first, clause.second)
+    rule = match clause.comparison {
+      :equal if a == b => rule.same(row => row[a])
+      :not_equal if a == b => rule.different(row => row[a])
+      :less if a == b => rule.less(row => row[a])
+      :greater if a == b => rule.greater(row => row[a])
+      :equal => rule.equal(row => row[a], row => row[b])
+      :not_equal => rule.not_equal(row => row[a], row => row[b])
+      else => rule.compare(row => row[a], clause.comparison, row => row[b])
+    }
+  }
+
+  rule
+}
+
+fn check_rule(rows: [Row], clauses: [Clause]) {
+  (rule, expected) = (rule_of(rows, clauses), model.violations(rows, clauses))
+  var forbidden_pairs = List<(Int, Int)>()
+  for first in 0..rows.size {
+    for second in 0..rows.size {
+      if rule.forbids(first, second) { forbidden_pairs.push((first, second)) }
+    }
+  }
+
+  expect forbidden_pairs == expected
+}
+
+// A long rule forbids nothing, so each of its beginnings is tried too.
+test "a rule agrees with the model" (table: Table, clauses: [Clause; 5]) {
+  for length in 0..=clauses.size { check_rule(table.rows(), clauses[..length]) }
+}
+
+test "a rule agrees with the model on extreme values" (rows: List<Row>, clauses: [Clause; 2]) {
+  check_rule(rows, clauses)
+}
