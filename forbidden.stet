@@ -9,6 +9,7 @@
 
 pub module
 
+import ./engine/counting
 import ./engine/ranks
 import ./engine/relation as relations { Condition, Relation }
 
@@ -95,6 +96,10 @@ pub fn Rule.forbids(self, first: Int, second: Int) -> Bool {
 
   first != second and @relation.holds(first, second)
 }
+
+// Counts the violations, without listing them. If two records violate the rule in both orders, that
+// counts as two.
+pub fn Rule.count(self) -> Int { counting.matches_with_others(@relation).sum() }
 
 fn Rule.with_one_field(take self, comparison: Comparison, take ranked: List<Int>) -> Rule<T> {
   @relation.add(Condition { comparison, first_ranks: ranked, second_ranks: ranked })

@@ -83,3 +83,21 @@ test "floats compare as they do with the operators" {
     }
   }
 }
+
+test "violations are counted in each order that they happen in" {
+  expect larger_costs_less(sample_orders).count() == 2
+  expect overlap(sample_stays).count() == 2
+  expect Rule.over(sample_stays).count() == 6
+}
+
+test "fewer than two records have no violations" {
+  expect overlap(sample_stays[..each(0, 1)]).count() == 0
+}
+
+test "when every value ties, only the comparisons that allow a tie find anything" {
+  values = List.filled(50, 7)
+  (a, b) = (each(Comparison.all), each(Comparison.all))
+  rule = Rule.over(values).compare(n => n, a, n => n).compare(n => n, b, n => n)
+  expect rule.count()
+    == if model.compares(7, a, 7) and model.compares(7, b, 7) { 50 * 49 } else { 0 }
+}

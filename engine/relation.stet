@@ -40,6 +40,9 @@ pub fn Relation.add(edit self, take condition: Condition) {
   @conditions.insert(at, condition)
 }
 
-pub fn Relation.holds(self, first: Int, second: Int) -> Bool {
-  @conditions.all(condition => condition.holds(first, second))
+pub fn Relation.holds(self, first: Int, second: Int) -> Bool { @holds_from(0, first, second) }
+
+// Says whether a pair meets the conditions that come after the first `met`.
+pub fn Relation.holds_from(self, met: Size, first: Int, second: Int) -> Bool {
+  every at in met..@conditions.size { @conditions[at].holds(first, second) }
 }

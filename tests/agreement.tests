@@ -44,6 +44,7 @@ fn check_rule(rows: [Row], clauses: [Clause]) {
   }
 
   expect forbidden_pairs == expected
+  expect rule.count() == expected.size
 }
 
 // A long rule forbids nothing, so each of its beginnings is tried too.
