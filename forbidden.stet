@@ -10,11 +10,18 @@
 pub module
 
 import ./engine/counting
+import ./engine/listing
 import ./engine/ranks
 import ./engine/relation as relations { Condition, Relation }
 
 // One of :equal, :not_equal, :less, :at_most, :greater and :at_least.
 pub type Comparison = relations.Comparison
+
+// The positions of the `first` and the `second` record of a violation.
+pub type Pair = listing.Pair
+
+// An iterator over Pairs.
+pub type Violations = listing.Violations
 
 // A forbidden combination of a first and a second record. Two different records violate the rule if
 // they meet all of its conditions.
@@ -100,6 +107,10 @@ pub fn Rule.forbids(self, first: Int, second: Int) -> Bool {
 // Counts the violations, without listing them. If two records violate the rule in both orders, that
 // counts as two.
 pub fn Rule.count(self) -> Int { counting.matches_with_others(@relation).sum() }
+
+// Returns an iterator that finds the violations as they're asked for, so a loop can stop early.
+// They come in no useful order, but it's the same on every run.
+pub fn Rule.violations(self) -> Violations { listing.violations(@relation) }
 
 fn Rule.with_one_field(take self, comparison: Comparison, take ranked: List<Int>) -> Rule<T> {
   @relation.add(Condition { comparison, first_ranks: ranked, second_ranks: ranked })

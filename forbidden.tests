@@ -101,3 +101,16 @@ test "when every value ties, only the comparisons that allow a tie find anything
   expect rule.count()
     == if model.compares(7, a, 7) and model.compares(7, b, 7) { 50 * 49 } else { 0 }
 }
+
+test "violations are listed as pairs of positions" {
+  rule = larger_costs_less(sample_orders)
+  expect rule.violations().list().sorted()
+    == [Pair { first: 2, second: 0 }, Pair { first: 2, second: 1 }]
+}
+
+test "one violation can be had without listing 200 million" {
+  values = List.filled_by(20_000, n => n)
+  rule = Rule.over(values).greater(n => n).less(n => -n)
+  expect rule.count() == 199_990_000
+  expect rule.violations().first() is some(pair) and pair.first > pair.second
+}

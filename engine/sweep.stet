@@ -30,6 +30,19 @@ pub fn Swept.count(self, relation: Relation, at: Size) -> Int {
   count
 }
 
+// Returns the seconds that match the first at `at` in the block.
+pub fn Swept.matches(self, relation: Relation, at: Size) -> List<Int> {
+  (first, seconds) = (@block.firsts[at], @block.seconds[..])
+  ties = @ties else return seconds.filter(second => relation.holds_from(@block.met, first, second))
+
+  (tie, comparison) = (ties[at], relation.conditions[@block.met].comparison)
+  var found = List<Int>()
+  if comparison.allows_greater { found.extend(seconds[..tie.start]) }
+  if comparison.allows_tie { found.extend(seconds[tie.start..tie.end]) }
+  if comparison.allows_less { found.extend(seconds[tie.end..]) }
+  found
+}
+
 // Both sides are sorted, so the run only ever moves forward.
 fn find_ties(block: Block, condition: Condition) -> List<Tie> {
   (seconds, ranks) = (block.seconds[..], condition.second_ranks[..])

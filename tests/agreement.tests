@@ -45,6 +45,7 @@ fn check_rule(rows: [Row], clauses: [Clause]) {
 
   expect forbidden_pairs == expected
   expect rule.count() == expected.size
+  expect rule.violations().map(pair => (pair.first, pair.second)).sorted() == expected
 }
 
 // A long rule forbids nothing, so each of its beginnings is tried too.
