@@ -9,6 +9,7 @@
 
 pub module
 
+import ./engine/conflicts { Conflicts }
 import ./engine/counting
 import ./engine/listing
 import ./engine/ranks
@@ -111,6 +112,20 @@ pub fn Rule.count(self) -> Int { counting.matches_with_others(@relation).sum() }
 // Returns an iterator that finds the violations as they're asked for, so a loop can stop early.
 // They come in no useful order, but it's the same on every run.
 pub fn Rule.violations(self) -> Violations { listing.violations(@relation) }
+
+// Returns the number of violations that each record is in, as the first or the second, under all of
+// the rules. There has to be a rule, and they all have to be over the same records.
+pub fn conflict_counts<T>(rules: [Rule<T>]) -> List<Int> {
+  require rules.size > 0, rules.all(rule => rule.records.size == rules[0].records.size)
+
+  conflicts_of(rules).counts()
+}
+
+fn conflicts_of<T>(rules: [Rule<T>]) -> Conflicts {
+  var all = Conflicts(if rules.is_empty() { 0 } else { rules[0].records.size })
+  for rule in rules { all.add(rule.relation) }
+  all
+}
 
 fn Rule.with_one_field(take self, comparison: Comparison, take ranked: List<Int>) -> Rule<T> {
   @relation.add(Condition { comparison, first_ranks: ranked, second_ranks: ranked })

@@ -114,3 +114,5 @@ test "one violation can be had without listing 200 million" {
   expect rule.count() == 199_990_000
   expect rule.violations().first() is some(pair) and pair.first > pair.second
 }
+
+expect conflict_counts([larger_costs_less(sample_orders)]) == [1, 1, 2, 0, 0]

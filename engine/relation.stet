@@ -10,6 +10,16 @@ pub table Comparison | allows_less: Bool | allows_tie: Bool | allows_greater: Bo
   at_least           | false             | true             | true
 }
 
+// The same comparison, seen from the other record.
+table flipped(comparison: Comparison) -> Comparison {
+  :equal     => :equal
+  :not_equal => :not_equal
+  :less      => :greater
+  :at_most   => :at_least
+  :greater   => :less
+  :at_least  => :at_most
+}
+
 // One comparison, with each record's rank as the first of a pair and as the second.
 pub data Condition { comparison: Comparison, first_ranks: List<Int>, second_ranks: List<Int> }
 
@@ -45,4 +55,15 @@ pub fn Relation.holds(self, first: Int, second: Int) -> Bool { @holds_from(0, fi
 // Says whether a pair meets the conditions that come after the first `met`.
 pub fn Relation.holds_from(self, met: Size, first: Int, second: Int) -> Bool {
   every at in met..@conditions.size { @conditions[at].holds(first, second) }
+}
+
+// Returns the relation with each pair the other way round.
+pub fn Relation.mirrored(self) -> Relation {
+  conditions = @conditions.map(condition => Condition {
+    comparison: flipped(condition.comparison),
+    first_ranks: condition.second_ranks,
+    second_ranks: condition.first_ranks,
+  })
+
+  Relation { first_count: @second_count, second_count: @first_count, conditions }
 }

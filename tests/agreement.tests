@@ -48,6 +48,18 @@ fn check_rule(rows: [Row], clauses: [Clause]) {
   expect rule.violations().map(pair => (pair.first, pair.second)).sorted() == expected
 }
 
+fn check_rules(rows: [Row], clause_lists: [[Clause]]) {
+  rules = clause_lists.map(clauses => rule_of(rows, clauses))
+  pairs = clause_lists.flat_map(clauses => model.violations(rows, clauses))
+  var counts = List.filled(rows.size, 0)
+  for (first, second) in pairs {
+    counts[first] += 1
+    counts[second] += 1
+  }
+
+  expect forbidden.conflict_counts(rules) == counts
+}
+
 // A long rule forbids nothing, so each of its beginnings is tried too.
 test "a rule agrees with the model" (table: Table, clauses: [Clause; 5]) {
   for length in 0..=clauses.size { check_rule(table.rows(), clauses[..length]) }
@@ -55,4 +67,13 @@ test "a rule agrees with the model" (table: Table, clauses: [Clause; 5]) {
 
 test "a rule agrees with the model on extreme values" (rows: List<Row>, clauses: [Clause; 2]) {
   check_rule(rows, clauses)
+}
+
+type ClauseCount = Int where 0 <= it <= 4
+data Draft { clauses: [Clause; 4], length: ClauseCount }
+
+test "several rules together agree with the model" (table: Table, drafts: [Draft; 3]) {
+  for count in 1..=drafts.size {
+    check_rules(table.rows(), drafts[..count].map(draft => draft.clauses[..draft.length]))
+  }
 }
