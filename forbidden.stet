@@ -12,6 +12,7 @@ pub module
 import ./engine/conflicts { Conflicts }
 import ./engine/counting
 import ./engine/listing
+import ./engine/picking
 import ./engine/ranks
 import ./engine/relation as relations { Condition, Relation }
 
@@ -119,6 +120,15 @@ pub fn conflict_counts<T>(rules: [Rule<T>]) -> List<Int> {
   require rules.size > 0, rules.all(rule => rule.records.size == rules[0].records.size)
 
   conflicts_of(rules).counts()
+}
+
+// Returns the positions of some records whose removal leaves no violation of any of the rules. None
+// of them could be put back, and those in the most violations come first. The rules all have to be
+// over the same records.
+pub fn suspects<T>(rules: [Rule<T>]) -> List<Int> {
+  require rules.all(rule => rule.records.size == rules[0].records.size)
+
+  picking.suspects(conflicts_of(rules))
 }
 
 fn conflicts_of<T>(rules: [Rule<T>]) -> Conflicts {

@@ -116,3 +116,27 @@ test "one violation can be had without listing 200 million" {
 }
 
 expect conflict_counts([larger_costs_less(sample_orders)]) == [1, 1, 2, 0, 0]
+
+expect suspects([larger_costs_less(sample_orders)]) == [2]
+
+test "there are no suspects without a violation" {
+  expect suspects([larger_costs_less(sample_orders[..each(0..=2)])]).is_empty()
+  expect suspects<Order>([]).is_empty()
+}
+
+test "of some duplicates, the earliest stays" {
+  values = List.filled(100, 7)
+  expect suspects([Rule.over(values).same(n => n)]) == List.filled_by(99, n => 99 - n)
+}
+
+test "the majority stays, and the rarest value is the first suspect" {
+  cities: List<Text> = ["Lyno", "Lion", "Lyon", "Lyon", "Lion", "Lyon"]
+  expect suspects([Rule.over(cities).different(city => city)]) == [0, 4, 1]
+}
+
+test "mistyped prices are picked out from a long list" {
+  var orders = List.filled_by(2000, n => Order { quantity: n, cents: 100 * n })
+  for at in [150, 151, 900] { orders[at].cents *= 10 }
+  for at in [700, 1999] { orders[at].cents /= 10 }
+  expect suspects([larger_costs_less(orders)]).sorted() == [150, 151, 700, 900, 1999]
+}

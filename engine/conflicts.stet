@@ -14,11 +14,38 @@ pub fn Conflicts.add(edit self, relation: Relation) {
   @relations.push(relation.mirrored())
 }
 
+pub fn Conflicts.has(self, record: Int, other: Int) -> Bool {
+  record != other and @relations.any(relation => relation.holds(record, other))
+}
+
 // Returns the number of violations that each record is in.
 pub fn Conflicts.counts(self) -> List<Int> {
   var totals = List.filled(@record_count, 0)
   for relation in @relations {
     for record, count in counting.matches_with_others(relation) { totals[record] += count }
+  }
+
+  totals
+}
+
+// Returns the number of violations that each of some records is in with the rest of them.
+pub fn Conflicts.counts_among(self, records: [Int]) -> List<Int> {
+  var totals = List.filled(records.size, 0)
+  for relation in @relations {
+    for at, count in counting.matches_with_others(relation.between(records, records)) {
+      totals[at] += count
+    }
+  }
+
+  totals
+}
+
+// Returns the number of violations that each of some records is in with some others. No record may
+// be in both lists.
+pub fn Conflicts.counts_against(self, records: [Int], others: [Int]) -> List<Int> {
+  var totals = List.filled(records.size, 0)
+  for relation in @relations {
+    for at, count in counting.matches(relation.between(records, others)) { totals[at] += count }
   }
 
   totals

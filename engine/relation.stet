@@ -67,3 +67,14 @@ pub fn Relation.mirrored(self) -> Relation {
 
   Relation { first_count: @second_count, second_count: @first_count, conditions }
 }
+
+// Returns the relation for just some firsts and seconds, numbered by their places in those lists.
+pub fn Relation.between(self, firsts: [Int], seconds: [Int]) -> Relation {
+  conditions = @conditions.map(condition => Condition {
+    comparison: condition.comparison,
+    first_ranks: firsts.map(first => condition.first_ranks[first]),
+    second_ranks: seconds.map(second => condition.second_ranks[second]),
+  })
+
+  Relation { first_count: firsts.size, second_count: seconds.size, conditions }
+}

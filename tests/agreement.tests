@@ -58,6 +58,11 @@ fn check_rules(rows: [Row], clause_lists: [[Clause]]) {
   }
 
   expect forbidden.conflict_counts(rules) == counts
+
+  suspects = forbidden.suspects(rules)
+  removed = Set.of(suspects)
+  expect pairs.all(((first, second)) => removed.has(first) or removed.has(second))
+  expect suspects == model.suspects(pairs, counts)
 }
 
 // A long rule forbids nothing, so each of its beginnings is tried too.

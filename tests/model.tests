@@ -29,3 +29,15 @@ pub fn violations(rows: [Row], clauses: [Clause]) -> List<(Int, Int)> {
 
   found
 }
+
+// Takes the records from the fewest violations to the most, and keeps each one that it can.
+pub fn suspects(pairs: [(Int, Int)], counts: [Int]) -> List<Int> {
+  violated = Set.of(pairs)
+  var kept = List<Int>(), dropped = List<Int>()
+  for record in List.filled_by(counts.size, at => at).sorted_by(at => (counts[at], at)) {
+    clashes = kept.any(other => violated.has((record, other)) or violated.has((other, record)))
+    if clashes { dropped.push(record) } else { kept.push(record) }
+  }
+
+  dropped.reversed()
+}
