@@ -14,7 +14,7 @@ import ./engine/counting
 import ./engine/listing
 import ./engine/picking
 import ./engine/ranks
-import ./engine/relation as relations { Condition, Relation }
+import ./engine/relation as relations { Condition, Relation, compares }
 
 // One of :equal, :not_equal, :less, :at_most, :greater and :at_least.
 pub type Comparison = relations.Comparison
@@ -28,32 +28,65 @@ pub type Violations = listing.Violations
 // A forbidden combination of a first and a second record. Two different records violate the rule if
 // they meet all of its conditions.
 pub type Rule<T> { records: [T], relation: Relation }
+  claim @relation.first_count == @records.size and @relation.second_count == @records.size
+
+// What the claims below mean by a violation. Each call that adds a condition says how it changes.
+pub spec fn Rule.is_violation(self, first: Int, second: Int) -> Bool {
+  first != second and @relation.has(first, second)
+}
+
+// This rule's violations are just those of an earlier one whose records pass a test.
+pub spec fn Rule.narrows(self, earlier: Rule<T>, passes: fn(T, T) -> Bool) -> Bool {
+  identical(@records, earlier.records) and every first, a in @records {
+    every second, b in @records {
+      @is_violation(first, second) == (earlier.is_violation(first, second) and passes(a, b))
+    }
+  }
+}
 
 // Starts a rule with no conditions, which forbids every pair. Each condition then narrows it.
-pub fn Rule.over(records: [T]) -> Rule<T> { Rule { records, relation: Relation(records.size) } }
+pub fn Rule.over(records: [T]) -> Rule<T> {
+  claim identical(result.records, records)
+  claim every first: Int, second: Int {
+    result.is_violation(first, second)
+      == (first != second and 0 <= first < records.size and 0 <= second < records.size)
+  }
+
+  Rule { records, relation: Relation(records.size) }
+}
 
 // Adds the condition that the two records have the same value in a field.
 pub fn Rule.same<T, K: Key + Copy>(take self, field: fn(T) -> K) -> Rule<T> {
+  claim result.narrows(old self, (a, b) => field(a) == field(b))
+
   @with_one_field(:equal, ranks.by_equality(@records.map(field)))
 }
 
 // Adds the condition that the two records have different values in a field.
 pub fn Rule.different<T, K: Key + Copy>(take self, field: fn(T) -> K) -> Rule<T> {
+  claim result.narrows(old self, (a, b) => field(a) != field(b))
+
   @with_one_field(:not_equal, ranks.by_equality(@records.map(field)))
 }
 
 // Adds the condition that a field is less in the first record than in the second.
 pub fn Rule.less<T, K: Ordered + Key + Copy>(take self, field: fn(T) -> K) -> Rule<T> {
+  claim result.narrows(old self, (a, b) => field(a) < field(b))
+
   @with_one_field(:less, ranks.by_order(@records.map(field)))
 }
 
 // Adds the condition that a field is greater in the first record than in the second.
 pub fn Rule.greater<T, K: Ordered + Key + Copy>(take self, field: fn(T) -> K) -> Rule<T> {
+  claim result.narrows(old self, (a, b) => field(a) > field(b))
+
   @with_one_field(:greater, ranks.by_order(@records.map(field)))
 }
 
 // Adds the condition that a field of the first record equals another field of the second.
 pub fn Rule.equal<T, K: Key + Copy>(take self, first: fn(T) -> K, second: fn(T) -> K) -> Rule<T> {
+  claim result.narrows(old self, (a, b) => first(a) == second(b))
+
   @with_two_fields(:equal, ranks.by_equality(@records.map(first) + @records.map(second)))
 }
 
@@ -63,6 +96,8 @@ pub fn Rule.not_equal<T, K: Key + Copy>(
   first: fn(T) -> K,
   second: fn(T) -> K,
 ) -> Rule<T> {
+  claim result.narrows(old self, (a, b) => first(a) != second(b))
+
   @with_two_fields(:not_equal, ranks.by_equality(@records.map(first) + @records.map(second)))
 }
 
@@ -73,6 +108,8 @@ pub fn Rule.compare<T, K: Ordered + Key + Copy>(
   comparison: Comparison,
   second: fn(T) -> K,
 ) -> Rule<T> {
+  claim result.narrows(old self, (a, b) => compares(first(a), comparison, second(b)))
+
   @with_two_fields(comparison, ranks.by_order(@records.map(first) + @records.map(second)))
 }
 
@@ -84,6 +121,8 @@ pub fn Rule.compare_floats(
   comparison: Comparison,
   second: fn(T) -> F64,
 ) -> Rule<T> {
+  claim result.narrows(old self, (a, b) => compares(first(a), comparison, second(b)))
+
   values = @records.map(first) + @records.map(second)
   var ranked = ranks.by_order(values.map(value => if value.is_nan() { 0.0 } else { value }))
 
@@ -102,6 +141,7 @@ pub fn Rule.compare_floats(
 // Says whether the records at two positions violate the rule, in that order.
 pub fn Rule.forbids(self, first: Int, second: Int) -> Bool {
   require 0 <= first < @records.size, 0 <= second < @records.size
+  claim result == @is_violation(first, second)
 
   first != second and @relation.holds(first, second)
 }
