@@ -152,7 +152,13 @@ pub fn Rule.count(self) -> Int { counting.matches_with_others(@relation).sum() }
 
 // Returns an iterator that finds the violations as they're asked for, so a loop can stop early.
 // They come in no useful order, but it's the same on every run.
-pub fn Rule.violations(self) -> Violations { listing.violations(@relation) }
+pub fn Rule.violations(self) -> Violations {
+  claim every first: Int, second: Int {
+    result.times_left(first, second) == Int(@is_violation(first, second))
+  }
+
+  listing.violations(@relation)
+}
 
 // Returns the number of violations that each record is in, as the first or the second, under all of
 // the rules. There has to be a rule, and they all have to be over the same records.

@@ -52,18 +52,23 @@ pub fn sorted_positions<K: Ordered + Copy>(values: [K]) -> List<Int> {
   claim result.size == values.size and is_in_order(result, values)
   claim every at in 0..values.size { result.has(at) }
 
-  var order = List.filled_by(values.size, at => at)
-  prove every at in 0..values.size { order[at] == at and order.has(at) }
+  var order = positions(values.size)
   order.sort_by(at => values[at])
   order
 }
 
-// Each of the positions has a value and appears once, and their values never go down.
-pub spec fn is_in_order<K: Ordered + Exact>(positions: [Int], values: [K]) -> Bool {
-  (every at in positions { 0 <= at < values.size }) and every later in 0..positions.size {
+// Returns the positions of a list of this size.
+pub fn positions(size: Size) -> List<Int> {
+  claim result.size == size and every at in 0..size { result[at] == at and result.has(at) }
+
+  List.filled_by(size, at => at)
+}
+
+// Each position has a value and appears once, and their values never go down.
+pub spec fn is_in_order<K: Ordered + Exact>(order: [Int], values: [K]) -> Bool {
+  (every at in order { 0 <= at < values.size }) and every later in 0..order.size {
     every earlier in 0..later {
-      positions[earlier] != positions[later]
-        and values[positions[earlier]] <= values[positions[later]]
+      order[earlier] != order[later] and values[order[earlier]] <= values[order[later]]
     }
   }
 }
