@@ -148,7 +148,14 @@ pub fn Rule.forbids(self, first: Int, second: Int) -> Bool {
 
 // Counts the violations, without listing them. If two records violate the rule in both orders, that
 // counts as two.
-pub fn Rule.count(self) -> Int { counting.matches_with_others(@relation).sum() }
+pub fn Rule.count(self) -> Int {
+  spec all = range_list(0, @records.size)
+  claim result == all.sum(first => all.count(second => @is_violation(first, second)))
+
+  counts = counting.matches_with_others(@relation)
+  prove every first, count in counts { count == all.count(second => @is_violation(first, second)) }
+  counts.sum()
+}
 
 // Returns an iterator that finds the violations as they're asked for, so a loop can stop early.
 // They come in no useful order, but it's the same on every run.
