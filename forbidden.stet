@@ -171,6 +171,8 @@ pub fn Rule.violations(self) -> Violations {
 // the rules. There has to be a rule, and they all have to be over the same records.
 pub fn conflict_counts<T>(rules: [Rule<T>]) -> List<Int> {
   require rules.size > 0, rules.all(rule => rule.records.size == rules[0].records.size)
+  claim result.size == rules[0].records.size
+  claim every record, count in result { count == conflict_count(rules, record) }
 
   conflicts_of(rules).counts()
 }
@@ -181,13 +183,67 @@ pub fn conflict_counts<T>(rules: [Rule<T>]) -> List<Int> {
 pub fn suspects<T>(rules: [Rule<T>]) -> List<Int> {
   require rules.all(rule => rule.records.size == rules[0].records.size)
 
+  // Removing the suspects leaves no violation.
+  claim every a: Int, b: Int {
+    if in_conflict(rules, a, b) { result.has(a) or result.has(b) }
+  }
+
+  // Each suspect conflicts with a record that stays, and is in at least as many violations as it.
+  claim every suspect in result {
+    any other: Int {
+      not result.has(other)
+        and in_conflict(rules, suspect, other)
+        and conflict_count(rules, suspect) >= conflict_count(rules, other)
+    }
+  }
+
+  // Each is named once, and those in the most violations come first.
+  claim every later in 0..result.size {
+    every earlier in 0..later {
+      result[earlier] != result[later]
+        and conflict_count(rules, result[earlier]) >= conflict_count(rules, result[later])
+    }
+  }
+
   picking.suspects(conflicts_of(rules))
 }
 
 fn conflicts_of<T>(rules: [Rule<T>]) -> Conflicts {
+  claim rules.is_empty() or result.record_count == rules[0].records.size
+  claim every a: Int, b: Int { result.clash(a, b) == in_conflict(rules, a, b) }
+  claim every record: Int { result.count_for(record) == conflict_count(rules, record) }
+
   var all = Conflicts(if rules.is_empty() { 0 } else { rules[0].records.size })
-  for rule in rules { all.add(rule.relation) }
+  for done, rule in rules {
+    invariant all.record_count == if rules.is_empty() { 0 } else { rules[0].records.size }
+    invariant every a: Int, b: Int { all.clash(a, b) == in_conflict(rules[..done], a, b) }
+    invariant every record: Int {
+      all.count_for(record) == conflict_count(rules[..done], record)
+    }
+
+    spec before = all
+    all.add(rule.relation)
+    prove every record: Int {
+      all.count_for(record) == before.count_for(record) + rule.violations_with(record)
+    }
+  }
+
   all
+}
+
+// Whether two records violate any of the rules, in either order.
+pub spec fn in_conflict<T>(rules: [Rule<T>], a: Int, b: Int) -> Bool {
+  any rule in rules { rule.is_violation(a, b) or rule.is_violation(b, a) }
+}
+
+pub spec fn conflict_count<T>(rules: [Rule<T>], record: Int) -> Int {
+  rules.sum(rule => rule.violations_with(record))
+}
+
+pub spec fn Rule.violations_with(self, record: Int) -> Int {
+  all = range_list(0, @records.size)
+  all.count(other => @is_violation(record, other))
+    + all.count(other => @is_violation(other, record))
 }
 
 fn Rule.with_one_field(take self, comparison: Comparison, take ranked: List<Int>) -> Rule<T> {

@@ -2,50 +2,221 @@
 //
 // It goes through the records from the fewest conflicts to the most, and keeps each one unless it
 // conflicts with one that it has already kept. The others are the suspects.
-import ./conflicts { Conflicts }
+import ./conflicts { Conflicts, clash_is_counted }
+import ./ranks
 
 // With so few candidates, comparing each pair is quicker than a search.
 const few = 32
 
 // Returns the suspects, starting with those that have the most conflicts.
 pub fn suspects(conflicts: Conflicts) -> List<Int> {
-  counts = conflicts.counts()
-  var candidates = List.filled_by(counts.size, at => at).filter(record => counts[record] > 0)
-  candidates.sort_by_int(record => counts[record])
+  claim every a: Int, b: Int {
+    if conflicts.clash(a, b) { result.has(a) or result.has(b) }
+  }
 
-  var is_kept = List.filled(counts.size, false)
-  for record in survivors(conflicts, candidates) { is_kept[record] = true }
-  candidates.filter(record => not is_kept[record]).reversed()
+  claim every suspect in result {
+    any other in 0..conflicts.record_count {
+      not result.has(other) and gives_way(conflicts, suspect, other)
+    }
+  }
+
+  claim every later in 0..result.size {
+    every earlier in 0..later {
+      result[earlier] != result[later]
+        and conflicts.count_for(result[earlier]) >= conflicts.count_for(result[later])
+    }
+  }
+
+  candidates = involved(conflicts)
+  kept = survivors(conflicts, candidates)
+  dropped = without(candidates, kept)
+  prove is_lined_up(conflicts, dropped)
+  prove every record: Int {
+    dropped.has(record) == (candidates.has(record) and not kept.has(record))
+  }
+
+  prove every record: Int { dropped.reversed().has(record) == dropped.has(record) }
+  dropped.reversed()
+}
+
+// Returns the records that have conflicts, from the fewest to the most.
+fn involved(conflicts: Conflicts) -> List<Int> {
+  claim is_lined_up(conflicts, result)
+  claim every a: Int, b: Int {
+    if conflicts.clash(a, b) { result.has(a) }
+  }
+
+  counts = conflicts.counts()
+  prove every a: Int, b: Int {
+    if conflicts.clash(a, b) { 0 <= a < counts.size and counts[a] > 0 }
+  } by {
+    clash_is_counted(conflicts, a, b)
+  }
+
+  ranks.sorted_positions(counts).filter(record => counts[record] > 0)
+}
+
+fn without(records: [Int], unwanted: [Int]) -> List<Int> {
+  claim result == records.filter(record => not unwanted.has(record))
+
+  unwanted_set = Set.of(unwanted)
+  records.filter(record => not unwanted_set.has(record))
 }
 
 // Returns the candidates that conflict with no earlier survivor. It settles the early half, and
 // then uses one search to drop all that this rules out from the late half.
 fn survivors(conflicts: Conflicts, candidates: [Int]) -> List<Int> {
+  proved require is_lined_up(conflicts, candidates)
+  claim are_survivors(conflicts, candidates, result)
+
   if candidates.size <= few { return survivors_one_by_one(conflicts, candidates) }
 
   // Most records only conflict with a few bad ones, so once those are apart this settles the rest.
-  (clear, contested) = separate(candidates, conflicts.counts_among(candidates))
+  (clear, contested) = separate(
+    candidates,
+    conflicts.counts_among(candidates),
+    proof_only(conflicts),
+    proof_only(candidates),
+  )
   half = contested.size / 2
-  early = survivors(conflicts, contested[..half])
-  (late, _) = separate(contested[half..], conflicts.counts_against(contested[half..], early))
-  clear + early + survivors(conflicts, late)
+  (early, late) = (contested[..half], contested[half..])
+  prove is_lined_up(conflicts, early) and is_lined_up(conflicts, late)
+  early_kept = survivors(conflicts, early)
+  (still_open, _) = separate(
+    late,
+    conflicts.counts_against(late, early_kept),
+    proof_only(conflicts),
+    proof_only(early_kept),
+  )
+  late_kept = survivors(conflicts, still_open)
+
+  proof halves_join(conflicts, contested, half, early_kept, still_open, late_kept)
+  proof clear_records_join(conflicts, candidates, clear, contested, early_kept + late_kept)
+  clear + (early_kept + late_kept)
 }
 
 fn survivors_one_by_one(conflicts: Conflicts, candidates: [Int]) -> List<Int> {
+  proved require is_lined_up(conflicts, candidates)
+  claim are_survivors(conflicts, candidates, result)
+
   var kept = List<Int>()
-  for record in candidates {
-    if not kept.any(other => conflicts.has(record, other)) { kept.push(record) }
+  for done, record in candidates {
+    invariant are_survivors(conflicts, candidates[..done], kept)
+
+    if kept.all(other => not conflicts.has(record, other)) { kept.push(record) }
   }
 
   kept
 }
 
-// Returns the records whose count is 0, and the others.
-fn separate(records: [Int], counts: [Int]) -> (List<Int>, List<Int>) {
+// Returns the records that conflict with none of the others, going by their counts, and the rest.
+fn separate(
+  records: [Int],
+  counts: [Int],
+  conflicts: ProofOnly<Conflicts>,
+  others: ProofOnly<List<Int>>,
+) -> (List<Int>, List<Int>) {
+  proved require is_lined_up(conflicts, records) and counts.size == records.size
+  proved require every at, record in records {
+    (counts[at] > 0) == clashes(conflicts, record, others)
+  }
+
+  claim result.0 == records.filter(record => not clashes(conflicts, record, others))
+  claim result.1 == records.filter(record => clashes(conflicts, record, others))
+  claim is_lined_up(conflicts, result.0) and is_lined_up(conflicts, result.1)
+
   var clear = List<Int>(), contested = List<Int>()
   for at, record in records {
-    if counts[at] == 0 { clear.push(record) } else { contested.push(record) }
+    invariant clear == records[..at].filter(each => not clashes(conflicts, each, others))
+    invariant contested == records[..at].filter(each => clashes(conflicts, each, others))
+
+    if counts[at] > 0 { contested.push(record) } else { clear.push(record) }
   }
 
   (clear, contested)
+}
+
+spec fn clashes(conflicts: Conflicts, record: Int, others: [Int]) -> Bool {
+  any other in others { conflicts.clash(record, other) }
+}
+
+// A record may be dropped in favor of one that it conflicts with, unless that has more conflicts.
+pub spec fn gives_way(conflicts: Conflicts, record: Int, other: Int) -> Bool {
+  conflicts.clash(record, other) and conflicts.count_for(record) >= conflicts.count_for(other)
+}
+
+// The records are all different, and go from the fewest conflicts to the most.
+spec fn is_lined_up(conflicts: Conflicts, records: [Int]) -> Bool {
+  (every record in records { 0 <= record < conflicts.record_count })
+    and every later in 0..records.size {
+      every earlier in 0..later {
+        records[earlier] != records[later]
+          and conflicts.count_for(records[earlier]) <= conflicts.count_for(records[later])
+      }
+    }
+}
+
+// No two of the kept candidates conflict, and each of the rest gives way to one of them.
+spec fn are_survivors(conflicts: Conflicts, candidates: [Int], kept: [Int]) -> Bool {
+  (every record in kept {
+    candidates.has(record) and not clashes(conflicts, record, kept)
+  })
+    and every record in candidates {
+      kept.has(record) or any other in kept { gives_way(conflicts, record, other) }
+    }
+}
+
+proof fn halves_join(
+  conflicts: Conflicts,
+  records: [Int],
+  half: Size,
+  early_kept: [Int],
+  still_open: [Int],
+  late_kept: [Int],
+) {
+  require is_lined_up(conflicts, records), half <= records.size
+  require are_survivors(conflicts, records[..half], early_kept)
+  require still_open == records[half..].filter(record => not clashes(conflicts, record, early_kept))
+  require are_survivors(conflicts, still_open, late_kept)
+  claim are_survivors(conflicts, records, early_kept + late_kept)
+
+  spec kept = early_kept + late_kept
+  prove every record in late_kept {
+    records[half..].has(record) and not clashes(conflicts, record, early_kept)
+  }
+
+  prove every record in early_kept { not clashes(conflicts, record, late_kept) }
+  prove every record in records[half..] {
+    every other in early_kept { conflicts.count_for(record) >= conflicts.count_for(other) }
+  }
+
+  prove every record in records[half..] {
+    still_open.has(record) or any other in early_kept { gives_way(conflicts, record, other) }
+  }
+
+  prove every record in records[half..] {
+    kept.has(record) or any other in kept { gives_way(conflicts, record, other) }
+  }
+
+  prove every record in records[..half] {
+    kept.has(record) or any other in kept { gives_way(conflicts, record, other) }
+  }
+}
+
+proof fn clear_records_join(
+  conflicts: Conflicts,
+  records: [Int],
+  clear: [Int],
+  contested: [Int],
+  kept: [Int],
+) {
+  require clear == records.filter(record => not clashes(conflicts, record, records))
+  require contested == records.filter(record => clashes(conflicts, record, records))
+  require are_survivors(conflicts, contested, kept)
+  claim are_survivors(conflicts, records, clear + kept)
+
+  prove every record in clear + kept { records.has(record) }
+  prove every record in clear { not clashes(conflicts, record, clear + kept) }
+  prove every record in kept { not clashes(conflicts, record, clear) }
+  prove every record in records { clear.has(record) or contested.has(record) }
 }
