@@ -2,6 +2,9 @@
 //
 // It goes through the records from the fewest conflicts to the most, and keeps each one unless it
 // conflicts with one that it has already kept. The others are the suspects.
+
+part proofs/picking
+
 import ./conflicts { Conflicts, clash_is_counted }
 import ./ranks
 
@@ -164,59 +167,4 @@ spec fn are_survivors(conflicts: Conflicts, candidates: [Int], kept: [Int]) -> B
     and every record in candidates {
       kept.has(record) or any other in kept { gives_way(conflicts, record, other) }
     }
-}
-
-proof fn halves_join(
-  conflicts: Conflicts,
-  records: [Int],
-  half: Size,
-  early_kept: [Int],
-  still_open: [Int],
-  late_kept: [Int],
-) {
-  require is_lined_up(conflicts, records), half <= records.size
-  require are_survivors(conflicts, records[..half], early_kept)
-  require still_open == records[half..].filter(record => not clashes(conflicts, record, early_kept))
-  require are_survivors(conflicts, still_open, late_kept)
-  claim are_survivors(conflicts, records, early_kept + late_kept)
-
-  spec kept = early_kept + late_kept
-  prove every record in late_kept {
-    records[half..].has(record) and not clashes(conflicts, record, early_kept)
-  }
-
-  prove every record in early_kept { not clashes(conflicts, record, late_kept) }
-  prove every record in records[half..] {
-    every other in early_kept { conflicts.count_for(record) >= conflicts.count_for(other) }
-  }
-
-  prove every record in records[half..] {
-    still_open.has(record) or any other in early_kept { gives_way(conflicts, record, other) }
-  }
-
-  prove every record in records[half..] {
-    kept.has(record) or any other in kept { gives_way(conflicts, record, other) }
-  }
-
-  prove every record in records[..half] {
-    kept.has(record) or any other in kept { gives_way(conflicts, record, other) }
-  }
-}
-
-proof fn clear_records_join(
-  conflicts: Conflicts,
-  records: [Int],
-  clear: [Int],
-  contested: [Int],
-  kept: [Int],
-) {
-  require clear == records.filter(record => not clashes(conflicts, record, records))
-  require contested == records.filter(record => clashes(conflicts, record, records))
-  require are_survivors(conflicts, contested, kept)
-  claim are_survivors(conflicts, records, clear + kept)
-
-  prove every record in clear + kept { records.has(record) }
-  prove every record in clear { not clashes(conflicts, record, clear + kept) }
-  prove every record in kept { not clashes(conflicts, record, clear) }
-  prove every record in records { clear.has(record) or contested.has(record) }
 }
