@@ -84,6 +84,8 @@ fn survivors(conflicts: Conflicts, candidates: [Int]) -> List<Int> {
   half = contested.size / 2
   (early, late) = (contested[..half], contested[half..])
   prove is_lined_up(conflicts, early) and is_lined_up(conflicts, late)
+
+  // allow(may-not-terminate): each call gets at most half of the candidates, rounded up.
   early_kept = survivors(conflicts, early)
   (still_open, _) = separate(
     late,
