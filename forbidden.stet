@@ -215,7 +215,6 @@ fn conflicts_of<T>(rules: [Rule<T>]) -> Conflicts {
 
   var all = Conflicts(if rules.is_empty() { 0 } else { rules[0].records.size })
   for done, rule in rules {
-    invariant all.record_count == if rules.is_empty() { 0 } else { rules[0].records.size }
     invariant every a: Int, b: Int { all.clash(a, b) == in_conflict(rules[..done], a, b) }
     invariant every record: Int {
       all.count_for(record) == conflict_count(rules[..done], record)

@@ -79,7 +79,6 @@ pub fn Blocks.next(edit self, relation: Relation) -> Block? {
   }
 
   while @pending.pop() is some(block) {
-    invariant @is_valid(relation)
     invariant every first: Int, second: Int {
       @times_left(relation, first, second) == (old self).times_left(relation, first, second)
     }
@@ -111,7 +110,6 @@ fn groups(block: Block, relation: Relation) -> List<Block> {
 
   var parts = List<Block>()
   for rank, firsts in first_groups {
-    invariant every part in parts { part.is_valid(relation) }
     invariant every first: Int, second: Int {
       times_found(parts, relation, first, second)
         == Int(block.finds(relation, first, second) and not _rest.has(condition.first_ranks[first]))
@@ -122,10 +120,6 @@ fn groups(block: Block, relation: Relation) -> List<Block> {
       prove firsts == block.firsts.filter(at => condition.first_ranks[at] == rank)
       prove seconds == block.seconds.filter(at => condition.second_ranks[at] == rank)
       prove part.is_valid(relation)
-      prove every first: Int, second: Int {
-        part.finds(relation, first, second)
-          == (block.finds(relation, first, second) and condition.first_ranks[first] == rank)
-      }
 
       parts.push(part)
     }

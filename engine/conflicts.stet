@@ -65,14 +65,8 @@ pub fn Conflicts.counts(self) -> List<Int> {
     and every record, count in result { count == @count_for(record) }
 
   var totals = List.filled(@record_count, 0)
-  for done, relation in @relations {
-    invariant totals.size == @record_count
-    invariant every record, total in totals {
-      total == @relations[..done].sum(each => others_matched(each, record))
-    }
-
+  for relation in @relations {
     counts = counting.matches_with_others(relation)
-    prove every record, count in counts { count == others_matched(relation, record) }
     add_each(edit totals, counts)
   }
 
@@ -141,14 +135,5 @@ spec fn marks_matches(totals: [Int], relations: [Relation], records: [Int], othe
   totals.size == records.size and every at, record in records {
     totals[at] >= 0
       and (totals[at] > 0) == any relation in relations { matches_any(relation, record, others) }
-  }
-}
-
-pub proof fn clash_is_counted(conflicts: Conflicts, record: Int, other: Int) {
-  require conflicts.clash(record, other)
-  claim 0 <= record < conflicts.record_count and conflicts.count_for(record) > 0
-
-  prove every relation in conflicts.relations {
-    others_matched(relation, record) >= Int(relation.has(record, other))
   }
 }

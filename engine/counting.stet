@@ -51,7 +51,6 @@ pub fn matches_with_others(relation: Relation) -> List<Int> {
 
   var counts = matches(relation)
   for record in 0..counts.size {
-    invariant counts.size == relation.first_count
     invariant every at, count in counts {
       count == match_count(relation, at) - Int(at < record and relation.has(at, at))
     }

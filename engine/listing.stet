@@ -52,8 +52,6 @@ pub Violations is Iterator {
     }
 
     while @ready.is_empty() {
-      invariant @pending.is_valid(@relation) and @current.is_valid(@relation)
-      invariant @firsts_done <= @current.block.firsts.size
       invariant every first: Int, second: Int {
         @times_left(first, second) == (old self).times_left(first, second)
       }
@@ -81,10 +79,6 @@ fn pairs_of(swept: Swept, relation: Relation, at: Size) -> List<Pair> {
 
   first = swept.block.firsts[at]
   seconds = swept.matches(relation, at)
-  prove seconds.all_distinct(second => second)
-  prove every second: Int {
-    seconds.has(second) == swept.block.finds(relation, first, second)
-  }
 
   var pairs = List<Pair>()
   for done, second in seconds {

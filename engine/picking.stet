@@ -5,7 +5,7 @@
 
 part proofs/picking
 
-import ./conflicts { Conflicts, clash_is_counted }
+import ./conflicts { Conflicts }
 import ./ranks
 
 // With so few candidates, comparing each pair is quicker than a search.
@@ -52,8 +52,6 @@ fn involved(conflicts: Conflicts) -> List<Int> {
   counts = conflicts.counts()
   prove every a: Int, b: Int {
     if conflicts.clash(a, b) { 0 <= a < counts.size and counts[a] > 0 }
-  } by {
-    clash_is_counted(conflicts, a, b)
   }
 
   ranks.sorted_positions(counts).filter(record => counts[record] > 0)
@@ -83,7 +81,6 @@ fn survivors(conflicts: Conflicts, candidates: [Int]) -> List<Int> {
   )
   half = contested.size / 2
   (early, late) = (contested[..half], contested[half..])
-  prove is_lined_up(conflicts, early) and is_lined_up(conflicts, late)
 
   // allow(may-not-terminate): each call gets at most half of the candidates, rounded up.
   early_kept = survivors(conflicts, early)

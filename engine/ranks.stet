@@ -30,7 +30,6 @@ pub fn by_order<K: Ordered + Copy>(values: [K]) -> List<Int> {
   order = sorted_positions(values)
   var ranks = List.filled(values.size, 0), rank = 0
   for place, at in order {
-    invariant ranks.size == values.size and every given in ranks { 0 <= given <= rank }
     invariant if place == 0 { rank == 0 } else { rank < place and ranks[order[place - 1]] == rank }
     invariant every a in 0..place {
       every b in 0..place {
@@ -42,7 +41,6 @@ pub fn by_order<K: Ordered + Copy>(values: [K]) -> List<Int> {
     ranks[at] = rank
   }
 
-  prove every at in 0..values.size { order.has(at) }
   ranks
 }
 

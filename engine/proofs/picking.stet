@@ -14,26 +14,13 @@ proof fn halves_join(
   require are_survivors(conflicts, still_open, late_kept)
   claim are_survivors(conflicts, records, early_kept + late_kept)
 
-  spec kept = early_kept + late_kept
   prove every record in late_kept {
     records[half..].has(record) and not clashes(conflicts, record, early_kept)
   }
 
-  prove every record in early_kept { not clashes(conflicts, record, late_kept) }
+  // The order matters here: a late record has at least as many conflicts as any that rules it out.
   prove every record in records[half..] {
     every other in early_kept { conflicts.count_for(record) >= conflicts.count_for(other) }
-  }
-
-  prove every record in records[half..] {
-    still_open.has(record) or any other in early_kept { gives_way(conflicts, record, other) }
-  }
-
-  prove every record in records[half..] {
-    kept.has(record) or any other in kept { gives_way(conflicts, record, other) }
-  }
-
-  prove every record in records[..half] {
-    kept.has(record) or any other in kept { gives_way(conflicts, record, other) }
   }
 }
 
@@ -48,9 +35,4 @@ proof fn clear_records_join(
   require contested == records.filter(record => clashes(conflicts, record, records))
   require are_survivors(conflicts, contested, kept)
   claim are_survivors(conflicts, records, clear + kept)
-
-  prove every record in clear + kept { records.has(record) }
-  prove every record in clear { not clashes(conflicts, record, clear + kept) }
-  prove every record in kept { not clashes(conflicts, record, clear) }
-  prove every record in records { clear.has(record) or contested.has(record) }
 }

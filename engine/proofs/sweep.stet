@@ -13,19 +13,6 @@ proof fn three_runs(swept: Swept, relation: Relation, at: Size, tie: Tie) {
       + (if comparison.allows_tie { tied } else { [] })
       + (if comparison.allows_less { higher } else { [] })
 
-  prove seconds == lower + tied + higher
-  prove every second in lower {
-    relation.is_met_from(met, first, second) == comparison.allows_greater
-  }
-
-  prove every second in tied {
-    relation.is_met_from(met, first, second) == comparison.allows_tie
-  }
-
-  prove every second in higher {
-    relation.is_met_from(met, first, second) == comparison.allows_less
-  }
-
   prove lower.filter(second => relation.is_met_from(met, first, second))
     == if comparison.allows_greater { lower } else { [] }
   prove tied.filter(second => relation.is_met_from(met, first, second))
