@@ -140,3 +140,21 @@ test "mistyped prices are picked out from a long list" {
   for at in [700, 1999] { orders[at].cents /= 10 }
   expect suspects([larger_costs_less(orders)]).sorted() == [150, 151, 700, 900, 1999]
 }
+
+type Usd = Decimal(2)
+data Invoice { number: (Text, Int), sent: Moment, total: Usd }
+
+test "tuples, times and decimals can be compared" {
+  invoices = [
+    Invoice { number: ("A", 9), sent: Moment.epoch() + 24h, total: 1.50 },
+    Invoice { number: ("A", 10), sent: Moment.epoch(), total: 1.25 },
+    Invoice { number: ("B", 1), sent: Moment.epoch(), total: 1.50 },
+  ]
+
+  rule = Rule.over(invoices)
+    .less(invoice => invoice.number)
+    .greater(invoice => invoice.sent)
+    .greater(invoice => invoice.total)
+
+  expect rule.violations().list() == [Pair { first: 0, second: 1 }]
+}
