@@ -16,3 +16,11 @@
    least as many violations as that record.
 6. Counting violations and picking suspects don't take a step for each pair, even if nearly every
    pair is a violation.
+
+## Other rules
+- Of two conflicting records that are in as many violations, the earlier in the list is kept if it
+  can be.
+- Two records with equal fields are still two records, and can be paired.
+- A rule with no conditions forbids every pair.
+- A pair that violates several rules counts once for each of them.
+- Violations come in the same order on every run.
