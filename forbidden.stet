@@ -9,12 +9,12 @@
 
 pub module
 
-import ./engine/conflicts { Conflicts }
-import ./engine/counting
-import ./engine/listing
-import ./engine/picking
-import ./engine/ranks
-import ./engine/relation as relations { Condition, Relation, compares }
+import ./tests/plain/conflicts { Conflicts }
+import ./tests/plain/counting
+import ./tests/plain/listing
+import ./tests/plain/picking
+import ./tests/plain/ranks
+import ./tests/plain/relation as relations { Condition, Relation, compares }
 
 // One of :equal, :not_equal, :less, :at_most, :greater and :at_least.
 pub type Comparison = relations.Comparison
@@ -46,8 +46,8 @@ pub spec fn Rule.narrows(self, earlier: Rule<T>, passes: fn(T, T) -> Bool) -> Bo
 
 // Starts a rule with no conditions, which forbids every pair. Each condition then narrows it.
 pub fn Rule.over(records: [T]) -> Rule<T> {
-  claim identical(result.records, records)
-  claim every first: Int, second: Int {
+  tested claim identical(result.records, records)
+  tested claim every first: Int, second: Int {
     result.is_violation(first, second)
       == (first != second and 0 <= first < records.size and 0 <= second < records.size)
   }
@@ -57,35 +57,35 @@ pub fn Rule.over(records: [T]) -> Rule<T> {
 
 // Adds the condition that the two records have the same value in a field.
 pub fn Rule.same<T, K: Key + Copy>(take self, field: fn(T) -> K) -> Rule<T> {
-  claim result.narrows(old self, (a, b) => field(a) == field(b))
+  tested claim result.narrows(old self, (a, b) => field(a) == field(b))
 
   @with_one_field(:equal, ranks.by_equality(@records.map(field)))
 }
 
 // Adds the condition that the two records have different values in a field.
 pub fn Rule.different<T, K: Key + Copy>(take self, field: fn(T) -> K) -> Rule<T> {
-  claim result.narrows(old self, (a, b) => field(a) != field(b))
+  tested claim result.narrows(old self, (a, b) => field(a) != field(b))
 
   @with_one_field(:not_equal, ranks.by_equality(@records.map(field)))
 }
 
 // Adds the condition that a field is less in the first record than in the second.
 pub fn Rule.less<T, K: Ordered + Key + Copy>(take self, field: fn(T) -> K) -> Rule<T> {
-  claim result.narrows(old self, (a, b) => field(a) < field(b))
+  tested claim result.narrows(old self, (a, b) => field(a) < field(b))
 
   @with_one_field(:less, ranks.by_order(@records.map(field)))
 }
 
 // Adds the condition that a field is greater in the first record than in the second.
 pub fn Rule.greater<T, K: Ordered + Key + Copy>(take self, field: fn(T) -> K) -> Rule<T> {
-  claim result.narrows(old self, (a, b) => field(a) > field(b))
+  tested claim result.narrows(old self, (a, b) => field(a) > field(b))
 
   @with_one_field(:greater, ranks.by_order(@records.map(field)))
 }
 
 // Adds the condition that a field of the first record equals another field of the second.
 pub fn Rule.equal<T, K: Key + Copy>(take self, first: fn(T) -> K, second: fn(T) -> K) -> Rule<T> {
-  claim result.narrows(old self, (a, b) => first(a) == second(b))
+  tested claim result.narrows(old self, (a, b) => first(a) == second(b))
 
   @with_two_fields(:equal, ranks.by_equality(@records.map(first) + @records.map(second)))
 }
@@ -96,7 +96,7 @@ pub fn Rule.not_equal<T, K: Key + Copy>(
   first: fn(T) -> K,
   second: fn(T) -> K,
 ) -> Rule<T> {
-  claim result.narrows(old self, (a, b) => first(a) != second(b))
+  tested claim result.narrows(old self, (a, b) => first(a) != second(b))
 
   @with_two_fields(:not_equal, ranks.by_equality(@records.map(first) + @records.map(second)))
 }
@@ -108,7 +108,7 @@ pub fn Rule.compare<T, K: Ordered + Key + Copy>(
   comparison: Comparison,
   second: fn(T) -> K,
 ) -> Rule<T> {
-  claim result.narrows(old self, (a, b) => compares(first(a), comparison, second(b)))
+  tested claim result.narrows(old self, (a, b) => compares(first(a), comparison, second(b)))
 
   @with_two_fields(comparison, ranks.by_order(@records.map(first) + @records.map(second)))
 }
@@ -121,7 +121,7 @@ pub fn Rule.compare_floats(
   comparison: Comparison,
   second: fn(T) -> F64,
 ) -> Rule<T> {
-  claim result.narrows(old self, (a, b) => compares(first(a), comparison, second(b)))
+  tested claim result.narrows(old self, (a, b) => compares(first(a), comparison, second(b)))
 
   values = @records.map(first) + @records.map(second)
   var ranked = ranks.by_order(values.map(value => if value.is_nan() { 0.0 } else { value }))
@@ -141,7 +141,7 @@ pub fn Rule.compare_floats(
 // Says whether the records at two positions violate the rule, in that order.
 pub fn Rule.forbids(self, first: Int, second: Int) -> Bool {
   require 0 <= first < @records.size, 0 <= second < @records.size
-  claim result == @is_violation(first, second)
+  tested claim result == @is_violation(first, second)
 
   first != second and @relation.holds(first, second)
 }
@@ -150,7 +150,7 @@ pub fn Rule.forbids(self, first: Int, second: Int) -> Bool {
 // counts as two.
 pub fn Rule.count(self) -> Int {
   spec all = range_list(0, @records.size)
-  claim result == all.sum(first => all.count(second => @is_violation(first, second)))
+  tested claim result == all.sum(first => all.count(second => @is_violation(first, second)))
 
   counts = counting.matches_with_others(@relation)
   prove every first, count in counts { count == all.count(second => @is_violation(first, second)) }
@@ -160,7 +160,7 @@ pub fn Rule.count(self) -> Int {
 // Returns an iterator that finds the violations as they're asked for, so a loop can stop early.
 // They come in no useful order, but it's the same on every run.
 pub fn Rule.violations(self) -> Violations {
-  claim every first: Int, second: Int {
+  tested claim every first: Int, second: Int {
     result.times_left(first, second) == Int(@is_violation(first, second))
   }
 
@@ -171,8 +171,8 @@ pub fn Rule.violations(self) -> Violations {
 // the rules. There has to be a rule, and they all have to be over the same records.
 pub fn conflict_counts<T>(rules: [Rule<T>]) -> List<Int> {
   require rules.size > 0, rules.all(rule => rule.records.size == rules[0].records.size)
-  claim result.size == rules[0].records.size
-  claim every record, count in result { count == conflict_count(rules, record) }
+  tested claim result.size == rules[0].records.size
+  tested claim every record, count in result { count == conflict_count(rules, record) }
 
   conflicts_of(rules).counts()
 }
@@ -184,12 +184,12 @@ pub fn suspects<T>(rules: [Rule<T>]) -> List<Int> {
   require rules.all(rule => rule.records.size == rules[0].records.size)
 
   // Removing the suspects leaves no violation.
-  claim every a: Int, b: Int {
+  tested claim every a: Int, b: Int {
     if in_conflict(rules, a, b) { result.has(a) or result.has(b) }
   }
 
   // Each suspect conflicts with a record that stays, and is in at least as many violations as it.
-  claim every suspect in result {
+  tested claim every suspect in result {
     any other: Int {
       not result.has(other)
         and in_conflict(rules, suspect, other)
@@ -198,7 +198,7 @@ pub fn suspects<T>(rules: [Rule<T>]) -> List<Int> {
   }
 
   // Each is named once, and those in the most violations come first.
-  claim every later in 0..result.size {
+  tested claim every later in 0..result.size {
     every earlier in 0..later {
       result[earlier] != result[later]
         and conflict_count(rules, result[earlier]) >= conflict_count(rules, result[later])
@@ -209,9 +209,9 @@ pub fn suspects<T>(rules: [Rule<T>]) -> List<Int> {
 }
 
 fn conflicts_of<T>(rules: [Rule<T>]) -> Conflicts {
-  claim rules.is_empty() or result.record_count == rules[0].records.size
-  claim every a: Int, b: Int { result.clash(a, b) == in_conflict(rules, a, b) }
-  claim every record: Int { result.count_for(record) == conflict_count(rules, record) }
+  tested claim rules.is_empty() or result.record_count == rules[0].records.size
+  tested claim every a: Int, b: Int { result.clash(a, b) == in_conflict(rules, a, b) }
+  tested claim every record: Int { result.count_for(record) == conflict_count(rules, record) }
 
   var all = Conflicts(if rules.is_empty() { 0 } else { rules[0].records.size })
   for done, rule in rules {

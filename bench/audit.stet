@@ -1,29 +1,7 @@
 // Times an audit of two million orders, or as many as the argument says. It prints the answers and
 // logs the times, so that two builds' output can be compared.
-import forbidden { Rule }
-import ./orders as sample { Order, sample_orders }
-
-fn four_rules(orders: [Order]) -> List<Rule<Order>> {
-  [
-    Rule.over(orders)
-      .same(order => order.product)
-      .greater(order => order.quantity)
-      .less(order => order.cents),
-    Rule.over(orders)
-      .same(order => order.postcode)
-      .different(order => order.city)
-      .less(order => order.id),
-    Rule.over(orders)
-      .same(order => order.van)
-      .compare(order => order.start, :less, order => order.end)
-      .compare(order => order.end, :greater, order => order.start),
-    Rule.over(orders)
-      .same(order => order.product)
-      .greater(order => order.day)
-      .greater(order => order.quantity)
-      .less(order => order.cents),
-  ]
-}
+import forbidden
+import ./orders as sample { four_rules, sample_orders }
 
 fn checksum(numbers: [Int]) -> Int {
   var sum = 0

@@ -1,4 +1,5 @@
-// Makes up orders to audit, about 1% of which are wrong.
+// Makes up orders to audit, about 1% of which are wrong, and states the rules for them.
+import forbidden { Rule }
 import random
 
 pub data Order {
@@ -59,4 +60,26 @@ fn sample_order(id: Int, turn: Int, edit rng: random.Rng) -> Order {
     start,
     end,
   }
+}
+
+pub fn four_rules(orders: [Order]) -> List<Rule<Order>> {
+  [
+    Rule.over(orders)
+      .same(order => order.product)
+      .greater(order => order.quantity)
+      .less(order => order.cents),
+    Rule.over(orders)
+      .same(order => order.postcode)
+      .different(order => order.city)
+      .less(order => order.id),
+    Rule.over(orders)
+      .same(order => order.van)
+      .compare(order => order.start, :less, order => order.end)
+      .compare(order => order.end, :greater, order => order.start),
+    Rule.over(orders)
+      .same(order => order.product)
+      .greater(order => order.day)
+      .greater(order => order.quantity)
+      .less(order => order.cents),
+  ]
 }
