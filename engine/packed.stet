@@ -1,0 +1,81 @@
+// A list of numbers from 0 up, each stored in as few bytes as the list needs.
+
+// `counting(size)` is the numbers below `size` in order, which take no room.
+pub type Packed = counting(Size) | short(List<u16>) | medium(List<u32>) | long(List<Int>)
+
+// Calls `number_at` for each position in order. Its results have to be below `limit`.
+pub inline fn Packed.filled_by(size: Size, limit: Int, number_at: fn(Int) -> Int) -> Packed {
+  if limit <= 1 << 16 {
+    return :short(List.filled_by(size, at => u16(number_at(at))))
+  }
+
+  if limit <= 1 << 32 {
+    return :medium(List.filled_by(size, at => u32(number_at(at))))
+  }
+
+  :long(List.filled_by(size, number_at))
+}
+
+pub simd fn Packed.of(numbers: [Int]) -> Packed {
+  var bits = 0
+  for number in numbers { bits |= number }
+  Packed.filled_by(numbers.size, bits + 1, at => numbers[at])
+}
+
+pub fn Packed.size(self) -> Size {
+  match self {
+    :counting(size) => size
+    :short(numbers) => numbers.size
+    :medium(numbers) => numbers.size
+    :long(numbers) => numbers.size
+  }
+}
+
+pub inline fn Packed.get(self, at: Int) -> Int {
+  require 0 <= at < @size()
+
+  match self {
+    :counting(_) => at
+    :short(numbers) => numbers[at]
+    :medium(numbers) => numbers[at]
+    :long(numbers) => numbers[at]
+  }
+}
+
+// Calls `visit` with each position and its number.
+pub inline fn Packed.for_each(self, visit: fn(Int, Int)) {
+  match self {
+    :counting(size) => {
+      for at in 0..size { visit(at, at) }
+    }
+    :short(numbers) => {
+      for at, number in numbers { visit(at, number) }
+    }
+    :medium(numbers) => {
+      for at, number in numbers { visit(at, number) }
+    }
+    :long(numbers) => {
+      for at, number in numbers { visit(at, number) }
+    }
+  }
+}
+
+// Returns the numbers at some positions.
+pub fn Packed.gather(self, positions: [Int]) -> List<Int> {
+  match self {
+    :counting(_) => positions.map(at => @get(at))
+    :short(numbers) => positions.map(at => Int(numbers[at]))
+    :medium(numbers) => positions.map(at => Int(numbers[at]))
+    :long(numbers) => positions.map(at => numbers[at])
+  }
+}
+
+// Does the same, and leaves them packed.
+pub fn Packed.pick(self, positions: [Int]) -> Packed {
+  match self {
+    :counting(_) => Packed.of(@gather(positions))
+    :short(numbers) => :short(positions.map(at => numbers[at]))
+    :medium(numbers) => :medium(positions.map(at => numbers[at]))
+    :long(numbers) => :long(positions.map(at => numbers[at]))
+  }
+}

@@ -1,0 +1,19 @@
+fn check_holds(packed: Packed, numbers: [Int]) {
+  expect List.filled_by(packed.size(), at => packed.get(at)) == numbers
+
+  var visited = List<(Int, Int)>()
+  packed.for_each((at, number) => visited.push((at, number)))
+  expect visited == List.filled_by(numbers.size, at => (at, numbers[at]))
+
+  expect packed.gather([2, 1]) == [numbers[2], numbers[1]]
+  expect packed.pick([2, 1]).gather([0, 1]) == [numbers[2], numbers[1]]
+}
+
+test "numbers on either side of each width's limit are kept" {
+  numbers = [7, (1 << each(16, 32, 60)) + each(-1, 0), 0]
+  check_holds(Packed.of(numbers), numbers)
+}
+
+test "a counting list holds its own positions" { check_holds(:counting(3), [0, 1, 2]) }
+
+expect Packed.of([65_535]) is :short(_) and Packed.of([65_536]) is :medium(_)
