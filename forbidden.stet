@@ -9,6 +9,7 @@
 
 pub module
 
+import ./engine/index as indexes { Index, Tuning }
 import ./tests/plain/conflicts { Conflicts }
 import ./tests/plain/counting
 import ./tests/plain/listing
@@ -27,8 +28,9 @@ pub type Violations = listing.Violations
 
 // A forbidden combination of a first and a second record. Two different records violate the rule if
 // they meet all of its conditions.
-pub type Rule<T> { records: [T], relation: Relation }
+pub type Rule<T> { records: [T], relation: Relation, index: Index }
   claim @relation.first_count == @records.size and @relation.second_count == @records.size
+  tested claim @index.record_count() == @records.size and @index.is_valid()
 
 // What the claims below mean by a violation. Each call that adds a condition says how it changes.
 pub spec fn Rule.is_violation(self, first: Int, second: Int) -> Bool {
@@ -52,13 +54,19 @@ pub fn Rule.over(records: [T]) -> Rule<T> {
       == (first != second and 0 <= first < records.size and 0 <= second < records.size)
   }
 
-  Rule { records, relation: Relation(records.size) }
+  Rule { records, relation: Relation(records.size), index: Index(records.size, Tuning {}) }
+}
+
+// Does the same with other sizes, for the tests.
+internal fn Rule.tuned(records: [T], tuning: Tuning) -> Rule<T> {
+  Rule { records, relation: Relation(records.size), index: Index(records.size, tuning) }
 }
 
 // Adds the condition that the two records have the same value in a field.
 pub fn Rule.same<T, K: Key + Copy>(take self, field: fn(T) -> K) -> Rule<T> {
   tested claim result.narrows(old self, (a, b) => field(a) == field(b))
 
+  @index.add_same(@records, field)
   @with_one_field(:equal, ranks.by_equality(@records.map(field)))
 }
 
@@ -66,6 +74,7 @@ pub fn Rule.same<T, K: Key + Copy>(take self, field: fn(T) -> K) -> Rule<T> {
 pub fn Rule.different<T, K: Key + Copy>(take self, field: fn(T) -> K) -> Rule<T> {
   tested claim result.narrows(old self, (a, b) => field(a) != field(b))
 
+  @index.add_different(@records, field)
   @with_one_field(:not_equal, ranks.by_equality(@records.map(field)))
 }
 
@@ -73,6 +82,7 @@ pub fn Rule.different<T, K: Key + Copy>(take self, field: fn(T) -> K) -> Rule<T>
 pub fn Rule.less<T, K: Ordered + Key + Copy>(take self, field: fn(T) -> K) -> Rule<T> {
   tested claim result.narrows(old self, (a, b) => field(a) < field(b))
 
+  @index.add_one_field(@records, field, :rising)
   @with_one_field(:less, ranks.by_order(@records.map(field)))
 }
 
@@ -80,6 +90,7 @@ pub fn Rule.less<T, K: Ordered + Key + Copy>(take self, field: fn(T) -> K) -> Ru
 pub fn Rule.greater<T, K: Ordered + Key + Copy>(take self, field: fn(T) -> K) -> Rule<T> {
   tested claim result.narrows(old self, (a, b) => field(a) > field(b))
 
+  @index.add_one_field(@records, field, :falling)
   @with_one_field(:greater, ranks.by_order(@records.map(field)))
 }
 
@@ -87,6 +98,7 @@ pub fn Rule.greater<T, K: Ordered + Key + Copy>(take self, field: fn(T) -> K) ->
 pub fn Rule.equal<T, K: Key + Copy>(take self, first: fn(T) -> K, second: fn(T) -> K) -> Rule<T> {
   tested claim result.narrows(old self, (a, b) => first(a) == second(b))
 
+  @index.add_equality(@records, first, :equal, second)
   @with_two_fields(:equal, ranks.by_equality(@records.map(first) + @records.map(second)))
 }
 
@@ -98,6 +110,7 @@ pub fn Rule.not_equal<T, K: Key + Copy>(
 ) -> Rule<T> {
   tested claim result.narrows(old self, (a, b) => first(a) != second(b))
 
+  @index.add_equality(@records, first, :not_equal, second)
   @with_two_fields(:not_equal, ranks.by_equality(@records.map(first) + @records.map(second)))
 }
 
@@ -110,6 +123,7 @@ pub fn Rule.compare<T, K: Ordered + Key + Copy>(
 ) -> Rule<T> {
   tested claim result.narrows(old self, (a, b) => compares(first(a), comparison, second(b)))
 
+  add_comparison(edit @index, @records, first, comparison, second)
   @with_two_fields(comparison, ranks.by_order(@records.map(first) + @records.map(second)))
 }
 
@@ -122,6 +136,16 @@ pub fn Rule.compare_floats(
   second: fn(T) -> F64,
 ) -> Rule<T> {
   tested claim result.narrows(old self, (a, b) => compares(first(a), comparison, second(b)))
+
+  // A NaN goes beyond all the other values, at the end where an inequality can't hold.
+  nan = if comparison.allows_less { Int.max_value() } else { -Int.max_value() }
+  add_comparison(
+    edit @index,
+    @records,
+    record => float_key(first(record)) else nan,
+    comparison,
+    record => float_key(second(record)) else -nan,
+  )
 
   values = @records.map(first) + @records.map(second)
   var ranked = ranks.by_order(values.map(value => if value.is_nan() { 0.0 } else { value }))
@@ -143,7 +167,7 @@ pub fn Rule.forbids(self, first: Int, second: Int) -> Bool {
   require 0 <= first < @records.size, 0 <= second < @records.size
   tested claim result == @is_violation(first, second)
 
-  first != second and @relation.holds(first, second)
+  first != second and @index.holds(first, second)
 }
 
 // Counts the violations, without listing them. If two records violate the rule in both orders, that
@@ -243,6 +267,38 @@ pub spec fn Rule.violations_with(self, record: Int) -> Int {
   all = range_list(0, @records.size)
   all.count(other => @is_violation(record, other))
     + all.count(other => @is_violation(other, record))
+}
+
+inline fn add_comparison<T, K: Ordered + Key + Copy>(
+  edit index: Index,
+  records: [T],
+  first: fn(T) -> K,
+  comparison: Comparison,
+  second: fn(T) -> K,
+) {
+  if comparison is :equal | :not_equal {
+    index.add_equality(
+      records,
+      first,
+      if comparison is :equal { :equal } else { :not_equal },
+      second,
+    )
+  } else {
+    index.add_two_fields(
+      records,
+      first,
+      if comparison.allows_less { :rising } else { :falling },
+      comparison.allows_tie,
+      second,
+    )
+  }
+}
+
+// Returns an integer that compares as a float does, or none for a NaN.
+fn float_key(value: F64) -> Int? {
+  if value.is_nan() { return none }
+  magnitude = Int(value.abs().bits())
+  if value < 0.0 { -magnitude } else { magnitude }
 }
 
 fn Rule.with_one_field(take self, comparison: Comparison, take ranked: List<Int>) -> Rule<T> {

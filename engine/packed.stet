@@ -60,6 +60,18 @@ pub inline fn Packed.for_each(self, visit: fn(Int, Int)) {
   }
 }
 
+// Returns the numbers from position `start` up to `end`.
+pub simd fn Packed.unpack(self, start: Int, end: Int) -> List<Int> {
+  require 0 <= start <= end <= @size()
+
+  match self {
+    :counting(_) => List.filled_by(end - start, at => start + at)
+    :short(numbers) => numbers[start..end].map(Int)
+    :medium(numbers) => numbers[start..end].map(Int)
+    :long(numbers) => numbers[start..end]
+  }
+}
+
 // Returns the numbers at some positions.
 pub fn Packed.gather(self, positions: [Int]) -> List<Int> {
   match self {
@@ -77,5 +89,15 @@ pub fn Packed.pick(self, positions: [Int]) -> Packed {
     :short(numbers) => :short(positions.map(at => numbers[at]))
     :medium(numbers) => :medium(positions.map(at => numbers[at]))
     :long(numbers) => :long(positions.map(at => numbers[at]))
+  }
+}
+
+// Counts the numbers below `limit`, in a list that's in ascending order.
+pub fn Packed.count_below(self, limit: Size) -> Int {
+  match self {
+    :counting(size) => min(size, limit)
+    :short(numbers) => numbers.partition_point(number => number < limit)
+    :medium(numbers) => numbers.partition_point(number => number < limit)
+    :long(numbers) => numbers.partition_point(number => number < limit)
   }
 }

@@ -22,12 +22,12 @@ pub fn rank<K: Ordered>(entries: [Entry<K>], edit ranks: [Int]) {
   }
 }
 
-// Ranks two sorted lists, so that a left rank is below a right rank just if `is_before` holds for
-// their values. Ranks on the same side keep their order, but may tie where the values don't.
-pub inline fn rank_together<K: Ordered>(
+// Ranks two sorted lists, so that a left rank is below a right rank just if its value is less, or
+// is equal when a tie is allowed. Ranks on one side keep their order, but more of them may tie.
+pub fn rank_together<K: Ordered>(
   lefts: [Entry<K>],
   rights: [Entry<K>],
-  is_before: fn(K, K) -> Bool,
+  allows_tie: Bool,
   edit left_ranks: [Int],
   edit right_ranks: [Int],
 ) {
@@ -37,7 +37,9 @@ pub inline fn rank_together<K: Ordered>(
   while left < lefts.size and right < rights.size {
     left_ranks[lefts[left].place] = left_rank
     right_ranks[rights[right].place] = right_rank
-    step = Int(is_before(lefts[left].value, rights[right].value))
+    a = lefts[left].value
+    b = rights[right].value
+    step = if allows_tie { Int(a <= b) } else { Int(a < b) }
     (left, right) = (left + step, right + 1 - step)
     left_rank = max(left_rank, right_rank - step)
     right_rank = left_rank + step

@@ -15,20 +15,14 @@ type Digit = Int where 0 <= it <= 9
 test "two lists are ranked against each other" (
   lefts: List<Digit>,
   rights: List<Digit>,
-  or_tied: Bool,
+  allows_tie: Bool,
 ) {
   var left_ranks = List.filled(lefts.size, 0), right_ranks = List.filled(rights.size, 0)
-  rank_together(
-    in_order(lefts),
-    in_order(rights),
-    (left, right) => if or_tied { left <= right } else { left < right },
-    edit left_ranks,
-    edit right_ranks,
-  )
+  rank_together(in_order(lefts), in_order(rights), allows_tie, edit left_ranks, edit right_ranks)
 
   for a, left in lefts {
     for b, right in rights {
-      expect (left_ranks[a] < right_ranks[b]) == (left < right or (or_tied and left == right))
+      expect (left_ranks[a] < right_ranks[b]) == (left < right or (allows_tie and left == right))
     }
   }
 }

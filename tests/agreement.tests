@@ -1,23 +1,29 @@
 // Runs the package and the model on the same random tables and rules.
-import forbidden { Rule }
 import random
+import ../engine/index { Tuning }
+import ../forbidden { Rule }
 import ./model { Clause, Row }
 
 // Tables are large enough to be split several times. The fewer values they have, the more tie.
 type RowCount = Int where 0 <= it <= 120
 type ValueCount = Int where 1 <= it <= 60
-data Table { size: RowCount, values: [ValueCount; 3], seed: u32 }
+data Table { size: RowCount, values: [ValueCount; 3], seed: u32, is_scaled_down: Bool }
 
 fn Table.rows(self) -> List<Row> {
   var rng = random.new(@seed)
   List.filled_by(@size, _ => [rng.below(@values[0]), rng.below(@values[1]), rng.below(@values[2])])
 }
 
+// The usual sizes, or ones that treat a small table as they would a large one.
+fn tuning_of(is_scaled_down: Bool) -> Tuning {
+  if is_scaled_down { Tuning { shard_size: 4 } } else { Tuning {} }
+}
+
 // Uses the most specific call for each clause, so that all of them are tried.
-fn rule_of(rows: [Row], clauses: [Clause]) -> Rule<Row> {
+fn rule_of(rows: [Row], clauses: [Clause], is_scaled_down: Bool) -> Rule<Row> {
   from rows
 
-  var rule = Rule.over(rows)
+  var rule = Rule.tuned(rows, tuning_of(is_scaled_down))
   for clause in clauses {
     (a, b) = (clause.first, clause.second)
     rule = match clause.comparison {
@@ -34,8 +40,8 @@ fn rule_of(rows: [Row], clauses: [Clause]) -> Rule<Row> {
   rule
 }
 
-fn check_rule(rows: [Row], clauses: [Clause]) {
-  (rule, expected) = (rule_of(rows, clauses), model.violations(rows, clauses))
+fn check_rule(rows: [Row], clauses: [Clause], is_scaled_down: Bool) {
+  (rule, expected) = (rule_of(rows, clauses, is_scaled_down), model.violations(rows, clauses))
   var forbidden_pairs = List<(Int, Int)>()
   for first in 0..rows.size {
     for second in 0..rows.size {
@@ -48,8 +54,8 @@ fn check_rule(rows: [Row], clauses: [Clause]) {
   expect rule.violations().map(pair => (pair.first, pair.second)).sorted() == expected
 }
 
-fn check_rules(rows: [Row], clause_lists: [[Clause]]) {
-  rules = clause_lists.map(clauses => rule_of(rows, clauses))
+fn check_rules(rows: [Row], clause_lists: [[Clause]], is_scaled_down: Bool) {
+  rules = clause_lists.map(clauses => rule_of(rows, clauses, is_scaled_down))
   pairs = clause_lists.flat_map(clauses => model.violations(rows, clauses))
   var counts = List.filled(rows.size, 0)
   for (first, second) in pairs {
@@ -67,11 +73,13 @@ fn check_rules(rows: [Row], clause_lists: [[Clause]]) {
 
 // A long rule forbids nothing, so each of its beginnings is tried too.
 test "a rule agrees with the model" (table: Table, clauses: [Clause; 5]) {
-  for length in 0..=clauses.size { check_rule(table.rows(), clauses[..length]) }
+  for length in 0..=clauses.size {
+    check_rule(table.rows(), clauses[..length], table.is_scaled_down)
+  }
 }
 
 test "a rule agrees with the model on extreme values" (rows: List<Row>, clauses: [Clause; 2]) {
-  check_rule(rows, clauses)
+  check_rule(rows, clauses, each(false, true))
 }
 
 type ClauseCount = Int where 0 <= it <= 4
@@ -79,6 +87,10 @@ data Draft { clauses: [Clause; 4], length: ClauseCount }
 
 test "several rules together agree with the model" (table: Table, drafts: [Draft; 3]) {
   for count in 1..=drafts.size {
-    check_rules(table.rows(), drafts[..count].map(draft => draft.clauses[..draft.length]))
+    check_rules(
+      table.rows(),
+      drafts[..count].map(draft => draft.clauses[..draft.length]),
+      table.is_scaled_down,
+    )
   }
 }

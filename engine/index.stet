@@ -1,0 +1,183 @@
+// What a rule knows about its records. The grouping and sorting are done once, as each condition is
+// added, and every search then shares them.
+//
+// A caller's `field` may have effects, so it's called on the caller's thread, once for each record
+// in order. The rest of the work is done shard by shard, on all cores.
+import ./conditions { Wanted }
+import ./narrowing { Direction }
+import ./packed { Packed }
+import ./shards { Shard }
+import ./spreading { spread }
+
+// Sizes that only affect speed. Tests make them small, to reach all of the code with few records.
+pub data Tuning { shard_size: u16 = 8192 } where shard_size > 0
+
+// A record's shard is kept in a byte, and this stands for none.
+const no_shard = 255
+
+// How many records ahead to prefetch.
+const lookahead = 32
+
+// A record may be left out of the shards once it's known to be in no violation.
+pub data Index { shard_of: List<u8>, shards: List<Shard>, tuning: Tuning }
+
+// Each record is in the shard that `shard_of` names, and in no other.
+pub spec fn Index.is_valid(self) -> Bool {
+  @member_count() == @shard_of.count(shard => shard != no_shard)
+    and every number, shard in @shards {
+      number != no_shard and shard.is_valid() and every member in 0..shard.size() {
+        @shard_of.get(shard.records.get(member)) is some(named) and named == number
+      }
+    }
+}
+
+// Returns the index that holds for every pair.
+pub fn Index.new(size: Size, tuning: Tuning) -> Index {
+  Index { shard_of: List.filled(size, u8(0)), shards: [Shard.whole(size)], tuning }
+}
+
+pub fn Index.record_count(self) -> Size { @shard_of.size }
+
+// Says whether two different records meet every condition.
+pub fn Index.holds(self, first: Int, second: Int) -> Bool {
+  shard = @shard_of[first]
+  shard != no_shard and shard == @shard_of[second] and @shards[shard].holds(first, second)
+}
+
+pub inline fn Index.add_same<T, K: Key + Copy>(edit self, records: [T], field: fn(T) -> K) {
+  if not @is_whole() {
+    labels = @deal_labels(records, field)
+    @narrow((at, edit shard) => narrowing.split(edit shard, labels[at]))
+    return
+  }
+
+  var seen = Map<K, ()>()
+  labels = Packed.filled_by(records.size, records.size, at => {
+    records.prefetch(at + lookahead)
+    seen.position_or_insert(field(records[at]), ())
+  })
+
+  @shards = spread(labels, seen.size, @tuning.shard_size)
+  @find_shards()
+}
+
+pub inline fn Index.add_different<T, K: Key + Copy>(edit self, records: [T], field: fn(T) -> K) {
+  labels = @deal_labels(records, field)
+  @narrow((at, edit shard) => narrowing.add_ranked(edit shard, :not_equal, labels[at], 1))
+}
+
+pub inline fn Index.add_equality<T, K: Key + Copy>(
+  edit self,
+  records: [T],
+  first: fn(T) -> K,
+  wanted: Wanted,
+  second: fn(T) -> K,
+) {
+  var seen = Map<K, ()>(), labels = @empty_lists<Int>(field_count: 2)
+  @visit(records, (at, shard) => {
+    (a, b) = (first(records[at]), second(records[at]))
+    if shard == no_shard { return }
+    labels[shard].push(seen.position_or_insert(a, ()))
+    labels[shard].push(seen.position_or_insert(b, ()))
+  })
+
+  @narrow((at, edit shard) => narrowing.add_ranked(edit shard, wanted, labels[at], 2))
+}
+
+pub inline fn Index.add_one_field<T, K: Ordered>(
+  edit self,
+  records: [T],
+  field: fn(T) -> K,
+  direction: Direction,
+) {
+  var values = @empty_lists<K>(field_count: 1)
+  @visit(records, (at, shard) => {
+    value = field(records[at])
+    if shard != no_shard { values[shard].push(value) }
+  })
+
+  @narrow((at, edit shard) => narrowing.add_one_field(edit shard, direction, values[at]))
+}
+
+pub inline fn Index.add_two_fields<T, K: Ordered>(
+  edit self,
+  records: [T],
+  first: fn(T) -> K,
+  direction: Direction,
+  allows_tie: Bool,
+  second: fn(T) -> K,
+) {
+  var values = @empty_lists<K>(field_count: 2)
+  @visit(records, (at, shard) => {
+    (a, b) = (first(records[at]), second(records[at]))
+    if shard == no_shard { return }
+    values[shard].push(a)
+    values[shard].push(b)
+  })
+
+  @narrow(
+    (at, edit shard) => narrowing.add_two_fields(edit shard, direction, allows_tie, values[at])
+  )
+}
+
+// Returns a label for each member of each shard. Only equal values get the same label.
+inline fn Index.deal_labels<T, K: Key + Copy>(
+  self,
+  records: [T],
+  field: fn(T) -> K,
+) -> List<List<Int>> {
+  var seen = Map<K, ()>(), labels = @empty_lists<Int>(field_count: 1)
+  @visit(records, (at, shard) => {
+    value = field(records[at])
+    if shard != no_shard { labels[shard].push(seen.position_or_insert(value, ())) }
+  })
+
+  labels
+}
+
+// Returns a list for each shard, with room for its members' values.
+fn Index.empty_lists<V>(self, field_count: Int) -> List<List<V>> {
+  from constants
+
+  var lists = @shards.map(_ => List<V>())
+  for at, edit values in lists { values.reserve_exact(@shards[at].size() * field_count) }
+  lists
+}
+
+// Calls `f` with each record's position and shard.
+inline fn Index.visit<T>(self, records: [T], f: fn(Int, u8)) {
+  for at, shard in @shard_of {
+    records.prefetch(at + lookahead)
+    f(at, shard)
+  }
+}
+
+// Whether every record is still in one group, with no conditions.
+fn Index.is_whole(self) -> Bool {
+  @shards is [shard]
+    and shard.records is :counting(_)
+    and shard.slots is :counting(_)
+    and shard.conditions.is_empty()
+}
+
+inline fn Index.narrow(edit self, add: pure fn(Int, edit Shard)) {
+  before = @member_count()
+  @shards.parallel_each(add)
+  if @member_count() < before { @find_shards() }
+}
+
+fn Index.member_count(self) -> Int { @shards.sum(shard => Int(shard.size())) }
+
+// Works out `shard_of` again, after some records have been left out.
+fn Index.find_shards(edit self) {
+  @shard_of.parallel_chunks(8 * @tuning.shard_size, (start, edit chunk) => {
+    chunk.fill(no_shard)
+    for number, shard in @shards {
+      for member in shard.records.count_below(start)..shard.records.count_below(
+        start + chunk.size
+      ) {
+        chunk[shard.records.get(member) - start] = u8(number)
+      }
+    }
+  })
+}

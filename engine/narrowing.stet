@@ -1,0 +1,125 @@
+// Adds a condition to a shard. In each call, `values` has one or two fields for each member in
+// turn.
+import ./conditions { Condition, Wanted }
+import ./packed { Packed }
+import ./ranks as ranking { Entry, sorted_entries }
+import ./shards { Group, Shard }
+
+// Which way an inequality goes, from the first record's value to the second's.
+pub type Direction = rising | falling
+
+// Splits each group into those of its records that have the same value.
+pub fn split(edit shard: Shard, values: [Int]) {
+  labels = shard.members_by_slot().map(member => values[member])
+  var order = List<Int>(), groups = List<Group>()
+  for group in shard.groups {
+    var slots = List.filled_by(group.end - group.start, at => group.start + at)
+    slots.sort_by_int(slot => labels[slot])
+    for part in slots.chunks_by(slot => labels[slot]) {
+      if part.size < 2 { continue }
+      groups.push(Group { start: order.size, end: order.size + part.size })
+      order.extend(part)
+    }
+  }
+
+  shard.rearrange(order, groups)
+}
+
+// Adds a condition whose values are ranks already.
+pub fn add_ranked(edit shard: Shard, wanted: Wanted, values: [Int], field_count: Int) {
+  members = shard.members_by_slot()
+  first_ranks = Packed.of(members.map(member => values[member * field_count]))
+  own_second_ranks: Packed? = if field_count == 1 {
+    none
+  } else {
+    Packed.of(members.map(member => values[member * 2 + 1]))
+  }
+
+  shard.conditions.push(Condition { wanted, first_ranks, own_second_ranks })
+}
+
+// Adds a strict inequality on one field.
+pub fn add_one_field<K: Ordered>(edit shard: Shard, direction: Direction, values: [K]) {
+  members = shard.members_by_slot()
+  var order = List.filled(members.size, 0), ranks = List.filled(members.size, 0)
+  for group in shard.groups {
+    entries = sorted_entries(group.end - group.start, at => {
+      slot = likely_slot(group, direction, at)
+      Entry<K> { value: values[members[slot]], place: slot }
+    })
+
+    ranking.rank(entries, edit ranks)
+    write_order(entries, direction, edit order[group.start..group.end])
+    if direction is :falling { flip(edit ranks[group.start..group.end]) }
+  }
+
+  add_in_order(
+    edit shard,
+    Condition { wanted: :less, first_ranks: Packed.of(ranks), own_second_ranks: none },
+    order,
+  )
+}
+
+// Adds an inequality between two fields.
+pub fn add_two_fields<K: Ordered>(
+  edit shard: Shard,
+  direction: Direction,
+  allows_tie: Bool,
+  values: [K],
+) {
+  members = shard.members_by_slot()
+  var order = List.filled(members.size, 0)
+  var first_ranks = List.filled(members.size, 0), second_ranks = List.filled(members.size, 0)
+  for group in shard.groups {
+    firsts = sorted_entries(group.end - group.start, at => {
+      slot = likely_slot(group, direction, at)
+      Entry<K> { value: values[members[slot] * 2], place: slot }
+    })
+
+    seconds = sorted_entries(firsts.size, at => {
+      slot = firsts[at].place
+      Entry<K> { value: values[members[slot] * 2 + 1], place: slot }
+    })
+
+    write_order(firsts, direction, edit order[group.start..group.end])
+    if direction is :rising {
+      ranking.rank_together(firsts, seconds, allows_tie, edit first_ranks, edit second_ranks)
+    } else {
+      ranking.rank_together(seconds, firsts, allows_tie, edit second_ranks, edit first_ranks)
+      flip(edit first_ranks[group.start..group.end])
+      flip(edit second_ranks[group.start..group.end])
+    }
+  }
+
+  condition = Condition {
+    wanted: :less,
+    first_ranks: Packed.of(first_ranks),
+    own_second_ranks: Packed.of(second_ranks),
+  }
+
+  add_in_order(edit shard, condition, order)
+}
+
+// Guesses which slot has a group's lowest value but `at`. Slots are in order of the last
+// inequality, and if few pairs meet both that and this one, the two must run opposite ways.
+fn likely_slot(group: Group, direction: Direction, at: Int) -> Int {
+  if direction is :rising { group.end - 1 - at } else { group.start + at }
+}
+
+// Lists the entries' slots from the lowest rank to the highest.
+fn write_order<K>(entries: [Entry<K>], direction: Direction, edit order: [Int]) {
+  for at, entry in entries { order[at] = entry.place }
+  if direction is :falling { order.reverse() }
+}
+
+// Turns one group's ranks upside down. None is above the group's size.
+fn flip(edit ranks: [Int]) {
+  highest = ranks.size
+  for edit rank in ranks { rank = highest - rank }
+}
+
+// `order` has each group's slots in order of their first ranks in the condition.
+fn add_in_order(edit shard: Shard, take condition: Condition, order: [Int]) {
+  shard.conditions.push(condition)
+  shard.rearrange(order, shard.groups)
+}

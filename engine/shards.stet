@@ -1,0 +1,106 @@
+// A shard holds some of a rule's groups, usually few enough to fit in one core's cache.
+//
+// A *group* is the records that agree on every field that the rule wants to be the same. A shard
+// numbers its records in two ways. *Members* are in the order of the caller's list, and *slots* go
+// group by group.
+import ./conditions { Condition }
+import ./packed { Packed }
+
+// The slots from `start` up to `end`.
+pub data Group { start: Size, end: Size }
+
+pub data Shard {
+  records: Packed,  // By member.
+  slots: Packed,    // By member.
+  groups: List<Group>,
+  conditions: List<Condition> = [],
+}
+
+pub spec fn Shard.is_valid(self) -> Bool {
+  size = @size()
+  @slots.size() == size
+    and (every member in 1..size { @records.get(member - 1) < @records.get(member) })
+    and @slots.unpack(0, size).sorted() == range_list(0, size)
+    and (@groups.last()?.end else 0) == size
+    and (every at, group in @groups {
+      group.start == (@groups.get(at - 1)?.end else 0) and group.start <= group.end
+    })
+    and every condition in @conditions {
+      condition.first_ranks.size() == size and condition.second_ranks().size() == size
+    }
+}
+
+// Returns a shard with every record in one group.
+pub fn Shard.whole(size: Size) -> Shard {
+  Shard {
+    records: :counting(size),
+    slots: :counting(size),
+    groups: [Group { start: 0, end: size }],
+  }
+}
+
+// Groups some records by their labels, which are below `label_count`. A record that's alone in its
+// group is left out.
+pub fn Shard.grouped(take records: List<Int>, labels: [Int], label_count: Size) -> Shard {
+  var sizes = List.filled(label_count, 0)
+  for label in labels { sizes[label] += 1 }
+
+  var groups = List<Group>(), next_slots = List.filled(label_count, 0), total = 0
+  for label, size in sizes {
+    if size < 2 { continue }
+    groups.push(Group { start: total, end: total + size })
+    next_slots[label] = total
+    total += size
+  }
+
+  var slots = List.filled(total, 0), member = 0
+  for at, label in labels {
+    if sizes[label] < 2 { continue }
+    records[member] = records[at]
+    slots[member] = next_slots[label]
+    next_slots[label] += 1
+    member += 1
+  }
+
+  Shard { records: Packed.of(records[..total]), slots: Packed.of(slots), groups }
+}
+
+pub fn Shard.size(self) -> Size { @records.size() }
+
+// Says whether two of the shard's records are in the same group, and meet every condition.
+pub fn Shard.holds(self, first: Int, second: Int) -> Bool {
+  (first_slot, second_slot) = (@slot_of(first), @slot_of(second))
+  group = @groups[@group_at(first_slot)]
+  group.start <= second_slot < group.end
+    and @conditions.all(condition => condition.holds(first_slot, second_slot))
+}
+
+fn Shard.slot_of(self, record: Int) -> Int { @slots.get(@records.count_below(record)) }
+
+fn Shard.group_at(self, slot: Int) -> Int { @groups.partition_point(group => group.end <= slot) }
+
+pub fn Shard.members_by_slot(self) -> List<Int> {
+  var members = List.filled(@size(), 0)
+  @slots.for_each((member, slot) => members[slot] = member)
+  members
+}
+
+// Moves the record in slot `order[at]` to slot `at`, and drops those that aren't listed.
+pub fn Shard.rearrange(edit self, order: [Int], take groups: List<Group>) {
+  @groups = groups
+  for edit condition in @conditions { condition = condition.pick(order) }
+
+  dropped = -1
+  var new_slots = List.filled(@size(), dropped)
+  for at, slot in order { new_slots[slot] = at }
+
+  // Every member is written, to save a branch, and the next one overwrites it if it's dropped.
+  var members = List.filled(order.size + 1, 0), slots = List.filled(order.size + 1, 0), kept = 0
+  @slots.for_each((member, slot) => {
+    (members[kept], slots[kept]) = (member, new_slots[slot])
+    kept += Int(new_slots[slot] != dropped)
+  })
+
+  if kept < @size() { @records = @records.pick(members[..kept]) }
+  @slots = Packed.of(slots[..kept])
+}
