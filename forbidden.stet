@@ -9,9 +9,10 @@
 
 pub module
 
-import ./engine/index as indexes { Index, Tuning }
+import ./engine/counting
+import ./engine/index as indexes { Index }
+import ./engine/tuning { Tuning }
 import ./tests/plain/conflicts { Conflicts }
-import ./tests/plain/counting
 import ./tests/plain/listing
 import ./tests/plain/picking
 import ./tests/plain/ranks
@@ -176,9 +177,7 @@ pub fn Rule.count(self) -> Int {
   spec all = range_list(0, @records.size)
   tested claim result == all.sum(first => all.count(second => @is_violation(first, second)))
 
-  counts = counting.matches_with_others(@relation)
-  prove every first, count in counts { count == all.count(second => @is_violation(first, second)) }
-  counts.sum()
+  counting.count(@index)
 }
 
 // Returns an iterator that finds the violations as they're asked for, so a loop can stop early.

@@ -39,3 +39,28 @@ pub fn Condition.pick(self, slots: [Int]) -> Condition {
     own_second_ranks: @own_second_ranks.map(ranks => ranks.pick(slots)),
   }
 }
+
+// A search goes through some slots, its *pivots*, and finds the *others* that each one matches.
+// This says which record of the pair a pivot is.
+pub type Role = first | second
+
+// A condition as a pivot sees it.
+pub data Test { wanted: Wanted, pivot_ranks: read Packed, other_ranks: read Packed }
+
+pub fn Condition.test(self, role: Role) -> Test {
+  match role {
+    :first => Test { wanted: @wanted, pivot_ranks: @first_ranks, other_ranks: @second_ranks() }
+    :second => Test {
+      wanted: flipped(@wanted),
+      pivot_ranks: @second_ranks(),
+      other_ranks: @first_ranks,
+    }
+  }
+}
+
+table flipped(wanted: Wanted) -> Wanted {
+  :equal     => :equal
+  :not_equal => :not_equal
+  :less      => :greater
+  :greater   => :less
+}

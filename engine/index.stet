@@ -8,9 +8,7 @@ import ./narrowing { Direction }
 import ./packed { Packed }
 import ./shards { Shard }
 import ./spreading { spread }
-
-// Sizes that only affect speed. Tests make them small, to reach all of the code with few records.
-pub data Tuning { shard_size: u16 = 8192 } where shard_size > 0
+import ./tuning { Tuning }
 
 // A record's shard is kept in a byte, and this stands for none.
 const no_shard = 255
@@ -170,7 +168,7 @@ fn Index.member_count(self) -> Int { @shards.sum(shard => Int(shard.size())) }
 
 // Works out `shard_of` again, after some records have been left out.
 fn Index.find_shards(edit self) {
-  @shard_of.parallel_chunks(8 * @tuning.shard_size, (start, edit chunk) => {
+  @shard_of.parallel_chunks(8 * Int(@tuning.shard_size), (start, edit chunk) => {
     chunk.fill(no_shard)
     for number, shard in @shards {
       for member in shard.records.count_below(start)..shard.records.count_below(

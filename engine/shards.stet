@@ -71,8 +71,12 @@ pub fn Shard.size(self) -> Size { @records.size() }
 pub fn Shard.holds(self, first: Int, second: Int) -> Bool {
   (first_slot, second_slot) = (@slot_of(first), @slot_of(second))
   group = @groups[@group_at(first_slot)]
-  group.start <= second_slot < group.end
-    and @conditions.all(condition => condition.holds(first_slot, second_slot))
+  group.start <= second_slot < group.end and @matches(first_slot, second_slot)
+}
+
+// Says whether two slots of one group meet every condition.
+pub fn Shard.matches(self, first: Int, second: Int) -> Bool {
+  @conditions.all(condition => condition.holds(first, second))
 }
 
 fn Shard.slot_of(self, record: Int) -> Int { @slots.get(@records.count_below(record)) }

@@ -1,6 +1,6 @@
 // Runs the package and the model on the same random tables and rules.
 import random
-import ../engine/index { Tuning }
+import ../engine/tuning { Tuning }
 import ../forbidden { Rule }
 import ./model { Clause, Row }
 
@@ -16,7 +16,7 @@ fn Table.rows(self) -> List<Row> {
 
 // The usual sizes, or ones that treat a small table as they would a large one.
 fn tuning_of(is_scaled_down: Bool) -> Tuning {
-  if is_scaled_down { Tuning { shard_size: 4 } } else { Tuning {} }
+  if is_scaled_down { Tuning { shard_size: 4, few: 2 } } else { Tuning {} }
 }
 
 // Uses the most specific call for each clause, so that all of them are tried.

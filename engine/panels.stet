@@ -1,0 +1,82 @@
+// A search gives its answer in panels, each of which stands for many pairs.
+import ./conditions { Role, Test, Wanted }
+import ./packed { Packed }
+
+// Pairs a pivot with the panel's others from `start` up to `end`.
+pub data Span { pivot: Int, start: Size, end: Size }
+
+// A test that the pairs still have to pass, with a rank for each of the panel's others.
+data Check { wanted: Wanted, pivot_ranks: read Packed, ranks: Packed }
+
+pub type Panel {
+  pub readonly role: Role,
+  pub readonly others: List<Int>,
+  pub readonly spans: List<Span>,
+  checks: List<Check>,
+}
+
+// Returns the panel for those of the spans' pairs that pass some tests.
+pub fn Panel.new(
+  role: Role,
+  take others: List<Int>,
+  take spans: List<Span>,
+  take tests: List<Test>,
+) -> Panel {
+  var checks = List<Check>()
+  for test in take tests {
+    checks.push(Check {
+      wanted: test.wanted,
+      pivot_ranks: test.pivot_ranks,
+      ranks: test.other_ranks.pick(others),
+    })
+  }
+
+  Panel { role, others, spans, checks }
+}
+
+// Whether every pair of every span is a match.
+pub fn Panel.is_exact(self) -> Bool { @checks.is_empty() }
+
+// Leaves a flag for each pair of a span, which is 1 for a match and otherwise 0.
+pub simd fn Panel.flag_matches(self, span: Span, edit flags: List<u8>) {
+  flags.clear()
+  flags.grow_by(span.end - span.start, 1)
+  for check in @checks {
+    rank = check.pivot_ranks.get(span.pivot)
+    match check.ranks {
+      :short(ranks) =>
+        clear_misses(check.wanted, u16.of(rank), ranks[span.start..span.end], edit flags)
+      :medium(ranks) =>
+        clear_misses(check.wanted, u32.of(rank), ranks[span.start..span.end], edit flags)
+      else =>
+        clear_misses(check.wanted, some(rank), check.ranks.unpack(span.start, span.end), edit flags)
+    }
+  }
+}
+
+// `pivot_rank` is none if it's too large for the type of the other ranks.
+inline fn clear_misses<N: Number>(wanted: Wanted, pivot_rank: N?, ranks: [N], edit flags: [u8]) {
+  require flags.size == ranks.size
+
+  rank = pivot_rank else {
+    if not wanted.allows_greater { flags.fill(0) }
+    return
+  }
+
+  (less, tie, greater) = (u8(wanted.allows_less), u8(wanted.allows_tie), u8(wanted.allows_greater))
+  for at, other in ranks {
+    flags[at] &= if rank < other { less } else if rank == other { tie } else { greater }
+  }
+}
+
+pub simd fn Panel.count(self) -> Int {
+  if @is_exact() { return @spans.sum(span => span.end - span.start) }
+
+  var total = 0, flags = List<u8>()
+  for span in @spans {
+    @flag_matches(span, edit flags)
+    total += flags.count(flag => flag == 1)
+  }
+
+  total
+}

@@ -1,0 +1,162 @@
+// Finds the matching pairs in a group, without looking at each pair.
+//
+// Halving a block of pairs at a rank settles one test for all the pairs across the cut. The last
+// test is left for a sweep.
+import ./conditions { Test }
+import ./packed { Packed }
+import ./panels { Panel, Span }
+import ./shards { Group, Shard }
+import ./tuning { Tuning }
+
+// The pairs of a pivot and an other that pass some tests. Both lists are in order of their ranks in
+// the last test.
+data Block { pivots: List<Int>, others: List<Int>, tests: List<Test> }
+
+// Each pair that's still to be given is in just one block or panel.
+pub type Search { tuning: Tuning, pending: List<Block> = [], ready: List<Panel> = [] }
+
+pub fn Search.new(tuning: Tuning) -> Search { Search { tuning } }
+
+// Adds a group's matching pairs, among the slots that may be first and second. Returns the slots
+// that it will pair with themselves, which the caller has to discount.
+pub inline fn Search.add_group(
+  edit self,
+  shard: Shard,
+  group: Group,
+  may_be_first: fn(Int) -> Bool,
+  may_be_second: fn(Int) -> Bool,
+) -> List<Int> {
+  from shard
+
+  firsts = slots_where(group.start, group.end, may_be_first)
+  own_matches = firsts.filter(slot => may_be_second(slot) and shard.matches(slot, slot))
+  @add_pairs(shard, firsts, slots_where(group.start, group.end, may_be_second))
+  own_matches
+}
+
+inline fn slots_where(start: Size, end: Size, is_wanted: fn(Int) -> Bool) -> List<Int> {
+  var slots = List.filled(end - start, 0), found = 0
+  for slot in start..end {
+    slots[found] = slot
+    found += Int(is_wanted(slot))
+  }
+
+  slots.truncate(found)
+  slots
+}
+
+fn Search.add_pairs(edit self, shard: Shard, take firsts: List<Int>, take seconds: List<Int>) {
+  from shard
+
+  // Equalities go first, since they rule out the most for the least work.
+  var tests = shard.conditions.map(condition => condition.test(:first))
+  tests.sort_by(test => test.wanted is not :equal)
+  if not @is_small(firsts, seconds) and tests.last() is some(last) {
+    sort_by_rank(edit firsts, last.pivot_ranks)
+    sort_by_rank(edit seconds, last.other_ranks)
+  }
+
+  @add_block(firsts, seconds, tests)
+}
+
+fn sort_by_rank(edit slots: [Int], ranks: Packed) {
+  if not slots.is_sorted_by(slot => ranks.get(slot)) { slots.sort_by_int(slot => ranks.get(slot)) }
+}
+
+fn Search.is_small(self, pivots: [Int], others: [Int]) -> Bool {
+  min(pivots.size, others.size) <= @tuning.few
+}
+
+fn Search.add_block(
+  edit self,
+  take pivots: List<Int>,
+  take others: List<Int>,
+  take tests: List<Test>,
+) {
+  if pivots.is_empty() or others.is_empty() { return }
+
+  if tests.is_empty() or @is_small(pivots, others) {
+    spans = pivots.map(pivot => Span { pivot, start: 0, end: others.size })
+    @ready.push(Panel(:first, others, spans, tests))
+  } else {
+    @pending.push(Block { pivots, others, tests })
+  }
+}
+
+pub fn Search.next(edit self) -> Panel? {
+  while @ready.is_empty() {
+    block = try @pending.pop()
+    if block.tests.size == 1 { return sweep(block) }
+    @halve(block)
+  }
+
+  @ready.pop()
+}
+
+// Cuts both sides at the middle rank of the first test. Ranks that tie stay on the same side, until
+// they're all that a block has.
+fn Search.halve(edit self, take block: Block) {
+  (test, rest) = (block.tests[0], block.tests[1..])
+  (pivot_ranks, other_ranks) =
+    (test.pivot_ranks.gather(block.pivots), test.other_ranks.gather(block.others))
+  (lowest, highest) = range_of(pivot_ranks, other_ranks)
+  if lowest == highest {
+    if test.wanted.allows_tie { @add_block(block.pivots, block.others, rest) }
+    return
+  }
+
+  middle = lowest + (highest - lowest) / 2
+  (low_pivots, high_pivots) = cut(block.pivots, pivot_ranks, middle)
+  (low_others, high_others) = cut(block.others, other_ranks, middle)
+  @add_block(low_pivots, low_others, block.tests)
+  @add_block(high_pivots, high_others, block.tests)
+  if test.wanted.allows_less { @add_block(low_pivots, high_others, rest) }
+  if test.wanted.allows_greater { @add_block(high_pivots, low_others, rest) }
+}
+
+simd fn range_of(pivot_ranks: [Int], other_ranks: [Int]) -> (Int, Int) {
+  var lowest = Int.max_value(), highest = Int.min_value()
+  for ranks in [pivot_ranks, other_ranks] {
+    for rank in ranks { (lowest, highest) = (min(lowest, rank), max(highest, rank)) }
+  }
+
+  (lowest, highest)
+}
+
+// Returns the slots whose rank is at most `middle`, and the rest, each in their old order.
+fn cut(slots: [Int], ranks: [Int], middle: Int) -> (List<Int>, List<Int>) {
+  // Each slot is written to both lists, to save a branch, so they need a spare place.
+  low_count = ranks.count(rank => rank <= middle)
+  var low = List.filled(low_count + 1, 0)
+  var high = List.filled(slots.size - low_count + 1, 0)
+  var lows = 0
+  for at, slot in slots {
+    (low[lows], high[at - lows]) = (slot, slot)
+    lows += Int(ranks[at] <= middle)
+  }
+
+  low.pop()
+  high.pop()
+  (low, high)
+}
+
+// Settles a block's only test. Both sides are sorted, so the run of others that tie with the pivot
+// only ever moves forward.
+fn sweep(take block: Block) -> Panel {
+  test = block.tests[0]
+  ranks = test.other_ranks.gather(block.others)
+  var spans = List<Span>(), start = 0, end = 0
+  spans.reserve(block.pivots.size)
+  for pivot in block.pivots {
+    rank = test.pivot_ranks.get(pivot)
+    while end < ranks.size and ranks[end] <= rank { end += 1 }
+    if test.wanted.allows_less { spans.push(Span { pivot, start: end, end: ranks.size }) }
+    if test.wanted is :less { continue }
+
+    while start < end and ranks[start] < rank { start += 1 }
+    if test.wanted.allows_tie { spans.push(Span { pivot, start, end }) }
+    if test.wanted.allows_greater { spans.push(Span { pivot, start: 0, end: start }) }
+  }
+
+  Panel(:first, block.others, spans, [])
+}

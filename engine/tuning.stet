@@ -1,0 +1,7 @@
+// Sizes that only affect speed. Tests make them small, to reach all of the code with few records.
+pub data Tuning {
+  // The fewest records that a shard is worth making for.
+  shard_size: u16 = 8192,
+  // With so few slots on one side of a block, testing each pair is quicker than dividing it.
+  few: u8 = 64,
+} where shard_size > 0 and few > 0
