@@ -11,9 +11,9 @@ pub module
 
 import ./engine/counting
 import ./engine/index as indexes { Index }
+import ./engine/listing
 import ./engine/tuning { Tuning }
 import ./tests/plain/conflicts { Conflicts }
-import ./tests/plain/listing
 import ./tests/plain/picking
 import ./tests/plain/ranks
 import ./tests/plain/relation as relations { Condition, Relation, compares }
@@ -187,7 +187,7 @@ pub fn Rule.violations(self) -> Violations {
     result.times_left(first, second) == Int(@is_violation(first, second))
   }
 
-  listing.violations(@relation)
+  listing.violations(@index)
 }
 
 // Returns the number of violations that each record is in, as the first or the second, under all of

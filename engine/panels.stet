@@ -80,3 +80,19 @@ pub simd fn Panel.count(self) -> Int {
 
   total
 }
+
+// Sets `selected` to those of `items` that a span's pivot matches. There's an item for each other.
+pub fn Panel.select(self, span: Span, items: [Int], edit selected: List<Int>) {
+  selected.clear()
+  selected.extend(items[span.start..span.end])
+  if @is_exact() { return }
+
+  var flags = List<u8>(), found = 0
+  @flag_matches(span, edit flags)
+  for at, flag in flags {
+    selected[found] = selected[at]
+    found += flag
+  }
+
+  selected.truncate(found)
+}

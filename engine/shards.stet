@@ -89,6 +89,12 @@ pub fn Shard.members_by_slot(self) -> List<Int> {
   members
 }
 
+pub fn Shard.records_by_slot(self) -> List<Int> {
+  var records = List.filled(@size(), 0)
+  @slots.for_each((member, slot) => records[slot] = @records.get(member))
+  records
+}
+
 // Moves the record in slot `order[at]` to slot `at`, and drops those that aren't listed.
 pub fn Shard.rearrange(edit self, order: [Int], take groups: List<Group>) {
   @groups = groups

@@ -1,0 +1,94 @@
+// Lists a rule's violations as they're asked for.
+import hint
+import ./index as indexes { Index }
+import ./panels { Panel }
+import ./search as searching { Search }
+
+// The positions of two different records, in the order in which they violate a rule.
+pub data Pair { first: Int, second: Int }
+
+Pair is Ordered
+
+// An iterator over a rule's violations. It only ever holds one record's pairs, so its memory
+// doesn't grow with the number of violations.
+pub type Violations {
+  walk: Walk,
+  panel: Panel,
+  spans_done: Size = 0,
+  // The records that the panel's others stand for.
+  others: List<Int> = [],
+  // The record whose pairs are being given, and those that it's still to be paired with.
+  pivot: Int = 0,
+  partners: List<Int> = [],
+}
+
+// The number of times that the iterator has yet to return a pair.
+pub spec fn Violations.times_left(self, first: Int, second: Int) -> Int {
+  @list().count(pair => pair.first == first and pair.second == second)
+}
+
+pub fn violations(index: Index) -> Violations {
+  Violations {
+    walk: Walk { index, search: Search(index.tuning) },
+    panel: Panel(:first, [], [], []),
+  }
+}
+
+pub Violations is Iterator {
+  inline fn next(edit self) -> Pair? {
+    if @partners.is_empty() { @find_partners() }
+    partner = try @partners.pop()
+    match @panel.role {
+      :first => Pair { first: @pivot, second: partner }
+      :second => Pair { first: partner, second: @pivot }
+    }
+  }
+}
+
+// Moves on to the next span that has a violation, if there is one.
+fn Violations.find_partners(edit self) {
+  hint.no_inline()
+  while @partners.is_empty() {
+    if @spans_done == @panel.spans.size {
+      @panel = @walk.next_panel() else return
+      @others = @panel.others.map(slot => @walk.records[slot])
+      @spans_done = 0
+      continue
+    }
+
+    span = @panel.spans[@spans_done]
+    @spans_done += 1
+    @pivot = @walk.records[span.pivot]
+    @panel.select(span, @others, edit @partners)
+    if @walk.has_own_matches { @partners.retain(partner => partner != @pivot) }
+  }
+}
+
+// Goes through the panels of every group of every shard.
+type Walk {
+  index: read Index,
+  search: Search,
+  shard: Size = 0,
+  groups_begun: Size = 0,
+  // The record in each of the shard's slots.
+  records: List<Int> = [],
+  // Whether the current group's panels pair any slot with itself.
+  has_own_matches: Bool = false,
+}
+
+fn Walk.next_panel(edit self) -> Panel? {
+  loop {
+    if take @search.next() is some(panel) { return panel }
+
+    shard = try @index.shards.get(@shard)
+    if @groups_begun == shard.groups.size {
+      (@shard, @groups_begun) = (@shard + 1, 0)
+      continue
+    }
+
+    if @groups_begun == 0 { @records = shard.records_by_slot() }
+    own_matches = @search.add_group(shard, shard.groups[@groups_begun], _ => true, _ => true)
+    @has_own_matches = not own_matches.is_empty()
+    @groups_begun += 1
+  }
+}
