@@ -9,17 +9,15 @@
 
 pub module
 
+import ./engine/comparisons { compares }
 import ./engine/counting
 import ./engine/index as indexes { Index }
 import ./engine/listing
+import ./engine/picking
 import ./engine/tuning { Tuning }
-import ./tests/plain/conflicts { Conflicts }
-import ./tests/plain/picking
-import ./tests/plain/ranks
-import ./tests/plain/relation as relations { Condition, Relation, compares }
 
 // One of :equal, :not_equal, :less, :at_most, :greater and :at_least.
-pub type Comparison = relations.Comparison
+pub type Comparison = comparisons.Comparison
 
 // The positions of the `first` and the `second` record of a violation.
 pub type Pair = listing.Pair
@@ -29,13 +27,15 @@ pub type Violations = listing.Violations
 
 // A forbidden combination of a first and a second record. Two different records violate the rule if
 // they meet all of its conditions.
-pub type Rule<T> { records: [T], relation: Relation, index: Index }
-  claim @relation.first_count == @records.size and @relation.second_count == @records.size
+pub type Rule<T> { records: [T], index: Index }
   tested claim @index.record_count() == @records.size and @index.is_valid()
 
 // What the claims below mean by a violation. Each call that adds a condition says how it changes.
 pub spec fn Rule.is_violation(self, first: Int, second: Int) -> Bool {
-  first != second and @relation.has(first, second)
+  0 <= first < @records.size
+    and 0 <= second < @records.size
+    and first != second
+    and @index.holds(first, second)
 }
 
 // This rule's violations are just those of an earlier one whose records pass a test.
@@ -55,12 +55,12 @@ pub fn Rule.over(records: [T]) -> Rule<T> {
       == (first != second and 0 <= first < records.size and 0 <= second < records.size)
   }
 
-  Rule { records, relation: Relation(records.size), index: Index(records.size, Tuning {}) }
+  Rule { records, index: Index(records.size, Tuning {}) }
 }
 
 // Does the same with other sizes, for the tests.
 internal fn Rule.tuned(records: [T], tuning: Tuning) -> Rule<T> {
-  Rule { records, relation: Relation(records.size), index: Index(records.size, tuning) }
+  Rule { records, index: Index(records.size, tuning) }
 }
 
 // Adds the condition that the two records have the same value in a field.
@@ -68,7 +68,7 @@ pub fn Rule.same<T, K: Key + Copy>(take self, field: fn(T) -> K) -> Rule<T> {
   tested claim result.narrows(old self, (a, b) => field(a) == field(b))
 
   @index.add_same(@records, field)
-  @with_one_field(:equal, ranks.by_equality(@records.map(field)))
+  self
 }
 
 // Adds the condition that the two records have different values in a field.
@@ -76,7 +76,7 @@ pub fn Rule.different<T, K: Key + Copy>(take self, field: fn(T) -> K) -> Rule<T>
   tested claim result.narrows(old self, (a, b) => field(a) != field(b))
 
   @index.add_different(@records, field)
-  @with_one_field(:not_equal, ranks.by_equality(@records.map(field)))
+  self
 }
 
 // Adds the condition that a field is less in the first record than in the second.
@@ -84,7 +84,7 @@ pub fn Rule.less<T, K: Ordered + Key + Copy>(take self, field: fn(T) -> K) -> Ru
   tested claim result.narrows(old self, (a, b) => field(a) < field(b))
 
   @index.add_one_field(@records, field, :rising)
-  @with_one_field(:less, ranks.by_order(@records.map(field)))
+  self
 }
 
 // Adds the condition that a field is greater in the first record than in the second.
@@ -92,7 +92,7 @@ pub fn Rule.greater<T, K: Ordered + Key + Copy>(take self, field: fn(T) -> K) ->
   tested claim result.narrows(old self, (a, b) => field(a) > field(b))
 
   @index.add_one_field(@records, field, :falling)
-  @with_one_field(:greater, ranks.by_order(@records.map(field)))
+  self
 }
 
 // Adds the condition that a field of the first record equals another field of the second.
@@ -100,7 +100,7 @@ pub fn Rule.equal<T, K: Key + Copy>(take self, first: fn(T) -> K, second: fn(T) 
   tested claim result.narrows(old self, (a, b) => first(a) == second(b))
 
   @index.add_equality(@records, first, :equal, second)
-  @with_two_fields(:equal, ranks.by_equality(@records.map(first) + @records.map(second)))
+  self
 }
 
 // Adds the condition that a field of the first record differs from another field of the second.
@@ -112,7 +112,7 @@ pub fn Rule.not_equal<T, K: Key + Copy>(
   tested claim result.narrows(old self, (a, b) => first(a) != second(b))
 
   @index.add_equality(@records, first, :not_equal, second)
-  @with_two_fields(:not_equal, ranks.by_equality(@records.map(first) + @records.map(second)))
+  self
 }
 
 // Adds any comparison between a field of the first record and a field of the second.
@@ -125,7 +125,7 @@ pub fn Rule.compare<T, K: Ordered + Key + Copy>(
   tested claim result.narrows(old self, (a, b) => compares(first(a), comparison, second(b)))
 
   add_comparison(edit @index, @records, first, comparison, second)
-  @with_two_fields(comparison, ranks.by_order(@records.map(first) + @records.map(second)))
+  self
 }
 
 // Does what `compare` does, for floats. As usual, a NaN meets only :not_equal, and -0.0 equals 0.0.
@@ -148,19 +148,7 @@ pub fn Rule.compare_floats(
     record => float_key(second(record)) else -nan,
   )
 
-  values = @records.map(first) + @records.map(second)
-  var ranked = ranks.by_order(values.map(value => if value.is_nan() { 0.0 } else { value }))
-
-  // A NaN goes beyond all the other ranks, at the end where an inequality can't hold.
-  (low, high) = (-1, values.size)
-  (first_nan, second_nan) = if comparison.allows_less { (high, low) } else { (low, high) }
-  for at, value in values {
-    if value.is_nan() {
-      ranked[at] = if at < @records.size { first_nan } else { second_nan }
-    }
-  }
-
-  @with_two_fields(comparison, ranked)
+  self
 }
 
 // Says whether the records at two positions violate the rule, in that order.
@@ -197,7 +185,7 @@ pub fn conflict_counts<T>(rules: [Rule<T>]) -> List<Int> {
   tested claim result.size == rules[0].records.size
   tested claim every record, count in result { count == conflict_count(rules, record) }
 
-  conflicts_of(rules).counts()
+  counting.conflict_counts(indexes_of(rules), rules[0].records.size)
 }
 
 // Returns the positions of some records whose removal leaves no violation of any of the rules. None
@@ -228,28 +216,13 @@ pub fn suspects<T>(rules: [Rule<T>]) -> List<Int> {
     }
   }
 
-  picking.suspects(conflicts_of(rules))
+  if rules.is_empty() { return [] }
+  picking.suspects(indexes_of(rules), rules[0].records.size)
 }
 
-fn conflicts_of<T>(rules: [Rule<T>]) -> Conflicts {
-  tested claim rules.is_empty() or result.record_count == rules[0].records.size
-  tested claim every a: Int, b: Int { result.clash(a, b) == in_conflict(rules, a, b) }
-  tested claim every record: Int { result.count_for(record) == conflict_count(rules, record) }
-
-  var all = Conflicts(if rules.is_empty() { 0 } else { rules[0].records.size })
-  for done, rule in rules {
-    invariant every a: Int, b: Int { all.clash(a, b) == in_conflict(rules[..done], a, b) }
-    invariant every record: Int {
-      all.count_for(record) == conflict_count(rules[..done], record)
-    }
-
-    spec before = all
-    all.add(rule.relation)
-    prove every record: Int {
-      all.count_for(record) == before.count_for(record) + rule.violations_with(record)
-    }
-  }
-
+fn indexes_of<T>(rules: [Rule<T>]) -> List<read Index> {
+  var all = List<read Index>()
+  for rule in rules { all.push(rule.index) }
   all
 }
 
@@ -298,16 +271,4 @@ fn float_key(value: F64) -> Int? {
   if value.is_nan() { return none }
   magnitude = Int(value.abs().bits())
   if value < 0.0 { -magnitude } else { magnitude }
-}
-
-fn Rule.with_one_field(take self, comparison: Comparison, take ranked: List<Int>) -> Rule<T> {
-  @relation.add(Condition { comparison, first_ranks: ranked, second_ranks: ranked })
-  self
-}
-
-// The two fields were ranked together, so `ranked` has all of the first and then all of the second.
-fn Rule.with_two_fields(take self, comparison: Comparison, take ranked: List<Int>) -> Rule<T> {
-  second_ranks = ranked.split_off(@records.size)
-  @relation.add(Condition { comparison, first_ranks: ranked, second_ranks })
-  self
 }

@@ -4,6 +4,7 @@ import ./index as indexes { Index }
 import ./search as searching { Search }
 import ./shards { Shard }
 import ./tuning { Tuning }
+import ./packed { Packed }
 
 pub fn count(index: Index) -> Int {
   parallel.map(index.shards, shard => count_in(shard, index.tuning)).sum()
@@ -17,4 +18,46 @@ fn count_in(shard: Shard, tuning: Tuning) -> Int {
   }
 
   total
+}
+
+// Returns the number of violations that each record is in, under all of the rules.
+pub fn conflict_counts(indexes: [read Index], record_count: Size) -> List<Int> {
+  var totals = List.filled(record_count, 0)
+  for index in indexes {
+    counts = parallel.map(index.shards, shard => counts_by_member(shard, index.tuning))
+    totals.parallel_chunks(index.tuning.batch_size(), (start, edit batch) => {
+      for number, shard in index.shards {
+        own_counts = counts[number]
+        shard.for_records_in(
+          start,
+          batch.size,
+          (member, offset) => batch[offset] += own_counts.get(member),
+        )
+      }
+    })
+  }
+
+  totals
+}
+
+fn counts_by_member(shard: Shard, tuning: Tuning) -> Packed {
+  var counts = List.filled(shard.size(), 0)
+  tally(shard, tuning, _ => true, _ => true, edit counts)
+  Packed.of(counts).pick(shard.slots.unpack(0, shard.size()))
+}
+
+// Adds to each slot's count the violations that it's in, of those whose first and second are
+// wanted.
+pub inline fn tally(
+  shard: Shard,
+  tuning: Tuning,
+  may_be_first: fn(Int) -> Bool,
+  may_be_second: fn(Int) -> Bool,
+  edit counts: [Int],
+) {
+  var search = Search(tuning)
+  for group in shard.groups {
+    for slot in search.add_group(shard, group, may_be_first, may_be_second) { counts[slot] -= 2 }
+    while search.next() is some(panel) { panel.tally(edit counts) }
+  }
 }

@@ -3,6 +3,7 @@
 //
 // A caller's `field` may have effects, so it's called on the caller's thread, once for each record
 // in order. The rest of the work is done shard by shard, on all cores.
+import parallel
 import ./conditions { Wanted }
 import ./narrowing { Direction }
 import ./packed { Packed }
@@ -42,6 +43,24 @@ pub fn Index.holds(self, first: Int, second: Int) -> Bool {
   shard != no_shard and shard == @shard_of[second] and @shards[shard].holds(first, second)
 }
 
+// Returns the index for just some records, numbered by their places in that ascending list.
+pub fn Index.only(self, records: [Int]) -> Index {
+  var places = @shards.map(_ => List<Int>())
+  for place, record in records {
+    if @shard_of[record] != no_shard { places[@shard_of[record]].push(place) }
+  }
+
+  places.retain(own => not own.is_empty())
+  shards = parallel.map(places, own => {
+    own_records = own.map(place => records[place])
+    @shards[@shard_of[own_records[0]]].only(own_records, own)
+  })
+
+  var index = Index { shard_of: List.filled(records.size, u8(0)), shards, tuning: @tuning }
+  index.find_shards()
+  index
+}
+
 pub inline fn Index.add_same<T, K: Key + Copy>(edit self, records: [T], field: fn(T) -> K) {
   if not @is_whole() {
     labels = @deal_labels(records, field)
@@ -55,7 +74,7 @@ pub inline fn Index.add_same<T, K: Key + Copy>(edit self, records: [T], field: f
     seen.position_or_insert(field(records[at]), ())
   })
 
-  @shards = spread(labels, seen.size, @tuning.shard_size)
+  @shards = spread(labels, seen.size, @tuning)
   @find_shards()
 }
 
@@ -166,16 +185,12 @@ inline fn Index.narrow(edit self, add: pure fn(Int, edit Shard)) {
 
 fn Index.member_count(self) -> Int { @shards.sum(shard => Int(shard.size())) }
 
-// Works out `shard_of` again, after some records have been left out.
+// Works out `shard_of` from the shards.
 fn Index.find_shards(edit self) {
-  @shard_of.parallel_chunks(8 * Int(@tuning.shard_size), (start, edit chunk) => {
-    chunk.fill(no_shard)
+  @shard_of.parallel_chunks(@tuning.batch_size(), (start, edit batch) => {
+    batch.fill(no_shard)
     for number, shard in @shards {
-      for member in shard.records.count_below(start)..shard.records.count_below(
-        start + chunk.size
-      ) {
-        chunk[shard.records.get(member) - start] = u8(number)
-      }
+      shard.for_records_in(start, batch.size, (_, offset) => batch[offset] = u8(number))
     }
   })
 }

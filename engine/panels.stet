@@ -96,3 +96,33 @@ pub fn Panel.select(self, span: Span, items: [Int], edit selected: List<Int>) {
 
   selected.truncate(found)
 }
+
+// Adds to each slot's count the number of matches that it's in.
+pub simd fn Panel.tally(self, edit counts: [Int]) {
+  var by_other = List.filled(@others.size + 1, 0)
+  if @is_exact() {
+    for span in @spans {
+      counts[span.pivot] += span.end - span.start
+      by_other[span.start] += 1
+      by_other[span.end] -= 1
+    }
+
+    var open_spans = 0
+    for at, other in @others {
+      open_spans += by_other[at]
+      counts[other] += open_spans
+    }
+
+    return
+  }
+
+  var flags = List<u8>()
+  for span in @spans {
+    @flag_matches(span, edit flags)
+    counts[span.pivot] += flags.count(flag => flag == 1)
+    edit in_span = by_other[span.start..span.start + flags.size]
+    for at, flag in flags { in_span[at] += flag }
+  }
+
+  for at, other in @others { counts[other] += by_other[at] }
+}

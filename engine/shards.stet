@@ -95,6 +95,36 @@ pub fn Shard.records_by_slot(self) -> List<Int> {
   records
 }
 
+// Calls `visit` with each member that's among `size` records from `start`, and its offset from
+// there.
+pub inline fn Shard.for_records_in(self, start: Size, size: Size, visit: fn(Int, Int)) {
+  for member in @records.count_below(start)..@records.count_below(start + size) {
+    visit(member, @records.get(member) - start)
+  }
+}
+
+// Returns a shard with just some of the records, which get new numbers. Both lists are ascending.
+pub fn Shard.only(self, records: [Int], new_numbers: [Int]) -> Shard {
+  old_slots = records.map(record => @slot_of(record))
+  var members = List.filled_by(records.size, member => member)
+  members.sort_by_int(member => old_slots[member])
+  order = members.map(member => old_slots[member])
+
+  var slots = List.filled(records.size, 0)
+  for slot, member in members { slots[member] = slot }
+
+  var groups = List<Group>(), start = 0
+  while start < order.size {
+    group = @groups[@group_at(order[start])]
+    end = order.partition_point(slot => slot < group.end)
+    groups.push(Group { start, end })
+    start = end
+  }
+
+  conditions = @conditions.map(condition => condition.pick(order))
+  Shard { records: Packed.of(new_numbers), slots: Packed.of(slots), groups, conditions }
+}
+
 // Moves the record in slot `order[at]` to slot `at`, and drops those that aren't listed.
 pub fn Shard.rearrange(edit self, order: [Int], take groups: List<Group>) {
   @groups = groups

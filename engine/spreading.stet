@@ -5,14 +5,15 @@
 import parallel
 import ./packed { Packed }
 import ./shards { Shard }
+import ./tuning { Tuning }
 
 // A shard's number has to fit in a byte, with a value to spare.
 const most_shards = 128
 
 // Makes a group of the records that have each label. The low bits of a label choose its shard.
-pub fn spread(labels: Packed, label_count: Size, shard_size: Size) -> List<Shard> {
-  (size, batch_size) = (labels.size(), 4 * shard_size)
-  bits = min(size / shard_size, 2 * label_count).clamp(1, most_shards).bit_width() - 1
+pub fn spread(labels: Packed, label_count: Size, tuning: Tuning) -> List<Shard> {
+  (size, batch_size) = (labels.size(), tuning.batch_size())
+  bits = min(size / tuning.shard_size, 2 * label_count).clamp(1, most_shards).bit_width() - 1
   batches = parallel.filled_by(size.ceil_div(batch_size), number => {
     start = number * batch_size
     Batch.of(labels, start, min(batch_size, size - start), bits)

@@ -5,3 +5,6 @@ pub data Tuning {
   // With so few slots on one side of a block, testing each pair is quicker than dividing it.
   few: u8 = 64,
 } where shard_size > 0 and few > 0
+
+// How many records to give each pass of a parallel loop over the whole list.
+pub fn Tuning.batch_size(self) -> Size { 4 * Int(@shard_size) }
