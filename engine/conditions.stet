@@ -58,6 +58,10 @@ pub fn Condition.test(self, role: Role) -> Test {
   }
 }
 
+pub inline fn Test.passes(self, pivot: Int, other: Int) -> Bool {
+  @wanted.allows(@pivot_ranks.get(pivot), @other_ranks.get(other))
+}
+
 table flipped(wanted: Wanted) -> Wanted {
   :equal     => :equal
   :not_equal => :not_equal

@@ -1,9 +1,10 @@
 // Adds a condition to a shard. In each call, `values` has one or two fields for each member in
 // turn.
+import ./chains
 import ./conditions { Condition, Wanted }
 import ./packed { Packed }
 import ./ranks as ranking { Entry, sorted_entries }
-import ./shards { Group, Shard }
+import ./shards { Chain, Group, Shard }
 
 // Which way an inequality goes, from the first record's value to the second's.
 pub type Direction = rising | falling
@@ -22,7 +23,7 @@ pub fn split(edit shard: Shard, values: [Int]) {
     }
   }
 
-  shard.rearrange(order, groups)
+  settle(edit shard, groups, order)
 }
 
 // Adds a condition whose values are ranks already.
@@ -121,5 +122,31 @@ fn flip(edit ranks: [Int]) {
 // `order` has each group's slots in order of their first ranks in the condition.
 fn add_in_order(edit shard: Shard, take condition: Condition, order: [Int]) {
   shard.conditions.push(condition)
-  shard.rearrange(order, shard.groups)
+  settle(edit shard, shard.groups, order)
+}
+
+// Puts the slots in a new order, which `groups` refers to, and looks for a chain in each group that
+// has none. Records that this shows to be in no violation are dropped.
+fn settle(edit shard: Shard, groups: [Group], order: [Int]) {
+  var kept = List<Int>(), kept_groups = List<Group>()
+  kept.reserve(order.size)
+  for group in groups {
+    (start, slots) = (kept.size, order[group.start..group.end])
+    var chain: Chain? = none
+    if group.chain is some(known) {
+      // A further condition can't add a match, so the chain stays, and so does its order.
+      for slot in group.start..group.end { kept.push(slot) }
+      chain = Chain { ..known, end: start + known.end - group.start }
+    } else if chains.find(shard.conditions, slots) is some(found) {
+      found.keep_reached(shard.conditions, edit kept)
+      chain = Chain { shape: found.shape, end: kept.size }
+      kept.extend(found.strays)
+    } else {
+      kept.extend(slots)
+    }
+
+    if kept.size > start { kept_groups.push(Group { start, end: kept.size, chain }) }
+  }
+
+  shard.rearrange(kept, kept_groups)
 }

@@ -37,6 +37,12 @@ pub fn Panel.new(
 // Whether every pair of every span is a match.
 pub fn Panel.is_exact(self) -> Bool { @checks.is_empty() }
 
+pub fn Panel.pairs_to_check(self) -> Int {
+  if @is_exact() { 0 } else { @pair_count() }
+}
+
+fn Panel.pair_count(self) -> Int { @spans.sum(span => span.end - span.start) }
+
 // Leaves a flag for each pair of a span, which is 1 for a match and otherwise 0.
 pub simd fn Panel.flag_matches(self, span: Span, edit flags: List<u8>) {
   flags.clear()
@@ -70,7 +76,7 @@ inline fn clear_misses<N: Number>(wanted: Wanted, pivot_rank: N?, ranks: [N], ed
 }
 
 pub simd fn Panel.count(self) -> Int {
-  if @is_exact() { return @spans.sum(span => span.end - span.start) }
+  if @is_exact() { return @pair_count() }
 
   var total = 0, flags = List<u8>()
   for span in @spans {

@@ -1,8 +1,9 @@
 // Finds the matching pairs in a group, without looking at each pair.
 //
-// Halving a block of pairs at a rank settles one test for all the pairs across the cut. The last
-// test is left for a sweep.
-import ./conditions { Test }
+// A chain's matches are read off its strays' spans. For the other pairs, halving a block of pairs
+// at a rank settles one test for all the pairs across the cut. The last test is left for a sweep.
+import ./chains { Shape }
+import ./conditions { Role, Test }
 import ./packed { Packed }
 import ./panels { Panel, Span }
 import ./shards { Group, Shard }
@@ -28,10 +29,57 @@ pub inline fn Search.add_group(
 ) -> List<Int> {
   from shard
 
-  firsts = slots_where(group.start, group.end, may_be_first)
+  var start = group.start
+  if group.chain is some(chain) {
+    panels = [
+      chain_panel(
+        shard,
+        chain.shape,
+        :first,
+        slots_where(chain.end, group.end, may_be_first),
+        slots_where(group.start, chain.end, may_be_second),
+      ),
+      chain_panel(
+        shard,
+        chain.shape,
+        :second,
+        slots_where(chain.end, group.end, may_be_second),
+        slots_where(group.start, chain.end, may_be_first),
+      ),
+    ]
+
+    // With too many pairs left to check, it's quicker to search the group as if it had no chain.
+    if panels.sum(panel => panel.pairs_to_check())
+        <= (group.end - group.start) * @tuning.checks_per_record {
+      for panel in take panels { @ready.push(panel) }
+      start = chain.end
+    }
+  }
+
+  firsts = slots_where(start, group.end, may_be_first)
   own_matches = firsts.filter(slot => may_be_second(slot) and shard.matches(slot, slot))
-  @add_pairs(shard, firsts, slots_where(group.start, group.end, may_be_second))
+  @add_pairs(shard, firsts, slots_where(start, group.end, may_be_second))
   own_matches
+}
+
+// Returns the matches between some strays and what's wanted of their chain.
+fn chain_panel(
+  shard: Shard,
+  shape: Shape,
+  role: Role,
+  strays: [Int],
+  take chain: List<Int>,
+) -> Panel {
+  from shard
+
+  var tests = List<Test>()
+  for at, condition in shard.conditions {
+    if not shape.settles(at) { tests.push(condition.test(role)) }
+  }
+
+  spans = shape.spans(shard.conditions, role, strays, chain)
+  if spans.is_empty() { chain.clear() }
+  Panel(role, chain, spans, tests)
 }
 
 inline fn slots_where(start: Size, end: Size, is_wanted: fn(Int) -> Bool) -> List<Int> {

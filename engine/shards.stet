@@ -3,11 +3,15 @@
 // A *group* is the records that agree on every field that the rule wants to be the same. A shard
 // numbers its records in two ways. *Members* are in the order of the caller's list, and *slots* go
 // group by group.
+import ./chains { Shape }
 import ./conditions { Condition }
 import ./packed { Packed }
 
 // The slots from `start` up to `end`.
-pub data Group { start: Size, end: Size }
+pub data Group { start: Size, end: Size, chain: Chain? = none }
+
+// A group's chain has its slots up to `end`, and the strays come after.
+pub data Chain { shape: Shape, end: Size }
 
 pub data Shard {
   records: Packed,  // By member.
@@ -28,6 +32,13 @@ pub spec fn Shard.is_valid(self) -> Bool {
     and every condition in @conditions {
       condition.first_ranks.size() == size and condition.second_ranks().size() == size
     }
+    and every group in @groups { @has_valid_chain(group) }
+}
+
+spec fn Shard.has_valid_chain(self, group: Group) -> Bool {
+  chain = group.chain else return true
+  group.start <= chain.end <= group.end
+    and chain.shape.describes(@conditions, group.start, chain.end)
 }
 
 // Returns a shard with every record in one group.
@@ -117,7 +128,12 @@ pub fn Shard.only(self, records: [Int], new_numbers: [Int]) -> Shard {
   while start < order.size {
     group = @groups[@group_at(order[start])]
     end = order.partition_point(slot => slot < group.end)
-    groups.push(Group { start, end })
+    chain = group.chain.map(whole => Chain {
+      ..whole,
+      end: order.partition_point(slot => slot < whole.end),
+    })
+
+    groups.push(Group { start, end, chain })
     start = end
   }
 

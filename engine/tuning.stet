@@ -4,6 +4,8 @@ pub data Tuning {
   shard_size: u16 = 8192,
   // With so few slots on one side of a block, testing each pair is quicker than dividing it.
   few: u8 = 64,
+  // Searching a group costs about as much as checking this many pairs for each of its records.
+  checks_per_record: u16 = 2048,
 } where shard_size > 0 and few > 0
 
 // How many records to give each pass of a parallel loop over the whole list.

@@ -1,8 +1,8 @@
 // Runs the package and the model on the same random tables and rules.
 import random
 import ../engine/tuning { Tuning }
-import ../forbidden { Rule }
-import ./model { Clause, Row }
+import ../forbidden { Comparison, Rule }
+import ./model { Clause, Column, Row }
 
 // Tables are large enough to be split several times. The fewer values they have, the more tie.
 type RowCount = Int where 0 <= it <= 120
@@ -16,7 +16,7 @@ fn Table.rows(self) -> List<Row> {
 
 // The usual sizes, or ones that treat a small table as they would a large one.
 fn tuning_of(is_scaled_down: Bool) -> Tuning {
-  if is_scaled_down { Tuning { shard_size: 4, few: 2 } } else { Tuning {} }
+  if is_scaled_down { Tuning { shard_size: 4, few: 2, checks_per_record: 2 } } else { Tuning {} }
 }
 
 // Uses the most specific call for each clause, so that all of them are tried.
@@ -93,4 +93,76 @@ test "several rules together agree with the model" (table: Table, drafts: [Draft
       table.is_scaled_down,
     )
   }
+}
+
+// Random tables seldom have long chains, so these are tidy but for a few mistakes. A row has a
+// group, and two columns that follow one line.
+type Small = Int where 0 <= it <= 4
+
+data TidyTable {
+  size: RowCount,
+  steps: ValueCount,
+  slope: Small,
+  noise: Small,
+  mistakes: Small,
+  seed: u32,
+}
+
+fn TidyTable.rows(self) -> List<Row> {
+  var rng = random.new(@seed)
+  var rows: List<Row> = List.filled_by(@size, at => {
+    step = 4 * (if @steps > 30 { at } else { rng.below(@steps) })
+    [rng.below(3), step, (@slope - 2).sign() * step + rng.below(@noise / 2 + 1) + @slope % 2]
+  })
+
+  for edit row in rows {
+    if rng.below(40) < @mistakes { row[1 + rng.below(2)] += rng.below(100) - 50 }
+  }
+
+  rng.shuffle(edit rows)
+  rows
+}
+
+// Each of these is rarely met in some kind of tidy table.
+type Pattern = inversion | agreement | overlap | odd_one_out
+
+fn Pattern.clauses(self, allows_tie: [Bool; 2]) -> List<Clause> {
+  below = allows_tie.map(allows => if allows { Comparison.at_most } else { :less })
+  above = if allows_tie[1] { Comparison.at_least } else { :greater }
+  match self {
+    :inversion => [clause_of(1, below[0], 1), clause_of(2, above, 2)]
+    :agreement => [clause_of(1, below[0], 1), clause_of(2, below[1], 2)]
+    :overlap => [clause_of(1, below[0], 2), clause_of(2, above, 1)]
+    :odd_one_out => [clause_of(2, :not_equal, 2)]
+  }
+}
+
+fn clause_of(first: Column, comparison: Comparison, second: Column) -> Clause {
+  Clause { first, comparison, second }
+}
+
+// A pattern, and any other clause to put somewhere in it.
+data Audit {
+  pattern: Pattern,
+  allows_tie: [Bool; 2],
+  is_grouped: Bool,
+  extra: Clause?,
+  extra_at: Small,
+}
+
+fn Audit.clauses(self) -> List<Clause> {
+  var clauses = @pattern.clauses(@allows_tie)
+  if @is_grouped { clauses.insert(0, clause_of(0, :equal, 0)) }
+  if @extra is some(extra) { clauses.insert(min(@extra_at, clauses.size), extra) }
+  clauses
+}
+
+test "rules agree with the model when few records are wrong" (
+  table: TidyTable,
+  audits: [Audit; 2],
+  is_scaled_down: Bool,
+) {
+  (first, second) = (audits[0].clauses(), audits[1].clauses())
+  check_rule(table.rows(), first, is_scaled_down)
+  check_rules(table.rows(), [first, second], is_scaled_down)
 }
