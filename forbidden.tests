@@ -158,3 +158,12 @@ test "tuples, times and decimals can be compared" {
 
   expect rule.violations().list() == [Pair { first: 0, second: 1 }]
 }
+
+test "records that can't be in a violation are dropped from the index" {
+  numbers = List.filled_by(100, n => n)
+  odd_one_out = Rule.over(numbers).same(n => n / 10).different(n => n == 42)
+  expect odd_one_out.index.shards.sum(shard => Int(shard.size())) == 10
+
+  one_swap = Rule.over(numbers).greater(n => n).less(n => if n / 2 == 21 { n ^ 1 } else { n })
+  expect one_swap.index.shards.sum(shard => Int(shard.size())) == 2
+}

@@ -37,6 +37,7 @@ pub fn add_ranked(edit shard: Shard, wanted: Wanted, values: [Int], field_count:
   }
 
   shard.conditions.push(Condition { wanted, first_ranks, own_second_ranks })
+  settle(edit shard, shard.groups, List.filled_by(members.size, slot => slot))
 }
 
 // Adds a strict inequality on one field.
