@@ -101,7 +101,7 @@ pub inline fn Index.add_equality<T, K: Key + Copy>(
   @narrow((at, edit shard) => narrowing.add_ranked(edit shard, wanted, labels[at], 2))
 }
 
-pub inline fn Index.add_one_field<T, K: Ordered>(
+pub inline fn Index.add_one_field<T, K: Ordered + Copy>(
   edit self,
   records: [T],
   field: fn(T) -> K,
@@ -116,7 +116,7 @@ pub inline fn Index.add_one_field<T, K: Ordered>(
   @narrow((at, edit shard) => narrowing.add_one_field(edit shard, direction, values[at]))
 }
 
-pub inline fn Index.add_two_fields<T, K: Ordered>(
+pub inline fn Index.add_two_fields<T, K: Ordered + Copy>(
   edit self,
   records: [T],
   first: fn(T) -> K,

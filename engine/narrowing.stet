@@ -41,13 +41,13 @@ pub fn add_ranked(edit shard: Shard, wanted: Wanted, values: [Int], field_count:
 }
 
 // Adds a strict inequality on one field.
-pub fn add_one_field<K: Ordered>(edit shard: Shard, direction: Direction, values: [K]) {
+pub fn add_one_field<K: Ordered + Copy>(edit shard: Shard, direction: Direction, values: [K]) {
   members = shard.members_by_slot()
   var order = List.filled(members.size, 0), ranks = List.filled(members.size, 0)
   for group in shard.groups {
     entries = sorted_entries(group.end - group.start, at => {
       slot = likely_slot(group, direction, at)
-      Entry<K> { value: values[members[slot]], place: slot }
+      Entry { value: values[members[slot]], place: slot }
     })
 
     ranking.rank(entries, edit ranks)
@@ -63,7 +63,7 @@ pub fn add_one_field<K: Ordered>(edit shard: Shard, direction: Direction, values
 }
 
 // Adds an inequality between two fields.
-pub fn add_two_fields<K: Ordered>(
+pub fn add_two_fields<K: Ordered + Copy>(
   edit shard: Shard,
   direction: Direction,
   allows_tie: Bool,
@@ -75,12 +75,12 @@ pub fn add_two_fields<K: Ordered>(
   for group in shard.groups {
     firsts = sorted_entries(group.end - group.start, at => {
       slot = likely_slot(group, direction, at)
-      Entry<K> { value: values[members[slot] * 2], place: slot }
+      Entry { value: values[members[slot] * 2], place: slot }
     })
 
     seconds = sorted_entries(firsts.size, at => {
       slot = firsts[at].place
-      Entry<K> { value: values[members[slot] * 2 + 1], place: slot }
+      Entry { value: values[members[slot] * 2 + 1], place: slot }
     })
 
     write_order(firsts, direction, edit order[group.start..group.end])

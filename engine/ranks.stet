@@ -1,16 +1,46 @@
 // Replaces values of any ordered type with integers that compare as they do.
+import ./runs { long_run }
 
 // A value, and the place that its rank goes in.
-pub data Entry<K> { value: read K, place: Int }
+pub data Entry<K> { value: K, place: Int }
 
-// Returns `entry_at(0)` to `entry_at(size - 1)` in order of their values. Ties keep their order.
-pub inline fn sorted_entries<K: Ordered>(
+// Returns `entry_at(0)` to `entry_at(size - 1)` in order of their values. Ties keep their order. If
+// most are in order already, only the rest are sorted.
+pub inline fn sorted_entries<K: Ordered + Copy>(
   size: Size,
   entry_at: fn(Int) -> Entry<K>,
 ) -> List<Entry<K>> {
   var entries = List.filled_by(size, entry_at)
-  entries.sort_with((a, b) => a.value < b.value)
-  entries
+  (run, rest) = long_run(size, size / 8, (a, b) => entries[a].value <= entries[b].value) else {
+    entries.sort_by(entry => entry.value)
+    return entries
+  }
+
+  if rest.is_empty() { entries } else { merged(entries, run, rest) }
+}
+
+// `run` and `rest` are positions in `entries`, and the run's are in order of their values.
+fn merged<K: Ordered + Copy>(
+  entries: [Entry<K>],
+  run: [Int],
+  take rest: List<Int>,
+) -> List<Entry<K>> {
+  rest.sort_with((a, b) => is_before(entries, a, b))
+  var sorted = List<Entry<K>>(), left = run
+  sorted.reserve(entries.size)
+  for next in rest {
+    count = left.partition_point(at => is_before(entries, at, next))
+    for at in left[..count] { sorted.push(entries[at]) }
+    sorted.push(entries[next])
+    left = left[count..]
+  }
+
+  for at in left { sorted.push(entries[at]) }
+  sorted
+}
+
+fn is_before<K: Ordered>(entries: [Entry<K>], a: Int, b: Int) -> Bool {
+  if a < b { entries[a].value <= entries[b].value } else { entries[a].value < entries[b].value }
 }
 
 // Gives each of some sorted entries the number of different values below it.

@@ -1,4 +1,4 @@
-fn in_order<K: Ordered>(values: [K]) -> List<Entry<K>> {
+fn in_order<K: Ordered + Copy>(values: [K]) -> List<Entry<K>> {
   sorted_entries(values.size, place => Entry<K> { value: values[place], place })
 }
 
@@ -25,4 +25,13 @@ test "two lists are ranked against each other" (
       expect (left_ranks[a] < right_ranks[b]) == (left < right or (allows_tie and left == right))
     }
   }
+}
+
+test "values that are nearly in order are sorted, and ties keep their order" (
+  changes: [(u8, Digit); 4],
+) {
+  var values = List.filled_by(100, at => at / 10)
+  for (at, value) in changes { values[at % 100] = value }
+  expect in_order(values).map(entry => entry.place)
+    == List.filled_by(100, at => at).sorted_by(at => values[at])
 }
