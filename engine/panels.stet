@@ -132,3 +132,25 @@ pub simd fn Panel.tally(self, edit counts: [Int]) {
 
   for at, other in @others { counts[other] += by_other[at] }
 }
+
+// Marks each slot that matches one with a lower turn.
+pub simd fn Panel.mark_preceded(self, turns: [Int], edit is_preceded: [Bool]) {
+  other_turns = @others.map(other => turns[other])
+  var marks = List.filled(@others.size, u8(0)), flags = List<u8>()
+  for span in @spans {
+    @flag_matches(span, edit flags)
+    (turn, span_turns) = (turns[span.pivot], other_turns[span.start..span.start + flags.size])
+    edit span_marks = marks[span.start..span.start + flags.size]
+    var pivot_mark = u8(0)
+    for at, flag in flags {
+      span_marks[at] |= flag & u8(turn < span_turns[at])
+      pivot_mark |= flag & u8(span_turns[at] < turn)
+    }
+
+    is_preceded[span.pivot] |= pivot_mark == 1
+  }
+
+  for at, mark in marks {
+    if mark == 1 { is_preceded[@others[at]] = true }
+  }
+}

@@ -6,6 +6,7 @@
 import parallel
 import ./counting
 import ./index as indexing { Index }
+import ./search as searching { Search }
 import ./shards { Shard }
 import ./tuning { Tuning }
 
@@ -18,7 +19,14 @@ type Side = early | late | dropped
 // Returns the suspects, starting with those that have the most conflicts.
 pub fn suspects(indexes: [read Index], record_count: Size) -> List<Int> {
   counts = counting.conflict_counts(indexes, record_count)
-  var found = in_turn(losers(indexes, counts), counts)
+  var found = in_turn(
+    if is_sparse(counts, indexes[0].tuning) {
+      losers_when_sparse(indexes, counts)
+    } else {
+      losers(indexes, counts)
+    },
+    counts,
+  )
   found.reverse()
   found
 }
@@ -37,10 +45,47 @@ fn losers(indexes: [read Index], counts: [Int]) -> List<Int> {
   var sides = halves(counts)
   var found = losers_within(indexes, counts, sides, :early)
   for record in found { sides[record] = :dropped }
+  found + late_losers(indexes, counts, sides)
+}
 
+// Does the same, by first looking at every violation. A record whose turn comes before those of all
+// that it conflicts with is sure to be kept, and such records usually rule out nearly all the rest.
+fn losers_when_sparse(indexes: [read Index], counts: [Int]) -> List<Int> {
+  var sides = List.filled(counts.size, Side.early)
+  for index in indexes {
+    for records in parallel.map(index.shards, shard => preceded_in(shard, index.tuning, counts)) {
+      for record in records { sides[record] = :late }
+    }
+  }
+
+  late_losers(indexes, counts, sides)
+}
+
+// Whether there are few enough violations to look at each, and to number the turns with Ints.
+fn is_sparse(counts: [Int], tuning: Tuning) -> Bool {
+  limit = counts.size * tuning.checks_per_record
+  total = parallel.reduce(counts, i128(0), (sum, count) => sum + count, (a, b) => a + b)
+  total <= limit and (total + 1) * counts.size <= Int.max_value()
+}
+
+// Returns the shard's records that conflict with one whose turn comes earlier.
+fn preceded_in(shard: Shard, tuning: Tuning, counts: [Int]) -> List<Int> {
+  records = shard.records_by_slot()
+  turns = records.map(record => counts[record] * counts.size + record)
+  var is_preceded = List.filled(records.size, false), search = Search(tuning)
+  for group in shard.groups {
+    _ = search.add_group(shard, group, _ => true, _ => true)
+    while search.next() is some(panel) { panel.mark_preceded(turns, edit is_preceded) }
+  }
+
+  records_where(records, slot => is_preceded[slot])
+}
+
+// Returns the late records that aren't kept, given that all of the early ones are.
+fn late_losers(indexes: [read Index], counts: [Int], take sides: List<Side>) -> List<Int> {
   ruled_out = in_conflict(indexes, sides, :late, :early)
   for record in ruled_out { sides[record] = :dropped }
-  found + ruled_out + losers_within(indexes, counts, sides, :late)
+  ruled_out + losers_within(indexes, counts, sides, :late)
 }
 
 // Returns the losers among just one side's records. Those with no conflict there are all kept.
@@ -115,9 +160,13 @@ fn in_conflict_in(
     )
   }
 
+  records_where(records, slot => (counts[slot] > 0) & (own_sides[slot] == side))
+}
+
+fn records_where(records: [Int], is_wanted: fn(Int) -> Bool) -> List<Int> {
   var found = List<Int>()
-  for slot, count in counts {
-    if (count > 0) & (own_sides[slot] == side) { found.push(records[slot]) }
+  for slot, record in records {
+    if is_wanted(slot) { found.push(record) }
   }
 
   found

@@ -8,7 +8,7 @@ import ./shards { Shard }
 import ./tuning { Tuning }
 
 // A shard's number has to fit in a byte, with a value to spare.
-const most_shards = 128
+const most_shards = 64
 
 // Makes a group of the records that have each label. The low bits of a label choose its shard.
 pub fn spread(labels: Packed, label_count: Size, tuning: Tuning) -> List<Shard> {

@@ -9,4 +9,4 @@ pub data Tuning {
 } where shard_size > 0 and few > 0
 
 // How many records to give each pass of a parallel loop over the whole list.
-pub fn Tuning.batch_size(self) -> Size { 4 * Int(@shard_size) }
+pub fn Tuning.batch_size(self) -> Size { 8 * Int(@shard_size) }
