@@ -1,9 +1,9 @@
 // When few records are wrong, most of a group can be lined up in a *chain*, no two of whose slots
 // match. Every violation then involves one of the rest, its *strays*, and the part of the chain
 // that a stray can match is a single span.
-import ./conditions as conditioning { Condition, Role, Test }
+import ./conditions as conditioning { Condition, Role, Test, Wanted }
 import ./panels { Span }
-import ./runs { long_run }
+import ./runs { Gap, find_gaps, outside }
 
 // Why a chain has no matches, with the positions of the conditions that rule them out.
 // - `level`: all of its ranks tie in a condition that wants them to differ.
@@ -37,57 +37,81 @@ spec fn is_step_up(condition: Condition, from: Int, to: Int) -> Bool {
 
 pub data Found { shape: Shape, chain: List<Int>, strays: List<Int> }
 
-// Looks for a chain that the newest condition has made, and that has most of a group's slots. If
-// that's an inequality, the slots should be in order of their ranks in it.
-pub fn find(conditions: [Condition], slots: [Int]) -> Found? {
-  (newest, last) = (try conditions.last(), conditions.size - 1)
-  if newest.wanted is :not_equal {
-    return with_ranks(newest, slots, (first, second) => {
-      line_up(
-        :level(last),
-        slots,
-        (a, b) => (first[a] == first[b]) & (first[a] == second[b]) & (first[b] == second[a]),
-      )
-    })
+// Looks for the chains that a shard's newest condition has made.
+pub type Finder { order: [Int], newest: Column?, earlier: List<Column> = [] }
+
+// A condition's position, and its ranks for the slots in the finder's order.
+data Column { at: Size, wanted: Wanted, first: List<Int>, own_second: List<Int>? }
+
+// `order` lists the slots group by group. If the newest condition is an inequality, each group's
+// should be in order of their ranks in it.
+pub fn Finder.new(conditions: [Condition], order: [Int]) -> Finder {
+  from order
+
+  var finder = Finder { order, newest: none }
+  wanted = conditions.last()?.wanted else return finder
+  last = conditions.size - 1
+  for at in reverse 0..last {
+    if wanted is :less and conditions[at].wanted is :less {
+      finder.earlier.push(Column.of(conditions, at, order))
+    }
   }
 
-  for at, earlier in reverse conditions[..last] {
-    if newest.wanted is :less and earlier.wanted is :less {
-      if take find_slope(:slope(last, at), newest, earlier, slots) is some(found) { return found }
-    }
+  if wanted is :not_equal or not finder.earlier.is_empty() {
+    finder.newest = Column.of(conditions, last, order)
+  }
+
+  finder
+}
+
+fn Column.of(conditions: [Condition], at: Size, order: [Int]) -> Column {
+  Column {
+    at,
+    wanted: conditions[at].wanted,
+    first: conditions[at].first_ranks.gather(order),
+    own_second: conditions[at].own_second_ranks.map(ranks => ranks.gather(order)),
+  }
+}
+
+// Looks for a chain that has most of the slots from `start` up to `end` in the order.
+pub fn Finder.find(self, start: Size, end: Size) -> Found? {
+  newest = try @newest
+  (slots, up) = (@order[start..end], newest.part(start, end))
+  most_strays = slots.size / 4
+  if newest.wanted is :not_equal {
+    gaps = try find_gaps(slots.size, most_strays, (a, b) => up.is_level(a, b))
+    return Found.of(:level(newest.at), slots, gaps)
+  }
+
+  for column in @earlier {
+    down = column.part(start, end)
+    found = find_gaps(slots.size, most_strays, (a, b) => up.steps_up(a, b) & down.steps_up(b, a))
+    if found is some(gaps) { return Found.of(:slope(newest.at, column.at), slots, gaps) }
   }
 
   none
 }
 
-fn find_slope(shape: Shape, rising: Condition, falling: Condition, slots: [Int]) -> Found? {
-  with_ranks(rising, slots, (up_first, up_second) => {
-    with_ranks(falling, slots, (down_first, down_second) => {
-      line_up(shape, slots, (a, b) => {
-        never_falls(up_first, up_second, a, b) & never_falls(down_first, down_second, b, a)
-      })
-    })
-  })
+data Ranks { first: [Int], second: [Int] }
+
+inline fn Column.part(self, start: Size, end: Size) -> Ranks {
+  second = if @own_second is some(own) { own[start..end] } else { @first[start..end] }
+  Ranks { first: @first[start..end], second }
+}
+
+inline fn Ranks.is_level(self, a: Int, b: Int) -> Bool {
+  (@first[a] == @first[b]) & (@second[a] == @second[b]) & (@second[a] == @first[b])
 }
 
 // Whether neither rank falls from `a` to `b`, and the pair (b, a) fails the inequality.
-inline fn never_falls(first: [Int], second: [Int], a: Int, b: Int) -> Bool {
-  (first[a] <= first[b]) & (second[a] <= second[b]) & (second[a] <= first[b])
+inline fn Ranks.steps_up(self, a: Int, b: Int) -> Bool {
+  (@first[a] <= @first[b]) & (@second[a] <= @second[b]) & (@second[a] <= @first[b])
 }
 
-// Passes `f` the slots' ranks as firsts and as seconds.
-inline fn with_ranks(condition: Condition, slots: [Int], f: fn([Int], [Int]) -> Found?) -> Found? {
-  first = condition.first_ranks.gather(slots)
-  match condition.own_second_ranks {
-    some(ranks) => f(first, ranks.gather(slots))
-    none => f(first, first)
-  }
-}
-
-// Chains the slots, in their order. `may_follow` takes two positions in `slots`, and is transitive.
-inline fn line_up(shape: Shape, slots: [Int], may_follow: fn(Int, Int) -> Bool) -> Found? {
-  (chain, strays) = try long_run(slots.size, slots.size / 4, may_follow)
-  Found { shape, chain: chain.map(at => slots[at]), strays: strays.map(at => slots[at]) }
+fn Found.of(shape: Shape, slots: [Int], gaps: [Gap]) -> Found {
+  var strays = List<Int>()
+  for gap in gaps { strays.extend(slots[gap.start..gap.end]) }
+  Found { shape, chain: outside(slots, gaps), strays }
 }
 
 // Returns each pivot's span of a chain, or of what's left of one. Its pairs are those that meet the
@@ -99,25 +123,20 @@ pub fn Shape.spans(
   pivots: [Int],
   chain: [Int],
 ) -> List<Span> {
-  pivots.filter_map(pivot => {
-    (start, end) = match self {
-      :level(at) => (0, passing_prefix(conditions[at].test(role), pivot, chain))
-      :slope(rising, falling) => {
-        (opens, closes) = if role is :first { (rising, falling) } else { (falling, rising) }
-        opening = conditions[opens].test(role)
-        (
-          chain.partition_point(other => not opening.passes(pivot, other)),
-          passing_prefix(conditions[closes].test(role), pivot, chain),
-        )
-      }
-    }
+  if pivots.is_empty() { return [] }
 
+  // Along the chain, one test may begin to pass, and another stop.
+  (opening, closing): (Test?, Test) = match self {
+    :level(at) => (none, conditions[at].test(role))
+    :slope(up, down) if role is :first => (conditions[up].test(role), conditions[down].test(role))
+    :slope(up, down) => (conditions[down].test(role), conditions[up].test(role))
+  }
+
+  pivots.filter_map(pivot => {
+    start = opening?.leading_count(pivot, chain, passing: false) else 0
+    end = closing.leading_count(pivot, chain, passing: true)
     if start < end { Span { pivot, start, end } } else { none }
   })
-}
-
-fn passing_prefix(test: Test, pivot: Int, chain: [Int]) -> Int {
-  chain.partition_point(other => test.passes(pivot, other))
 }
 
 // Whether the pairs in a span are known to meet a condition.

@@ -1,8 +1,8 @@
 // Adds a condition to a shard. In each call, `values` has one or two fields for each member in
 // turn.
-import ./chains
+import ./chains { Finder }
 import ./conditions { Condition, Wanted }
-import ./packed { Packed }
+import ./packed { Packed, prefetch_all }
 import ./ranks as ranking { Entry, sorted_entries }
 import ./shards { Chain, Group, Shard }
 
@@ -28,6 +28,7 @@ pub fn split(edit shard: Shard, values: [Int]) {
 
 // Adds a condition whose values are ranks already.
 pub fn add_ranked(edit shard: Shard, wanted: Wanted, values: [Int], field_count: Int) {
+  prefetch_all(values, step: 8)
   members = shard.members_by_slot()
   first_ranks = Packed.of(members.map(member => values[member * field_count]))
   own_second_ranks: Packed? = if field_count == 1 {
@@ -42,6 +43,7 @@ pub fn add_ranked(edit shard: Shard, wanted: Wanted, values: [Int], field_count:
 
 // Adds a strict inequality on one field.
 pub fn add_one_field<K: Ordered + Copy>(edit shard: Shard, direction: Direction, values: [K]) {
+  prefetch_all(values, step: 8)
   members = shard.members_by_slot()
   var order = List.filled(members.size, 0), ranks = List.filled(members.size, 0)
   for group in shard.groups {
@@ -69,6 +71,7 @@ pub fn add_two_fields<K: Ordered + Copy>(
   allows_tie: Bool,
   values: [K],
 ) {
+  prefetch_all(values, step: 8)
   members = shard.members_by_slot()
   var order = List.filled(members.size, 0)
   var first_ranks = List.filled(members.size, 0), second_ranks = List.filled(members.size, 0)
@@ -129,6 +132,12 @@ fn add_in_order(edit shard: Shard, take condition: Condition, order: [Int]) {
 // Puts the slots in a new order, which `groups` refers to, and looks for a chain in each group that
 // has none. Records that this shows to be in no violation are dropped.
 fn settle(edit shard: Shard, groups: [Group], order: [Int]) {
+  for condition in shard.conditions {
+    condition.first_ranks.prefetch()
+    condition.own_second_ranks?.prefetch()
+  }
+
+  finder = Finder(shard.conditions, order)
   var kept = List<Int>(), kept_groups = List<Group>()
   kept.reserve(order.size)
   for group in groups {
@@ -138,7 +147,7 @@ fn settle(edit shard: Shard, groups: [Group], order: [Int]) {
       // A further condition can't add a match, so the chain stays, and so does its order.
       for slot in group.start..group.end { kept.push(slot) }
       chain = Chain { ..known, end: start + known.end - group.start }
-    } else if chains.find(shard.conditions, slots) is some(found) {
+    } else if finder.find(group.start, group.end) is some(found) {
       found.keep_reached(shard.conditions, edit kept)
       chain = Chain { shape: found.shape, end: kept.size }
       kept.extend(found.strays)

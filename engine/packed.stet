@@ -101,3 +101,26 @@ pub fn Packed.count_below(self, limit: Size) -> Int {
     :long(numbers) => numbers.partition_point(number => number < limit)
   }
 }
+
+// Counts the positions whose numbers pass a test, given that those come first.
+pub inline fn Packed.partition_point(self, positions: [Int], passes: fn(Int) -> Bool) -> Int {
+  match self {
+    :short(numbers) => positions.partition_point(at => passes(numbers[at]))
+    else => positions.partition_point(at => passes(@get(at)))
+  }
+}
+
+// Reads the list into the cache, ahead of lookups that would each wait for memory.
+pub fn Packed.prefetch(self) {
+  match self {
+    :counting(_) => {}
+    :short(numbers) => prefetch_all(numbers, step: 32)
+    :medium(numbers) => prefetch_all(numbers, step: 16)
+    :long(numbers) => prefetch_all(numbers, step: 8)
+  }
+}
+
+// `step` is the number of items in a cache line.
+pub inline fn prefetch_all<T>(items: [T], step: Int) {
+  for line in 0..items.size / step { items.prefetch(line * step) }
+}

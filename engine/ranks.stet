@@ -1,5 +1,5 @@
 // Replaces values of any ordered type with integers that compare as they do.
-import ./runs { long_run }
+import ./runs { Gap, find_gaps, outside }
 
 // A value, and the place that its rank goes in.
 pub data Entry<K> { value: K, place: Int }
@@ -11,36 +11,42 @@ pub inline fn sorted_entries<K: Ordered + Copy>(
   entry_at: fn(Int) -> Entry<K>,
 ) -> List<Entry<K>> {
   var entries = List.filled_by(size, entry_at)
-  (run, rest) = long_run(size, size / 8, (a, b) => entries[a].value <= entries[b].value) else {
+  gaps = find_gaps(size, size / 8, (a, b) => entries[a].value <= entries[b].value) else {
     entries.sort_by(entry => entry.value)
     return entries
   }
 
-  if rest.is_empty() { entries } else { merged(entries, run, rest) }
+  if gaps.is_empty() { entries } else { merged(entries, gaps) }
 }
 
-// `run` and `rest` are positions in `entries`, and the run's are in order of their values.
-fn merged<K: Ordered + Copy>(
-  entries: [Entry<K>],
-  run: [Int],
-  take rest: List<Int>,
-) -> List<Entry<K>> {
-  rest.sort_with((a, b) => is_before(entries, a, b))
-  var sorted = List<Entry<K>>(), left = run
-  sorted.reserve(entries.size)
-  for next in rest {
-    count = left.partition_point(at => is_before(entries, at, next))
-    for at in left[..count] { sorted.push(entries[at]) }
-    sorted.push(entries[next])
-    left = left[count..]
+// Sorts entries that are in order outside some gaps.
+fn merged<K: Ordered + Copy>(take entries: List<Entry<K>>, gaps: [Gap]) -> List<Entry<K>> {
+  // Each of these has the number of the run's entries that came before it, to break ties with.
+  var misfits = List<(Entry<K>, Int)>()
+  for gap in gaps {
+    earlier = gap.start - misfits.size
+    for entry in entries[gap.start..gap.end] { misfits.push((entry, earlier)) }
   }
 
-  for at in left { sorted.push(entries[at]) }
-  sorted
-}
+  misfits.sort_with((a, b) => a.0.value < b.0.value)
+  run = outside(entries, gaps)
+  entries.clear()
 
-fn is_before<K: Ordered>(entries: [Entry<K>], a: Int, b: Int) -> Bool {
-  if a < b { entries[a].value <= entries[b].value } else { entries[a].value < entries[b].value }
+  var done = 0
+  for (misfit, earlier) in take misfits {
+    at = if run.get(earlier) is some(next) and next.value < misfit.value {
+      run.partition_point(entry => entry.value < misfit.value)
+    } else {
+      run[..earlier].partition_point(entry => entry.value <= misfit.value)
+    }
+
+    entries.extend(run[done..at])
+    entries.push(misfit)
+    done = at
+  }
+
+  entries.extend(run[done..])
+  entries
 }
 
 // Gives each of some sorted entries the number of different values below it.
@@ -61,20 +67,19 @@ pub fn rank_together<K: Ordered>(
   edit left_ranks: [Int],
   edit right_ranks: [Int],
 ) {
-  // This merges the lists, and the rank goes up where a right follows a left. Each pass ranks both
-  // of the next entries, to save a branch, and the one that stays is ranked again.
-  var left = 0, right = 0, left_rank = 0, right_rank = 0
-  while left < lefts.size and right < rights.size {
-    left_ranks[lefts[left].place] = left_rank
-    right_ranks[rights[right].place] = right_rank
-    a = lefts[left].value
-    b = rights[right].value
-    step = if allows_tie { Int(a <= b) } else { Int(a < b) }
-    (left, right) = (left + step, right + 1 - step)
-    left_rank = max(left_rank, right_rank - step)
-    right_rank = left_rank + step
+  // This merges the lists, and the rank goes up where a right follows a left.
+  var left = 0, next_rank = 0
+  for right in rights {
+    start = left
+    while lefts.get(left) is some(entry)
+        and if allows_tie { entry.value <= right.value } else { entry.value < right.value } {
+      left_ranks[entry.place] = next_rank
+      left += 1
+    }
+
+    next_rank += Int(left > start)
+    right_ranks[right.place] = next_rank
   }
 
-  for entry in lefts[left..] { left_ranks[entry.place] = left_rank }
-  for entry in rights[right..] { right_ranks[entry.place] = right_rank }
+  for entry in lefts[left..] { left_ranks[entry.place] = next_rank }
 }

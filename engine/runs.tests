@@ -1,7 +1,11 @@
-fn rising_run(values: [Int], most_left_out: Int) -> (List<Int>, List<Int>)? {
-  long_run(values.size, most_left_out, (a, b) => values[a] <= values[b])
+fn rising_run(values: [Int], most_cut: Int) -> List<Int>? {
+  outside(values, try find_gaps(values.size, most_cut, (a, b) => values[a] <= values[b]))
 }
 
-expect rising_run([1, 2, 90, 3, 3, 4], 2) == ([0, 1, 4, 5], [2, 3])
+expect rising_run([1, 2, 90, 3, 3, 4], 2) == [1, 2, 3, 4]
 expect rising_run([1, 2, 90, 3, 3, 4], 1) is none
-expect rising_run([], 0) == ([], [])
+expect rising_run([1, 80, 90, 2, 3, 4], 4) == [1, 4]
+
+test "what's left is always in order" (values: List<Int>) {
+  expect rising_run(values, values.size) is some(run) and run.is_sorted()
+}
