@@ -64,14 +64,14 @@ pub fn Index.only(self, records: [Int]) -> Index {
 pub inline fn Index.add_same<T, K: Key + Copy>(edit self, records: [T], field: fn(T) -> K) {
   if not @is_whole() {
     labels = @deal_labels(records, field)
-    @narrow((at, edit shard) => narrowing.split(edit shard, labels[at]))
+    @narrow(labels, narrowing.split)
     return
   }
 
   var seen = Map<K, ()>()
   labels = Packed.filled_by(records.size, records.size, at => {
     records.prefetch(at + lookahead)
-    seen.position_or_insert(field(records[at]), ())
+    label_of(edit seen, field(records[at]))
   })
 
   @shards = spread(labels, seen.size, @tuning)
@@ -80,7 +80,7 @@ pub inline fn Index.add_same<T, K: Key + Copy>(edit self, records: [T], field: f
 
 pub inline fn Index.add_different<T, K: Key + Copy>(edit self, records: [T], field: fn(T) -> K) {
   labels = @deal_labels(records, field)
-  @narrow((at, edit shard) => narrowing.add_ranked(edit shard, :not_equal, labels[at], 1))
+  @narrow(labels, (edit shard, own) => narrowing.add_ranked(edit shard, :not_equal, own, 1))
 }
 
 pub inline fn Index.add_equality<T, K: Key + Copy>(
@@ -90,30 +90,52 @@ pub inline fn Index.add_equality<T, K: Key + Copy>(
   wanted: Wanted,
   second: fn(T) -> K,
 ) {
-  var seen = Map<K, ()>(), labels = @empty_lists<Int>(field_count: 2)
-  @visit(records, (at, shard) => {
+  var seen = Map<K, ()>(), labels = @empty_lists<u32>(field_count: 2)
+  @visit(records, 0, records.size, (at, shard) => {
     (a, b) = (first(records[at]), second(records[at]))
     if shard == no_shard { return }
-    labels[shard].push(seen.position_or_insert(a, ()))
-    labels[shard].push(seen.position_or_insert(b, ()))
+    labels[shard].push(label_of(edit seen, a))
+    labels[shard].push(label_of(edit seen, b))
   })
 
-  @narrow((at, edit shard) => narrowing.add_ranked(edit shard, wanted, labels[at], 2))
+  @narrow(labels, (edit shard, own) => narrowing.add_ranked(edit shard, wanted, own, 2))
 }
 
-pub inline fn Index.add_one_field<T, K: Ordered + Copy>(
+pub inline fn Index.add_one_field<T, K: Ordered + Key + Copy>(
   edit self,
   records: [T],
   field: fn(T) -> K,
   direction: Direction,
 ) {
+  // If there are few different values, it's quicker to label them, and only sort one of each.
+  var seen = Map<K, ()>(), labels = @empty_lists<u16>(field_count: 1), done = 0
+  while done < records.size and seen.size <= @tuning.few_values {
+    end = min(done + @tuning.few_values, records.size)
+    @visit(records, done, end, (at, shard) => {
+      value = field(records[at])
+      if shard != no_shard { labels[shard].push(u16(label_of(edit seen, value))) }
+    })
+
+    done = end
+  }
+
+  if done == records.size {
+    ranks = narrowing.ranks_of(seen, direction)
+    @narrow(labels, (edit shard, own) => narrowing.add_labeled(edit shard, own, ranks))
+    return
+  }
+
   var values = @empty_lists<K>(field_count: 1)
-  @visit(records, (at, shard) => {
+  for shard, own in take labels {
+    for label in own { values[shard].push(seen.key_at(label)) }
+  }
+
+  @visit(records, done, records.size, (at, shard) => {
     value = field(records[at])
     if shard != no_shard { values[shard].push(value) }
   })
 
-  @narrow((at, edit shard) => narrowing.add_one_field(edit shard, direction, values[at]))
+  @narrow(values, (edit shard, own) => narrowing.add_one_field(edit shard, direction, own))
 }
 
 pub inline fn Index.add_two_fields<T, K: Ordered + Copy>(
@@ -125,7 +147,7 @@ pub inline fn Index.add_two_fields<T, K: Ordered + Copy>(
   second: fn(T) -> K,
 ) {
   var values = @empty_lists<K>(field_count: 2)
-  @visit(records, (at, shard) => {
+  @visit(records, 0, records.size, (at, shard) => {
     (a, b) = (first(records[at]), second(records[at]))
     if shard == no_shard { return }
     values[shard].push(a)
@@ -133,7 +155,8 @@ pub inline fn Index.add_two_fields<T, K: Ordered + Copy>(
   })
 
   @narrow(
-    (at, edit shard) => narrowing.add_two_fields(edit shard, direction, allows_tie, values[at])
+    values,
+    (edit shard, own) => narrowing.add_two_fields(edit shard, direction, allows_tie, own),
   )
 }
 
@@ -142,14 +165,21 @@ inline fn Index.deal_labels<T, K: Key + Copy>(
   self,
   records: [T],
   field: fn(T) -> K,
-) -> List<List<Int>> {
-  var seen = Map<K, ()>(), labels = @empty_lists<Int>(field_count: 1)
-  @visit(records, (at, shard) => {
+) -> List<List<u32>> {
+  var seen = Map<K, ()>(), labels = @empty_lists<u32>(field_count: 1)
+  @visit(records, 0, records.size, (at, shard) => {
     value = field(records[at])
-    if shard != no_shard { labels[shard].push(seen.position_or_insert(value, ())) }
+    if shard != no_shard { labels[shard].push(label_of(edit seen, value)) }
   })
 
   labels
+}
+
+// Numbers values in the order that they're first seen. A Map keeps its own positions in 32 bits.
+inline fn label_of<K: Key + Copy>(edit seen: Map<K, ()>, value: K) -> u32 {
+  from value
+
+  u32(seen.position(value) else seen.position_or_insert(value, ()))
 }
 
 // Returns a list for each shard, with room for its members' values.
@@ -161,11 +191,14 @@ fn Index.empty_lists<V>(self, field_count: Int) -> List<List<V>> {
   lists
 }
 
-// Calls `f` with each record's position and shard.
-inline fn Index.visit<T>(self, records: [T], f: fn(Int, u8)) {
-  for at, shard in @shard_of {
-    records.prefetch(at + lookahead)
-    f(at, shard)
+// Calls `f` with the position and shard of each record from `start` up to `end`.
+inline fn Index.visit<T>(self, records: [T], start: Size, end: Size, f: fn(Int, u8)) {
+  shard_of = @shard_of[..]
+  for at in start..end {
+    // If a record is in no shard, a field with no effects needn't be read from memory at all.
+    is_needed = (shard_of.get(at + lookahead) else no_shard) != no_shard
+    records.prefetch((at + lookahead) * Int(is_needed))
+    f(at, shard_of[at])
   }
 }
 
@@ -177,9 +210,15 @@ fn Index.is_whole(self) -> Bool {
     and shard.conditions.is_empty()
 }
 
-inline fn Index.narrow(edit self, add: pure fn(Int, edit Shard)) {
+// Gives each shard its list of values, and frees the list as soon as that's done.
+inline fn Index.narrow<V>(edit self, take values: List<List<V>>, add: pure fn(edit Shard, [V])) {
   before = @member_count()
-  @shards.parallel_each(add)
+  edit shards = @shards[..]
+  parallel.each_index(shards.size, at => {
+    own = values[at].take()
+    add(edit shards[at], own)
+  })
+
   if @member_count() < before { @find_shards() }
 }
 

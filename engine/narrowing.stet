@@ -10,7 +10,7 @@ import ./shards { Chain, Group, Shard }
 pub type Direction = rising | falling
 
 // Splits each group into those of its records that have the same value.
-pub fn split(edit shard: Shard, values: [Int]) {
+pub fn split(edit shard: Shard, values: [u32]) {
   labels = shard.members_by_slot().map(member => values[member])
   var order = List<Int>(), groups = List<Group>()
   for group in shard.groups {
@@ -27,14 +27,14 @@ pub fn split(edit shard: Shard, values: [Int]) {
 }
 
 // Adds a condition whose values are ranks already.
-pub fn add_ranked(edit shard: Shard, wanted: Wanted, values: [Int], field_count: Int) {
+pub fn add_ranked(edit shard: Shard, wanted: Wanted, values: [u32], field_count: Int) {
   prefetch_all(values, step: 8)
   members = shard.members_by_slot()
-  first_ranks = Packed.of(members.map(member => values[member * field_count]))
+  first_ranks = Packed.of(members.map(member => Int(values[member * field_count])))
   own_second_ranks: Packed? = if field_count == 1 {
     none
   } else {
-    Packed.of(members.map(member => values[member * 2 + 1]))
+    Packed.of(members.map(member => Int(values[member * 2 + 1])))
   }
 
   shard.conditions.push(Condition { wanted, first_ranks, own_second_ranks })
@@ -62,6 +62,52 @@ pub fn add_one_field<K: Ordered + Copy>(edit shard: Shard, direction: Direction,
     Condition { wanted: :less, first_ranks: Packed.of(ranks), own_second_ranks: none },
     order,
   )
+}
+
+// Returns the rank of each of a field's different values.
+pub fn ranks_of<K: Ordered + Key>(values: Map<K, ()>, direction: Direction) -> List<u16> {
+  var labels = List.filled_by(values.size, label => label), ranks = List.filled(values.size, u16(0))
+  labels.sort_with((a, b) => values.key_at(a) < values.key_at(b))
+  if direction is :falling { labels.reverse() }
+  for rank, label in labels { ranks[label] = u16(rank) }
+  ranks
+}
+
+// Does what `add_one_field` does, given a label for each member and a rank for each label.
+pub fn add_labeled(edit shard: Shard, labels: [u16], label_ranks: [u16]) {
+  var ranks = List.filled(labels.size, u16(0))
+  shard.slots.for_each((member, slot) => ranks[slot] = label_ranks[labels[member]])
+  order = order_by_counting(ranks, label_ranks.size, shard.groups)
+  add_in_order(
+    edit shard,
+    Condition { wanted: :less, first_ranks: :short(ranks), own_second_ranks: none },
+    order,
+  )
+}
+
+// Sorts the slots by rank, and then by group. Ties are reversed, as they are by `likely_slot`.
+fn order_by_counting(ranks: [u16], rank_count: Size, groups: [Group]) -> List<Int> {
+  var ends = List.filled(rank_count, 0)
+  for rank in ranks { ends[rank] += 1 }
+  for rank in 1..rank_count { ends[rank] += ends[rank - 1] }
+
+  var by_rank = List.filled(ranks.size, (0, 0))
+  for number, group in groups {
+    for slot in group.start..group.end {
+      edit end = ends[ranks[slot]]
+      end -= 1
+      by_rank[end] = (slot, number)
+    }
+  }
+
+  var order = List.filled(ranks.size, 0), starts = groups.map(group => Int(group.start))
+  for (slot, number) in by_rank {
+    edit start = starts[number]
+    order[start] = slot
+    start += 1
+  }
+
+  order
 }
 
 // Adds an inequality between two fields.

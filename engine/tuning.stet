@@ -6,7 +6,9 @@ pub data Tuning {
   few: u8 = 64,
   // Searching a group costs about as much as checking this many pairs for each of its records.
   checks_per_record: u16 = 2048,
-} where shard_size > 0 and few > 0
+  // A field with so few different values is sorted by counting.
+  few_values: u16 = 2048,
+} where shard_size > 0 and few > 0 and 0 < few_values <= 1 << 15
 
 // How many records to give each pass of a parallel loop over the whole list.
 pub fn Tuning.batch_size(self) -> Size { 8 * Int(@shard_size) }

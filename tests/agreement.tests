@@ -16,7 +16,11 @@ fn Table.rows(self) -> List<Row> {
 
 // The usual sizes, or ones that treat a small table as they would a large one.
 fn tuning_of(is_scaled_down: Bool) -> Tuning {
-  if is_scaled_down { Tuning { shard_size: 4, few: 2, checks_per_record: 2 } } else { Tuning {} }
+  if is_scaled_down {
+    Tuning { shard_size: 4, few: 2, checks_per_record: 2, few_values: 8 }
+  } else {
+    Tuning {}
+  }
 }
 
 // Uses the most specific call for each clause, so that all of them are tried.
