@@ -22,20 +22,21 @@ fn count_in(shard: Shard, tuning: Tuning) -> Int {
 
 // Returns the number of violations that each record is in, under all of the rules.
 pub fn conflict_counts(indexes: [read Index], record_count: Size) -> List<Int> {
+  counts =
+    indexes.map(index => parallel.map(index.shards, shard => counts_by_member(shard, index.tuning)))
   var totals = List.filled(record_count, 0)
-  for index in indexes {
-    counts = parallel.map(index.shards, shard => counts_by_member(shard, index.tuning))
-    totals.parallel_chunks(index.tuning.batch_size(), (start, edit batch) => {
+  totals.parallel_chunks(indexes[0].tuning.batch_size(), (start, edit batch) => {
+    // Writing the batch in order is the quickest way to bring it into the cache.
+    batch.fill(0)
+    for rule, index in indexes {
       for number, shard in index.shards {
-        own_counts = counts[number]
-        shard.for_records_in(
-          start,
-          batch.size,
-          (member, offset) => batch[offset] += own_counts.get(member),
-        )
+        own_counts = counts[rule][number]
+        shard.for_records_in(start, batch.size, (member, offset) => {
+          batch[offset] += own_counts.get(member)
+        })
       }
-    })
-  }
+    }
+  })
 
   totals
 }

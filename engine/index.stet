@@ -6,7 +6,6 @@
 import parallel
 import ./conditions { Wanted }
 import ./narrowing { Direction }
-import ./packed { Packed }
 import ./shards { Shard }
 import ./spreading { spread }
 import ./tuning { Tuning }
@@ -69,13 +68,13 @@ pub inline fn Index.add_same<T, K: Key + Copy>(edit self, records: [T], field: f
   }
 
   var seen = Map<K, ()>()
-  labels = Packed.filled_by(records.size, records.size, at => {
+  labels = List.filled_by(records.size, at => {
     records.prefetch(at + lookahead)
     label_of(edit seen, field(records[at]))
   })
 
-  @shards = spread(labels, seen.size, @tuning)
-  @find_shards()
+  @shards = spread(labels, seen.size, @tuning, edit @shard_of)
+  if @member_count() < records.size { @find_shards() }
 }
 
 pub inline fn Index.add_different<T, K: Key + Copy>(edit self, records: [T], field: fn(T) -> K) {

@@ -3,23 +3,12 @@
 // `counting(size)` is the numbers below `size` in order, which take no room.
 pub type Packed = counting(Size) | short(List<u16>) | medium(List<u32>) | long(List<Int>)
 
-// Calls `number_at` for each position in order. Its results have to be below `limit`.
-pub inline fn Packed.filled_by(size: Size, limit: Int, number_at: fn(Int) -> Int) -> Packed {
-  if limit <= 1 << 16 {
-    return :short(List.filled_by(size, at => u16(number_at(at))))
-  }
-
-  if limit <= 1 << 32 {
-    return :medium(List.filled_by(size, at => u32(number_at(at))))
-  }
-
-  :long(List.filled_by(size, number_at))
-}
-
 pub simd fn Packed.of(numbers: [Int]) -> Packed {
   var bits = 0
   for number in numbers { bits |= number }
-  Packed.filled_by(numbers.size, bits + 1, at => numbers[at])
+  if bits < 1 << 16 { return :short(numbers.map(u16)) }
+  if bits < 1 << 32 { return :medium(numbers.map(u32)) }
+  :long(numbers)
 }
 
 pub fn Packed.size(self) -> Size {
@@ -42,23 +31,25 @@ pub inline fn Packed.get(self, at: Int) -> Int {
   }
 }
 
-// Calls `visit` with each position and its number.
-pub inline fn Packed.for_each(self, visit: fn(Int, Int)) {
+// Calls `visit` with each position from `start` up to `end`, and its number.
+pub inline fn Packed.for_each_in(self, start: Size, end: Size, visit: fn(Int, Int)) {
   match self {
-    :counting(size) => {
-      for at in 0..size { visit(at, at) }
+    :counting(_) => {
+      for at in start..end { visit(at, at) }
     }
     :short(numbers) => {
-      for at, number in numbers { visit(at, number) }
+      for at, number in numbers[start..end] { visit(start + at, number) }
     }
     :medium(numbers) => {
-      for at, number in numbers { visit(at, number) }
+      for at, number in numbers[start..end] { visit(start + at, number) }
     }
     :long(numbers) => {
-      for at, number in numbers { visit(at, number) }
+      for at, number in numbers[start..end] { visit(start + at, number) }
     }
   }
 }
+
+pub inline fn Packed.for_each(self, visit: fn(Int, Int)) { @for_each_in(0, @size(), visit) }
 
 // Returns the numbers from position `start` up to `end`.
 pub simd fn Packed.unpack(self, start: Int, end: Int) -> List<Int> {

@@ -52,7 +52,7 @@ pub fn Shard.whole(size: Size) -> Shard {
 
 // Groups some records by their labels, which are below `label_count`. A record that's alone in its
 // group is left out.
-pub fn Shard.grouped(take records: List<Int>, labels: [Int], label_count: Size) -> Shard {
+pub fn Shard.grouped(take records: List<Int>, take labels: List<u32>, label_count: Size) -> Shard {
   var sizes = List.filled(label_count, 0)
   for label in labels { sizes[label] += 1 }
 
@@ -64,16 +64,18 @@ pub fn Shard.grouped(take records: List<Int>, labels: [Int], label_count: Size) 
     total += size
   }
 
-  var slots = List.filled(total, 0), member = 0
-  for at, label in labels {
-    if sizes[label] < 2 { continue }
-    records[member] = records[at]
-    slots[member] = next_slots[label]
-    next_slots[label] += 1
-    member += 1
+  if total < records.size {
+    members = List.filled_by(records.size, at => at).into_filtered(at => sizes[labels[at]] >= 2)
+    (records, labels) = (members.map(at => records[at]), members.map(at => labels[at]))
   }
 
-  Shard { records: Packed.of(records[..total]), slots: Packed.of(slots), groups }
+  slots = labels.map(label => {
+    edit next = next_slots[label]
+    next += 1
+    next - 1
+  })
+
+  Shard { records: Packed.of(records), slots: Packed.of(slots), groups }
 }
 
 pub fn Shard.size(self) -> Size { @records.size() }
@@ -109,9 +111,8 @@ pub fn Shard.records_by_slot(self) -> List<Int> {
 // Calls `visit` with each member that's among `size` records from `start`, and its offset from
 // there.
 pub inline fn Shard.for_records_in(self, start: Size, size: Size, visit: fn(Int, Int)) {
-  for member in @records.count_below(start)..@records.count_below(start + size) {
-    visit(member, @records.get(member) - start)
-  }
+  (first, end) = (@records.count_below(start), @records.count_below(start + size))
+  @records.for_each_in(first, end, (member, record) => visit(member, record - start))
 }
 
 // Returns a shard with just some of the records, which get new numbers. Both lists are ascending.

@@ -3,55 +3,67 @@
 // A parallel loop can't write at places that the data picks. So each batch of records is sorted by
 // shard, and each shard then collects its part of every batch.
 import parallel
-import ./packed { Packed }
 import ./shards { Shard }
 import ./tuning { Tuning }
 
-// A shard's number has to fit in a byte, with a value to spare.
+// With more shards than this, dealing values out to them would miss the cache.
 const most_shards = 64
 
-// Makes a group of the records that have each label. The low bits of a label choose its shard.
-pub fn spread(labels: Packed, label_count: Size, tuning: Tuning) -> List<Shard> {
-  (size, batch_size) = (labels.size(), tuning.batch_size())
+// A batch is small enough for its offsets to fit in a u16.
+const most_in_batch = 1 << 15
+
+// Makes a group of the records that have each label. Returns the shards, and notes each record's.
+// The low bits of a label choose its shard.
+pub fn spread(
+  take labels: List<u32>,
+  label_count: Size,
+  tuning: Tuning,
+  edit shard_of: [u8],
+) -> List<Shard> {
+  (size, batch_size) = (labels.size, min(tuning.batch_size(), most_in_batch))
   bits = min(size / tuning.shard_size, 2 * label_count).clamp(1, most_shards).bit_width() - 1
-  batches = parallel.filled_by(size.ceil_div(batch_size), number => {
-    start = number * batch_size
-    Batch.of(labels, start, min(batch_size, size - start), bits)
+  var batches = List.filled(size.ceil_div(batch_size), Batch {})
+  parallel.each_index(batches.size, number => {
+    batches[number] = Batch.of(
+      edit labels.chunk_up_to(number, batch_size),
+      bits,
+      edit shard_of.chunk_up_to(number, batch_size),
+    )
   })
 
-  parallel.filled_by(1 << bits, shard => collect(batches, shard, (label_count >> bits) + 1))
+  parallel.filled_by(1 << bits, shard => {
+    total = batches.sum(batch => batch.bounds[shard + 1] - batch.bounds[shard])
+    var records = List<Int>(), own_labels = List<u32>()
+    records.reserve_exact(total)
+    own_labels.reserve_exact(total)
+    for number, batch in batches {
+      (first, start, end) = (number * batch_size, batch.bounds[shard], batch.bounds[shard + 1])
+      for offset in batch.offsets[start..end] { records.push(first + offset) }
+      own_labels.extend(labels[first + start..first + end])
+    }
+
+    Shard.grouped(records, own_labels, (label_count >> bits) + 1)
+  })
 }
 
-// Some consecutive records, sorted by shard. Each has its offset from `start`, and the bits of its
-// label that didn't choose the shard.
-data Batch { start: Int, bounds: List<Int>, offsets: Packed, labels: Packed }
+// The offsets of some consecutive records, sorted by shard, and where each shard's begin.
+data Batch { bounds: List<Int> = [], offsets: List<u16> = [] }
 
-fn Batch.of(all_labels: Packed, start: Int, size: Size, bits: Int) -> Batch {
-  (own_labels, mask) = (all_labels.unpack(start, start + size), (1 << bits) - 1)
-  var bounds = List.filled(mask + 2, 0)
-  for label in own_labels { bounds[(label & mask) + 1] += 1 }
+// This sorts the labels in the same way, and takes off the bits that chose their shards.
+fn Batch.of(edit labels: [u32], bits: Int, edit shard_of: [u8]) -> Batch {
+  require labels.size == shard_of.size, labels.size <= most_in_batch, 0 <= bits < 8
+
+  var bounds = List.filled((1 << bits) + 1, 0)
+  for at, label in labels { shard_of[at] = u8.wrap(label) & u8((1 << bits) - 1) }
+  for shard in shard_of { bounds[Int(shard) + 1] += 1 }
   for at in 1..bounds.size { bounds[at] += bounds[at - 1] }
 
-  var next = copy bounds, offsets = List.filled(size, 0), labels = List.filled(size, 0)
-  for offset, label in own_labels {
-    edit at = next[label & mask]
-    (offsets[at], labels[at]) = (offset, label >> bits)
+  var next = copy bounds, offsets = List.filled(labels.size, u16(0))
+  for offset, label in labels.map(label => label >> bits) {
+    edit at = next[shard_of[offset]]
+    (offsets[at], labels[at]) = (u16(offset), label)
     at += 1
   }
 
-  Batch { start, bounds, offsets: Packed.of(offsets), labels: Packed.of(labels) }
-}
-
-fn collect(batches: [Batch], shard: Int, label_count: Size) -> Shard {
-  size = batches.sum(batch => batch.bounds[shard + 1] - batch.bounds[shard])
-  var records = List.filled(size, 0), labels = List.filled(size, 0), member = 0
-  for batch in batches {
-    for at in batch.bounds[shard]..batch.bounds[shard + 1] {
-      records[member] = batch.start + batch.offsets.get(at)
-      labels[member] = batch.labels.get(at)
-      member += 1
-    }
-  }
-
-  Shard.grouped(records, labels, label_count)
+  Batch { bounds, offsets }
 }
