@@ -1,7 +1,7 @@
 // When few records are wrong, most of a group can be lined up in a *chain*, no two of whose slots
 // match. Every violation then involves one of the rest, its *strays*, and the part of the chain
 // that a stray can match is a single span.
-import ./conditions as conditioning { Condition, Role, Test, Wanted }
+import ./conditions as conditioning { Condition, Role, Wanted }
 import ./panels { Span }
 import ./runs { Gap, find_gaps, outside }
 
@@ -11,31 +11,58 @@ import ./runs { Gap, find_gaps, outside }
 //   if a pair's first slot is the later in the chain, and the other if it's the earlier.
 pub type Shape = level(Size) | slope(Size, Size)
 
-// Whether the slots from `start` up to `end` are a chain of this shape.
-pub spec fn Shape.describes(self, conditions: [Condition], start: Int, end: Int) -> Bool {
+// Slots here are counted from the start of the group. The chain has the first `size`, and the
+// strays come after. A stray's spans have just the slots with which it meets the shape's
+// conditions.
+pub data Chain { shape: Shape, size: Size, spans: List<(Role, Span)> }
+
+pub fn Shape.settles(self, condition: Int) -> Bool {
   match self {
-    :level(at) => conditions.get(at) is some(level)
-      and level.wanted is :not_equal
-      and every slot in start + 1..end {
-        is_step_up(level, slot - 1, slot) and is_step_up(level, slot, slot - 1)
-      }
-    :slope(up, down) => conditions.get(up) is some(rising)
-      and conditions.get(down) is some(falling)
-      and rising.wanted is :less
-      and falling.wanted is :less
-      and every slot in start + 1..end {
-        is_step_up(rising, slot - 1, slot) and is_step_up(falling, slot, slot - 1)
-      }
+    :level(at) => condition == at
+    :slope(up, down) => condition == up or condition == down
   }
 }
 
-spec fn is_step_up(condition: Condition, from: Int, to: Int) -> Bool {
-  condition.first_ranks.get(from) <= condition.first_ranks.get(to)
-    and condition.second_ranks().get(from) <= condition.second_ranks().get(to)
-    and not condition.holds(to, from)
+// Whether this is a chain for the group of slots from `start` up to `end`.
+pub spec fn Chain.is_valid(self, conditions: [Condition], start: Int, end: Int) -> Bool {
+  start + @size <= end
+    and @spans.is_sorted_by(((_, span)) => span.start)
+    and @spans.all(((_, span)) => span.start <= span.end <= @size <= span.pivot < end - start)
+    and every pivot in 0..end - start {
+      every other in 0..@size {
+        other == pivot
+          or (@times_spanned(:first, pivot, other)
+              == Int(@shape.is_met(conditions, start + pivot, start + other))
+            and @times_spanned(:second, pivot, other)
+              == Int(@shape.is_met(conditions, start + other, start + pivot)))
+      }
+    }
 }
 
-pub data Found { shape: Shape, chain: List<Int>, strays: List<Int> }
+spec fn Chain.times_spanned(self, role: Role, pivot: Int, other: Int) -> Int {
+  @spans.count(
+    ((own_role, span)) => own_role == role
+      and span.pivot == pivot
+      and span.start <= other < span.end
+  )
+}
+
+spec fn Shape.is_met(self, conditions: [Condition], first: Int, second: Int) -> Bool {
+  every at, condition in conditions { not @settles(at) or condition.holds(first, second) }
+}
+
+// Returns the chain for just some of the group's slots, which are in ascending order.
+pub fn Chain.only(self, slots: [Int]) -> Chain {
+  spans = @spans.filter_map(((role, span)) => {
+    pivot = slots.partition_point(slot => slot < span.pivot)
+    if slots.get(pivot) == span.pivot { (role, Span { ..span.among(slots), pivot }) } else { none }
+  })
+
+  Chain { shape: @shape, size: slots.partition_point(slot => slot < @size), spans }
+}
+
+// A group's slots, divided into a chain and its strays.
+pub type Found { shape: Shape, chain: List<Int>, strays: List<Int> }
 
 // Looks for the chains that a shard's newest condition has made.
 pub type Finder { order: [Int], newest: Column?, earlier: List<Column> = [] }
@@ -111,50 +138,60 @@ inline fn Ranks.steps_up(self, a: Int, b: Int) -> Bool {
 fn Found.of(shape: Shape, slots: [Int], gaps: [Gap]) -> Found {
   var strays = List<Int>()
   for gap in gaps { strays.extend(slots[gap.start..gap.end]) }
-  Found { shape, chain: outside(slots, gaps), strays }
+
+  // With no strays, none of the chain will be kept.
+  Found { shape, chain: if gaps.is_empty() { [] } else { outside(slots, gaps) }, strays }
 }
 
-// Returns each pivot's span of a chain, or of what's left of one. Its pairs are those that meet the
-// shape's conditions.
-pub fn Shape.spans(
-  self,
-  conditions: [Condition],
-  role: Role,
-  pivots: [Int],
-  chain: [Int],
-) -> List<Span> {
-  if pivots.is_empty() { return [] }
-
-  // Along the chain, one test may begin to pass, and another stop.
-  (opening, closing): (Test?, Test) = match self {
-    :level(at) => (none, conditions[at].test(role))
-    :slope(up, down) if role is :first => (conditions[up].test(role), conditions[down].test(role))
-    :slope(up, down) => (conditions[down].test(role), conditions[up].test(role))
+// Adds the group's slots to `order`, apart from those of the chain that no stray can match.
+pub fn Found.lay_out(self, conditions: [Condition], edit order: List<Int>) -> Chain {
+  var spans = List<(Role, Span)>()
+  for at in 0..@strays.size {
+    for role in Role.all {
+      span = @span_of(at, role, conditions)
+      if span.start < span.end { spans.push((role, span)) }
+    }
   }
 
-  pivots.filter_map(pivot => {
-    start = opening?.leading_count(pivot, chain, passing: false) else 0
-    end = closing.leading_count(pivot, chain, passing: true)
-    if start < end { Span { pivot, start, end } } else { none }
-  })
-}
-
-// Whether the pairs in a span are known to meet a condition.
-pub fn Shape.settles(self, condition: Int) -> Bool {
-  match self {
-    :level(at) => condition == at
-    :slope(rising, falling) => condition == rising or condition == falling
-  }
-}
-
-// Adds to `kept` the slots of the chain that are in some stray's span. The rest match nothing.
-pub fn Found.keep_reached(self, conditions: [Condition], edit kept: List<Int>) {
-  var spans = Role.all.flat_map(role => @shape.spans(conditions, role, @strays, @chain)), done = 0
-  spans.sort_by_int(span => span.start)
-  for span in spans {
+  spans.sort_by_int(((_, span)) => span.start)
+  var done = 0, skipped = 0
+  for edit (_, span) in spans {
     if span.end > done {
-      kept.extend(@chain[max(span.start, done)..span.end])
+      skipped += max(span.start - done, 0)
+      order.extend(@chain[max(span.start, done)..span.end])
       done = span.end
+    }
+
+    (span.start, span.end) = (span.start - skipped, span.end - skipped)
+  }
+
+  size = done - skipped
+  for edit (_, span) in spans { span.pivot += size }
+  order.extend(@strays)
+  Chain { shape: @shape, size, spans }
+}
+
+// Returns the part of the chain with which the stray at a position meets the shape's conditions.
+fn Found.span_of(self, at: Size, role: Role, conditions: [Condition]) -> Span {
+  stray = @strays[at]
+  match @shape {
+    :level(level) => {
+      differs = conditions[level].test(role).passes(stray, @chain[0])
+      Span { pivot: at, start: 0, end: if differs { @chain.size } else { 0 } }
+    }
+    :slope(up, down) => {
+      // Along the chain, one test begins to pass, and the other stops.
+      opening = conditions[if role is :first { up } else { down }].test(role)
+      closing = conditions[if role is :first { down } else { up }].test(role)
+      start = @chain.partition_point(other => not opening.passes(stray, other))
+      is_empty = start == @chain.size or not closing.passes(stray, @chain[start])
+      size = if is_empty {
+        0
+      } else {
+        @chain[start..].partition_point(other => closing.passes(stray, other))
+      }
+
+      Span { pivot: at, start, end: start + size }
     }
   }
 }

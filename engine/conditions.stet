@@ -58,18 +58,8 @@ pub fn Condition.test(self, role: Role) -> Test {
   }
 }
 
-// Counts the others that pass with a pivot, or those that don't, given that these all come first.
-pub fn Test.leading_count(self, pivot: Int, others: [Int], passing: Bool) -> Int {
-  rank = @pivot_ranks.get(pivot)
-  (less, tie, greater) = (
-    @wanted.allows_less == passing,
-    @wanted.allows_tie == passing,
-    @wanted.allows_greater == passing,
-  )
-  @other_ranks.partition_point(
-    others,
-    other => (less & (rank < other)) | (tie & (rank == other)) | (greater & (rank > other)),
-  )
+pub inline fn Test.passes(self, pivot: Int, other: Int) -> Bool {
+  @wanted.allows(@pivot_ranks.get(pivot), @other_ranks.get(other))
 }
 
 table flipped(wanted: Wanted) -> Wanted {

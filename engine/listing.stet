@@ -1,7 +1,7 @@
 // Lists a rule's violations as they're asked for.
 import hint
 import ./index as indexes { Index }
-import ./panels { Panel }
+import ./panels { Panel, Span }
 import ./search as searching { Search }
 
 // The positions of two different records, in the order in which they violate a rule.
@@ -15,11 +15,12 @@ pub type Violations {
   walk: Walk,
   panel: Panel,
   spans_done: Size = 0,
-  // The records that the panel's others stand for.
-  others: List<Int> = [],
-  // The record whose pairs are being given, and those that it's still to be paired with.
-  pivot: Int = 0,
+  // The records that the panel's others stand for, and after them any that have been selected.
   partners: List<Int> = [],
+  // The record whose pairs are being given, and the part of `partners` that it has yet to meet.
+  pivot: Int = 0,
+  start: Int = 0,
+  end: Int = 0,
 }
 
 // The number of times that the iterator has yet to return a pair.
@@ -36,8 +37,9 @@ pub fn violations(index: Index) -> Violations {
 
 pub Violations is Iterator {
   inline fn next(edit self) -> Pair? {
-    if @partners.is_empty() { @find_partners() }
-    partner = try @partners.pop()
+    if @start == @end and not @find_partners() { return none }
+    @end -= 1
+    partner = @partners[@end]
     match @panel.role {
       :first => Pair { first: @pivot, second: partner }
       :second => Pair { first: partner, second: @pivot }
@@ -45,13 +47,13 @@ pub Violations is Iterator {
   }
 }
 
-// Moves on to the next span that has a violation, if there is one.
-fn Violations.find_partners(edit self) {
+// Moves on to the next span that has a violation, or returns false if there's none.
+fn Violations.find_partners(edit self) -> Bool {
   hint.no_inline()
-  while @partners.is_empty() {
+  while @start == @end {
     if @spans_done == @panel.spans.size {
-      @panel = @walk.next_panel() else return
-      @others = @panel.others.map(slot => @walk.records[slot])
+      @panel = @walk.next_panel() else return false
+      @partners = @panel.others.map(slot => @walk.records[slot])
       @spans_done = 0
       continue
     }
@@ -59,9 +61,32 @@ fn Violations.find_partners(edit self) {
     span = @panel.spans[@spans_done]
     @spans_done += 1
     @pivot = @walk.records[span.pivot]
-    @panel.select(span, @others, edit @partners)
-    if @walk.has_own_matches { @partners.retain(partner => partner != @pivot) }
+    if @panel.is_exact() and not @walk.has_own_matches {
+      (@start, @end) = (span.start, span.end)
+    } else {
+      @select(span)
+    }
   }
+
+  true
+}
+
+// Copies the partners that match in a span to the end of their list.
+fn Violations.select(edit self, span: Span) {
+  var flags = List<u8>()
+  @panel.flag_matches(span, edit flags)
+
+  (start, pivot) = (@panel.others.size, @pivot)
+  @partners.grow_to(start + flags.size, 0)
+  edit partners = @partners[..]
+  var end = start
+  for at, flag in flags {
+    partner = partners[span.start + at]
+    partners[end] = partner
+    end += flag & u8(partner != pivot)
+  }
+
+  (@start, @end) = (start, end)
 }
 
 // Goes through the panels of every group of every shard.

@@ -4,7 +4,7 @@ import ./chains { Finder }
 import ./conditions { Condition, Wanted }
 import ./packed { Packed, prefetch_all }
 import ./ranks as ranking { Entry, sorted_entries }
-import ./shards { Chain, Group, Shard }
+import ./shards { Group, Shard }
 
 // Which way an inequality goes, from the first record's value to the second's.
 pub type Direction = rising | falling
@@ -178,27 +178,20 @@ fn add_in_order(edit shard: Shard, take condition: Condition, order: [Int]) {
 // Puts the slots in a new order, which `groups` refers to, and looks for a chain in each group that
 // has none. Records that this shows to be in no violation are dropped.
 fn settle(edit shard: Shard, groups: [Group], order: [Int]) {
-  for condition in shard.conditions {
-    condition.first_ranks.prefetch()
-    condition.own_second_ranks?.prefetch()
-  }
-
+  shard.prefetch()
   finder = Finder(shard.conditions, order)
   var kept = List<Int>(), kept_groups = List<Group>()
   kept.reserve(order.size)
   for group in groups {
-    (start, slots) = (kept.size, order[group.start..group.end])
-    var chain: Chain? = none
-    if group.chain is some(known) {
+    start = kept.size
+    var chain = group.chain
+    if chain is not none {
       // A further condition can't add a match, so the chain stays, and so does its order.
       for slot in group.start..group.end { kept.push(slot) }
-      chain = Chain { ..known, end: start + known.end - group.start }
     } else if finder.find(group.start, group.end) is some(found) {
-      found.keep_reached(shard.conditions, edit kept)
-      chain = Chain { shape: found.shape, end: kept.size }
-      kept.extend(found.strays)
+      chain = found.lay_out(shard.conditions, edit kept)
     } else {
-      kept.extend(slots)
+      kept.extend(order[group.start..group.end])
     }
 
     if kept.size > start { kept_groups.push(Group { start, end: kept.size, chain }) }

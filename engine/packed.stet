@@ -93,14 +93,6 @@ pub fn Packed.count_below(self, limit: Size) -> Int {
   }
 }
 
-// Counts the positions whose numbers pass a test, given that those come first.
-pub inline fn Packed.partition_point(self, positions: [Int], passes: fn(Int) -> Bool) -> Int {
-  match self {
-    :short(numbers) => positions.partition_point(at => passes(numbers[at]))
-    else => positions.partition_point(at => passes(@get(at)))
-  }
-}
-
 // Reads the list into the cache, ahead of lookups that would each wait for memory.
 pub fn Packed.prefetch(self) {
   match self {

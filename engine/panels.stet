@@ -5,6 +5,15 @@ import ./packed { Packed }
 // Pairs a pivot with the panel's others from `start` up to `end`.
 pub data Span { pivot: Int, start: Size, end: Size }
 
+// Returns the span for just some of the others, whose positions are in ascending order.
+pub fn Span.among(self, positions: [Int]) -> Span {
+  Span {
+    pivot: @pivot,
+    start: positions.partition_point(at => at < @start),
+    end: positions.partition_point(at => at < @end),
+  }
+}
+
 // A test that the pairs still have to pass, with a rank for each of the panel's others.
 data Check { wanted: Wanted, pivot_ranks: read Packed, ranks: Packed }
 
@@ -85,22 +94,6 @@ pub simd fn Panel.count(self) -> Int {
   }
 
   total
-}
-
-// Sets `selected` to those of `items` that a span's pivot matches. There's an item for each other.
-pub fn Panel.select(self, span: Span, items: [Int], edit selected: List<Int>) {
-  selected.clear()
-  selected.extend(items[span.start..span.end])
-  if @is_exact() { return }
-
-  var flags = List<u8>(), found = 0
-  @flag_matches(span, edit flags)
-  for at, flag in flags {
-    selected[found] = selected[at]
-    found += flag
-  }
-
-  selected.truncate(found)
 }
 
 // Adds to each slot's count the number of matches that it's in.

@@ -2,7 +2,7 @@
 //
 // A chain's matches are read off its strays' spans. For the other pairs, halving a block of pairs
 // at a rank settles one test for all the pairs across the cut. The last test is left for a sweep.
-import ./chains { Shape }
+import ./chains { Chain }
 import ./conditions { Role, Test }
 import ./packed { Packed }
 import ./panels { Panel, Span }
@@ -31,28 +31,15 @@ pub inline fn Search.add_group(
 
   var start = group.start
   if group.chain is some(chain) {
-    panels = [
-      chain_panel(
-        shard,
-        chain.shape,
-        :first,
-        slots_where(chain.end, group.end, may_be_first),
-        slots_where(group.start, chain.end, may_be_second),
-      ),
-      chain_panel(
-        shard,
-        chain.shape,
-        :second,
-        slots_where(chain.end, group.end, may_be_second),
-        slots_where(group.start, chain.end, may_be_first),
-      ),
-    ]
+    var panels = List<Panel>()
+    add_chain_panel(shard, group, chain, :first, may_be_first, may_be_second, edit panels)
+    add_chain_panel(shard, group, chain, :second, may_be_second, may_be_first, edit panels)
 
     // With too many pairs left to check, it's quicker to search the group as if it had no chain.
-    if panels.sum(panel => panel.pairs_to_check())
-        <= (group.end - group.start) * @tuning.checks_per_record {
-      for panel in take panels { @ready.push(panel) }
-      start = chain.end
+    most_checks = (group.end - group.start) * @tuning.checks_per_record
+    if panels.sum(panel => panel.pairs_to_check()) <= most_checks {
+      @ready.append(panels)
+      start += chain.size
     }
   }
 
@@ -62,34 +49,50 @@ pub inline fn Search.add_group(
   own_matches
 }
 
-// Returns the matches between some strays and what's wanted of their chain.
-fn chain_panel(
+// Adds a panel for a chain's matches with the strays in one role, unless it's known to have none.
+inline fn add_chain_panel(
   shard: Shard,
-  shape: Shape,
+  group: Group,
+  chain: Chain,
   role: Role,
-  strays: [Int],
-  take chain: List<Int>,
-) -> Panel {
+  may_be_pivot: fn(Int) -> Bool,
+  may_be_other: fn(Int) -> Bool,
+  edit panels: List<Panel>,
+) {
   from shard
+
+  var spans = List<Span>()
+  for (own_role, span) in chain.spans {
+    pivot = group.start + span.pivot
+    if own_role == role and may_be_pivot(pivot) { spans.push(Span { ..span, pivot }) }
+  }
+
+  if spans.is_empty() { return }
+
+  // The spans are in order of their starts.
+  var start = spans[0].start, end = 0
+  for edit span in spans {
+    end = max(end, span.end)
+    (span.start, span.end) = (span.start - start, span.end - start)
+  }
+
+  others = slots_where(group.start + start, group.start + end, may_be_other)
+  if others.size < end - start {
+    positions = others.map(slot => slot - group.start - start)
+    for edit span in spans { span = span.among(positions) }
+  }
 
   var tests = List<Test>()
   for at, condition in shard.conditions {
-    if not shape.settles(at) { tests.push(condition.test(role)) }
+    if not chain.shape.settles(at) { tests.push(condition.test(role)) }
   }
 
-  spans = shape.spans(shard.conditions, role, strays, chain)
-  if spans.is_empty() { chain.clear() }
-  Panel(role, chain, spans, tests)
+  panels.push(Panel(role, others, spans, tests))
 }
 
 inline fn slots_where(start: Size, end: Size, is_wanted: fn(Int) -> Bool) -> List<Int> {
-  var slots = List.filled(end - start, 0), found = 0
-  for slot in start..end {
-    slots[found] = slot
-    found += Int(is_wanted(slot))
-  }
-
-  slots.truncate(found)
+  var slots = List.filled_by(end - start, at => start + at)
+  slots.retain(is_wanted)
   slots
 }
 

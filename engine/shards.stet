@@ -3,15 +3,12 @@
 // A *group* is the records that agree on every field that the rule wants to be the same. A shard
 // numbers its records in two ways. *Members* are in the order of the caller's list, and *slots* go
 // group by group.
-import ./chains { Shape }
+import ./chains { Chain }
 import ./conditions { Condition }
 import ./packed { Packed }
 
 // The slots from `start` up to `end`.
 pub data Group { start: Size, end: Size, chain: Chain? = none }
-
-// A group's chain has its slots up to `end`, and the strays come after.
-pub data Chain { shape: Shape, end: Size }
 
 pub data Shard {
   records: Packed,  // By member.
@@ -32,13 +29,9 @@ pub spec fn Shard.is_valid(self) -> Bool {
     and every condition in @conditions {
       condition.first_ranks.size() == size and condition.second_ranks().size() == size
     }
-    and every group in @groups { @has_valid_chain(group) }
-}
-
-spec fn Shard.has_valid_chain(self, group: Group) -> Bool {
-  chain = group.chain else return true
-  group.start <= chain.end <= group.end
-    and chain.shape.describes(@conditions, group.start, chain.end)
+    and every group in @groups {
+      group.chain?.is_valid(@conditions, group.start, group.end) else true
+    }
 }
 
 // Returns a shard with every record in one group.
@@ -96,16 +89,25 @@ fn Shard.slot_of(self, record: Int) -> Int { @slots.get(@records.count_below(rec
 
 fn Shard.group_at(self, slot: Int) -> Int { @groups.partition_point(group => group.end <= slot) }
 
-pub fn Shard.members_by_slot(self) -> List<Int> {
-  var members = List.filled(@size(), 0)
-  @slots.for_each((member, slot) => members[slot] = member)
-  members
-}
+pub fn Shard.members_by_slot(self) -> List<Int> { @by_slot(0, member => member) }
 
 pub fn Shard.records_by_slot(self) -> List<Int> {
-  var records = List.filled(@size(), 0)
-  @slots.for_each((member, slot) => records[slot] = @records.get(member))
-  records
+  if @records is :medium(records) { return @by_slot(0, member => Int(records[member])) }
+  @by_slot(0, member => @records.get(member))
+}
+
+inline fn Shard.by_slot<V: Plain>(self, blank: V, value_of: fn(Int) -> V) -> List<V> {
+  var values = List.filled(@size(), blank)
+  @slots.for_each((member, slot) => values[slot] = value_of(member))
+  values
+}
+
+// Reads the ranks into the cache, ahead of lookups in a new order.
+pub fn Shard.prefetch(self) {
+  for condition in @conditions {
+    condition.first_ranks.prefetch()
+    condition.own_second_ranks?.prefetch()
+  }
 }
 
 // Calls `visit` with each member that's among `size` records from `start`, and its offset from
@@ -129,11 +131,7 @@ pub fn Shard.only(self, records: [Int], new_numbers: [Int]) -> Shard {
   while start < order.size {
     group = @groups[@group_at(order[start])]
     end = order.partition_point(slot => slot < group.end)
-    chain = group.chain.map(whole => Chain {
-      ..whole,
-      end: order.partition_point(slot => slot < whole.end),
-    })
-
+    chain = group.chain?.only(order[start..end].map(slot => slot - group.start))
     groups.push(Group { start, end, chain })
     start = end
   }
