@@ -1,7 +1,7 @@
 // Times an audit of two million orders, or as many as the argument says. It prints the answers and
 // logs the times, so that two builds' output can be compared.
 import forbidden
-import ./orders as sample { four_rules, sample_orders }
+import ./orders as sample { Order, four_rules, sample_orders }
 
 fn checksum(numbers: [Int]) -> Int {
   var sum = 0
@@ -15,7 +15,10 @@ fn log_lap(name: Literal, edit since: MonotonicTime) {
 }
 
 fn main() {
-  orders = sample_orders(Env.args().first()?.to_int() else 2_000_000)
+  audit(sample_orders(Env.args().first()?.to_int() else 2_000_000))
+}
+
+fn audit(orders: [Order]) {
   var start = Clock.monotonic(), lap = start
 
   rules = four_rules(orders)

@@ -8,13 +8,10 @@ import ./conditions { Wanted }
 import ./narrowing { Direction }
 import ./shards { Shard }
 import ./spreading { spread }
-import ./tuning { Tuning }
+import ./tuning { Tuning, lookahead }
 
 // A record's shard is kept in a byte, and this stands for none.
 const no_shard = 255
-
-// How many records ahead to prefetch.
-const lookahead = 32
 
 // A record may be left out of the shards once it's known to be in no violation.
 pub data Index { shard_of: List<u8>, shards: List<Shard>, tuning: Tuning }

@@ -126,24 +126,22 @@ pub simd fn Panel.tally(self, edit counts: [Int]) {
   for at, other in @others { counts[other] += by_other[at] }
 }
 
-// Marks each slot that matches one with a lower turn.
-pub simd fn Panel.mark_preceded(self, turns: [Int], edit is_preceded: [Bool]) {
-  other_turns = @others.map(other => turns[other])
-  var marks = List.filled(@others.size, u8(0)), flags = List<u8>()
+// Lowers each slot's `least` to the key of any slot that it matches.
+pub simd fn Panel.take_least(self, keys: [Int], edit least: [Int]) {
+  other_keys = @others.map(other => keys[other])
+  var by_other = copy other_keys, flags = List<u8>()
   for span in @spans {
     @flag_matches(span, edit flags)
-    (turn, span_turns) = (turns[span.pivot], other_turns[span.start..span.start + flags.size])
-    edit span_marks = marks[span.start..span.start + flags.size]
-    var pivot_mark = u8(0)
+    (key, span_keys) = (keys[span.pivot], other_keys[span.start..span.start + flags.size])
+    edit span_least = by_other[span.start..span.start + flags.size]
+    var pivot_least = least[span.pivot]
     for at, flag in flags {
-      span_marks[at] |= flag & u8(turn < span_turns[at])
-      pivot_mark |= flag & u8(span_turns[at] < turn)
+      span_least[at] = min(span_least[at], if flag == 1 { key } else { Int.max_value() })
+      pivot_least = min(pivot_least, if flag == 1 { span_keys[at] } else { Int.max_value() })
     }
 
-    is_preceded[span.pivot] |= pivot_mark == 1
+    least[span.pivot] = pivot_least
   }
 
-  for at, mark in marks {
-    if mark == 1 { is_preceded[@others[at]] = true }
-  }
+  for at, other in @others { least[other] = min(least[other], by_other[at]) }
 }

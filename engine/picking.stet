@@ -8,7 +8,7 @@ import ./counting
 import ./index as indexing { Index }
 import ./search as searching { Search }
 import ./shards { Shard }
-import ./tuning { Tuning }
+import ./tuning { Tuning, lookahead }
 
 // With so few records, comparing each pair is quicker than a search.
 const few = 16
@@ -19,16 +19,9 @@ type Side = early | late | dropped
 // Returns the suspects, starting with those that have the most conflicts.
 pub fn suspects(indexes: [read Index], record_count: Size) -> List<Int> {
   counts = counting.conflict_counts(indexes, record_count)
-  var found = in_turn(
-    if is_sparse(counts, indexes[0].tuning) {
-      losers_when_sparse(indexes, counts)
-    } else {
-      losers(indexes, counts)
-    },
-    counts,
-  )
-  found.reverse()
-  found
+  is_sparse = has_few_violations(counts, indexes[0].tuning)
+  found = if is_sparse { losers_when_sparse(indexes, counts) } else { losers(indexes, counts) }
+  in_turn(found, counts).reversed()
 }
 
 fn in_turn(take records: List<Int>, counts: [Int]) -> List<Int> {
@@ -51,34 +44,52 @@ fn losers(indexes: [read Index], counts: [Int]) -> List<Int> {
 // Does the same, by first looking at every violation. A record whose turn comes before those of all
 // that it conflicts with is sure to be kept, and such records usually rule out nearly all the rest.
 fn losers_when_sparse(indexes: [read Index], counts: [Int]) -> List<Int> {
-  var sides = List.filled(counts.size, Side.early)
-  for index in indexes {
-    for records in parallel.map(index.shards, shard => preceded_in(shard, index.tuning, counts)) {
-      for record in records { sides[record] = :late }
+  rivals = indexes.flat_map(index => {
+    parallel.map(index.shards, shard => rivals_in(shard, index.tuning, counts)).flatten()
+  })
+
+  var sides = List.filled(counts.size, Side.early), found = List<Int>()
+  for (record, _) in rivals { sides[record] = :late }
+  for (record, rival) in rivals {
+    if sides[record] is :late and sides[rival] is :early {
+      sides[record] = :dropped
+      found.push(record)
     }
   }
 
-  late_losers(indexes, counts, sides)
+  found + late_losers(indexes, counts, sides)
 }
 
-// Whether there are few enough violations to look at each, and to number the turns with Ints.
-fn is_sparse(counts: [Int], tuning: Tuning) -> Bool {
-  limit = counts.size * tuning.checks_per_record
-  total = parallel.reduce(counts, i128(0), (sum, count) => sum + count, (a, b) => a + b)
-  total <= limit and (total + 1) * counts.size <= Int.max_value()
+// Whether there are few enough violations to look at each, and for `rivals_in` to number the turns.
+fn has_few_violations(counts: [Int], tuning: Tuning) -> Bool {
+  total = parallel.map(counts.chunks(tuning.batch_size()).list(), batch => batch.sum()).sum()
+  total <= counts.size * tuning.checks_per_record
+    and total.bit_width() + counts.size.bit_width() < 63
 }
 
-// Returns the shard's records that conflict with one whose turn comes earlier.
-fn preceded_in(shard: Shard, tuning: Tuning, counts: [Int]) -> List<Int> {
-  records = shard.records_by_slot()
-  turns = records.map(record => counts[record] * counts.size + record)
-  var is_preceded = List.filled(records.size, false), search = Search(tuning)
+// Pairs each of a shard's records with the earliest that it conflicts with, if that one's turn
+// comes before its own.
+fn rivals_in(shard: Shard, tuning: Tuning, counts: [Int]) -> List<(Int, Int)> {
+  // A turn has the count in its high bits, and the record in its low bits.
+  bits = counts.size.bit_width()
+  (records, mask) = (shard.records.unpack(0, shard.size()), (1 << bits) - 1)
+  turns = shard.by_slot(0, member => {
+    if records.get(member + lookahead) is some(later) { counts.prefetch(later) }
+    (counts[records[member]] << bits) | records[member]
+  })
+
+  var earliest = copy turns, search = Search(tuning)
   for group in shard.groups {
     _ = search.add_group(shard, group, _ => true, _ => true)
-    while search.next() is some(panel) { panel.mark_preceded(turns, edit is_preceded) }
+    while search.next() is some(panel) { panel.take_least(turns, edit earliest) }
   }
 
-  records_where(records, slot => is_preceded[slot])
+  var rivals = List<(Int, Int)>()
+  for slot, turn in turns {
+    if earliest[slot] < turn { rivals.push((turn & mask, earliest[slot] & mask)) }
+  }
+
+  rivals
 }
 
 // Returns the late records that aren't kept, given that all of the early ones are.
@@ -141,32 +152,21 @@ fn in_conflict_in(
   other_side: Side,
 ) -> List<Int> {
   records = shard.records_by_slot()
-  own_sides = records.map(record => sides[record])
   var counts = List.filled(records.size, 0)
-  counting.tally(
-    shard,
-    tuning,
-    slot => own_sides[slot] == side,
-    slot => own_sides[slot] == other_side,
-    edit counts,
-  )
-  if side != other_side {
+  for (first, second) in [(side, other_side), (other_side, side)] {
     counting.tally(
       shard,
       tuning,
-      slot => own_sides[slot] == other_side,
-      slot => own_sides[slot] == side,
+      slot => sides[records[slot]] == first,
+      slot => sides[records[slot]] == second,
       edit counts,
     )
+    if side == other_side { break }
   }
 
-  records_where(records, slot => (counts[slot] > 0) & (own_sides[slot] == side))
-}
-
-fn records_where(records: [Int], is_wanted: fn(Int) -> Bool) -> List<Int> {
   var found = List<Int>()
-  for slot, record in records {
-    if is_wanted(slot) { found.push(record) }
+  for slot, count in counts {
+    if count > 0 and sides[records[slot]] == side { found.push(records[slot]) }
   }
 
   found

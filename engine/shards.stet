@@ -96,7 +96,8 @@ pub fn Shard.records_by_slot(self) -> List<Int> {
   @by_slot(0, member => @records.get(member))
 }
 
-inline fn Shard.by_slot<V: Plain>(self, blank: V, value_of: fn(Int) -> V) -> List<V> {
+// Returns a value for each member, in order of their slots.
+pub inline fn Shard.by_slot<V: Plain>(self, blank: V, value_of: fn(Int) -> V) -> List<V> {
   var values = List.filled(@size(), blank)
   @slots.for_each((member, slot) => values[slot] = value_of(member))
   values

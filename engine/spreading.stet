@@ -6,8 +6,8 @@ import parallel
 import ./shards { Shard }
 import ./tuning { Tuning }
 
-// With more shards than this, dealing values out to them would miss the cache.
-const most_shards = 64
+// A shard's number has to fit in a byte, with a value to spare.
+const most_shards = 128
 
 // A batch is small enough for its offsets to fit in a u16.
 const most_in_batch = 1 << 15

@@ -11,4 +11,7 @@ pub data Tuning {
 } where shard_size > 0 and few > 0 and 0 < few_values <= 1 << 15
 
 // How many records to give each pass of a parallel loop over the whole list.
-pub fn Tuning.batch_size(self) -> Size { 8 * Int(@shard_size) }
+pub fn Tuning.batch_size(self) -> Size { 16 * Int(@shard_size) }
+
+// How many records ahead to prefetch.
+pub const lookahead = 32
