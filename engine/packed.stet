@@ -83,14 +83,39 @@ pub fn Packed.pick(self, positions: [Int]) -> Packed {
   }
 }
 
-// Counts the numbers below `limit`, in a list that's in ascending order.
+// Counts the numbers below `limit`, in an ascending list with no repeats.
 pub fn Packed.count_below(self, limit: Size) -> Int {
   match self {
     :counting(size) => min(size, limit)
-    :short(numbers) => numbers.partition_point(number => number < limit)
-    :medium(numbers) => numbers.partition_point(number => number < limit)
-    :long(numbers) => numbers.partition_point(number => number < limit)
+    :short(numbers) => search(numbers.size, limit, at => numbers[at])
+    :medium(numbers) => search(numbers.size, limit, at => numbers[at])
+    :long(numbers) => search(numbers.size, limit, at => numbers[at])
   }
+}
+
+// Lists of records are usually spread evenly, so a few guesses from their density come close, and
+// save most of a binary search's cache misses.
+inline fn search(size: Size, limit: Size, number_at: fn(Int) -> Int) -> Int {
+  if size == 0 or number_at(size - 1) == size - 1 { return min(size, limit) }
+
+  var low = 0, high = size
+  if size > 64 {
+    density = F64(size) / F64(number_at(size - 1) + 1)
+    var guess = size - 1
+    for _ in 0..3 {
+      guess += (F64(limit - number_at(guess)) * density).to_int_clamped(-guess, size - 1 - guess)
+    }
+
+    if guess >= 4 and number_at(guess - 4) < limit { low = guess - 3 }
+    if guess + 4 < size and number_at(guess + 4) >= limit { high = guess + 4 }
+  }
+
+  while low < high {
+    middle = low + (high - low) / 2
+    if number_at(middle) < limit { low = middle + 1 } else { high = middle }
+  }
+
+  low
 }
 
 // Reads the list into the cache, ahead of lookups that would each wait for memory.

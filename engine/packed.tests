@@ -24,3 +24,12 @@ test "the numbers below a limit are counted" {
   packed = Packed.of([2, 5, last])
   expect [0, 2, 3, last, last + 1].map(limit => packed.count_below(limit)) == [0, 0, 1, 2, 3]
 }
+
+test "they're counted in a long list, however it's spread" {
+  power = each(1, 2, 4)
+  numbers = List.filled_by(100, at => 3 * at.pow(power))
+  packed = Packed.of(numbers)
+  for at, number in numbers {
+    expect packed.count_below(number) == at and packed.count_below(number + 1) == at + 1
+  }
+}

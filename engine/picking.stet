@@ -11,7 +11,7 @@ import ./shards { Shard }
 import ./tuning { Tuning, lookahead }
 
 // With so few records, comparing each pair is quicker than a search.
-const few = 16
+const few = 32
 
 // An early record never conflicts with a late one whose turn comes before its own.
 type Side = early | late | dropped
@@ -25,7 +25,7 @@ pub fn suspects(indexes: [read Index], record_count: Size) -> List<Int> {
 }
 
 fn in_turn(take records: List<Int>, counts: [Int]) -> List<Int> {
-  records.sort_by_int(record => record)
+  if not records.is_sorted() { records.sort_by_int(record => record) }
   records.sort_by_int(record => counts[record])
   records
 }

@@ -111,7 +111,7 @@ fn Search.add_pairs(edit self, shard: Shard, take firsts: List<Int>, take second
 }
 
 fn sort_by_rank(edit slots: [Int], ranks: Packed) {
-  if not slots.is_sorted_by(slot => ranks.get(slot)) { slots.sort_by_int(slot => ranks.get(slot)) }
+  if not ranks.gather(slots).is_sorted() { slots.sort_by_int(slot => ranks.get(slot)) }
 }
 
 fn Search.is_small(self, pivots: [Int], others: [Int]) -> Bool {
