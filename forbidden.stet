@@ -10,9 +10,11 @@
 pub module
 
 import ./engine/comparisons { compares }
+import ./engine/conditions { Wanted }
 import ./engine/counting
 import ./engine/index as indexes { Index }
 import ./engine/listing
+import ./engine/narrowing { Direction }
 import ./engine/picking
 import ./engine/tuning { Tuning }
 
@@ -249,20 +251,11 @@ inline fn add_comparison<T, K: Ordered + Key + Copy>(
   second: fn(T) -> K,
 ) {
   if comparison is :equal | :not_equal {
-    index.add_equality(
-      records,
-      first,
-      if comparison is :equal { :equal } else { :not_equal },
-      second,
-    )
+    wanted: Wanted = if comparison is :equal { :equal } else { :not_equal }
+    index.add_equality(records, first, wanted, second)
   } else {
-    index.add_two_fields(
-      records,
-      first,
-      if comparison.allows_less { :rising } else { :falling },
-      comparison.allows_tie,
-      second,
-    )
+    direction: Direction = if comparison.allows_less { :rising } else { :falling }
+    index.add_two_fields(records, first, direction, comparison.allows_tie, second)
   }
 }
 

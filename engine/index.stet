@@ -57,6 +57,7 @@ pub fn Index.only(self, records: [Int]) -> Index {
   index
 }
 
+// If this is the first condition, it decides the shards. Later ones only split the groups in them.
 pub inline fn Index.add_same<T, K: Key + Copy>(edit self, records: [T], field: fn(T) -> K) {
   if not @is_whole() {
     labels = @deal_labels(records, field)
@@ -76,9 +77,13 @@ pub inline fn Index.add_same<T, K: Key + Copy>(edit self, records: [T], field: f
 
 pub inline fn Index.add_different<T, K: Key + Copy>(edit self, records: [T], field: fn(T) -> K) {
   labels = @deal_labels(records, field)
-  @narrow(labels, (edit shard, own) => narrowing.add_ranked(edit shard, :not_equal, own, 1))
+  @narrow(
+    labels,
+    (edit shard, own) => narrowing.add_ranked(edit shard, :not_equal, own, field_count: 1),
+  )
 }
 
+// Adds the condition that two fields are equal, or that they aren't.
 pub inline fn Index.add_equality<T, K: Key + Copy>(
   edit self,
   records: [T],
@@ -94,9 +99,13 @@ pub inline fn Index.add_equality<T, K: Key + Copy>(
     labels[shard].push(label_of(edit seen, b))
   })
 
-  @narrow(labels, (edit shard, own) => narrowing.add_ranked(edit shard, wanted, own, 2))
+  @narrow(
+    labels,
+    (edit shard, own) => narrowing.add_ranked(edit shard, wanted, own, field_count: 2),
+  )
 }
 
+// Adds a strict inequality on one field.
 pub inline fn Index.add_one_field<T, K: Ordered + Key + Copy>(
   edit self,
   records: [T],
@@ -134,6 +143,7 @@ pub inline fn Index.add_one_field<T, K: Ordered + Key + Copy>(
   @narrow(values, (edit shard, own) => narrowing.add_one_field(edit shard, direction, own))
 }
 
+// Adds an inequality between two fields.
 pub inline fn Index.add_two_fields<T, K: Ordered + Copy>(
   edit self,
   records: [T],

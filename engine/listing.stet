@@ -1,5 +1,4 @@
 // Lists a rule's violations as they're asked for.
-import hint
 import ./index as indexes { Index }
 import ./panels { Panel, Span }
 import ./search as searching { Search }
@@ -49,7 +48,6 @@ pub Violations is Iterator {
 
 // Moves on to the next span that has a violation, or returns false if there's none.
 fn Violations.find_partners(edit self) -> Bool {
-  hint.no_inline()
   while @start == @end {
     if @spans_done == @panel.spans.size {
       @panel = @walk.next_panel() else return false

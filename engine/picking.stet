@@ -62,9 +62,9 @@ fn losers_when_sparse(indexes: [read Index], counts: [Int]) -> List<Int> {
 
 // Whether there are few enough violations to look at each, and for `rivals_in` to number the turns.
 fn has_few_violations(counts: [Int], tuning: Tuning) -> Bool {
-  total = parallel.map(counts.chunks(tuning.batch_size()).list(), batch => batch.sum()).sum()
+  total = parallel.map(counts.chunks(tuning.batch_size()).list(), batch => i128(batch.sum())).sum()
   total <= counts.size * tuning.checks_per_record
-    and total.bit_width() + counts.size.bit_width() < 63
+    and Int(total).bit_width() + counts.size.bit_width() < 63
 }
 
 // Pairs each of a shard's records with the earliest that it conflicts with, if that one's turn
