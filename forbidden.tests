@@ -167,3 +167,21 @@ test "records that can't be in a violation are dropped from the index" {
   one_swap = Rule.over(numbers).greater(n => n).less(n => if n / 2 == 21 { n ^ 1 } else { n })
   expect one_swap.index.shards.sum(shard => Int(shard.size())) == 2
 }
+
+test "a field is called once for each record in order, even one that's been ruled out" {
+  numbers = List.filled_by(10, n => n)
+  var called = List<Int>()
+  _ = Rule.over(numbers).same(n => min(n, 7)).less(n => {
+    called.push(n)
+    n
+  })
+
+  expect called == numbers
+}
+
+// This would stop compiling if `less` asked more of its field, or of the field's type.
+fn rising_pairs<T, K: Ordered + Key + Copy>(records: [T], field: fn(T) -> K) -> Int {
+  Rule.over(records).less(field).count()
+}
+
+expect rising_pairs(sample_orders, order => order.product[..]) == 4
