@@ -51,7 +51,7 @@ pub spec fn Rule.narrows(self, earlier: Rule<T>, passes: fn(T, T) -> Bool) -> Bo
 
 // Starts a rule with no conditions, which forbids every pair. Each condition then narrows it.
 pub fn Rule.over(records: [T]) -> Rule<T> {
-  tested claim identical(result.records, records)
+  claim identical(result.records, records)
   tested claim every first: Int, second: Int {
     result.is_violation(first, second)
       == (first != second and 0 <= first < records.size and 0 <= second < records.size)
@@ -156,7 +156,7 @@ pub fn Rule.compare_floats(
 // Says whether the records at two positions violate the rule, in that order.
 pub fn Rule.forbids(self, first: Int, second: Int) -> Bool {
   require 0 <= first < @records.size, 0 <= second < @records.size
-  tested claim result == @is_violation(first, second)
+  claim result == @is_violation(first, second)
 
   first != second and @index.holds(first, second)
 }
@@ -184,7 +184,7 @@ pub fn Rule.violations(self) -> Violations {
 // the rules. There has to be a rule, and they all have to be over the same records.
 pub fn conflict_counts<T>(rules: [Rule<T>]) -> List<Int> {
   require rules.size > 0, rules.all(rule => rule.records.size == rules[0].records.size)
-  tested claim result.size == rules[0].records.size
+  claim result.size == rules[0].records.size
   tested claim every record, count in result { count == conflict_count(rules, record) }
 
   counting.conflict_counts(indexes_of(rules), rules[0].records.size)

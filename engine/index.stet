@@ -211,8 +211,8 @@ inline fn Index.visit<T>(self, records: [T], start: Size, end: Size, f: fn(Int, 
 // Whether every record is still in one group, with no conditions.
 fn Index.is_whole(self) -> Bool {
   @shards is [shard]
-    and shard.records is :counting(_)
-    and shard.slots is :counting(_)
+    and shard.size() == @record_count()
+    and shard.groups.size == 1
     and shard.conditions.is_empty()
 }
 

@@ -26,12 +26,16 @@ pub spec fn Shard.is_valid(self) -> Bool {
     and (every at, group in @groups {
       group.start == (@groups.get(at - 1)?.end else 0) and group.start <= group.end
     })
-    and every condition in @conditions {
-      condition.first_ranks.size() == size and condition.second_ranks().size() == size
-    }
+    and (every condition in @conditions {
+      are_ranks(condition.first_ranks, size) and are_ranks(condition.second_ranks(), size)
+    })
     and every group in @groups {
       group.chain?.is_valid(@conditions, group.start, group.end) else true
     }
+}
+
+spec fn are_ranks(ranks: Packed, size: Int) -> Bool {
+  ranks.size() == size and every slot in 0..size { ranks.get(slot) >= 0 }
 }
 
 // Returns a shard with every record in one group.
