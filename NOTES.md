@@ -24,3 +24,5 @@
 - A rule with no conditions forbids every pair.
 - A pair that violates several rules counts once for each of them.
 - Violations come in the same order on every run.
+- A condition's field is called once for each record, in order, on the caller's thread. If it has two
+  fields, both are called for one record before the next.

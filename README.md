@@ -67,28 +67,45 @@ To pick suspects, it takes the records from the fewest violations to the most, a
 doesn't conflict with one it has already kept. That isn't always the smallest possible set.
 
 ## Speed
-With up to two conditions that aren't equalities, counting takes about n log n steps, and each further
-one multiplies that by up to log n. Listing adds a step for each pair that you take. Memory grows with
-the records, and not with the violations.
+A rule groups and sorts its records as you add each condition, so state it once and keep it. **Put a
+`same` first,** since its groups are what's shared among the cores. Your fields are always read on
+your own thread.
 
-For a million records and two inequalities, stating a condition took 0.1 to 0.2 s, counting took up
-to 1 s, even with 500 billion violations, and picking suspects took 2 to 6 s. With three, counting
-took 4 s and suspects 24 s.
+With up to two conditions that aren't equalities, counting takes about n log n steps, and each further
+one multiplies that by up to log n. It's far quicker if few records are wrong. Listing adds a step for
+each pair that you take. Memory grows with the records, and not with the violations.
+
+bench/audit.stet checks two million orders, 1% of them wrong, against four rules. On four cores it
+takes 0.6 s, or 0.9 s on one, and 90 MB beyond the orders themselves.
+
+| Step | Time |
+|-|-|
+| Stating 13 conditions, which is mostly reading the fields | 490 ms |
+| Counting 15.5 million violations | 4 ms |
+| Listing them | 40 ms |
+| Conflict counts | 16 ms |
+| Suspects | 35 ms |
+
+For half a million random records in one group, with two inequalities, counting took 0.15 s and
+suspects 0.6 s. With three, they took 0.6 s and 2 s.
 
 ## What's proved
-For every call that returns:
+Little is, since the package was tuned. For every call that returns, `forbids` is false for a record
+and itself, and `conflict_counts` has one count for each record.
+
+These are stated as claims, but only tested:
 - A pair is a violation exactly if its records are different ones and their fields meet every
-  condition, ties included. That's proved for Int, Text and F64 fields. Variants, optionals, tuples,
-  times and decimals are only tested.
+  condition, ties included.
 - The iterator gives each violation once, and nothing else. No record is paired with itself.
 - `count` and `conflict_counts` are exact.
 - Removing the suspects leaves no violation.
 - Each suspect conflicts with a record that stays, and is in at least as many violations as that one.
   Each is named once, and those in the most violations come first.
 
-It's only tested that calls finish without a panic, how long they take, and which of two tied records
-is blamed. The tests compare the package with a checker that tries every pair, and test/scale.stet runs
-it on a million records.
+It's also only tested that calls finish without a panic, how long they take, and which of two tied
+records is blamed. The tests compare the package with a checker that tries every pair, and
+test/scale.stet runs it on a million records. test/same_as_plain.stet compares it on long lists with
+the slower version in tests/plain, for which the list above is proved, with Int, Text and F64 fields.
 
 A caller's mistakes are checked at run time, and panic: a position outside the list, no rules for
 `conflict_counts`, or rules over lists of different sizes. Nothing checks that lists of the same size
