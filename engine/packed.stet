@@ -1,9 +1,27 @@
 // A list of numbers from 0 up, each stored in as few bytes as the list needs.
+import ./lists { are_ascending, item }
 
 // `counting(size)` is the numbers below `size` in order, which take no room.
 pub type Packed = counting(Size) | short(List<u16>) | medium(List<u32>) | long(List<Int>)
 
+pub spec fn Packed.items(self) -> [Int] {
+  opaque
+
+  claim result.size == @size()
+
+  match self {
+    :counting(size) => range_list(0, size)
+    :short(numbers) => numbers.map(number => Int(number))
+    :medium(numbers) => numbers.map(number => Int(number))
+    :long(numbers) => numbers
+  }
+}
+
+pub spec fn Packed.at(self, at: Int) -> Int { item(@items(), at) }
+
 pub simd fn Packed.of(numbers: [Int]) -> Packed {
+  claim result.items() == numbers
+
   var bits = 0
   for number in numbers { bits |= number }
   if bits < 1 << 16 { return :short(numbers.map(u16)) }
@@ -22,6 +40,7 @@ pub fn Packed.size(self) -> Size {
 
 pub inline fn Packed.get(self, at: Int) -> Int {
   require 0 <= at < @size()
+  claim result == @items()[at]
 
   match self {
     :counting(_) => at
@@ -54,6 +73,7 @@ pub inline fn Packed.for_each(self, visit: fn(Int, Int)) { @for_each_in(0, @size
 // Returns the numbers from position `start` up to `end`.
 pub simd fn Packed.unpack(self, start: Int, end: Int) -> List<Int> {
   require 0 <= start <= end <= @size()
+  claim result == @items()[start..end]
 
   match self {
     :counting(_) => List.filled_by(end - start, at => start + at)
@@ -65,6 +85,9 @@ pub simd fn Packed.unpack(self, start: Int, end: Int) -> List<Int> {
 
 // Returns the numbers at some positions.
 pub fn Packed.gather(self, positions: [Int]) -> List<Int> {
+  claim result.size == positions.size
+  claim every at in 0..result.size { result[at] == @at(positions[at]) }
+
   match self {
     :counting(_) => positions.map(at => @get(at))
     :short(numbers) => positions.map(at => Int(numbers[at]))
@@ -75,6 +98,9 @@ pub fn Packed.gather(self, positions: [Int]) -> List<Int> {
 
 // Does the same, and leaves them packed.
 pub fn Packed.pick(self, positions: [Int]) -> Packed {
+  claim result.size() == positions.size
+  claim every at in 0..positions.size { result.items()[at] == @at(positions[at]) }
+
   match self {
     :counting(_) => Packed.of(@gather(positions))
     :short(numbers) => :short(positions.map(at => numbers[at]))
@@ -84,7 +110,12 @@ pub fn Packed.pick(self, positions: [Int]) -> Packed {
 }
 
 // Counts the numbers below `limit`, in an ascending list with no repeats.
-pub fn Packed.count_below(self, limit: Size) -> Int {
+internal fn Packed.count_below(self, limit: Size) -> Int {
+  proved require are_ascending(@items()) and (@size() == 0 or @at(0) >= 0)
+  claim 0 <= result <= @size()
+  claim every at in 0..@size() { (at < result) == (@items()[at] < limit) }
+
+  proof lists.ascending_spreads(@items())
   match self {
     :counting(size) => min(size, limit)
     :short(numbers) => search(numbers.size, limit, at => numbers[at])
@@ -96,6 +127,13 @@ pub fn Packed.count_below(self, limit: Size) -> Int {
 // Lists of records are usually spread evenly, so a few guesses from their density come close, and
 // save most of a binary search's cache misses.
 inline fn search(size: Size, limit: Size, number_at: fn(Int) -> Int) -> Int {
+  proved require every later in 0..size {
+    number_at(later) >= later
+      and every earlier in 0..later { number_at(later) - number_at(earlier) >= later - earlier }
+  }
+
+  claim 0 <= result <= size and every at in 0..size { (at < result) == (number_at(at) < limit) }
+
   if size == 0 or number_at(size - 1) == size - 1 { return min(size, limit) }
 
   var low = 0, high = size
@@ -111,6 +149,10 @@ inline fn search(size: Size, limit: Size, number_at: fn(Int) -> Int) -> Int {
   }
 
   while low < high {
+    invariant 0 <= low <= size and 0 <= high <= size
+    invariant every at in 0..low { number_at(at) < limit }
+    invariant every at in high..size { number_at(at) >= limit }
+
     middle = low + (high - low) / 2
     if number_at(middle) < limit { low = middle + 1 } else { high = middle }
   }
