@@ -16,7 +16,7 @@ pub type Shape = level(Size) | slope(Size, Size)
 // conditions.
 pub data Chain { shape: Shape, size: Size, spans: List<(Role, Span)> }
 
-pub fn Shape.settles(self, condition: Int) -> Bool {
+internal fn Shape.settles(self, condition: Int) -> Bool {
   match self {
     :level(at) => condition == at
     :slope(up, down) => condition == up or condition == down
@@ -24,7 +24,7 @@ pub fn Shape.settles(self, condition: Int) -> Bool {
 }
 
 // Whether this is a chain for the group of slots from `start` up to `end`.
-pub spec fn Chain.is_valid(self, conditions: [Condition], start: Int, end: Int) -> Bool {
+internal spec fn Chain.is_valid(self, conditions: [Condition], start: Int, end: Int) -> Bool {
   start + @size <= end
     and @spans.is_sorted_by(((_, span)) => span.start)
     and @spans.all(((_, span)) => span.start <= span.end <= @size <= span.pivot < end - start)
@@ -52,7 +52,7 @@ spec fn Shape.is_met(self, conditions: [Condition], first: Int, second: Int) -> 
 }
 
 // Returns the chain for just some of the group's slots, which are in ascending order.
-pub fn Chain.only(self, slots: [Int]) -> Chain {
+internal fn Chain.only(self, slots: [Int]) -> Chain {
   spans = @spans.filter_map(((role, span)) => {
     pivot = slots.partition_point(slot => slot < span.pivot)
     if slots.get(pivot) == span.pivot { (role, Span { ..span.among(slots), pivot }) } else { none }
@@ -72,7 +72,7 @@ data Column { at: Size, wanted: Wanted, first: List<Int>, own_second: List<Int>?
 
 // `order` lists the slots group by group. If the newest condition is an inequality, each group's
 // should be in order of their ranks in it.
-pub fn Finder.new(conditions: [Condition], order: [Int]) -> Finder {
+internal fn Finder.new(conditions: [Condition], order: [Int]) -> Finder {
   from order
 
   var finder = Finder { order, newest: none }
@@ -101,7 +101,7 @@ fn Column.of(conditions: [Condition], at: Size, order: [Int]) -> Column {
 }
 
 // Looks for a chain that has most of the slots from `start` up to `end` in the order.
-pub fn Finder.find(self, start: Size, end: Size) -> Found? {
+internal fn Finder.find(self, start: Size, end: Size) -> Found? {
   newest = try @newest
   (slots, up) = (@order[start..end], newest.part(start, end))
   most_strays = slots.size / 4
@@ -144,7 +144,7 @@ fn Found.of(shape: Shape, slots: [Int], gaps: [Gap]) -> Found {
 }
 
 // Adds the group's slots to `order`, apart from those of the chain that no stray can match.
-pub fn Found.lay_out(self, conditions: [Condition], edit order: List<Int>) -> Chain {
+internal fn Found.lay_out(self, conditions: [Condition], edit order: List<Int>) -> Chain {
   var spans = List<(Role, Span)>()
   for at in 0..@strays.size {
     for role in Role.all {

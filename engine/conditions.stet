@@ -10,7 +10,7 @@ pub table Wanted | allows_less: Bool | allows_tie: Bool | allows_greater: Bool {
   greater        | false             | false            | true
 }
 
-pub inline fn Wanted.allows(self, rank: Int, other_rank: Int) -> Bool {
+internal inline fn Wanted.allows(self, rank: Int, other_rank: Int) -> Bool {
   match self {
     :equal => rank == other_rank
     :not_equal => rank != other_rank
@@ -23,16 +23,16 @@ pub inline fn Wanted.allows(self, rank: Int, other_rank: Int) -> Bool {
 // field has the same ranks for both. Every inequality is ranked so that it wants `:less`.
 pub data Condition { wanted: Wanted, first_ranks: Packed, own_second_ranks: Packed? }
 
-pub fn Condition.second_ranks(self) -> read Packed {
+internal fn Condition.second_ranks(self) -> read Packed {
   if @own_second_ranks is some(ranks) { ranks } else { @first_ranks }
 }
 
-pub fn Condition.holds(self, first: Int, second: Int) -> Bool {
+internal fn Condition.holds(self, first: Int, second: Int) -> Bool {
   @wanted.allows(@first_ranks.get(first), @second_ranks().get(second))
 }
 
 // Returns the condition for just some slots, numbered by their places in that list.
-pub fn Condition.pick(self, slots: [Int]) -> Condition {
+internal fn Condition.pick(self, slots: [Int]) -> Condition {
   Condition {
     wanted: @wanted,
     first_ranks: @first_ranks.pick(slots),
@@ -47,7 +47,7 @@ pub type Role = first | second
 // A condition as a pivot sees it.
 pub data Test { wanted: Wanted, pivot_ranks: read Packed, other_ranks: read Packed }
 
-pub fn Condition.test(self, role: Role) -> Test {
+internal fn Condition.test(self, role: Role) -> Test {
   match role {
     :first => Test { wanted: @wanted, pivot_ranks: @first_ranks, other_ranks: @second_ranks() }
     :second => Test {
@@ -58,7 +58,7 @@ pub fn Condition.test(self, role: Role) -> Test {
   }
 }
 
-pub inline fn Test.passes(self, pivot: Int, other: Int) -> Bool {
+internal inline fn Test.passes(self, pivot: Int, other: Int) -> Bool {
   @wanted.allows(@pivot_ranks.get(pivot), @other_ranks.get(other))
 }
 

@@ -1,12 +1,12 @@
 // Words for claims about lists of numbers. None of this is built.
 
 // The number at a position, or -1 outside the list.
-pub spec fn item(numbers: [Int], at: Int) -> Int {
+internal spec fn item(numbers: [Int], at: Int) -> Int {
   if 0 <= at < numbers.size { numbers[at] } else { -1 }
 }
 
 // The first position of a number, or -1 if the list doesn't have it.
-pub spec fn place(numbers: [Int], number: Int) -> Int {
+internal spec fn place(numbers: [Int], number: Int) -> Int {
   opaque
 
   claim result == -1 or (0 <= result < numbers.size and numbers[result] == number)
@@ -15,22 +15,22 @@ pub spec fn place(numbers: [Int], number: Int) -> Int {
   numbers.find_where(each => each == number) else -1
 }
 
-pub spec fn are_within(numbers: [Int], start: Int, end: Int) -> Bool {
+internal spec fn are_within(numbers: [Int], start: Int, end: Int) -> Bool {
   every at in 0..numbers.size { start <= numbers[at] < end }
 }
 
-pub spec fn are_distinct(numbers: [Int]) -> Bool {
+internal spec fn are_distinct(numbers: [Int]) -> Bool {
   every at in 0..numbers.size { place(numbers, numbers[at]) == at }
 }
 
-pub spec fn are_ascending(numbers: [Int]) -> Bool {
+internal spec fn are_ascending(numbers: [Int]) -> Bool {
   every later in 0..numbers.size {
     every earlier in 0..later { numbers[earlier] < numbers[later] }
   }
 }
 
 // Whether a list has each number below `size` once, and no other.
-pub spec fn is_shuffle(numbers: [Int], size: Int) -> Bool {
+internal spec fn is_shuffle(numbers: [Int], size: Int) -> Bool {
   numbers.size == size
     and are_within(numbers, 0, size)
     and are_distinct(numbers)
@@ -38,14 +38,14 @@ pub spec fn is_shuffle(numbers: [Int], size: Int) -> Bool {
 }
 
 // With no repeats, there's no room to leave a number out.
-pub proof fn fills_range(numbers: [Int], size: Int) {
+internal proof fn fills_range(numbers: [Int], size: Int) {
   require numbers.size == size, are_within(numbers, 0, size), are_distinct(numbers)
   claim is_shuffle(numbers, size)
 
   pigeonhole_in_range(numbers, number => number, 0, size)
 }
 
-pub proof fn ascending_spreads(numbers: [Int]) {
+internal proof fn ascending_spreads(numbers: [Int]) {
   require are_ascending(numbers)
   claim every later in 0..numbers.size {
     every earlier in 0..later { numbers[later] - numbers[earlier] >= later - earlier }

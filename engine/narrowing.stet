@@ -10,7 +10,7 @@ import ./shards { Group, Shard }
 pub type Direction = rising | falling
 
 // Splits each group into those of its records that have the same value.
-pub fn split(edit shard: Shard, values: [u32]) {
+internal fn split(edit shard: Shard, values: [u32]) {
   labels = shard.members_by_slot().map(member => values[member])
   var order = List<Int>(), groups = List<Group>()
   for group in shard.groups {
@@ -27,7 +27,7 @@ pub fn split(edit shard: Shard, values: [u32]) {
 }
 
 // Adds a condition whose values are ranks already.
-pub fn add_ranked(edit shard: Shard, wanted: Wanted, values: [u32], field_count: Int) {
+internal fn add_ranked(edit shard: Shard, wanted: Wanted, values: [u32], field_count: Int) {
   prefetch_all(values, step: 8)
   members = shard.members_by_slot()
   first_ranks = Packed.of(members.map(member => Int(values[member * field_count])))
@@ -42,7 +42,7 @@ pub fn add_ranked(edit shard: Shard, wanted: Wanted, values: [u32], field_count:
 }
 
 // Adds a strict inequality on one field.
-pub fn add_one_field<K: Ordered + Copy>(edit shard: Shard, direction: Direction, values: [K]) {
+internal fn add_one_field<K: Ordered + Copy>(edit shard: Shard, direction: Direction, values: [K]) {
   prefetch_all(values, step: 8)
   members = shard.members_by_slot()
   var order = List.filled(members.size, 0), ranks = List.filled(members.size, 0)
@@ -65,7 +65,7 @@ pub fn add_one_field<K: Ordered + Copy>(edit shard: Shard, direction: Direction,
 }
 
 // Returns the rank of each of a field's different values.
-pub fn ranks_of<K: Ordered + Key>(values: Map<K, ()>, direction: Direction) -> List<u16> {
+internal fn ranks_of<K: Ordered + Key>(values: Map<K, ()>, direction: Direction) -> List<u16> {
   var labels = List.filled_by(values.size, label => label), ranks = List.filled(values.size, u16(0))
   labels.sort_with((a, b) => values.key_at(a) < values.key_at(b))
   if direction is :falling { labels.reverse() }
@@ -74,7 +74,7 @@ pub fn ranks_of<K: Ordered + Key>(values: Map<K, ()>, direction: Direction) -> L
 }
 
 // Does what `add_one_field` does, given a label for each member and a rank for each label.
-pub fn add_labeled(edit shard: Shard, labels: [u16], label_ranks: [u16]) {
+internal fn add_labeled(edit shard: Shard, labels: [u16], label_ranks: [u16]) {
   var ranks = List.filled(labels.size, u16(0))
   shard.slots.for_each((member, slot) => ranks[slot] = label_ranks[labels[member]])
   order = order_by_counting(ranks, label_ranks.size, shard.groups)
@@ -111,7 +111,7 @@ fn order_by_counting(ranks: [u16], rank_count: Size, groups: [Group]) -> List<In
 }
 
 // Adds an inequality between two fields.
-pub fn add_two_fields<K: Ordered + Copy>(
+internal fn add_two_fields<K: Ordered + Copy>(
   edit shard: Shard,
   direction: Direction,
   allows_tie: Bool,

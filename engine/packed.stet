@@ -4,7 +4,7 @@ import ./lists { are_ascending, item }
 // `counting(size)` is the numbers below `size` in order, which take no room.
 pub type Packed = counting(Size) | short(List<u16>) | medium(List<u32>) | long(List<Int>)
 
-pub spec fn Packed.items(self) -> [Int] {
+internal spec fn Packed.items(self) -> [Int] {
   opaque
 
   claim result.size == @size()
@@ -17,9 +17,9 @@ pub spec fn Packed.items(self) -> [Int] {
   }
 }
 
-pub spec fn Packed.at(self, at: Int) -> Int { item(@items(), at) }
+internal spec fn Packed.at(self, at: Int) -> Int { item(@items(), at) }
 
-pub simd fn Packed.of(numbers: [Int]) -> Packed {
+internal simd fn Packed.of(numbers: [Int]) -> Packed {
   claim result.items() == numbers
 
   var bits = 0
@@ -29,7 +29,7 @@ pub simd fn Packed.of(numbers: [Int]) -> Packed {
   :long(numbers)
 }
 
-pub fn Packed.size(self) -> Size {
+internal fn Packed.size(self) -> Size {
   match self {
     :counting(size) => size
     :short(numbers) => numbers.size
@@ -38,7 +38,7 @@ pub fn Packed.size(self) -> Size {
   }
 }
 
-pub inline fn Packed.get(self, at: Int) -> Int {
+internal inline fn Packed.get(self, at: Int) -> Int {
   require 0 <= at < @size()
   claim result == @items()[at]
 
@@ -51,7 +51,7 @@ pub inline fn Packed.get(self, at: Int) -> Int {
 }
 
 // Calls `visit` with each position from `start` up to `end`, and its number.
-pub inline fn Packed.for_each_in(self, start: Size, end: Size, visit: fn(Int, Int)) {
+internal inline fn Packed.for_each_in(self, start: Size, end: Size, visit: fn(Int, Int)) {
   match self {
     :counting(_) => {
       for at in start..end { visit(at, at) }
@@ -68,10 +68,10 @@ pub inline fn Packed.for_each_in(self, start: Size, end: Size, visit: fn(Int, In
   }
 }
 
-pub inline fn Packed.for_each(self, visit: fn(Int, Int)) { @for_each_in(0, @size(), visit) }
+internal inline fn Packed.for_each(self, visit: fn(Int, Int)) { @for_each_in(0, @size(), visit) }
 
 // Returns the numbers from position `start` up to `end`.
-pub simd fn Packed.unpack(self, start: Int, end: Int) -> List<Int> {
+internal simd fn Packed.unpack(self, start: Int, end: Int) -> List<Int> {
   require 0 <= start <= end <= @size()
   claim result == @items()[start..end]
 
@@ -84,7 +84,7 @@ pub simd fn Packed.unpack(self, start: Int, end: Int) -> List<Int> {
 }
 
 // Returns the numbers at some positions.
-pub fn Packed.gather(self, positions: [Int]) -> List<Int> {
+internal fn Packed.gather(self, positions: [Int]) -> List<Int> {
   claim result.size == positions.size
   claim every at in 0..result.size { result[at] == @at(positions[at]) }
 
@@ -97,7 +97,7 @@ pub fn Packed.gather(self, positions: [Int]) -> List<Int> {
 }
 
 // Does the same, and leaves them packed.
-pub fn Packed.pick(self, positions: [Int]) -> Packed {
+internal fn Packed.pick(self, positions: [Int]) -> Packed {
   claim result.size() == positions.size
   claim every at in 0..positions.size { result.items()[at] == @at(positions[at]) }
 
@@ -161,7 +161,7 @@ inline fn search(size: Size, limit: Size, number_at: fn(Int) -> Int) -> Int {
 }
 
 // Reads the list into the cache, ahead of lookups that would each wait for memory.
-pub fn Packed.prefetch(self) {
+internal fn Packed.prefetch(self) {
   match self {
     :counting(_) => {}
     :short(numbers) => prefetch_all(numbers, step: 32)
@@ -171,6 +171,6 @@ pub fn Packed.prefetch(self) {
 }
 
 // `step` is the number of items in a cache line.
-pub inline fn prefetch_all<T>(items: [T], step: Int) {
+internal inline fn prefetch_all<T>(items: [T], step: Int) {
   for line in 0..items.size / step { items.prefetch(line * step) }
 }

@@ -6,7 +6,7 @@ import ./packed { Packed }
 pub data Span { pivot: Int, start: Size, end: Size }
 
 // Returns the span for just some of the others, whose positions are in ascending order.
-pub fn Span.among(self, positions: [Int]) -> Span {
+internal fn Span.among(self, positions: [Int]) -> Span {
   Span {
     pivot: @pivot,
     start: positions.partition_point(at => at < @start),
@@ -25,7 +25,7 @@ pub type Panel {
 }
 
 // Returns the panel for those of the spans' pairs that pass some tests.
-pub fn Panel.new(
+internal fn Panel.new(
   role: Role,
   take others: List<Int>,
   take spans: List<Span>,
@@ -44,16 +44,16 @@ pub fn Panel.new(
 }
 
 // Whether every pair of every span is a match.
-pub fn Panel.is_exact(self) -> Bool { @checks.is_empty() }
+internal fn Panel.is_exact(self) -> Bool { @checks.is_empty() }
 
-pub fn Panel.pairs_to_check(self) -> Int {
+internal fn Panel.pairs_to_check(self) -> Int {
   if @is_exact() { 0 } else { @pair_count() }
 }
 
 fn Panel.pair_count(self) -> Int { @spans.sum(span => span.end - span.start) }
 
 // Leaves a flag for each pair of a span, which is 1 for a match and otherwise 0.
-pub simd fn Panel.flag_matches(self, span: Span, edit flags: List<u8>) {
+internal simd fn Panel.flag_matches(self, span: Span, edit flags: List<u8>) {
   flags.clear()
   flags.grow_by(span.end - span.start, 1)
   for check in @checks {
@@ -84,7 +84,7 @@ inline fn clear_misses<N: Number>(wanted: Wanted, pivot_rank: N?, ranks: [N], ed
   }
 }
 
-pub simd fn Panel.count(self) -> Int {
+internal simd fn Panel.count(self) -> Int {
   if @is_exact() { return @pair_count() }
 
   var total = 0, flags = List<u8>()
@@ -97,7 +97,7 @@ pub simd fn Panel.count(self) -> Int {
 }
 
 // Adds to each slot's count the number of matches that it's in.
-pub simd fn Panel.tally(self, edit counts: [Int]) {
+internal simd fn Panel.tally(self, edit counts: [Int]) {
   var by_other = List.filled(@others.size + 1, 0)
   if @is_exact() {
     for span in @spans {
@@ -127,7 +127,7 @@ pub simd fn Panel.tally(self, edit counts: [Int]) {
 }
 
 // Lowers each slot's `least` to the key of any slot that it matches.
-pub simd fn Panel.take_least(self, keys: [Int], edit least: [Int]) {
+internal simd fn Panel.take_least(self, keys: [Int], edit least: [Int]) {
   other_keys = @others.map(other => keys[other])
   var by_other = copy other_keys, flags = List<u8>()
   for span in @spans {

@@ -5,19 +5,19 @@ import ./lists { are_ascending, are_within }
 pub data Gap { start: Size, end: Size }
 
 // Whether the gaps are in ascending order, and below `size`.
-pub spec fn are_gaps(gaps: [Gap], size: Int) -> Bool {
+internal spec fn are_gaps(gaps: [Gap], size: Int) -> Bool {
   size >= 0 and every later in 0..gaps.size {
     gaps[later].start < gaps[later].end <= size
       and every earlier in 0..later { gaps[earlier].end < gaps[later].start }
   }
 }
 
-pub spec fn is_uncut(gaps: [Gap], at: Int) -> Bool {
+internal spec fn is_uncut(gaps: [Gap], at: Int) -> Bool {
   every gap in gaps { at < gap.start or at >= gap.end }
 }
 
 // The positions below `size` that aren't in a gap.
-pub spec fn uncut(gaps: [Gap], size: Int) -> [Int] {
+internal spec fn uncut(gaps: [Gap], size: Int) -> [Int] {
   claim if are_gaps(gaps, size) { are_within(result, 0, size) and are_ascending(result) }
   claim if are_gaps(gaps, size) {
     every at in result { is_uncut(gaps, at) }
@@ -28,7 +28,7 @@ pub spec fn uncut(gaps: [Gap], size: Int) -> [Int] {
 }
 
 // The items that are in a gap.
-pub spec fn inside<T: Exact>(items: [T], gaps: [Gap]) -> [T] {
+internal spec fn inside<T: Exact>(items: [T], gaps: [Gap]) -> [T] {
   require are_gaps(gaps, items.size)
 
   last = gaps.last() else return []

@@ -16,11 +16,11 @@ data Block { pivots: List<Int>, others: List<Int>, tests: List<Test> }
 // Each pair that's still to be given is in just one block or panel.
 pub type Search { tuning: Tuning, pending: List<Block> = [], ready: List<Panel> = [] }
 
-pub fn Search.new(tuning: Tuning) -> Search { Search { tuning } }
+internal fn Search.new(tuning: Tuning) -> Search { Search { tuning } }
 
 // Adds a group's matching pairs, among the slots that may be first and second. Returns the slots
 // that it will pair with themselves, which the caller has to discount.
-pub inline fn Search.add_group(
+internal inline fn Search.add_group(
   edit self,
   shard: Shard,
   group: Group,
@@ -134,7 +134,7 @@ fn Search.add_block(
   }
 }
 
-pub fn Search.next(edit self) -> Panel? {
+internal fn Search.next(edit self) -> Panel? {
   while @ready.is_empty() {
     block = try @pending.pop()
     if block.tests.size == 1 { return sweep(block) }

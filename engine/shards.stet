@@ -17,7 +17,7 @@ pub data Shard {
   conditions: List<Condition> = [],
 }
 
-pub spec fn Shard.is_valid(self) -> Bool {
+internal spec fn Shard.is_valid(self) -> Bool {
   size = @size()
   @slots.size() == size
     and (every member in 1..size { @records.get(member - 1) < @records.get(member) })
@@ -39,7 +39,7 @@ spec fn are_ranks(ranks: Packed, size: Int) -> Bool {
 }
 
 // Returns a shard with every record in one group.
-pub fn Shard.whole(size: Size) -> Shard {
+internal fn Shard.whole(size: Size) -> Shard {
   Shard {
     records: :counting(size),
     slots: :counting(size),
@@ -49,7 +49,11 @@ pub fn Shard.whole(size: Size) -> Shard {
 
 // Groups some records by their labels, which are below `label_count`. A record that's alone in its
 // group is left out.
-pub fn Shard.grouped(take records: List<Int>, take labels: List<u32>, label_count: Size) -> Shard {
+internal fn Shard.grouped(
+  take records: List<Int>,
+  take labels: List<u32>,
+  label_count: Size,
+) -> Shard {
   var sizes = List.filled(label_count, 0)
   for label in labels { sizes[label] += 1 }
 
@@ -78,14 +82,14 @@ pub fn Shard.grouped(take records: List<Int>, take labels: List<u32>, label_coun
 pub fn Shard.size(self) -> Size { @records.size() }
 
 // Says whether two of the shard's records are in the same group, and meet every condition.
-pub fn Shard.holds(self, first: Int, second: Int) -> Bool {
+internal fn Shard.holds(self, first: Int, second: Int) -> Bool {
   (first_slot, second_slot) = (@slot_of(first), @slot_of(second))
   group = @groups[@group_at(first_slot)]
   group.start <= second_slot < group.end and @matches(first_slot, second_slot)
 }
 
 // Says whether two slots of one group meet every condition.
-pub fn Shard.matches(self, first: Int, second: Int) -> Bool {
+internal fn Shard.matches(self, first: Int, second: Int) -> Bool {
   @conditions.all(condition => condition.holds(first, second))
 }
 
@@ -93,22 +97,22 @@ fn Shard.slot_of(self, record: Int) -> Int { @slots.get(@records.count_below(rec
 
 fn Shard.group_at(self, slot: Int) -> Int { @groups.partition_point(group => group.end <= slot) }
 
-pub fn Shard.members_by_slot(self) -> List<Int> { @by_slot(0, member => member) }
+internal fn Shard.members_by_slot(self) -> List<Int> { @by_slot(0, member => member) }
 
-pub fn Shard.records_by_slot(self) -> List<Int> {
+internal fn Shard.records_by_slot(self) -> List<Int> {
   if @records is :medium(records) { return @by_slot(0, member => Int(records[member])) }
   @by_slot(0, member => @records.get(member))
 }
 
 // Returns a value for each member, in order of their slots.
-pub inline fn Shard.by_slot<V: Plain>(self, blank: V, value_of: fn(Int) -> V) -> List<V> {
+internal inline fn Shard.by_slot<V: Plain>(self, blank: V, value_of: fn(Int) -> V) -> List<V> {
   var values = List.filled(@size(), blank)
   @slots.for_each((member, slot) => values[slot] = value_of(member))
   values
 }
 
 // Reads the ranks into the cache, ahead of lookups in a new order.
-pub fn Shard.prefetch(self) {
+internal fn Shard.prefetch(self) {
   for condition in @conditions {
     condition.first_ranks.prefetch()
     condition.own_second_ranks?.prefetch()
@@ -117,13 +121,13 @@ pub fn Shard.prefetch(self) {
 
 // Calls `visit` with each member that's among `size` records from `start`, and its offset from
 // there.
-pub inline fn Shard.for_records_in(self, start: Size, size: Size, visit: fn(Int, Int)) {
+internal inline fn Shard.for_records_in(self, start: Size, size: Size, visit: fn(Int, Int)) {
   (first, end) = (@records.count_below(start), @records.count_below(start + size))
   @records.for_each_in(first, end, (member, record) => visit(member, record - start))
 }
 
 // Returns a shard with just some of the records, which get new numbers. Both lists are ascending.
-pub fn Shard.only(self, records: [Int], new_numbers: [Int]) -> Shard {
+internal fn Shard.only(self, records: [Int], new_numbers: [Int]) -> Shard {
   old_slots = records.map(record => @slot_of(record))
   var members = List.filled_by(records.size, member => member)
   members.sort_by_int(member => old_slots[member])
@@ -146,7 +150,7 @@ pub fn Shard.only(self, records: [Int], new_numbers: [Int]) -> Shard {
 }
 
 // Moves the record in slot `order[at]` to slot `at`, and drops those that aren't listed.
-pub fn Shard.rearrange(edit self, order: [Int], take groups: List<Group>) {
+internal fn Shard.rearrange(edit self, order: [Int], take groups: List<Group>) {
   @groups = groups
   for edit condition in @conditions { condition = condition.pick(order) }
 

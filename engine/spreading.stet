@@ -14,7 +14,7 @@ const most_in_batch = 1 << 15
 
 // Makes a group of the records that have each label. Returns the shards, and notes each record's.
 // The low bits of a label choose its shard.
-pub fn spread(
+internal fn spread(
   take labels: List<u32>,
   label_count: Size,
   tuning: Tuning,
