@@ -29,6 +29,28 @@ internal spec fn are_ascending(numbers: [Int]) -> Bool {
   }
 }
 
+// Whether the first `count` numbers are below a limit, and the rest aren't.
+internal spec fn counts_below(count: Int, numbers: [Int], limit: Int) -> Bool {
+  0 <= count <= numbers.size
+    and every at in 0..numbers.size { (at < count) == (numbers[at] < limit) }
+}
+
+internal spec fn is_in(numbers: [Int], number: Int) -> Bool { place(numbers, number) >= 0 }
+
+internal spec fn is_subset(part: [Int], whole: [Int]) -> Bool {
+  every at in 0..part.size { is_in(whole, part[at]) }
+}
+
+// The numbers at some positions.
+internal spec fn picked(numbers: [Int], positions: [Int]) -> [Int] {
+  opaque
+
+  claim result.size == positions.size
+  claim every at in 0..result.size { result[at] == item(numbers, positions[at]) }
+
+  positions.map(at => item(numbers, at))
+}
+
 // Whether a list has each number below `size` once, and no other.
 internal spec fn is_shuffle(numbers: [Int], size: Int) -> Bool {
   numbers.size == size
@@ -54,5 +76,31 @@ internal proof fn ascending_spreads(numbers: [Int]) {
   if numbers.size > 1 {
     ascending_spreads(numbers[..numbers.size - 1])
     prove numbers[numbers.size - 2] < numbers[numbers.size - 1]
+  }
+}
+
+internal proof fn same_numbers(numbers: [Int], others: [Int]) {
+  require is_permutation(numbers, others), are_distinct(others)
+  claim numbers.size == others.size and are_distinct(numbers)
+  claim is_subset(numbers, others) and is_subset(others, numbers)
+
+  permutation_distinct(numbers, others, number => number)
+  permutation_has_same_items(numbers, others)
+}
+
+internal proof fn picks_distinct(numbers: [Int], positions: [Int]) {
+  require are_distinct(numbers), are_distinct(positions), are_within(positions, 0, numbers.size)
+  claim are_distinct(picked(numbers, positions)) and is_subset(picked(numbers, positions), numbers)
+}
+
+// A higher limit has at least as many numbers below it.
+proof fn counts_grow(count: Int, other_count: Int, numbers: [Int], limit: Int, other_limit: Int) {
+  about counts_below(count, numbers, limit), counts_below(other_count, numbers, other_limit)
+  claim if counts_below(count, numbers, limit)
+      and counts_below(other_count, numbers, other_limit)
+      and limit <= other_limit {
+    count <= other_count
+  } by {
+    prove other_count == numbers.size or numbers[other_count] >= other_limit
   }
 }

@@ -188,7 +188,7 @@ fn settle(edit shard: Shard, groups: [Group], order: [Int]) {
     if chain is not none {
       // A further condition can't add a match, so the chain stays, and so does its order.
       for slot in group.start..group.end { kept.push(slot) }
-    } else if finder.find(group.start, group.end) is some(found) {
+    } else if finder.find(group.start, group.end, proof_only(shard.conditions)) is some(found) {
       chain = found.lay_out(shard.conditions, edit kept)
     } else {
       kept.extend(order[group.start..group.end])

@@ -1,12 +1,28 @@
 // A search gives its answer in panels, each of which stands for many pairs.
 import ./conditions { Role, Test, Wanted }
+import ./lists { are_ascending, counts_below }
 import ./packed { Packed }
 
 // Pairs a pivot with the panel's others from `start` up to `end`.
 pub data Span { pivot: Int, start: Size, end: Size }
 
+internal spec fn Span.has(self, pivot: Int, at: Int) -> Bool {
+  pivot == @pivot and @start <= at < @end
+}
+
+// Whether this is what's left of a span when only the others at some positions are kept.
+internal spec fn Span.is_among(self, whole: Span, positions: [Int]) -> Bool {
+  @pivot == whole.pivot
+    and counts_below(@start, positions, whole.start)
+    and counts_below(@end, positions, whole.end)
+}
+
 // Returns the span for just some of the others, whose positions are in ascending order.
 internal fn Span.among(self, positions: [Int]) -> Span {
+  proved require are_ascending(positions)
+  claim result.is_among(self, positions)
+  claim if @start <= @end { result.start <= result.end }
+
   Span {
     pivot: @pivot,
     start: positions.partition_point(at => at < @start),

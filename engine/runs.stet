@@ -16,6 +16,15 @@ internal spec fn is_uncut(gaps: [Gap], at: Int) -> Bool {
   every gap in gaps { at < gap.start or at >= gap.end }
 }
 
+// Whether each position that the gaps leave may follow all the earlier ones.
+internal spec fn leaves_run(gaps: [Gap], size: Int, may_follow: fn(Int, Int) -> Bool) -> Bool {
+  are_gaps(gaps, size) and every b in 0..size {
+    every a in 0..b {
+      if is_uncut(gaps, a) and is_uncut(gaps, b) { may_follow(a, b) }
+    }
+  }
+}
+
 // The positions below `size` that aren't in a gap.
 internal spec fn uncut(gaps: [Gap], size: Int) -> [Int] {
   claim if are_gaps(gaps, size) { are_within(result, 0, size) and are_ascending(result) }
@@ -54,13 +63,7 @@ internal inline fn find_gaps(
     }
   }
 
-  claim if result is some(gaps) {
-    are_gaps(gaps, size) and every b in 0..size {
-      every a in 0..b {
-        if is_uncut(gaps, a) and is_uncut(gaps, b) { may_follow(a, b) }
-      }
-    }
-  }
+  claim if result is some(gaps) { leaves_run(gaps, size, may_follow) }
 
   var gaps = List<Gap>(), cut = 0, last = -1
   for at in 0..size {

@@ -30,7 +30,7 @@ internal spec fn Shard.is_valid(self) -> Bool {
       are_ranks(condition.first_ranks, size) and are_ranks(condition.second_ranks(), size)
     })
     and every group in @groups {
-      group.chain?.is_valid(@conditions, group.start, group.end) else true
+      group.chain?.fits(@conditions, range_list(group.start, group.end)) else true
     }
 }
 
