@@ -104,3 +104,18 @@ proof fn counts_grow(count: Int, other_count: Int, numbers: [Int], limit: Int, o
     prove other_count == numbers.size or numbers[other_count] >= other_limit
   }
 }
+
+internal proof fn range_places(start: Int, end: Int) {
+  spec numbers = range_list(start, end)
+  claim every number in start..end { place(numbers, number) == number - start } by {
+    prove numbers[number - start] == number
+  }
+}
+
+internal proof fn ascending_fills(numbers: [Int], size: Int) {
+  require are_ascending(numbers), are_within(numbers, 0, size), numbers.size >= size >= 0
+  claim numbers.size == size and every at in 0..size { numbers[at] == at }
+
+  ascending_spreads(numbers)
+  prove numbers.size == 0 or (numbers[0] >= 0 and numbers[numbers.size - 1] < size)
+}

@@ -4,7 +4,8 @@ import ./chains { Finder }
 import ./conditions { Condition, Wanted }
 import ./packed { Packed, prefetch_all }
 import ./ranks as ranking { Entry, sorted_entries }
-import ./shards { Group, Shard }
+import ./shards { Shard }
+import ./groups as grouping { Group }
 
 // Which way an inequality goes, from the first record's value to the second's.
 pub type Direction = rising | falling

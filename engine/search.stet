@@ -4,9 +4,10 @@
 // at a rank settles one test for all the pairs across the cut. The last test is left for a sweep.
 import ./chains { Chain }
 import ./conditions { Role, Test }
+import ./groups { Group }
 import ./packed { Packed }
 import ./panels { Panel, Span }
-import ./shards { Group, Shard }
+import ./shards { Shard }
 import ./tuning { Tuning }
 
 // The pairs of a pivot and an other that pass some tests. Both lists are in order of their ranks in
