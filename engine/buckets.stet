@@ -100,7 +100,7 @@ proof fn seen_grows(keys: [Int], at: Int, end: Int) {
   if at + 1 < end { seen_grows(keys, at, end - 1) }
 }
 
-proof fn buckets_are_apart(keys: [Int], low: Int, high: Int) {
+internal proof fn buckets_are_apart(keys: [Int], low: Int, high: Int) {
   claim if low < high {
     below(keys, low) + seen(keys, low, keys.size) <= below(keys, high)
   } by {

@@ -182,6 +182,8 @@ internal spec fn Found.is_valid(self, conditions: [Condition]) -> Bool {
 // Looks for the chains that a shard's newest condition has made.
 pub type Finder { order: [Int], newest: Column?, earlier: List<Column> = [] }
 
+internal spec fn Finder.slots(self) -> [Int] { @order }
+
 internal spec fn Finder.is_for(self, conditions: [Condition]) -> Bool {
   opaque
   (every column in @earlier { column.is_for(conditions, @order) and column.wanted is :less })

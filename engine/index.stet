@@ -77,10 +77,7 @@ pub inline fn Index.add_same<T, K: Key + Copy>(edit self, records: [T], field: f
 
 pub inline fn Index.add_different<T, K: Key + Copy>(edit self, records: [T], field: fn(T) -> K) {
   labels = @deal_labels(records, field)
-  @narrow(
-    labels,
-    (edit shard, own) => narrowing.add_ranked(edit shard, :not_equal, own, field_count: 1),
-  )
+  @narrow(labels, (edit shard, own) => narrowing.add_ranked(edit shard, :not_equal, own, none))
 }
 
 // Adds the condition that two fields are equal, or that they aren't.
@@ -91,17 +88,18 @@ pub inline fn Index.add_equality<T, K: Key + Copy>(
   wanted: Wanted,
   second: fn(T) -> K,
 ) {
-  var seen = Map<K, ()>(), labels = @empty_lists<u32>(field_count: 2)
+  var seen = Map<K, ()>(), firsts = @empty_lists<u32>(), seconds = @empty_lists<u32>()
   @visit(records, 0, records.size, (at, shard) => {
     (a, b) = (first(records[at]), second(records[at]))
     if shard == no_shard { return }
-    labels[shard].push(label_of(edit seen, a))
-    labels[shard].push(label_of(edit seen, b))
+    firsts[shard].push(label_of(edit seen, a))
+    seconds[shard].push(label_of(edit seen, b))
   })
 
-  @narrow(
-    labels,
-    (edit shard, own) => narrowing.add_ranked(edit shard, wanted, own, field_count: 2),
+  @narrow_by_two(
+    firsts,
+    seconds,
+    (edit shard, a, b) => narrowing.add_ranked(edit shard, wanted, a, b),
   )
 }
 
@@ -113,7 +111,7 @@ pub inline fn Index.add_one_field<T, K: Ordered + Key + Copy>(
   direction: Direction,
 ) {
   // If there are few different values, it's quicker to label them, and only sort one of each.
-  var seen = Map<K, ()>(), labels = @empty_lists<u16>(field_count: 1), done = 0
+  var seen = Map<K, ()>(), labels = @empty_lists<u16>(), done = 0
   while done < records.size and seen.size <= @tuning.few_values {
     end = min(done + @tuning.few_values, records.size)
     @visit(records, done, end, (at, shard) => {
@@ -130,7 +128,7 @@ pub inline fn Index.add_one_field<T, K: Ordered + Key + Copy>(
     return
   }
 
-  var values = @empty_lists<K>(field_count: 1)
+  var values = @empty_lists<K>()
   for shard, own in take labels {
     for label in own { values[shard].push(seen.key_at(label)) }
   }
@@ -152,17 +150,18 @@ pub inline fn Index.add_two_fields<T, K: Ordered + Copy>(
   allows_tie: Bool,
   second: fn(T) -> K,
 ) {
-  var values = @empty_lists<K>(field_count: 2)
+  var firsts = @empty_lists<K>(), seconds = @empty_lists<K>()
   @visit(records, 0, records.size, (at, shard) => {
     (a, b) = (first(records[at]), second(records[at]))
     if shard == no_shard { return }
-    values[shard].push(a)
-    values[shard].push(b)
+    firsts[shard].push(a)
+    seconds[shard].push(b)
   })
 
-  @narrow(
-    values,
-    (edit shard, own) => narrowing.add_two_fields(edit shard, direction, allows_tie, own),
+  @narrow_by_two(
+    firsts,
+    seconds,
+    (edit shard, a, b) => narrowing.add_two_fields(edit shard, a, direction, allows_tie, b),
   )
 }
 
@@ -172,7 +171,7 @@ inline fn Index.deal_labels<T, K: Key + Copy>(
   records: [T],
   field: fn(T) -> K,
 ) -> List<List<u32>> {
-  var seen = Map<K, ()>(), labels = @empty_lists<u32>(field_count: 1)
+  var seen = Map<K, ()>(), labels = @empty_lists<u32>()
   @visit(records, 0, records.size, (at, shard) => {
     value = field(records[at])
     if shard != no_shard { labels[shard].push(label_of(edit seen, value)) }
@@ -189,11 +188,11 @@ inline fn label_of<K: Key + Copy>(edit seen: Map<K, ()>, value: K) -> u32 {
 }
 
 // Returns a list for each shard, with room for its members' values.
-fn Index.empty_lists<V>(self, field_count: Int) -> List<List<V>> {
+fn Index.empty_lists<V>(self) -> List<List<V>> {
   from constants
 
   var lists = @shards.map(_ => List<V>())
-  for at, edit values in lists { values.reserve_exact(@shards[at].size() * field_count) }
+  for at, edit values in lists { values.reserve_exact(@shards[at].size()) }
   lists
 }
 
@@ -223,6 +222,22 @@ inline fn Index.narrow<V>(edit self, take values: List<List<V>>, add: pure fn(ed
   parallel.each_index(shards.size, at => {
     own = values[at].take()
     add(edit shards[at], own)
+  })
+
+  if @member_count() < before { @find_shards() }
+}
+
+inline fn Index.narrow_by_two<V>(
+  edit self,
+  take firsts: List<List<V>>,
+  take seconds: List<List<V>>,
+  add: pure fn(edit Shard, [V], [V]),
+) {
+  before = @member_count()
+  edit shards = @shards[..]
+  parallel.each_index(shards.size, at => {
+    (a, b) = (firsts[at].take(), seconds[at].take())
+    add(edit shards[at], a, b)
   })
 
   if @member_count() < before { @find_shards() }

@@ -26,17 +26,12 @@ internal spec fn differ_only_at(places: [Int], ranks: [Int], old_ranks: [Int]) -
     and every at in 0..ranks.size { place(places, at) >= 0 or ranks[at] == old_ranks[at] }
 }
 
-// Returns `entry_at(0)` to `entry_at(size - 1)` in order of their values. Ties keep their order. If
-// most are in order already, only the rest are sorted.
-internal inline fn sorted_entries<K: Ordered + Copy>(
-  size: Size,
-  entry_at: fn(Int) -> Entry<K>,
-) -> List<Entry<K>> {
-  claim result.size == size and is_in_order(result)
-  claim is_permutation(result, range_list(0, size).map(entry_at))
+// Puts entries in order of their values. Ties keep their order. If most are in order already, only
+// the rest are sorted.
+internal fn sorted_entries<K: Ordered + Copy>(take entries: List<Entry<K>>) -> List<Entry<K>> {
+  claim is_in_order(result) and is_permutation(result, old entries)
 
-  var entries = List.filled_by(size, entry_at)
-  prove identical(entries, range_list(0, size).map(entry_at))
+  size = entries.size
   gaps = find_gaps(size, size / 8, (a, b) => entries[a].value <= entries[b].value) else {
     entries.sort_by(entry => entry.value)
     return entries

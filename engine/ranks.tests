@@ -1,5 +1,5 @@
 fn in_order<K: Ordered + Copy>(values: [K]) -> List<Entry<K>> {
-  sorted_entries(values.size, place => Entry<K> { value: values[place], place })
+  sorted_entries(List.filled_by(values.size, place => Entry<K> { value: values[place], place }))
 }
 
 test "ranks compare as their values do" (values: List<Text>) {

@@ -65,6 +65,21 @@ internal spec fn Shard.pairs(self, first: Int, second: Int) -> Bool {
   first != second and @links(@slot_for(first), @slot_for(second))
 }
 
+// Whether its violations are just those of an earlier shard whose members there pass a test.
+internal spec fn Shard.narrows(self, earlier: Shard, passes: fn(Int, Int) -> Bool) -> Bool {
+  records = earlier.records.items()
+  @is_part(earlier) and every a in 0..records.size {
+    every b in 0..records.size {
+      @pairs(records[a], records[b]) == (earlier.pairs(records[a], records[b]) and passes(a, b))
+    }
+  }
+}
+
+internal spec fn Shard.is_part(self, whole: Shard) -> Bool {
+  opaque
+  @is_valid() and is_subset(@records.items(), whole.records.items())
+}
+
 // Returns a shard with every record in one group.
 internal fn Shard.whole(size: Size) -> Shard {
   proved require size <= 1 << 48
