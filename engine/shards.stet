@@ -98,13 +98,9 @@ internal fn Shard.whole(size: Size) -> Shard {
 
 // Groups some records by their labels, which are below `label_count`. A record that's alone in its
 // group is left out.
-internal fn Shard.grouped(
-  take records: List<Int>,
-  take labels: List<u32>,
-  label_count: Size,
-) -> Shard {
+internal fn Shard.grouped(records: [Int], labels: [u32], label_count: Size) -> Shard {
   proved require are_records(records) and labels.size == records.size
-  claim result.is_grouped(old records, old labels)
+  claim result.is_grouped(records, labels)
 
   starts = bucket_starts(labels, label_count)
   if every label in 0..label_count { starts[label + 1] - starts[label] != 1 } {

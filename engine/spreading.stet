@@ -3,6 +3,8 @@
 // A parallel loop can't write at places that the data picks. So each batch of records is sorted by
 // shard, and each shard then collects its part of every batch.
 import parallel
+import ./buckets { bucket_starts, numbers_in, seen, sorted_places }
+import ./lists { are_ascending, are_within, is_in, is_shuffle, place }
 import ./shards { Shard }
 import ./tuning { Tuning }
 
@@ -20,50 +22,288 @@ internal fn spread(
   tuning: Tuning,
   edit shard_of: [u8],
 ) -> List<Shard> {
+  proved require shard_of.size == labels.size
+  claim is_spread(result, old labels, shard_of)
+
+  all: ProofOnly<List<u32>> = proof_only(labels)
   (size, batch_size) = (labels.size, min(tuning.batch_size(), most_in_batch))
   bits = min(size / tuning.shard_size, 2 * label_count).clamp(1, most_shards).bit_width() - 1
-  var batches = List.filled(size.ceil_div(batch_size), Batch {})
+  batches = sort_batches(edit labels, batch_size, bits, edit shard_of)
+  found = parallel.filled_by(1 << bits, shard => {
+    collect(batches, labels, bits, shard, label_count, all)
+  })
+
+  prove every number, shard in found { has_own_groups(shard, number, all, bits) }
+  found
+}
+
+// Whether the shards pair just the records that have the same label, each in the shard it names.
+internal spec fn is_spread(found: [Shard], labels: [u32], shard_of: [u8]) -> Bool {
+  found.size <= most_shards
+    and shard_of.size == labels.size
+    and (every number in shard_of { number < found.size })
+    and every number, shard in found {
+      shard.is_valid()
+        and (every record in shard.records.items() {
+          0 <= record < labels.size and shard_of[record] == number
+        })
+        and every a in 0..labels.size {
+          every b in 0..labels.size {
+            shard.pairs(a, b) == (a != b and labels[a] == labels[b] and shard_of[a] == number)
+          }
+        }
+    }
+}
+
+// How many of a label's bits choose its shard.
+type Bits = Int where 0 <= it < 8
+
+inline fn low_part(label: u32, bits: Bits) -> u8 { u8.wrap(label) & u8((1 << bits) - 1) }
+
+spec fn shard_for(label: u32, bits: Bits) -> Int {
+  opaque
+
+  claim 0 <= result < 1 << bits
+
+  low_part(label, bits)
+}
+
+spec fn own_label(label: u32, bits: Bits) -> Int {
+  opaque
+  label >> bits
+}
+
+proof fn parts_tell_labels_apart(a: u32, b: u32, bits: Bits) {
+  claim a == b
+      or shard_for(a, bits) != shard_for(b, bits)
+      or own_label(a, bits) != own_label(b, bits) by {
+    cases bits
+  }
+}
+
+// The offsets of some records from the `first` of them, sorted by shard, and where each shard's
+// begin.
+data Batch { first: Size = 0, bounds: List<Int> = [], offsets: List<u16> = [] }
+
+spec fn Batch.end(self) -> Int { @first + @offsets.size }
+
+// Whether it sorts the batch's `labels` by shard, leaving `sorted`.
+spec fn Batch.sorts(self, labels: [u32], sorted: [u32], bits: Bits) -> Bool {
+  opaque
+  offsets = numbers_in(@offsets)
+  sorted.size == labels.size
+    and is_shuffle(offsets, labels.size)
+    and @bounds.size == (1 << bits) + 1
+    and (every at in 0..labels.size { sorted[at] == own_label(labels[offsets[at]], bits) })
+    and every shard in 0..@bounds.size - 1 { @has_part(shard, labels, bits) }
+}
+
+spec fn Batch.has_part(self, shard: Int, labels: [u32], bits: Bits) -> Bool {
+  opaque
+  (offsets, start, end) =
+    (numbers_in(@offsets), lists.item(@bounds, shard), lists.item(@bounds, shard + 1))
+  0 <= start <= end <= offsets.size
+    and are_within(offsets, 0, labels.size)
+    and (every at in 0..offsets.size {
+      (start <= at < end) == (shard_for(labels[offsets[at]], bits) == shard)
+    })
+    and every b in start..end {
+      every a in start..b { offsets[a] < offsets[b] }
+    }
+}
+
+spec fn end_of(batches: [Batch], count: Int) -> Int {
+  if 0 < count <= batches.size { batches[count - 1].end() } else { 0 }
+}
+
+spec fn is_batch(batches: [Batch], number: Int, labels: [u32], sorted: [u32], bits: Bits) -> Bool {
+  batch = batches.get(number) else return false
+  batch.first == end_of(batches, number)
+    and batch.end() <= min(labels.size, sorted.size)
+    and batch.sorts(labels[batch.first..batch.end()], sorted[batch.first..batch.end()], bits)
+}
+
+fn sort_batches(
+  edit labels: [u32],
+  batch_size: Size,
+  bits: Bits,
+  edit shard_of: [u8],
+) -> List<Batch> {
+  proved require shard_of.size == labels.size and 0 < batch_size <= most_in_batch
+  spec all = old labels
+  claim end_of(result, result.size) == all.size
+  claim every number in 0..result.size { is_batch(result, number, all, labels, bits) }
+  claim every record in 0..all.size { shard_of[record] == shard_for(all[record], bits) }
+
+  var batches = List.filled(labels.size.ceil_div(batch_size), Batch {})
   parallel.each_index(batches.size, number => {
+    spec done = end_of(batches, number)
+
+    invariant done == min(number * batch_size, all.size)
+    invariant every each in 0..number {
+      is_batch(batches, each, all, labels, bits) and batches[each].end() <= done
+    }
+
+    invariant every record in 0..done { shard_of[record] == shard_for(all[record], bits) }
+    invariant every record in done..all.size { labels[record] == all[record] }
+
     batches[number] = Batch.of(
+      number * batch_size,
       edit labels.chunk_up_to(number, batch_size),
       bits,
       edit shard_of.chunk_up_to(number, batch_size),
     )
   })
 
-  parallel.filled_by(1 << bits, shard => {
-    total = batches.sum(batch => batch.bounds[shard + 1] - batch.bounds[shard])
-    var records = List<Int>(), own_labels = List<u32>()
-    records.reserve_exact(total)
-    own_labels.reserve_exact(total)
-    for number, batch in batches {
-      (first, start, end) = (number * batch_size, batch.bounds[shard], batch.bounds[shard + 1])
-      for offset in batch.offsets[start..end] { records.push(first + offset) }
-      own_labels.extend(labels[first + start..first + end])
-    }
-
-    Shard.grouped(records, own_labels, (label_count >> bits) + 1)
-  })
+  batches
 }
 
-// The offsets of some consecutive records, sorted by shard, and where each shard's begin.
-data Batch { bounds: List<Int> = [], offsets: List<u16> = [] }
-
 // This sorts the labels in the same way, and takes off the bits that chose their shards.
-fn Batch.of(edit labels: [u32], bits: Int, edit shard_of: [u8]) -> Batch {
-  require labels.size == shard_of.size, labels.size <= most_in_batch, 0 <= bits < 8
+fn Batch.of(first: Size, edit labels: [u32], bits: Bits, edit shard_of: [u8]) -> Batch {
+  require labels.size == shard_of.size, labels.size <= most_in_batch
+  claim result.first == first
+    and result.offsets.size == labels.size
+    and result.sorts(old labels, labels, bits)
+  claim every at in 0..labels.size { shard_of[at] == shard_for((old labels)[at], bits) }
 
-  var bounds = List.filled((1 << bits) + 1, 0)
-  for at, label in labels { shard_of[at] = u8.wrap(label) & u8((1 << bits) - 1) }
-  for shard in shard_of { bounds[Int(shard) + 1] += 1 }
-  for at in 1..bounds.size { bounds[at] += bounds[at - 1] }
+  for at, label in labels { shard_of[at] = low_part(label, bits) }
+  spec (all, keys) = (labels, numbers_in(shard_of))
+  prove every at in 0..all.size { keys[at] == shard_for(all[at], bits) }
+  spec places = sorted_places(keys)
+  proof buckets.sort_is_stable(keys)
 
+  bounds = bucket_starts(shard_of, 1 << bits)
   var next = copy bounds, offsets = List.filled(labels.size, u16(0))
   for offset, label in labels.map(label => label >> bits) {
+    invariant next.size == bounds.size and offsets.size == all.size
+    invariant every key in 0..next.size { next[key] == bounds[key] + seen(keys, key, offset) }
+    invariant every done in 0..offset {
+      offsets[places[done]] == done and labels[places[done]] == own_label(all[done], bits)
+    }
+
     edit at = next[shard_of[offset]]
+    prove at == places[offset]
     (offsets[at], labels[at]) = (u16(offset), label)
     at += 1
   }
 
-  Batch { bounds, offsets }
+  spec sources = numbers_in(offsets)
+  prove every at in 0..all.size { sources[at] == place(places, at) }
+  proof lists.fills_range(sources, all.size)
+  batch = Batch { first, bounds, offsets }
+  prove every shard in 0..batch.bounds.size - 1 { batch.has_part(shard, all, bits) } by {
+    buckets.fills_bucket(keys, shard)
+    buckets.bucket_size(keys, shard)
+  }
+
+  batch
+}
+
+spec fn has_own_groups(shard: Shard, number: Int, labels: [u32], bits: Bits) -> Bool {
+  shard.is_valid()
+    and (every record in shard.records.items() {
+      0 <= record < labels.size and shard_for(labels[record], bits) == number
+    })
+    and every a in 0..labels.size {
+      every b in 0..labels.size {
+        shard.pairs(a, b)
+          == (a != b and labels[a] == labels[b] and shard_for(labels[a], bits) == number)
+      }
+    }
+}
+
+// The records that go in one shard, and what's left of their labels.
+data Share { records: List<Int> = [], labels: List<u32> = [] }
+
+spec fn Share.is_up_to(self, end: Int, shard: Int, all: [u32], bits: Bits) -> Bool {
+  end <= all.size
+    and are_ascending(@records)
+    and are_within(@records, 0, end)
+    and @labels.size == @records.size
+    and (every at, record in @records {
+      shard_for(all[record], bits) == shard and @labels[at] == own_label(all[record], bits)
+    })
+    and every record in 0..end {
+      shard_for(all[record], bits) != shard or is_in(@records, record)
+    }
+}
+
+// Makes a shard from its part of every batch.
+fn collect(
+  batches: [Batch],
+  sorted: [u32],
+  bits: Bits,
+  shard: Size,
+  label_count: Size,
+  all: ProofOnly<List<u32>>,
+) -> Shard {
+  proved require shard < 1 << bits
+    and end_of(batches, batches.size) == all.size
+    and all.size == sorted.size
+  proved require every number in 0..batches.size { is_batch(batches, number, all, sorted, bits) }
+  claim has_own_groups(result, shard, all, bits)
+
+  total = batches.sum(batch => batch.bounds[shard + 1] - batch.bounds[shard])
+  var share = Share {}
+  share.records.reserve_exact(total)
+  share.labels.reserve_exact(total)
+  for number, batch in batches {
+    invariant share.is_up_to(end_of(batches, number), shard, all, bits)
+
+    prove is_batch(batches, number, all, sorted, bits)
+    share.add(batch, sorted, shard, proof_only(bits), all)
+  }
+
+  spec (records, labels) = (share.records, share.labels)
+  grouped = Shard.grouped(share.records, share.labels, (label_count >> bits) + 1)
+  proof unfold grouped.is_grouped(records, labels)
+  prove every a in 0..all.size {
+    every b in 0..all.size {
+      grouped.pairs(a, b) == (a != b and all[a] == all[b] and shard_for(all[a], bits) == shard)
+    }
+  } by {
+    parts_tell_labels_apart(all[a], all[b], bits)
+    if is_in(records, a) and is_in(records, b) {
+      prove grouped.pairs(a, b)
+        == (a != b and labels[place(records, a)] == labels[place(records, b)])
+    }
+  }
+
+  grouped
+}
+
+inline fn Share.add(
+  edit self,
+  batch: Batch,
+  sorted: [u32],
+  shard: Size,
+  bits: ProofOnly<Bits>,
+  all: ProofOnly<List<u32>>,
+) {
+  proved require shard < 1 << bits and batch.end() <= min(all.size, sorted.size)
+  spec own = all[batch.first..batch.end()]
+  proved require batch.sorts(own, sorted[batch.first..batch.end()], bits)
+  proved require @is_up_to(batch.first, shard, all, bits)
+  claim @is_up_to(batch.end(), shard, all, bits)
+
+  proof unfold batch.sorts(own, sorted[batch.first..batch.end()], bits)
+  prove batch.has_part(shard, own, bits)
+  proof unfold batch.has_part(shard, own, bits)
+  (first, start, end) = (batch.first, batch.bounds[shard], batch.bounds[shard + 1])
+  spec (offsets, before) = (numbers_in(batch.offsets), @records.size)
+  for done, offset in batch.offsets[start..end] {
+    invariant @records.size == before + done and @records[..before] == old @records
+    invariant every at in before..@records.size {
+      @records[at] == first + offsets[start + at - before]
+    }
+
+    @records.push(first + offset)
+  }
+
+  @labels.extend(sorted[first + start..first + end])
+  prove every record in first..batch.end() {
+    shard_for(all[record], bits) != shard or is_in(@records, record)
+  } by {
+    prove @records[before + place(offsets, record - first) - start] == record
+  }
 }
