@@ -10,7 +10,6 @@
 pub module
 
 import ./engine/comparisons { compares }
-import ./engine/conditions { Wanted }
 import ./engine/counting
 import ./engine/index as indexes { Index }
 import ./engine/listing
@@ -30,14 +29,14 @@ pub type Violations = listing.Violations
 // A forbidden combination of a first and a second record. Two different records violate the rule if
 // they meet all of its conditions.
 pub type Rule<T> { records: [T], index: Index }
-  tested claim @index.record_count() == @records.size and @index.is_valid()
+  claim @index.record_count() == @records.size
 
 // What the claims below mean by a violation. Each call that adds a condition says how it changes.
 pub spec fn Rule.is_violation(self, first: Int, second: Int) -> Bool {
   0 <= first < @records.size
     and 0 <= second < @records.size
     and first != second
-    and @index.holds(first, second)
+    and @index.pairs(first, second)
 }
 
 // This rule's violations are just those of an earlier one whose records pass a test.
@@ -52,7 +51,7 @@ pub spec fn Rule.narrows(self, earlier: Rule<T>, passes: fn(T, T) -> Bool) -> Bo
 // Starts a rule with no conditions, which forbids every pair. Each condition then narrows it.
 pub fn Rule.over(records: [T]) -> Rule<T> {
   claim identical(result.records, records)
-  tested claim every first: Int, second: Int {
+  claim every first: Int, second: Int {
     result.is_violation(first, second)
       == (first != second and 0 <= first < records.size and 0 <= second < records.size)
   }
@@ -67,7 +66,7 @@ internal fn Rule.tuned(records: [T], tuning: Tuning) -> Rule<T> {
 
 // Adds the condition that the two records have the same value in a field.
 pub fn Rule.same<T, K: Key + Copy>(take self, field: fn(T) -> K) -> Rule<T> {
-  tested claim result.narrows(old self, (a, b) => field(a) == field(b))
+  claim result.narrows(old self, (a, b) => field(a) == field(b))
 
   @index.add_same(@records, field)
   self
@@ -75,7 +74,7 @@ pub fn Rule.same<T, K: Key + Copy>(take self, field: fn(T) -> K) -> Rule<T> {
 
 // Adds the condition that the two records have different values in a field.
 pub fn Rule.different<T, K: Key + Copy>(take self, field: fn(T) -> K) -> Rule<T> {
-  tested claim result.narrows(old self, (a, b) => field(a) != field(b))
+  claim result.narrows(old self, (a, b) => field(a) != field(b))
 
   @index.add_different(@records, field)
   self
@@ -83,7 +82,7 @@ pub fn Rule.different<T, K: Key + Copy>(take self, field: fn(T) -> K) -> Rule<T>
 
 // Adds the condition that a field is less in the first record than in the second.
 pub fn Rule.less<T, K: Ordered + Key + Copy>(take self, field: fn(T) -> K) -> Rule<T> {
-  tested claim result.narrows(old self, (a, b) => field(a) < field(b))
+  claim result.narrows(old self, (a, b) => field(a) < field(b))
 
   @index.add_one_field(@records, field, :rising)
   self
@@ -91,7 +90,7 @@ pub fn Rule.less<T, K: Ordered + Key + Copy>(take self, field: fn(T) -> K) -> Ru
 
 // Adds the condition that a field is greater in the first record than in the second.
 pub fn Rule.greater<T, K: Ordered + Key + Copy>(take self, field: fn(T) -> K) -> Rule<T> {
-  tested claim result.narrows(old self, (a, b) => field(a) > field(b))
+  claim result.narrows(old self, (a, b) => field(a) > field(b))
 
   @index.add_one_field(@records, field, :falling)
   self
@@ -99,9 +98,9 @@ pub fn Rule.greater<T, K: Ordered + Key + Copy>(take self, field: fn(T) -> K) ->
 
 // Adds the condition that a field of the first record equals another field of the second.
 pub fn Rule.equal<T, K: Key + Copy>(take self, first: fn(T) -> K, second: fn(T) -> K) -> Rule<T> {
-  tested claim result.narrows(old self, (a, b) => first(a) == second(b))
+  claim result.narrows(old self, (a, b) => first(a) == second(b))
 
-  @index.add_equality(@records, first, :equal, second)
+  @index.add_equality(@records, first, second, is_equal: true)
   self
 }
 
@@ -111,9 +110,9 @@ pub fn Rule.not_equal<T, K: Key + Copy>(
   first: fn(T) -> K,
   second: fn(T) -> K,
 ) -> Rule<T> {
-  tested claim result.narrows(old self, (a, b) => first(a) != second(b))
+  claim result.narrows(old self, (a, b) => first(a) != second(b))
 
-  @index.add_equality(@records, first, :not_equal, second)
+  @index.add_equality(@records, first, second, is_equal: false)
   self
 }
 
@@ -124,7 +123,7 @@ pub fn Rule.compare<T, K: Ordered + Key + Copy>(
   comparison: Comparison,
   second: fn(T) -> K,
 ) -> Rule<T> {
-  tested claim result.narrows(old self, (a, b) => compares(first(a), comparison, second(b)))
+  claim result.narrows(old self, (a, b) => compares(first(a), comparison, second(b)))
 
   add_comparison(edit @index, @records, first, comparison, second)
   self
@@ -138,7 +137,7 @@ pub fn Rule.compare_floats(
   comparison: Comparison,
   second: fn(T) -> F64,
 ) -> Rule<T> {
-  tested claim result.narrows(old self, (a, b) => compares(first(a), comparison, second(b)))
+  claim result.narrows(old self, (a, b) => compares(first(a), comparison, second(b)))
 
   // A NaN goes beyond all the other values, at the end where an inequality can't hold.
   nan = if comparison.allows_less { Int.max_value() } else { -Int.max_value() }
@@ -250,9 +249,14 @@ inline fn add_comparison<T, K: Ordered + Key + Copy>(
   comparison: Comparison,
   second: fn(T) -> K,
 ) {
+  require records.size == index.record_count()
+  claim index.narrows(
+    old index,
+    (a, b) => compares(first(records[a]), comparison, second(records[b])),
+  )
+
   if comparison is :equal | :not_equal {
-    wanted: Wanted = if comparison is :equal { :equal } else { :not_equal }
-    index.add_equality(records, first, wanted, second)
+    index.add_equality(records, first, second, is_equal: comparison is :equal)
   } else {
     direction: Direction = if comparison.allows_less { :rising } else { :falling }
     index.add_two_fields(records, first, direction, comparison.allows_tie, second)

@@ -3,10 +3,14 @@
 //
 // A caller's `field` may have effects, so it's called on the caller's thread, once for each record
 // in order. The rest of the work is done shard by shard, on all cores.
+
+part proofs/index
+
 import parallel
 import ./conditions { Wanted }
+import ./lists { are_ascending, are_within, counts_below, is_in, place }
 import ./narrowing { Direction }
-import ./shards { Shard }
+import ./shards as sharding { Shard, are_records }
 import ./spreading { spread }
 import ./tuning { Tuning, lookahead }
 
@@ -14,20 +18,59 @@ import ./tuning { Tuning, lookahead }
 const no_shard = 255
 
 // A record may be left out of the shards once it's known to be in no violation.
-pub data Index { shard_of: List<u8>, shards: List<Shard>, tuning: Tuning }
+pub type Index { shard_of: List<u8>, pub readonly shards: List<Shard>, pub readonly tuning: Tuning }
+  // Each record is in the shard that `shard_of` names, and in no other.
+  claim are_shards(@shards, @shard_of.size) and are_homes(@shard_of, @shards)
 
-// Each record is in the shard that `shard_of` names, and in no other.
-pub spec fn Index.is_valid(self) -> Bool {
-  @member_count() == @shard_of.count(shard => shard != no_shard)
-    and every number, shard in @shards {
-      number != no_shard and shard.is_valid() and every member in 0..shard.size() {
-        @shard_of.get(shard.records.get(member)) is some(named) and named == number
-      }
-    }
+// Whether these are valid shards, of records below `size`, and no two have the same record.
+internal spec fn are_shards(shards: [Shard], size: Int) -> Bool {
+  shards.size <= no_shard and every number, shard in shards {
+    shard.is_valid()
+      and every record in shard.records.items() { record < size and home(shards, record) == number }
+  }
+}
+
+// The number of the first shard that has a record.
+internal spec fn home(shards: [Shard], record: Int) -> Int {
+  opaque
+
+  claim result == no_shard or (0 <= result < shards.size and shards[result].has(record))
+  claim every number, shard in shards {
+    not shard.has(record) or (result <= number and shards[result].has(record))
+  }
+
+  shards.find_where(shard => shard.has(record)) else no_shard
+}
+
+spec fn are_homes(shard_of: [u8], shards: [Shard]) -> Bool {
+  every record in 0..shard_of.size { shard_of[record] == home(shards, record) }
+}
+
+// Whether two records are a violation.
+pub spec fn Index.pairs(self, first: Int, second: Int) -> Bool {
+  opaque
+
+  claim if result {
+    first != second and 0 <= first < @record_count() and 0 <= second < @record_count()
+  }
+
+  any shard in @shards { shard.pairs(first, second) }
+}
+
+// Whether its violations are just those of an earlier index that pass a test.
+pub spec fn Index.narrows(self, earlier: Index, passes: fn(Int, Int) -> Bool) -> Bool {
+  @record_count() == earlier.record_count() and every a in 0..@record_count() {
+    every b in 0..@record_count() { @pairs(a, b) == (earlier.pairs(a, b) and passes(a, b)) }
+  }
 }
 
 // Returns the index that holds for every pair.
 pub fn Index.new(size: Size, tuning: Tuning) -> Index {
+  claim result.record_count() == size
+  claim every a in 0..size {
+    every b in 0..size { result.pairs(a, b) == (a != b) }
+  }
+
   Index { shard_of: List.filled(size, u8(0)), shards: [Shard.whole(size)], tuning }
 }
 
@@ -35,49 +78,99 @@ pub fn Index.record_count(self) -> Size { @shard_of.size }
 
 // Says whether two different records meet every condition.
 pub fn Index.holds(self, first: Int, second: Int) -> Bool {
+  require 0 <= first < @record_count(), 0 <= second < @record_count()
+  claim first == second or result == @pairs(first, second)
+
   shard = @shard_of[first]
   shard != no_shard and shard == @shard_of[second] and @shards[shard].holds(first, second)
 }
 
 // Returns the index for just some records, numbered by their places in that ascending list.
-pub fn Index.only(self, records: [Int]) -> Index {
-  var places = @shards.map(_ => List<Int>())
-  for place, record in records {
-    if @shard_of[record] != no_shard { places[@shard_of[record]].push(place) }
+internal fn Index.only(self, records: [Int]) -> Index {
+  proved require are_ascending(records) and are_within(records, 0, @record_count())
+  claim result.record_count() == records.size
+  claim every a in 0..records.size {
+    every b in 0..records.size { result.pairs(a, b) == @pairs(records[a], records[b]) }
   }
 
-  places.retain(own => not own.is_empty())
-  shards = parallel.map(places, own => {
-    own_records = own.map(place => records[place])
-    @shards[@shard_of[own_records[0]]].only(own_records, own)
-  })
+  places = @places_by_shard(records)
+  used = used_shards(places)
+  shards = parallel.map(used, number => @shard_with(number, records, places[number]))
+  proof parts_are_shards(self, records, places, used, shards)
 
-  var index = Index { shard_of: List.filled(records.size, u8(0)), shards, tuning: @tuning }
-  index.find_shards()
-  index
+  var shard_of = List.filled(records.size, u8(0))
+  find_homes(edit shard_of, shards, @tuning)
+  Index { shard_of, shards, tuning: @tuning }
+}
+
+// Returns the places in a list of each shard's records.
+inline fn Index.places_by_shard(self, records: [Int]) -> List<List<Int>> {
+  proved require are_within(records, 0, @record_count())
+  claim result.size == @shards.size
+  claim every number, own in result { @are_places(own, number, records, records.size) }
+
+  var places = @shards.map(_ => List<Int>())
+  for at, record in records {
+    invariant places.size == @shards.size
+    invariant every number, own in places { @are_places(own, number, records, at) }
+
+    if @shard_of[record] != no_shard { places[@shard_of[record]].push(at) }
+  }
+
+  places
+}
+
+inline fn used_shards(places: [List<Int>]) -> List<Int> {
+  claim are_ascending(result) and are_within(result, 0, places.size)
+  claim every number, own in places { own.is_empty() or is_in(result, number) }
+
+  var used = List<Int>()
+  for number, own in places {
+    invariant are_ascending(used) and are_within(used, 0, number)
+    invariant every done in 0..number { places[done].is_empty() or is_in(used, done) }
+
+    if not own.is_empty() { used.push(number) }
+  }
+
+  used
+}
+
+fn Index.shard_with(self, number: Int, records: [Int], own: [Int]) -> Shard {
+  proved require 0 <= number < @shards.size and are_ascending(records)
+  proved require @are_places(own, number, records, records.size)
+  claim is_cut_from(result, @shards[number], records, own)
+
+  @shards[number].only(own.map(at => records[at]), own)
 }
 
 // If this is the first condition, it decides the shards. Later ones only split the groups in them.
 pub inline fn Index.add_same<T, K: Key + Copy>(edit self, records: [T], field: fn(T) -> K) {
+  require records.size == @record_count()
+  claim @narrows(old self, (a, b) => field(records[a]) == field(records[b]))
+
   if not @is_whole() {
-    labels = @deal_labels(records, field)
-    @narrow(labels, narrowing.split)
+    @split(@deal_labels(records, field))
     return
   }
 
-  var seen = Map<K, ()>()
-  labels = List.filled_by(records.size, at => {
-    records.prefetch(at + lookahead)
-    label_of(edit seen, field(records[at]))
-  })
+  var seen = Map<K, ()>(), labels = List<u32>()
+  labels.reserve_exact(records.size)
+  for at, record in records {
+    invariant labels.size == at and every label in labels { label < seen.size }
+    invariant every done in 0..at { is_label(seen, labels[done], field(records[done])) }
 
-  @shards = spread(labels, seen.size, @tuning, edit @shard_of)
-  if @member_count() < records.size { @find_shards() }
+    records.prefetch(at + lookahead)
+    labels.push(label_of(edit seen, field(record)))
+  }
+
+  @group(labels, seen.size)
 }
 
 pub inline fn Index.add_different<T, K: Key + Copy>(edit self, records: [T], field: fn(T) -> K) {
-  labels = @deal_labels(records, field)
-  @narrow(labels, (edit shard, own) => narrowing.add_ranked(edit shard, :not_equal, own, none))
+  require records.size == @record_count()
+  claim @narrows(old self, (a, b) => field(records[a]) != field(records[b]))
+
+  @add_unequal(@deal_labels(records, field))
 }
 
 // Adds the condition that two fields are equal, or that they aren't.
@@ -85,22 +178,31 @@ pub inline fn Index.add_equality<T, K: Key + Copy>(
   edit self,
   records: [T],
   first: fn(T) -> K,
-  wanted: Wanted,
   second: fn(T) -> K,
+  is_equal: Bool,
 ) {
-  var seen = Map<K, ()>(), firsts = @empty_lists<u32>(), seconds = @empty_lists<u32>()
-  @visit(records, 0, records.size, (at, shard) => {
-    (a, b) = (first(records[at]), second(records[at]))
-    if shard == no_shard { return }
-    firsts[shard].push(label_of(edit seen, a))
-    seconds[shard].push(label_of(edit seen, b))
-  })
+  require records.size == @record_count()
+  claim @narrows(old self, (a, b) => (first(records[a]) == second(records[b])) == is_equal)
 
-  @narrow_by_two(
-    firsts,
-    seconds,
-    (edit shard, a, b) => narrowing.add_ranked(edit shard, wanted, a, b),
-  )
+  var seen = Map<K, ()>(), firsts = @empty_lists<u32>(), seconds = @empty_lists<u32>()
+  for at, record in records {
+    invariant @is_dealt(firsts, at) and @is_dealt(seconds, at)
+    invariant every done in 0..at {
+      not @has(done) or is_label(seen, @dealt(firsts, done), first(records[done]))
+    }
+
+    invariant every done in 0..at {
+      not @has(done) or is_label(seen, @dealt(seconds, done), second(records[done]))
+    }
+
+    @prefetch(records, at)
+    (a, b) = (first(record), second(record))
+    if not @is_kept(at) { continue }
+    @deal(edit firsts, at, label_of(edit seen, a))
+    @deal(edit seconds, at, label_of(edit seen, b))
+  }
+
+  @add_ranked(firsts, if is_equal { :equal } else { :not_equal }, seconds)
 }
 
 // Adds a strict inequality on one field.
@@ -110,35 +212,44 @@ pub inline fn Index.add_one_field<T, K: Ordered + Key + Copy>(
   field: fn(T) -> K,
   direction: Direction,
 ) {
+  require records.size == @record_count()
+  claim @narrows(old self, (a, b) => direction.leads(field(records[a]), false, field(records[b])))
+
   // If there are few different values, it's quicker to label them, and only sort one of each.
   var seen = Map<K, ()>(), labels = @empty_lists<u16>(), done = 0
   while done < records.size and seen.size <= @tuning.few_values {
-    end = min(done + @tuning.few_values, records.size)
-    @visit(records, done, end, (at, shard) => {
-      value = field(records[at])
-      if shard != no_shard { labels[shard].push(u16(label_of(edit seen, value))) }
-    })
+    invariant 0 <= done <= records.size
+      and @is_dealt(labels, done)
+      and seen.size <= @tuning.few_values + 1
+    invariant are_below(labels, seen.size)
+    invariant every at in 0..done {
+      not @has(at) or is_label(seen, @dealt(labels, at), field(records[at]))
+    }
 
-    done = end
+    @prefetch(records, done)
+    value = field(records[done])
+    if @is_kept(done) { @deal(edit labels, done, u16(label_of(edit seen, value))) }
+    done += 1
   }
 
   if done == records.size {
-    ranks = narrowing.ranks_of(seen, direction)
-    @narrow(labels, (edit shard, own) => narrowing.add_labeled(edit shard, own, ranks))
+    @add_labeled(labels, narrowing.ranks_of(seen, direction))
     return
   }
 
-  var values = @empty_lists<K>()
-  for shard, own in take labels {
-    for label in own { values[shard].push(seen.key_at(label)) }
+  var values = @unlabeled(labels, seen, proof_only(done))
+  for at in done..records.size {
+    invariant @is_dealt(values, at)
+    invariant every each in 0..at {
+      not @has(each) or @dealt(values, each) == field(records[each])
+    }
+
+    @prefetch(records, at)
+    value = field(records[at])
+    if @is_kept(at) { @deal(edit values, at, value) }
   }
 
-  @visit(records, done, records.size, (at, shard) => {
-    value = field(records[at])
-    if shard != no_shard { values[shard].push(value) }
-  })
-
-  @narrow(values, (edit shard, own) => narrowing.add_one_field(edit shard, direction, own))
+  @add_values(values, direction)
 }
 
 // Adds an inequality between two fields.
@@ -150,19 +261,31 @@ pub inline fn Index.add_two_fields<T, K: Ordered + Copy>(
   allows_tie: Bool,
   second: fn(T) -> K,
 ) {
-  var firsts = @empty_lists<K>(), seconds = @empty_lists<K>()
-  @visit(records, 0, records.size, (at, shard) => {
-    (a, b) = (first(records[at]), second(records[at]))
-    if shard == no_shard { return }
-    firsts[shard].push(a)
-    seconds[shard].push(b)
-  })
-
-  @narrow_by_two(
-    firsts,
-    seconds,
-    (edit shard, a, b) => narrowing.add_two_fields(edit shard, a, direction, allows_tie, b),
+  require records.size == @record_count()
+  claim @narrows(
+    old self,
+    (a, b) => direction.leads(first(records[a]), allows_tie, second(records[b])),
   )
+
+  var firsts = @empty_lists<K>(), seconds = @empty_lists<K>()
+  for at, record in records {
+    invariant @is_dealt(firsts, at) and @is_dealt(seconds, at)
+    invariant every done in 0..at {
+      not @has(done) or @dealt(firsts, done) == first(records[done])
+    }
+
+    invariant every done in 0..at {
+      not @has(done) or @dealt(seconds, done) == second(records[done])
+    }
+
+    @prefetch(records, at)
+    (a, b) = (first(record), second(record))
+    if not @is_kept(at) { continue }
+    @deal(edit firsts, at, a)
+    @deal(edit seconds, at, b)
+  }
+
+  @add_value_pairs(firsts, direction, allows_tie, seconds)
 }
 
 // Returns a label for each member of each shard. Only equal values get the same label.
@@ -171,18 +294,40 @@ inline fn Index.deal_labels<T, K: Key + Copy>(
   records: [T],
   field: fn(T) -> K,
 ) -> List<List<u32>> {
+  require records.size == @record_count()
+  claim @is_dealt(result, records.size)
+  claim every a in 0..records.size {
+    every b in 0..records.size {
+      if @has(a) and @has(b) {
+        (@dealt(result, a) == @dealt(result, b)) == (field(records[a]) == field(records[b]))
+      }
+    }
+  }
+
   var seen = Map<K, ()>(), labels = @empty_lists<u32>()
-  @visit(records, 0, records.size, (at, shard) => {
-    value = field(records[at])
-    if shard != no_shard { labels[shard].push(label_of(edit seen, value)) }
-  })
+  for at, record in records {
+    invariant @is_dealt(labels, at)
+    invariant every done in 0..at {
+      not @has(done) or is_label(seen, @dealt(labels, done), field(records[done]))
+    }
+
+    @prefetch(records, at)
+    value = field(record)
+    if @is_kept(at) { @deal(edit labels, at, label_of(edit seen, value)) }
+  }
 
   labels
+}
+
+spec fn is_label<K: Key>(seen: Map<K, ()>, label: Int?, value: K) -> Bool {
+  label is some(at) and 0 <= at < seen.size and seen.key_at(at) == value
 }
 
 // Numbers values in the order that they're first seen. A Map keeps its own positions in 32 bits.
 inline fn label_of<K: Key + Copy>(edit seen: Map<K, ()>, value: K) -> u32 {
   from value
+  claim is_label(seen, result, value) and old seen.size <= seen.size <= old seen.size + 1
+  claim every label in 0..old seen.size { identical(seen.key_at(label), (old seen).key_at(label)) }
 
   u32(seen.position(value) else seen.position_or_insert(value, ()))
 }
@@ -190,67 +335,323 @@ inline fn label_of<K: Key + Copy>(edit seen: Map<K, ()>, value: K) -> u32 {
 // Returns a list for each shard, with room for its members' values.
 fn Index.empty_lists<V>(self) -> List<List<V>> {
   from constants
+  claim @is_dealt(result, 0) and every own in result { own.is_empty() }
 
-  var lists = @shards.map(_ => List<V>())
-  for at, edit values in lists { values.reserve_exact(@shards[at].size()) }
-  lists
+  var all = @shards.map(_ => List<V>())
+  for at, edit values in all { values.reserve_exact(@shards[at].size()) }
+  all
 }
 
-// Calls `f` with the position and shard of each record from `start` up to `end`.
-inline fn Index.visit<T>(self, records: [T], start: Size, end: Size, f: fn(Int, u8)) {
-  shard_of = @shard_of[..]
-  for at in start..end {
-    // If a record is in no shard, a field with no effects needn't be read from memory at all.
-    is_needed = (shard_of.get(at + lookahead) else no_shard) != no_shard
-    records.prefetch((at + lookahead) * Int(is_needed))
-    f(at, shard_of[at])
+// Says whether a record is in a shard. One that isn't can be skipped when values are dealt.
+inline fn Index.is_kept(self, record: Int) -> Bool {
+  proved require 0 <= record < @record_count()
+  claim result == @has(record)
+  claim result or every shard in @shards {
+    members_below(shard, record + 1) == members_below(shard, record)
   }
+
+  proof next_record(self, record)
+  @shard_of[record] != no_shard
+}
+
+// Adds the next record's value to its shard's list.
+inline fn Index.deal<V>(self, edit values: [List<V>], record: Int, take value: V) {
+  from value
+  proved require @has(record) and @is_dealt(values, record)
+  claim @is_dealt(values, record + 1) and identical(@dealt(values, record), some(value))
+  claim every earlier in 0..record {
+    identical(@dealt(values, earlier), @dealt(old values, earlier))
+  }
+
+  proof next_record(self, record)
+  values[@shard_of[record]].push(value)
+}
+
+// Replaces labels with the values that they stand for.
+fn Index.unlabeled<K: Key + Copy>(
+  self,
+  take labels: List<List<u16>>,
+  seen: Map<K, ()>,
+  end: ProofOnly<Int>,
+) -> List<List<K>> {
+  from seen
+  proved require @is_dealt(labels, end) and are_below(labels, seen.size)
+  claim @is_dealt(result, end)
+  claim every record: Int {
+    if @dealt(labels, record) is some(label) {
+      identical(@dealt(result, record), some(seen.key_at(label)))
+    }
+  }
+
+  var values = @empty_lists<K>()
+  for shard, own in labels {
+    invariant values.size == labels.size
+      and every later in shard..labels.size { values[later].is_empty() }
+    invariant every done in 0..shard { stand_for(labels[done], values[done], seen) }
+
+    add_values_of(own, seen, edit values[shard])
+  }
+
+  values
+}
+
+inline fn add_values_of<K: Key + Copy>(labels: [u16], seen: Map<K, ()>, edit values: List<K>) {
+  from seen
+  proved require values.is_empty() and every label in labels { label < seen.size }
+  claim stand_for(labels, values, seen)
+
+  for label in labels { values.push(seen.key_at(label)) }
+}
+
+inline fn Index.prefetch<T>(self, records: [T], at: Size) {
+  // If a record is in no shard, a field with no effects needn't be read from memory at all.
+  is_needed = (@shard_of.get(at + lookahead) else no_shard) != no_shard
+  records.prefetch((at + lookahead) * Int(is_needed))
 }
 
 // Whether every record is still in one group, with no conditions.
 fn Index.is_whole(self) -> Bool {
+  claim if result {
+    every a in 0..@record_count() {
+      every b in 0..@record_count() { @pairs(a, b) == (a != b) }
+    }
+  }
+
+  proof if @shards is [only] and only.size() == @record_count() {
+    lists.fills_range(only.records.items(), only.size())
+    only.numbering()
+  }
+
   @shards is [shard]
     and shard.size() == @record_count()
     and shard.groups.size == 1
     and shard.conditions.is_empty()
 }
 
-// Gives each shard its list of values, and frees the list as soon as that's done.
-inline fn Index.narrow<V>(edit self, take values: List<List<V>>, add: pure fn(edit Shard, [V])) {
-  before = @member_count()
-  edit shards = @shards[..]
-  parallel.each_index(shards.size, at => {
-    own = values[at].take()
-    add(edit shards[at], own)
-  })
+fn Index.group(edit self, take labels: List<u32>, label_count: Size) {
+  proved require labels.size == @record_count() and every label in labels { label < label_count }
+  claim @record_count() == labels.size and every a in 0..labels.size {
+    every b in 0..labels.size { @pairs(a, b) == (a != b and labels[a] == labels[b]) }
+  }
 
-  if @member_count() < before { @find_shards() }
+  size = labels.size
+  @shards = spread(labels, label_count, @tuning, edit @shard_of)
+  prove @shard_of.count(number => number != no_shard) == size
+  prove every a in 0..size {
+    every b in 0..size {
+      @shards[@shard_of[a]].pairs(a, b) == (a != b and (old labels)[a] == (old labels)[b])
+    }
+  }
+
+  note_drops(edit @shard_of, @shards, size, @tuning)
 }
 
-inline fn Index.narrow_by_two<V>(
+// Each of the next five gives every shard its values, and frees them as soon as that's done.
+
+fn Index.split(edit self, take labels: List<List<u32>>) {
+  proved require @is_dealt(labels, @record_count())
+  claim @narrows_by(old self, labels, labels, (a, b) => a == b)
+
+  spec (before, all) = (self, labels)
+  count = @member_count()
+  edit shards = @shards[..]
+  parallel.each_index(shards.size, at => {
+    invariant are_narrowed(shards, before.shards, at, all, all, (a, b) => a == b)
+      and are_left(labels, all, at)
+
+    narrowing.split(edit shards[at], labels[at].take())
+  })
+
+  note_drops(edit @shard_of, @shards, count, @tuning)
+  proof shard_by_shard(self, before, all, all, (a, b) => a == b)
+}
+
+fn Index.add_unequal(edit self, take labels: List<List<u32>>) {
+  proved require @is_dealt(labels, @record_count())
+  claim @narrows_by(old self, labels, labels, (a, b) => a != b)
+
+  spec (before, all) = (self, labels)
+  count = @member_count()
+  edit shards = @shards[..]
+  parallel.each_index(shards.size, at => {
+    invariant are_narrowed(shards, before.shards, at, all, all, (a, b) => a != b)
+      and are_left(labels, all, at)
+
+    narrowing.add_ranked(edit shards[at], :not_equal, labels[at].take(), none)
+  })
+
+  note_drops(edit @shard_of, @shards, count, @tuning)
+  proof shard_by_shard(self, before, all, all, (a, b) => a != b)
+}
+
+fn Index.add_ranked(
   edit self,
-  take firsts: List<List<V>>,
-  take seconds: List<List<V>>,
-  add: pure fn(edit Shard, [V], [V]),
+  take firsts: List<List<u32>>,
+  wanted: Wanted,
+  take seconds: List<List<u32>>,
 ) {
-  before = @member_count()
+  proved require @is_dealt(firsts, @record_count()) and @is_dealt(seconds, @record_count())
+  claim @narrows_by(old self, firsts, seconds, (a, b) => wanted.is_met(a, b))
+
+  spec (before, lefts, rights) = (self, firsts, seconds)
+  count = @member_count()
   edit shards = @shards[..]
   parallel.each_index(shards.size, at => {
-    (a, b) = (firsts[at].take(), seconds[at].take())
-    add(edit shards[at], a, b)
+    invariant are_narrowed(shards, before.shards, at, lefts, rights, (a, b) => wanted.is_met(a, b))
+    invariant are_left(firsts, lefts, at) and are_left(seconds, rights, at)
+
+    (own_firsts, own_seconds) = (firsts[at].take(), seconds[at].take())
+    narrowing.add_ranked(edit shards[at], wanted, own_firsts, own_seconds)
   })
 
-  if @member_count() < before { @find_shards() }
+  note_drops(edit @shard_of, @shards, count, @tuning)
+  proof shard_by_shard(self, before, lefts, rights, (a, b) => wanted.is_met(a, b))
 }
 
-fn Index.member_count(self) -> Int { @shards.sum(shard => Int(shard.size())) }
+fn Index.add_labeled(edit self, take labels: List<List<u16>>, ranks: [u16]) {
+  proved require @is_dealt(labels, @record_count()) and are_below(labels, ranks.size)
+  claim @narrows_by(old self, labels, labels, (a, b) => ranks_below(ranks, a, b))
+
+  spec (before, all) = (self, labels)
+  count = @member_count()
+  edit shards = @shards[..]
+  parallel.each_index(shards.size, at => {
+    invariant are_narrowed(shards, before.shards, at, all, all, (a, b) => ranks_below(ranks, a, b))
+    invariant are_left(labels, all, at)
+
+    narrowing.add_labeled(edit shards[at], labels[at].take(), ranks)
+  })
+
+  note_drops(edit @shard_of, @shards, count, @tuning)
+  proof shard_by_shard(self, before, all, all, (a, b) => ranks_below(ranks, a, b))
+}
+
+fn Index.add_values<K: Ordered + Copy>(
+  edit self,
+  take values: List<List<K>>,
+  direction: Direction,
+) {
+  proved require @is_dealt(values, @record_count())
+  claim @narrows_by(old self, values, values, (a, b) => direction.leads(a, false, b))
+
+  spec (before, all) = (self, values)
+  count = @member_count()
+  edit shards = @shards[..]
+  parallel.each_index(shards.size, at => {
+    invariant are_narrowed(
+      shards,
+      before.shards,
+      at,
+      all,
+      all,
+      (a, b) => direction.leads(a, false, b),
+    )
+    invariant are_left(values, all, at)
+
+    narrowing.add_one_field(edit shards[at], direction, values[at].take())
+  })
+
+  note_drops(edit @shard_of, @shards, count, @tuning)
+  proof shard_by_shard(self, before, all, all, (a, b) => direction.leads(a, false, b))
+}
+
+fn Index.add_value_pairs<K: Ordered + Copy>(
+  edit self,
+  take firsts: List<List<K>>,
+  direction: Direction,
+  allows_tie: Bool,
+  take seconds: List<List<K>>,
+) {
+  proved require @is_dealt(firsts, @record_count()) and @is_dealt(seconds, @record_count())
+  claim @narrows_by(old self, firsts, seconds, (a, b) => direction.leads(a, allows_tie, b))
+
+  spec (before, lefts, rights) = (self, firsts, seconds)
+  count = @member_count()
+  edit shards = @shards[..]
+  parallel.each_index(shards.size, at => {
+    invariant are_narrowed(
+      shards,
+      before.shards,
+      at,
+      lefts,
+      rights,
+      (a, b) => direction.leads(a, allows_tie, b),
+    )
+    invariant are_left(firsts, lefts, at) and are_left(seconds, rights, at)
+
+    narrowing.add_two_fields(
+      edit shards[at],
+      firsts[at].take(),
+      direction,
+      allows_tie,
+      seconds[at].take(),
+    )
+  })
+
+  note_drops(edit @shard_of, @shards, count, @tuning)
+  proof shard_by_shard(self, before, lefts, rights, (a, b) => direction.leads(a, allows_tie, b))
+}
+
+fn Index.member_count(self) -> Int {
+  claim result == @shard_of.count(number => number != no_shard)
+
+  proof members_are_counted(@shard_of, @shards)
+  @shards.sum(shard => Int(shard.size()))
+}
+
+// Brings `shard_of` up to date, given that it names a shard for `count` records.
+fn note_drops(edit shard_of: [u8], shards: [Shard], count: Int, tuning: Tuning) {
+  proved require are_named(shard_of, shards)
+    and count == shard_of.count(number => number != no_shard)
+  claim are_shards(shards, shard_of.size) and are_homes(shard_of, shards)
+
+  proof members_are_counted(shard_of, shards)
+  prove are_shards(shards, shard_of.size)
+  if shards.sum(shard => Int(shard.size())) < count { find_homes(edit shard_of, shards, tuning) }
+}
 
 // Works out `shard_of` from the shards.
-fn Index.find_shards(edit self) {
-  @shard_of.parallel_chunks(@tuning.batch_size(), (start, edit batch) => {
-    batch.fill(no_shard)
-    for number, shard in @shards {
-      shard.for_records_in(start, batch.size, (_, offset) => batch[offset] = u8(number))
+fn find_homes(edit shard_of: [u8], shards: [Shard], tuning: Tuning) {
+  proved require are_shards(shards, 1 << 48)
+  claim are_homes(shard_of, shards)
+
+  shard_of.parallel_chunks(tuning.batch_size(), (start, edit batch) => {
+    invariant every record in 0..min(start, shard_of.size) {
+      shard_of[record] == home(shards, record)
     }
+
+    find_homes_from(start, edit batch, shards)
   })
+}
+
+inline fn find_homes_from(start: Size, edit batch: [u8], shards: [Shard]) {
+  proved require are_shards(shards, 1 << 48) and start <= 1 << 48
+  claim every offset in 0..batch.size { batch[offset] == home(shards, start + offset) }
+
+  batch.fill(no_shard)
+  for number, shard in shards {
+    invariant every offset in 0..batch.size {
+      batch[offset]
+        == if home(shards, start + offset) < number {
+          home(shards, start + offset)
+        } else {
+          no_shard
+        }
+    }
+
+    spec before = batch
+    shard.for_records_in(start, batch.size, (member, offset) => {
+      invariant every each in 0..batch.size {
+        batch[each]
+          == if 0 <= place(shard.records.items(), start + each) < member {
+            number
+          } else {
+            Int(before[each])
+          }
+      }
+
+      prove 0 <= member < shard.size() and shard.records.items()[member] == start + offset
+      batch[offset] = u8(number)
+    })
+  }
 }

@@ -138,3 +138,16 @@ internal proof fn joined_places(front: [Int], back: [Int]) {
       }
   }
 }
+
+internal proof fn members_count(numbers: [Int], size: Int) {
+  require are_distinct(numbers), are_within(numbers, 0, size), size >= 0
+  claim range_list(0, size).count(number => is_in(numbers, number)) == numbers.size
+
+  spec members = range_list(0, size).filter(number => is_in(numbers, number))
+  prove every number in numbers { members.has(number) } by {
+    prove range_list(0, size)[number] == number
+  }
+
+  pigeonhole(members, number => number, numbers)
+  pigeonhole(numbers, number => number, members)
+}
