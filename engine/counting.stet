@@ -1,7 +1,7 @@
 // Counts violations without listing them.
 import parallel
 import ./index as indexes { Index }
-import ./search as searching { Search }
+import ./search as searching { Choice, Search }
 import ./shards { Shard }
 import ./tuning { Tuning }
 import ./packed { Packed }
@@ -13,7 +13,7 @@ pub fn count(index: Index) -> Int {
 fn count_in(shard: Shard, tuning: Tuning) -> Int {
   var total = 0, search = Search(tuning)
   for group in shard.groups {
-    total -= search.add_group(shard, group, _ => true, _ => true).size
+    total -= search.add_group(shard, group, :all, :all).size
     while search.next() is some(panel) { total += panel.count() }
   }
 
@@ -43,22 +43,22 @@ pub fn conflict_counts(indexes: [read Index], record_count: Size) -> List<Int> {
 
 fn counts_by_member(shard: Shard, tuning: Tuning) -> Packed {
   var counts = List.filled(shard.size(), 0)
-  tally(shard, tuning, _ => true, _ => true, edit counts)
+  tally(shard, tuning, :all, :all, edit counts)
   Packed.of(counts).pick(shard.slots.unpack(0, shard.size()))
 }
 
 // Adds to each slot's count the violations that it's in, of those whose first and second are
 // wanted.
-pub inline fn tally(
+internal fn tally(
   shard: Shard,
   tuning: Tuning,
-  may_be_first: fn(Int) -> Bool,
-  may_be_second: fn(Int) -> Bool,
+  firsts: Choice,
+  seconds: Choice,
   edit counts: [Int],
 ) {
   var search = Search(tuning)
   for group in shard.groups {
-    for slot in search.add_group(shard, group, may_be_first, may_be_second) { counts[slot] -= 2 }
+    for slot in search.add_group(shard, group, firsts, seconds) { counts[slot] -= 2 }
     while search.next() is some(panel) { panel.tally(edit counts) }
   }
 }

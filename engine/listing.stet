@@ -110,7 +110,7 @@ fn Walk.next_panel(edit self) -> Panel? {
     }
 
     if @groups_begun == 0 { @records = shard.records_by_slot() }
-    own_matches = @search.add_group(shard, shard.groups[@groups_begun], _ => true, _ => true)
+    own_matches = @search.add_group(shard, shard.groups[@groups_begun], :all, :all)
     @has_own_matches = not own_matches.is_empty()
     @groups_begun += 1
   }

@@ -80,7 +80,7 @@ fn rivals_in(shard: Shard, tuning: Tuning, counts: [Int]) -> List<(Int, Int)> {
 
   var earliest = copy turns, search = Search(tuning)
   for group in shard.groups {
-    _ = search.add_group(shard, group, _ => true, _ => true)
+    _ = search.add_group(shard, group, :all, :all)
     while search.next() is some(panel) { panel.take_least(turns, edit earliest) }
   }
 
@@ -153,15 +153,13 @@ fn in_conflict_in(
 ) -> List<Int> {
   records = shard.records_by_slot()
   var counts = List.filled(records.size, 0)
-  for (first, second) in [(side, other_side), (other_side, side)] {
-    counting.tally(
-      shard,
-      tuning,
-      slot => sides[records[slot]] == first,
-      slot => sides[records[slot]] == second,
-      edit counts,
-    )
-    if side == other_side { break }
+  own = records.map(record => sides[record] == side)
+  if side == other_side {
+    counting.tally(shard, tuning, :flagged(own), :flagged(own), edit counts)
+  } else {
+    others = records.map(record => sides[record] == other_side)
+    counting.tally(shard, tuning, :flagged(own), :flagged(others), edit counts)
+    counting.tally(shard, tuning, :flagged(others), :flagged(own), edit counts)
   }
 
   var found = List<Int>()
