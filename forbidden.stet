@@ -172,7 +172,7 @@ pub fn Rule.count(self) -> Int {
 // Returns an iterator that finds the violations as they're asked for, so a loop can stop early.
 // They come in no useful order, but it's the same on every run.
 pub fn Rule.violations(self) -> Violations {
-  tested claim every first: Int, second: Int {
+  claim every first: Int, second: Int {
     result.times_left(first, second) == Int(@is_violation(first, second))
   }
 

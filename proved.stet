@@ -3,15 +3,30 @@ import ./forbidden { Comparison, Pair, Rule }
 
 // A loop over a rule's violations meets each of them once, and nothing else.
 pub fn all_violations(rule: Rule<Int>) -> List<Pair> {
-  tested claim every first: Int, second: Int {
+  claim every first: Int, second: Int {
     result.count(pair => pair.first == first and pair.second == second)
       == Int(rule.is_violation(first, second))
   }
 
   // A record is never paired with itself.
-  tested claim every pair in result { pair.first != pair.second }
+  claim every pair in result { pair.first != pair.second }
 
-  rule.violations().list()
+  var found = List<Pair>()
+  for next in rule.violations() {
+    invariant every first: Int, second: Int {
+      found.count(pair => pair.first == first and pair.second == second)
+          + _rest.times_left(first, second)
+        == Int(rule.is_violation(first, second))
+    }
+
+    found.push(next)
+  }
+
+  prove every listed in found {
+    found.count(pair => pair.first == listed.first and pair.second == listed.second) > 0
+  }
+
+  found
 }
 
 // A generic call is checked for the fields that it's given, so this gives each call several kinds.

@@ -101,3 +101,13 @@ internal proof fn shuffling_keeps_groups(groups: [Group], order: [Int]) {
 
   lists.fills_range(order, order.size)
 }
+
+internal proof fn next_group(groups: [Group], size: Int, at: Int) {
+  require are_groups(groups, size), 0 <= at < groups.size
+  claim end_of(groups, at) == groups[at].start
+  claim every a: Int, b: Int {
+    if groups[at].has(a) or groups[at].has(b) {
+      are_together(groups, a, b) == (groups[at].has(a) and groups[at].has(b))
+    }
+  }
+}

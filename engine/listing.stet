@@ -1,7 +1,10 @@
 // Lists a rule's violations as they're asked for.
-import ./index as indexes { Index }
-import ./panels { Panel, Span }
+import ./groups as grouping { end_of }
+import ./index as indexes { Index, home }
+import ./lists { are_distinct, item, place }
+import ./panels { Panel, Span, times_covered }
 import ./search as searching { Search }
+import ./shards { Shard }
 
 // The positions of two different records, in the order in which they violate a rule.
 pub data Pair { first: Int, second: Int }
@@ -21,21 +24,103 @@ pub type Violations {
   start: Int = 0,
   end: Int = 0,
 }
+  claim @start == @end or 0 <= @start < @end <= @partners.size
+  claim @spans_done <= @panel.spans.size
+  claim @spans_done == @panel.spans.size
+    or (@walk.gave(@panel) and are_named(@partners, @panel, @walk.records))
+
+spec fn are_named(partners: [Int], panel: Panel, records: [Int]) -> Bool {
+  partners.size >= panel.others.size
+    and every at in 0..panel.others.size { partners[at] == item(records, panel.others[at]) }
+}
 
 // The number of times that the iterator has yet to return a pair.
 pub spec fn Violations.times_left(self, first: Int, second: Int) -> Int {
-  @list().count(pair => pair.first == first and pair.second == second)
+  (pivot, partner) = if @panel.role is :first { (first, second) } else { (second, first) }
+  in_hand = if pivot == @pivot { times_between(@partners, @start, @end, partner) } else { 0 }
+  in_hand
+    + times_from(@panel, @spans_done, @walk.records, pivot, partner)
+    + @walk.times_left(first, second)
+}
+
+spec fn times_between(records: [Int], start: Int, end: Int, record: Int) -> Int {
+  decreases max(end - start, 0)
+  claim result >= 0
+
+  if end <= start {
+    0
+  } else {
+    times_between(records, start, end - 1, record) + Int(item(records, end - 1) == record)
+  }
+}
+
+// The number of a panel's spans, from `start` on, that give two records.
+spec fn times_from(panel: Panel, start: Int, records: [Int], pivot: Int, partner: Int) -> Int {
+  decreases max(panel.spans.size - start, 0)
+  claim result >= 0
+
+  span = panel.spans.get(start) else return 0
+  Int(gives(panel, span, records, pivot, partner))
+    + times_from(panel, start + 1, records, pivot, partner)
+}
+
+spec fn gives(panel: Panel, span: Span, records: [Int], pivot: Int, partner: Int) -> Bool {
+  (slot, at) = (place(records, pivot), place(panel.others, place(records, partner)))
+  pivot != partner and span.has(slot, at) and panel.passes(slot, at)
+}
+
+proof fn spans_left(panel: Panel, start: Int, records: [Int], pivot: Int, partner: Int) {
+  require 0 <= start <= panel.spans.size
+  decreases panel.spans.size - start
+
+  spec (slot, at) = (place(records, pivot), place(panel.others, place(records, partner)))
+  claim times_from(panel, start, records, pivot, partner)
+    == if pivot != partner and panel.passes(slot, at) {
+      times_covered(panel.spans[start..], slot, at)
+    } else {
+      0
+    }
+
+  if start < panel.spans.size { spans_left(panel, start + 1, records, pivot, partner) }
+}
+
+proof fn found_once(records: [Int], start: Int, end: Int, record: Int, at: Int) {
+  require start <= end, every each in start..end { (item(records, each) == record) == (each == at) }
+  decreases end - start
+  claim times_between(records, start, end, record) == Int(start <= at < end)
+
+  if start < end { found_once(records, start, end - 1, record, at) }
+}
+
+proof fn found_alike(records: [Int], others: [Int], start: Int, end: Int) {
+  require start <= end, every at in start..end { item(records, at) == item(others, at) }
+  decreases end - start
+  claim every record: Int {
+    times_between(records, start, end, record) == times_between(others, start, end, record)
+  }
+
+  if start < end { found_alike(records, others, start, end - 1) }
 }
 
 pub fn violations(index: Index) -> Violations {
-  Violations {
-    walk: Walk { index, search: Search(index.tuning) },
-    panel: Panel(:first, [], [], []),
+  claim every first: Int, second: Int {
+    result.times_left(first, second) == Int(index.pairs(first, second))
   }
+
+  Violations { walk: Walk(index), panel: Panel(:first, [], [], []) }
 }
 
 pub Violations is Iterator {
   inline fn next(edit self) -> Pair? {
+    // Each step gives up just the pair that it returns, and it only stops when none is left.
+    claim every first: Int, second: Int {
+      (old self).times_left(first, second)
+        == @times_left(first, second)
+          + Int(result is some(pair) and pair.first == first and pair.second == second)
+    }
+
+    claim result is not none or every first: Int, second: Int { @times_left(first, second) == 0 }
+
     if @start == @end and not @find_partners() { return none }
     @end -= 1
     partner = @partners[@end]
@@ -48,43 +133,123 @@ pub Violations is Iterator {
 
 // Moves on to the next span that has a violation, or returns false if there's none.
 fn Violations.find_partners(edit self) -> Bool {
-  while @start == @end {
-    if @spans_done == @panel.spans.size {
-      @panel = @walk.next_panel() else return false
-      @partners = @panel.others.map(slot => @walk.records[slot])
-      @spans_done = 0
-      continue
-    }
+  claim every a: Int, b: Int { @times_left(a, b) == (old self).times_left(a, b) }
+  claim if result {
+    @start < @end
+  } else {
+    every a: Int, b: Int { @times_left(a, b) == 0 }
+  }
 
-    span = @panel.spans[@spans_done]
-    @spans_done += 1
-    @pivot = @walk.records[span.pivot]
-    if @panel.is_exact() and not @walk.has_own_matches {
-      (@start, @end) = (span.start, span.end)
-    } else {
-      @select(span)
-    }
+  while @start == @end {
+    invariant every a: Int, b: Int { @times_left(a, b) == (old self).times_left(a, b) }
+
+    if @spans_done < @panel.spans.size { @next_span() } else if not @next_panel() { return false }
   }
 
   true
 }
 
-// Copies the partners that match in a span to the end of their list.
-fn Violations.select(edit self, span: Span) {
-  var flags = List<u8>()
-  @panel.flag_matches(span, edit flags)
+inline fn Violations.next_panel(edit self) -> Bool {
+  proved require @start == @end and @spans_done == @panel.spans.size
+  claim every a: Int, b: Int { @times_left(a, b) == (old self).times_left(a, b) }
+  claim result or every a: Int, b: Int { @times_left(a, b) == 0 }
 
-  (start, pivot) = (@panel.others.size, @pivot)
-  @partners.grow_to(start + flags.size, 0)
-  edit partners = @partners[..]
+  @panel = @walk.next_panel() else return false
+  @partners = @panel.others.map(slot => @walk.records[slot])
+  @spans_done = 0
+
+  spec records = @walk.records
+  prove every a: Int, b: Int {
+    times_from(@panel, 0, records, a, b)
+      == if a == b { 0 } else { @panel.meetings(place(records, a), place(records, b)) }
+  } by {
+    spans_left(@panel, 0, records, a, b)
+  }
+
+  true
+}
+
+inline fn Violations.next_span(edit self) {
+  proved require @start == @end and @spans_done < @panel.spans.size
+  claim every a: Int, b: Int { @times_left(a, b) == (old self).times_left(a, b) }
+
+  spec (records, others) = (@walk.records, @panel.others)
+  proof unfold @panel.is_valid(records.size)
+  span = @panel.spans[@spans_done]
+  pivot = @walk.records[span.pivot]
+  prove every partner: Int {
+    every at in 0..others.size {
+      (@partners[at] == partner) == (at == place(others, place(records, partner)))
+    }
+  }
+
+  if @panel.is_exact() and not @walk.has_own_matches {
+    (@start, @end) = (span.start, span.end)
+    prove @panel.times(span.pivot, span.pivot) == 0
+    prove not span.has(span.pivot, place(others, span.pivot))
+    prove every partner: Int {
+      times_between(@partners, @start, @end, partner)
+        == Int(gives(@panel, span, records, pivot, partner))
+    } by {
+      found_once(@partners, @start, @end, partner, place(others, place(records, partner)))
+    }
+  } else {
+    (@start, @end) =
+      (@panel.others.size, select(@panel, span, pivot, edit @partners, proof_only(records)))
+  }
+
+  (@pivot, @spans_done) = (pivot, @spans_done + 1)
+}
+
+// Copies the partners that match in a span to just after the panel's own, and returns where they
+// end.
+fn select(
+  panel: Panel,
+  span: Span,
+  pivot: Int,
+  edit all_partners: List<Int>,
+  records: ProofOnly<List<Int>>,
+) -> Int {
+  spec others = panel.others
+  proved require span.start <= span.end <= others.size and panel.has_pivot(span.pivot)
+  proved require place(records, pivot) == span.pivot and are_named(all_partners, panel, records)
+  proved require every partner: Int {
+    every at in 0..others.size {
+      (all_partners[at] == partner) == (at == place(others, place(records, partner)))
+    }
+  }
+
+  claim others.size <= result <= all_partners.size and are_named(all_partners, panel, records)
+  claim every partner: Int {
+    times_between(all_partners, others.size, result, partner)
+      == Int(gives(panel, span, records, pivot, partner))
+  }
+
+  var flags = List<u8>()
+  panel.flag_matches(span, edit flags)
+
+  start = panel.others.size
+  all_partners.grow_to(start + flags.size, 0)
+  edit partners = all_partners[..]
   var end = start
   for at, flag in flags {
+    invariant start <= end <= start + at
+      and every each in 0..start { partners[each] == (old all_partners)[each] }
+    invariant every record: Int {
+      times_between(partners, start, end, record) == Int(
+        gives(panel, span, records, pivot, record)
+          and place(others, place(records, record)) < span.start + at
+      )
+    }
+
+    spec before = partners
     partner = partners[span.start + at]
     partners[end] = partner
+    proof found_alike(partners, before, start, end)
     end += flag & u8(partner != pivot)
   }
 
-  (@start, @end) = (start, end)
+  end
 }
 
 // Goes through the panels of every group of every shard.
@@ -98,20 +263,111 @@ type Walk {
   // Whether the current group's panels pair any slot with itself.
   has_own_matches: Bool = false,
 }
+  claim if @groups_begun == 0 {
+    @search.is_done()
+  } else {
+    @index.shards.get(@shard) is some(shard)
+      and @groups_begun <= shard.groups.size
+      and @search.slot_count == shard.size()
+      and are_by_slot(@records, shard)
+  }
+  claim @has_own_matches or every slot: Int { @search.times(slot, slot) == 0 }
+
+spec fn are_by_slot(records: [Int], shard: Shard) -> Bool {
+  records.size == shard.size()
+    and are_distinct(records)
+    and every record: Int { place(records, record) == shard.slot_for(record) }
+}
+
+spec fn Walk.times_left(self, first: Int, second: Int) -> Int {
+  opaque
+
+  claim result >= 0
+
+  if first == second { return 0 }
+  @search.times(place(@records, first), place(@records, second))
+    + Int(@index.pairs(first, second) and is_ahead(@index, @shard, @groups_begun, first))
+}
+
+// Whether a record is in a group that comes after the first `groups` of a shard.
+spec fn is_ahead(index: Index, number: Int, groups: Int, record: Int) -> Bool {
+  shard = index.shards.get(number) else return false
+  own = home(index.shards, record)
+  own > number
+    or (own == number and (groups == 0 or shard.slot_for(record) >= end_of(shard.groups, groups)))
+}
+
+// Whether a panel could be the last one that the walk returned.
+spec fn Walk.gave(self, panel: Panel) -> Bool {
+  are_distinct(@records)
+    and panel.is_valid(@records.size)
+    and (@has_own_matches or every slot: Int { panel.times(slot, slot) == 0 })
+}
+
+fn Walk.new(index: Index) -> Walk {
+  claim every a: Int, b: Int { result.times_left(a, b) == Int(index.pairs(a, b)) } by {
+    index.pairs_at_home(a, b)
+  }
+
+  Walk { index, search: Search(index.tuning) }
+}
 
 fn Walk.next_panel(edit self) -> Panel? {
-  loop {
-    if take @search.next() is some(panel) { return panel }
-
-    shard = try @index.shards.get(@shard)
-    if @groups_begun == shard.groups.size {
-      (@shard, @groups_begun) = (@shard + 1, 0)
-      continue
-    }
-
-    if @groups_begun == 0 { @records = shard.records_by_slot() }
-    own_matches = @search.add_group(shard, shard.groups[@groups_begun], :all, :all)
-    @has_own_matches = not own_matches.is_empty()
-    @groups_begun += 1
+  claim if result is some(panel) {
+    @gave(panel)
+  } else {
+    every a: Int, b: Int { @times_left(a, b) == 0 }
   }
+
+  claim every a: Int, b: Int {
+    given = if a == b { 0 } else { result?.times(place(@records, a), place(@records, b)) else 0 }
+    (old self).times_left(a, b) == @times_left(a, b) + given
+  }
+
+  loop {
+    invariant every a: Int, b: Int { @times_left(a, b) == (old self).times_left(a, b) }
+
+    if take @search.next() is some(panel) { return panel }
+    shard = try @index.shards.get(@shard)
+    if @groups_begun < shard.groups.size { @begin_group() } else { @end_shard() }
+  }
+}
+
+inline fn Walk.end_shard(edit self) {
+  proved require @search.is_done() and @index.shards.get(@shard)?.groups.size == @groups_begun
+  claim every a: Int, b: Int { @times_left(a, b) == (old self).times_left(a, b) } by {
+    @index.pairs_at_home(a, b)
+  }
+
+  proof @index.shards[@shard].numbering()
+  (@shard, @groups_begun) = (@shard + 1, 0)
+}
+
+inline fn Walk.begin_group(edit self) {
+  proved require @search.is_done()
+    and @shard < @index.shards.size
+    and @groups_begun < @index.shards[@shard].groups.size
+  claim every a: Int, b: Int { @times_left(a, b) == (old self).times_left(a, b) }
+
+  shard = @index.shards[@shard]
+  group = shard.groups[@groups_begun]
+  proof shard.numbering()
+  proof grouping.next_group(shard.groups, shard.size(), @groups_begun)
+  if @groups_begun == 0 { @records = shard.records_by_slot() }
+  prove are_by_slot(@records, shard)
+
+  own_matches = @search.add_group(shard, group, :all, :all)
+  prove every a: Int, b: Int {
+    a == b
+      or @search.times(place(@records, a), place(@records, b)) == Int(
+        @index.pairs(a, b) and home(@index.shards, a) == @shard and group.has(shard.slot_for(a))
+      )
+  } by {
+    @index.pairs_at_home(a, b)
+    prove @search.times(shard.slot_for(a), shard.slot_for(b))
+      == Int(shard.pairs(a, b) and group.has(shard.slot_for(a)))
+  }
+
+  @has_own_matches = not own_matches.is_empty()
+  @groups_begun += 1
 }

@@ -48,7 +48,7 @@ internal fn split(edit shard: Shard, values: [u32]) {
       }
     }
 
-    proof next_group(shard.groups, shard.size(), done)
+    proof grouping.next_group(shard.groups, shard.size(), done)
     order_by_label(group, labels, edit order)
     add_runs(group, labels, order, edit groups)
   }
@@ -276,7 +276,7 @@ inline fn slots_by_rank(ranks: [u16], rank_count: Size, groups: [Group]) -> List
     invariant ends.size == rank_count + 1
       and are_placed(by_rank, ends, keys, groups, end_of(groups, number))
 
-    proof next_group(groups, ranks.size, number)
+    proof grouping.next_group(groups, ranks.size, number)
     for slot in group.start..group.end {
       invariant ends.size == rank_count + 1 and are_placed(by_rank, ends, keys, groups, slot)
 

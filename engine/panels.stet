@@ -110,7 +110,7 @@ internal fn Panel.new(
   take spans: List<Span>,
   take tests: List<Test>,
 ) -> Panel {
-  claim result.role == role
+  claim result.role == role and result.spans == spans
   claim every size: Int {
     if are_slots(others, size)
         and are_spans_of(spans, others, size)

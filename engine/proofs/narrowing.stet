@@ -21,16 +21,6 @@ spec fn is_sorted_in(group: Group, order: [Int], keys: [Int]) -> Bool {
   }
 }
 
-proof fn next_group(groups: [Group], size: Int, at: Int) {
-  require are_groups(groups, size), 0 <= at < groups.size
-  claim end_of(groups, at) == groups[at].start
-  claim every a: Int, b: Int {
-    if groups[at].has(a) or groups[at].has(b) {
-      are_together(groups, a, b) == (groups[at].has(a) and groups[at].has(b))
-    }
-  }
-}
-
 proof fn same_groups(groups: [Group], order: [Int]) {
   require are_groups(groups, order.size), are_shuffled(groups, groups.size, order)
   claim is_shuffle(order, order.size)
