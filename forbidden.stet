@@ -164,7 +164,11 @@ pub fn Rule.forbids(self, first: Int, second: Int) -> Bool {
 // counts as two.
 pub fn Rule.count(self) -> Int {
   spec all = range_list(0, @records.size)
-  tested claim result == all.sum(first => all.count(second => @is_violation(first, second)))
+  claim result == all.sum(first => all.count(second => @is_violation(first, second)))
+
+  prove every first in all {
+    counting.times_first(@index, first) == all.count(second => @is_violation(first, second))
+  }
 
   counting.count(@index)
 }
@@ -184,7 +188,7 @@ pub fn Rule.violations(self) -> Violations {
 pub fn conflict_counts<T>(rules: [Rule<T>]) -> List<Int> {
   require rules.size > 0, rules.all(rule => rule.records.size == rules[0].records.size)
   claim result.size == rules[0].records.size
-  tested claim every record, count in result { count == conflict_count(rules, record) }
+  claim every record, count in result { count == conflict_count(rules, record) }
 
   counting.conflict_counts(indexes_of(rules), rules[0].records.size)
 }
@@ -222,8 +226,21 @@ pub fn suspects<T>(rules: [Rule<T>]) -> List<Int> {
 }
 
 fn indexes_of<T>(rules: [Rule<T>]) -> List<read Index> {
+  claim result.size == rules.size and every at, rule in rules { identical(result[at], rule.index) }
+  claim every record: Int {
+    counting.total_degree(result, record) == conflict_count(rules, record)
+  }
+
   var all = List<read Index>()
   for rule in rules { all.push(rule.index) }
+  prove every record: Int {
+    counting.total_degree(all, record) == conflict_count(rules, record)
+  } by {
+    prove every at, rule in rules {
+      counting.degree(all[at], record) == rule.violations_with(record)
+    }
+  }
+
   all
 }
 

@@ -1,54 +1,217 @@
 // Counts violations without listing them.
+
+part proofs/counting
+
 import parallel
-import ./index as indexes { Index }
+import ./groups as grouping { Group, end_of }
+import ./index as indexing { Index, home }
+import ./lists { are_distinct, are_within, is_in, item, place }
+import ./packed { Packed }
+import ./panels { Panel }
 import ./search as searching { Choice, Search }
 import ./shards { Shard }
+import ./sums { upto }
 import ./tuning { Tuning }
-import ./packed { Packed }
+
+// The number of violations that a record is the first of.
+pub spec fn times_first(index: Index, record: Int) -> Int {
+  upto(index.record_count()).count(other => index.pairs(record, other))
+}
+
+// The number of violations that a record is in.
+pub spec fn degree(index: Index, record: Int) -> Int {
+  opaque
+
+  claim result >= 0
+
+  upto(index.record_count())
+    .sum(other => Int(index.pairs(record, other)) + Int(index.pairs(other, record)))
+}
+
+pub spec fn total_degree(indexes: [read Index], record: Int) -> Int {
+  opaque
+
+  claim result >= 0
+
+  indexes.sum(index => degree(index, record))
+}
+
+// Whether two slots are a violation, and are chosen as a first and a second.
+internal spec fn is_wanted(
+  shard: Shard,
+  firsts: Choice,
+  seconds: Choice,
+  first: Int,
+  second: Int,
+) -> Bool {
+  first != second and shard.links(first, second) and firsts.has(first) and seconds.has(second)
+}
+
+// The number of those that a slot is in.
+internal spec fn slot_degree(shard: Shard, firsts: Choice, seconds: Choice, slot: Int) -> Int {
+  opaque
+
+  claim result >= 0
+
+  upto(shard.size()).sum(
+    other => Int(is_wanted(shard, firsts, seconds, slot, other))
+      + Int(is_wanted(shard, firsts, seconds, other, slot))
+  )
+}
 
 pub fn count(index: Index) -> Int {
-  parallel.map(index.shards, shard => count_in(shard, index.tuning)).sum()
+  claim result == upto(index.record_count()).sum(record => times_first(index, record))
+
+  counts = parallel.map(index.shards, shard => count_in(shard, index.tuning))
+  proof shards_add_up(index, counts)
+  counts.sum()
 }
 
 fn count_in(shard: Shard, tuning: Tuning) -> Int {
+  proved require shard.is_valid()
+  claim 2 * result == degrees_below(shard, shard.size())
+
   var total = 0, search = Search(tuning)
-  for group in shard.groups {
-    total -= search.add_group(shard, group, :all, :all).size
-    while search.next() is some(panel) { total += panel.count() }
+  for done, group in shard.groups {
+    invariant search.is_done() and 2 * total == degrees_below(shard, end_of(shard.groups, done))
+
+    own_matches = begin_group(edit search, shard, done, :all, :all)
+    proof group_adds_up(search, shard, done, group, own_matches)
+    total += count_rest(edit search) - own_matches.size
   }
 
   total
 }
 
+inline fn count_rest(edit search: Search) -> Int {
+  claim search.is_done() and 2 * result == degrees_left(old search)
+
+  var total = 0
+  loop {
+    invariant 2 * total + degrees_left(search) == degrees_left(old search)
+
+    spec before = search
+    found = search.next()
+    proof one_panel_fewer(before, search, found)
+    panel = found else return total
+    total += panel.count()
+  }
+}
+
+// Starts to search a group, and returns the slots that will be paired with themselves.
+inline fn begin_group(
+  edit search: Search,
+  shard: Shard,
+  number: Size,
+  firsts: Choice,
+  seconds: Choice,
+) -> List<Int> {
+  from shard
+  proved require search.is_done() and shard.is_valid() and number < shard.groups.size
+  proved require firsts.is_for(shard) and seconds.is_for(shard)
+  claim has_group(search, shard, shard.groups[number], firsts, seconds, result)
+
+  own_matches = search.add_group(shard, shard.groups[number], firsts, seconds)
+  proof grouping.next_group(shard.groups, shard.size(), number)
+  prove every slot in 0..shard.size() {
+    degree_left(search, slot)
+      == group_degree(shard, shard.groups[number], firsts, seconds, slot)
+        + 2 * Int(is_in(own_matches, slot))
+  } by {
+    own_match_counts_twice(search, shard, shard.groups[number], firsts, seconds, slot)
+  }
+
+  own_matches
+}
+
 // Returns the number of violations that each record is in, under all of the rules.
 pub fn conflict_counts(indexes: [read Index], record_count: Size) -> List<Int> {
-  counts =
-    indexes.map(index => parallel.map(index.shards, shard => counts_by_member(shard, index.tuning)))
+  require indexes.size > 0, indexes.all(index => index.record_count() == record_count)
+  claim result.size == record_count
+  claim every record in 0..record_count { result[record] == total_degree(indexes, record) }
+
+  counts = indexes.map(counts_by_shard)
   var totals = List.filled(record_count, 0)
   totals.parallel_chunks(indexes[0].tuning.batch_size(), (start, edit batch) => {
-    // Writing the batch in order is the quickest way to bring it into the cache.
-    batch.fill(0)
-    for rule, index in indexes {
-      for number, shard in index.shards {
-        own_counts = counts[rule][number]
-        shard.for_records_in(start, batch.size, (member, offset) => {
-          batch[offset] += own_counts.get(member)
-        })
-      }
+    invariant every record in 0..min(start, totals.size) {
+      totals[record] == total_degree(indexes, record)
     }
+
+    add_up(indexes, counts, start, edit batch)
   })
 
   totals
 }
 
-fn counts_by_member(shard: Shard, tuning: Tuning) -> Packed {
+// Works out the totals for a batch of records from `start`.
+fn add_up(indexes: [read Index], counts: [List<Packed>], start: Size, edit batch: [Int]) {
+  proved require start + batch.size <= 1 << 48
+  proved require counts.size == indexes.size
+    and every rule, index in indexes { are_counts(counts[rule], index) }
+  claim every offset in 0..batch.size { batch[offset] == total_degree(indexes, start + offset) }
+
+  // Writing the batch in order is the quickest way to bring it into the cache.
+  batch.fill(0)
+  for rule, index in indexes {
+    invariant every offset in 0..batch.size {
+      batch[offset] == total_degree(indexes[..rule], start + offset)
+    }
+
+    add_rule(index, counts[rule], start, edit batch)
+  }
+}
+
+inline fn add_rule(index: Index, counts: [Packed], start: Size, edit batch: [Int]) {
+  proved require are_counts(counts, index) and start + batch.size <= 1 << 48
+  claim every offset in 0..batch.size {
+    batch[offset] == (old batch)[offset] + degree(index, start + offset)
+  }
+
+  for number, shard in index.shards {
+    invariant every offset in 0..batch.size {
+      batch[offset] == (old batch)[offset] + degree_in(index, number, start + offset)
+    }
+
+    spec before = batch
+    own_counts = counts[number]
+    shard.for_records_in(start, batch.size, (member, offset) => {
+      invariant every each in 0..batch.size {
+        is_done = 0 <= place(shard.records.items(), start + each) < member
+        batch[each] == before[each] + if is_done { degree(index, start + each) } else { 0 }
+      }
+
+      prove 0 <= member < shard.size() and shard.records.items()[member] == start + offset
+      batch[offset] += own_counts.get(member)
+    })
+  }
+
+  proof every_shard_counts(index)
+}
+
+fn counts_by_shard(index: Index) -> List<Packed> {
+  claim are_counts(result, index)
+
+  parallel.filled_by(index.shards.size, number => counts_by_member(index, number))
+}
+
+fn counts_by_member(index: Index, number: Size) -> Packed {
+  proved require number < index.shards.size
+  claim are_member_counts(result, index, index.shards[number])
+
+  shard = index.shards[number]
   var counts = List.filled(shard.size(), 0)
-  tally(shard, tuning, :all, :all, edit counts)
+  tally(shard, index.tuning, :all, :all, edit counts)
+  prove every member in 0..shard.size() {
+    counts[shard.slots.items()[member]] == degree(index, shard.records.items()[member])
+  } by {
+    degree_by_slot(index, number, shard, shard.records.items()[member])
+  }
+
   Packed.of(counts).pick(shard.slots.unpack(0, shard.size()))
 }
 
 // Adds to each slot's count the violations that it's in, of those whose first and second are
-// wanted.
+// chosen.
 internal fn tally(
   shard: Shard,
   tuning: Tuning,
@@ -56,9 +219,63 @@ internal fn tally(
   seconds: Choice,
   edit counts: [Int],
 ) {
+  proved require shard.is_valid()
+    and counts.size == shard.size()
+    and firsts.is_for(shard)
+    and seconds.is_for(shard)
+  claim every slot in 0..counts.size {
+    counts[slot] == (old counts)[slot] + slot_degree(shard, firsts, seconds, slot)
+  }
+
   var search = Search(tuning)
-  for group in shard.groups {
-    for slot in search.add_group(shard, group, firsts, seconds) { counts[slot] -= 2 }
-    while search.next() is some(panel) { panel.tally(edit counts) }
+  for number in 0..shard.groups.size {
+    invariant search.is_done() and every slot in 0..counts.size {
+      counts[slot]
+        == (old counts)[slot]
+          + if slot < end_of(shard.groups, number) {
+            slot_degree(shard, firsts, seconds, slot)
+          } else {
+            0
+          }
+    }
+
+    proof grouping.next_group(shard.groups, shard.size(), number)
+    discount(begin_group(edit search, shard, number, firsts, seconds), edit counts)
+    tally_rest(edit search, edit counts)
+  }
+}
+
+inline fn discount(own_matches: [Int], edit counts: [Int]) {
+  proved require are_distinct(own_matches) and are_within(own_matches, 0, counts.size)
+  claim every slot in 0..counts.size {
+    counts[slot] == (old counts)[slot] - 2 * Int(is_in(own_matches, slot))
+  }
+
+  for done, slot in own_matches {
+    invariant every each in 0..counts.size {
+      counts[each] == (old counts)[each] - 2 * Int(0 <= place(own_matches, each) < done)
+    }
+
+    counts[slot] -= 2
+  }
+}
+
+inline fn tally_rest(edit search: Search, edit counts: [Int]) {
+  proved require search.slot_count == counts.size
+  claim search.is_done()
+  claim every slot in 0..counts.size {
+    counts[slot] == (old counts)[slot] + degree_left(old search, slot)
+  }
+
+  loop {
+    invariant search.slot_count == counts.size and every slot in 0..counts.size {
+      counts[slot] + degree_left(search, slot) == (old counts)[slot] + degree_left(old search, slot)
+    }
+
+    spec before = search
+    found = search.next()
+    proof one_panel_fewer(before, search, found)
+    panel = found else return
+    panel.tally(edit counts)
   }
 }
