@@ -200,12 +200,12 @@ pub fn suspects<T>(rules: [Rule<T>]) -> List<Int> {
   require rules.all(rule => rule.records.size == rules[0].records.size)
 
   // Removing the suspects leaves no violation.
-  tested claim every a: Int, b: Int {
+  claim every a: Int, b: Int {
     if in_conflict(rules, a, b) { result.has(a) or result.has(b) }
   }
 
   // Each suspect conflicts with a record that stays, and is in at least as many violations as it.
-  tested claim every suspect in result {
+  claim every suspect in result {
     any other: Int {
       not result.has(other)
         and in_conflict(rules, suspect, other)
@@ -214,19 +214,48 @@ pub fn suspects<T>(rules: [Rule<T>]) -> List<Int> {
   }
 
   // Each is named once, and those in the most violations come first.
-  tested claim every later in 0..result.size {
+  claim every later in 0..result.size {
     every earlier in 0..later {
       result[earlier] != result[later]
         and conflict_count(rules, result[earlier]) >= conflict_count(rules, result[later])
     }
   }
 
+  // A record is a suspect just if it conflicts with one that stays and has a better claim to.
+  claim every record: Int {
+    result.has(record) == any other: Int {
+      not result.has(other)
+        and in_conflict(rules, record, other)
+        and is_preferred(rules, other, record)
+    }
+  }
+
+  // Of two suspects that are in as many violations, the later in the list is named first.
+  claim every later in 0..result.size {
+    every earlier in 0..later { is_preferred(rules, result[later], result[earlier]) }
+  }
+
   if rules.is_empty() { return [] }
-  picking.suspects(indexes_of(rules), rules[0].records.size)
+  all = indexes_of(rules)
+  found = picking.suspects(all, rules[0].records.size)
+
+  spec counts = picking.all_counts(all, rules[0].records.size)
+  prove every a: Int, b: Int {
+    if in_conflict(rules, a, b) {
+      a != b and 0 <= a < counts.size and 0 <= b < counts.size and in_conflict(rules, b, a)
+    }
+  }
+
+  prove every a in 0..counts.size {
+    every b in 0..counts.size { is_preferred(rules, a, b) == picking.precedes(counts, a, b) }
+  }
+
+  found
 }
 
 fn indexes_of<T>(rules: [Rule<T>]) -> List<read Index> {
   claim result.size == rules.size and every at, rule in rules { identical(result[at], rule.index) }
+  claim every a: Int, b: Int { picking.clash(result, a, b) == in_conflict(rules, a, b) }
   claim every record: Int {
     counting.total_degree(result, record) == conflict_count(rules, record)
   }
@@ -247,6 +276,13 @@ fn indexes_of<T>(rules: [Rule<T>]) -> List<read Index> {
 // Whether two records violate any of the rules, in either order.
 pub spec fn in_conflict<T>(rules: [Rule<T>], a: Int, b: Int) -> Bool {
   any rule in rules { rule.is_violation(a, b) or rule.is_violation(b, a) }
+}
+
+// Whether one record has a better claim to stay than another: it's in fewer violations, or it's in
+// as many and is earlier in the list.
+pub spec fn is_preferred<T>(rules: [Rule<T>], record: Int, other: Int) -> Bool {
+  (count, other_count) = (conflict_count(rules, record), conflict_count(rules, other))
+  count < other_count or (count == other_count and record < other)
 }
 
 pub spec fn conflict_count<T>(rules: [Rule<T>], record: Int) -> Int {

@@ -3,11 +3,17 @@
 // Records take turns, from the fewest conflicts to the most, and each is kept unless it conflicts
 // with one that was kept before it. The others are the suspects. The code gets that same answer by
 // settling many records at once.
+
+part proofs/picking
+
 import parallel
-import ./counting
+import ./counting { is_wanted, slot_degree }
+import ./groups as grouping { end_of }
 import ./index as indexing { Index }
-import ./search as searching { Search }
+import ./lists { are_ascending, are_distinct, are_within, is_in, is_subset, item, picked, place }
+import ./search as searching { Choice, Search }
 import ./shards { Shard }
+import ./sums
 import ./tuning { Tuning, lookahead }
 
 // With so few records, comparing each pair is quicker than a search.
@@ -16,131 +22,506 @@ const few = 32
 // An early record never conflicts with a late one whose turn comes before its own.
 type Side = early | late | dropped
 
+// Whether two records violate any of the rules, in either order.
+pub spec fn clash(indexes: [read Index], a: Int, b: Int) -> Bool {
+  opaque
+  any index in indexes { index.pairs(a, b) or index.pairs(b, a) }
+}
+
+// Whether one record's turn comes before another's.
+pub spec fn precedes(counts: [Int], a: Int, b: Int) -> Bool {
+  item(counts, a) < item(counts, b) or (item(counts, a) == item(counts, b) and a < b)
+}
+
+// Whether a record conflicts with one that comes before it, and that isn't among the losers.
+pub spec fn is_beaten(indexes: [read Index], counts: [Int], found: [Int], record: Int) -> Bool {
+  any other in 0..counts.size {
+    clash(indexes, record, other) and precedes(counts, other, record) and not is_in(found, other)
+  }
+}
+
+// Only one set of records fits this, since each record's fate follows from the earlier ones'.
+pub spec fn are_losers(indexes: [read Index], counts: [Int], found: [Int]) -> Bool {
+  are_distinct(found) and are_within(found, 0, counts.size) and every record in 0..counts.size {
+    is_in(found, record) == is_beaten(indexes, counts, found, record)
+  }
+}
+
+pub spec fn all_counts(indexes: [read Index], size: Int) -> [Int] {
+  range_list(0, size).map(record => counting.total_degree(indexes, record))
+}
+
 // Returns the suspects, starting with those that have the most conflicts.
 pub fn suspects(indexes: [read Index], record_count: Size) -> List<Int> {
+  require indexes.size > 0, indexes.all(index => index.record_count() == record_count)
+  spec all = all_counts(indexes, record_count)
+  claim are_losers(indexes, all, result)
+  claim every later in 0..result.size {
+    every earlier in 0..later { precedes(all, result[later], result[earlier]) }
+  }
+
   counts = counting.conflict_counts(indexes, record_count)
+  prove counts == all
   is_sparse = has_few_violations(counts, indexes[0].tuning)
   found = if is_sparse { losers_when_sparse(indexes, counts) } else { losers(indexes, counts) }
-  in_turn(found, counts).reversed()
+  spec unordered = found
+  ordered = in_turn(found, counts)
+  proof lists.same_numbers(ordered.reversed(), ordered)
+  proof same_losers(indexes, counts, ordered.reversed(), unordered)
+  ordered.reversed()
 }
 
 fn in_turn(take records: List<Int>, counts: [Int]) -> List<Int> {
+  proved require are_distinct(records) and are_within(records, 0, counts.size)
+  claim are_in_turn(result, counts) and result.size == records.size
+  claim is_subset(result, records) and is_subset(records, result)
+
   if not records.is_sorted() { records.sort_by_int(record => record) }
+  proof lists.same_numbers(records, old records)
+  spec ascending = records
+  prove are_ascending(ascending)
+
   records.sort_by_int(record => counts[record])
+  proof lists.same_numbers(records, ascending)
   records
+}
+
+fn all_in_turn(counts: [Int]) -> List<Int> {
+  claim are_in_turn(result, counts) and lists.is_shuffle(result, counts.size)
+
+  turns = in_turn(List.filled_by(counts.size, record => record), counts)
+  proof lists.fills_range(turns, counts.size)
+  turns
 }
 
 // Returns the records that aren't kept. It settles the early ones, and then uses one search to drop
 // all the late ones that this rules out.
 fn losers(indexes: [read Index], counts: [Int]) -> List<Int> {
+  proved require are_over(indexes, counts.size)
+  claim are_losers(indexes, counts, result)
+
   if counts.size <= few { return losers_one_by_one(indexes, counts) }
 
   var sides = halves(counts)
-  var found = losers_within(indexes, counts, sides, :early)
-  for record in found { sides[record] = :dropped }
-  found + late_losers(indexes, counts, sides)
+  found = losers_within(indexes, counts, sides, :early)
+  drop(found, edit sides)
+  with_late_losers(indexes, counts, sides, found)
 }
 
 // Does the same, by first looking at every violation. A record whose turn comes before those of all
 // that it conflicts with is sure to be kept, and such records usually rule out nearly all the rest.
 fn losers_when_sparse(indexes: [read Index], counts: [Int]) -> List<Int> {
-  rivals = indexes.flat_map(index => {
-    parallel.map(index.shards, shard => rivals_in(shard, index.tuning, counts)).flatten()
-  })
+  proved require are_over(indexes, counts.size) and turns_fit(counts)
+  claim are_losers(indexes, counts, result)
 
+  rivals = all_rivals(indexes, counts)
   var sides = List.filled(counts.size, Side.early), found = List<Int>()
-  for (record, _) in rivals { sides[record] = :late }
+  for done, (record, _) in rivals {
+    invariant sides.size == counts.size and every side in sides { side is not :dropped }
+    invariant every at in 0..done { sides[rivals[at].0] is :late }
+
+    sides[record] = :late
+  }
+
   for (record, rival) in rivals {
+    invariant is_under_way(indexes, counts, sides, found)
+
+    proof lists.joined_places(found, [record])
     if sides[record] is :late and sides[rival] is :early {
       sides[record] = :dropped
       found.push(record)
     }
   }
 
-  found + late_losers(indexes, counts, sides)
+  with_late_losers(indexes, counts, sides, found)
 }
 
 // Whether there are few enough violations to look at each, and for `rivals_in` to number the turns.
 fn has_few_violations(counts: [Int], tuning: Tuning) -> Bool {
-  total = parallel.map(counts.chunks(tuning.batch_size()).list(), batch => i128(batch.sum())).sum()
-  total <= counts.size * tuning.checks_per_record
-    and Int(total).bit_width() + counts.size.bit_width() < 63
+  proved require every count in counts { count >= 0 }
+  claim if result { turns_fit(counts) }
+
+  batch_size = tuning.batch_size()
+  totals = parallel.filled_by(
+    counts.size.ceil_div(batch_size),
+    number => total_of(counts.chunk_up_to(number, batch_size)),
+  )
+  total = totals.sum()
+  prove every at, count in counts { count <= total } by {
+    number = at / batch_size
+    prove counts.chunk_up_to(number, batch_size)[at % batch_size] == count
+    prove count <= totals[number]
+  }
+
+  total <= i128(counts.size) * tuning.checks_per_record
+    and total < 1 << (62 - counts.size.bit_width())
 }
 
-// Pairs each of a shard's records with the earliest that it conflicts with, if that one's turn
-// comes before its own.
-fn rivals_in(shard: Shard, tuning: Tuning, counts: [Int]) -> List<(Int, Int)> {
-  // A turn has the count in its high bits, and the record in its low bits.
-  bits = counts.size.bit_width()
-  (records, mask) = (shard.records.unpack(0, shard.size()), (1 << bits) - 1)
-  turns = shard.by_slot(0, member => {
-    if records.get(member + lookahead) is some(later) { counts.prefetch(later) }
-    (counts[records[member]] << bits) | records[member]
-  })
+inline fn total_of(counts: [Int]) -> i128 {
+  proved require every count in counts { count >= 0 }
+  claim result >= 0 and every count in counts { count <= result }
 
-  var earliest = copy turns, search = Search(tuning)
-  for group in shard.groups {
-    _ = search.add_group(shard, group, :all, :all)
-    while search.next() is some(panel) { panel.take_least(turns, edit earliest) }
+  counts.sum(count => i128(count))
+}
+
+// Pairs each record that conflicts with an earlier one with at least one of those, its rival.
+inline fn all_rivals(indexes: [read Index], counts: [Int]) -> List<(Int, Int)> {
+  proved require are_over(indexes, counts.size) and turns_fit(counts)
+  claim every each in result {
+    clash(indexes, each.0, each.1) and precedes(counts, each.1, each.0)
+  }
+
+  claim every a: Int, b: Int {
+    not (clash(indexes, a, b) and precedes(counts, b, a)) or has_rival(result, a)
   }
 
   var rivals = List<(Int, Int)>()
-  for slot, turn in turns {
-    if earliest[slot] < turn { rivals.push((turn & mask, earliest[slot] & mask)) }
+  for done, index in indexes {
+    invariant every each in rivals {
+      clash(indexes, each.0, each.1) and precedes(counts, each.1, each.0)
+    }
+
+    invariant every a: Int, b: Int {
+      not (clash(indexes[..done], a, b) and precedes(counts, b, a)) or has_rival(rivals, a)
+    }
+
+    rivals.append(rivals_under(index, counts))
   }
 
   rivals
 }
 
-// Returns the late records that aren't kept, given that all of the early ones are.
-fn late_losers(indexes: [read Index], counts: [Int], take sides: List<Side>) -> List<Int> {
+inline fn rivals_under(index: Index, counts: [Int]) -> List<(Int, Int)> {
+  proved require index.record_count() == counts.size and turns_fit(counts)
+  claim are_rivals(result, counts, (a, b) => index.pairs(a, b))
+
+  parts = parallel.map(index.shards, shard => rivals_in(shard, index.tuning, counts))
+  prove every number, shard in index.shards {
+    are_rivals(parts[number], counts, (a, b) => shard.pairs(a, b))
+  }
+
+  joined(parts)
+}
+
+inline fn joined<T: Plain + Equal>(parts: [List<T>]) -> List<T> {
+  claim every each in result {
+    any part in parts { part.has(each) }
+  }
+
+  claim every part in parts {
+    every each in part { result.has(each) }
+  }
+
+  parts.flatten()
+}
+
+// Pairs each of a shard's records with the earliest that it conflicts with, if that one's turn
+// comes before its own.
+fn rivals_in(shard: Shard, tuning: Tuning, counts: [Int]) -> List<(Int, Int)> {
+  proved require shard.is_valid()
+    and are_within(shard.records.items(), 0, counts.size)
+    and turns_fit(counts)
+  claim are_rivals(result, counts, (a, b) => shard.pairs(a, b))
+
+  turns = turns_by_slot(shard, counts)
+  earliest = earliest_turns(shard, tuning, turns)
+  proof shard.numbering()
+
+  var rivals = List<(Int, Int)>()
+  for slot, turn in turns {
+    invariant every each in rivals {
+      (shard.pairs(each.0, each.1) or shard.pairs(each.1, each.0))
+        and precedes(counts, each.1, each.0)
+    }
+
+    invariant every done in 0..slot {
+      earliest[done] >= turns[done] or has_rival(rivals, shard.record_in(done))
+    }
+
+    if earliest[slot] < turn {
+      rivals.push((record_of(turn, counts), record_of(earliest[slot], counts)))
+    }
+  }
+
+  rivals
+}
+
+// A turn has the count in its high bits, and the record in its low bits.
+inline fn turn_of(record: Int, counts: [Int]) -> Int {
+  (counts[record] << counts.size.bit_width()) + record
+}
+
+inline fn record_of(turn: Int, counts: [Int]) -> Int { turn & ((1 << counts.size.bit_width()) - 1) }
+
+inline fn turns_by_slot(shard: Shard, counts: [Int]) -> List<Int> {
+  proved require shard.is_numbered()
+    and are_within(shard.records.items(), 0, counts.size)
+    and turns_fit(counts)
+  claim result.size == shard.size()
+    and every slot, turn in result { record_of(turn, counts) == shard.record_in(slot) }
+  claim every a in 0..result.size {
+    every b in 0..result.size {
+      (result[a] < result[b]) == precedes(counts, shard.record_in(a), shard.record_in(b))
+    }
+  }
+
+  records = shard.records.unpack(0, shard.size())
+  var turns = List.filled(records.size, 0)
+  shard.slots.for_each((member, slot) => {
+    invariant turns.size == shard.size() and every each in 0..turns.size {
+      shard.member_in(each) >= member or turns[each] == exact_turn(shard.record_in(each), counts)
+    }
+
+    if records.get(member + lookahead) is some(later) { counts.prefetch(later) }
+    turns[slot] = turn_of(records[member], counts)
+  })
+
+  prove every slot, turn in turns { record_of(turn, counts) == shard.record_in(slot) } by {
+    turn_names_record(shard.record_in(slot), counts)
+  }
+
+  prove every a in 0..turns.size {
+    every b in 0..turns.size {
+      (turns[a] < turns[b]) == precedes(counts, shard.record_in(a), shard.record_in(b))
+    }
+  } by {
+    turns_are_in_order(shard.record_in(a), shard.record_in(b), counts)
+  }
+
+  turns
+}
+
+// Returns, for each slot, the earliest of its own turn and those of the slots that it conflicts
+// with.
+inline fn earliest_turns(shard: Shard, tuning: Tuning, turns: [Int]) -> List<Int> {
+  proved require shard.is_valid() and turns.size == shard.size()
+  claim are_met_turns(result, shard, turns) and are_earliest(result, shard, turns, turns.size)
+
+  var earliest = copy turns, search = Search(tuning)
+  for number, group in shard.groups {
+    invariant search.is_done() and are_met_turns(earliest, shard, turns)
+    invariant are_earliest(earliest, shard, turns, end_of(shard.groups, number))
+
+    proof grouping.next_group(shard.groups, shard.size(), number)
+    _ = search.add_group(shard, group, :all, :all)
+    while search.next() is some(panel) {
+      invariant search.slot_count == turns.size and are_met_turns(earliest, shard, turns)
+      invariant every a in 0..turns.size {
+        every b in 0..turns.size {
+          a == b
+            or if search.times(a, b) > 0 {
+              shard.links(a, b)
+            } else {
+              not (shard.links(a, b) and a < group.end)
+                or (earliest[a] <= turns[b] and earliest[b] <= turns[a])
+            }
+        }
+      }
+
+      panel.take_least(turns, edit earliest)
+    }
+  }
+
+  earliest
+}
+
+// Adds the late records that aren't kept to those that were found, given that all the early ones
+// are.
+fn with_late_losers(
+  indexes: [read Index],
+  counts: [Int],
+  take sides: List<Side>,
+  take found: List<Int>,
+) -> List<Int> {
+  proved require are_over(indexes, counts.size) and is_under_way(indexes, counts, sides, found)
+  claim are_losers(indexes, counts, result)
+
   ruled_out = in_conflict(indexes, sides, :late, :early)
-  for record in ruled_out { sides[record] = :dropped }
-  ruled_out + losers_within(indexes, counts, sides, :late)
+  drop(ruled_out, edit sides)
+  proof lists.joined_places(found, ruled_out)
+  found.extend(ruled_out)
+  prove is_under_way(indexes, counts, sides, found)
+
+  late = losers_within(indexes, counts, sides, :late)
+  proof sides_join(indexes, counts, sides, found, late)
+  found + late
+}
+
+inline fn drop(records: [Int], edit sides: [Side]) {
+  proved require are_within(records, 0, sides.size)
+  claim every record in 0..sides.size {
+    sides[record] == if is_in(records, record) { :dropped } else { (old sides)[record] }
+  }
+
+  for done, record in records {
+    invariant every each in 0..sides.size {
+      sides[each] == if 0 <= place(records, each) < done { :dropped } else { (old sides)[each] }
+    }
+
+    sides[record] = :dropped
+  }
 }
 
 // Returns the losers among just one side's records. Those with no conflict there are all kept.
 fn losers_within(indexes: [read Index], counts: [Int], sides: [Side], side: Side) -> List<Int> {
+  proved require are_over(indexes, counts.size) and sides.size == counts.size
+  claim are_losers_on(indexes, counts, sides, side, result)
+
   contested = in_conflict(indexes, sides, side, side)
   if contested.is_empty() { return [] }
 
   smaller = indexes.map(index => index.only(contested))
-  var borrowed = List<read Index>()
-  for index in smaller { borrowed.push(index) }
+  borrowed = borrow_all(smaller)
+  prove every a in 0..contested.size {
+    every b in 0..contested.size {
+      clash(borrowed, a, b) == clash(indexes, contested[a], contested[b])
+    }
+  }
+
+  own_counts = pick(counts, contested)
 
   // allow(may-not-terminate): neither side has all of the records.
-  losers(borrowed, contested.map(record => counts[record])).map(at => contested[at])
+  found = losers(borrowed, own_counts)
+  proof losers_carry_over(indexes, counts, sides, side, contested, borrowed, found)
+  pick(contested, found)
+}
+
+inline fn borrow_all(indexes: [Index]) -> List<read Index> {
+  claim result.size == indexes.size
+    and every at in 0..indexes.size { identical(result[at], indexes[at]) }
+
+  var borrowed = List<read Index>()
+  for index in indexes { borrowed.push(index) }
+  borrowed
+}
+
+inline fn pick(numbers: [Int], positions: [Int]) -> List<Int> {
+  proved require are_within(positions, 0, numbers.size)
+  claim result == picked(numbers, positions)
+
+  positions.map(at => numbers[at])
 }
 
 fn losers_one_by_one(indexes: [read Index], counts: [Int]) -> List<Int> {
+  proved require are_over(indexes, counts.size)
+  claim are_losers(indexes, counts, result)
+
+  turns = all_in_turn(counts)
   var kept = List<Int>(), found = List<Int>()
-  for record in in_turn(List.filled_by(counts.size, record => record), counts) {
-    clashes = kept.any(
-      other => indexes.any(index => index.holds(record, other) or index.holds(other, record))
-    )
-    if clashes { found.push(record) } else { kept.push(record) }
+  for done, record in turns {
+    invariant are_distinct(found) and kept.size + found.size == done
+    invariant every each: Int {
+      Int(is_in(kept, each)) + Int(is_in(found, each)) == Int(0 <= place(turns, each) < done)
+    }
+
+    invariant every a in kept {
+      every b in kept { not clash(indexes, a, b) }
+    }
+
+    invariant every each in found {
+      any other in kept {
+        clash(indexes, each, other) and precedes(counts, other, each)
+      }
+    }
+
+    proof lists.joined_places(found, [record])
+    proof lists.joined_places(kept, [record])
+    if clashes(indexes, record, kept) { found.push(record) } else { kept.push(record) }
   }
 
   found
 }
 
+inline fn clashes(indexes: [read Index], record: Int, others: [Int]) -> Bool {
+  proved require not is_in(others, record) and every index in indexes {
+    0 <= record < index.record_count() and are_within(others, 0, index.record_count())
+  }
+
+  claim result == any other in others { clash(indexes, record, other) }
+
+  others.any(
+    other => indexes.any(index => index.holds(record, other) or index.holds(other, record))
+  )
+}
+
 fn halves(counts: [Int]) -> List<Side> {
-  turns = in_turn(List.filled_by(counts.size, record => record), counts)
+  claim result.size == counts.size and every side in result { side is not :dropped }
+  claim every a in 0..counts.size {
+    every b in 0..counts.size {
+      result[a] is :late or result[b] is :early or precedes(counts, a, b)
+    }
+  }
+
+  turns = all_in_turn(counts)
   var sides = List.filled(counts.size, Side.late)
-  for record in turns[..turns.size / 2] { sides[record] = :early }
+  for done in 0..turns.size / 2 {
+    invariant sides.size == counts.size
+    invariant every record in 0..sides.size {
+      sides[record] == if place(turns, record) < done { :early } else { :late }
+    }
+
+    sides[turns[done]] = :early
+  }
+
   sides
 }
 
 // Returns the records on one side that conflict with any on another, in ascending order.
 fn in_conflict(indexes: [read Index], sides: [Side], side: Side, other_side: Side) -> List<Int> {
-  var records = indexes.flat_map(index => {
-    parallel
-      .map(index.shards, shard => in_conflict_in(shard, index.tuning, sides, side, other_side))
-      .flatten()
-  })
+  proved require are_over(indexes, sides.size)
+  claim are_ascending(result) and are_contested(result, indexes, sides, side, other_side)
+
+  var records = List<Int>()
+  for done, index in indexes {
+    invariant are_contested(records, indexes[..done], sides, side, other_side)
+
+    more = in_conflict_under(index, sides, side, other_side)
+    proof lists.joined_places(records, more)
+    prove every a: Int, b: Int {
+      clash(indexes[..done + 1], a, b)
+        == (clash(indexes[..done], a, b) or index.pairs(a, b) or index.pairs(b, a))
+    }
+
+    records.append(more)
+  }
+
+  prove identical(indexes[..indexes.size], indexes)
+  sort_and_dedup(edit records)
+  records
+}
+
+inline fn sort_and_dedup(edit records: List<Int>) {
+  claim are_ascending(records)
+    and is_subset(records, old records)
+    and is_subset(old records, records)
 
   records.sort_by_int(record => record)
   records.dedup()
+}
+
+inline fn in_conflict_under(
+  index: Index,
+  sides: [Side],
+  side: Side,
+  other_side: Side,
+) -> List<Int> {
+  proved require index.record_count() == sides.size
+  claim are_paired(result, sides, side, other_side, (a, b) => index.pairs(a, b))
+
+  parts = parallel.map(
+    index.shards,
+    shard => in_conflict_in(shard, index.tuning, sides, side, other_side),
+  )
+  prove every number, shard in index.shards {
+    are_paired(parts[number], sides, side, other_side, (a, b) => shard.pairs(a, b))
+  }
+
+  records = joined(parts)
+  prove every record: Int {
+    is_in(records, record) == any part in parts { is_in(part, record) }
+  }
+
+  proof shards_pair_up(index, parts, records, sides, side, other_side)
   records
 }
 
@@ -151,21 +532,51 @@ fn in_conflict_in(
   side: Side,
   other_side: Side,
 ) -> List<Int> {
+  proved require shard.is_valid() and are_within(shard.records.items(), 0, sides.size)
+  claim are_paired(result, sides, side, other_side, (a, b) => shard.pairs(a, b))
+
   records = shard.records_by_slot()
-  var counts = List.filled(records.size, 0)
   own = records.map(record => sides[record] == side)
-  if side == other_side {
-    counting.tally(shard, tuning, :flagged(own), :flagged(own), edit counts)
+  others = if side == other_side {
+    copy own
   } else {
-    others = records.map(record => sides[record] == other_side)
-    counting.tally(shard, tuning, :flagged(own), :flagged(others), edit counts)
-    counting.tally(shard, tuning, :flagged(others), :flagged(own), edit counts)
+    records.map(record => sides[record] == other_side)
   }
+
+  counts = counts_between(shard, tuning, own, others)
+  proof shard.numbering()
 
   var found = List<Int>()
   for slot, count in counts {
-    if count > 0 and sides[records[slot]] == side { found.push(records[slot]) }
+    invariant found.size <= slot and every record: Int {
+      is_in(found, record)
+        == (0 <= shard.slot_for(record) < slot
+          and counts[shard.slot_for(record)] > 0
+          and own[shard.slot_for(record)])
+    }
+
+    proof lists.joined_places(found, [records[slot]])
+    if count > 0 and own[slot] { found.push(records[slot]) }
   }
 
   found
+}
+
+// Counts each slot's violations, of those between one of its `own` slots and one of the `others`.
+inline fn counts_between(shard: Shard, tuning: Tuning, own: [Bool], others: [Bool]) -> List<Int> {
+  proved require shard.is_valid() and own.size == shard.size() and others.size == shard.size()
+  proved require own == others or every slot in 0..own.size { not (own[slot] and others[slot]) }
+  claim result.size == own.size and every a in 0..own.size {
+    not own[a] or (result[a] > 0) == any b in 0..own.size { others[b] and are_linked(shard, a, b) }
+  }
+
+  var counts = List.filled(own.size, 0)
+  counting.tally(shard, tuning, :flagged(own), :flagged(others), edit counts)
+  if own != others {
+    counting.tally(shard, tuning, :flagged(others), :flagged(own), edit counts)
+  }
+
+  proof degree_is_positive(shard, :flagged(own), :flagged(others))
+  proof degree_is_positive(shard, :flagged(others), :flagged(own))
+  counts
 }

@@ -1,0 +1,265 @@
+part of picking
+
+spec fn are_over(indexes: [read Index], size: Int) -> Bool {
+  every index in indexes { index.record_count() == size }
+}
+
+proof fn clashes_both_ways(indexes: [read Index], a: Int, b: Int) {
+  about clash(indexes, a, b)
+  claim if clash(indexes, a, b) { a != b and clash(indexes, b, a) }
+}
+
+spec fn are_in_turn(records: [Int], counts: [Int]) -> Bool {
+  every later in 0..records.size {
+    every earlier in 0..later { precedes(counts, records[earlier], records[later]) }
+  }
+}
+
+proof fn same_losers(indexes: [read Index], counts: [Int], found: [Int], others: [Int]) {
+  require are_losers(indexes, counts, others),
+    are_distinct(found),
+    is_subset(found, others),
+    is_subset(others, found)
+  claim are_losers(indexes, counts, found)
+
+  prove every record in 0..counts.size { is_in(found, record) == is_in(others, record) }
+}
+
+// Whether all the early records can be kept, and each that's been dropped and found loses to one.
+spec fn is_under_way(indexes: [read Index], counts: [Int], sides: [Side], found: [Int]) -> Bool {
+  sides.size == counts.size
+    and are_distinct(found)
+    and are_within(found, 0, sides.size)
+    and (every a in 0..sides.size { is_in(found, a) == (sides[a] is :dropped) })
+    and (every a in found {
+      any b in 0..sides.size {
+        sides[b] is :early and clash(indexes, a, b) and precedes(counts, b, a)
+      }
+    })
+    and every a in 0..sides.size {
+      every b in 0..sides.size {
+        if sides[a] is :early and clash(indexes, a, b) {
+          sides[b] is :dropped or (sides[b] is :late and precedes(counts, a, b))
+        } else {
+          true
+        }
+      }
+    }
+}
+
+// Whether these would be the losers if there were only one side's records.
+spec fn are_losers_on(
+  indexes: [read Index],
+  counts: [Int],
+  sides: [Side],
+  side: Side,
+  found: [Int],
+) -> Bool {
+  are_distinct(found) and are_within(found, 0, sides.size) and every a in 0..sides.size {
+    is_in(found, a)
+      == (sides[a] == side and any b in 0..sides.size {
+        sides[b] == side and clash(indexes, a, b) and precedes(counts, b, a) and not is_in(found, b)
+      })
+  }
+}
+
+proof fn sides_join(
+  indexes: [read Index],
+  counts: [Int],
+  sides: [Side],
+  found: [Int],
+  late: [Int],
+) {
+  require is_under_way(indexes, counts, sides, found),
+    are_losers_on(indexes, counts, sides, :late, late)
+  require every a in 0..sides.size {
+    every b in 0..sides.size {
+      not (sides[a] is :late and sides[b] is :early and clash(indexes, a, b))
+    }
+  }
+
+  require sides.size <= 1 << 48
+  claim are_losers(indexes, counts, found + late)
+
+  lists.joined_places(found, late)
+  prove every a in 0..sides.size {
+    is_in(found + late, a) == (is_in(found, a) or is_in(late, a))
+  }
+}
+
+spec fn are_contested(
+  records: [Int],
+  indexes: [read Index],
+  sides: [Side],
+  side: Side,
+  other_side: Side,
+) -> Bool {
+  are_within(records, 0, sides.size) and every a in 0..sides.size {
+    is_in(records, a)
+      == (sides[a] == side
+        and any b in 0..sides.size { sides[b] == other_side and clash(indexes, a, b) })
+  }
+}
+
+// The same, for one rule or one shard.
+spec fn are_paired(
+  records: [Int],
+  sides: [Side],
+  side: Side,
+  other_side: Side,
+  pairs: fn(Int, Int) -> Bool,
+) -> Bool {
+  are_within(records, 0, sides.size) and every a in 0..sides.size {
+    is_in(records, a)
+      == (sides[a] == side
+        and any b in 0..sides.size { sides[b] == other_side and (pairs(a, b) or pairs(b, a)) })
+  }
+}
+
+proof fn losers_carry_over(
+  indexes: [read Index],
+  counts: [Int],
+  sides: [Side],
+  side: Side,
+  contested: [Int],
+  smaller: [read Index],
+  found: [Int],
+) {
+  spec own_counts = picked(counts, contested)
+
+  require sides.size == counts.size,
+    are_ascending(contested),
+    are_contested(contested, indexes, sides, side, side)
+  require are_losers(smaller, own_counts, found),
+    every a in 0..contested.size {
+      every b in 0..contested.size {
+        clash(smaller, a, b) == clash(indexes, contested[a], contested[b])
+      }
+    }
+
+  spec records = picked(contested, found)
+  claim are_losers_on(indexes, counts, sides, side, records)
+
+  lists.picks_distinct(contested, found)
+  prove every a in 0..sides.size { is_in(records, a) == is_in(found, place(contested, a)) }
+  prove every a in 0..contested.size {
+    every b in 0..contested.size {
+      precedes(own_counts, a, b) == precedes(counts, contested[a], contested[b])
+    }
+  }
+
+  prove every a in 0..sides.size {
+    every b in 0..sides.size {
+      if sides[a] == side and sides[b] == side and clash(indexes, a, b) {
+        is_in(contested, a)
+          and is_in(contested, b)
+          and clash(smaller, place(contested, a), place(contested, b))
+      }
+    }
+  }
+}
+
+proof fn shards_pair_up(
+  index: Index,
+  parts: [List<Int>],
+  records: [Int],
+  sides: [Side],
+  side: Side,
+  other_side: Side,
+) {
+  require parts.size == index.shards.size, sides.size == index.record_count()
+  require every number, shard in index.shards {
+    are_paired(parts[number], sides, side, other_side, (a, b) => shard.pairs(a, b))
+  }
+
+  require are_within(records, 0, sides.size)
+  require every record in 0..sides.size {
+    is_in(records, record) == any part in parts { is_in(part, record) }
+  }
+
+  claim are_paired(records, sides, side, other_side, (a, b) => index.pairs(a, b))
+
+  prove every a in 0..sides.size {
+    every b in 0..sides.size {
+      if sides[a] == side and sides[b] == other_side and (index.pairs(a, b) or index.pairs(b, a)) {
+        is_in(records, a)
+      }
+    }
+  } by {
+    index.pairs_at_home(a, b)
+    index.pairs_at_home(b, a)
+    prove is_in(parts[indexing.home(index.shards, a)], a)
+  }
+
+  prove every shard in index.shards {
+    every a: Int, b: Int { not shard.pairs(a, b) or index.pairs(a, b) }
+  }
+}
+
+spec fn are_linked(shard: Shard, a: Int, b: Int) -> Bool {
+  a != b and (shard.links(a, b) or shard.links(b, a))
+}
+
+proof fn degree_is_positive(shard: Shard, firsts: Choice, seconds: Choice) {
+  claim every a in 0..shard.size() {
+    (slot_degree(shard, firsts, seconds, a) > 0) == any b in 0..shard.size() {
+      is_wanted(shard, firsts, seconds, a, b) or is_wanted(shard, firsts, seconds, b, a)
+    }
+  } by {
+    sums.sum_is_positive(
+      shard.size(),
+      b => Int(is_wanted(shard, firsts, seconds, a, b))
+        + Int(is_wanted(shard, firsts, seconds, b, a)),
+    )
+  }
+}
+
+spec fn has_rival(rivals: [(Int, Int)], record: Int) -> Bool {
+  any each in rivals { each.0 == record }
+}
+
+spec fn are_rivals(rivals: [(Int, Int)], counts: [Int], pairs: fn(Int, Int) -> Bool) -> Bool {
+  (every each in rivals {
+    (pairs(each.0, each.1) or pairs(each.1, each.0)) and precedes(counts, each.1, each.0)
+  })
+    and every a: Int, b: Int {
+      not ((pairs(a, b) or pairs(b, a)) and precedes(counts, b, a)) or has_rival(rivals, a)
+    }
+}
+
+spec fn turns_fit(counts: [Int]) -> Bool {
+  counts.size <= 1 << 48 and are_within(counts, 0, 1 << (62 - counts.size.bit_width()))
+}
+
+spec fn exact_turn(record: Int, counts: [Int]) -> Int {
+  opaque
+  (item(counts, record) << counts.size.bit_width()) + record
+}
+
+proof fn turn_names_record(record: Int, counts: [Int]) {
+  require turns_fit(counts), 0 <= record < counts.size
+  claim 0 <= exact_turn(record, counts) < 1 << 62
+    and record_of(exact_turn(record, counts), counts) == record
+}
+
+proof fn turns_are_in_order(a: Int, b: Int, counts: [Int]) {
+  require turns_fit(counts), 0 <= a < counts.size, 0 <= b < counts.size
+  claim (exact_turn(a, counts) < exact_turn(b, counts)) == precedes(counts, a, b)
+}
+
+// Whether each slot has its own turn, or that of a slot that it conflicts with.
+spec fn are_met_turns(earliest: [Int], shard: Shard, turns: [Int]) -> Bool {
+  earliest.size == turns.size and every a in 0..turns.size {
+    earliest[a] == turns[a]
+      or any b in 0..turns.size { are_linked(shard, a, b) and earliest[a] == turns[b] }
+  }
+}
+
+spec fn are_earliest(earliest: [Int], shard: Shard, turns: [Int], end: Int) -> Bool {
+  earliest.size == turns.size and every a in 0..turns.size {
+    every b in 0..turns.size {
+      not (a != b and a < end and shard.links(a, b))
+        or (earliest[a] <= turns[b] and earliest[b] <= turns[a])
+    }
+  }
+}
