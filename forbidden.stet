@@ -9,6 +9,9 @@
 
 pub module
 
+// Every index and conversion is proved to be in range, however narrow its type.
+must only panic explicitly
+
 import ./engine/comparisons { compares }
 import ./engine/counting
 import ./engine/index as indexes { Index }
@@ -28,8 +31,7 @@ pub type Violations = listing.Violations
 
 // A forbidden combination of a first and a second record. Two different records violate the rule if
 // they meet all of its conditions.
-pub type Rule<T> { records: [T], index: Index }
-  claim @index.record_count() == @records.size
+pub type Rule<T> { records: [T], index: Index } where index.record_count() == records.size
 
 // What the claims below mean by a violation. Each call that adds a condition says how it changes.
 pub spec fn Rule.is_violation(self, first: Int, second: Int) -> Bool {
@@ -63,6 +65,8 @@ pub fn Rule.over(records: [T]) -> Rule<T> {
 internal fn Rule.tuned(records: [T], tuning: Tuning) -> Rule<T> {
   Rule { records, index: Index(records.size, tuning) }
 }
+
+internal fn Rule.record_count(self) -> Size { @records.size }
 
 // Adds the condition that the two records have the same value in a field.
 pub fn Rule.same<T, K: Key + Copy>(take self, field: fn(T) -> K) -> Rule<T> {

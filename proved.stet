@@ -32,21 +32,32 @@ pub fn all_violations(rule: Rule<Int>) -> List<Pair> {
 // A generic call is checked for the fields that it's given, so this gives each call several kinds.
 pub data Sample { a: Int, b: Int, name: Text, other_name: Text, x: F64, y: F64 }
 
-pub fn every_condition(samples: [Sample], comparison: Comparison) -> Rule<Sample> {
-  Rule.over(samples)
-    .same(sample => sample.a)
-    .same(sample => sample.name)
-    .different(sample => sample.a)
-    .different(sample => sample.name)
-    .less(sample => sample.a)
-    .less(sample => sample.name)
-    .greater(sample => sample.a)
-    .greater(sample => sample.name)
-    .equal(sample => sample.a, sample => sample.b)
-    .equal(sample => sample.name, sample => sample.other_name)
-    .not_equal(sample => sample.a, sample => sample.b)
-    .not_equal(sample => sample.name, sample => sample.other_name)
-    .compare(sample => sample.a, comparison, sample => sample.b)
-    .compare(sample => sample.name, comparison, sample => sample.other_name)
-    .compare_floats(sample => sample.x, comparison, sample => sample.y)
+pub type Call = same | different | less | greater | equal | not_equal | compare(Comparison)
+pub type Condition = on_ints(Call) | on_texts(Call) | on_floats(Comparison)
+
+// A Map holds fewer than 2^32 keys, and a record may add two.
+const most_records = (1 << 31) - 1
+
+// Adding any condition to any rule comes to an end, without a panic.
+pub fn with_condition(take rule: Rule<Sample>, condition: Condition) -> Rule<Sample> {
+  require rule.record_count() <= most_records
+  claim never panics
+
+  match condition {
+    :on_ints(:same) => rule.same(row => row.a)
+    :on_ints(:different) => rule.different(row => row.a)
+    :on_ints(:less) => rule.less(row => row.a)
+    :on_ints(:greater) => rule.greater(row => row.a)
+    :on_ints(:equal) => rule.equal(row => row.a, row => row.b)
+    :on_ints(:not_equal) => rule.not_equal(row => row.a, row => row.b)
+    :on_ints(:compare(how)) => rule.compare(row => row.a, how, row => row.b)
+    :on_texts(:same) => rule.same(row => row.name)
+    :on_texts(:different) => rule.different(row => row.name)
+    :on_texts(:less) => rule.less(row => row.name)
+    :on_texts(:greater) => rule.greater(row => row.name)
+    :on_texts(:equal) => rule.equal(row => row.name, row => row.other_name)
+    :on_texts(:not_equal) => rule.not_equal(row => row.name, row => row.other_name)
+    :on_texts(:compare(how)) => rule.compare(row => row.name, how, row => row.other_name)
+    :on_floats(how) => rule.compare_floats(row => row.x, how, row => row.y)
+  }
 }

@@ -7,5 +7,10 @@ test "conditions that contradict each other forbid nothing" (
   samples: [Sample; 4],
   comparison: Comparison,
 ) {
-  expect every_condition(samples, comparison).count() == 0
+  var rule = Rule.over(samples)
+  for call in [Call.same, :different, :less, :greater, :equal, :not_equal, :compare(comparison)] {
+    rule = with_condition(with_condition(rule, :on_ints(call)), :on_texts(call))
+  }
+
+  expect with_condition(rule, :on_floats(comparison)).count() == 0
 }

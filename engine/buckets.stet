@@ -18,14 +18,14 @@ pub u32 is Narrow {
 
 // Returns where each key's items begin once they're sorted, and then where the last key's end.
 internal inline fn bucket_starts<N: Narrow>(keys: [N], key_count: Size) -> List<Int> {
-  claim are_within(numbers_in(keys), 0, key_count) and result.size == key_count + 1
+  proved require are_within(numbers_in(keys), 0, key_count) and key_count < 1 << 48
+  claim result.size == key_count + 1
   claim every key in 0..result.size { result[key] == below(numbers_in(keys), key) }
 
   spec numbers = numbers_in(keys)
   var starts = List.filled(key_count + 1, 0)
   for at, key in keys {
     invariant starts.size == key_count + 1 and starts[0] == 0
-    invariant every done in 0..at { 0 <= numbers[done] < key_count }
     invariant every each in 1..starts.size { starts[each] == seen(numbers, each - 1, at) }
 
     starts[key.wide() + 1] += 1

@@ -213,6 +213,7 @@ spec fn are_ranks_of(first: [Int], second: [Int], condition: Condition, slots: [
 // should be in order of their ranks in it.
 internal fn Finder.new(conditions: [Condition], order: [Int]) -> Finder {
   from order
+  proved require have_ranks(conditions, order)
   claim result.is_for(conditions) and result.order == order
 
   var finder = Finder { order, newest: none }
@@ -239,6 +240,7 @@ internal fn Finder.new(conditions: [Condition], order: [Int]) -> Finder {
 }
 
 fn Column.of(conditions: [Condition], at: Size, order: [Int]) -> Column {
+  proved require at < conditions.size and have_ranks(conditions, order)
   claim result.is_for(conditions, order) and result.at == at
 
   Column {
@@ -490,6 +492,7 @@ fn close_up(
 }
 
 inline fn move_pivots(edit spans: [(Role, Span)], distance: Int) {
+  proved require 0 <= distance <= 1 << 48 and every each in spans { 0 <= each.1.pivot <= 1 << 48 }
   claim are_moved(spans, old spans, distance)
 
   for edit (_, span) in spans { span.pivot += distance }
@@ -506,7 +509,7 @@ fn Found.span_of(self, at: Size, role: Role, conditions: [Condition]) -> Span {
   stray = @strays[at]
   match @shape {
     :level(level) => {
-      differs = conditions[level].test(role).passes(stray, @chain[0])
+      differs = @chain.first() is some(other) and conditions[level].test(role).passes(stray, other)
       Span { pivot: at, start: 0, end: if differs { @chain.size } else { 0 } }
     }
     :slope(up, down) => {

@@ -80,6 +80,7 @@ internal spec fn are_picked(conditions: [Condition], others: [Condition], slots:
 }
 
 internal fn Condition.holds(self, first: Int, second: Int) -> Bool {
+  proved require 0 <= first < @first_ranks.size() and 0 <= second < @second_ranks().size()
   claim result == @is_met(first, second)
 
   @wanted.allows(@first_ranks.get(first), @second_ranks().get(second))
@@ -138,6 +139,7 @@ internal fn Condition.test(self, role: Role) -> Test {
 }
 
 internal inline fn Test.passes(self, pivot: Int, other: Int) -> Bool {
+  proved require 0 <= pivot < @pivot_ranks.size() and 0 <= other < @other_ranks.size()
   claim result == @is_passed(pivot, other)
 
   @wanted.allows(@pivot_ranks.get(pivot), @other_ranks.get(other))

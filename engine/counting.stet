@@ -11,6 +11,7 @@ import ./panels { Panel }
 import ./search as searching { Choice, Search }
 import ./shards { Shard }
 import ./sums { upto }
+import ./totals as totaling { plus, total_of }
 import ./tuning { Tuning }
 
 // The number of violations that a record is the first of.
@@ -64,7 +65,7 @@ pub fn count(index: Index) -> Int {
 
   counts = parallel.map(index.shards, shard => count_in(shard, index.tuning))
   proof shards_add_up(index, counts)
-  counts.sum()
+  total_of(counts)
 }
 
 fn count_in(shard: Shard, tuning: Tuning) -> Int {
@@ -77,7 +78,7 @@ fn count_in(shard: Shard, tuning: Tuning) -> Int {
 
     own_matches = begin_group(edit search, shard, done, :all, :all)
     proof group_adds_up(search, shard, done, group, own_matches)
-    total += count_rest(edit search) - own_matches.size
+    total = plus(total, plus(count_rest(edit search), -own_matches.size))
   }
 
   total
@@ -94,7 +95,7 @@ inline fn count_rest(edit search: Search) -> Int {
     found = search.next()
     proof one_panel_fewer(before, search, found)
     panel = found else return total
-    total += panel.count()
+    total = plus(total, panel.count())
   }
 }
 
@@ -181,7 +182,7 @@ inline fn add_rule(index: Index, counts: [Packed], start: Size, edit batch: [Int
       }
 
       prove 0 <= member < shard.size() and shard.records.items()[member] == start + offset
-      batch[offset] += own_counts.get(member)
+      batch[offset] = plus(batch[offset], own_counts.get(member))
     })
   }
 
@@ -256,7 +257,7 @@ inline fn discount(own_matches: [Int], edit counts: [Int]) {
       counts[each] == (old counts)[each] - 2 * Int(0 <= place(own_matches, each) < done)
     }
 
-    counts[slot] -= 2
+    counts[slot] = plus(counts[slot], -2)
   }
 }
 

@@ -429,6 +429,7 @@ fn Index.is_whole(self) -> Bool {
 }
 
 fn Index.group(edit self, take labels: List<u32>, label_count: Size) {
+  proved require label_count < 1 << 32
   proved require labels.size == @record_count() and every label in labels { label < label_count }
   claim @record_count() == labels.size and every a in 0..labels.size {
     every b in 0..labels.size { @pairs(a, b) == (a != b and labels[a] == labels[b]) }
@@ -509,6 +510,7 @@ fn Index.add_ranked(
 }
 
 fn Index.add_labeled(edit self, take labels: List<List<u16>>, ranks: [u16]) {
+  proved require ranks.size <= 1 << 16 and every rank in ranks { rank < ranks.size }
   proved require @is_dealt(labels, @record_count()) and are_below(labels, ranks.size)
   claim @narrows_by(old self, labels, labels, (a, b) => ranks_below(ranks, a, b))
 

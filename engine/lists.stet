@@ -1,4 +1,4 @@
-// Words for claims about lists of numbers. None of this is built.
+// Words and lemmas for claims about lists of numbers.
 
 // The number at a position, or -1 outside the list.
 internal spec fn item(numbers: [Int], at: Int) -> Int {
@@ -49,6 +49,13 @@ internal spec fn picked(numbers: [Int], positions: [Int]) -> [Int] {
   claim every at in 0..result.size { result[at] == item(numbers, positions[at]) }
 
   positions.map(at => item(numbers, at))
+}
+
+internal fn pick(numbers: [Int], positions: [Int]) -> List<Int> {
+  proved require are_within(positions, 0, numbers.size)
+  claim result == picked(numbers, positions)
+
+  positions.map(at => numbers[at])
 }
 
 // Whether a list has each number below `size` once, and no other.

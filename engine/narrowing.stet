@@ -172,7 +172,7 @@ internal fn add_one_field<K: Ordered + Copy>(edit shard: Shard, direction: Direc
     invariant are_ranks(ranks, members.size)
     invariant every at in 0..done { goal.is_ranked(shard.groups[at], ranks, ranks) }
 
-    entries = in_value_order(group, values, members, at => likely_slot(group, direction, at))
+    entries = in_value_order(group, values, members, direction)
     write_order(group, entries, direction, edit order)
     spec before = ranks
     ranking.rank(entries, edit ranks)
@@ -194,7 +194,8 @@ internal fn add_one_field<K: Ordered + Copy>(edit shard: Shard, direction: Direc
 
 // Returns the rank of each of a field's different values.
 internal fn ranks_of<K: Ordered + Key>(values: Map<K, ()>, direction: Direction) -> List<u16> {
-  claim result.size == values.size
+  proved require values.size <= 1 << 16
+  claim result.size == values.size and every rank in result { rank < result.size }
   claim every a in 0..values.size {
     every b in 0..values.size {
       (result[a] < result[b]) == direction.leads(values.key_at(a), false, values.key_at(b))
@@ -224,6 +225,8 @@ internal fn ranks_of<K: Ordered + Key>(values: Map<K, ()>, direction: Direction)
 
 // Does what `add_one_field` does, given a label for each member and a rank for each label.
 internal fn add_labeled(edit shard: Shard, labels: [u16], label_ranks: [u16]) {
+  proved require label_ranks.size <= 1 << 16
+    and every rank in label_ranks { rank < label_ranks.size }
   proved require shard.is_valid() and labels.size == shard.size()
   proved require every label in labels { label < label_ranks.size }
   claim shard.narrows(old shard, (a, b) => label_ranks[labels[a]] < label_ranks[labels[b]])
@@ -240,6 +243,7 @@ internal fn add_labeled(edit shard: Shard, labels: [u16], label_ranks: [u16]) {
 
 // Sorts the slots by rank, and then by group. Ties are reversed, as they are by `likely_slot`.
 fn order_by_counting(ranks: [u16], rank_count: Size, groups: [Group]) -> List<Int> {
+  proved require rank_count <= 1 << 16 and every rank in ranks { rank < rank_count }
   proved require are_groups(groups, ranks.size)
   claim result.size == ranks.size and are_shuffled(groups, groups.size, result)
 
@@ -265,6 +269,7 @@ fn order_by_counting(ranks: [u16], rank_count: Size, groups: [Group]) -> List<In
 
 // Returns each slot, with its group's number.
 inline fn slots_by_rank(ranks: [u16], rank_count: Size, groups: [Group]) -> List<(Int, Int)> {
+  proved require rank_count <= 1 << 16 and every rank in ranks { rank < rank_count }
   proved require are_groups(groups, ranks.size)
   claim is_shuffle(result.map(each => each.0), ranks.size)
   claim every each in result { 0 <= each.1 < groups.size and groups[each.1].has(each.0) }
@@ -314,8 +319,8 @@ internal fn add_two_fields<K: Ordered + Copy>(
     invariant are_ranks(first_ranks, members.size) and are_ranks(second_ranks, members.size)
     invariant every at in 0..done { goal.is_ranked(shard.groups[at], first_ranks, second_ranks) }
 
-    lefts = in_value_order(group, firsts, members, at => likely_slot(group, direction, at))
-    rights = in_value_order(group, seconds, members, at => lefts[at].place)
+    lefts = in_value_order(group, firsts, members, direction)
+    rights = resorted(group, lefts, seconds, members)
     write_order(group, lefts, direction, edit order)
     rank_group(group, lefts, direction, allows_tie, rights, edit first_ranks, edit second_ranks)
     prove goal.is_ranked(group, first_ranks, second_ranks)
@@ -365,17 +370,36 @@ inline fn in_value_order<K: Ordered + Copy>(
   group: Group,
   values: [K],
   members: [Int],
-  guess: fn(Int) -> Int,
+  direction: Direction,
 ) -> List<Entry<K>> {
   proved require group.start <= group.end <= members.size and are_within(members, 0, values.size)
-  proved require every b in 0..group.end - group.start {
-    group.has(guess(b)) and every a in 0..b { guess(a) != guess(b) }
-  }
-
   claim are_entries(result, group) and have_values(result, values, members)
 
   entries = List.filled_by(group.end - group.start, at => {
-    slot = guess(at)
+    slot = likely_slot(group, direction, at)
+    Entry { value: values[members[slot]], place: slot }
+  })
+
+  spec unsorted = entries
+  sorted = sorted_entries(entries)
+  proof sorting_keeps_entries(sorted, unsorted, group, values, members)
+  sorted
+}
+
+// Does the same, starting from the order of another field.
+inline fn resorted<K: Ordered + Copy>(
+  group: Group,
+  others: [Entry<K>],
+  values: [K],
+  members: [Int],
+) -> List<Entry<K>> {
+  proved require are_entries(others, group)
+    and group.end <= members.size
+    and are_within(members, 0, values.size)
+  claim are_entries(result, group) and have_values(result, values, members)
+
+  entries = List.filled_by(group.end - group.start, at => {
+    slot = others[at].place
     Entry { value: values[members[slot]], place: slot }
   })
 
@@ -388,6 +412,8 @@ inline fn in_value_order<K: Ordered + Copy>(
 // Guesses which slot has a group's lowest value but `at`. Slots are in order of the last
 // inequality, and if few pairs meet both that and this one, the two must run opposite ways.
 fn likely_slot(group: Group, direction: Direction, at: Int) -> Int {
+  proved require 0 <= at < group.end - group.start
+
   if direction is :rising { group.end - 1 - at } else { group.start + at }
 }
 

@@ -1,5 +1,5 @@
 // A list of numbers from 0 up, each stored in as few bytes as the list needs.
-import ./lists { are_ascending, item }
+import ./lists { are_ascending, are_within, item }
 
 // `counting(size)` is the numbers below `size` in order, which take no room.
 pub type Packed = counting(Size) | short(List<u16>) | medium(List<u32>) | long(List<Int>)
@@ -20,10 +20,16 @@ internal spec fn Packed.items(self) -> [Int] {
 internal spec fn Packed.at(self, at: Int) -> Int { item(@items(), at) }
 
 internal simd fn Packed.of(numbers: [Int]) -> Packed {
+  proved require every number in numbers { number >= 0 }
   claim result.items() == numbers
 
   var bits = 0
-  for number in numbers { bits |= number }
+  for at, number in numbers {
+    invariant bits >= 0 and every done in 0..at { numbers[done] <= bits }
+
+    bits |= number
+  }
+
   if bits < 1 << 16 { return :short(numbers.map(u16)) }
   if bits < 1 << 32 { return :medium(numbers.map(u32)) }
   :long(numbers)
@@ -85,6 +91,7 @@ internal simd fn Packed.unpack(self, start: Int, end: Int) -> List<Int> {
 
 // Returns the numbers at some positions.
 internal fn Packed.gather(self, positions: [Int]) -> List<Int> {
+  proved require are_within(positions, 0, @size())
   claim result.size == positions.size
   claim every at in 0..result.size { result[at] == @at(positions[at]) }
 
@@ -98,6 +105,7 @@ internal fn Packed.gather(self, positions: [Int]) -> List<Int> {
 
 // Does the same, and leaves them packed.
 internal fn Packed.pick(self, positions: [Int]) -> Packed {
+  proved require are_within(positions, 0, @size())
   claim result.size() == positions.size
   claim every at in 0..positions.size { result.items()[at] == @at(positions[at]) }
 
@@ -138,7 +146,7 @@ inline fn search(size: Size, limit: Size, number_at: fn(Int) -> Int) -> Int {
 
   var low = 0, high = size
   if size > 64 {
-    density = F64(size) / F64(number_at(size - 1) + 1)
+    density = F64(size) / (F64(number_at(size - 1)) + 1.0)
     var guess = size - 1
     for _ in 0..3 {
       guess += (F64(limit - number_at(guess)) * density).to_int_clamped(-guess, size - 1 - guess)

@@ -3,9 +3,10 @@
 part proofs/panels
 
 import ./conditions { Role, Test, Wanted, all_passed, are_ranks }
-import ./lists { are_ascending, are_distinct, are_within, counts_below, is_in, item, place }
+import ./lists { are_ascending, are_distinct, are_within, counts_below, is_in, item, pick, place }
 import ./packed { Packed }
 import ./sums { upto }
+import ./totals { plus }
 
 // Pairs a pivot with the panel's others from `start` up to `end`.
 pub data Span { pivot: Int, start: Size, end: Size }
@@ -110,6 +111,7 @@ internal fn Panel.new(
   take spans: List<Span>,
   take tests: List<Test>,
 ) -> Panel {
+  proved require every test in tests { are_within(others, 0, test.other_ranks.size()) }
   claim result.role == role and result.spans == spans
   claim every size: Int {
     if are_slots(others, size)
@@ -156,11 +158,17 @@ internal fn Panel.pairs_to_check(self) -> Int {
   if @is_exact() { 0 } else { @pair_count() }
 }
 
-fn Panel.pair_count(self) -> Int { @spans.sum(span => span.end - span.start) }
+fn Panel.pair_count(self) -> Int {
+  claim result == @spans.sum(span => span.end - span.start)
+
+  var total = 0
+  for span in @spans { total = plus(total, span.end - span.start) }
+  total
+}
 
 // Leaves a flag for each pair of a span, which is 1 for a match and otherwise 0.
 internal simd fn Panel.flag_matches(self, span: Span, edit flags: List<u8>) {
-  proved require span.start <= span.end and @has_pivot(span.pivot)
+  proved require span.start <= span.end <= @others.size and @has_pivot(span.pivot)
   claim @are_flags(flags, span)
 
   flags.clear()
@@ -187,6 +195,7 @@ internal spec fn Panel.are_flags(self, flags: [u8], span: Span) -> Bool {
 }
 
 inline fn Check.apply(self, span: Span, edit flags: [u8]) {
+  proved require span.end <= @ranks.size() and flags.size == span.end - span.start
   proved require @pivot_ranks.at(span.pivot) >= 0 and every flag in flags { flag <= 1 }
   claim every at in 0..flags.size {
     flags[at] == Int((old flags)[at] == 1 and @is_passed(span.pivot, span.start + at))
@@ -233,7 +242,7 @@ internal simd fn Panel.count(self) -> Int {
 
     @flag_matches(span, edit flags)
     proof flags_count(self, span, flags)
-    total += flags.count(flag => flag == 1)
+    total = plus(total, flags.count(flag => flag == 1))
   }
 
   total
@@ -256,7 +265,7 @@ internal fn Panel.tally(self, edit counts: [Int]) {
           + if 0 <= place(@others, slot) < at { by_other[place(@others, slot)] } else { 0 }
     }
 
-    counts[other] += by_other[at]
+    counts[other] = plus(counts[other], by_other[at])
   }
 
   prove every slot in 0..counts.size {
@@ -282,7 +291,7 @@ fn Panel.tally_spans(self, edit counts: [Int]) -> List<Int> {
     invariant every at in 0..by_other.size { by_other[at] == @step_at(at, done) }
 
     prove @matches_in(span) == span.end - span.start
-    counts[span.pivot] += span.end - span.start
+    counts[span.pivot] = plus(counts[span.pivot], span.end - span.start)
     by_other[span.start] += 1
     by_other[span.end] -= 1
   }
@@ -314,7 +323,7 @@ simd fn Panel.tally_flags(self, edit counts: [Int]) -> List<Int> {
 
     @flag_matches(span, edit flags)
     proof flags_count(self, span, flags)
-    counts[span.pivot] += flags.count(flag => flag == 1)
+    counts[span.pivot] = plus(counts[span.pivot], flags.count(flag => flag == 1))
     add_flags(flags, edit by_other[span.start..span.end])
   }
 
@@ -342,7 +351,7 @@ internal simd fn Panel.take_least(self, keys: [Int], edit least: [Int]) {
   }
 
   proof unfold @is_valid(keys.size)
-  other_keys = @others.map(other => keys[other])
+  other_keys = pick(keys, @others)
   var by_other = List.filled(@others.size, Int.max_value()), flags = List<u8>()
   for done, span in @spans {
     invariant by_other.size == @others.size

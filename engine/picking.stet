@@ -10,10 +10,13 @@ import parallel
 import ./counting { is_wanted, slot_degree }
 import ./groups as grouping { end_of }
 import ./index as indexing { Index }
-import ./lists { are_ascending, are_distinct, are_within, is_in, is_subset, item, picked, place }
+import ./lists {
+  are_ascending, are_distinct, are_within, is_in, is_subset, item, pick, picked, place,
+}
 import ./search as searching { Choice, Search }
 import ./shards { Shard }
 import ./sums
+import ./totals as totaling { total_of }
 import ./tuning { Tuning, lookahead }
 
 // With so few records, comparing each pair is quicker than a search.
@@ -144,9 +147,9 @@ fn has_few_violations(counts: [Int], tuning: Tuning) -> Bool {
   batch_size = tuning.batch_size()
   totals = parallel.filled_by(
     counts.size.ceil_div(batch_size),
-    number => total_of(counts.chunk_up_to(number, batch_size)),
+    number => bound_on(counts.chunk_up_to(number, batch_size)),
   )
-  total = totals.sum()
+  total = bound_on(totals)
   prove every at, count in counts { count <= total } by {
     number = at / batch_size
     prove counts.chunk_up_to(number, batch_size)[at % batch_size] == count
@@ -157,11 +160,11 @@ fn has_few_violations(counts: [Int], tuning: Tuning) -> Bool {
     and total < 1 << (62 - counts.size.bit_width())
 }
 
-inline fn total_of(counts: [Int]) -> i128 {
+inline fn bound_on(counts: [Int]) -> Int {
   proved require every count in counts { count >= 0 }
   claim result >= 0 and every count in counts { count <= result }
 
-  counts.sum(count => i128(count))
+  total_of(counts)
 }
 
 // Pairs each record that conflicts with an earlier one with at least one of those, its rival.
@@ -393,13 +396,6 @@ inline fn borrow_all(indexes: [Index]) -> List<read Index> {
   var borrowed = List<read Index>()
   for index in indexes { borrowed.push(index) }
   borrowed
-}
-
-inline fn pick(numbers: [Int], positions: [Int]) -> List<Int> {
-  proved require are_within(positions, 0, numbers.size)
-  claim result == picked(numbers, positions)
-
-  positions.map(at => numbers[at])
 }
 
 fn losers_one_by_one(indexes: [read Index], counts: [Int]) -> List<Int> {

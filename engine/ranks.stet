@@ -1,5 +1,5 @@
 // Replaces values of any ordered type with integers that compare as they do.
-import ./lists { are_distinct, item, place }
+import ./lists { are_distinct, are_within, item, place }
 import ./runs { Gap, are_gaps, find_gaps, inside, is_uncut, outside }
 
 // A value, and the place that its rank goes in.
@@ -57,8 +57,12 @@ fn merged<K: Ordered + Copy>(take entries: List<Entry<K>>, gaps: [Gap]) -> List<
   prove is_permutation(run + misfit_entries, entries)
   entries.clear()
 
+  spec all = misfits
   var done = 0
   for number, (misfit, earlier) in take misfits {
+    invariant done == 0
+      or number == all.size
+      or goes_after(all[number].0, all[number].1, run, done - 1)
     invariant 0 <= done <= run.size and is_in_order(entries)
     invariant is_permutation(entries, run[..done] + misfit_entries[..number])
     invariant every entry in entries {
@@ -87,15 +91,25 @@ inline fn sorted_misfits<K: Ordered + Copy>(
   proved require are_gaps(gaps, entries.size)
   claim is_in_order(entries_in(result))
   claim is_permutation(entries_in(result), inside(entries, gaps))
+  claim every misfit in result { 0 <= misfit.1 <= entries.size - result.size }
+  claim every b in 0..result.size {
+    every a in 0..b {
+      result[a].0.value < result[b].0.value or result[a].1 <= result[b].1
+    }
+  }
 
   var misfits = List<(Entry<K>, Int)>()
   for number, gap in gaps {
+    spec end = if number == 0 { 0 } else { gaps[number - 1].end }
+
     invariant identical(entries_in(misfits), inside(entries, gaps[..number]))
+    invariant misfits.size <= end and counts_rise(misfits, end - misfits.size)
 
     earlier = gap.start - misfits.size
     spec before = entries_in(misfits)
     for at, entry in entries[gap.start..gap.end] {
       invariant identical(entries_in(misfits), before + entries[gap.start..gap.start + at])
+      invariant misfits.size == before.size + at and counts_rise(misfits, earlier)
 
       misfits.push((entry, earlier))
     }
@@ -107,12 +121,21 @@ inline fn sorted_misfits<K: Ordered + Copy>(
   misfits
 }
 
+spec fn counts_rise<K>(misfits: [(Entry<K>, Int)], most: Int) -> Bool {
+  every b in 0..misfits.size {
+    0 <= misfits[b].1 <= most and every a in 0..b { misfits[a].1 <= misfits[b].1 }
+  }
+}
+
+spec fn goes_after<K: Ordered>(misfit: Entry<K>, earlier: Int, run: [Entry<K>], at: Int) -> Bool {
+  run.get(at) is some(entry) and is_below(entry.value, at < earlier, misfit.value)
+}
+
 // Returns where a misfit goes in the run.
 inline fn place_in<K: Ordered>(run: [Entry<K>], misfit: Entry<K>, earlier: Int) -> Int {
-  proved require is_in_order(run)
+  proved require is_in_order(run) and 0 <= earlier <= run.size
   claim 0 <= result <= run.size
-  claim every at in 0..result { run[at].value <= misfit.value }
-  claim result == run.size or misfit.value <= run[result].value
+  claim every at in 0..run.size { (at < result) == goes_after(misfit, earlier, run, at) }
 
   if run.get(earlier) is some(next) and next.value < misfit.value {
     run.partition_point(entry => entry.value < misfit.value)
@@ -123,6 +146,7 @@ inline fn place_in<K: Ordered>(run: [Entry<K>], misfit: Entry<K>, earlier: Int) 
 
 // Gives each of some sorted entries the number of different values below it.
 internal fn rank<K: Ordered>(entries: [Entry<K>], edit ranks: [Int]) {
+  proved require are_within(places_of(entries), 0, ranks.size)
   proved require is_in_order(entries) and are_distinct(places_of(entries))
   claim differ_only_at(places_of(entries), ranks, old ranks)
   claim every entry in entries { 0 <= item(ranks, entry.place) < entries.size }
@@ -168,6 +192,8 @@ internal fn rank_together<K: Ordered>(
   edit left_ranks: [Int],
   edit right_ranks: [Int],
 ) {
+  proved require are_within(places_of(lefts), 0, left_ranks.size)
+  proved require are_within(places_of(rights), 0, right_ranks.size)
   proved require is_in_order(lefts) and are_distinct(places_of(lefts))
   proved require is_in_order(rights) and are_distinct(places_of(rights))
   claim differ_only_at(places_of(lefts), left_ranks, old left_ranks)

@@ -68,7 +68,9 @@ pub type Search {
   ready: List<Panel> = [],
   pub readonly slot_count: ProofOnly<Size> = proof_only(0),
 }
-  claim every block in @pending { block.is_valid(@slot_count) and block.is_sorted() }
+  claim every block in @pending {
+    block.is_valid(@slot_count) and block.is_sorted() and block.pivots.size > 0
+  }
   claim every panel in @ready { panel.is_valid(@slot_count) }
 
 // The number of times that it has yet to give a pair of slots.
@@ -194,8 +196,8 @@ inline fn Search.add_chain(
   add_chain_panel(shard, group, chain, :second, seconds, firsts, edit panels)
 
   // With too many pairs left to check, it's quicker to search the group as if it had no chain.
-  most_checks = (group.end - group.start) * @tuning.checks_per_record
-  if panels.sum(panel => panel.pairs_to_check()) > most_checks { return group.start }
+  most_checks = i128(group.end - group.start) * @tuning.checks_per_record
+  if panels.sum(panel => i128(panel.pairs_to_check())) > most_checks { return group.start }
   @ready.append(panels)
   group.start + chain.size
 }
@@ -558,7 +560,10 @@ internal fn Search.next(edit self) -> Panel? {
 // Cuts both sides at the middle rank of the first test. Ranks that tie stay on the same side, until
 // they're all that a block has.
 fn Search.halve(edit self, take block: Block) {
-  proved require block.is_valid(@slot_count) and block.is_sorted() and block.tests.size > 1
+  proved require block.is_valid(@slot_count)
+    and block.is_sorted()
+    and block.tests.size > 1
+    and block.pivots.size > 0
   claim @slot_count == old @slot_count
   claim every a: Int, b: Int {
     @times(a, b) == (old self).times(a, b) + Int(block.finds(a, b))
@@ -605,12 +610,24 @@ fn Search.halve(edit self, take block: Block) {
 }
 
 simd fn range_of(pivot_ranks: [Int], other_ranks: [Int]) -> (Int, Int) {
+  proved require pivot_ranks.size > 0
   claim are_within(pivot_ranks, result.0, result.1 + 1)
     and are_within(other_ranks, result.0, result.1 + 1)
 
-  var lowest = Int.max_value(), highest = 0
-  for rank in pivot_ranks { (lowest, highest) = (min(lowest, rank), max(highest, rank)) }
-  for rank in other_ranks { (lowest, highest) = (min(lowest, rank), max(highest, rank)) }
+  claim pivot_ranks.has(result.0) or other_ranks.has(result.0)
+  claim pivot_ranks.has(result.1) or other_ranks.has(result.1)
+
+  first = pivot_ranks[0]
+  widened(widened((first, first), pivot_ranks), other_ranks)
+}
+
+inline fn widened(range: (Int, Int), ranks: [Int]) -> (Int, Int) {
+  claim result.0 <= range.0 and result.1 >= range.1 and are_within(ranks, result.0, result.1 + 1)
+  claim (result.0 == range.0 or ranks.has(result.0))
+    and (result.1 == range.1 or ranks.has(result.1))
+
+  var lowest = range.0, highest = range.1
+  for rank in ranks { (lowest, highest) = (min(lowest, rank), max(highest, rank)) }
   (lowest, highest)
 }
 

@@ -99,6 +99,7 @@ internal fn Shard.whole(size: Size) -> Shard {
 // Groups some records by their labels, which are below `label_count`. A record that's alone in its
 // group is left out.
 internal fn Shard.grouped(records: [Int], labels: [u32], label_count: Size) -> Shard {
+  proved require label_count <= 1 << 32 and every label in labels { label < label_count }
   proved require are_records(records) and labels.size == records.size
   claim result.is_grouped(records, labels)
 
@@ -191,6 +192,7 @@ fn Shard.sorted(records: [Int], labels: [u32], take starts: List<Int>) -> Shard 
 
 // Returns a group for each label that's used.
 inline fn groups_between(starts: [Int], labels: ProofOnly<List<u32>>) -> List<Group> {
+  proved require labels.size <= 1 << 48
   proved require are_starts(starts, labels)
   spec keys = numbers_in(labels)
   spec slots = sorted_places(keys)
@@ -234,6 +236,7 @@ internal fn Shard.holds(self, first: Int, second: Int) -> Bool {
 
 // Says whether two slots of one group meet every condition.
 internal fn Shard.matches(self, first: Int, second: Int) -> Bool {
+  proved require @has_ranks() and 0 <= first < @size() and 0 <= second < @size()
   claim result == all_met(@conditions, first, second)
 
   @conditions.all(condition => condition.holds(first, second))

@@ -22,6 +22,7 @@ internal fn spread(
   tuning: Tuning,
   edit shard_of: [u8],
 ) -> List<Shard> {
+  proved require label_count < 1 << 32 and every label in labels { label < label_count }
   proved require shard_of.size == labels.size
   claim is_spread(result, old labels, shard_of)
 
@@ -237,13 +238,22 @@ fn collect(
   label_count: Size,
   all: ProofOnly<List<u32>>,
 ) -> Shard {
+  proved require label_count < 1 << 32 and every label in all { label < label_count }
   proved require shard < 1 << bits
     and end_of(batches, batches.size) == all.size
     and all.size == sorted.size
   proved require every number in 0..batches.size { is_batch(batches, number, all, sorted, bits) }
   claim has_own_groups(result, shard, all, bits)
 
-  total = batches.sum(batch => batch.bounds[shard + 1] - batch.bounds[shard])
+  var total = 0
+  for number, batch in batches {
+    invariant 0 <= total <= end_of(batches, number)
+
+    prove is_batch(batches, number, all, sorted, bits)
+    prove batch.has_part(shard, all[batch.first..batch.end()], bits)
+    total += batch.bounds[shard + 1] - batch.bounds[shard]
+  }
+
   var share = Share {}
   share.records.reserve_exact(total)
   share.labels.reserve_exact(total)
