@@ -9,9 +9,6 @@
 
 pub module
 
-// Every index and conversion is proved to be in range, however narrow its type.
-must only panic explicitly
-
 import ./engine/comparisons { compares }
 import ./engine/counting
 import ./engine/index as indexes { Index }

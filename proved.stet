@@ -1,4 +1,9 @@
 // This file is only here for its claims, and the package's users can't import it.
+
+// Every index and conversion is proved to be in range, however narrow its type. In forbidden.stet,
+// this line would have each importer prove that again.
+must only panic explicitly
+
 import ./forbidden { Comparison, Pair, Rule }
 
 // A loop over a rule's violations meets each of them once, and nothing else.
