@@ -1,10 +1,12 @@
 // This file is only here for its claims, and the package's users can't import it.
 
-// Every index and conversion is proved to be in range, however narrow its type. In forbidden.stet,
-// this line would have each importer prove that again.
+// These cover the whole package: each index, sum and conversion is in range, however narrow its
+// type, and each loop and recursion ends. In forbidden.stet, they'd have each importer prove that
+// again.
 must only panic explicitly
+must terminate
 
-import ./forbidden { Comparison, Pair, Rule }
+import ./forbidden { Comparison, Pair, Rule, Violations }
 
 // A loop over a rule's violations meets each of them once, and nothing else.
 pub fn all_violations(rule: Rule<Int>) -> List<Pair> {
@@ -16,14 +18,19 @@ pub fn all_violations(rule: Rule<Int>) -> List<Pair> {
   // A record is never paired with itself.
   claim every pair in result { pair.first != pair.second }
 
+  spec size = rule.record_count()
   var found = List<Pair>()
   for next in rule.violations() {
+    decreases unlisted(found, size)
     invariant every first: Int, second: Int {
       found.count(pair => pair.first == first and pair.second == second)
           + _rest.times_left(first, second)
         == Int(rule.is_violation(first, second))
     }
 
+    prove rule.is_violation(next.first, next.second)
+      and not is_listed(found, next.first, next.second)
+    proof one_fewer_unlisted(found, next, size)
     found.push(next)
   }
 
@@ -34,7 +41,48 @@ pub fn all_violations(rule: Rule<Int>) -> List<Pair> {
   found
 }
 
-// A generic call is checked for the fields that it's given, so this gives each call several kinds.
+spec fn is_listed(found: [Pair], first: Int, second: Int) -> Bool {
+  found.count(pair => pair.first == first and pair.second == second) > 0
+}
+
+spec fn unlisted_with(found: [Pair], size: Int, first: Int) -> Int {
+  claim result >= 0
+
+  range_list(0, size).count(second => not is_listed(found, first, second))
+}
+
+spec fn unlisted(found: [Pair], size: Int) -> Int {
+  range_list(0, size).sum(first => unlisted_with(found, size, first))
+}
+
+proof fn one_fewer_unlisted(found: [Pair], next: Pair, size: Int) {
+  require 0 <= next.first < size,
+    0 <= next.second < size,
+    not is_listed(found, next.first, next.second)
+
+  spec more = found + [next]
+  claim 0 <= unlisted(more, size) < unlisted(found, size)
+
+  spec all = range_list(0, size)
+  count_differs_at(
+    all,
+    next.second,
+    second => not is_listed(more, next.first, second),
+    second => not is_listed(found, next.first, second),
+  )
+  prove every first in 0..size {
+    first == next.first or unlisted_with(more, size, first) == unlisted_with(found, size, first)
+  }
+
+  sum_differs_at(
+    all,
+    next.first,
+    first => unlisted_with(more, size, first),
+    first => unlisted_with(found, size, first),
+  )
+}
+
+// A generic call is proved for the fields that it's given, so this gives each call several kinds.
 pub data Sample { a: Int, b: Int, name: Text, other_name: Text, x: F64, y: F64 }
 
 pub type Call = same | different | less | greater | equal | not_equal | compare(Comparison)
@@ -43,7 +91,7 @@ pub type Condition = on_ints(Call) | on_texts(Call) | on_floats(Comparison)
 // A Map holds fewer than 2^32 keys, and a record may add two.
 const most_records = (1 << 31) - 1
 
-// Adding any condition to any rule comes to an end, without a panic.
+// Adding any condition to any rule never panics, even in std's code.
 pub fn with_condition(take rule: Rule<Sample>, condition: Condition) -> Rule<Sample> {
   require rule.record_count() <= most_records
   claim never panics
@@ -65,4 +113,23 @@ pub fn with_condition(take rule: Rule<Sample>, condition: Condition) -> Rule<Sam
     :on_texts(:compare(how)) => rule.compare(row => row.name, how, row => row.other_name)
     :on_floats(how) => rule.compare_floats(row => row.x, how, row => row.y)
   }
+}
+
+// This brings the other calls under the `must` lines above.
+pub fn other_calls(
+  samples: [Sample],
+  rules: [Rule<Sample>],
+  pair: Pair,
+  edit violations: Violations,
+) {
+  require rules.size > 0, rules.all(rule => rule.record_count() == samples.size)
+  require 0 <= pair.first < samples.size, 0 <= pair.second < samples.size
+
+  _ = Rule.over(samples)
+  _ = rules[0].forbids(pair.first, pair.second)
+  _ = rules[0].count()
+  _ = rules[0].violations()
+  _ = violations.next()
+  _ = forbidden.conflict_counts(rules)
+  _ = forbidden.suspects(rules)
 }

@@ -141,6 +141,12 @@ fn Violations.find_partners(edit self) -> Bool {
   }
 
   while @start == @end {
+    decreases (
+      @walk.shards_left(),
+      @walk.groups_left(),
+      @walk.search.work(),
+      @panel.spans.size - @spans_done,
+    )
     invariant every a: Int, b: Int { @times_left(a, b) == (old self).times_left(a, b) }
 
     if @spans_done < @panel.spans.size { @next_span() } else if not @next_panel() { return false }
@@ -151,6 +157,7 @@ fn Violations.find_partners(edit self) -> Bool {
 
 inline fn Violations.next_panel(edit self) -> Bool {
   proved require @start == @end and @spans_done == @panel.spans.size
+  claim not result or @walk.is_past(old @walk)
   claim every a: Int, b: Int { @times_left(a, b) == (old self).times_left(a, b) }
   claim result or every a: Int, b: Int { @times_left(a, b) == 0 }
 
@@ -171,6 +178,9 @@ inline fn Violations.next_panel(edit self) -> Bool {
 
 inline fn Violations.next_span(edit self) {
   proved require @start == @end and @spans_done < @panel.spans.size
+  claim identical(@walk, old @walk)
+    and identical(@panel, old @panel)
+    and @spans_done == old @spans_done + 1
   claim every a: Int, b: Int { @times_left(a, b) == (old self).times_left(a, b) }
 
   spec (records, others) = (@walk.records, @panel.others)
@@ -297,6 +307,18 @@ spec fn is_ahead(index: Index, number: Int, groups: Int, record: Int) -> Bool {
     or (own == number and (groups == 0 or shard.slot_for(record) >= end_of(shard.groups, groups)))
 }
 
+spec fn Walk.shards_left(self) -> Int { max(@index.shards.size - @shard, 0) }
+
+spec fn Walk.groups_left(self) -> Int {
+  (@index.shards.get(@shard)?.groups.size else 0) - @groups_begun
+}
+
+spec fn Walk.is_past(self, earlier: Walk) -> Bool {
+  if @shards_left() != earlier.shards_left() { return @shards_left() < earlier.shards_left() }
+  if @groups_left() != earlier.groups_left() { return @groups_left() < earlier.groups_left() }
+  @search.work() < earlier.search.work()
+}
+
 // Whether a panel could be the last one that the walk returned.
 spec fn Walk.gave(self, panel: Panel) -> Bool {
   are_distinct(@records)
@@ -313,6 +335,7 @@ fn Walk.new(index: Index) -> Walk {
 }
 
 fn Walk.next_panel(edit self) -> Panel? {
+  claim result is none or @is_past(old self)
   claim if result is some(panel) {
     @gave(panel)
   } else {
@@ -325,6 +348,8 @@ fn Walk.next_panel(edit self) -> Panel? {
   }
 
   loop {
+    decreases (@shards_left(), @groups_left())
+    invariant not (old self).is_past(self)
     invariant every a: Int, b: Int { @times_left(a, b) == (old self).times_left(a, b) }
 
     if take @search.next() is some(panel) { return panel }

@@ -100,6 +100,7 @@ fn all_in_turn(counts: [Int]) -> List<Int> {
 // Returns the records that aren't kept. It settles the early ones, and then uses one search to drop
 // all the late ones that this rules out.
 fn losers(indexes: [read Index], counts: [Int]) -> List<Int> {
+  decreases (counts.size, 0)
   proved require are_over(indexes, counts.size)
   claim are_losers(indexes, counts, result)
 
@@ -308,6 +309,7 @@ inline fn earliest_turns(shard: Shard, tuning: Tuning, turns: [Int]) -> List<Int
     proof grouping.next_group(shard.groups, shard.size(), number)
     _ = search.add_group(shard, group, :all, :all)
     while search.next() is some(panel) {
+      decreases search.work()
       invariant search.slot_count == turns.size and are_met_turns(earliest, shard, turns)
       invariant every a in 0..turns.size {
         every b in 0..turns.size {
@@ -336,6 +338,7 @@ fn with_late_losers(
   take sides: List<Side>,
   take found: List<Int>,
 ) -> List<Int> {
+  decreases (count_on(sides, :late), 2)
   proved require are_over(indexes, counts.size) and is_under_way(indexes, counts, sides, found)
   claim are_losers(indexes, counts, result)
 
@@ -352,6 +355,7 @@ fn with_late_losers(
 
 inline fn drop(records: [Int], edit sides: [Side]) {
   proved require are_within(records, 0, sides.size)
+  claim count_on(sides, :late) <= count_on(old sides, :late)
   claim every record in 0..sides.size {
     sides[record] == if is_in(records, record) { :dropped } else { (old sides)[record] }
   }
@@ -367,6 +371,7 @@ inline fn drop(records: [Int], edit sides: [Side]) {
 
 // Returns the losers among just one side's records. Those with no conflict there are all kept.
 fn losers_within(indexes: [read Index], counts: [Int], sides: [Side], side: Side) -> List<Int> {
+  decreases (count_on(sides, side), 1)
   proved require are_over(indexes, counts.size) and sides.size == counts.size
   claim are_losers_on(indexes, counts, sides, side, result)
 
@@ -383,7 +388,7 @@ fn losers_within(indexes: [read Index], counts: [Int], sides: [Side], side: Side
 
   own_counts = pick(counts, contested)
 
-  // allow(may-not-terminate): neither side has all of the records.
+  proof fewer_on_side(contested, sides, side)
   found = losers(borrowed, own_counts)
   proof losers_carry_over(indexes, counts, sides, side, contested, borrowed, found)
   pick(contested, found)
@@ -441,6 +446,8 @@ inline fn clashes(indexes: [read Index], record: Int, others: [Int]) -> Bool {
 }
 
 fn halves(counts: [Int]) -> List<Side> {
+  proved require counts.size >= 2
+  claim count_on(result, :early) < counts.size and count_on(result, :late) < counts.size
   claim result.size == counts.size and every side in result { side is not :dropped }
   claim every a in 0..counts.size {
     every b in 0..counts.size {
@@ -459,6 +466,8 @@ fn halves(counts: [Int]) -> List<Side> {
     sides[turns[done]] = :early
   }
 
+  proof not_all_on_side(sides, :late, turns[0])
+  proof not_all_on_side(sides, :early, turns[turns.size - 1])
   sides
 }
 

@@ -88,6 +88,24 @@ spec fn times_in(panels: [Panel], first: Int, second: Int) -> Int {
 
 internal spec fn Search.is_done(self) -> Bool { @pending.is_empty() and @ready.is_empty() }
 
+// This falls at each step, which shows that a search ends. It's no measure of how long one takes.
+internal spec fn Search.work(self) -> Int {
+  opaque
+
+  claim result >= 0
+
+  @pending.sum(block => weight(block.level())) + @ready.size
+}
+
+// Halving a block gives at most four, each of a lower level.
+spec fn Block.level(self) -> Int { @pivots.size + @others.size + @tests.size }
+
+spec fn weight(level: Int) -> Int {
+  claim result >= 1 and every lower in 0..level { 5 * weight(lower) <= result }
+
+  if level <= 0 { 1 } else { 5 * weight(level - 1) }
+}
+
 internal fn Search.new(tuning: Tuning) -> Search {
   claim result.is_done()
 
@@ -493,6 +511,7 @@ fn Search.add_block(edit self, take block: Block) {
     or @is_small(block.pivots, block.others)
     or block.is_sorted()
   claim @slot_count == old @slot_count
+  claim @work() <= (old self).work() + weight(block.level())
   claim every a: Int, b: Int {
     @times(a, b) == (old self).times(a, b) + Int(block.finds(a, b))
   }
@@ -534,6 +553,7 @@ proof fn one_span_each(spans: [Span], pivots: [Int], pivot: Int, at: Int, count:
 }
 
 internal fn Search.next(edit self) -> Panel? {
+  claim @work() + Int(result is not none) <= (old self).work()
   claim @slot_count == old @slot_count
   claim if result is some(panel) {
     panel.is_valid(@slot_count) and not (old self).is_done()
@@ -546,6 +566,8 @@ internal fn Search.next(edit self) -> Panel? {
   }
 
   while @ready.is_empty() {
+    decreases @work()
+    invariant @work() <= (old self).work()
     invariant @slot_count == old @slot_count and (@is_done() or not (old self).is_done())
     invariant every a: Int, b: Int { @times(a, b) == (old self).times(a, b) }
 
@@ -565,6 +587,7 @@ fn Search.halve(edit self, take block: Block) {
     and block.tests.size > 1
     and block.pivots.size > 0
   claim @slot_count == old @slot_count
+  claim @work() < (old self).work() + weight(block.level())
   claim every a: Int, b: Int {
     @times(a, b) == (old self).times(a, b) + Int(block.finds(a, b))
   }
@@ -598,6 +621,7 @@ fn Search.halve(edit self, take block: Block) {
     block.others, test.other_ranks, middle, last.other_ranks, low_others, high_others,
   )
 
+  prove low_pivots.size + low_others.size > 0 and high_pivots.size + high_others.size > 0
   @add_block(Block { pivots: low_pivots, others: low_others, tests })
   @add_block(Block { pivots: high_pivots, others: high_others, tests })
   if test.wanted.allows_less {
@@ -646,6 +670,7 @@ proof fn halves_stay_sorted(
 ) {
   require are_slots(slots, ranks.size()), is_by_rank(slots, last_ranks)
   require low == half_of(slots, ranks, middle, true), high == half_of(slots, ranks, middle, false)
+  claim low.size + high.size == slots.size
   claim are_slots(low, ranks.size()) and is_by_rank(low, last_ranks)
   claim are_slots(high, ranks.size()) and is_by_rank(high, last_ranks)
   claim every slot: Int {

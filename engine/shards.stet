@@ -385,6 +385,7 @@ fn Shard.groups_among(self, order: [Int]) -> List<Group> {
 
   var groups = List<Group>(), start = 0
   while start < order.size {
+    decreases order.size - start
     invariant 0 <= start <= order.size and are_groups(groups, start)
     invariant every group in groups { group.fits(@conditions, order) }
     invariant every a in 0..start {

@@ -9,6 +9,24 @@ proof fn clashes_both_ways(indexes: [read Index], a: Int, b: Int) {
   claim if clash(indexes, a, b) { a != b and clash(indexes, b, a) }
 }
 
+spec fn count_on(sides: [Side], side: Side) -> Int {
+  range_list(0, sides.size).count(record => sides.get(record) == side)
+}
+
+proof fn not_all_on_side(sides: [Side], side: Side, record: Int) {
+  require 0 <= record < sides.size, sides[record] != side
+  claim count_on(sides, side) < sides.size
+
+  prove range_list(0, sides.size)[record] == record
+}
+
+proof fn fewer_on_side(records: [Int], sides: [Side], side: Side) {
+  require are_distinct(records), every record in records { sides.get(record) == side }
+  claim records.size <= count_on(sides, side)
+
+  lists.members_count(records, sides.size)
+}
+
 spec fn are_in_turn(records: [Int], counts: [Int]) -> Bool {
   every later in 0..records.size {
     every earlier in 0..later { precedes(counts, records[earlier], records[later]) }
