@@ -107,6 +107,8 @@ fn losers(indexes: [read Index], counts: [Int]) -> List<Int> {
   if counts.size <= few { return losers_one_by_one(indexes, counts) }
 
   var sides = halves(counts)
+
+  // allow(may-not-terminate): proved.stet proves it, with the help of claims.
   found = losers_within(indexes, counts, sides, :early)
   drop(found, edit sides)
   with_late_losers(indexes, counts, sides, found)
@@ -348,6 +350,7 @@ fn with_late_losers(
   found.extend(ruled_out)
   prove is_under_way(indexes, counts, sides, found)
 
+  // allow(may-not-terminate): proved.stet proves it, with the help of claims.
   late = losers_within(indexes, counts, sides, :late)
   proof sides_join(indexes, counts, sides, found, late)
   found + late
@@ -389,6 +392,8 @@ fn losers_within(indexes: [read Index], counts: [Int], sides: [Side], side: Side
   own_counts = pick(counts, contested)
 
   proof fewer_on_side(contested, sides, side)
+
+  // allow(may-not-terminate): proved.stet proves it, with the help of claims.
   found = losers(borrowed, own_counts)
   proof losers_carry_over(indexes, counts, sides, side, contested, borrowed, found)
   pick(contested, found)
