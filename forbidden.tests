@@ -179,6 +179,65 @@ test "a field is called once for each record in order, even one that's been rule
   expect called == numbers
 }
 
+fn noted(number: Int, edit called: List<Int>) -> Int {
+  called.push(number)
+  number
+}
+
+test "that holds for each call, and where a field has too many values to label" {
+  numbers = List.filled_by(10, n => n)
+  whole = Rule.tuned(numbers, Tuning { few_values: 2 })
+  rule = if each(false, true) { whole } else { whole.same(n => min(n, 2)) }
+  var called = List<Int>()
+  _ = match each(0..4) {
+    0 => rule.same(n => noted(n, edit called))
+    1 => rule.different(n => noted(n, edit called))
+    2 => rule.less(n => noted(n, edit called))
+    else => rule.greater(n => noted(n, edit called))
+  }
+
+  expect called == numbers
+}
+
+port Reads {
+  note(number: Int)
+}
+
+fn logged(number: Int) -> Int {
+  Reads.note(number)
+  number
+}
+
+test "two fields are both called for one record before the next" {
+  numbers = [1, 2, 3]
+  rule = Rule.over(numbers).same(n => min(n, 2))
+  _ = match each(0..4) {
+    0 => rule.equal(n => logged(n), n => logged(-n))
+    1 => rule.not_equal(n => logged(n), n => logged(-n))
+    2 => rule.compare(n => logged(n), :at_most, n => logged(-n))
+    else => rule.compare_floats(n => F64(logged(n)), :at_most, n => F64(logged(-n)))
+  }
+
+  expect Reads.note.calls.map(call => call.args.number) == [1, -1, 2, -2, 3, -3]
+}
+
+test "rules over two lists of one size are joined by position" {
+  names: List<Text> = ["Ann", "Bo", "Ann"]
+  phones: List<Text> = ["01", "02", "02"]
+  rules = [Rule.over(names).same(name => name), Rule.over(phones).same(phone => phone)]
+  expect conflict_counts(rules) == [2, 2, 4]  // Each pair is found both ways round.
+  expect suspects(rules) == [2]
+}
+
+test "the most shards that there can be all get their own number" {
+  numbers = List.filled_by(600, n => n)
+  rule = Rule.tuned(numbers, Tuning { shard_size: 1 }).same(n => n % 300).less(n => n)
+  expect rule.index.shards.size == 128
+  expect rule.violations().list().sorted()
+    == List.filled_by(300, n => Pair { first: n, second: n + 300 })
+  expect suspects([rule]) == List.filled_by(300, n => 599 - n)
+}
+
 // This would stop compiling if `less` asked more of its field, or of the field's type.
 fn rising_pairs<T, K: Ordered + Key + Copy>(records: [T], field: fn(T) -> K) -> Int {
   Rule.over(records).less(field).count()
