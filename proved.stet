@@ -115,6 +115,49 @@ pub fn with_condition(take rule: Rule<Sample>, condition: Condition) -> Rule<Sam
   }
 }
 
+// The same, for the other kinds of field that the README names.
+pub type Usd = Decimal(2)
+pub type Status = open | shipped
+pub data Invoice { number: (Text, Int), sent: Moment, total: Usd, status: Status? }
+pub type InvoiceField = number | sent | total | status
+
+pub fn with_invoice_field(
+  take rule: Rule<Invoice>,
+  field: InvoiceField,
+  call: Call,
+) -> Rule<Invoice> {
+  require rule.record_count() <= most_records
+  claim never panics
+
+  match field {
+    :number => with_call(rule, call, row => row.number)
+    :sent => with_call(rule, call, row => row.sent)
+    :total => with_call(rule, call, row => row.total)
+    :status => match call {
+      :same => rule.same(row => row.status)
+      :different => rule.different(row => row.status)
+      :equal => rule.equal(row => row.status, row => row.status)
+      else => rule.not_equal(row => row.status, row => row.status)
+    }
+  }
+}
+
+inline fn with_call<K: Ordered + Key + Copy>(
+  take rule: Rule<Invoice>,
+  call: Call,
+  field: pure fn(Invoice) -> K,
+) -> Rule<Invoice> {
+  match call {
+    :same => rule.same(field)
+    :different => rule.different(field)
+    :less => rule.less(field)
+    :greater => rule.greater(field)
+    :equal => rule.equal(field, field)
+    :not_equal => rule.not_equal(field, field)
+    :compare(how) => rule.compare(field, how, field)
+  }
+}
+
 // This brings the other calls under the `must` lines above.
 pub fn other_calls(
   samples: [Sample],
