@@ -2,6 +2,9 @@
 //
 // A chain's matches are read off its strays' spans. For the other pairs, halving a block of pairs
 // at a rank settles one test for all the pairs across the cut. The last test is left for a sweep.
+
+part proofs/search
+
 import ./chains { Chain, times_spanned }
 import ./conditions { Role, Test, all_met, all_passed }
 import ./groups { Group }
@@ -95,15 +98,6 @@ internal spec fn Search.work(self) -> Int {
   claim result >= 0
 
   @pending.sum(block => weight(block.level())) + @ready.size
-}
-
-// Halving a block gives at most four, each of a lower level.
-spec fn Block.level(self) -> Int { @pivots.size + @others.size + @tests.size }
-
-spec fn weight(level: Int) -> Int {
-  claim result >= 1 and every lower in 0..level { 5 * weight(lower) <= result }
-
-  if level <= 0 { 1 } else { 5 * weight(level - 1) }
 }
 
 internal fn Search.new(tuning: Tuning) -> Search {
@@ -218,49 +212,6 @@ inline fn Search.add_chain(
   if panels.sum(panel => i128(panel.pairs_to_check())) > most_checks { return group.start }
   @ready.append(panels)
   group.start + chain.size
-}
-
-spec fn is_in_chain(group: Group, chain: Chain, slot: Int) -> Bool {
-  group.start <= slot < group.start + chain.size
-}
-
-// What a chain's fit means in terms of the shard's slots.
-proof fn chain_in_shard(shard: Shard, group: Group, chain: Chain) {
-  require group.fits(shard.conditions, range_list(0, shard.size())),
-    identical(group.chain, some(chain))
-  claim group.start + chain.size <= group.end and chain.shape.is_within(shard.conditions)
-  claim chains.are_spans(chain.spans, chain.size, chain.size, group.end - group.start)
-  claim every role: Role, pivot: Int, other: Int {
-    if group.has(pivot) and is_in_chain(group, chain, other) {
-      spanned(group, chain, role, pivot, other)
-        == Int(pivot != other and chain.shape.is_met_as(shard.conditions, role, pivot, other))
-    } else {
-      spanned(group, chain, role, pivot, other) == 0
-    }
-  }
-
-  claim every a: Int, b: Int {
-    if a != b and is_in_chain(group, chain, a) and is_in_chain(group, chain, b) {
-      not all_met(shard.conditions, a, b)
-    }
-  } by {
-    prove spanned(group, chain, :first, a, b) == 0
-  }
-
-  unfold chain.fits(shard.conditions, range_list(0, shard.size())[group.start..group.end])
-}
-
-spec fn spanned(group: Group, chain: Chain, role: Role, pivot: Int, other: Int) -> Int {
-  opaque
-  times_spanned(chain.spans, role, pivot - group.start, other - group.start)
-}
-
-spec fn all_met_as(shard: Shard, role: Role, pivot: Int, other: Int) -> Bool {
-  if role is :first {
-    all_met(shard.conditions, pivot, other)
-  } else {
-    all_met(shard.conditions, other, pivot)
-  }
 }
 
 // Adds a panel for a chain's matches with the strays in one role, unless it's known to have none.
@@ -406,19 +357,6 @@ inline fn chosen_others(edit spans: [Span], choice: Choice, size: ProofOnly<Size
   others
 }
 
-proof fn covered_alike(spans: [Span], whole: [Span], pivot: Int, at: Int, whole_at: Int) {
-  require spans.size == whole.size
-  require every each in 0..spans.size {
-    spans[each].has(pivot, at) == whole[each].has(pivot, whole_at)
-  }
-
-  claim times_covered(spans, pivot, at) == times_covered(whole, pivot, whole_at)
-
-  if spans.size > 0 {
-    covered_alike(spans[..spans.size - 1], whole[..spans.size - 1], pivot, at, whole_at)
-  }
-}
-
 // Returns a test for each condition that a chain's spans don't settle.
 inline fn tests_beyond(shard: Shard, chain: Chain, role: Role) -> List<Test> {
   from shard
@@ -541,17 +479,6 @@ inline fn every_pair(take block: Block, size: ProofOnly<Size>) -> Panel {
   Panel(:first, take block.others, spans, take block.tests)
 }
 
-proof fn one_span_each(spans: [Span], pivots: [Int], pivot: Int, at: Int, count: Int) {
-  require are_distinct(pivots), 0 <= count <= spans.size, spans.size == pivots.size
-  require every each in 0..spans.size { spans[each].pivot == pivots[each] }
-
-  spec own = place(pivots, pivot)
-  claim spans[..count].count(span => span.has(pivot, at))
-    == Int(0 <= own < count and spans[own].has(pivot, at))
-
-  if count > 0 { one_span_each(spans, pivots, pivot, at, count - 1) }
-}
-
 internal fn Search.next(edit self) -> Panel? {
   claim @work() + Int(result is not none) <= (old self).work()
   claim @slot_count == old @slot_count
@@ -653,36 +580,6 @@ inline fn widened(range: (Int, Int), ranks: [Int]) -> (Int, Int) {
   var lowest = range.0, highest = range.1
   for rank in ranks { (lowest, highest) = (min(lowest, rank), max(highest, rank)) }
   (lowest, highest)
-}
-
-spec fn half_of(slots: [Int], ranks: Packed, middle: Int, is_low: Bool) -> [Int] {
-  opaque
-  slots.filter(slot => (ranks.at(slot) <= middle) == is_low)
-}
-
-proof fn halves_stay_sorted(
-  slots: [Int],
-  ranks: Packed,
-  middle: Int,
-  last_ranks: Packed,
-  low: [Int],
-  high: [Int],
-) {
-  require are_slots(slots, ranks.size()), is_by_rank(slots, last_ranks)
-  require low == half_of(slots, ranks, middle, true), high == half_of(slots, ranks, middle, false)
-  claim low.size + high.size == slots.size
-  claim are_slots(low, ranks.size()) and is_by_rank(low, last_ranks)
-  claim are_slots(high, ranks.size()) and is_by_rank(high, last_ranks)
-  claim every slot: Int {
-    is_in(low, slot) == (is_in(slots, slot) and ranks.at(slot) <= middle)
-  }
-
-  claim every slot: Int {
-    is_in(high, slot) == (is_in(slots, slot) and ranks.at(slot) > middle)
-  }
-
-  unfold half_of(slots, ranks, middle, true)
-  unfold half_of(slots, ranks, middle, false)
 }
 
 // Returns the slots whose rank is at most `middle`, and the rest, each in their old order.
