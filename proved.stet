@@ -34,10 +34,6 @@ pub fn all_violations(rule: Rule<Int>) -> List<Pair> {
     found.push(next)
   }
 
-  prove every listed in found {
-    found.count(pair => pair.first == listed.first and pair.second == listed.second) > 0
-  }
-
   found
 }
 

@@ -32,9 +32,7 @@ internal inline fn bucket_starts<N: Narrow>(keys: [N], key_count: Size) -> List<
   }
 
   for at in 1..starts.size {
-    invariant starts.size == key_count + 1
     invariant every key in 0..at { starts[key] == below(numbers, key) }
-    invariant every key in at..starts.size { starts[key] == seen(numbers, key - 1, keys.size) }
 
     proof bucket_size(numbers, at - 1)
     starts[at] += starts[at - 1]
@@ -84,13 +82,6 @@ internal spec fn is_in_bucket(keys: [Int], key: Int, place: Int) -> Bool {
 
 internal proof fn bucket_size(keys: [Int], key: Int) {
   claim below(keys, key + 1) == below(keys, key) + seen(keys, key, keys.size)
-
-  seen_counts(keys, key, keys.size)
-}
-
-proof fn seen_counts(keys: [Int], key: Int, end: Int) {
-  require 0 <= end <= keys.size
-  claim seen(keys, key, end) == keys[..end].count(each => each == key)
 }
 
 proof fn seen_grows(keys: [Int], at: Int, end: Int) {
@@ -103,9 +94,6 @@ proof fn seen_grows(keys: [Int], at: Int, end: Int) {
 internal proof fn buckets_are_apart(keys: [Int], low: Int, high: Int) {
   claim if low < high {
     below(keys, low) + seen(keys, low, keys.size) <= below(keys, high)
-  } by {
-    bucket_size(keys, low)
-    prove below(keys, low + 1) <= below(keys, high)
   }
 }
 
@@ -115,7 +103,6 @@ internal proof fn fills_bucket(keys: [Int], key: Int) {
     is_in_bucket(keys, key, sorted_places(keys)[at]) == (keys[at] == key)
   } by {
     seen_grows(keys, at, keys.size)
-    buckets_are_apart(keys, key, keys[at])
     buckets_are_apart(keys, keys[at], key)
   }
 }
@@ -132,7 +119,6 @@ internal proof fn sort_is_stable(keys: [Int]) {
   prove every at in 0..keys.size {
     is_in_bucket(keys, keys[at], places[at]) and places[at] < keys.size
   } by {
-    fills_bucket(keys, keys[at])
     bucket_size(keys, keys[at])
   }
 

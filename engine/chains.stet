@@ -145,11 +145,6 @@ internal fn Chain.only(self, slots: [Int]) -> Chain {
   }
 
   size = slots.partition_point(slot => slot < @size)
-  prove every count: Int {
-    if are_spans(@spans, @size, @size, count) { are_spans(spans, size, size, slots.size) }
-  } by {
-    cut_spans_fit(spans, self, sources, slots, size, count)
-  }
 
   Chain { shape: @shape, size, spans }
 }
@@ -220,11 +215,6 @@ internal fn Finder.new(conditions: [Condition], order: [Int]) -> Finder {
   wanted = conditions.last()?.wanted else return finder
   last = conditions.size - 1
   for at in reverse 0..last {
-    invariant finder.order == order and finder.newest is none
-    invariant every column in finder.earlier {
-      column.is_for(conditions, order) and column.wanted is :less
-    }
-
     invariant wanted is :less or finder.earlier.is_empty()
 
     if wanted is :less and conditions[at].wanted is :less {
@@ -266,7 +256,6 @@ internal fn Finder.find(
 
   newest = try @newest
   (slots, up) = (@order[start..end], newest.part(start, end))
-  prove are_ranks_of(up.first, up.second, conditions[newest.at], slots)
 
   most_strays = slots.size / 4
   if newest.wanted is :not_equal {
@@ -276,7 +265,6 @@ internal fn Finder.find(
 
   for column in @earlier {
     down = column.part(start, end)
-    prove are_ranks_of(down.first, down.second, conditions[column.at], slots)
     if slope_gaps(up, down, most_strays) is some(gaps) {
       return Found.of(:slope(newest.at, column.at), slots, gaps, conditions)
     }
@@ -352,7 +340,6 @@ fn Found.of(
   chain = outside(slots, gaps)
   proof lists.same_numbers(chain + strays, slots)
   prove shape.lines_up(conditions, chain)
-  prove have_ranks(conditions, chain + strays)
   Found { shape, chain, strays }
 }
 
@@ -372,7 +359,6 @@ internal fn Found.lay_out(self, conditions: [Condition], edit order: List<Int>) 
   move_pivots(edit spans, size)
   order.extend(@strays)
 
-  prove order[start..] == picked(@chain, positions) + @strays
   chain = Chain { shape: @shape, size, spans }
   proof laid_out_fits(self, conditions, whole, closed, positions, chain)
   proof laid_out_keeps_matches(self, conditions, whole, positions)
@@ -460,11 +446,8 @@ fn close_up(
     spec latest = if at == 0 { 0 } else { whole[at - 1].1.start }
 
     invariant 0 <= skipped <= latest <= done <= chain.size and positions.size == done - skipped
-    invariant are_ascending(positions) and are_within(positions, 0, done)
-    invariant order == old order + picked(chain, positions)
     invariant every kept in latest - skipped..positions.size { positions[kept] == kept + skipped }
     invariant every kept in 0..latest - skipped { positions[kept] < latest }
-    invariant every each in at..spans.size { spans[each] == whole[each] }
     invariant every each in 0..at {
       spans[each].0 == whole[each].0
         and whole[each].1.end <= done
@@ -482,7 +465,6 @@ fn close_up(
     }
 
     spans[at].1 = Span { ..span, start: span.start - skipped, end: span.end - skipped }
-    prove spans[at].1.is_among(span, positions)
     prove every position in span.start..span.end { is_in(positions, position) } by {
       prove positions[position - skipped] == position
     }
@@ -516,10 +498,6 @@ fn Found.span_of(self, at: Size, role: Role, conditions: [Condition]) -> Span {
       // Along the chain, one test begins to pass, and the other stops.
       opening = conditions[if role is :first { up } else { down }].test(role)
       closing = conditions[if role is :first { down } else { up }].test(role)
-      prove every other in @chain {
-        @shape.is_met_as(conditions, role, stray, other)
-          == (opening.is_passed(stray, other) and closing.is_passed(stray, other))
-      }
 
       (start, end) = passing_both(@chain, stray, opening, closing)
       Span { pivot: at, start, end }

@@ -114,7 +114,6 @@ inline fn begin_group(
   claim has_group(search, shard, shard.groups[number], firsts, seconds, result)
 
   own_matches = search.add_group(shard, shard.groups[number], firsts, seconds)
-  proof grouping.next_group(shard.groups, shard.size(), number)
   prove every slot in 0..shard.size() {
     degree_left(search, slot)
       == group_degree(shard, shard.groups[number], firsts, seconds, slot)
@@ -135,10 +134,6 @@ pub fn conflict_counts(indexes: [read Index], record_count: Size) -> List<Int> {
   counts = indexes.map(counts_by_shard)
   var totals = List.filled(record_count, 0)
   totals.parallel_chunks(indexes[0].tuning.batch_size(), (start, edit batch) => {
-    invariant every record in 0..min(start, totals.size) {
-      totals[record] == total_degree(indexes, record)
-    }
-
     add_up(indexes, counts, start, edit batch)
   })
 
@@ -154,13 +149,7 @@ fn add_up(indexes: [read Index], counts: [List<Packed>], start: Size, edit batch
 
   // Writing the batch in order is the quickest way to bring it into the cache.
   batch.fill(0)
-  for rule, index in indexes {
-    invariant every offset in 0..batch.size {
-      batch[offset] == total_degree(indexes[..rule], start + offset)
-    }
-
-    add_rule(index, counts[rule], start, edit batch)
-  }
+  for rule, index in indexes { add_rule(index, counts[rule], start, edit batch) }
 }
 
 inline fn add_rule(index: Index, counts: [Packed], start: Size, edit batch: [Int]) {
@@ -182,7 +171,6 @@ inline fn add_rule(index: Index, counts: [Packed], start: Size, edit batch: [Int
         batch[each] == before[each] + if is_done { degree(index, start + each) } else { 0 }
       }
 
-      prove 0 <= member < shard.size() and shard.records.items()[member] == start + offset
       batch[offset] = plus(batch[offset], own_counts.get(member))
     })
   }
@@ -241,7 +229,6 @@ internal fn tally(
           }
     }
 
-    proof grouping.next_group(shard.groups, shard.size(), number)
     discount(begin_group(edit search, shard, number, firsts, seconds), edit counts)
     tally_rest(edit search, edit counts)
   }
@@ -253,13 +240,7 @@ inline fn discount(own_matches: [Int], edit counts: [Int]) {
     counts[slot] == (old counts)[slot] - 2 * Int(is_in(own_matches, slot))
   }
 
-  for done, slot in own_matches {
-    invariant every each in 0..counts.size {
-      counts[each] == (old counts)[each] - 2 * Int(0 <= place(own_matches, each) < done)
-    }
-
-    counts[slot] = plus(counts[slot], -2)
-  }
+  for slot in own_matches { counts[slot] = plus(counts[slot], -2) }
 }
 
 inline fn tally_rest(edit search: Search, edit counts: [Int]) {

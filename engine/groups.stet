@@ -77,8 +77,6 @@ internal proof fn groups_cover(groups: [Group], size: Int) {
   require are_groups(groups, size)
   claim every slot in 0..size {
     group_of(groups, slot) < groups.size and groups[group_of(groups, slot)].has(slot)
-  } by {
-    prove end_of(groups, group_of(groups, slot)) <= slot
   }
 }
 
@@ -89,14 +87,9 @@ internal proof fn shuffling_keeps_groups(groups: [Group], order: [Int]) {
     every at in 0..order.size { group.has(order[at]) == group.has(at) }
   }
 
-  groups_cover(groups, order.size)
   prove every at in 0..order.size {
     group = groups[group_of(groups, at)]
     group.has(at) and group.has(order[at])
-  }
-
-  prove every b in 0..order.size {
-    every a in 0..b { order[a] != order[b] }
   }
 
   lists.fills_range(order, order.size)

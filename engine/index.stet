@@ -186,7 +186,6 @@ pub inline fn Index.add_equality<T, K: Key + Copy>(
 
   var seen = Map<K, ()>(), firsts = @empty_lists<u32>(), seconds = @empty_lists<u32>()
   for at, record in records {
-    invariant @is_dealt(firsts, at) and @is_dealt(seconds, at)
     invariant every done in 0..at {
       not @has(done) or is_label(seen, @dealt(firsts, done), first(records[done]))
     }
@@ -239,7 +238,6 @@ pub inline fn Index.add_one_field<T, K: Ordered + Key + Copy>(
 
   var values = @unlabeled(labels, seen, proof_only(done))
   for at in done..records.size {
-    invariant @is_dealt(values, at)
     invariant every each in 0..at {
       not @has(each) or @dealt(values, each) == field(records[each])
     }
@@ -269,7 +267,6 @@ pub inline fn Index.add_two_fields<T, K: Ordered + Copy>(
 
   var firsts = @empty_lists<K>(), seconds = @empty_lists<K>()
   for at, record in records {
-    invariant @is_dealt(firsts, at) and @is_dealt(seconds, at)
     invariant every done in 0..at {
       not @has(done) or @dealt(firsts, done) == first(records[done])
     }
@@ -306,7 +303,6 @@ inline fn Index.deal_labels<T, K: Key + Copy>(
 
   var seen = Map<K, ()>(), labels = @empty_lists<u32>()
   for at, record in records {
-    invariant @is_dealt(labels, at)
     invariant every done in 0..at {
       not @has(done) or is_label(seen, @dealt(labels, done), field(records[done]))
     }
@@ -350,7 +346,6 @@ inline fn Index.is_kept(self, record: Int) -> Bool {
     members_below(shard, record + 1) == members_below(shard, record)
   }
 
-  proof next_record(self, record)
   @shard_of[record] != no_shard
 }
 
@@ -384,13 +379,7 @@ fn Index.unlabeled<K: Key + Copy>(
   }
 
   var values = @empty_lists<K>()
-  for shard, own in labels {
-    invariant values.size == labels.size
-      and every later in shard..labels.size { values[later].is_empty() }
-    invariant every done in 0..shard { stand_for(labels[done], values[done], seen) }
-
-    add_values_of(own, seen, edit values[shard])
-  }
+  for shard, own in labels { add_values_of(own, seen, edit values[shard]) }
 
   values
 }
@@ -419,7 +408,6 @@ fn Index.is_whole(self) -> Bool {
 
   proof if @shards is [only] and only.size() == @record_count() {
     lists.fills_range(only.records.items(), only.size())
-    only.numbering()
   }
 
   @shards is [shard]
@@ -437,7 +425,6 @@ fn Index.group(edit self, take labels: List<u32>, label_count: Size) {
 
   size = labels.size
   @shards = spread(labels, label_count, @tuning, edit @shard_of)
-  prove @shard_of.count(number => number != no_shard) == size
   prove every a in 0..size {
     every b in 0..size {
       @shards[@shard_of[a]].pairs(a, b) == (a != b and (old labels)[a] == (old labels)[b])
@@ -456,12 +443,7 @@ fn Index.split(edit self, take labels: List<List<u32>>) {
   spec (before, all) = (self, labels)
   count = @member_count()
   edit shards = @shards[..]
-  parallel.each_index(shards.size, at => {
-    invariant are_narrowed(shards, before.shards, at, all, all, (a, b) => a == b)
-      and are_left(labels, all, at)
-
-    narrowing.split(edit shards[at], labels[at].take())
-  })
+  parallel.each_index(shards.size, at => narrowing.split(edit shards[at], labels[at].take()))
 
   note_drops(edit @shard_of, @shards, count, @tuning)
   proof shard_by_shard(self, before, all, all, (a, b) => a == b)
@@ -475,9 +457,6 @@ fn Index.add_unequal(edit self, take labels: List<List<u32>>) {
   count = @member_count()
   edit shards = @shards[..]
   parallel.each_index(shards.size, at => {
-    invariant are_narrowed(shards, before.shards, at, all, all, (a, b) => a != b)
-      and are_left(labels, all, at)
-
     narrowing.add_ranked(edit shards[at], :not_equal, labels[at].take(), none)
   })
 
@@ -499,14 +478,12 @@ fn Index.add_ranked(
   edit shards = @shards[..]
   parallel.each_index(shards.size, at => {
     invariant are_narrowed(shards, before.shards, at, lefts, rights, (a, b) => wanted.is_met(a, b))
-    invariant are_left(firsts, lefts, at) and are_left(seconds, rights, at)
 
     (own_firsts, own_seconds) = (firsts[at].take(), seconds[at].take())
     narrowing.add_ranked(edit shards[at], wanted, own_firsts, own_seconds)
   })
 
   note_drops(edit @shard_of, @shards, count, @tuning)
-  proof shard_by_shard(self, before, lefts, rights, (a, b) => wanted.is_met(a, b))
 }
 
 fn Index.add_labeled(edit self, take labels: List<List<u16>>, ranks: [u16]) {
@@ -518,9 +495,6 @@ fn Index.add_labeled(edit self, take labels: List<List<u16>>, ranks: [u16]) {
   count = @member_count()
   edit shards = @shards[..]
   parallel.each_index(shards.size, at => {
-    invariant are_narrowed(shards, before.shards, at, all, all, (a, b) => ranks_below(ranks, a, b))
-    invariant are_left(labels, all, at)
-
     narrowing.add_labeled(edit shards[at], labels[at].take(), ranks)
   })
 
@@ -540,16 +514,6 @@ fn Index.add_values<K: Ordered + Copy>(
   count = @member_count()
   edit shards = @shards[..]
   parallel.each_index(shards.size, at => {
-    invariant are_narrowed(
-      shards,
-      before.shards,
-      at,
-      all,
-      all,
-      (a, b) => direction.leads(a, false, b),
-    )
-    invariant are_left(values, all, at)
-
     narrowing.add_one_field(edit shards[at], direction, values[at].take())
   })
 
@@ -571,16 +535,6 @@ fn Index.add_value_pairs<K: Ordered + Copy>(
   count = @member_count()
   edit shards = @shards[..]
   parallel.each_index(shards.size, at => {
-    invariant are_narrowed(
-      shards,
-      before.shards,
-      at,
-      lefts,
-      rights,
-      (a, b) => direction.leads(a, allows_tie, b),
-    )
-    invariant are_left(firsts, lefts, at) and are_left(seconds, rights, at)
-
     narrowing.add_two_fields(
       edit shards[at],
       firsts[at].take(),
@@ -608,7 +562,6 @@ fn note_drops(edit shard_of: [u8], shards: [Shard], count: Int, tuning: Tuning) 
   claim are_shards(shards, shard_of.size) and are_homes(shard_of, shards)
 
   proof members_are_counted(shard_of, shards)
-  prove are_shards(shards, shard_of.size)
   if shards.sum(shard => Int(shard.size())) < count { find_homes(edit shard_of, shards, tuning) }
 }
 

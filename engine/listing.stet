@@ -117,6 +117,8 @@ fn Violations.find_partners(edit self) -> Bool {
       @walk.search.work(),
       @panel.spans.size - @spans_done,
     )
+
+    // Pairs only move from the walk to the panel, and from there to the partners.
     invariant every a: Int, b: Int { @times_left(a, b) == (old self).times_left(a, b) }
 
     if @spans_done < @panel.spans.size { @next_span() } else if not @next_panel() { return false }
@@ -154,14 +156,8 @@ inline fn Violations.next_span(edit self) {
   claim every a: Int, b: Int { @times_left(a, b) == (old self).times_left(a, b) }
 
   spec (records, others) = (@walk.records, @panel.others)
-  proof unfold @panel.is_valid(records.size)
   span = @panel.spans[@spans_done]
   pivot = @walk.records[span.pivot]
-  prove every partner: Int {
-    every at in 0..others.size {
-      (@partners[at] == partner) == (at == place(others, place(records, partner)))
-    }
-  }
 
   if @panel.is_exact() and not @walk.has_own_matches {
     (@start, @end) = (span.start, span.end)
@@ -222,10 +218,8 @@ fn select(
       )
     }
 
-    spec before = partners
     partner = partners[span.start + at]
     partners[end] = partner
-    proof found_alike(partners, before, start, end)
     end += flag & u8(partner != pivot)
   }
 
@@ -285,9 +279,7 @@ spec fn Walk.gave(self, panel: Panel) -> Bool {
 }
 
 fn Walk.new(index: Index) -> Walk {
-  claim every a: Int, b: Int { result.times_left(a, b) == Int(index.pairs(a, b)) } by {
-    index.pairs_at_home(a, b)
-  }
+  claim every a: Int, b: Int { result.times_left(a, b) == Int(index.pairs(a, b)) }
 
   Walk { index, search: Search(index.tuning) }
 }
@@ -318,11 +310,8 @@ fn Walk.next_panel(edit self) -> Panel? {
 
 inline fn Walk.end_shard(edit self) {
   proved require @search.is_done() and @index.shards.get(@shard)?.groups.size == @groups_begun
-  claim every a: Int, b: Int { @times_left(a, b) == (old self).times_left(a, b) } by {
-    @index.pairs_at_home(a, b)
-  }
+  claim every a: Int, b: Int { @times_left(a, b) == (old self).times_left(a, b) }
 
-  proof @index.shards[@shard].numbering()
   (@shard, @groups_begun) = (@shard + 1, 0)
 }
 

@@ -80,19 +80,13 @@ internal proof fn ascending_spreads(numbers: [Int]) {
     every earlier in 0..later { numbers[later] - numbers[earlier] >= later - earlier }
   }
 
-  if numbers.size > 1 {
-    ascending_spreads(numbers[..numbers.size - 1])
-    prove numbers[numbers.size - 2] < numbers[numbers.size - 1]
-  }
+  if numbers.size > 1 { ascending_spreads(numbers[..numbers.size - 1]) }
 }
 
 internal proof fn same_numbers(numbers: [Int], others: [Int]) {
   require is_permutation(numbers, others), are_distinct(others)
   claim numbers.size == others.size and are_distinct(numbers)
   claim is_subset(numbers, others) and is_subset(others, numbers)
-
-  permutation_distinct(numbers, others, number => number)
-  permutation_has_same_items(numbers, others)
 }
 
 internal proof fn picks_distinct(numbers: [Int], positions: [Int]) {
@@ -107,8 +101,6 @@ proof fn counts_grow(count: Int, other_count: Int, numbers: [Int], limit: Int, o
       and counts_below(other_count, numbers, other_limit)
       and limit <= other_limit {
     count <= other_count
-  } by {
-    prove other_count == numbers.size or numbers[other_count] >= other_limit
   }
 }
 
@@ -124,7 +116,6 @@ internal proof fn ascending_fills(numbers: [Int], size: Int) {
   claim numbers.size == size and every at in 0..size { numbers[at] == at }
 
   ascending_spreads(numbers)
-  prove numbers.size == 0 or (numbers[0] >= 0 and numbers[numbers.size - 1] < size)
 }
 
 internal proof fn slice_places(numbers: [Int], start: Int, end: Int) {

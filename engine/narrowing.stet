@@ -36,9 +36,6 @@ internal fn split(edit shard: Shard, values: [u32]) {
   spec keys = numbers_in(labels)
   var order = List.filled(labels.size, 0), groups = List<Group>()
   for done, group in shard.groups {
-    invariant order.size == labels.size and are_shuffled(shard.groups, done, order)
-    invariant are_apart(groups, end_of(shard.groups, done))
-      and every part in groups { part.chain is none }
     invariant every a in 0..end_of(shard.groups, done) {
       every b in 0..end_of(shard.groups, done) {
         a == b
@@ -72,11 +69,8 @@ inline fn order_by_label(group: Group, labels: [u32], edit order: [Int]) {
   claim is_sorted_in(group, order, numbers_in(labels))
 
   var slots = List.filled_by(group.end - group.start, at => group.start + at)
-  spec unsorted = slots
   slots.sort_by_int(slot => labels[slot])
-  proof lists.same_numbers(slots, unsorted)
   order[group.start..group.end].copy_from(slots)
-  prove every at in group.start..group.end { order[at] == slots[at - group.start] }
 }
 
 // Adds a group for each run of two or more equal labels, in a group's part of `order`.
@@ -95,7 +89,6 @@ inline fn add_runs(group: Group, labels: [u32], order: [Int], edit groups: List<
 
   var start = group.start
   while start < group.end {
-    invariant group.start <= start <= group.end
     invariant are_apart(groups, start) and every part in groups { part.chain is none }
     invariant every a in group.start..start {
       start == group.end or item(keys, order[a]) < item(keys, order[start])
@@ -112,7 +105,6 @@ inline fn add_runs(group: Group, labels: [u32], order: [Int], edit groups: List<
 
     var end = start + 1
     while end < group.end and labels[order[end]] == labels[order[start]] {
-      invariant start < end <= group.end
       invariant every at in start..end { item(keys, order[at]) == item(keys, order[start]) }
 
       end += 1
@@ -168,7 +160,6 @@ internal fn add_one_field<K: Ordered + Copy>(edit shard: Shard, direction: Direc
   spec goal = Goal { direction, allows_tie: false, firsts: values, seconds: values, members }
   var order = List.filled(members.size, 0), ranks = List.filled(members.size, 0)
   for done, group in shard.groups {
-    invariant order.size == members.size and are_shuffled(shard.groups, done, order)
     invariant are_ranks(ranks, members.size)
     invariant every at in 0..done { goal.is_ranked(shard.groups[at], ranks, ranks) }
 
@@ -184,7 +175,6 @@ internal fn add_one_field<K: Ordered + Copy>(edit shard: Shard, direction: Direc
     }
 
     if direction is :falling { flip(group, edit ranks) }
-    prove goal.is_ranked(group, ranks, ranks)
   }
 
   condition = Condition { wanted: :less, first_ranks: Packed.of(ranks), own_second_ranks: none }
@@ -203,10 +193,7 @@ internal fn ranks_of<K: Ordered + Key>(values: Map<K, ()>, direction: Direction)
   }
 
   var labels = List.filled_by(values.size, label => label), ranks = List.filled(values.size, u16(0))
-  spec unsorted = labels
   labels.sort_with((a, b) => values.key_at(a) < values.key_at(b))
-  proof lists.same_numbers(labels, unsorted)
-  proof lists.fills_range(labels, values.size)
   prove every b in 0..labels.size {
     every a in 0..b { values.key_at(labels[a]) < values.key_at(labels[b]) }
   }
@@ -219,7 +206,6 @@ internal fn ranks_of<K: Ordered + Key>(values: Map<K, ()>, direction: Direction)
     ranks[label] = u16(if direction is :rising { at } else { labels.size - 1 - at })
   }
 
-  prove every label in 0..labels.size { labels[place(labels, label)] == label }
   ranks
 }
 
@@ -249,10 +235,8 @@ fn order_by_counting(ranks: [u16], rank_count: Size, groups: [Group]) -> List<In
 
   by_rank = slots_by_rank(ranks, rank_count, groups)
   spec slots = by_rank.map(each => each.0)
-  prove are_distinct(slots)
   var order = List.filled(ranks.size, 0), starts = groups.map(group => Int(group.start))
   for done, (slot, number) in by_rank {
-    invariant order.size == ranks.size and starts.size == groups.size
     invariant every at, group in groups { is_filled_to(group, starts[at], order, slots, done) }
 
     proof has_room(groups[number], starts[number], order, slots, done)
@@ -281,13 +265,11 @@ inline fn slots_by_rank(ranks: [u16], rank_count: Size, groups: [Group]) -> List
     invariant ends.size == rank_count + 1
       and are_placed(by_rank, ends, keys, groups, end_of(groups, number))
 
-    proof grouping.next_group(groups, ranks.size, number)
     for slot in group.start..group.end {
       invariant ends.size == rank_count + 1 and are_placed(by_rank, ends, keys, groups, slot)
 
       edit end = ends[Int(ranks[slot]) + 1]
       end -= 1
-      prove end == places[slot]
       by_rank[end] = (slot, number)
     }
   }
@@ -315,15 +297,12 @@ internal fn add_two_fields<K: Ordered + Copy>(
   var order = List.filled(members.size, 0)
   var first_ranks = List.filled(members.size, 0), second_ranks = List.filled(members.size, 0)
   for done, group in shard.groups {
-    invariant order.size == members.size and are_shuffled(shard.groups, done, order)
-    invariant are_ranks(first_ranks, members.size) and are_ranks(second_ranks, members.size)
     invariant every at in 0..done { goal.is_ranked(shard.groups[at], first_ranks, second_ranks) }
 
     lefts = in_value_order(group, firsts, members, direction)
     rights = resorted(group, lefts, seconds, members)
     write_order(group, lefts, direction, edit order)
     rank_group(group, lefts, direction, allows_tie, rights, edit first_ranks, edit second_ranks)
-    prove goal.is_ranked(group, first_ranks, second_ranks)
   }
 
   condition = Condition {
@@ -428,14 +407,6 @@ fn write_order<K: Ordered>(
   claim group.is_shuffled(order) and differ_only_in(group, order, old order)
 
   for at in group.start..group.end {
-    invariant differ_only_in(group, order, old order)
-    invariant every done in group.start..at {
-      order[done]
-        == places_of(entries)[
-          if direction is :rising { done - group.start } else { group.end - 1 - done }
-        ]
-    }
-
     order[at] =
       entries[if direction is :rising { at - group.start } else { group.end - 1 - at }].place
   }
@@ -484,7 +455,6 @@ fn settle(edit shard: Shard, groups: [Group], order: [Int]) {
   (kept, kept_groups) = lay_out(shard, groups, order)
   shard.rearrange(kept, kept_groups)
   proof shards.picking_keeps_matches(shard, before.conditions, kept)
-  prove every a in 0..records.size { shard.slot_for(records[a]) == place(kept, slots[a]) }
   prove every a in 0..records.size {
     every b in 0..records.size {
       shard.pairs(records[a], records[b])
@@ -507,8 +477,7 @@ inline fn lay_out(shard: Shard, groups: [Group], order: [Int]) -> (List<Int>, Li
   var kept = List<Int>(), kept_groups = List<Group>()
   kept.reserve(order.size)
   for done, group in groups {
-    invariant is_layout(conditions, kept_groups, kept)
-    invariant every slot in kept { 0 <= place(order, slot) < end_of(groups, done) }
+    // What's been kept has just the violations of the groups that are done.
     invariant every a: Int, b: Int {
       are_linked(conditions, kept_groups, kept, a, b)
         == are_linked(conditions, groups[..done], order, a, b)
@@ -528,11 +497,9 @@ inline fn lay_out(shard: Shard, groups: [Group], order: [Int]) -> (List<Int>, Li
       part,
       kept[start..],
     )
-    prove kept == earlier + kept[start..]
     if kept.size > start { kept_groups.push(part) }
   }
 
-  prove identical(groups[..groups.size], groups)
   (kept, kept_groups)
 }
 
@@ -554,7 +521,6 @@ inline fn keep_group(
   claim keeps_matches(shard.conditions, order[group.start..group.end], kept[start..])
   claim result?.fits(shard.conditions, kept[start..]) else true
 
-  proof lists.slice_places(order, group.start, group.end)
   if group.chain is not none {
     // A further condition can't add a match, so the chain stays, and so does its order.
     for slot in group.start..group.end {
@@ -563,24 +529,15 @@ inline fn keep_group(
       kept.push(slot)
     }
 
-    prove kept[start..] == range_list(0, shard.size())[group.start..group.end]
-    prove kept[start..] == range_list(group.start, group.end)
     proof unshuffling_keeps_matches(shard.conditions, group, order)
     return group.chain
   }
 
   if finder.find(group.start, group.end, proof_only(shard.conditions)) is some(found) {
     chain = found.lay_out(shard.conditions, edit kept)
-    proof keeping_twice(
-      shard.conditions,
-      order[group.start..group.end],
-      found.slots(),
-      kept[start..],
-    )
     return chain
   }
 
   kept.extend(order[group.start..group.end])
-  prove kept[start..] == order[group.start..group.end]
   none
 }

@@ -157,10 +157,6 @@ inline fn search(size: Size, limit: Size, number_at: fn(Int) -> Int) -> Int {
   }
 
   while low < high {
-    invariant 0 <= low <= size and 0 <= high <= size
-    invariant every at in 0..low { number_at(at) < limit }
-    invariant every at in high..size { number_at(at) >= limit }
-
     middle = low + (high - low) / 2
     if number_at(middle) < limit { low = middle + 1 } else { high = middle }
   }

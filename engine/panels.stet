@@ -173,14 +173,7 @@ internal simd fn Panel.flag_matches(self, span: Span, edit flags: List<u8>) {
 
   flags.clear()
   flags.grow_by(span.end - span.start, 1)
-  for done, check in @checks {
-    invariant flags.size == span.end - span.start and every at in 0..flags.size {
-      flags[at]
-        == Int(every earlier in 0..done { @checks[earlier].is_passed(span.pivot, span.start + at) })
-    }
-
-    check.apply(span, edit flags)
-  }
+  for check in @checks { check.apply(span, edit flags) }
 }
 
 internal spec fn Panel.has_pivot(self, pivot: Int) -> Bool {
@@ -231,17 +224,11 @@ internal simd fn Panel.count(self) -> Int {
 
   claim result == @match_count()
 
-  if @is_exact() {
-    prove every span in @spans { @matches_in(span) == span.end - span.start }
-    return @pair_count()
-  }
+  if @is_exact() { return @pair_count() }
 
   var total = 0, flags = List<u8>()
-  for done, span in @spans {
-    invariant total == @spans[..done].sum(each => @matches_in(each))
-
+  for span in @spans {
     @flag_matches(span, edit flags)
-    proof flags_count(self, span, flags)
     total = plus(total, flags.count(flag => flag == 1))
   }
 
@@ -255,7 +242,6 @@ internal fn Panel.tally(self, edit counts: [Int]) {
     counts[slot] == (old counts)[slot] + @degree(counts.size, slot)
   }
 
-  proof unfold @is_valid(counts.size)
   by_other = if @is_exact() { @tally_spans(edit counts) } else { @tally_flags(edit counts) }
   spec before = counts
   for at, other in @others {
@@ -283,14 +269,8 @@ fn Panel.tally_spans(self, edit counts: [Int]) -> List<Int> {
   // At first, each of these is how many more spans have this other than the one before.
   var by_other = List.filled(@others.size + 1, 0)
   for done, span in @spans {
-    invariant every slot in 0..counts.size {
-      counts[slot] == (old counts)[slot] + @as_pivot(slot, done)
-    }
-
-    invariant by_other.size == @others.size + 1
     invariant every at in 0..by_other.size { by_other[at] == @step_at(at, done) }
 
-    prove @matches_in(span) == span.end - span.start
     counts[span.pivot] = plus(counts[span.pivot], span.end - span.start)
     by_other[span.start] += 1
     by_other[span.end] -= 1
@@ -318,9 +298,7 @@ simd fn Panel.tally_flags(self, edit counts: [Int]) -> List<Int> {
   claim @are_tallied(counts, old counts, result, @spans.size)
 
   var by_other = List.filled(@others.size, 0), flags = List<u8>()
-  for done, span in @spans {
-    invariant @are_tallied(counts, old counts, by_other, done)
-
+  for span in @spans {
     @flag_matches(span, edit flags)
     proof flags_count(self, span, flags)
     counts[span.pivot] = plus(counts[span.pivot], flags.count(flag => flag == 1))
@@ -350,12 +328,9 @@ internal simd fn Panel.take_least(self, keys: [Int], edit least: [Int]) {
     every b in 0..keys.size { not @joins(a, b) or least[a] <= keys[b] }
   }
 
-  proof unfold @is_valid(keys.size)
   other_keys = pick(keys, @others)
   var by_other = List.filled(@others.size, Int.max_value()), flags = List<u8>()
   for done, span in @spans {
-    invariant by_other.size == @others.size
-    invariant every slot in 0..keys.size { @is_lowered(keys, slot, (old least)[slot], least[slot]) }
     invariant every at in 0..@others.size {
       @is_lowered(keys, @others[at], Int.max_value(), by_other[at])
     }
@@ -393,8 +368,6 @@ internal simd fn Panel.take_least(self, keys: [Int], edit least: [Int]) {
     every b in 0..keys.size {
       @meetings(a, b) == 0 or (least[a] <= keys[b] and least[b] <= keys[a])
     }
-  } by {
-    prove any span in @spans { span.has(a, place(@others, b)) }
   }
 }
 
@@ -425,15 +398,6 @@ inline fn trade_keys(
   edit span_least = least[span.start..span.start + flags.size]
   var lowest = most
   for at, flag in flags {
-    invariant every each in 0..flags.size {
-      was = (old least)[span.start + each]
-      span_least[each] == if each < at and flags[each] == 1 { min(was, key) } else { was }
-    }
-
-    invariant lowest <= most
-      and every each in 0..at { flags[each] != 1 or lowest <= span_keys[each] }
-    invariant lowest == most or any each in 0..at { flags[each] == 1 and lowest == span_keys[each] }
-
     span_least[at] = min(span_least[at], if flag == 1 { key } else { Int.max_value() })
     lowest = min(lowest, if flag == 1 { span_keys[at] } else { Int.max_value() })
   }

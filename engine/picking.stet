@@ -85,7 +85,6 @@ fn in_turn(take records: List<Int>, counts: [Int]) -> List<Int> {
   prove are_ascending(ascending)
 
   records.sort_by_int(record => counts[record])
-  proof lists.same_numbers(records, ascending)
   records
 }
 
@@ -93,7 +92,6 @@ fn all_in_turn(counts: [Int]) -> List<Int> {
   claim are_in_turn(result, counts) and lists.is_shuffle(result, counts.size)
 
   turns = in_turn(List.filled_by(counts.size, record => record), counts)
-  proof lists.fills_range(turns, counts.size)
   turns
 }
 
@@ -130,9 +128,9 @@ fn losers_when_sparse(indexes: [read Index], counts: [Int]) -> List<Int> {
   }
 
   for (record, rival) in rivals {
+    // An early record has no rival, so it's kept, and a record that it beats can be dropped.
     invariant is_under_way(indexes, counts, sides, found)
 
-    proof lists.joined_places(found, [record])
     if sides[record] is :late and sides[rival] is :early {
       sides[record] = :dropped
       found.push(record)
@@ -155,7 +153,6 @@ fn has_few_violations(counts: [Int], tuning: Tuning) -> Bool {
   total = bound_on(totals)
   prove every at, count in counts { count <= total } by {
     number = at / batch_size
-    prove counts.chunk_up_to(number, batch_size)[at % batch_size] == count
     prove count <= totals[number]
   }
 
@@ -182,17 +179,7 @@ inline fn all_rivals(indexes: [read Index], counts: [Int]) -> List<(Int, Int)> {
   }
 
   var rivals = List<(Int, Int)>()
-  for done, index in indexes {
-    invariant every each in rivals {
-      clash(indexes, each.0, each.1) and precedes(counts, each.1, each.0)
-    }
-
-    invariant every a: Int, b: Int {
-      not (clash(indexes[..done], a, b) and precedes(counts, b, a)) or has_rival(rivals, a)
-    }
-
-    rivals.append(rivals_under(index, counts))
-  }
+  for index in indexes { rivals.append(rivals_under(index, counts)) }
 
   rivals
 }
@@ -415,7 +402,6 @@ fn losers_one_by_one(indexes: [read Index], counts: [Int]) -> List<Int> {
   turns = all_in_turn(counts)
   var kept = List<Int>(), found = List<Int>()
   for done, record in turns {
-    invariant are_distinct(found) and kept.size + found.size == done
     invariant every each: Int {
       Int(is_in(kept, each)) + Int(is_in(found, each)) == Int(0 <= place(turns, each) < done)
     }
@@ -430,8 +416,6 @@ fn losers_one_by_one(indexes: [read Index], counts: [Int]) -> List<Int> {
       }
     }
 
-    proof lists.joined_places(found, [record])
-    proof lists.joined_places(kept, [record])
     if clashes(indexes, record, kept) { found.push(record) } else { kept.push(record) }
   }
 
@@ -463,7 +447,6 @@ fn halves(counts: [Int]) -> List<Side> {
   turns = all_in_turn(counts)
   var sides = List.filled(counts.size, Side.late)
   for done in 0..turns.size / 2 {
-    invariant sides.size == counts.size
     invariant every record in 0..sides.size {
       sides[record] == if place(turns, record) < done { :early } else { :late }
     }
@@ -486,7 +469,6 @@ fn in_conflict(indexes: [read Index], sides: [Side], side: Side, other_side: Sid
     invariant are_contested(records, indexes[..done], sides, side, other_side)
 
     more = in_conflict_under(index, sides, side, other_side)
-    proof lists.joined_places(records, more)
     prove every a: Int, b: Int {
       clash(indexes[..done + 1], a, b)
         == (clash(indexes[..done], a, b) or index.pairs(a, b) or index.pairs(b, a))
@@ -495,7 +477,6 @@ fn in_conflict(indexes: [read Index], sides: [Side], side: Side, other_side: Sid
     records.append(more)
   }
 
-  prove identical(indexes[..indexes.size], indexes)
   sort_and_dedup(edit records)
   records
 }
@@ -522,9 +503,6 @@ inline fn in_conflict_under(
     index.shards,
     shard => in_conflict_in(shard, index.tuning, sides, side, other_side),
   )
-  prove every number, shard in index.shards {
-    are_paired(parts[number], sides, side, other_side, (a, b) => shard.pairs(a, b))
-  }
 
   records = joined(parts)
   prove every record: Int {
@@ -565,7 +543,6 @@ fn in_conflict_in(
           and own[shard.slot_for(record)])
     }
 
-    proof lists.joined_places(found, [records[slot]])
     if count > 0 and own[slot] { found.push(records[slot]) }
   }
 

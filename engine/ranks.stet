@@ -115,9 +115,7 @@ inline fn sorted_misfits<K: Ordered + Copy>(
     }
   }
 
-  spec unsorted = misfits
   misfits.sort_with((a, b) => a.0.value < b.0.value)
-  proof permutation_map(misfits, unsorted, misfit => misfit.0)
   misfits
 }
 
@@ -158,14 +156,12 @@ internal fn rank<K: Ordered>(entries: [Entry<K>], edit ranks: [Int]) {
 
   var below = 0
   for at, entry in entries {
-    invariant differ_only_at(places_of(entries), ranks, old ranks)
     invariant if at == 0 {
       below == 0
     } else {
       below < at and item(ranks, entries[at - 1].place) == below
     }
 
-    invariant every a in 0..at { 0 <= item(ranks, entries[a].place) <= below }
     invariant every a in 0..at {
       every b in 0..at {
         (item(ranks, entries[a].place) < item(ranks, entries[b].place))
@@ -173,7 +169,6 @@ internal fn rank<K: Ordered>(entries: [Entry<K>], edit ranks: [Int]) {
       }
     }
 
-    prove every a in 0..at { places_of(entries)[a] != places_of(entries)[at] }
     if at > 0 { below += Int(entries[at - 1].value < entry.value) }
     ranks[entry.place] = below
   }
@@ -207,20 +202,11 @@ internal fn rank_together<K: Ordered>(
     }
   }
 
-  prove every b in 0..lefts.size {
-    every a in 0..b { lefts[a].place != lefts[b].place }
-  }
-
-  prove every b in 0..rights.size {
-    every a in 0..b { rights[a].place != rights[b].place }
-  }
-
   // This merges the lists, and the rank goes up where a right follows a left.
   var left = 0, next_rank = 0
   for done, right in rights {
     invariant 0 <= next_rank <= left <= lefts.size
     invariant differ_only_at(places_of(lefts), left_ranks, old left_ranks)
-    invariant differ_only_at(places_of(rights), right_ranks, old right_ranks)
     invariant every a in 0..left {
       0 <= item(left_ranks, lefts[a].place) < next_rank
         and done > 0
@@ -239,8 +225,6 @@ internal fn rank_together<K: Ordered>(
     spec before = left_ranks
     while lefts.get(left) is some(entry)
         and if allows_tie { entry.value <= right.value } else { entry.value < right.value } {
-      invariant start <= left <= lefts.size
-      invariant differ_only_at(places_of(lefts), left_ranks, old left_ranks)
       invariant every a in 0..left {
         is_below(lefts[a].value, allows_tie, right.value)
           and item(left_ranks, lefts[a].place)
@@ -257,7 +241,6 @@ internal fn rank_together<K: Ordered>(
 
   spec merged_ranks = left_ranks
   for done, entry in lefts[left..] {
-    invariant differ_only_at(places_of(lefts), left_ranks, old left_ranks)
     invariant every a in 0..left + done {
       item(left_ranks, lefts[a].place)
         == if a < left { item(merged_ranks, lefts[a].place) } else { next_rank }

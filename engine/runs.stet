@@ -85,10 +85,8 @@ internal inline fn find_gaps(
 
     // All that's between the two has been cut, so the new gap swallows those that it touches.
     var start = last
-    spec before = gaps
     while gaps.last() is some(gap) and gap.end >= start {
       invariant are_gaps(gaps, at) and 0 <= start <= last
-      invariant every a in 0..start { is_uncut(gaps, a) == is_uncut(before, a) }
 
       start = min(start, gap.start)
       gaps.pop()

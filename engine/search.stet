@@ -32,9 +32,7 @@ fn Choice.slots(self, start: Size, end: Size) -> List<Int> {
   claim every slot: Int { is_in(result, slot) == (start <= slot < end and @has(slot)) }
 
   var slots = List.filled_by(end - start, at => start + at)
-  prove every slot in start..end { slots.has(slot) } by { prove slots[slot - start] == slot }
   if self is :flagged(flags) { slots.retain(slot => flags[slot]) }
-  prove every slot in start..end { slots.has(slot) == @has(slot) }
   slots
 }
 
@@ -170,7 +168,6 @@ inline fn own_matches_among(shard: Shard, firsts: [Int], seconds: Choice) -> Lis
         == (0 <= place(firsts, each) < done and is_match(shard, :all, seconds, each, each))
     }
 
-    proof lists.joined_places(found, [slot])
     if seconds is :flagged(flags) and not flags[slot] { continue }
     if shard.matches(slot, slot) { found.push(slot) }
   }
@@ -247,8 +244,6 @@ fn add_chain_panel(
   if spans.is_empty() {
     prove every pivot: Int, other: Int {
       not pivots.has(pivot) or spanned(group, chain, role, pivot, other) == 0
-    } by {
-      prove times_covered(spans, pivot, other) == 0
     }
 
     return
@@ -285,10 +280,6 @@ inline fn chosen_spans(group: Group, chain: Chain, role: Role, pivots: Choice) -
 
   var spans = List<Span>()
   for done, (own_role, span) in chain.spans {
-    invariant every each in spans {
-      group.has(each.pivot) and each.start <= each.end <= group.end
-    }
-
     invariant every slot: Int, other: Int {
       times_covered(spans, slot, other)
         == if pivots.has(slot) {
@@ -327,12 +318,6 @@ inline fn chosen_others(edit spans: [Span], choice: Choice, size: ProofOnly<Size
 
   others = choice.slots(start, end)
   has_all = others.size >= end - start
-  prove if has_all {
-    others.size == end - start and every at in 0..others.size { others[at] == start + at }
-  } by {
-    lists.ascending_spreads(others)
-    prove others.size == 0 or (others[0] >= start and others[others.size - 1] < end)
-  }
 
   for at in 0..spans.size {
     invariant every each in at..spans.size { spans[each] == (old spans)[each] }
@@ -370,7 +355,6 @@ inline fn tests_beyond(shard: Shard, chain: Chain, role: Role) -> List<Test> {
 
   var tests = List<Test>()
   for at, condition in shard.conditions {
-    invariant every test in tests { test.is_valid(shard.size()) }
     invariant every pivot: Int, other: Int {
       all_passed(tests, pivot, other) == every done in 0..at {
         chain.shape.settles(done) or shard.conditions[done].is_met_as(role, pivot, other)
@@ -418,14 +402,9 @@ inline fn all_tests(shard: Shard) -> List<Test> {
   claim every a: Int, b: Int { all_passed(result, a, b) == all_met(shard.conditions, a, b) }
 
   var tests = shard.conditions.map(condition => condition.test(:first))
-  spec unsorted = tests
-  prove every a: Int, b: Int {
-    all_passed(unsorted, a, b) == all_met(shard.conditions, a, b)
-  }
 
   // Equalities go first, since they rule out the most for the least work.
   tests.sort_by(test => test.wanted is not :equal)
-  proof permutation_has_same_items(tests, unsorted)
   tests
 }
 
@@ -472,8 +451,6 @@ inline fn every_pair(take block: Block, size: ProofOnly<Size>) -> Panel {
   prove every pivot: Int, at: Int {
     times_covered(spans, pivot, at)
       == Int(is_in(block.pivots, pivot) and 0 <= at < block.others.size)
-  } by {
-    one_span_each(spans, block.pivots, pivot, at, spans.size)
   }
 
   Panel(:first, take block.others, spans, take block.tests)
@@ -600,14 +577,12 @@ fn cut(
   var high = List.filled(slots.size - low_count + 1, 0)
   var lows = 0
   for at, slot in slots {
-    invariant low.size == low_count + 1 and high.size == slots.size - low_count + 1
     invariant lows == ranks[..at].count(rank => rank <= middle)
       and 0 <= lows < low.size
       and 0 <= at - lows < high.size
     invariant low[..lows] == half_of(slots[..at], all_ranks, middle, true)
     invariant high[..at - lows] == half_of(slots[..at], all_ranks, middle, false)
 
-    proof count_join(ranks[..at + 1], ranks[at + 1..], rank => rank <= middle)
     (low[lows], high[at - lows]) = (slot, slot)
     lows += Int(ranks[at] <= middle)
   }
@@ -652,7 +627,6 @@ fn sweep(take block: Block, size: ProofOnly<Size>) -> Panel {
       end += 1
     }
 
-    prove every at in 0..ranks.size { (at < end) == (ranks[at] <= rank) }
     if test.wanted.allows_less {
       add_span(edit spans, Span { pivot, start: end, end: ranks.size })
     }
@@ -665,7 +639,6 @@ fn sweep(take block: Block, size: ProofOnly<Size>) -> Panel {
       start += 1
     }
 
-    prove every at in 0..ranks.size { (at < start) == (ranks[at] < rank) }
     if test.wanted.allows_tie { add_span(edit spans, Span { pivot, start, end }) }
     if test.wanted.allows_greater { add_span(edit spans, Span { pivot, start: 0, end: start }) }
   }

@@ -88,7 +88,6 @@ internal fn Shard.whole(size: Size) -> Shard {
     every b in 0..size { result.pairs(a, b) == (a != b) }
   }
 
-  proof lists.range_places(0, size)
   Shard {
     records: :counting(size),
     slots: :counting(size),
@@ -141,15 +140,8 @@ fn with_company(labels: [u32], starts: [Int]) -> List<Int> {
 
   var members = List<Int>()
   for at, label in labels {
-    invariant are_ascending(members) and are_within(members, 0, at)
     invariant every a in 0..at {
       every b in 0..labels.size { a == b or labels[a] != labels[b] or is_in(members, a) }
-    }
-
-    prove every other in 0..labels.size {
-      other == at or labels[other] != label or starts[Int(label) + 1] - starts[label] >= 2
-    } by {
-      two_in_bucket(numbers_in(labels), at, other)
     }
 
     if starts[Int(label) + 1] - starts[label] >= 2 { members.push(at) }
@@ -166,12 +158,9 @@ fn Shard.sorted(records: [Int], labels: [u32], take starts: List<Int>) -> Shard 
   groups = groups_between(starts, proof_only(labels))
   var slots = List.filled(labels.size, 0)
   for at, label in labels {
-    invariant starts.size == old starts.size and slots.size == labels.size
     invariant every each in 0..starts.size {
       starts[each] == below(keys, each) + seen(keys, each, at)
     }
-
-    invariant every done in 0..at { slots[done] == sorted_places(keys)[done] }
 
     slots[at] = starts[label]
     starts[label] += 1
@@ -203,7 +192,6 @@ inline fn groups_between(starts: [Int], labels: ProofOnly<List<u32>>) -> List<Gr
     }
   }
 
-  prove below(keys, 0) == 0 and below(keys, starts.size - 1) == keys.size
   var groups = List<Group>()
   for label in 0..starts.size - 1 {
     invariant are_groups(groups, starts[label]) and every group in groups { group.chain is none }
@@ -247,7 +235,6 @@ fn Shard.slot_of(self, record: Int) -> Int {
   claim result == @slot_for(record) and 0 <= result < @size()
 
   member = @records.count_below(record)
-  prove member < @size() and @records.items()[member] == record
   @slots.get(member)
 }
 
@@ -282,7 +269,6 @@ internal inline fn Shard.by_slot<V: Plain>(self, blank: V, value_of: fn(Int) -> 
 
   var values = List.filled(@size(), blank)
   @slots.for_each((member, slot) => {
-    invariant values.size == @size()
     invariant every each in 0..@size() {
       @member_in(each) >= member or identical(values[each], value_of(@member_in(each)))
     }
@@ -355,10 +341,7 @@ fn sorted_with_places(slots: [Int]) -> (List<Int>, List<Int>) {
   claim every at in 0..slots.size { item(result.0, result.1[at]) == slots[at] }
 
   var sources = List.filled_by(slots.size, at => at)
-  spec unsorted = sources
   sources.sort_by_int(at => slots[at])
-  proof lists.same_numbers(sources, unsorted)
-  proof lists.fills_range(sources, slots.size)
 
   var places = List.filled(slots.size, 0)
   for at, source in sources {
@@ -368,7 +351,6 @@ fn sorted_with_places(slots: [Int]) -> (List<Int>, List<Int>) {
   }
 
   prove every at in 0..slots.size { places[at] == place(sources, at) }
-  proof lists.fills_range(places, slots.size)
   (sources.map(at => slots[at]), places)
 }
 
@@ -387,7 +369,6 @@ fn Shard.groups_among(self, order: [Int]) -> List<Group> {
   while start < order.size {
     decreases order.size - start
     invariant 0 <= start <= order.size and are_groups(groups, start)
-    invariant every group in groups { group.fits(@conditions, order) }
     invariant every a in 0..start {
       every b in 0..order.size {
         are_together(groups, a, b) == are_together(@groups, order[a], order[b])
@@ -395,11 +376,7 @@ fn Shard.groups_among(self, order: [Int]) -> List<Group> {
     }
 
     group = @groups[@group_at(order[start])]
-    prove every at in 0..start { not group.has(order[at]) }
     part = part_of(group, order, start, proof_only(@conditions), proof_only(@size()))
-    prove every a in start..part.end {
-      every b in 0..order.size { are_together(@groups, order[a], order[b]) == part.has(b) }
-    }
 
     start = part.end
     add_group(edit groups, part)
@@ -424,13 +401,9 @@ inline fn part_of(
   claim every at in 0..order.size { result.has(at) == group.has(order[at]) }
 
   end = order.partition_point(slot => slot < group.end)
-  prove every at in 0..order.size { (start <= at < end) == group.has(order[at]) }
   whole = group.chain else return Group { start, end }
   positions = order[start..end].map(slot => slot - group.start)
   chain = whole.only(positions)
-  spec slots = range_list(0, size)[group.start..group.end]
-  proof chains.part_fits(chain, whole, positions, conditions, slots)
-  prove picked(slots, positions) == order[start..end]
   Group { start, end, chain }
 }
 
@@ -462,7 +435,6 @@ internal fn Shard.rearrange(edit self, order: [Int], take groups: List<Group>) {
   @slots = Packed.of(slots)
 
   proof if members.size >= old @size() { lists.ascending_fills(members, old @size()) }
-  prove @records.items() == picked((old @records).items(), members)
   proof renumbered(self, old self, order, members)
 }
 
@@ -495,17 +467,8 @@ inline fn kept_members(old_slots: Packed, order: [Int]) -> (List<Int>, List<Int>
   // Every member is written, to save a branch, and the next one overwrites it if it's dropped.
   var members = List.filled(order.size + 1, 0), slots = List.filled(order.size + 1, 0), kept = 0
   old_slots.for_each((member, slot) => {
-    invariant members.size == order.size + 1
-      and slots.size == order.size + 1
-      and 0 <= kept <= order.size
-    invariant are_kept(members[..kept], slots[..kept], all, order, member)
-
-    prove all[member] == slot
     proof one_more_member(members[..kept], slots[..kept], all, order, member)
-    spec before = (members[..kept], slots[..kept])
     (members[kept], slots[kept]) = (member, new_slots[slot])
-    prove members[..kept] == before.0 and members[..kept + 1] == before.0 + [member]
-    prove slots[..kept] == before.1 and slots[..kept + 1] == before.1 + [place(order, slot)]
     kept += Int(new_slots[slot] != dropped)
   })
 

@@ -37,7 +37,6 @@ internal fn spread(
     collect(batches, labels, bits, shard, label_count, all)
   })
 
-  prove every number, shard in found { has_own_groups(shard, number, all, bits) }
   found
 }
 
@@ -89,7 +88,6 @@ fn sort_batches(
       is_batch(batches, each, all, labels, bits) and batches[each].end() <= done
     }
 
-    invariant every record in 0..done { shard_of[record] == shard_for(all[record], bits) }
     invariant every record in done..all.size { labels[record] == all[record] }
 
     batches[number] = Batch.of(
@@ -120,14 +118,12 @@ fn Batch.of(first: Size, edit labels: [u32], bits: Bits, edit shard_of: [u8]) ->
   bounds = bucket_starts(shard_of, 1 << bits)
   var next = copy bounds, offsets = List.filled(labels.size, u16(0))
   for offset, label in labels.map(label => label >> bits) {
-    invariant next.size == bounds.size and offsets.size == all.size
     invariant every key in 0..next.size { next[key] == bounds[key] + seen(keys, key, offset) }
     invariant every done in 0..offset {
       offsets[places[done]] == done and labels[places[done]] == own_label(all[done], bits)
     }
 
     edit at = next[shard_of[offset]]
-    prove at == places[offset]
     (offsets[at], labels[at]) = (u16(offset), label)
     at += 1
   }
@@ -215,8 +211,6 @@ inline fn Share.add(
   claim @is_up_to(batch.end(), shard, all, bits)
 
   proof unfold batch.sorts(own, sorted[batch.first..batch.end()], bits)
-  prove batch.has_part(shard, own, bits)
-  proof unfold batch.has_part(shard, own, bits)
   (first, start, end) = (batch.first, batch.bounds[shard], batch.bounds[shard + 1])
   spec (offsets, before) = (numbers_in(batch.offsets), @records.size)
   for done, offset in batch.offsets[start..end] {

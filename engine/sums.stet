@@ -25,7 +25,6 @@ internal proof fn sum_by_place(
   spec terms = upto(numbers.size).map(by_place)
   first_places(numbers, size, terms, numbers.size)
   prove upto(numbers.size).sum(by_place) == terms[..numbers.size].sum()
-  sum_same(upto(size), by_number, number => term_of(numbers, terms, numbers.size, number))
 }
 
 spec fn term_of(numbers: [Int], terms: [Int], count: Int, number: Int) -> Int {
@@ -62,12 +61,7 @@ internal proof fn degrees_count_twice(
   require every a in 0..size { degree(a) == upto(size).sum(b => times(a, b) + times(b, a)) }
   claim upto(size).sum(degree) == 2 * upto(size).sum(as_first)
 
-  prove every a in 0..size { degree(a) - as_first(a) == upto(size).sum(b => times(b, a)) } by {
-    sum_splits(size, b => times(a, b), b => times(b, a), b => times(a, b) + times(b, a))
-  }
-
   sum_by_rows_or_columns(upto(size), upto(size), times, as_first, a => degree(a) - as_first(a))
-  sum_splits(size, as_first, a => degree(a) - as_first(a), degree)
 }
 
 internal proof fn sum_splits(

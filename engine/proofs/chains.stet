@@ -40,20 +40,6 @@ spec fn span_the_same(spans: [(Role, Span)], whole: [(Role, Span)], positions: [
   }
 }
 
-proof fn cut_spans_fit(
-  spans: [(Role, Span)],
-  whole: Chain,
-  sources: [Int],
-  positions: [Int],
-  size: Int,
-  count: Int,
-) {
-  require are_cut_from(spans, whole.spans, sources, positions)
-  require lists.counts_below(size, positions, whole.size)
-  require are_spans(whole.spans, whole.size, whole.size, count)
-  claim are_spans(spans, size, size, positions.size)
-}
-
 // A chain fits any slots that meet its shape's conditions as its own did.
 internal proof fn still_fits(
   chain: Chain,
@@ -75,13 +61,6 @@ internal proof fn still_fits(
   }
 
   claim chain.fits(new_conditions, new_slots)
-
-  prove every a in 0..slots.size {
-    every b in 0..slots.size {
-      chain.shape.is_met(new_conditions, new_slots[a], new_slots[b])
-        == chain.shape.is_met(conditions, slots[a], slots[b])
-    }
-  }
 }
 
 internal proof fn part_fits(
@@ -103,13 +82,6 @@ proof fn chain_has_no_match(shape: Shape, conditions: [Condition], slots: [Int])
       a == b
         or not (shape.is_met(conditions, slots[a], slots[b])
           or all_met(conditions, slots[a], slots[b]))
-    }
-  }
-
-  prove every b in 0..slots.size {
-    every a in 0..b {
-      not shape.is_met(conditions, slots[a], slots[b])
-        and not shape.is_met(conditions, slots[b], slots[a])
     }
   }
 }
@@ -166,7 +138,6 @@ proof fn laid_out_fits(
   spec slots = picked(found.chain, positions) + found.strays
   claim chain.fits(conditions, slots)
 
-  prove are_spans(chain.spans, chain.size, chain.size, slots.size)
   prove every role: Role, pivot: Int, other: Int {
     if chain.size <= pivot < slots.size and 0 <= other < chain.size {
       times_spanned(chain.spans, role, pivot, other)
@@ -176,16 +147,10 @@ proof fn laid_out_fits(
     spanned_alike(chain.spans, whole, role, pivot, other, pivot - chain.size, positions[other])
   }
 
-  prove every role: Role, pivot: Int, other: Int {
-    if pivot < chain.size { times_spanned(chain.spans, role, pivot, other) == 0 }
-  }
-
   prove every a in 0..chain.size {
     every b in 0..chain.size {
       a == b or not chain.shape.is_met(conditions, slots[a], slots[b])
     }
-  } by {
-    chain_has_no_match(found.shape, conditions, found.chain)
   }
 }
 
@@ -204,9 +169,7 @@ proof fn laid_out_keeps_matches(
   claim keeps_matches(conditions, slots, kept)
 
   spec sources = positions + range_list(chain.size, slots.size)
-  prove are_ascending(sources) and are_within(sources, 0, slots.size)
   prove kept == picked(slots, sources)
-  lists.picks_distinct(slots, sources)
   prove every role: Role, pivot: Int, other: Int {
     if 0 <= pivot < strays.size
         and 0 <= other < chain.size
@@ -216,20 +179,6 @@ proof fn laid_out_keeps_matches(
   } by {
     prove times_spanned(whole, role, pivot, other) > 0
     prove is_in(positions, other)
-    prove kept[place(positions, other)] == chain[other]
-  }
-
-  prove every at in 0..strays.size { is_in(kept, strays[at]) } by {
-    prove kept[positions.size + at] == strays[at]
-  }
-
-  prove every stray in strays {
-    every other in chain {
-      (found.shape.is_met_as(conditions, :first, stray, other)
-          or not all_met(conditions, stray, other))
-        and (found.shape.is_met_as(conditions, :second, stray, other)
-          or not all_met(conditions, other, stray))
-    }
   }
 
   chain_has_no_match(found.shape, conditions, chain)

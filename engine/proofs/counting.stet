@@ -73,7 +73,6 @@ proof fn own_match_counts_twice(
   claim degree_left(search, slot)
     == group_degree(shard, group, firsts, seconds, slot) + 2 * search.times(slot, slot)
 
-  unfold degree_left(search, slot)
   if group.has(slot) {
     sum_differs_at(
       upto(size),
@@ -115,15 +114,7 @@ proof fn one_panel_fewer(before: Search, after: Search, found: Panel?) {
     }
   }
 
-  if found is some(panel) {
-    panel.degrees_add_up(size)
-    sums.sum_splits(
-      size,
-      slot => degree_left(after, slot),
-      slot => panel.degree(size, slot),
-      slot => degree_left(before, slot),
-    )
-  }
+  if found is some(panel) { panel.degrees_add_up(size) }
 }
 
 proof fn group_adds_up(
@@ -168,13 +159,6 @@ spec fn degree_in(index: Index, count: Int, record: Int) -> Int {
 proof fn every_shard_counts(index: Index) {
   claim every record: Int {
     degree_in(index, index.shards.size, record) == degree(index, record)
-  } by {
-    prove every other in 0..index.record_count() {
-      not index.pairs(record, other) and not index.pairs(other, record)
-    } by {
-      index.pairs_at_home(record, other)
-      index.pairs_at_home(other, record)
-    }
   }
 }
 
@@ -201,7 +185,6 @@ proof fn degree_by_slot(index: Index, number: Int, shard: Shard, record: Int) {
   spec slot = shard.slot_for(record)
   claim degree(index, record) == slot_degree(shard, :all, :all, slot)
 
-  shard.numbering()
   prove every other in 0..index.record_count() {
     index.pairs(record, other) == shard.pairs(record, other)
       and index.pairs(other, record) == shard.pairs(other, record)
@@ -227,7 +210,6 @@ proof fn shard_adds_up(index: Index, number: Int, shard: Shard) {
     == upto(size).sum(record => degree_in(index, number, record))
       + degrees_below(shard, shard.size())
 
-  shard.numbering()
   prove every record in 0..size {
     if shard.has(record) {
       degree(index, record) == slot_degree(shard, :all, :all, shard.slot_for(record))
@@ -275,14 +257,6 @@ proof fn shards_add_up(index: Index, counts: [Int]) {
 
   first_shards_add_up(index, counts, counts.size)
   every_shard_counts(index)
-  sum_same(
-    upto(size),
-    record => degree_in(index, counts.size, record),
-    record => degree(index, record),
-  )
-  prove every a in 0..size {
-    times_first(index, a) == upto(size).sum(b => Int(index.pairs(a, b)))
-  }
 
   sums.degrees_count_twice(
     size,

@@ -29,25 +29,7 @@ proof fn next_record(index: Index, record: Int) {
       and (not shard.has(record)
         or members_below(shard, record) == place(shard.records.items(), record))
       and shard.has(record) == (home(index.shards, record) == number)
-  } by {
-    next_number(
-      shard.records.items(),
-      record,
-      members_below(shard, record),
-      members_below(shard, record + 1),
-    )
   }
-}
-
-proof fn next_number(numbers: [Int], number: Int, count: Int, next_count: Int) {
-  require are_ascending(numbers),
-    counts_below(count, numbers, number),
-    counts_below(next_count, numbers, number + 1)
-  claim next_count == count + Int(is_in(numbers, number))
-  claim not is_in(numbers, number) or count == place(numbers, number)
-
-  prove count >= next_count or numbers[count] == number
-  prove count + 1 >= numbers.size or numbers[count + 1] > numbers[count]
 }
 
 // Whether each shard has a value for each of its records below `end`.
@@ -126,11 +108,6 @@ spec fn are_narrowed<V: Exact>(
     }
 }
 
-spec fn are_left<V: Exact>(values: [List<V>], all: [List<V>], start: Int) -> Bool {
-  values.size == all.size
-    and every at in 0..all.size { at < start or identical(values[at], all[at]) }
-}
-
 proof fn shard_by_shard<V: Exact>(
   index: Index,
   earlier: Index,
@@ -143,10 +120,8 @@ proof fn shard_by_shard<V: Exact>(
   claim index.narrows_by(earlier, firsts, seconds, passes)
 
   prove every a: Int, b: Int { earlier.pairs(a, b) or not index.pairs(a, b) } by {
-    index.pairs_at_home(a, b)
     number = home(index.shards, a)
     prove earlier.shards[number].has(a) and earlier.shards[number].has(b)
-    prove earlier.shards[number].pairs(a, b)
   }
 
   prove every a: Int, b: Int {
@@ -198,13 +173,6 @@ proof fn homes_are_counted(shards: [Shard], size: Int, count: Int) {
     homes_are_counted(shards, size, count - 1)
     records = shards[count - 1].records.items()
     lists.members_count(records, size)
-    prove every record in 0..size {
-      is_in(records, record) == (home(shards, record) == count - 1)
-    }
-
-    prove range_list(0, size).count(record => home(shards, record) < count)
-      == range_list(0, size).count(record => home(shards, record) < count - 1)
-        + range_list(0, size).count(record => is_in(records, record))
   }
 }
 
@@ -247,13 +215,6 @@ proof fn parts_are_shards(
   claim every a in 0..records.size {
     every b in 0..records.size {
       (any part in parts { part.pairs(a, b) }) == index.pairs(records[a], records[b])
-    }
-  } by {
-    index.pairs_at_home(records[a], records[b])
-    if index.pairs(records[a], records[b]) {
-      number = home(index.shards, records[a])
-      prove is_in(places[number], a) and is_in(places[number], b)
-      prove parts[place(used, number)].pairs(a, b)
     }
   }
 

@@ -23,16 +23,6 @@ proof fn found_once(records: [Int], start: Int, end: Int, record: Int, at: Int) 
   if start < end { found_once(records, start, end - 1, record, at) }
 }
 
-proof fn found_alike(records: [Int], others: [Int], start: Int, end: Int) {
-  require start <= end, every at in start..end { item(records, at) == item(others, at) }
-  decreases end - start
-  claim every record: Int {
-    times_between(records, start, end, record) == times_between(others, start, end, record)
-  }
-
-  if start < end { found_alike(records, others, start, end - 1) }
-}
-
 spec fn Walk.shards_left(self) -> Int { max(@index.shards.size - @shard, 0) }
 
 spec fn Walk.groups_left(self) -> Int {

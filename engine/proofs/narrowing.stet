@@ -31,9 +31,6 @@ proof fn same_groups(groups: [Group], order: [Int]) {
   }
 
   grouping.shuffling_keeps_groups(groups, order)
-  prove every group in groups {
-    every a in 0..order.size { group.has(place(order, a)) == group.has(a) }
-  }
 }
 
 // Whether there's an entry for each of a group's slots, in order of their values.
@@ -67,8 +64,6 @@ proof fn sorting_keeps_entries<K: Ordered>(
   require every entry in entries { group.has(entry.place) }
   claim are_entries(sorted, group) and have_values(sorted, values, members)
 
-  permutation_has_same_items(sorted, entries)
-  permutation_distinct(sorted, entries, entry => entry.place)
   pigeonhole_in_range(places_of(sorted), slot => slot, group.start, group.end)
 }
 
@@ -121,7 +116,6 @@ proof fn goal_is_met<K: Ordered>(goal: Goal<K>, shard: Shard, condition: Conditi
       }
     }
   } by {
-    prove are_together(shard.groups, shard.slots.at(a), shard.slots.at(b))
     prove condition.is_met(shard.slots.at(a), shard.slots.at(b))
       == goal.holds(shard.slots.at(a), shard.slots.at(b))
   }
@@ -195,21 +189,13 @@ spec fn own_count(group: Group, slots: [Int], end: Int) -> Int {
   }
 }
 
-proof fn own_count_is(group: Group, slots: [Int], end: Int) {
-  require 0 <= end <= slots.size
-  claim own_count(group, slots, end) == slots[..end].count(slot => group.has(slot))
-}
-
 proof fn all_own(group: Group, slots: [Int]) {
   require is_shuffle(slots, slots.size), group.start <= group.end <= slots.size
   claim slots.count(slot => group.has(slot)) == group.end - group.start
 
   spec own = slots.filter(slot => group.has(slot))
-  prove slots.all_distinct(slot => slot)
   pigeonhole_in_range(own, slot => slot, group.start, group.end)
-  prove every slot in group.start..group.end { own.has(slot) } by {
-    prove slots[place(slots, slot)] == slot
-  }
+  prove every slot in group.start..group.end { own.has(slot) }
 
   pigeonhole(range_list(group.start, group.end), slot => slot, own)
 }
@@ -220,8 +206,6 @@ proof fn has_room(group: Group, end: Int, order: [Int], slots: [Int], done: Int)
   claim end < group.end
 
   all_own(group, slots)
-  own_count_is(group, slots, done + 1)
-  count_join(slots[..done + 1], slots[done + 1..], slot => group.has(slot))
 }
 
 proof fn is_full(group: Group, end: Int, order: [Int], slots: [Int]) {
@@ -229,7 +213,6 @@ proof fn is_full(group: Group, end: Int, order: [Int], slots: [Int]) {
   claim end == group.end
 
   all_own(group, slots)
-  own_count_is(group, slots, slots.size)
 }
 
 proof fn one_more_condition(shard: Shard, earlier: Shard, added: Condition) {
@@ -240,14 +223,6 @@ proof fn one_more_condition(shard: Shard, earlier: Shard, added: Condition) {
   claim shard.has_chains()
   claim every a: Int, b: Int {
     all_met(shard.conditions, a, b) == (all_met(earlier.conditions, a, b) and added.is_met(a, b))
-  }
-
-  spec all = range_list(0, shard.size())
-  prove every group in shard.groups { group.fits(shard.conditions, all) } by {
-    if group.chain is some(chain) {
-      slots = all[group.start..group.end]
-      chains.still_fits(chain, earlier.conditions, slots, shard.conditions, slots)
-    }
   }
 }
 
@@ -282,11 +257,6 @@ proof fn unshuffling_keeps_matches(conditions: [Condition], group: Group, order:
 
   pigeonhole_in_range(order[group.start..group.end], slot => slot, group.start, group.end)
   lists.range_places(group.start, group.end)
-}
-
-proof fn keeping_twice(conditions: [Condition], slots: [Int], some_slots: [Int], kept: [Int]) {
-  require keeps_matches(conditions, slots, some_slots), keeps_matches(conditions, some_slots, kept)
-  claim keeps_matches(conditions, slots, kept)
 }
 
 proof fn one_more_group(
@@ -324,30 +294,12 @@ proof fn one_more_group(
       == are_linked(conditions, groups[..done + 1], order, a, b)
   }
 
-  lists.slice_places(order, group.start, group.end)
-  prove are_distinct(added) and every slot in added { group.has(place(order, slot)) }
-  lists.joined_places(kept, added)
-  prove are_distinct(all)
-  prove all[part.start..part.end] == added
-  prove every each in kept_groups { each.fits(conditions, all) } by {
-    prove all[each.start..each.end] == kept[each.start..each.end]
-  }
-
   prove every a: Int, b: Int {
     are_linked(conditions, all_groups, all, a, b)
       == are_linked(conditions, groups[..done + 1], order, a, b)
   } by {
-    prove are_linked(conditions, kept_groups, kept, a, b)
-      == are_linked(conditions, groups[..done], order, a, b)
     prove are_together(all_groups, place(all, a), place(all, b))
       == (are_together(kept_groups, place(kept, a), place(kept, b))
         or (is_in(added, a) and is_in(added, b)))
-    prove are_together(groups[..done + 1], place(order, a), place(order, b))
-      == (are_together(groups[..done], place(order, a), place(order, b))
-        or (group.has(place(order, a)) and group.has(place(order, b))))
-    prove if a != b and all_met(conditions, a, b) {
-      (is_in(added, a) and is_in(added, b))
-        == (group.has(place(order, a)) and group.has(place(order, b)))
-    }
   }
 }

@@ -98,9 +98,7 @@ proof fn span_adds_up(panel: Panel, size: Int, span: Span, pivot: Int) {
     at => panel.gives(span, pivot, at),
     other => panel.gives(span, pivot, place(panel.others, other)),
   )
-  range_list_join(0, span.start, span.end)
   range_list_join(0, span.end, panel.others.size)
-  prove range_list(0, span.start).sum(at => panel.gives(span, pivot, at)) == 0
   prove range_list(span.end, panel.others.size).sum(at => panel.gives(span, pivot, at)) == 0
   prove range_list(span.start, span.end).sum(at => panel.gives(span, pivot, at))
     == if span.pivot == pivot { panel.matches_in(span) } else { 0 }

@@ -39,8 +39,6 @@ proof fn same_losers(indexes: [read Index], counts: [Int], found: [Int], others:
     is_subset(found, others),
     is_subset(others, found)
   claim are_losers(indexes, counts, found)
-
-  prove every record in 0..counts.size { is_in(found, record) == is_in(others, record) }
 }
 
 // Whether all the early records can be kept, and each that's been dropped and found loses to one.
@@ -98,11 +96,6 @@ proof fn sides_join(
 
   require sides.size <= 1 << 48
   claim are_losers(indexes, counts, found + late)
-
-  lists.joined_places(found, late)
-  prove every a in 0..sides.size {
-    is_in(found + late, a) == (is_in(found, a) or is_in(late, a))
-  }
 }
 
 spec fn are_contested(
@@ -196,22 +189,6 @@ proof fn shards_pair_up(
   }
 
   claim are_paired(records, sides, side, other_side, (a, b) => index.pairs(a, b))
-
-  prove every a in 0..sides.size {
-    every b in 0..sides.size {
-      if sides[a] == side and sides[b] == other_side and (index.pairs(a, b) or index.pairs(b, a)) {
-        is_in(records, a)
-      }
-    }
-  } by {
-    index.pairs_at_home(a, b)
-    index.pairs_at_home(b, a)
-    prove is_in(parts[indexing.home(index.shards, a)], a)
-  }
-
-  prove every shard in index.shards {
-    every a: Int, b: Int { not shard.pairs(a, b) or index.pairs(a, b) }
-  }
 }
 
 spec fn are_linked(shard: Shard, a: Int, b: Int) -> Bool {
@@ -223,12 +200,6 @@ proof fn degree_is_positive(shard: Shard, firsts: Choice, seconds: Choice) {
     (slot_degree(shard, firsts, seconds, a) > 0) == any b in 0..shard.size() {
       is_wanted(shard, firsts, seconds, a, b) or is_wanted(shard, firsts, seconds, b, a)
     }
-  } by {
-    sums.sum_is_positive(
-      shard.size(),
-      b => Int(is_wanted(shard, firsts, seconds, a, b))
-        + Int(is_wanted(shard, firsts, seconds, b, a)),
-    )
   }
 }
 

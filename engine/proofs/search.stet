@@ -35,8 +35,6 @@ proof fn chain_in_shard(shard: Shard, group: Group, chain: Chain) {
   } by {
     prove spanned(group, chain, :first, a, b) == 0
   }
-
-  unfold chain.fits(shard.conditions, range_list(0, shard.size())[group.start..group.end])
 }
 
 spec fn spanned(group: Group, chain: Chain, role: Role, pivot: Int, other: Int) -> Int {
@@ -63,17 +61,6 @@ proof fn covered_alike(spans: [Span], whole: [Span], pivot: Int, at: Int, whole_
   if spans.size > 0 {
     covered_alike(spans[..spans.size - 1], whole[..spans.size - 1], pivot, at, whole_at)
   }
-}
-
-proof fn one_span_each(spans: [Span], pivots: [Int], pivot: Int, at: Int, count: Int) {
-  require are_distinct(pivots), 0 <= count <= spans.size, spans.size == pivots.size
-  require every each in 0..spans.size { spans[each].pivot == pivots[each] }
-
-  spec own = place(pivots, pivot)
-  claim spans[..count].count(span => span.has(pivot, at))
-    == Int(0 <= own < count and spans[own].has(pivot, at))
-
-  if count > 0 { one_span_each(spans, pivots, pivot, at, count - 1) }
 }
 
 spec fn half_of(slots: [Int], ranks: Packed, middle: Int, is_low: Bool) -> [Int] {

@@ -27,15 +27,6 @@ spec fn has_all_repeats(members: [Int], labels: [u32]) -> Bool {
   }
 }
 
-proof fn two_in_bucket(keys: [Int], a: Int, b: Int) {
-  require 0 <= a < keys.size, 0 <= b < keys.size, a != b, keys[a] == keys[b]
-  claim below(keys, keys[a] + 1) - below(keys, keys[a]) >= 2
-
-  buckets.sort_is_stable(keys)
-  buckets.bucket_size(keys, keys[a])
-  prove sorted_places(keys)[a] != sorted_places(keys)[b]
-}
-
 proof fn loners_are_no_loss(
   shard: Shard,
   records: [Int],
@@ -53,18 +44,7 @@ proof fn loners_are_no_loss(
   require shard.is_grouped(kept_records, kept_labels)
   claim shard.is_grouped(records, labels)
 
-  prove is_subset(shard.records.items(), kept_records)
   prove every at in 0..records.size { is_in(members, at) or not shard.has(records[at]) }
-  prove every a in 0..records.size {
-    every b in 0..records.size {
-      shard.pairs(records[a], records[b]) == (a != b and labels[a] == labels[b])
-    }
-  } by {
-    if is_in(members, a) and is_in(members, b) {
-      prove shard.pairs(kept_records[place(members, a)], kept_records[place(members, b)])
-        == (a != b and labels[a] == labels[b])
-    }
-  }
 }
 
 // A shard whose ranks were picked from others has the matches and the chains that those had.
@@ -75,19 +55,6 @@ internal proof fn picking_keeps_matches(shard: Shard, conditions: [Condition], o
   claim every a in 0..order.size {
     every b in 0..order.size {
       all_met(shard.conditions, a, b) == all_met(conditions, order[a], order[b])
-    }
-  }
-
-  spec slots = range_list(0, order.size)
-  prove every group in shard.groups { group.fits(shard.conditions, slots) } by {
-    if group.chain is some(chain) {
-      chains.still_fits(
-        chain,
-        conditions,
-        order[group.start..group.end],
-        shard.conditions,
-        slots[group.start..group.end],
-      )
     }
   }
 }
@@ -112,8 +79,6 @@ proof fn kept_slots_differ(members: [Int], slots: [Int], old_slots: [Int], order
     are_kept(members, slots, old_slots, order, end)
   claim are_distinct(slots) and are_within(slots, 0, order.size) and slots.size <= order.size
 
-  prove are_distinct(slots)
-
   pigeonhole_in_range(slots, slot => slot, 0, order.size)
 }
 
@@ -136,10 +101,6 @@ proof fn one_more_member(
   }
 
   if slot >= 0 {
-    prove every each in 0..=member {
-      is_in(members + [member], each) == (is_in(members, each) or each == member)
-    }
-
     kept_slots_differ(members + [member], slots + [slot], old_slots, order, member + 1)
   }
 }
@@ -157,15 +118,12 @@ proof fn renumbered(shard: Shard, earlier: Shard, order: [Int], members: [Int]) 
     shard.slot_for(record) == place(order, earlier.slot_for(record))
   }
 
-  unfold are_kept(members, slots, earlier.slots.items(), order, earlier.size())
   kept_slots_differ(members, slots, earlier.slots.items(), order, earlier.size())
   prove every at in 0..order.size { slots.has(at) } by {
     prove is_in(members, earlier.member_in(order[at]))
-    prove slots[place(members, earlier.member_in(order[at]))] == at
   }
 
   pigeonhole(range_list(0, order.size), at => at, slots)
-  lists.fills_range(slots, order.size)
   prove are_records(records)
   prove every member in 0..old_records.size {
     place(records, old_records[member]) == place(members, member)

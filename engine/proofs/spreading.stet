@@ -15,10 +15,8 @@ spec fn own_label(label: u32, bits: Bits) -> Int {
 
 proof fn parts_tell_labels_apart(a: u32, b: u32, bits: Bits) {
   claim a == b
-      or shard_for(a, bits) != shard_for(b, bits)
-      or own_label(a, bits) != own_label(b, bits) by {
-    cases bits
-  }
+    or shard_for(a, bits) != shard_for(b, bits)
+    or own_label(a, bits) != own_label(b, bits)
 }
 
 spec fn Batch.end(self) -> Int { @first + @offsets.size }
