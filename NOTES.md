@@ -6,6 +6,10 @@
   (a, b) and (b, a).
 - **How small is a small set of suspects?** Finding the very smallest is NP-hard. Here it means that
   no suspect could be put back.
+- **Should rules over different lists of one size be refused?** Here they're joined by position, which
+  suits two columns of one table, but lets a reordered copy through. Stet can't ask whether two slices
+  are the same one. Comparing them would need `T: Equal`, which stops some callers compiling, and would
+  read every field again. A `proved require` would have every importer prove the whole package.
 
 ## Rules that must always hold
 1. I get exactly the violations that comparing every pair would find, each once, even if values tie.
@@ -16,6 +20,9 @@
    least as many violations as that record.
 6. Counting violations and picking suspects don't take a step for each pair, even if nearly every
    pair is a violation.
+7. Every call ends, and none panics on a valid list of less than billions of records.
+8. Importing the package doesn't make me prove it. So no `pub` function has a `proved require`, and
+   the `must` lines stay in proved.stet.
 
 ## Other rules
 - Of two conflicting records that are in as many violations, the earlier in the list is kept if it

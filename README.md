@@ -90,23 +90,43 @@ For half a million random records in one group, with two inequalities, counting 
 suspects 0.6 s. With three, they took 0.6 s and 2 s.
 
 ## What's proved
-Little is, since the package was tuned. For every call that returns, `forbids` is false for a record
-and itself, and `conflict_counts` has one count for each record.
-
-These are stated as claims, but only tested:
+These are proved of the code that you import, for lists of any length:
 - A pair is a violation exactly if its records are different ones and their fields meet every
-  condition, ties included.
+  condition, ties included. `forbids` says just that.
 - The iterator gives each violation once, and nothing else. No record is paired with itself.
 - `count` and `conflict_counts` are exact.
 - Removing the suspects leaves no violation.
-- Each suspect conflicts with a record that stays, and is in at least as many violations as that one.
-  Each is named once, and those in the most violations come first.
+- A record is a suspect exactly if it conflicts with one that stays and is in fewer violations, or is
+  in as many and comes earlier in the list. So no suspect could be put back.
+- Each suspect is named once. Those in the most violations come first, and of two that tie, the later
+  in the list does.
+- Every call ends, and so does a loop over the violations.
+- No index, sum or conversion in the package goes out of range, however narrow its type, apart from
+  the limits under "What can still panic". Two counters that go up by one are only checked as they run.
 
-It's also only tested that calls finish without a panic, how long they take, and which of two tied
-records is blamed. The tests compare the package with a checker that tries every pair, and
-test/scale.stet runs it on a million records. test/same_as_plain.stet compares it on long lists with
-the slower version in tests/plain, for which the list above is proved, with Int, Text and F64 fields.
+The claims are in forbidden.stet and proved.stet, and the one on each step of the iterator is in
+engine/listing.stet. `stet prove --list-claims` lists them.
 
-A caller's mistakes are checked at run time, and panic: a position outside the list, no rules for
-`conflict_counts`, or rules over lists of different sizes. Nothing checks that lists of the same size
-hold the same records.
+### Where the proofs stop
+- **Your fields.** The conditions are proved for fields that just read an Int, a Text, an F64, a
+  `(Text, Int)`, a Moment, a `Decimal(2)` or an optional variant. Other fields run the same code, but
+  aren't proved. An order or an equality of your own has to be a consistent one.
+- **Threads.** The proofs rely on std's claims, and take a parallel loop to give a plain loop's result.
+- **Which list a rule is over.** `conflict_counts` and `suspects` join rules by position. Nothing checks
+  that two lists of one size hold the same records, so don't pass a rule over a list together with one
+  over a sorted copy of it.
+
+### What's only tested
+- How long calls take. test/scale.stet runs them on a million records, where a step for each pair would
+  take hours. Memory is only measured by hand.
+- That fields are called once for each record, in order, and that violations come in the same order
+  each time.
+- The built code on several threads. test/same_as_plain.stet and test/random_rules.stet compare it on
+  long lists with the slower version in tests/plain, using every kind of condition.
+
+### What can still panic
+- A caller's mistakes, which are checked at run time: a position outside the list, no rules for
+  `conflict_counts`, or rules over lists of different sizes.
+- Billions of records: a count may not fit in an Int, and a condition may have more different values
+  than a Map holds. Adding a condition is proved not to panic with fewer than 2^31 records.
+- Running out of memory, or of stack in `suspects`, which recurses about log2 n levels deep.
