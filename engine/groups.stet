@@ -73,13 +73,6 @@ internal spec fn group_of(groups: [Group], slot: Int) -> Int {
   groups.find_where(group => slot < group.end) else groups.size
 }
 
-internal proof fn groups_cover(groups: [Group], size: Int) {
-  require are_groups(groups, size)
-  claim every slot in 0..size {
-    group_of(groups, slot) < groups.size and groups[group_of(groups, slot)].has(slot)
-  }
-}
-
 internal proof fn shuffling_keeps_groups(groups: [Group], order: [Int]) {
   require are_groups(groups, order.size), every group in groups { group.is_shuffled(order) }
   claim is_shuffle(order, order.size)

@@ -118,14 +118,6 @@ internal proof fn ascending_fills(numbers: [Int], size: Int) {
   ascending_spreads(numbers)
 }
 
-internal proof fn slice_places(numbers: [Int], start: Int, end: Int) {
-  require are_distinct(numbers), 0 <= start <= end <= numbers.size
-  claim are_distinct(numbers[start..end])
-  claim every number: Int {
-    is_in(numbers[start..end], number) == (start <= place(numbers, number) < end)
-  }
-}
-
 internal proof fn joined_places(front: [Int], back: [Int]) {
   claim every number: Int {
     place(front + back, number)

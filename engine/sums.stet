@@ -73,8 +73,3 @@ internal proof fn sum_splits(
   require every at in 0..size { whole(at) == part(at) + rest(at) }
   claim upto(size).sum(whole) == upto(size).sum(part) + upto(size).sum(rest)
 }
-
-internal proof fn sum_is_positive(size: Int, term: fn(Int) -> Int) {
-  require every at in 0..size { term(at) >= 0 }
-  claim (upto(size).sum(term) > 0) == any at in 0..size { term(at) > 0 }
-}

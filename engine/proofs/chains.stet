@@ -40,41 +40,6 @@ spec fn span_the_same(spans: [(Role, Span)], whole: [(Role, Span)], positions: [
   }
 }
 
-// A chain fits any slots that meet its shape's conditions as its own did.
-internal proof fn still_fits(
-  chain: Chain,
-  conditions: [Condition],
-  slots: [Int],
-  new_conditions: [Condition],
-  new_slots: [Int],
-) {
-  require chain.fits(conditions, slots),
-    new_slots.size == slots.size,
-    new_conditions.size >= conditions.size
-  require every at in 0..conditions.size {
-    every a in 0..slots.size {
-      every b in 0..slots.size {
-        new_conditions[at].is_met(new_slots[a], new_slots[b])
-          == conditions[at].is_met(slots[a], slots[b])
-      }
-    }
-  }
-
-  claim chain.fits(new_conditions, new_slots)
-}
-
-internal proof fn part_fits(
-  chain: Chain,
-  whole: Chain,
-  positions: [Int],
-  conditions: [Condition],
-  slots: [Int],
-) {
-  require whole.fits(conditions, slots), chain.is_part(whole, positions), slots.size <= 1 << 56
-  require are_ascending(positions), are_within(positions, 0, slots.size)
-  claim chain.fits(conditions, picked(slots, positions))
-}
-
 proof fn chain_has_no_match(shape: Shape, conditions: [Condition], slots: [Int]) {
   require shape.lines_up(conditions, slots)
   claim every a in 0..slots.size {
