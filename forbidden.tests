@@ -141,6 +141,22 @@ test "mistyped prices are picked out from a long list" {
   expect suspects([larger_costs_less(orders)]).sorted() == [150, 151, 700, 900, 1999]
 }
 
+data Address { postcode: Int, city: Text = "Leeds", county: Text = "Yorkshire" }
+
+test "one rule's mistakes don't get sound records blamed under another" {
+  // Ten postcodes each have five sound addresses and a mistyped city. Six more have a wrong county.
+  addresses = List.filled_by(50, n => Address { postcode: n % 10 })
+    + List.filled_by(10, n => Address { postcode: n, city: "Leds" })
+    + List.filled(6, Address { postcode: 10, county: "Kent" })
+
+  rules = [
+    Rule.over(addresses).same(address => address.postcode).different(address => address.city),
+    Rule.over(addresses).same(address => address.city).different(address => address.county),
+  ]
+
+  expect suspects(rules).sorted() == List.filled_by(16, n => 50 + n)
+}
+
 type Usd = Decimal(2)
 data Invoice { number: (Text, Int), sent: Moment, total: Usd }
 
