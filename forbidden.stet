@@ -258,16 +258,16 @@ fn indexes_of<T>(rules: [Rule<T>]) -> List<read Index> {
   claim result.size == rules.size and every at, rule in rules { identical(result[at], rule.index) }
   claim every a: Int, b: Int { picking.clash(result, a, b) == in_conflict(rules, a, b) }
   claim every record: Int {
-    counting.total_degree(result, record) == conflict_count(rules, record)
+    counting.total_degree(result, [], record) == conflict_count(rules, record)
   }
 
   var all = List<read Index>()
   for rule in rules { all.push(rule.index) }
   prove every record: Int {
-    counting.total_degree(all, record) == conflict_count(rules, record)
+    counting.total_degree(all, [], record) == conflict_count(rules, record)
   } by {
     prove every at, rule in rules {
-      counting.degree(all[at], record) == rule.violations_with(record)
+      counting.degree(all[at], [], record) == rule.violations_with(record)
     }
   }
 

@@ -19,22 +19,32 @@ pub spec fn times_first(index: Index, record: Int) -> Int {
   upto(index.record_count()).count(other => index.pairs(record, other))
 }
 
-// The number of violations that a record is in.
-pub spec fn degree(index: Index, record: Int) -> Int {
-  opaque
+pub spec fn is_left(removed: [Bool], record: Int) -> Bool { removed.get(record) != true }
 
-  claim result >= 0
-
-  upto(index.record_count())
-    .sum(other => Int(index.pairs(record, other)) + Int(index.pairs(other, record)))
+// The number of violations between two records, or 0 if either has been removed.
+pub spec fn between(index: Index, removed: [Bool], a: Int, b: Int) -> Int {
+  if is_left(removed, a) and is_left(removed, b) {
+    Int(index.pairs(a, b)) + Int(index.pairs(b, a))
+  } else {
+    0
+  }
 }
 
-pub spec fn total_degree(indexes: [read Index], record: Int) -> Int {
+// The number of violations that a record is in, once some have been removed.
+pub spec fn degree(index: Index, removed: [Bool], record: Int) -> Int {
   opaque
 
-  claim result >= 0
+  claim result >= 0 and (result == 0 or is_left(removed, record))
 
-  indexes.sum(index => degree(index, record))
+  upto(index.record_count()).sum(other => between(index, removed, record, other))
+}
+
+pub spec fn total_degree(indexes: [read Index], removed: [Bool], record: Int) -> Int {
+  opaque
+
+  claim result >= 0 and (result == 0 or is_left(removed, record))
+
+  indexes.sum(index => degree(index, removed, record))
 }
 
 // Whether two slots are a violation, and are chosen as a first and a second.
@@ -129,38 +139,97 @@ inline fn begin_group(
 pub fn conflict_counts(indexes: [read Index], record_count: Size) -> List<Int> {
   require indexes.size > 0, indexes.all(index => index.record_count() == record_count)
   claim result.size == record_count
-  claim every record in 0..record_count { result[record] == total_degree(indexes, record) }
+  claim every record in 0..record_count { result[record] == total_degree(indexes, [], record) }
 
-  counts = indexes.map(counts_by_shard)
   var totals = List.filled(record_count, 0)
-  totals.parallel_chunks(indexes[0].tuning.batch_size(), (start, edit batch) => {
-    add_up(indexes, counts, start, edit batch)
-  })
-
+  recount(indexes, [], edit totals)
   totals
 }
 
-// Works out the totals for a batch of records from `start`.
-fn add_up(indexes: [read Index], counts: [List<Packed>], start: Size, edit batch: [Int]) {
-  proved require start + batch.size <= 1 << 48
-  proved require counts.size == indexes.size
-    and every rule, index in indexes { are_counts(counts[rule], index) }
-  claim every offset in 0..batch.size { batch[offset] == total_degree(indexes, start + offset) }
+// Counts each record's violations as if some had been removed, and leaves the totals of those as
+// they were. `removed` has a flag for each record, or is empty to remove none.
+pub fn recount(indexes: [read Index], removed: [Bool], edit totals: [Int]) {
+  require indexes.size > 0, indexes.all(index => index.record_count() == totals.size)
+  require removed.is_empty() or removed.size == totals.size
+  claim every record in 0..totals.size {
+    totals[record]
+      == if is_left(removed, record) {
+        total_degree(indexes, removed, record)
+      } else {
+        (old totals)[record]
+      }
+  }
 
-  // Writing the batch in order is the quickest way to bring it into the cache.
-  batch.fill(0)
-  for rule, index in indexes { add_rule(index, counts[rule], start, edit batch) }
+  counts = indexes.map(index => counts_by_shard(index, removed))
+  totals.parallel_chunks(indexes[0].tuning.batch_size(), (start, edit batch) => {
+    add_up(indexes, removed, counts, start, edit batch)
+  })
 }
 
-inline fn add_rule(index: Index, counts: [Packed], start: Size, edit batch: [Int]) {
-  proved require are_counts(counts, index) and start + batch.size <= 1 << 48
+// Works out the totals for a batch of records from `start`.
+fn add_up(
+  indexes: [read Index],
+  removed: [Bool],
+  counts: [List<Packed>],
+  start: Size,
+  edit batch: [Int],
+) {
+  proved require start + batch.size <= 1 << 48
+  proved require removed.is_empty() or start + batch.size <= removed.size
+  proved require counts.size == indexes.size
+    and every rule, index in indexes { are_counts(counts[rule], index, removed) }
   claim every offset in 0..batch.size {
-    batch[offset] == (old batch)[offset] + degree(index, start + offset)
+    batch[offset]
+      == if is_left(removed, start + offset) {
+        total_degree(indexes, removed, start + offset)
+      } else {
+        (old batch)[offset]
+      }
+  }
+
+  // Writing the batch in order is the quickest way to bring it into the cache.
+  clear_those_left(removed, start, edit batch)
+  spec cleared = batch
+  for rule, index in indexes {
+    invariant every offset in 0..batch.size {
+      batch[offset]
+        == cleared[offset] + indexes[..rule].sum(each => degree(each, removed, start + offset))
+    }
+
+    add_rule(index, proof_only(removed), counts[rule], start, edit batch)
+  }
+}
+
+inline fn clear_those_left(removed: [Bool], start: Size, edit batch: [Int]) {
+  proved require removed.is_empty() or start + batch.size <= removed.size
+  claim every offset in 0..batch.size {
+    batch[offset] == if is_left(removed, start + offset) { 0 } else { (old batch)[offset] }
+  }
+
+  if removed.is_empty() {
+    batch.fill(0)
+  } else {
+    for offset, is_removed in removed[start..start + batch.size] {
+      batch[offset] = if is_removed { batch[offset] } else { 0 }
+    }
+  }
+}
+
+inline fn add_rule(
+  index: Index,
+  removed: ProofOnly<List<Bool>>,
+  counts: [Packed],
+  start: Size,
+  edit batch: [Int],
+) {
+  proved require are_counts(counts, index, removed) and start + batch.size <= 1 << 48
+  claim every offset in 0..batch.size {
+    batch[offset] == (old batch)[offset] + degree(index, removed, start + offset)
   }
 
   for number, shard in index.shards {
     invariant every offset in 0..batch.size {
-      batch[offset] == (old batch)[offset] + degree_in(index, number, start + offset)
+      batch[offset] == (old batch)[offset] + degree_in(index, removed, number, start + offset)
     }
 
     spec before = batch
@@ -168,36 +237,58 @@ inline fn add_rule(index: Index, counts: [Packed], start: Size, edit batch: [Int
     shard.for_records_in(start, batch.size, (member, offset) => {
       invariant every each in 0..batch.size {
         is_done = 0 <= place(shard.records.items(), start + each) < member
-        batch[each] == before[each] + if is_done { degree(index, start + each) } else { 0 }
+        batch[each] == before[each] + if is_done { degree(index, removed, start + each) } else { 0 }
       }
 
       batch[offset] = plus(batch[offset], own_counts.get(member))
     })
   }
 
-  proof every_shard_counts(index)
+  proof every_shard_counts(index, removed)
 }
 
-fn counts_by_shard(index: Index) -> List<Packed> {
-  claim are_counts(result, index)
+fn counts_by_shard(index: Index, removed: [Bool]) -> List<Packed> {
+  proved require removed.is_empty() or removed.size == index.record_count()
+  claim are_counts(result, index, removed)
 
-  parallel.filled_by(index.shards.size, number => counts_by_member(index, number))
+  parallel.filled_by(index.shards.size, number => counts_by_member(index, removed, number))
 }
 
-fn counts_by_member(index: Index, number: Size) -> Packed {
+fn counts_by_member(index: Index, removed: [Bool], number: Size) -> Packed {
+  proved require removed.is_empty() or removed.size == index.record_count()
   proved require number < index.shards.size
-  claim are_member_counts(result, index, index.shards[number])
+  claim are_member_counts(result, index, removed, index.shards[number])
 
   shard = index.shards[number]
-  var counts = List.filled(shard.size(), 0)
-  tally(shard, index.tuning, :all, :all, edit counts)
-  prove every member in 0..shard.size() {
-    counts[shard.slots.items()[member]] == degree(index, shard.records.items()[member])
-  } by {
-    degree_by_slot(index, number, shard, shard.records.items()[member])
+  counts = if removed.is_empty() {
+    counts_by_slot(index, proof_only(removed), number, :all)
+  } else {
+    flags = shard.by_slot(false, member => not removed[shard.records.get(member)])
+    counts_by_slot(index, proof_only(removed), number, :flagged(flags))
   }
 
   Packed.of(counts).pick(shard.slots.unpack(0, shard.size()))
+}
+
+fn counts_by_slot(
+  index: Index,
+  removed: ProofOnly<List<Bool>>,
+  number: Size,
+  left: Choice,
+) -> List<Int> {
+  proved require number < index.shards.size and are_left(left, index.shards[number], removed)
+  claim are_slot_counts(result, index, removed, index.shards[number])
+
+  shard = index.shards[number]
+  var counts = List.filled(shard.size(), 0)
+  tally(shard, index.tuning, left, left, edit counts)
+  prove every member in 0..shard.size() {
+    counts[shard.slots.items()[member]] == degree(index, removed, shard.records.items()[member])
+  } by {
+    degree_by_slot(index, removed, number, shard, left, shard.records.items()[member])
+  }
+
+  counts
 }
 
 // Adds to each slot's count the violations that it's in, of those whose first and second are

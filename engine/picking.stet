@@ -51,7 +51,7 @@ pub spec fn are_losers(indexes: [read Index], counts: [Int], found: [Int]) -> Bo
 }
 
 pub spec fn all_counts(indexes: [read Index], size: Int) -> [Int] {
-  range_list(0, size).map(record => counting.total_degree(indexes, record))
+  range_list(0, size).map(record => counting.total_degree(indexes, [], record))
 }
 
 // Returns the suspects, starting with those that have the most conflicts.

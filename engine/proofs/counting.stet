@@ -152,13 +152,13 @@ proof fn group_adds_up(
 }
 
 // A record's degree, if it's in one of the first `count` shards.
-spec fn degree_in(index: Index, count: Int, record: Int) -> Int {
-  if home(index.shards, record) < count { degree(index, record) } else { 0 }
+spec fn degree_in(index: Index, removed: [Bool], count: Int, record: Int) -> Int {
+  if home(index.shards, record) < count { degree(index, removed, record) } else { 0 }
 }
 
-proof fn every_shard_counts(index: Index) {
+proof fn every_shard_counts(index: Index, removed: [Bool]) {
   claim every record: Int {
-    degree_in(index, index.shards.size, record) == degree(index, record)
+    degree_in(index, removed, index.shards.size, record) == degree(index, removed, record)
   }
 }
 
@@ -179,11 +179,25 @@ spec fn records_by_slot(shard: Shard) -> [Int] {
   records
 }
 
-proof fn degree_by_slot(index: Index, number: Int, shard: Shard, record: Int) {
+// Whether a choice has just the slots whose records haven't been removed.
+spec fn are_left(left: Choice, shard: Shard, removed: [Bool]) -> Bool {
+  left.is_for(shard)
+    and every slot in 0..shard.size() { left.has(slot) == is_left(removed, shard.record_in(slot)) }
+}
+
+proof fn degree_by_slot(
+  index: Index,
+  removed: [Bool],
+  number: Int,
+  shard: Shard,
+  left: Choice,
+  record: Int,
+) {
+  require are_left(left, shard, removed)
   require 0 <= number < index.shards.size, identical(index.shards[number], shard), shard.has(record)
 
   spec slot = shard.slot_for(record)
-  claim degree(index, record) == slot_degree(shard, :all, :all, slot)
+  claim degree(index, removed, record) == slot_degree(shard, left, left, slot)
 
   prove every other in 0..index.record_count() {
     index.pairs(record, other) == shard.pairs(record, other)
@@ -196,9 +210,9 @@ proof fn degree_by_slot(index: Index, number: Int, shard: Shard, record: Int) {
   sums.sum_by_place(
     records_by_slot(shard),
     index.record_count(),
-    other => Int(is_wanted(shard, :all, :all, slot, other))
-      + Int(is_wanted(shard, :all, :all, other, slot)),
-    other => Int(index.pairs(record, other)) + Int(index.pairs(other, record)),
+    other => Int(is_wanted(shard, left, left, slot, other))
+      + Int(is_wanted(shard, left, left, other, slot)),
+    other => between(index, removed, record, other),
   )
 }
 
@@ -206,29 +220,29 @@ proof fn shard_adds_up(index: Index, number: Int, shard: Shard) {
   require 0 <= number < index.shards.size, identical(index.shards[number], shard)
 
   spec size = index.record_count()
-  claim upto(size).sum(record => degree_in(index, number + 1, record))
-    == upto(size).sum(record => degree_in(index, number, record))
+  claim upto(size).sum(record => degree_in(index, [], number + 1, record))
+    == upto(size).sum(record => degree_in(index, [], number, record))
       + degrees_below(shard, shard.size())
 
   prove every record in 0..size {
     if shard.has(record) {
-      degree(index, record) == slot_degree(shard, :all, :all, shard.slot_for(record))
+      degree(index, [], record) == slot_degree(shard, :all, :all, shard.slot_for(record))
     }
   } by {
-    degree_by_slot(index, number, shard, record)
+    degree_by_slot(index, [], number, shard, :all, record)
   }
 
   sums.sum_by_place(
     records_by_slot(shard),
     size,
     slot => degree_if_below(shard, shard.size(), slot),
-    record => if shard.has(record) { degree(index, record) } else { 0 },
+    record => if shard.has(record) { degree(index, [], record) } else { 0 },
   )
   sums.sum_splits(
     size,
-    record => degree_in(index, number, record),
-    record => if shard.has(record) { degree(index, record) } else { 0 },
-    record => degree_in(index, number + 1, record),
+    record => degree_in(index, [], number, record),
+    record => if shard.has(record) { degree(index, [], record) } else { 0 },
+    record => degree_in(index, [], number + 1, record),
   )
 }
 
@@ -241,7 +255,7 @@ spec fn are_shard_totals(counts: [Int], index: Index) -> Bool {
 proof fn first_shards_add_up(index: Index, counts: [Int], count: Int) {
   require are_shard_totals(counts, index), 0 <= count <= counts.size
   claim 2 * counts[..count].sum()
-    == upto(index.record_count()).sum(record => degree_in(index, count, record))
+    == upto(index.record_count()).sum(record => degree_in(index, [], count, record))
 
   if count > 0 {
     first_shards_add_up(index, counts, count - 1)
@@ -256,23 +270,32 @@ proof fn shards_add_up(index: Index, counts: [Int]) {
   claim counts.sum() == upto(size).sum(record => times_first(index, record))
 
   first_shards_add_up(index, counts, counts.size)
-  every_shard_counts(index)
+  every_shard_counts(index, [])
 
   sums.degrees_count_twice(
     size,
     (a, b) => Int(index.pairs(a, b)),
     a => times_first(index, a),
-    a => degree(index, a),
+    a => degree(index, [], a),
   )
 }
 
-spec fn are_member_counts(counts: Packed, index: Index, shard: Shard) -> Bool {
+spec fn are_slot_counts(counts: [Int], index: Index, removed: [Bool], shard: Shard) -> Bool {
+  counts.size == shard.size()
+    and (every count in counts { count >= 0 })
+    and every member in 0..shard.size() {
+      item(counts, shard.slots.at(member)) == degree(index, removed, shard.records.items()[member])
+    }
+}
+
+spec fn are_member_counts(counts: Packed, index: Index, removed: [Bool], shard: Shard) -> Bool {
   counts.size() == shard.size() and every member in 0..shard.size() {
-    counts.items()[member] == degree(index, shard.records.items()[member])
+    counts.items()[member] == degree(index, removed, shard.records.items()[member])
   }
 }
 
-spec fn are_counts(counts: [Packed], index: Index) -> Bool {
-  counts.size == index.shards.size
-    and every number, shard in index.shards { are_member_counts(counts[number], index, shard) }
+spec fn are_counts(counts: [Packed], index: Index, removed: [Bool]) -> Bool {
+  counts.size == index.shards.size and every number, shard in index.shards {
+    are_member_counts(counts[number], index, removed, shard)
+  }
 }
