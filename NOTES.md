@@ -16,8 +16,8 @@
 2. The count is the number of violations that I'd get by listing them.
 3. A record is never paired with itself.
 4. If I remove the suspects, no violation is left.
-5. No record is blamed for nothing. Each suspect conflicts with a record that stays, and is in at
-   least as many violations as that record.
+5. No record is blamed for nothing. Each suspect conflicts with a record that stays, and weighs at
+   least as much as that record. Conflicts with far worse records add nothing to a record's weight.
 6. Counting violations and picking suspects don't take a step for each pair, even if nearly every
    pair is a violation.
 7. Every call ends, and none panics on a valid list of less than billions of records.
@@ -25,8 +25,7 @@
    the `must` lines stay in proved.stet.
 
 ## Other rules
-- Of two conflicting records that are in as many violations, the earlier in the list is kept if it
-  can be.
+- Of two conflicting records that weigh the same, the earlier in the list is kept if it can be.
 - Two records with equal fields are still two records, and can be paired.
 - A rule with no conditions forbids every pair.
 - A pair that violates several rules counts once for each of them.

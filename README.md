@@ -63,8 +63,11 @@ Records are named by their positions in the list.
 | `forbidden.conflict_counts(rules)` | The number of violations that each record is in, for one or more rules |
 | `forbidden.suspects(rules)` | Records to remove, starting with those in the most violations |
 
-To pick suspects, it takes the records from the fewest violations to the most, and keeps each one that
-doesn't conflict with one it has already kept. That isn't always the smallest possible set.
+To pick suspects, it first *weighs* the records. It sets aside those in the most violations, down to
+the next power of two, and counts again without them, until no violation is left. A record's weight is
+its count when it was set aside, or 0 if it never was. So a sound record isn't weighed down by its
+conflicts with far worse ones. It then takes the records from the lightest to the heaviest, and keeps
+each one that doesn't conflict with one it has already kept. That isn't always the smallest possible set.
 
 ## Speed
 A rule groups and sorts its records as you add each condition, so state it once and keep it. **Put a
@@ -96,8 +99,8 @@ These are proved of the code that you import, for lists of any length:
 - The iterator gives each violation once, and nothing else. No record is paired with itself.
 - `count` and `conflict_counts` are exact.
 - Removing the suspects leaves no violation.
-- A record is a suspect exactly if it conflicts with one that stays and is in fewer violations, or is
-  in as many and comes earlier in the list. So no suspect could be put back.
+- A record is a suspect exactly if it conflicts with one that stays and weighs less, or weighs
+  the same and comes earlier in the list. So no suspect could be put back.
 - Each suspect is named once. Those in the most violations come first, and of two that tie, the later
   in the list does.
 - Every call ends, and so does a loop over the violations.

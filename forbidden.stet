@@ -16,6 +16,7 @@ import ./engine/listing
 import ./engine/narrowing { Direction }
 import ./engine/picking
 import ./engine/tuning { Tuning }
+import ./engine/weighing
 
 // One of :equal, :not_equal, :less, :at_most, :greater and :at_least.
 pub type Comparison = comparisons.Comparison
@@ -205,12 +206,12 @@ pub fn suspects<T>(rules: [Rule<T>]) -> List<Int> {
     if in_conflict(rules, a, b) { result.has(a) or result.has(b) }
   }
 
-  // Each suspect conflicts with a record that stays, and is in at least as many violations as it.
+  // Each suspect conflicts with a record that stays, and weighs at least as much as it.
   claim every suspect in result {
     any other: Int {
       not result.has(other)
         and in_conflict(rules, suspect, other)
-        and conflict_count(rules, suspect) >= conflict_count(rules, other)
+        and weight(rules, suspect) >= weight(rules, other)
     }
   }
 
@@ -233,7 +234,11 @@ pub fn suspects<T>(rules: [Rule<T>]) -> List<Int> {
 
   // Of two suspects that are in as many violations, the later in the list is named first.
   claim every later in 0..result.size {
-    every earlier in 0..later { is_preferred(rules, result[later], result[earlier]) }
+    every earlier in 0..later {
+      if conflict_count(rules, result[earlier]) == conflict_count(rules, result[later]) {
+        result[earlier] > result[later]
+      }
+    }
   }
 
   if rules.is_empty() { return [] }
@@ -241,14 +246,20 @@ pub fn suspects<T>(rules: [Rule<T>]) -> List<Int> {
   found = picking.suspects(all, rules[0].records.size)
 
   spec counts = picking.all_counts(all, rules[0].records.size)
+  spec weights = weighing.weights(weighing.table_of(all, counts.size))
+  prove every suspect in found {
+    0 <= suspect < counts.size and counts[suspect] == conflict_count(rules, suspect)
+  }
+
   prove every a: Int, b: Int {
     if in_conflict(rules, a, b) {
       a != b and 0 <= a < counts.size and 0 <= b < counts.size and in_conflict(rules, b, a)
     }
   }
 
+  prove weighing.table_of(all, counts.size) == violation_table(rules)
   prove every a in 0..counts.size {
-    every b in 0..counts.size { is_preferred(rules, a, b) == picking.precedes(counts, a, b) }
+    every b in 0..counts.size { is_preferred(rules, a, b) == picking.precedes(weights, a, b) }
   }
 
   found
@@ -257,6 +268,10 @@ pub fn suspects<T>(rules: [Rule<T>]) -> List<Int> {
 fn indexes_of<T>(rules: [Rule<T>]) -> List<read Index> {
   claim result.size == rules.size and every at, rule in rules { identical(result[at], rule.index) }
   claim every a: Int, b: Int { picking.clash(result, a, b) == in_conflict(rules, a, b) }
+  claim every a: Int, b: Int {
+    weighing.total_between(result, a, b) == violations_between(rules, a, b)
+  }
+
   claim every record: Int {
     counting.total_degree(result, [], record) == conflict_count(rules, record)
   }
@@ -268,10 +283,22 @@ fn indexes_of<T>(rules: [Rule<T>]) -> List<read Index> {
   } by {
     prove every at, rule in rules {
       counting.degree(all[at], [], record) == rule.violations_with(record)
+    } by {
+      degree_is_count(rule, record)
     }
   }
 
   all
+}
+
+proof fn degree_is_count<T>(rule: Rule<T>, record: Int) {
+  claim counting.degree(rule.index, [], record) == rule.violations_with(record)
+
+  sum_same(
+    range_list(0, rule.records.size),
+    other => counting.between(rule.index, [], record, other),
+    other => Int(rule.is_violation(record, other)) + Int(rule.is_violation(other, record)),
+  )
 }
 
 // Whether two records violate any of the rules, in either order.
@@ -279,11 +306,25 @@ pub spec fn in_conflict<T>(rules: [Rule<T>], a: Int, b: Int) -> Bool {
   any rule in rules { rule.is_violation(a, b) or rule.is_violation(b, a) }
 }
 
-// Whether one record has a better claim to stay than another: it's in fewer violations, or it's in
-// as many and is earlier in the list.
+// Whether one record has a better claim to stay than another: it weighs less, or it weighs the same
+// and is earlier in the list.
 pub spec fn is_preferred<T>(rules: [Rule<T>], record: Int, other: Int) -> Bool {
-  (count, other_count) = (conflict_count(rules, record), conflict_count(rules, other))
-  count < other_count or (count == other_count and record < other)
+  (own, others) = (weight(rules, record), weight(rules, other))
+  own < others or (own == others and record < other)
+}
+
+// The violations that a record is in, apart from those that a far worse record accounts for.
+pub spec fn weight<T>(rules: [Rule<T>], record: Int) -> Int {
+  weighing.weights(violation_table(rules)).get(record) else 0
+}
+
+spec fn violation_table<T>(rules: [Rule<T>]) -> weighing.Table {
+  all = range_list(0, if rules.is_empty() { 0 } else { rules[0].records.size })
+  all.map(a => all.map(b => violations_between(rules, a, b)))
+}
+
+spec fn violations_between<T>(rules: [Rule<T>], a: Int, b: Int) -> Int {
+  rules.sum(rule => Int(rule.is_violation(a, b)) + Int(rule.is_violation(b, a)))
 }
 
 pub spec fn conflict_count<T>(rules: [Rule<T>], record: Int) -> Int {

@@ -148,9 +148,9 @@ pub fn conflict_counts(indexes: [read Index], record_count: Size) -> List<Int> {
 
 // Counts each record's violations as if some had been removed, and leaves the totals of those as
 // they were. `removed` has a flag for each record, or is empty to remove none.
-pub fn recount(indexes: [read Index], removed: [Bool], edit totals: [Int]) {
-  require indexes.size > 0, indexes.all(index => index.record_count() == totals.size)
-  require removed.is_empty() or removed.size == totals.size
+internal fn recount(indexes: [read Index], removed: [Bool], edit totals: [Int]) {
+  proved require indexes.size > 0 and every index in indexes { index.record_count() == totals.size }
+  proved require removed.is_empty() or removed.size == totals.size
   claim every record in 0..totals.size {
     totals[record]
       == if is_left(removed, record) {

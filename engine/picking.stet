@@ -1,8 +1,8 @@
 // Picks records whose removal leaves no conflict.
 //
-// Records take turns, from the fewest conflicts to the most, and each is kept unless it conflicts
-// with one that was kept before it. The others are the suspects. The code gets that same answer by
-// settling many records at once.
+// Records take turns, from the lightest to the heaviest (see weighing.stet), and each is kept
+// unless it conflicts with one that was kept before it. The others are the suspects. The code gets
+// that same answer by settling many records at once.
 
 part proofs/picking
 
@@ -18,6 +18,7 @@ import ./shards { Shard }
 import ./sums
 import ./totals as totaling { total_of }
 import ./tuning { Tuning, lookahead }
+import ./weighing
 
 // With so few records, comparing each pair is quicker than a search.
 const few = 32
@@ -58,19 +59,20 @@ pub spec fn all_counts(indexes: [read Index], size: Int) -> [Int] {
 pub fn suspects(indexes: [read Index], record_count: Size) -> List<Int> {
   require indexes.size > 0, indexes.all(index => index.record_count() == record_count)
   spec all = all_counts(indexes, record_count)
-  claim are_losers(indexes, all, result)
+  claim are_losers(indexes, weighing.weights(weighing.table_of(indexes, record_count)), result)
   claim every later in 0..result.size {
     every earlier in 0..later { precedes(all, result[later], result[earlier]) }
   }
 
   counts = counting.conflict_counts(indexes, record_count)
   prove counts == all
+  weights = weighing.weigh(indexes, counts)
   is_sparse = has_few_violations(counts, indexes[0].tuning)
-  found = if is_sparse { losers_when_sparse(indexes, counts) } else { losers(indexes, counts) }
+  found = if is_sparse { losers_when_sparse(indexes, weights) } else { losers(indexes, weights) }
   spec unordered = found
   ordered = in_turn(found, counts)
   proof lists.same_numbers(ordered.reversed(), ordered)
-  proof same_losers(indexes, counts, ordered.reversed(), unordered)
+  proof same_losers(indexes, weights, ordered.reversed(), unordered)
   ordered.reversed()
 }
 

@@ -30,6 +30,14 @@ fn main() {
   check("groups, count", size / 1000 * 999 * 2, () => odd_one_out.count())
   check("groups, suspects", size / 1000, () => forbidden.suspects([odd_one_out]).size)
 
+  // Each postcode of a hundred has one wrong city, and one wrong county.
+  addresses = [
+    Rule.over(numbers).same(n => n / 100).different(n => n % 100 == 0),
+    Rule.over(numbers).same(n => n % 100 == 0).different(n => n % 100 == 1),
+  ]
+
+  check("two rules, suspects", size / 100 * 2, () => forbidden.suspects(addresses).size)
+
   // The numbers are the points of a cube with sides of 100, and each side has 4950 rising pairs.
   cube = Rule.over(numbers).less(n => n % 100).less(n => n / 100 % 100).less(n => n / 10_000)
   check("three inequalities, count", 4950 * 4950 * 4950, () => cube.count())

@@ -30,14 +30,35 @@ pub fn violations(rows: [Row], clauses: [Clause]) -> List<(Int, Int)> {
   found
 }
 
-// Takes the records from the fewest violations to the most, and keeps each one that it can.
+// Takes the records from the lightest to the heaviest, and keeps each one that it can.
 pub fn suspects(pairs: [(Int, Int)], counts: [Int]) -> List<Int> {
-  violated = Set.of(pairs)
+  (violated, weights) = (Set.of(pairs), weights_of(pairs, counts.size))
   var kept = List<Int>(), dropped = List<Int>()
-  for record in List.filled_by(counts.size, at => at).sorted_by(at => (counts[at], at)) {
+  for record in List.filled_by(counts.size, at => at).sorted_by(at => (weights[at], at)) {
     clashes = kept.any(other => violated.has((record, other)) or violated.has((other, record)))
     if clashes { dropped.push(record) } else { kept.push(record) }
   }
 
-  dropped.reversed()
+  dropped.sorted_by(at => (counts[at], at)).reversed()
+}
+
+// As the limit falls, a record that's in that many pairs gets its weight, and its pairs go.
+fn weights_of(take pairs: List<(Int, Int)>, size: Size) -> List<Int> {
+  var weights = List.filled(size, 0)
+  for level in reverse 0..pairs.size.bit_width() {
+    limit = 1 << level
+    var counts = List.filled(size, 0)
+    for (first, second) in pairs {
+      counts[first] += 1
+      counts[second] += 1
+    }
+
+    for record, count in counts {
+      if count >= limit { weights[record] = count }
+    }
+
+    pairs.retain(((first, second)) => counts[first] < limit and counts[second] < limit)
+  }
+
+  weights
 }

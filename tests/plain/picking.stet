@@ -1,10 +1,11 @@
 // Picks records whose removal leaves no conflict.
 //
-// It goes through the records from the fewest conflicts to the most, and keeps each one unless it
+// It goes through the records from the lightest to the heaviest, and keeps each one unless it
 // conflicts with one that it has already kept. The others are the suspects.
 
 part proofs/picking
 
+import ./blocks { are_positions }
 import ./conflicts { Conflicts }
 import ./ranks
 
@@ -19,7 +20,7 @@ pub fn suspects(conflicts: Conflicts) -> List<Int> {
 
   claim every suspect in result {
     any other in 0..conflicts.record_count {
-      not result.has(other) and gives_way(conflicts, suspect, other)
+      not result.has(other) and conflicts.clash(suspect, other)
     }
   }
 
@@ -31,11 +32,21 @@ pub fn suspects(conflicts: Conflicts) -> List<Int> {
   }
 
   candidates = involved(conflicts)
-  kept = survivors(conflicts, candidates)
+  turns = ranks.sorted_positions(weights(conflicts))
+  kept = survivors(conflicts, turns)
+  prove every record in kept { 0 <= record < conflicts.record_count }
   dropped = without(candidates, kept)
   prove is_lined_up(conflicts, dropped)
   prove every record: Int {
     dropped.has(record) == (candidates.has(record) and not kept.has(record))
+  }
+
+  prove every record in dropped {
+    any other in 0..conflicts.record_count {
+      not dropped.has(other) and conflicts.clash(record, other)
+    }
+  } by {
+    prove turns.has(record) and clashes(conflicts, record, kept)
   }
 
   prove every record: Int { dropped.reversed().has(record) == dropped.has(record) }
@@ -57,6 +68,23 @@ fn involved(conflicts: Conflicts) -> List<Int> {
   ranks.sorted_positions(counts).filter(record => counts[record] > 0)
 }
 
+// Sets records aside at each power of two, and weighs each by the conflicts that it had left.
+fn weights(conflicts: Conflicts) -> List<Int> {
+  claim result.size == conflicts.record_count
+
+  var found = List.filled(conflicts.record_count, 0), left = involved(conflicts)
+  while not left.is_empty() {
+    invariant are_positions(left, conflicts.record_count)
+
+    counts = conflicts.counts_among(left)
+    for at, record in left { found[record] = counts[at] }
+    widest = (counts.max() else 0).bit_width()
+    left = left.filter(record => 0 < found[record].bit_width() < widest)
+  }
+
+  found
+}
+
 fn without(records: [Int], unwanted: [Int]) -> List<Int> {
   claim result == records.filter(record => not unwanted.has(record))
 
@@ -67,7 +95,7 @@ fn without(records: [Int], unwanted: [Int]) -> List<Int> {
 // Returns the candidates that conflict with no earlier survivor. It settles the early half, and
 // then uses one search to drop all that this rules out from the late half.
 fn survivors(conflicts: Conflicts, candidates: [Int]) -> List<Int> {
-  proved require is_lined_up(conflicts, candidates)
+  proved require are_positions(candidates, conflicts.record_count)
   claim are_survivors(conflicts, candidates, result)
 
   if candidates.size <= few { return survivors_one_by_one(conflicts, candidates) }
@@ -98,7 +126,7 @@ fn survivors(conflicts: Conflicts, candidates: [Int]) -> List<Int> {
 }
 
 fn survivors_one_by_one(conflicts: Conflicts, candidates: [Int]) -> List<Int> {
-  proved require is_lined_up(conflicts, candidates)
+  proved require are_positions(candidates, conflicts.record_count)
   claim are_survivors(conflicts, candidates, result)
 
   var kept = List<Int>()
@@ -118,14 +146,15 @@ fn separate(
   conflicts: ProofOnly<Conflicts>,
   others: ProofOnly<List<Int>>,
 ) -> (List<Int>, List<Int>) {
-  proved require is_lined_up(conflicts, records) and counts.size == records.size
+  proved require are_positions(records, conflicts.record_count) and counts.size == records.size
   proved require every at, record in records {
     (counts[at] > 0) == clashes(conflicts, record, others)
   }
 
   claim result.0 == records.filter(record => not clashes(conflicts, record, others))
   claim result.1 == records.filter(record => clashes(conflicts, record, others))
-  claim is_lined_up(conflicts, result.0) and is_lined_up(conflicts, result.1)
+  claim are_positions(result.0, conflicts.record_count)
+    and are_positions(result.1, conflicts.record_count)
 
   var clear = List<Int>(), contested = List<Int>()
   for at, record in records {
@@ -142,11 +171,6 @@ spec fn clashes(conflicts: Conflicts, record: Int, others: [Int]) -> Bool {
   any other in others { conflicts.clash(record, other) }
 }
 
-// A record may be dropped in favor of one that it conflicts with, unless that has more conflicts.
-pub spec fn gives_way(conflicts: Conflicts, record: Int, other: Int) -> Bool {
-  conflicts.clash(record, other) and conflicts.count_for(record) >= conflicts.count_for(other)
-}
-
 // The records are all different, and go from the fewest conflicts to the most.
 spec fn is_lined_up(conflicts: Conflicts, records: [Int]) -> Bool {
   (every record in records { 0 <= record < conflicts.record_count })
@@ -158,12 +182,9 @@ spec fn is_lined_up(conflicts: Conflicts, records: [Int]) -> Bool {
     }
 }
 
-// No two of the kept candidates conflict, and each of the rest gives way to one of them.
+// No two of the kept candidates conflict, and each of the rest conflicts with one of them.
 spec fn are_survivors(conflicts: Conflicts, candidates: [Int], kept: [Int]) -> Bool {
   (every record in kept {
     candidates.has(record) and not clashes(conflicts, record, kept)
-  })
-    and every record in candidates {
-      kept.has(record) or any other in kept { gives_way(conflicts, record, other) }
-    }
+  }) and every record in candidates { kept.has(record) or clashes(conflicts, record, kept) }
 }

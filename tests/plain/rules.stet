@@ -180,13 +180,9 @@ pub fn suspects<T>(rules: [Rule<T>]) -> List<Int> {
     if in_conflict(rules, a, b) { result.has(a) or result.has(b) }
   }
 
-  // Each suspect conflicts with a record that stays, and is in at least as many violations as it.
+  // Each suspect conflicts with a record that stays.
   claim every suspect in result {
-    any other: Int {
-      not result.has(other)
-        and in_conflict(rules, suspect, other)
-        and conflict_count(rules, suspect) >= conflict_count(rules, other)
-    }
+    any other: Int { not result.has(other) and in_conflict(rules, suspect, other) }
   }
 
   // Each is named once, and those in the most violations come first.

@@ -8,7 +8,7 @@ proof fn halves_join(
   still_open: [Int],
   late_kept: [Int],
 ) {
-  require is_lined_up(conflicts, records), half <= records.size
+  require are_positions(records, conflicts.record_count), half <= records.size
   require are_survivors(conflicts, records[..half], early_kept)
   require still_open == records[half..].filter(record => not clashes(conflicts, record, early_kept))
   require are_survivors(conflicts, still_open, late_kept)
@@ -16,11 +16,6 @@ proof fn halves_join(
 
   prove every record in late_kept {
     records[half..].has(record) and not clashes(conflicts, record, early_kept)
-  }
-
-  // The order matters here: a late record has at least as many conflicts as any that rules it out.
-  prove every record in records[half..] {
-    every other in early_kept { conflicts.count_for(record) >= conflicts.count_for(other) }
   }
 }
 
