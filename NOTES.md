@@ -5,7 +5,7 @@
   it's two, since a violation is an ordered pair. So "same postcode, different city" reports both
   (a, b) and (b, a).
 - **How small is a small set of suspects?** Finding the very smallest is NP-hard. Here it means that
-  no suspect could be put back.
+  no suspect could be put back, and that the set is within a logarithmic factor of the smallest.
 - **Should rules over different lists of one size be refused?** Here they're joined by position, which
   suits two columns of one table, but lets a reordered copy through. Stet can't ask whether two slices
   are the same one. Comparing them would need `T: Equal`, which stops some callers compiling, and would

@@ -101,6 +101,8 @@ These are proved of the code that you import, for lists of any length:
 - Removing the suspects leaves no violation.
 - A record is a suspect exactly if it conflicts with one that stays and weighs less, or weighs
   the same and comes earlier in the list. So no suspect could be put back.
+- If removing k records would do, and every conflict count is below 2^b, there are at most k(2b + 1)
+  suspects. That's a loose limit. That there are usually about k is only tested.
 - Each suspect is named once. Those in the most violations come first, and of two that tie, the later
   in the list does.
 - Every call ends, and so does a loop over the violations.
@@ -122,6 +124,7 @@ engine/listing.stet. `stet prove --list-claims` lists them.
 ### What's only tested
 - How long calls take. test/scale.stet runs them on a million records, where a step for each pair would
   take hours. Memory is only measured by hand.
+- That a few mistakes in a sound table give no more suspects than mistakes, in tests/mistakes.tests.
 - That fields are called once for each record, in order, and that violations come in the same order
   each time.
 - The built code on several threads. test/same_as_plain.stet and test/random_rules.stet compare it on

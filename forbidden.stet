@@ -241,6 +241,13 @@ pub fn suspects<T>(rules: [Rule<T>]) -> List<Int> {
     }
   }
 
+  // If removing a few records would do, the suspects can't be many.
+  claim every wrong: [Int], bits: Int {
+    if would_do(rules, wrong) and counts_fit_in(rules, bits) {
+      result.size <= wrong.size * (1 + 2 * bits)
+    }
+  }
+
   if rules.is_empty() { return [] }
   all = indexes_of(rules)
   found = picking.suspects(all, rules[0].records.size)
@@ -260,6 +267,25 @@ pub fn suspects<T>(rules: [Rule<T>]) -> List<Int> {
   prove weighing.table_of(all, counts.size) == violation_table(rules)
   prove every a in 0..counts.size {
     every b in 0..counts.size { is_preferred(rules, a, b) == picking.precedes(weights, a, b) }
+  }
+
+  spec table = violation_table(rules)
+  proof weighing.rows_are_degrees(all, counts.size, [])
+  prove every a in 0..counts.size {
+    every b in 0..counts.size {
+      weighing.cell(table, a, b) >= 0
+        and weighing.cell(table, a, b) == weighing.cell(table, b, a)
+        and (weighing.cell(table, a, b) > 0) == in_conflict(rules, a, b)
+    }
+  }
+
+  prove weighing.are_outweighing(table, found)
+  prove every wrong: [Int], bits: Int {
+    if would_do(rules, wrong) and counts_fit_in(rules, bits) {
+      found.size <= wrong.size * (1 + 2 * bits)
+    }
+  } by {
+    weighing.few_outweigh(table, wrong, bits, found)
   }
 
   found
@@ -304,6 +330,21 @@ proof fn degree_is_count<T>(rule: Rule<T>, record: Int) {
 // Whether two records violate any of the rules, in either order.
 pub spec fn in_conflict<T>(rules: [Rule<T>], a: Int, b: Int) -> Bool {
   any rule in rules { rule.is_violation(a, b) or rule.is_violation(b, a) }
+}
+
+// Whether these are different records, whose removal leaves no violation.
+pub spec fn would_do<T>(rules: [Rule<T>], records: [Int]) -> Bool {
+  records.all_distinct(record => record)
+    and (every rule in rules {
+      every record in records { 0 <= record < rule.records.size }
+    })
+    and every a: Int, b: Int {
+      if in_conflict(rules, a, b) { records.has(a) or records.has(b) } else { true }
+    }
+}
+
+pub spec fn counts_fit_in<T>(rules: [Rule<T>], bits: Int) -> Bool {
+  0 <= bits < 64 and every record: Int { conflict_count(rules, record) < 1 << bits }
 }
 
 // Whether one record has a better claim to stay than another: it weighs less, or it weighs the same

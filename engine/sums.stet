@@ -73,3 +73,8 @@ internal proof fn sum_splits(
   require every at in 0..size { whole(at) == part(at) + rest(at) }
   claim upto(size).sum(whole) == upto(size).sum(part) + upto(size).sum(rest)
 }
+
+internal proof fn same_terms(size: Int, term: Int, is_counted: fn(Int) -> Bool) {
+  claim upto(size).sum(at => if is_counted(at) { term } else { 0 })
+    == term * upto(size).count(is_counted)
+}

@@ -5,7 +5,7 @@ part proofs/weighing
 
 import ./counting { between, is_left, total_degree }
 import ./index { Index }
-import ./lists { item }
+import ./lists { is_in, item }
 import ./sums { upto }
 
 // Every count is below 2 to this power.
@@ -42,7 +42,7 @@ spec fn row_total(table: Table, aside: [Bool], record: Int) -> Int {
   upto(table.size).sum(other => if is_left(aside, other) { cell(table, record, other) } else { 0 })
 }
 
-spec fn cell(table: Table, record: Int, other: Int) -> Int {
+pub spec fn cell(table: Table, record: Int, other: Int) -> Int {
   if 0 <= record < table.size { item(table[record], other) } else { 0 }
 }
 
