@@ -33,21 +33,21 @@ pub spec fn clash(indexes: [read Index], a: Int, b: Int) -> Bool {
 }
 
 // Whether one record's turn comes before another's.
-pub spec fn precedes(counts: [Int], a: Int, b: Int) -> Bool {
-  item(counts, a) < item(counts, b) or (item(counts, a) == item(counts, b) and a < b)
+pub spec fn precedes(weights: [Int], a: Int, b: Int) -> Bool {
+  item(weights, a) < item(weights, b) or (item(weights, a) == item(weights, b) and a < b)
 }
 
 // Whether a record conflicts with one that comes before it, and that isn't among the losers.
-pub spec fn is_beaten(indexes: [read Index], counts: [Int], found: [Int], record: Int) -> Bool {
-  any other in 0..counts.size {
-    clash(indexes, record, other) and precedes(counts, other, record) and not is_in(found, other)
+pub spec fn is_beaten(indexes: [read Index], weights: [Int], found: [Int], record: Int) -> Bool {
+  any other in 0..weights.size {
+    clash(indexes, record, other) and precedes(weights, other, record) and not is_in(found, other)
   }
 }
 
 // Only one set of records fits this, since each record's fate follows from the earlier ones'.
-pub spec fn are_losers(indexes: [read Index], counts: [Int], found: [Int]) -> Bool {
-  are_distinct(found) and are_within(found, 0, counts.size) and every record in 0..counts.size {
-    is_in(found, record) == is_beaten(indexes, counts, found, record)
+pub spec fn are_losers(indexes: [read Index], weights: [Int], found: [Int]) -> Bool {
+  are_distinct(found) and are_within(found, 0, weights.size) and every record in 0..weights.size {
+    is_in(found, record) == is_beaten(indexes, weights, found, record)
   }
 }
 
@@ -76,9 +76,10 @@ pub fn suspects(indexes: [read Index], record_count: Size) -> List<Int> {
   ordered.reversed()
 }
 
-fn in_turn(take records: List<Int>, counts: [Int]) -> List<Int> {
-  proved require are_distinct(records) and are_within(records, 0, counts.size)
-  claim are_in_turn(result, counts) and result.size == records.size
+// Sorts records by their keys, and those that tie by their positions.
+fn in_turn(take records: List<Int>, keys: [Int]) -> List<Int> {
+  proved require are_distinct(records) and are_within(records, 0, keys.size)
+  claim are_in_turn(result, keys) and result.size == records.size
   claim is_subset(result, records) and is_subset(records, result)
 
   if not records.is_sorted() { records.sort_by_int(record => record) }
@@ -86,44 +87,44 @@ fn in_turn(take records: List<Int>, counts: [Int]) -> List<Int> {
   spec ascending = records
   prove are_ascending(ascending)
 
-  records.sort_by_int(record => counts[record])
+  records.sort_by_int(record => keys[record])
   records
 }
 
-fn all_in_turn(counts: [Int]) -> List<Int> {
-  claim are_in_turn(result, counts) and lists.is_shuffle(result, counts.size)
+fn all_in_turn(weights: [Int]) -> List<Int> {
+  claim are_in_turn(result, weights) and lists.is_shuffle(result, weights.size)
 
-  turns = in_turn(List.filled_by(counts.size, record => record), counts)
+  turns = in_turn(List.filled_by(weights.size, record => record), weights)
   turns
 }
 
 // Returns the records that aren't kept. It settles the early ones, and then uses one search to drop
 // all the late ones that this rules out.
-fn losers(indexes: [read Index], counts: [Int]) -> List<Int> {
-  decreases (counts.size, 0)
-  proved require are_over(indexes, counts.size)
-  claim are_losers(indexes, counts, result)
+fn losers(indexes: [read Index], weights: [Int]) -> List<Int> {
+  decreases (weights.size, 0)
+  proved require are_over(indexes, weights.size)
+  claim are_losers(indexes, weights, result)
 
-  if counts.size <= few { return losers_one_by_one(indexes, counts) }
+  if weights.size <= few { return losers_one_by_one(indexes, weights) }
 
-  var sides = halves(counts)
+  var sides = halves(weights)
 
   // allow(may-not-terminate): proved.stet proves it, with the help of claims.
-  found = losers_within(indexes, counts, sides, :early)
+  found = losers_within(indexes, weights, sides, :early)
   drop(found, edit sides)
-  with_late_losers(indexes, counts, sides, found)
+  with_late_losers(indexes, weights, sides, found)
 }
 
 // Does the same, by first looking at every violation. A record whose turn comes before those of all
 // that it conflicts with is sure to be kept, and such records usually rule out nearly all the rest.
-fn losers_when_sparse(indexes: [read Index], counts: [Int]) -> List<Int> {
-  proved require are_over(indexes, counts.size) and turns_fit(counts)
-  claim are_losers(indexes, counts, result)
+fn losers_when_sparse(indexes: [read Index], weights: [Int]) -> List<Int> {
+  proved require are_over(indexes, weights.size) and turns_fit(weights)
+  claim are_losers(indexes, weights, result)
 
-  rivals = all_rivals(indexes, counts)
-  var sides = List.filled(counts.size, Side.early), found = List<Int>()
+  rivals = all_rivals(indexes, weights)
+  var sides = List.filled(weights.size, Side.early), found = List<Int>()
   for done, (record, _) in rivals {
-    invariant sides.size == counts.size and every side in sides { side is not :dropped }
+    invariant sides.size == weights.size and every side in sides { side is not :dropped }
     invariant every at in 0..done { sides[rivals[at].0] is :late }
 
     sides[record] = :late
@@ -131,7 +132,7 @@ fn losers_when_sparse(indexes: [read Index], counts: [Int]) -> List<Int> {
 
   for (record, rival) in rivals {
     // An early record has no rival, so it's kept, and a record that it beats can be dropped.
-    invariant is_under_way(indexes, counts, sides, found)
+    invariant is_under_way(indexes, weights, sides, found)
 
     if sides[record] is :late and sides[rival] is :early {
       sides[record] = :dropped
@@ -139,7 +140,7 @@ fn losers_when_sparse(indexes: [read Index], counts: [Int]) -> List<Int> {
     }
   }
 
-  with_late_losers(indexes, counts, sides, found)
+  with_late_losers(indexes, weights, sides, found)
 }
 
 // Whether there are few enough violations to look at each, and for `rivals_in` to number the turns.
@@ -170,29 +171,29 @@ inline fn bound_on(counts: [Int]) -> Int {
 }
 
 // Pairs each record that conflicts with an earlier one with at least one of those, its rival.
-inline fn all_rivals(indexes: [read Index], counts: [Int]) -> List<(Int, Int)> {
-  proved require are_over(indexes, counts.size) and turns_fit(counts)
+inline fn all_rivals(indexes: [read Index], weights: [Int]) -> List<(Int, Int)> {
+  proved require are_over(indexes, weights.size) and turns_fit(weights)
   claim every each in result {
-    clash(indexes, each.0, each.1) and precedes(counts, each.1, each.0)
+    clash(indexes, each.0, each.1) and precedes(weights, each.1, each.0)
   }
 
   claim every a: Int, b: Int {
-    not (clash(indexes, a, b) and precedes(counts, b, a)) or has_rival(result, a)
+    not (clash(indexes, a, b) and precedes(weights, b, a)) or has_rival(result, a)
   }
 
   var rivals = List<(Int, Int)>()
-  for index in indexes { rivals.append(rivals_under(index, counts)) }
+  for index in indexes { rivals.append(rivals_under(index, weights)) }
 
   rivals
 }
 
-inline fn rivals_under(index: Index, counts: [Int]) -> List<(Int, Int)> {
-  proved require index.record_count() == counts.size and turns_fit(counts)
-  claim are_rivals(result, counts, (a, b) => index.pairs(a, b))
+inline fn rivals_under(index: Index, weights: [Int]) -> List<(Int, Int)> {
+  proved require index.record_count() == weights.size and turns_fit(weights)
+  claim are_rivals(result, weights, (a, b) => index.pairs(a, b))
 
-  parts = parallel.map(index.shards, shard => rivals_in(shard, index.tuning, counts))
+  parts = parallel.map(index.shards, shard => rivals_in(shard, index.tuning, weights))
   prove every number, shard in index.shards {
-    are_rivals(parts[number], counts, (a, b) => shard.pairs(a, b))
+    are_rivals(parts[number], weights, (a, b) => shard.pairs(a, b))
   }
 
   joined(parts)
@@ -212,13 +213,13 @@ inline fn joined<T: Plain + Equal>(parts: [List<T>]) -> List<T> {
 
 // Pairs each of a shard's records with the earliest that it conflicts with, if that one's turn
 // comes before its own.
-fn rivals_in(shard: Shard, tuning: Tuning, counts: [Int]) -> List<(Int, Int)> {
+fn rivals_in(shard: Shard, tuning: Tuning, weights: [Int]) -> List<(Int, Int)> {
   proved require shard.is_valid()
-    and are_within(shard.records.items(), 0, counts.size)
-    and turns_fit(counts)
-  claim are_rivals(result, counts, (a, b) => shard.pairs(a, b))
+    and are_within(shard.records.items(), 0, weights.size)
+    and turns_fit(weights)
+  claim are_rivals(result, weights, (a, b) => shard.pairs(a, b))
 
-  turns = turns_by_slot(shard, counts)
+  turns = turns_by_slot(shard, weights)
   earliest = earliest_turns(shard, tuning, turns)
   proof shard.numbering()
 
@@ -226,7 +227,7 @@ fn rivals_in(shard: Shard, tuning: Tuning, counts: [Int]) -> List<(Int, Int)> {
   for slot, turn in turns {
     invariant every each in rivals {
       (shard.pairs(each.0, each.1) or shard.pairs(each.1, each.0))
-        and precedes(counts, each.1, each.0)
+        and precedes(weights, each.1, each.0)
     }
 
     invariant every done in 0..slot {
@@ -234,29 +235,31 @@ fn rivals_in(shard: Shard, tuning: Tuning, counts: [Int]) -> List<(Int, Int)> {
     }
 
     if earliest[slot] < turn {
-      rivals.push((record_of(turn, counts), record_of(earliest[slot], counts)))
+      rivals.push((record_of(turn, weights), record_of(earliest[slot], weights)))
     }
   }
 
   rivals
 }
 
-// A turn has the count in its high bits, and the record in its low bits.
-inline fn turn_of(record: Int, counts: [Int]) -> Int {
-  (counts[record] << counts.size.bit_width()) + record
+// A turn has the weight in its high bits, and the record in its low bits.
+inline fn turn_of(record: Int, weights: [Int]) -> Int {
+  (weights[record] << weights.size.bit_width()) + record
 }
 
-inline fn record_of(turn: Int, counts: [Int]) -> Int { turn & ((1 << counts.size.bit_width()) - 1) }
+inline fn record_of(turn: Int, weights: [Int]) -> Int {
+  turn & ((1 << weights.size.bit_width()) - 1)
+}
 
-inline fn turns_by_slot(shard: Shard, counts: [Int]) -> List<Int> {
+inline fn turns_by_slot(shard: Shard, weights: [Int]) -> List<Int> {
   proved require shard.is_numbered()
-    and are_within(shard.records.items(), 0, counts.size)
-    and turns_fit(counts)
+    and are_within(shard.records.items(), 0, weights.size)
+    and turns_fit(weights)
   claim result.size == shard.size()
-    and every slot, turn in result { record_of(turn, counts) == shard.record_in(slot) }
+    and every slot, turn in result { record_of(turn, weights) == shard.record_in(slot) }
   claim every a in 0..result.size {
     every b in 0..result.size {
-      (result[a] < result[b]) == precedes(counts, shard.record_in(a), shard.record_in(b))
+      (result[a] < result[b]) == precedes(weights, shard.record_in(a), shard.record_in(b))
     }
   }
 
@@ -264,23 +267,23 @@ inline fn turns_by_slot(shard: Shard, counts: [Int]) -> List<Int> {
   var turns = List.filled(records.size, 0)
   shard.slots.for_each((member, slot) => {
     invariant turns.size == shard.size() and every each in 0..turns.size {
-      shard.member_in(each) >= member or turns[each] == exact_turn(shard.record_in(each), counts)
+      shard.member_in(each) >= member or turns[each] == exact_turn(shard.record_in(each), weights)
     }
 
-    if records.get(member + lookahead) is some(later) { counts.prefetch(later) }
-    turns[slot] = turn_of(records[member], counts)
+    if records.get(member + lookahead) is some(later) { weights.prefetch(later) }
+    turns[slot] = turn_of(records[member], weights)
   })
 
-  prove every slot, turn in turns { record_of(turn, counts) == shard.record_in(slot) } by {
-    turn_names_record(shard.record_in(slot), counts)
+  prove every slot, turn in turns { record_of(turn, weights) == shard.record_in(slot) } by {
+    turn_names_record(shard.record_in(slot), weights)
   }
 
   prove every a in 0..turns.size {
     every b in 0..turns.size {
-      (turns[a] < turns[b]) == precedes(counts, shard.record_in(a), shard.record_in(b))
+      (turns[a] < turns[b]) == precedes(weights, shard.record_in(a), shard.record_in(b))
     }
   } by {
-    turns_are_in_order(shard.record_in(a), shard.record_in(b), counts)
+    turns_are_in_order(shard.record_in(a), shard.record_in(b), weights)
   }
 
   turns
@@ -325,23 +328,23 @@ inline fn earliest_turns(shard: Shard, tuning: Tuning, turns: [Int]) -> List<Int
 // are.
 fn with_late_losers(
   indexes: [read Index],
-  counts: [Int],
+  weights: [Int],
   take sides: List<Side>,
   take found: List<Int>,
 ) -> List<Int> {
   decreases (count_on(sides, :late), 2)
-  proved require are_over(indexes, counts.size) and is_under_way(indexes, counts, sides, found)
-  claim are_losers(indexes, counts, result)
+  proved require are_over(indexes, weights.size) and is_under_way(indexes, weights, sides, found)
+  claim are_losers(indexes, weights, result)
 
   ruled_out = in_conflict(indexes, sides, :late, :early)
   drop(ruled_out, edit sides)
   proof lists.joined_places(found, ruled_out)
   found.extend(ruled_out)
-  prove is_under_way(indexes, counts, sides, found)
+  prove is_under_way(indexes, weights, sides, found)
 
   // allow(may-not-terminate): proved.stet proves it, with the help of claims.
-  late = losers_within(indexes, counts, sides, :late)
-  proof sides_join(indexes, counts, sides, found, late)
+  late = losers_within(indexes, weights, sides, :late)
+  proof sides_join(indexes, weights, sides, found, late)
   found + late
 }
 
@@ -362,10 +365,10 @@ inline fn drop(records: [Int], edit sides: [Side]) {
 }
 
 // Returns the losers among just one side's records. Those with no conflict there are all kept.
-fn losers_within(indexes: [read Index], counts: [Int], sides: [Side], side: Side) -> List<Int> {
+fn losers_within(indexes: [read Index], weights: [Int], sides: [Side], side: Side) -> List<Int> {
   decreases (count_on(sides, side), 1)
-  proved require are_over(indexes, counts.size) and sides.size == counts.size
-  claim are_losers_on(indexes, counts, sides, side, result)
+  proved require are_over(indexes, weights.size) and sides.size == weights.size
+  claim are_losers_on(indexes, weights, sides, side, result)
 
   contested = in_conflict(indexes, sides, side, side)
   if contested.is_empty() { return [] }
@@ -378,13 +381,13 @@ fn losers_within(indexes: [read Index], counts: [Int], sides: [Side], side: Side
     }
   }
 
-  own_counts = pick(counts, contested)
+  own_weights = pick(weights, contested)
 
   proof fewer_on_side(contested, sides, side)
 
   // allow(may-not-terminate): proved.stet proves it, with the help of claims.
-  found = losers(borrowed, own_counts)
-  proof losers_carry_over(indexes, counts, sides, side, contested, borrowed, found)
+  found = losers(borrowed, own_weights)
+  proof losers_carry_over(indexes, weights, sides, side, contested, borrowed, found)
   pick(contested, found)
 }
 
@@ -397,11 +400,11 @@ inline fn borrow_all(indexes: [Index]) -> List<read Index> {
   borrowed
 }
 
-fn losers_one_by_one(indexes: [read Index], counts: [Int]) -> List<Int> {
-  proved require are_over(indexes, counts.size)
-  claim are_losers(indexes, counts, result)
+fn losers_one_by_one(indexes: [read Index], weights: [Int]) -> List<Int> {
+  proved require are_over(indexes, weights.size)
+  claim are_losers(indexes, weights, result)
 
-  turns = all_in_turn(counts)
+  turns = all_in_turn(weights)
   var kept = List<Int>(), found = List<Int>()
   for done, record in turns {
     invariant every each: Int {
@@ -414,7 +417,7 @@ fn losers_one_by_one(indexes: [read Index], counts: [Int]) -> List<Int> {
 
     invariant every each in found {
       any other in kept {
-        clash(indexes, each, other) and precedes(counts, other, each)
+        clash(indexes, each, other) and precedes(weights, other, each)
       }
     }
 
@@ -436,18 +439,18 @@ inline fn clashes(indexes: [read Index], record: Int, others: [Int]) -> Bool {
   )
 }
 
-fn halves(counts: [Int]) -> List<Side> {
-  proved require counts.size >= 2
-  claim count_on(result, :early) < counts.size and count_on(result, :late) < counts.size
-  claim result.size == counts.size and every side in result { side is not :dropped }
-  claim every a in 0..counts.size {
-    every b in 0..counts.size {
-      result[a] is :late or result[b] is :early or precedes(counts, a, b)
+fn halves(weights: [Int]) -> List<Side> {
+  proved require weights.size >= 2
+  claim count_on(result, :early) < weights.size and count_on(result, :late) < weights.size
+  claim result.size == weights.size and every side in result { side is not :dropped }
+  claim every a in 0..weights.size {
+    every b in 0..weights.size {
+      result[a] is :late or result[b] is :early or precedes(weights, a, b)
     }
   }
 
-  turns = all_in_turn(counts)
-  var sides = List.filled(counts.size, Side.late)
+  turns = all_in_turn(weights)
+  var sides = List.filled(weights.size, Side.late)
   for done in 0..turns.size / 2 {
     invariant every record in 0..sides.size {
       sides[record] == if place(turns, record) < done { :early } else { :late }

@@ -27,35 +27,35 @@ proof fn fewer_on_side(records: [Int], sides: [Side], side: Side) {
   lists.members_count(records, sides.size)
 }
 
-spec fn are_in_turn(records: [Int], counts: [Int]) -> Bool {
+spec fn are_in_turn(records: [Int], weights: [Int]) -> Bool {
   every later in 0..records.size {
-    every earlier in 0..later { precedes(counts, records[earlier], records[later]) }
+    every earlier in 0..later { precedes(weights, records[earlier], records[later]) }
   }
 }
 
-proof fn same_losers(indexes: [read Index], counts: [Int], found: [Int], others: [Int]) {
-  require are_losers(indexes, counts, others),
+proof fn same_losers(indexes: [read Index], weights: [Int], found: [Int], others: [Int]) {
+  require are_losers(indexes, weights, others),
     are_distinct(found),
     is_subset(found, others),
     is_subset(others, found)
-  claim are_losers(indexes, counts, found)
+  claim are_losers(indexes, weights, found)
 }
 
 // Whether all the early records can be kept, and each that's been dropped and found loses to one.
-spec fn is_under_way(indexes: [read Index], counts: [Int], sides: [Side], found: [Int]) -> Bool {
-  sides.size == counts.size
+spec fn is_under_way(indexes: [read Index], weights: [Int], sides: [Side], found: [Int]) -> Bool {
+  sides.size == weights.size
     and are_distinct(found)
     and are_within(found, 0, sides.size)
     and (every a in 0..sides.size { is_in(found, a) == (sides[a] is :dropped) })
     and (every a in found {
       any b in 0..sides.size {
-        sides[b] is :early and clash(indexes, a, b) and precedes(counts, b, a)
+        sides[b] is :early and clash(indexes, a, b) and precedes(weights, b, a)
       }
     })
     and every a in 0..sides.size {
       every b in 0..sides.size {
         if sides[a] is :early and clash(indexes, a, b) {
-          sides[b] is :dropped or (sides[b] is :late and precedes(counts, a, b))
+          sides[b] is :dropped or (sides[b] is :late and precedes(weights, a, b))
         } else {
           true
         }
@@ -66,7 +66,7 @@ spec fn is_under_way(indexes: [read Index], counts: [Int], sides: [Side], found:
 // Whether these would be the losers if there were only one side's records.
 spec fn are_losers_on(
   indexes: [read Index],
-  counts: [Int],
+  weights: [Int],
   sides: [Side],
   side: Side,
   found: [Int],
@@ -74,20 +74,23 @@ spec fn are_losers_on(
   are_distinct(found) and are_within(found, 0, sides.size) and every a in 0..sides.size {
     is_in(found, a)
       == (sides[a] == side and any b in 0..sides.size {
-        sides[b] == side and clash(indexes, a, b) and precedes(counts, b, a) and not is_in(found, b)
+        sides[b] == side
+          and clash(indexes, a, b)
+          and precedes(weights, b, a)
+          and not is_in(found, b)
       })
   }
 }
 
 proof fn sides_join(
   indexes: [read Index],
-  counts: [Int],
+  weights: [Int],
   sides: [Side],
   found: [Int],
   late: [Int],
 ) {
-  require is_under_way(indexes, counts, sides, found),
-    are_losers_on(indexes, counts, sides, :late, late)
+  require is_under_way(indexes, weights, sides, found),
+    are_losers_on(indexes, weights, sides, :late, late)
   require every a in 0..sides.size {
     every b in 0..sides.size {
       not (sides[a] is :late and sides[b] is :early and clash(indexes, a, b))
@@ -95,7 +98,7 @@ proof fn sides_join(
   }
 
   require sides.size <= 1 << 48
-  claim are_losers(indexes, counts, found + late)
+  claim are_losers(indexes, weights, found + late)
 }
 
 spec fn are_contested(
@@ -129,16 +132,16 @@ spec fn are_paired(
 
 proof fn losers_carry_over(
   indexes: [read Index],
-  counts: [Int],
+  weights: [Int],
   sides: [Side],
   side: Side,
   contested: [Int],
   smaller: [read Index],
   found: [Int],
 ) {
-  spec own_counts = picked(counts, contested)
+  spec own_counts = picked(weights, contested)
 
-  require sides.size == counts.size,
+  require sides.size == weights.size,
     are_ascending(contested),
     are_contested(contested, indexes, sides, side, side)
   require are_losers(smaller, own_counts, found),
@@ -149,13 +152,13 @@ proof fn losers_carry_over(
     }
 
   spec records = picked(contested, found)
-  claim are_losers_on(indexes, counts, sides, side, records)
+  claim are_losers_on(indexes, weights, sides, side, records)
 
   lists.picks_distinct(contested, found)
   prove every a in 0..sides.size { is_in(records, a) == is_in(found, place(contested, a)) }
   prove every a in 0..contested.size {
     every b in 0..contested.size {
-      precedes(own_counts, a, b) == precedes(counts, contested[a], contested[b])
+      precedes(own_counts, a, b) == precedes(weights, contested[a], contested[b])
     }
   }
 
@@ -207,33 +210,33 @@ spec fn has_rival(rivals: [(Int, Int)], record: Int) -> Bool {
   any each in rivals { each.0 == record }
 }
 
-spec fn are_rivals(rivals: [(Int, Int)], counts: [Int], pairs: fn(Int, Int) -> Bool) -> Bool {
+spec fn are_rivals(rivals: [(Int, Int)], weights: [Int], pairs: fn(Int, Int) -> Bool) -> Bool {
   (every each in rivals {
-    (pairs(each.0, each.1) or pairs(each.1, each.0)) and precedes(counts, each.1, each.0)
+    (pairs(each.0, each.1) or pairs(each.1, each.0)) and precedes(weights, each.1, each.0)
   })
     and every a: Int, b: Int {
-      not ((pairs(a, b) or pairs(b, a)) and precedes(counts, b, a)) or has_rival(rivals, a)
+      not ((pairs(a, b) or pairs(b, a)) and precedes(weights, b, a)) or has_rival(rivals, a)
     }
 }
 
-spec fn turns_fit(counts: [Int]) -> Bool {
-  counts.size <= 1 << 48 and are_within(counts, 0, 1 << (62 - counts.size.bit_width()))
+spec fn turns_fit(weights: [Int]) -> Bool {
+  weights.size <= 1 << 48 and are_within(weights, 0, 1 << (62 - weights.size.bit_width()))
 }
 
-spec fn exact_turn(record: Int, counts: [Int]) -> Int {
+spec fn exact_turn(record: Int, weights: [Int]) -> Int {
   opaque
-  (item(counts, record) << counts.size.bit_width()) + record
+  (item(weights, record) << weights.size.bit_width()) + record
 }
 
-proof fn turn_names_record(record: Int, counts: [Int]) {
-  require turns_fit(counts), 0 <= record < counts.size
-  claim 0 <= exact_turn(record, counts) < 1 << 62
-    and record_of(exact_turn(record, counts), counts) == record
+proof fn turn_names_record(record: Int, weights: [Int]) {
+  require turns_fit(weights), 0 <= record < weights.size
+  claim 0 <= exact_turn(record, weights) < 1 << 62
+    and record_of(exact_turn(record, weights), weights) == record
 }
 
-proof fn turns_are_in_order(a: Int, b: Int, counts: [Int]) {
-  require turns_fit(counts), 0 <= a < counts.size, 0 <= b < counts.size
-  claim (exact_turn(a, counts) < exact_turn(b, counts)) == precedes(counts, a, b)
+proof fn turns_are_in_order(a: Int, b: Int, weights: [Int]) {
+  require turns_fit(weights), 0 <= a < weights.size, 0 <= b < weights.size
+  claim (exact_turn(a, weights) < exact_turn(b, weights)) == precedes(weights, a, b)
 }
 
 // Whether each slot has its own turn, or that of a slot that it conflicts with.
