@@ -27,7 +27,49 @@ fn repeats(numbers: [Int]) -> List<Int> {
   forbidden.suspects(rules)
 }
 
-fn main() { Console.print("{repeats([1, 2, 1])}") }
+// Between them, the rest rely on every other call's claims.
+fn is_inversion(rows: [(Text, Int, F64)], a: Int, b: Int) -> Bool {
+  require 0 <= a < rows.size, 0 <= b < rows.size
+  claim result == (rows[a].0 == rows[b].0 and rows[a].1 < rows[b].1 and rows[a].2 >= rows[b].2)
+
+  Rule.over(rows)
+    .equal(row => row.0, row => row.0)
+    .less(row => row.1)
+    .compare_floats(row => row.2, :at_least, row => row.2)
+    .forbids(a, b)
+}
+
+fn is_greater(numbers: [Int], a: Int, b: Int) -> Bool {
+  require 0 <= a < numbers.size, 0 <= b < numbers.size
+  claim result == (numbers[a] > numbers[b])
+
+  Rule.over(numbers)
+    .different(n => n)
+    .not_equal(n => n, n => n)
+    .compare(n => n, :at_least, n => n)
+    .greater(n => n)
+    .forbids(a, b)
+}
+
+fn totals(rule: Rule<Int>) -> (Int, List<Int>) {
+  claim result.0 >= 0 and every count in result.1 { count >= 0 }
+
+  (rule.count(), forbidden.conflict_counts([rule]))
+}
+
+fn any_violation(rule: Rule<Int>) -> forbidden.Pair? {
+  claim if result is some(pair) { rule.is_violation(pair.first, pair.second) }
+
+  var violations = rule.violations()
+  violations.next()
+}
+
+fn main() {
+  numbers = [1, 2, 1]
+  rule = Rule.over(numbers)
+  Console.print("{repeats(numbers)} {is_greater(numbers, 1, 0)} {is_inversion([("a", 1, 1.0)], 0, 0)}")
+  Console.print("{totals(rule)} {any_violation(rule) is none}")
+}
 END
 
 rm -f src/main.tests
