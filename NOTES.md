@@ -23,6 +23,8 @@
 7. Every call ends, and none panics on a valid list of less than billions of records.
 8. Importing the package doesn't make me prove it. So no `pub` function has a `proved require`, and
    the `must` lines stay in proved.stet.
+9. My own claims can rely on the package's. So the engine doesn't use `parallel.map`, whose claim isn't
+   proved in my program, and slow/importer_claims.sh is run after a proof changes.
 
 ## Other rules
 - Of two conflicting records that weigh the same, the earlier in the list is kept if it can be.

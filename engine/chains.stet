@@ -519,5 +519,13 @@ inline fn passing_both(chain: [Int], stray: Int, opening: Test, closing: Test) -
 
   start = chain.partition_point(other => not opening.passes(stray, other))
   if start == chain.size or not closing.passes(stray, chain[start]) { return (start, start) }
-  (start, start + chain[start..].partition_point(other => closing.passes(stray, other)))
+  rest = chain[start..]
+  length = rest.partition_point(other => closing.passes(stray, other))
+  prove every at in start..chain.size {
+    closing.is_passed(stray, chain[at]) == (at < start + length)
+  } by {
+    prove chain[at] == rest[at - start]
+  }
+
+  (start, start + length)
 }

@@ -73,7 +73,8 @@ internal spec fn slot_degree(shard: Shard, firsts: Choice, seconds: Choice, slot
 pub fn count(index: Index) -> Int {
   claim result == upto(index.record_count()).sum(record => times_first(index, record))
 
-  counts = parallel.map(index.shards, shard => count_in(shard, index.tuning))
+  counts =
+    parallel.filled_by(index.shards.size, number => count_in(index.shards[number], index.tuning))
   proof shards_add_up(index, counts)
   total_of(counts)
 }

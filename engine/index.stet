@@ -95,7 +95,7 @@ internal fn Index.only(self, records: [Int]) -> Index {
 
   places = @places_by_shard(records)
   used = used_shards(places)
-  shards = parallel.map(used, number => @shard_with(number, records, places[number]))
+  shards = parallel.filled_by(used.size, at => @shard_with(used[at], records, places[used[at]]))
   proof parts_are_shards(self, records, places, used, shards)
 
   var shard_of = List.filled(records.size, u8(0))

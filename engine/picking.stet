@@ -191,7 +191,10 @@ inline fn rivals_under(index: Index, weights: [Int]) -> List<(Int, Int)> {
   proved require index.record_count() == weights.size and turns_fit(weights)
   claim are_rivals(result, weights, (a, b) => index.pairs(a, b))
 
-  parts = parallel.map(index.shards, shard => rivals_in(shard, index.tuning, weights))
+  parts = parallel.filled_by(
+    index.shards.size,
+    number => rivals_in(index.shards[number], index.tuning, weights),
+  )
   prove every number, shard in index.shards {
     are_rivals(parts[number], weights, (a, b) => shard.pairs(a, b))
   }
@@ -504,9 +507,9 @@ inline fn in_conflict_under(
   proved require index.record_count() == sides.size
   claim are_paired(result, sides, side, other_side, (a, b) => index.pairs(a, b))
 
-  parts = parallel.map(
-    index.shards,
-    shard => in_conflict_in(shard, index.tuning, sides, side, other_side),
+  parts = parallel.filled_by(
+    index.shards.size,
+    number => in_conflict_in(index.shards[number], index.tuning, sides, side, other_side),
   )
 
   records = joined(parts)

@@ -232,6 +232,10 @@ proof fn turn_names_record(record: Int, weights: [Int]) {
   require turns_fit(weights), 0 <= record < weights.size
   claim 0 <= exact_turn(record, weights) < 1 << 62
     and record_of(exact_turn(record, weights), weights) == record
+
+  spec bits = weights.size.bit_width()
+  prove record < 1 << bits and exact_turn(record, weights) == (weights[record] << bits) + record
+  prove (exact_turn(record, weights) & ((1 << bits) - 1)) == record by { cases bits }
 }
 
 proof fn turns_are_in_order(a: Int, b: Int, weights: [Int]) {
