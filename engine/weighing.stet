@@ -73,8 +73,10 @@ internal fn weigh(indexes: [read Index], counts: [Int]) -> List<Int> {
   proof none_aside_at_first(table, found)
   for level in reverse 1..top_level {
     invariant found.size == counts.size and found == weights_after(table, level)
-    invariant is_up_to_date(table, found, 1 << level)
     invariant every record, weight in found { 0 <= weight <= counts[record] }
+
+    // This is why a round that sets nothing aside can be skipped.
+    invariant is_up_to_date(table, found, 1 << level)
 
     limit = 1 << level
     proof rows_are_degrees(indexes, counts.size, at_least(found, limit))

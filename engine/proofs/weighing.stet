@@ -60,10 +60,6 @@ proof fn one_round(table: Table, before: [Int], level: Int) {
       <= row_total(table, at_least(before, limit), record)
       <= row_total(table, at_least(before, 2 * limit), record)
   }
-
-  prove at_least(after, limit) == at_least(before, limit)
-  prove at_least(before, limit) == at_least(before, 2 * limit)
-    or any weight in before { weight / 2 < limit <= weight }
 }
 
 // The rest shows that few records have any weight, if a few are in every violation.
@@ -156,8 +152,6 @@ proof fn few_set_aside(table: Table, cover: [Int], bits: Int, level: Int) {
     few_in_band(table, before, cover, 1 << level)
     prove heavy_count(found, cover, 1 << level) == heavy_count(before, cover, 1 << level)
   }
-
-  prove level < bits or heavy_count(found, cover, 1 << level) == 0
 }
 
 // Whether each of some records conflicts with one that weighs no more.
@@ -181,9 +175,7 @@ pub proof fn few_outweigh(table: Table, cover: [Int], bits: Int, records: [Int])
   few_set_aside(table, cover, bits, 1)
   few_set_aside(table, cover, bits, 0)
   one_round(table, found, 0)
-  prove every record in records { found[record] >= 1 } by {
-    prove found[record] >= 2 or row_total(table, at_least(found, 2), record) > 0
-  }
+  prove every record in records { found[record] >= 1 }
 
   lists.members_count(records, table.size)
   lists.members_count(cover, table.size)

@@ -37,9 +37,6 @@ pub fn suspects(conflicts: Conflicts) -> List<Int> {
   prove every record in kept { 0 <= record < conflicts.record_count }
   dropped = without(candidates, kept)
   prove is_lined_up(conflicts, dropped)
-  prove every record: Int {
-    dropped.has(record) == (candidates.has(record) and not kept.has(record))
-  }
 
   prove every record in dropped {
     any other in 0..conflicts.record_count {
@@ -120,7 +117,6 @@ fn survivors(conflicts: Conflicts, candidates: [Int]) -> List<Int> {
   )
   late_kept = survivors(conflicts, still_open)
 
-  proof halves_join(conflicts, contested, half, early_kept, still_open, late_kept)
   proof clear_records_join(conflicts, candidates, clear, contested, early_kept + late_kept)
   clear + (early_kept + late_kept)
 }
@@ -130,9 +126,7 @@ fn survivors_one_by_one(conflicts: Conflicts, candidates: [Int]) -> List<Int> {
   claim are_survivors(conflicts, candidates, result)
 
   var kept = List<Int>()
-  for done, record in candidates {
-    invariant are_survivors(conflicts, candidates[..done], kept)
-
+  for record in candidates {
     if kept.all(other => not conflicts.has(record, other)) { kept.push(record) }
   }
 
