@@ -6,10 +6,15 @@
   (a, b) and (b, a).
 - **How small is a small set of suspects?** Finding the very smallest is NP-hard. Here it means that
   no suspect could be put back, and that the set is within a logarithmic factor of the smallest.
+- **Is it right to favor a small set over the raw conflict counts?** The spec asks for both, and they
+  can disagree. Here a typo is blamed even if its sound neighbors are in more violations, because of
+  far worse records. That takes about a quarter of the audit's time. Going by the raw counts can blame
+  most of a table in which 1% is wrong.
 - **Should rules over different lists of one size be refused?** Here they're joined by position, which
-  suits two columns of one table, but lets a reordered copy through. Stet can't ask whether two slices
-  are the same one. Comparing them would need `T: Equal`, which stops some callers compiling, and would
-  read every field again. A `proved require` would have every importer prove the whole package.
+  suits two columns of one table, but a reordered copy gets sound records blamed, with no warning. Stet
+  can't ask whether two slices are the same one. Comparing them would need `T: Equal`, which stops some
+  callers compiling, and would read every field again. A `proved require` would have every importer
+  prove the whole package.
 
 ## Rules that must always hold
 1. I get exactly the violations that comparing every pair would find, each once, even if values tie.

@@ -76,21 +76,22 @@ your own thread.
 
 With up to two conditions that aren't equalities, counting takes about n log n steps, and each further
 one multiplies that by up to log n. It's far quicker if few records are wrong. Listing adds a step for
-each pair that you take. Memory grows with the records, and not with the violations.
+each pair that you take. Picking suspects counts again for each power of two up to the highest conflict
+count. Memory grows with the records, and not with the violations.
 
 bench/audit.stet checks two million orders, 1% of them wrong, against four rules. On four cores it
-takes 0.6 s, or 0.9 s on one, and 90 MB beyond the orders themselves.
+takes 0.43 s, or 0.9 s on one, and 95 MB beyond the orders themselves.
 
 | Step | Time |
 |-|-|
-| Stating 13 conditions, which is mostly reading the fields | 490 ms |
+| Stating 13 conditions, which is mostly reading the fields | 250 ms |
 | Counting 15.5 million violations | 4 ms |
-| Listing them | 40 ms |
-| Conflict counts | 16 ms |
-| Suspects | 35 ms |
+| Listing them | 33 ms |
+| Conflict counts | 9 ms |
+| Suspects | 130 ms |
 
-For half a million random records in one group, with two inequalities, counting took 0.15 s and
-suspects 0.6 s. With three, they took 0.6 s and 2 s.
+For half a million random records in one group, with two inequalities, counting took 0.08 s and
+suspects 0.5 s. With three, they took 0.4 s and 3 s.
 
 ## What's proved
 These are proved of the code that you import, for lists of any length:
@@ -110,12 +111,13 @@ These are proved of the code that you import, for lists of any length:
   the limits under "What can still panic". Two counters that go up by one are only checked as they run.
 
 The claims are in forbidden.stet and proved.stet, and the one on each step of the iterator is in
-engine/listing.stet. `stet prove --list-claims` lists them.
+engine/listing.stet. `stet prove --list-claims` lists them. Your own claims can rely on them, and your
+first `stet prove` then takes a few minutes.
 
 ### Where the proofs stop
 - **Your fields.** The conditions are proved for fields that just read an Int, a Text, an F64, a
   `(Text, Int)`, a Moment, a `Decimal(2)` or an optional variant. Other fields run the same code, but
-  aren't proved. An order or an equality of your own has to be a consistent one.
+  aren't proved.
 - **Threads.** The proofs rely on std's claims, and take a parallel loop to give a plain loop's result.
 - **Which list a rule is over.** `conflict_counts` and `suspects` join rules by position. Nothing checks
   that two lists of one size hold the same records, so don't pass a rule over a list together with one
