@@ -7,6 +7,7 @@ import ./lists { are_ascending, are_distinct, are_within, counts_below, is_in, i
 import ./packed { Packed }
 import ./sums { upto }
 import ./totals { plus }
+import ./windows
 
 // Pairs a pivot with the panel's others from `start` up to `end`.
 pub data Span { pivot: Int, start: Size, end: Size }
@@ -321,13 +322,54 @@ internal spec fn Panel.joins(self, a: Int, b: Int) -> Bool {
 }
 
 // Lowers each slot's `least` to the key of any slot that it matches.
-internal simd fn Panel.take_least(self, keys: [Int], edit least: [Int]) {
+internal fn Panel.take_least(self, keys: [Int], edit least: [Int]) {
   proved require @is_valid(keys.size) and least.size == keys.size
   claim every slot in 0..keys.size { @is_lowered(keys, slot, (old least)[slot], least[slot]) }
   claim every a in 0..keys.size {
     every b in 0..keys.size { not @joins(a, b) or least[a] <= keys[b] }
   }
 
+  by_other = if @suits_windows() {
+    @trade_by_windows(keys, edit least)
+  } else {
+    @trade_by_flags(keys, edit least)
+  }
+
+  spec before = least
+  for at, other in @others {
+    invariant every slot in 0..keys.size {
+      least[slot]
+        == if 0 <= place(@others, slot) < at {
+          min(before[slot], by_other[place(@others, slot)])
+        } else {
+          before[slot]
+        }
+    }
+
+    least[other] = min(least[other], by_other[at])
+  }
+
+  prove every a in 0..keys.size {
+    every b in 0..keys.size {
+      @meetings(a, b) == 0 or (least[a] <= keys[b] and least[b] <= keys[a])
+    }
+  }
+}
+
+// Whether every pair is a match, and there are enough for windows to beat looking at each.
+fn Panel.suits_windows(self) -> Bool {
+  @is_exact() and @pair_count() > (@spans.size + @others.size) * @others.size.bit_width()
+}
+
+// These two lower the pivots' `least`, and return the least key that each other meets.
+fn Panel.trade_by_windows(self, keys: [Int], edit least: [Int]) -> List<Int> {
+  by_span = windows.least_within(@spans, pick(keys, @others))
+  for done, span in @spans { least[span.pivot] = min(least[span.pivot], by_span[done]) }
+
+  windows.least_covering(@spans, keys, @others.size)
+}
+
+simd fn Panel.trade_by_flags(self, keys: [Int], edit least: [Int]) -> List<Int> {
   other_keys = pick(keys, @others)
   var by_other = List.filled(@others.size, Int.max_value()), flags = List<u8>()
   for done, span in @spans {
@@ -350,25 +392,7 @@ internal simd fn Panel.take_least(self, keys: [Int], edit least: [Int]) {
       trade_keys(span, flags, keys[span.pivot], least[span.pivot], other_keys, edit by_other)
   }
 
-  spec before = least
-  for at, other in @others {
-    invariant every slot in 0..keys.size {
-      least[slot]
-        == if 0 <= place(@others, slot) < at {
-          min(before[slot], by_other[place(@others, slot)])
-        } else {
-          before[slot]
-        }
-    }
-
-    least[other] = min(least[other], by_other[at])
-  }
-
-  prove every a in 0..keys.size {
-    every b in 0..keys.size {
-      @meetings(a, b) == 0 or (least[a] <= keys[b] and least[b] <= keys[a])
-    }
-  }
+  by_other
 }
 
 // Lowers each flagged other's `least` to the pivot's key. Returns the least of their keys and
