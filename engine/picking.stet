@@ -294,7 +294,7 @@ inline fn turns_by_slot(shard: Shard, weights: [Int]) -> List<Int> {
 
 // Returns, for each slot, the earliest of its own turn and those of the slots that it conflicts
 // with.
-inline fn earliest_turns(shard: Shard, tuning: Tuning, turns: [Int]) -> List<Int> {
+internal inline fn earliest_turns(shard: Shard, tuning: Tuning, turns: [Int]) -> List<Int> {
   proved require shard.is_valid() and turns.size == shard.size()
   claim are_met_turns(result, shard, turns) and are_earliest(result, shard, turns, turns.size)
 
