@@ -16,6 +16,7 @@ import ./engine/listing
 import ./engine/narrowing { Direction }
 import ./engine/picking
 import ./engine/tuning { Tuning }
+import ./engine/verdicts
 import ./engine/weighing
 
 // One of :equal, :not_equal, :less, :at_most, :greater and :at_least.
@@ -26,6 +27,17 @@ pub type Pair = listing.Pair
 
 // An iterator over Pairs.
 pub type Violations = listing.Violations
+
+// Either :suspects, with a Reason for each, or :refused, with a Refusal.
+pub type Verdict = verdicts.Verdict
+
+// A `suspect`, its `witness` and `is_witness_trusted`, with the first `rule` that the two violate
+// and their `violation` of it.
+pub type Reason = verdicts.Reason
+
+// An `earlier` and a `later` trusted record, with the first `rule` that the two violate and their
+// `violation` of it.
+pub type Refusal = verdicts.Refusal
 
 // A forbidden combination of a first and a second record. Two different records violate the rule if
 // they meet all of its conditions.
@@ -289,6 +301,17 @@ pub fn suspects<T>(rules: [Rule<T>]) -> List<Int> {
   }
 
   found
+}
+
+// Picks suspects without blaming the records at some trusted positions, and gives a reason for
+// each. Any record that conflicts with a trusted one is a suspect, and the rest are picked as
+// `suspects` would if they were the whole list. It refuses if two trusted records conflict.
+pub fn suspects_with_reasons<T>(rules: [Rule<T>], trusted: [Int]) -> Verdict {
+  require rules.all(rule => rule.records.size == rules[0].records.size)
+  require rules.is_empty() or trusted.all(record => 0 <= record < rules[0].records.size)
+
+  if rules.is_empty() { return :suspects([]) }
+  verdicts.verdict(indexes_of(rules), rules[0].records.size, trusted)
 }
 
 fn indexes_of<T>(rules: [Rule<T>]) -> List<read Index> {

@@ -70,9 +70,21 @@ pub fn suspects(indexes: [read Index], record_count: Size) -> List<Int> {
   is_sparse = has_few_violations(counts, indexes[0].tuning)
   found = if is_sparse { losers_when_sparse(indexes, weights) } else { losers(indexes, weights) }
   spec unordered = found
-  ordered = in_turn(found, counts)
+  ordered = worst_first(found, counts)
+  proof same_losers(indexes, weights, ordered, unordered)
+  ordered
+}
+
+// Returns the suspects that there would be if the list only had some ascending records.
+internal fn suspects_among(indexes: [read Index], records: [Int]) -> List<Int> {
+  smaller = indexes.map(index => index.only(records))
+  pick(records, suspects(borrow_all(smaller), records.size))
+}
+
+// Puts the records with the most conflicts first, and of two that tie, the later.
+internal fn worst_first(take records: List<Int>, counts: [Int]) -> List<Int> {
+  ordered = in_turn(records, counts)
   proof lists.same_numbers(ordered.reversed(), ordered)
-  proof same_losers(indexes, weights, ordered.reversed(), unordered)
   ordered.reversed()
 }
 

@@ -1,0 +1,99 @@
+// Worked cases for trusted records, reasons and refusals.
+import forbidden { Pair, Reason, Refusal, Rule, Verdict, suspects_with_reasons }
+
+data Address { postcode: Int, city: Text, county: Text }
+
+fn address(postcode: Int, city: Str, county: Str = "") -> Address {
+  Address { postcode, city, county }
+}
+
+fn two_cities(addresses: [Address]) -> Rule<Address> {
+  Rule.over(addresses).same(each => each.postcode).different(each => each.city)
+}
+
+fn two_counties(addresses: [Address]) -> Rule<Address> {
+  Rule.over(addresses).same(each => each.city).different(each => each.county)
+}
+
+// An order is a quantity and its cents.
+fn larger_costs_less(orders: [(Int, Int)]) -> Rule<(Int, Int)> {
+  Rule.over(orders).greater(order => order.0).less(order => order.1)
+}
+
+fn pair(first: Int, second: Int) -> Pair { Pair { first, second } }
+
+fn by_trusted(suspect: Int, witness: Int, rule: Int, violation: Pair) -> Reason {
+  Reason { suspect, witness, is_witness_trusted: true, rule, violation }
+}
+
+fn by_untrusted(suspect: Int, witness: Int, rule: Int, violation: Pair) -> Reason {
+  Reason { suspect, witness, is_witness_trusted: false, rule, violation }
+}
+
+fn refused(earlier: Int, later: Int, rule: Int, violation: Pair) -> Verdict {
+  :refused(Refusal { earlier, later, rule, violation })
+}
+
+const mostly_york: List<Address> =
+  ["Leeds", "York", "York", "York", "Leeds"].map(city => address(1, city))
+
+const three_orders: List<(Int, Int)> = [(1, 500), (2, 900), (3, 130)]
+
+test "with nothing trusted, the witness is the earliest record that stays" {
+  expect suspects_with_reasons([two_cities(mostly_york)], [])
+    == :suspects([by_untrusted(4, 1, 0, pair(4, 1)), by_untrusted(0, 1, 0, pair(0, 1))])
+}
+
+test "a trusted record outranks the majority, and is the witness before an earlier one" {
+  expect suspects_with_reasons([two_cities(mostly_york)], [4, 4])
+    == :suspects([3, 2, 1].map(suspect => by_trusted(suspect, 4, 0, pair(suspect, 4))))
+}
+
+test "a refusal names the earliest trusted records that conflict" {
+  expect suspects_with_reasons([two_cities(mostly_york)], [4, 3, 2]) == refused(2, 4, 0, pair(2, 4))
+}
+
+test "a refusal goes by its earlier record, even if another conflict ends sooner" {
+  addresses = [address(1, "Leeds"), address(2, "York"), address(2, "Hull"), address(1, "Hull")]
+  expect suspects_with_reasons([two_cities(addresses)], [2, 1, 3, 0])
+    == refused(0, 3, 0, pair(0, 3))
+}
+
+test "with no rules there are no suspects, whatever is trusted" {
+  expect suspects_with_reasons<Address>([], [4, 3, 2]) == :suspects([])
+  expect suspects_with_reasons<Address>([], [-1, Int.max_value()]) == :suspects([])
+}
+
+test "a list with no violation has no suspects, even if it's empty or all trusted" {
+  size = each(0..=2)
+  expect suspects_with_reasons(
+    [larger_costs_less(three_orders[..size])],
+    List.filled_by(size, at => at),
+  ) == :suspects([])
+}
+
+test "a violation that only holds one way round is given that way" {
+  rules = [larger_costs_less(three_orders)]
+  expect suspects_with_reasons(rules, [2])
+    == :suspects([by_trusted(1, 2, 0, pair(2, 1)), by_trusted(0, 2, 0, pair(2, 0))])
+  expect suspects_with_reasons(rules, [0, 1, 2]) == refused(0, 2, 0, pair(2, 0))
+}
+
+test "a conflict with a record that a trusted one rules out counts against nobody" {
+  addresses = [
+    address(1, "Leeds", "West"),
+    address(1, "York", "East"),
+    address(2, "York", "North"),
+    address(2, "Hull", "East"),
+  ]
+
+  expect suspects_with_reasons([two_cities(addresses), two_counties(addresses)], [0])
+    == :suspects([by_trusted(1, 0, 0, pair(1, 0)), by_untrusted(3, 2, 0, pair(3, 2))])
+}
+
+test "the witness is chosen before the rule" {
+  addresses = [address(2, "York", "North"), address(1, "Leeds", "West"), address(1, "York", "East")]
+  rules = [two_cities(addresses), two_counties(addresses)]
+  expect suspects_with_reasons(rules, []) == :suspects([by_untrusted(2, 0, 1, pair(2, 0))])
+  expect suspects_with_reasons(rules, [1]) == :suspects([by_trusted(2, 1, 0, pair(2, 1))])
+}
