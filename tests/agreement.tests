@@ -61,12 +61,7 @@ fn check_rule(rows: [Row], clauses: [Clause], is_scaled_down: Bool) {
 fn check_rules(rows: [Row], clause_lists: [[Clause]], is_scaled_down: Bool) {
   rules = clause_lists.map(clauses => rule_of(rows, clauses, is_scaled_down))
   pairs = clause_lists.flat_map(clauses => model.violations(rows, clauses))
-  var counts = List.filled(rows.size, 0)
-  for (first, second) in pairs {
-    counts[first] += 1
-    counts[second] += 1
-  }
-
+  counts = model.conflict_counts(pairs, rows.size)
   expect forbidden.conflict_counts(rules) == counts
 
   suspects = forbidden.suspects(rules)
@@ -169,4 +164,40 @@ test "rules agree with the model when few records are wrong" (
   (first, second) = (audits[0].clauses(), audits[1].clauses())
   check_rule(table.rows(), first, is_scaled_down)
   check_rules(table.rows(), [first, second], is_scaled_down)
+}
+
+// Trusts nothing, then some random positions, which usually conflict, and then those that don't.
+fn check_verdicts(rows: [Row], clause_lists: [[Clause]], is_scaled_down: Bool, seed: u32) {
+  rules = clause_lists.map(clauses => rule_of(rows, clauses, is_scaled_down))
+  violated = clause_lists.map(clauses => Set.of(model.violations(rows, clauses)))
+
+  var rng = random.new(seed), agreeing = List<Int>()
+  drawn = List.filled_by(rng.below(rows.size + 1) >> rng.below(5), _ => rng.below(rows.size))
+  for record in drawn {
+    if model.first_partner(violated, record, agreeing) is none { agreeing.push(record) }
+  }
+
+  for trusted in [List<Int>(), drawn, agreeing] {
+    expect forbidden.suspects_with_reasons(rules, trusted)
+      == model.verdict(violated, rows.size, trusted)
+  }
+
+  expect forbidden.suspects_with_reasons(rules, []) is :suspects(reasons)
+    and reasons.map(reason => reason.suspect) == forbidden.suspects(rules)
+}
+
+test "verdicts agree with the model" (table: Table, drafts: [Draft; 3], seed: u32) {
+  for count in 1..=drafts.size {
+    clause_lists = drafts[..count].map(draft => draft.clauses[..draft.length])
+    check_verdicts(table.rows(), clause_lists, table.is_scaled_down, seed)
+  }
+}
+
+test "verdicts agree with the model when few records are wrong" (
+  table: TidyTable,
+  audits: [Audit; 2],
+  is_scaled_down: Bool,
+  seed: u32,
+) {
+  check_verdicts(table.rows(), [audits[0].clauses(), audits[1].clauses()], is_scaled_down, seed)
 }

@@ -1,5 +1,5 @@
 // The slow, obvious checker that the package is tested against. It calls nothing of the package's.
-import forbidden { Comparison }
+import forbidden { Comparison, Pair, Reason, Refusal, Verdict }
 
 // A record is three numbers, and a clause compares a column of one with a column of another.
 pub type Row = [Int; 3]
@@ -30,6 +30,16 @@ pub fn violations(rows: [Row], clauses: [Clause]) -> List<(Int, Int)> {
   found
 }
 
+pub fn conflict_counts(pairs: [(Int, Int)], size: Size) -> List<Int> {
+  var counts = List.filled(size, 0)
+  for (first, second) in pairs {
+    counts[first] += 1
+    counts[second] += 1
+  }
+
+  counts
+}
+
 // Takes the records from the lightest to the heaviest, and keeps each one that it can.
 pub fn suspects(pairs: [(Int, Int)], counts: [Int]) -> List<Int> {
   (violated, weights) = (Set.of(pairs), weights_of(pairs, counts.size))
@@ -47,12 +57,7 @@ fn weights_of(take pairs: List<(Int, Int)>, size: Size) -> List<Int> {
   var weights = List.filled(size, 0)
   for level in reverse 0..pairs.size.bit_width() {
     limit = 1 << level
-    var counts = List.filled(size, 0)
-    for (first, second) in pairs {
-      counts[first] += 1
-      counts[second] += 1
-    }
-
+    counts = conflict_counts(pairs, size)
     for record, count in counts {
       if count >= limit { weights[record] = count }
     }
@@ -61,4 +66,47 @@ fn weights_of(take pairs: List<(Int, Int)>, size: Size) -> List<Int> {
   }
 
   weights
+}
+
+// Each rule is given as its violations.
+pub fn verdict(rules: [Set<(Int, Int)>], size: Size, positions: [Int]) -> Verdict {
+  all = List.filled_by(size, at => at)
+  trusted = all.filter(record => positions.has(record))
+  for earlier in trusted {
+    if first_partner(rules, earlier, trusted) is some((later, rule, violation)) {
+      return :refused(Refusal { earlier, later, rule, violation })
+    }
+  }
+
+  pairs = rules.flat_map(rule => rule.keys())
+  ruled_out = all.filter(record => first_partner(rules, record, trusted) is not none)
+  remaining = all.filter(record => not trusted.has(record) and not ruled_out.has(record))
+  blamed = ruled_out + suspects_among(pairs, remaining)
+  (staying, counts) = (all.filter(record => not blamed.has(record)), conflict_counts(pairs, size))
+
+  :suspects(blamed.sorted_by(at => (counts[at], at)).reversed().map(suspect => {
+    (witness, rule, violation) = first_partner(rules, suspect, trusted + staying)
+      else panic("a suspect conflicts with a record that stays")
+    Reason { suspect, witness, is_witness_trusted: trusted.has(witness), rule, violation }
+  }))
+}
+
+// Returns the first of some others that a record conflicts with, their rule and their violation.
+pub fn first_partner(rules: [Set<(Int, Int)>], record: Int, others: [Int]) -> (Int, Int, Pair)? {
+  for other in others {
+    for number, rule in rules {
+      for (first, second) in [(record, other), (other, record)] {
+        if rule.has((first, second)) { return (other, number, Pair { first, second }) }
+      }
+    }
+  }
+
+  none
+}
+
+// Picks suspects as if the list only had some records.
+fn suspects_among(pairs: [(Int, Int)], records: [Int]) -> List<Int> {
+  places = Map.of_pairs(List.filled_by(records.size, at => (records[at], at)))
+  own_pairs = pairs.filter_map(((a, b)) => some((try places.get(a), try places.get(b))))
+  suspects(own_pairs, conflict_counts(own_pairs, records.size)).map(at => records[at])
 }
