@@ -159,6 +159,28 @@ fn check_rules(rows: [Row], clause_lists: [List<Clause>], edit rng: random.Rng) 
   }
 
   if forbidden.suspects(rules) != plain.suspects(plain_rules) { panic("the suspects differ") }
+  check_reasons(rules, rows.size, edit rng)
+}
+
+// Trusts one record, and looks for some suspects' witnesses by trying every record that stays.
+fn check_reasons(rules: [Rule<Row>], size: Size, edit rng: random.Rng) {
+  trusted = rng.below(size)
+  :suspects(reasons) =
+    forbidden.suspects_with_reasons(rules, [trusted]) else panic("one trusted record was refused")
+
+  blamed = Set.of(reasons.map(reason => reason.suspect))
+  if blamed.has(trusted) { panic("a trusted record is a suspect") }
+
+  var candidates = List.filled_by(size, at => at).filter(at => not blamed.has(at))
+  candidates.insert(0, trusted)
+  for _ in 0..min(reasons.size, 10) {
+    reason = one_of(reasons, edit rng)
+    expected = candidates.first_where(other => {
+      rules.any(rule => rule.forbids(reason.suspect, other) or rule.forbids(other, reason.suspect))
+    })
+
+    if expected != reason.witness { panic("a witness is wrong") }
+  }
 }
 
 // Compares one record with every other, in the language's own operators.

@@ -1,0 +1,84 @@
+// Asks for reasons and refusals on a million records, and checks every one against an answer that
+// was worked out by hand. A step for each pair would take minutes at best.
+import forbidden { Pair, Reason, Refusal, Rule, Verdict }
+
+const size = 1_000_000
+const half = size / 2
+const last = size - 1
+const time_limit = 10s
+
+fn check<T>(name: Str, rule: Rule<T>, trusted: [Int], expected: Verdict) {
+  start = Clock.monotonic()
+  verdict = forbidden.suspects_with_reasons([rule], trusted)
+  taken = Clock.monotonic() - start
+  Console.print("{name}: {taken}")
+  if verdict != expected { panic("the last answer is wrong") }
+  if taken > time_limit { panic("the last answer took too long") }
+}
+
+// The verdict that blames some records, from the last to the first. Each suspect's violation also
+// says which record is its witness.
+fn blames(suspects: [Int], is_witness_trusted: Bool, pair_of: fn(Int) -> (Int, Int)) -> Verdict {
+  :suspects(suspects.reversed().map(suspect => {
+    (first, second) = pair_of(suspect)
+    witness = if first == suspect { second } else { first }
+    Reason { suspect, witness, is_witness_trusted, rule: 0, violation: Pair { first, second } }
+  }))
+}
+
+fn check_every_pair(all: [Int]) {
+  orders = all.map(at => (at, size - at))
+  rule = Rule.over(orders).greater(order => order.0).less(order => order.1)
+  check("every pair, one trusted", rule, [last], blames(all[..last], true, at => (last, at)))
+  check("every pair, none trusted", rule, [], blames(all[1..], false, at => (at, 0)))
+
+  refusal = Refusal { earlier: 0, later: 1, rule: 0, violation: Pair { first: 1, second: 0 } }
+  check("every pair, all trusted", rule, all, :refused(refusal))
+}
+
+fn check_two_cities(all: [Int]) {
+  addresses: List<(Int, Text)> =
+    all.map(at => (at % half, if at < half { "Leeds" } else { "York" }))
+  in_pairs = Rule.over(addresses).same(each => each.0).different(each => each.1)
+  check(
+    "pairs, half trusted",
+    in_pairs,
+    all[half..],
+    blames(all[..half], true, at => (at, at + half)),
+  )
+
+  // Here each suspect conflicts with every record that stays.
+  in_halves = Rule.over(addresses).different(each => each.1)
+  check("halves, half trusted", in_halves, all[half..], blames(all[..half], true, at => (at, half)))
+  check("halves, none trusted", in_halves, [], blames(all[half..], false, at => (at, 0)))
+}
+
+// A suspect conflicts with all the trusted records from a different one on, so there's neither one
+// witness for all, nor a short search for each.
+fn check_staircase(all: [Int]) {
+  rule = Rule.over(all).less(at => at / half).compare(at => at % half, :at_least, at => last - at)
+  check(
+    "staircase, half trusted",
+    rule,
+    all[half..],
+    blames(all[..half], true, at => (at, last - at)),
+  )
+}
+
+// A register of postcodes comes first. In one postcode of twenty, most of the later rows agree on a
+// wrong city.
+fn check_register(all: [Int]) {
+  postcodes = 2000
+  addresses = all.map(at => (at % postcodes, at % 20 == 0 and at / postcodes % 4 > 0))
+  rule = Rule.over(addresses).same(each => each.0).different(each => each.1)
+  wrong = all.filter(at => addresses[at].1)
+  check("register", rule, all[..postcodes], blames(wrong, true, at => (at, at % postcodes)))
+}
+
+fn main() {
+  all = List.filled_by(size, at => at)
+  check_every_pair(all)
+  check_two_cities(all)
+  check_staircase(all)
+  check_register(all)
+}
