@@ -1,5 +1,7 @@
 // Worked cases for trusted records, reasons and refusals.
 import forbidden { Pair, Reason, Refusal, Rule, Verdict, suspects_with_reasons }
+import sim
+import tasks
 
 data Address { postcode: Int, city: Text, county: Text }
 
@@ -96,4 +98,23 @@ test "the witness is chosen before the rule" {
   rules = [two_cities(addresses), two_counties(addresses)]
   expect suspects_with_reasons(rules, []) == :suspects([by_untrusted(2, 0, 1, pair(2, 0))])
   expect suspects_with_reasons(rules, [1]) == :suspects([by_trusted(2, 1, 0, pair(2, 1))])
+}
+
+// Says whether the call panics, given a rule over three orders and another over `other_size`.
+fn is_mistake(other_size: Size, trusted: [Int]) -> Bool {
+  _ = tasks.isolated(() => {
+    rules = [larger_costs_less(three_orders), larger_costs_less(three_orders[..other_size])]
+    suspects_with_reasons(rules, trusted)
+  }) catch tasks.StopReport(_) {
+    return true
+  }
+
+  false
+}
+
+test "a position outside the list, or lists of different sizes, is a caller's mistake" {
+  sim.allow_panics(2)
+  expect not is_mistake(3, [0, 2])
+  expect is_mistake(3, [0, 2, each(-1, 3)])
+  expect is_mistake(2, [])
 }
