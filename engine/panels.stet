@@ -358,18 +358,40 @@ internal fn Panel.take_least(self, keys: [Int], edit least: [Int]) {
 
 // Whether every pair is a match, and there are enough for windows to beat looking at each.
 fn Panel.suits_windows(self) -> Bool {
+  claim if result { @checks.is_empty() }
+
   @is_exact() and @pair_count() > (@spans.size + @others.size) * @others.size.bit_width()
 }
 
 // These two lower the pivots' `least`, and return the least key that each other meets.
 fn Panel.trade_by_windows(self, keys: [Int], edit least: [Int]) -> List<Int> {
+  proved require @is_valid(keys.size) and least.size == keys.size and @checks.is_empty()
+  claim @are_traded(keys, least, old least, result)
+
   by_span = windows.least_within(@spans, pick(keys, @others))
-  for done, span in @spans { least[span.pivot] = min(least[span.pivot], by_span[done]) }
+  prove every number in 0..@spans.size {
+    span = @spans[number]
+    every at in span.start..span.end {
+      @joins(span.pivot, @others[at]) and @joins(@others[at], span.pivot)
+    }
+  } by {
+    span_joins(self, keys.size, number)
+  }
+
+  for done, span in @spans {
+    invariant every slot in 0..keys.size { @is_lowered(keys, slot, (old least)[slot], least[slot]) }
+    invariant every number in 0..done { least[@spans[number].pivot] <= by_span[number] }
+
+    least[span.pivot] = min(least[span.pivot], by_span[done])
+  }
 
   windows.least_covering(@spans, keys, @others.size)
 }
 
 simd fn Panel.trade_by_flags(self, keys: [Int], edit least: [Int]) -> List<Int> {
+  proved require @is_valid(keys.size) and least.size == keys.size
+  claim @are_traded(keys, least, old least, result)
+
   other_keys = pick(keys, @others)
   var by_other = List.filled(@others.size, Int.max_value()), flags = List<u8>()
   for done, span in @spans {

@@ -183,4 +183,22 @@ internal spec fn Panel.is_lowered(self, keys: [Int], slot: Int, was: Int, now: I
     or (now < was and any other in 0..keys.size { @joins(slot, other) and keys[other] == now })
 }
 
+// Whether each pivot has the least key that it meets in `least`, and each other in `by_other`.
+spec fn Panel.are_traded(self, keys: [Int], least: [Int], before: [Int], by_other: [Int]) -> Bool {
+  least.size == keys.size
+    and before.size == keys.size
+    and by_other.size == @others.size
+    and (every slot in 0..keys.size { @is_lowered(keys, slot, before[slot], least[slot]) })
+    and (every at in 0..@others.size {
+      @is_lowered(keys, @others[at], Int.max_value(), by_other[at])
+    })
+    and every span in @spans {
+      every at in 0..@others.size {
+        not (span.start <= at < span.end and @passes(span.pivot, at))
+          or (item(least, span.pivot) <= item(keys, @others[at])
+            and by_other[at] <= item(keys, span.pivot))
+      }
+    }
+}
+
 spec fn is_flagged(span: Span, flags: [u8], at: Int) -> Bool { flags.get(at - span.start) == 1 }
