@@ -171,4 +171,5 @@ pub fn other_calls(
   _ = violations.next()
   _ = forbidden.conflict_counts(rules)
   _ = forbidden.suspects(rules)
+  _ = forbidden.suspects_with_reasons(rules, [pair.first, pair.second])
 }

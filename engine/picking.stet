@@ -51,6 +51,20 @@ pub spec fn are_losers(indexes: [read Index], weights: [Int], found: [Int]) -> B
   }
 }
 
+// Whether just those of some records lose that would if there were no others.
+pub spec fn are_losers_among(
+  indexes: [read Index],
+  records: [Int],
+  loses: fn(Int) -> Bool,
+) -> Bool {
+  weights = weighing.weights(weighing.table_among(indexes, records))
+  every a in 0..records.size {
+    loses(records[a]) == any b in 0..records.size {
+      clash(indexes, records[a], records[b]) and precedes(weights, b, a) and not loses(records[b])
+    }
+  }
+}
+
 pub spec fn all_counts(indexes: [read Index], size: Int) -> [Int] {
   range_list(0, size).map(record => counting.total_degree(indexes, [], record))
 }
@@ -77,12 +91,26 @@ pub fn suspects(indexes: [read Index], record_count: Size) -> List<Int> {
 
 // Returns the suspects that there would be if the list only had some ascending records.
 internal fn suspects_among(indexes: [read Index], records: [Int]) -> List<Int> {
+  proved require indexes.size > 0 and are_ascending(records)
+  proved require every index in indexes { are_within(records, 0, index.record_count()) }
+  claim is_subset(result, records)
+  claim are_losers_among(indexes, records, record => is_in(result, record))
+
   smaller = indexes.map(index => index.only(records))
-  pick(records, suspects(borrow_all(smaller), records.size))
+  borrowed = borrow_all(smaller)
+  found = suspects(borrowed, records.size)
+  proof suspects_carry_over(indexes, records, borrowed, found)
+  pick(records, found)
 }
 
 // Puts the records with the most conflicts first, and of two that tie, the later.
 internal fn worst_first(take records: List<Int>, counts: [Int]) -> List<Int> {
+  proved require are_distinct(records) and are_within(records, 0, counts.size)
+  claim are_distinct(result) and is_subset(result, records) and is_subset(records, result)
+  claim every later in 0..result.size {
+    every earlier in 0..later { precedes(counts, result[later], result[earlier]) }
+  }
+
   ordered = in_turn(records, counts)
   proof lists.same_numbers(ordered.reversed(), ordered)
   ordered.reversed()

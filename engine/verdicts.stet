@@ -1,9 +1,13 @@
 // Picks suspects around some trusted records, and says what's wrong with each.
+
+part proofs/verdicts
+
 import ./counting
 import ./index as indexing { Index }
 import ./listing { Pair }
-import ./picking
-import ./witnesses { nobody }
+import ./lists { are_ascending, are_distinct, are_within, is_in, place }
+import ./picking { are_over, clash, precedes }
+import ./witnesses { are_earliest, nobody }
 
 pub type Verdict = suspects(List<Reason>) | refused(Refusal)
 
@@ -15,26 +19,65 @@ pub data Reason { suspect: Int, witness: Int, is_witness_trusted: Bool, rule: In
 // they do so in both orders, `violation` has the earlier one first.
 pub data Refusal { earlier: Int, later: Int, rule: Int, violation: Pair }
 
+// A refusal has none.
+pub spec fn Verdict.reasons(self) -> [Reason] {
+  if self is :suspects(all) { all } else { [] }
+}
+
+pub spec fn Verdict.blames(self, record: Int) -> Bool { names(@reasons(), record) }
+
+spec fn names(all: [Reason], record: Int) -> Bool {
+  opaque
+  any reason in all { reason.suspect == record }
+}
+
 pub fn verdict(indexes: [read Index], record_count: Size, trusted: [Int]) -> Verdict {
   require indexes.size > 0, indexes.all(index => index.record_count() == record_count)
   require trusted.all(record => 0 <= record < record_count)
+  claim if result is :refused(refusal) {
+    is_first_dispute(indexes, trusted, refusal)
+  } else {
+    are_at_peace(indexes, trusted)
+      and are_blamed(indexes, record_count, trusted, record => result.blames(record))
+      and are_reasons(indexes, record_count, trusted, result.reasons())
+  }
 
   var is_trusted = List.filled(record_count, false)
   set_flags(edit is_trusted, trusted, true)
   earliest_trusted = witnesses.earliest(indexes, is_trusted)
+  prove are_earliest_trusted(earliest_trusted, indexes, trusted)
   if refusal_of(indexes, trusted, earliest_trusted) is some(refusal) { return :refused(refusal) }
 
-  stays = who_stays(indexes, is_trusted, earliest_trusted)
-  :suspects(reasons(indexes, stays, earliest_trusted))
+  stays = who_stays(indexes, trusted, earliest_trusted)
+  counts = counting.conflict_counts(indexes, record_count)
+  :suspects(all_reasons(indexes, proof_only(trusted), earliest_trusted, stays, counts))
 }
 
 fn set_flags(edit flags: [Bool], records: [Int], value: Bool) {
-  for record in records { flags[record] = value }
+  proved require are_within(records, 0, flags.size)
+  claim every at, flag in flags {
+    flag == if is_in(records, at) { value } else { (old flags)[at] }
+  }
+
+  for done, record in records {
+    invariant every at, flag in flags {
+      flag == if 0 <= place(records, at) < done { value } else { (old flags)[at] }
+    }
+
+    flags[record] = value
+  }
 }
 
 // The earliest trusted record that's in such a conflict comes before all that it conflicts with, so
 // each of those names it in `earliest_trusted`.
 fn refusal_of(indexes: [read Index], trusted: [Int], earliest_trusted: [Int]) -> Refusal? {
+  proved require are_earliest_trusted(earliest_trusted, indexes, trusted)
+  claim if result is some(refusal) {
+    is_first_dispute(indexes, trusted, refusal)
+  } else {
+    are_at_peace(indexes, trusted)
+  }
+
   disputed = trusted.filter(record => earliest_trusted[record] < record)
   later = try disputed.min_by(record => (earliest_trusted[record], record))
   earlier = earliest_trusted[later]
@@ -43,32 +86,70 @@ fn refusal_of(indexes: [read Index], trusted: [Int], earliest_trusted: [Int]) ->
 }
 
 // Keeps the trusted records, and those of the remaining ones that the usual picking would.
-fn who_stays(indexes: [read Index], is_trusted: [Bool], earliest_trusted: [Int]) -> List<Bool> {
-  remaining = records_where(is_trusted.size, record => earliest_trusted[record] == nobody)
-  var stays = copy is_trusted
+fn who_stays(indexes: [read Index], trusted: [Int], earliest_trusted: [Int]) -> List<Bool> {
+  proved require indexes.size > 0 and are_earliest_trusted(earliest_trusted, indexes, trusted)
+  proved require are_at_peace(indexes, trusted)
+  claim result.size == earliest_trusted.size
+  claim are_blamed(indexes, result.size, trusted, record => goes(result, record))
+
+  size = earliest_trusted.size
+  remaining = records_with(earliest_trusted, nobody)
+  prove remaining == remaining_records(indexes, size, trusted)
+
+  var stays = List.filled(size, false)
+  set_flags(edit stays, trusted, true)
   set_flags(edit stays, remaining, true)
   set_flags(edit stays, picking.suspects_among(indexes, remaining), false)
   stays
 }
 
-fn reasons(indexes: [read Index], stays: [Bool], earliest_trusted: [Int]) -> List<Reason> {
-  suspects = picking.worst_first(
-    records_where(stays.size, record => not stays[record]),
-    counting.conflict_counts(indexes, stays.size),
-  )
+fn all_reasons(
+  indexes: [read Index],
+  trusted: ProofOnly<List<Int>>,
+  earliest_trusted: [Int],
+  stays: [Bool],
+  counts: [Int],
+) -> List<Reason> {
+  proved require indexes.size > 0 and are_earliest_trusted(earliest_trusted, indexes, trusted)
+  proved require stays.size == earliest_trusted.size
+    and counts == picking.all_counts(indexes, stays.size)
+  proved require are_blamed(indexes, stays.size, trusted, record => goes(stays, record))
+  claim every record: Int { names(result, record) == goes(stays, record) }
+  claim are_reasons(indexes, stays.size, trusted, result)
 
+  suspects = picking.worst_first(records_with(stays, false), counts)
   earliest_staying = witnesses.earliest(indexes, stays)
-  suspects.map(suspect => {
+  prove every record: Int { is_in(suspects, record) == goes(stays, record) }
+  prove every suspect in suspects { earliest_staying[suspect] != nobody }
+
+  reasons = suspects.map(suspect => {
     is_witness_trusted = earliest_trusted[suspect] != nobody
     witness = if is_witness_trusted { earliest_trusted[suspect] } else { earliest_staying[suspect] }
     (rule, violation) = first_violation(indexes, suspect, witness)
     Reason { suspect, witness, is_witness_trusted, rule, violation }
   })
+
+  prove reasons.size == suspects.size
+    and every at, suspect in suspects { reasons[at].suspect == suspect }
+  prove every record: Int { names(reasons, record) == is_in(suspects, record) }
+  reasons
 }
 
 // Returns the first rule that two conflicting records violate, and their violation of it.
 fn first_violation(indexes: [read Index], a: Int, b: Int) -> (Int, Pair) {
+  proved require clash(indexes, a, b)
+  proved require every index in indexes {
+    0 <= a < index.record_count() and 0 <= b < index.record_count()
+  }
+
+  claim is_first_violation(indexes, a, b, result.0, result.1)
+  claim never panics
+
   for rule, index in indexes {
+    invariant every done in 0..rule {
+      not indexes[done].pairs(a, b) and not indexes[done].pairs(b, a)
+    }
+
     if index.holds(a, b) { return (rule, Pair { first: a, second: b }) }
     if index.holds(b, a) { return (rule, Pair { first: b, second: a }) }
   }
@@ -76,10 +157,18 @@ fn first_violation(indexes: [read Index], a: Int, b: Int) -> (Int, Pair) {
   panic("records that conflict violate some rule")
 }
 
-inline fn records_where(size: Size, is_wanted: pure fn(Int) -> Bool) -> List<Int> {
+fn records_with<V: Plain + Equal>(values: [V], wanted: V) -> List<Int> {
+  claim result == range_list(0, values.size).filter(record => values.get(record) == wanted)
+  claim are_ascending(result) and are_distinct(result) and are_within(result, 0, values.size)
+  claim every record, value in values { is_in(result, record) == (value == wanted) }
+
   var records = List<Int>()
-  for record in 0..size {
-    if is_wanted(record) { records.push(record) }
+  for record, value in values {
+    invariant records == range_list(0, record).filter(done => values.get(done) == wanted)
+    invariant are_ascending(records) and are_within(records, 0, record)
+    invariant every done in 0..record { is_in(records, done) == (values[done] == wanted) }
+
+    if value == wanted { records.push(record) }
   }
 
   records

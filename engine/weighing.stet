@@ -50,6 +50,10 @@ pub spec fn table_of(indexes: [read Index], size: Int) -> Table {
   upto(size).map(a => upto(size).map(b => total_between(indexes, a, b)))
 }
 
+pub spec fn table_among(indexes: [read Index], records: [Int]) -> Table {
+  records.map(a => records.map(b => total_between(indexes, a, b)))
+}
+
 pub spec fn total_between(indexes: [read Index], a: Int, b: Int) -> Int {
   opaque
 

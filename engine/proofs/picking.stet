@@ -1,6 +1,6 @@
 part of picking
 
-spec fn are_over(indexes: [read Index], size: Int) -> Bool {
+internal spec fn are_over(indexes: [read Index], size: Int) -> Bool {
   every index in indexes { index.record_count() == size }
 }
 
@@ -173,6 +173,46 @@ proof fn losers_carry_over(
   }
 }
 
+proof fn suspects_carry_over(
+  indexes: [read Index],
+  records: [Int],
+  smaller: [read Index],
+  found: [Int],
+) {
+  require are_ascending(records), smaller.size == indexes.size
+  require every rule, index in indexes {
+    every a in 0..records.size {
+      every b in 0..records.size {
+        smaller[rule].pairs(a, b) == index.pairs(records[a], records[b])
+      }
+    }
+  }
+
+  spec table = weighing.table_of(smaller, records.size)
+
+  require are_losers(smaller, weighing.weights(table), found)
+
+  spec blamed = picked(records, found)
+  claim is_subset(blamed, records)
+  claim are_losers_among(indexes, records, record => is_in(blamed, record))
+
+  prove every a in 0..records.size {
+    every b in 0..records.size {
+      clash(smaller, a, b) == clash(indexes, records[a], records[b])
+    }
+  }
+
+  prove every a in 0..records.size {
+    every b in 0..records.size {
+      weighing.total_between(smaller, a, b)
+        == weighing.total_between(indexes, records[a], records[b])
+    }
+  }
+
+  prove table == weighing.table_among(indexes, records)
+  prove every a in 0..records.size { is_in(blamed, records[a]) == is_in(found, a) }
+}
+
 proof fn shards_pair_up(
   index: Index,
   parts: [List<Int>],
@@ -243,11 +283,12 @@ proof fn turns_are_in_order(a: Int, b: Int, weights: [Int]) {
   claim (exact_turn(a, weights) < exact_turn(b, weights)) == precedes(weights, a, b)
 }
 
-// Whether each slot has its own turn, or that of a slot that it conflicts with.
+// Whether each slot has its own turn, or an earlier one of a slot that it conflicts with.
 spec fn are_met_turns(earliest: [Int], shard: Shard, turns: [Int]) -> Bool {
   earliest.size == turns.size and every a in 0..turns.size {
-    earliest[a] == turns[a]
-      or any b in 0..turns.size { are_linked(shard, a, b) and earliest[a] == turns[b] }
+    earliest[a] == turns[a] or any b in 0..turns.size {
+      are_linked(shard, a, b) and earliest[a] == turns[b] and turns[b] < turns[a]
+    }
   }
 }
 

@@ -1,0 +1,110 @@
+part of verdicts
+
+internal spec fn is_ruled_out(indexes: [read Index], trusted: [Int], record: Int) -> Bool {
+  opaque
+  any other in trusted { clash(indexes, record, other) }
+}
+
+spec fn are_at_peace(indexes: [read Index], trusted: [Int]) -> Bool {
+  every a in trusted {
+    every b in trusted { not clash(indexes, a, b) }
+  }
+}
+
+// What `witnesses.earliest` finds, in terms of the trusted positions.
+spec fn are_earliest_trusted(found: [Int], indexes: [read Index], trusted: [Int]) -> Bool {
+  are_over(indexes, found.size)
+    and are_within(trusted, 0, found.size)
+    and every record, earliest in found {
+      (earliest == nobody
+          or (is_in(trusted, earliest)
+            and (earliest == record or clash(indexes, record, earliest))))
+        and every other in trusted {
+          earliest <= other or not (other == record or clash(indexes, record, other))
+        }
+    }
+}
+
+spec fn is_first_violation(indexes: [read Index], a: Int, b: Int, rule: Int, pair: Pair) -> Bool {
+  opaque
+  0 <= rule < indexes.size
+    and indexes[rule].pairs(pair.first, pair.second)
+    and (pair.first, pair.second) == (if indexes[rule].pairs(a, b) { (a, b) } else { (b, a) })
+    and every before in 0..rule {
+      not indexes[before].pairs(a, b) and not indexes[before].pairs(b, a)
+    }
+}
+
+spec fn is_first_dispute(indexes: [read Index], trusted: [Int], refusal: Refusal) -> Bool {
+  Refusal { earlier, later, rule, violation } = refusal
+  is_in(trusted, earlier)
+    and is_in(trusted, later)
+    and earlier < later
+    and clash(indexes, earlier, later)
+    and is_first_violation(indexes, earlier, later, rule, violation)
+    and every a in trusted {
+      every b in trusted {
+        not clash(indexes, a, b) or earlier < a or (earlier == a and later <= b)
+      }
+    }
+}
+
+internal spec fn remaining_records(indexes: [read Index], size: Int, trusted: [Int]) -> [Int] {
+  range_list(0, size)
+    .filter(record => not is_in(trusted, record) and not is_ruled_out(indexes, trusted, record))
+}
+
+spec fn goes(stays: [Bool], record: Int) -> Bool { 0 <= record < stays.size and not stays[record] }
+
+// The three steps of picking, and then two things that follow from them.
+spec fn are_blamed(
+  indexes: [read Index],
+  size: Int,
+  trusted: [Int],
+  blames: fn(Int) -> Bool,
+) -> Bool {
+  (every record in trusted { not blames(record) })
+    and (every record in 0..size { blames(record) or not is_ruled_out(indexes, trusted, record) })
+    and picking.are_losers_among(indexes, remaining_records(indexes, size, trusted), blames)
+    and (every a in 0..size {
+      every b in 0..size { blames(a) or blames(b) or not clash(indexes, a, b) }
+    })
+    and every a in 0..size {
+      not blames(a) or any b in 0..size { clash(indexes, a, b) and not blames(b) }
+    }
+}
+
+spec fn has_witness(
+  indexes: [read Index],
+  size: Int,
+  trusted: [Int],
+  all: [Reason],
+  reason: Reason,
+) -> Bool {
+  (suspect, witness) = (reason.suspect, reason.witness)
+  not names(all, witness)
+    and clash(indexes, suspect, witness)
+    and reason.is_witness_trusted == is_in(trusted, witness)
+    and (every other in trusted {
+      not clash(indexes, suspect, other) or (reason.is_witness_trusted and witness <= other)
+    })
+    and every other in 0..size {
+      reason.is_witness_trusted
+        or witness <= other
+        or names(all, other)
+        or not clash(indexes, suspect, other)
+    }
+}
+
+spec fn are_reasons(indexes: [read Index], size: Int, trusted: [Int], all: [Reason]) -> Bool {
+  (every reason in all {
+    0 <= reason.suspect < size
+      and has_witness(indexes, size, trusted, all, reason)
+      and is_first_violation(indexes, reason.suspect, reason.witness, reason.rule, reason.violation)
+  })
+    and every later in 0..all.size {
+      every earlier in 0..later {
+        precedes(picking.all_counts(indexes, size), all[later].suspect, all[earlier].suspect)
+      }
+    }
+}
