@@ -310,8 +310,58 @@ pub fn suspects_with_reasons<T>(rules: [Rule<T>], trusted: [Int]) -> Verdict {
   require rules.all(rule => rule.records.size == rules[0].records.size)
   require rules.is_empty() or trusted.all(record => 0 <= record < rules[0].records.size)
 
+  // It refuses just if two trusted records conflict, and names the earliest that do.
+  claim (result is :refused(_))
+    == any record in trusted { conflicts_with_any(rules, record, trusted) }
+  claim if result is :refused(refusal) { is_earliest_dispute(rules, trusted, refusal) }
+
+  // A trusted record is never a suspect, and removing the suspects leaves no violation. So any
+  // record that conflicts with a trusted one is a suspect.
+  claim every record in trusted { not result.blames(record) }
+  claim result is :refused(_) or every a: Int, b: Int {
+    result.blames(a) or result.blames(b) or not in_conflict(rules, a, b)
+  }
+
+  // The remaining records are picked as if they were the whole list.
+  claim result is :refused(_) or is_picked_among(rules, remaining_records(rules, trusted), result)
+
+  // Each reason is a violation between its suspect and a record that stays.
+  claim every reason in result.reasons() {
+    has_earliest_witness(rules, trusted, result, reason)
+      and is_first_violation(rules, reason.suspect, reason.witness, reason.rule, reason.violation)
+  }
+
+  // Each suspect is named once, in the same order as `suspects` uses.
+  claim every later, reason in result.reasons() {
+    every earlier in 0..later {
+      is_named_before(rules, result.reasons()[earlier].suspect, reason.suspect)
+    }
+  }
+
   if rules.is_empty() { return :suspects([]) }
-  verdicts.verdict(indexes_of(rules), rules[0].records.size, trusted)
+  (all, size) = (indexes_of(rules), rules[0].records.size)
+  verdict = verdicts.verdict(all, size, trusted)
+
+  prove every at, rule in rules {
+    every a: Int, b: Int { all[at].pairs(a, b) == rule.is_violation(a, b) }
+  }
+
+  prove every a: Int, b: Int {
+    if in_conflict(rules, a, b) { 0 <= a < size and 0 <= b < size }
+  }
+
+  prove every record in 0..size {
+    conflicts_with_any(rules, record, trusted) == verdicts.is_ruled_out(all, trusted, record)
+  }
+
+  spec remaining = remaining_records(rules, trusted)
+  prove remaining == verdicts.remaining_records(all, size, trusted)
+  prove violation_table_among(rules, remaining) == weighing.table_among(all, remaining)
+  prove every reason in verdict.reasons() {
+    picking.all_counts(all, size).get(reason.suspect) == conflict_count(rules, reason.suspect)
+  }
+
+  verdict
 }
 
 fn indexes_of<T>(rules: [Rule<T>]) -> List<read Index> {
@@ -391,6 +441,10 @@ spec fn violations_between<T>(rules: [Rule<T>], a: Int, b: Int) -> Int {
   rules.sum(rule => Int(rule.is_violation(a, b)) + Int(rule.is_violation(b, a)))
 }
 
+spec fn violation_table_among<T>(rules: [Rule<T>], records: [Int]) -> weighing.Table {
+  records.map(a => records.map(b => violations_between(rules, a, b)))
+}
+
 pub spec fn conflict_count<T>(rules: [Rule<T>], record: Int) -> Int {
   rules.sum(rule => rule.violations_with(record))
 }
@@ -399,6 +453,82 @@ pub spec fn Rule.violations_with(self, record: Int) -> Int {
   all = range_list(0, @records.size)
   all.count(other => @is_violation(record, other))
     + all.count(other => @is_violation(other, record))
+}
+
+pub spec fn is_named_before<T>(rules: [Rule<T>], record: Int, other: Int) -> Bool {
+  (own, others) = (conflict_count(rules, record), conflict_count(rules, other))
+  own > others or (own == others and record > other)
+}
+
+pub spec fn conflicts_with_any<T>(rules: [Rule<T>], record: Int, others: [Int]) -> Bool {
+  any other in others { in_conflict(rules, record, other) }
+}
+
+// The records that neither are trusted nor conflict with one that is, in their order.
+pub spec fn remaining_records<T>(rules: [Rule<T>], trusted: [Int]) -> [Int] {
+  all = range_list(0, if rules.is_empty() { 0 } else { rules[0].records.size })
+  all.filter(record => not trusted.has(record) and not conflicts_with_any(rules, record, trusted))
+}
+
+// Whether each of some records is blamed just if it conflicts with one of them that stays and has a
+// better claim to, going by the weights that they'd have on their own.
+pub spec fn is_picked_among<T>(rules: [Rule<T>], records: [Int], verdict: Verdict) -> Bool {
+  weights = weighing.weights(violation_table_among(rules, records))
+  every a in 0..records.size {
+    verdict.blames(records[a]) == any b in 0..records.size {
+      in_conflict(rules, records[a], records[b])
+        and picking.precedes(weights, b, a)
+        and not verdict.blames(records[b])
+    }
+  }
+}
+
+// Whether a reason's witness stays and conflicts with its suspect. Of such records, it has to be
+// the earliest trusted one, or the earliest if none is trusted.
+pub spec fn has_earliest_witness<T>(
+  rules: [Rule<T>],
+  trusted: [Int],
+  verdict: Verdict,
+  reason: Reason,
+) -> Bool {
+  Reason { suspect, witness, is_witness_trusted, .. } = reason
+  not verdict.blames(witness)
+    and in_conflict(rules, suspect, witness)
+    and is_witness_trusted == trusted.has(witness)
+    and every other: Int {
+      verdict.blames(other)
+        or not in_conflict(rules, suspect, other)
+        or if trusted.has(other) {
+          is_witness_trusted and witness <= other
+        } else {
+          is_witness_trusted or witness <= other
+        }
+    }
+}
+
+// Whether this is the first rule that two records violate, and their violation of it, with `a`
+// first if it can be.
+pub spec fn is_first_violation<T>(rules: [Rule<T>], a: Int, b: Int, rule: Int, pair: Pair) -> Bool {
+  0 <= rule < rules.size
+    and rules[rule].is_violation(pair.first, pair.second)
+    and (pair.first, pair.second) == (if rules[rule].is_violation(a, b) { (a, b) } else { (b, a) })
+    and every before in 0..rule {
+      not rules[before].is_violation(a, b) and not rules[before].is_violation(b, a)
+    }
+}
+
+// Whether a refusal names the earliest trusted record that conflicts with another, the earliest of
+// those others, and their first violation.
+pub spec fn is_earliest_dispute<T>(rules: [Rule<T>], trusted: [Int], refusal: Refusal) -> Bool {
+  Refusal { earlier, later, rule, violation } = refusal
+  trusted.has(earlier)
+    and trusted.has(later)
+    and is_first_violation(rules, earlier, later, rule, violation)
+    and every a in trusted {
+      every b in trusted {
+        not in_conflict(rules, a, b) or earlier < a or (earlier == a and later <= b)
+      }
+    }
 }
 
 inline fn add_comparison<T, K: Ordered + Key + Copy>(

@@ -1,6 +1,6 @@
 part of verdicts
 
-internal spec fn is_ruled_out(indexes: [read Index], trusted: [Int], record: Int) -> Bool {
+pub spec fn is_ruled_out(indexes: [read Index], trusted: [Int], record: Int) -> Bool {
   opaque
   any other in trusted { clash(indexes, record, other) }
 }
@@ -49,7 +49,7 @@ spec fn is_first_dispute(indexes: [read Index], trusted: [Int], refusal: Refusal
     }
 }
 
-internal spec fn remaining_records(indexes: [read Index], size: Int, trusted: [Int]) -> [Int] {
+pub spec fn remaining_records(indexes: [read Index], size: Int, trusted: [Int]) -> [Int] {
   range_list(0, size)
     .filter(record => not is_in(trusted, record) and not is_ruled_out(indexes, trusted, record))
 }
