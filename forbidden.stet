@@ -432,16 +432,16 @@ pub spec fn weight<T>(rules: [Rule<T>], record: Int) -> Int {
   weighing.weights(violation_table(rules)).get(record) else 0
 }
 
-spec fn violation_table<T>(rules: [Rule<T>]) -> weighing.Table {
+internal spec fn violation_table<T>(rules: [Rule<T>]) -> weighing.Table {
   all = range_list(0, if rules.is_empty() { 0 } else { rules[0].records.size })
   all.map(a => all.map(b => violations_between(rules, a, b)))
 }
 
-spec fn violations_between<T>(rules: [Rule<T>], a: Int, b: Int) -> Int {
+internal spec fn violations_between<T>(rules: [Rule<T>], a: Int, b: Int) -> Int {
   rules.sum(rule => Int(rule.is_violation(a, b)) + Int(rule.is_violation(b, a)))
 }
 
-spec fn violation_table_among<T>(rules: [Rule<T>], records: [Int]) -> weighing.Table {
+internal spec fn violation_table_among<T>(rules: [Rule<T>], records: [Int]) -> weighing.Table {
   records.map(a => records.map(b => violations_between(rules, a, b)))
 }
 

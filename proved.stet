@@ -6,7 +6,13 @@
 must only panic explicitly
 must terminate
 
-import ./forbidden { Comparison, Pair, Rule, Violations }
+part proofs/proved
+
+import ./engine/picking { precedes }
+import ./engine/weighing
+import ./forbidden {
+  Comparison, Pair, Rule, Verdict, Violations, in_conflict, is_named_before, remaining_records,
+}
 
 // A loop over a rule's violations meets each of them once, and nothing else.
 pub fn all_violations(rule: Rule<Int>) -> List<Pair> {
@@ -172,4 +178,57 @@ pub fn other_calls(
   _ = forbidden.conflict_counts(rules)
   _ = forbidden.suspects(rules)
   _ = forbidden.suspects_with_reasons(rules, [pair.first, pair.second])
+}
+
+// The records that trust doesn't settle get the suspects that they would in a list of their own.
+pub fn with_and_without_trusted(
+  rules: [Rule<Sample>],
+  trusted: [Int],
+  alone: [Rule<Sample>],
+) -> (Verdict, List<Int>) {
+  spec remaining = remaining_records(rules, trusted)
+
+  require rules.all(rule => rule.record_count() == rules[0].record_count())
+  require alone.all(rule => rule.record_count() == alone[0].record_count())
+  require rules.is_empty() or trusted.all(record => 0 <= record < rules[0].record_count())
+  claim if result.0 is :suspects(_) and are_just_for(alone, rules, remaining) {
+    every at, record in remaining { result.0.blames(record) == result.1.has(at) }
+  }
+
+  (verdict, suspects) = (forbidden.suspects_with_reasons(rules, trusted), forbidden.suspects(alone))
+  proof if verdict is :suspects(_) and are_just_for(alone, rules, remaining) {
+    picked_alike(rules, remaining, verdict, alone, suspects)
+  }
+
+  (verdict, suspects)
+}
+
+// With nothing trusted, the suspects are the usual ones, in the usual order.
+pub fn agrees_without_trust(rules: [Rule<Sample>]) -> Bool {
+  require rules.all(rule => rule.record_count() == rules[0].record_count())
+  claim result
+
+  (verdict, suspects) = (forbidden.suspects_with_reasons(rules, []), forbidden.suspects(rules))
+  :suspects(reasons) = verdict else return false
+  blamed = reasons.map(reason => reason.suspect)
+
+  spec all = range_list(0, if rules.is_empty() { 0 } else { rules[0].record_count() })
+  prove remaining_records(rules, []) == all
+  proof picked_alike(rules, all, verdict, rules, suspects)
+  prove every record: Int { blamed.has(record) == verdict.blames(record) }
+  prove every record in blamed { 0 <= record < all.size and all[record] == record }
+  prove every record in suspects { 0 <= record < all.size and all[record] == record }
+  proof named_alike(blamed, suspects, (a, b) => is_named_before(rules, a, b))
+  blamed == suspects
+}
+
+// Whether these are the same rules as some others, over a list of just some of their records.
+pub spec fn are_just_for(alone: [Rule<Sample>], rules: [Rule<Sample>], records: [Int]) -> Bool {
+  alone.size == rules.size and every number, rule in alone {
+    rule.record_count() == records.size and every a in 0..records.size {
+      every b in 0..records.size {
+        rule.is_violation(a, b) == rules[number].is_violation(records[a], records[b])
+      }
+    }
+  }
 }

@@ -14,3 +14,24 @@ test "conditions that contradict each other forbid nothing" (
 
   expect with_condition(rule, :on_floats(comparison)).count() == 0
 }
+
+fn one_value_each(samples: [Sample]) -> List<Rule<Sample>> {
+  [Rule.over(samples).same(row => row.a).different(row => row.b)]
+}
+
+test "the records that trust doesn't settle are picked as if they were alone" {
+  samples = [(1, 5), (1, 6), (2, 5), (2, 6), (2, 6)].map(((a, b)) => Sample {
+    a,
+    b,
+    name: "",
+    other_name: "",
+    x: 0.0,
+    y: 0.0,
+  })
+
+  (verdict, alone) =
+    with_and_without_trusted(one_value_each(samples), [0], one_value_each(samples[2..]))
+  expect verdict is :suspects(reasons) and reasons.map(reason => reason.suspect) == [2, 1]
+  expect alone == [0]
+  expect agrees_without_trust(one_value_each(samples))
+}
