@@ -64,11 +64,20 @@ fn any_violation(rule: Rule<Int>) -> forbidden.Pair? {
   violations.next()
 }
 
+fn repeats_after_first(numbers: [Int]) -> forbidden.Verdict {
+  require numbers.size > 0
+  claim result is :suspects(_) and not result.blames(0)
+  claim every reason in result.reasons() { numbers.get(reason.suspect) == numbers.get(reason.witness) }
+
+  forbidden.suspects_with_reasons([Rule.over(numbers).same(n => n)], [0])
+}
+
 fn main() {
   numbers = [1, 2, 1]
   rule = Rule.over(numbers)
   Console.print("{repeats(numbers)} {is_greater(numbers, 1, 0)} {is_inversion([("a", 1, 1.0)], 0, 0)}")
   Console.print("{totals(rule)} {any_violation(rule) is none}")
+  Console.print("{repeats_after_first(numbers) is :suspects(_)}")
 }
 END
 
