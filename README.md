@@ -2,7 +2,7 @@
 
 Checks rules that forbid combinations of two records, such as a larger order costing less, without
 comparing every pair. It counts the violations, lists them on demand, and picks a few suspect records
-whose removal leaves none.
+whose removal leaves none. It can spare the records that you trust, and give a reason for each suspect.
 
 Add it to a program with `stet add PATH/TO/THIS/FOLDER local/forbidden`.
 
@@ -62,12 +62,66 @@ Records are named by their positions in the list.
 | `rule.forbids(first, second)` | Whether one pair is a violation |
 | `forbidden.conflict_counts(rules)` | The number of violations that each record is in, for one or more rules |
 | `forbidden.suspects(rules)` | Records to remove, starting with those in the most violations |
+| `forbidden.suspects_with_reasons(rules, trusted)` | Suspects that leave out the trusted records, each with its reason, or else a refusal |
 
 To pick suspects, it first *weighs* the records. It sets aside those in the most violations, down to
 the next power of two, and counts again without them, until no violation is left. A record's weight is
 its count when it was set aside, or 0 if it never was. So a sound record isn't weighed down by its
 conflicts with far worse ones. It then takes the records from the lightest to the heaviest, and keeps
 each one that doesn't conflict with one it has already kept. That isn't always the smallest possible set.
+
+## Trusted records, and reasons
+Give `suspects_with_reasons` the positions of the records that you've verified. They may come in any
+order, and may repeat. With `[]`, you get the same suspects as from `suspects`, along with their reasons.
+
+```stet
+import local/forbidden { Rule }
+
+data Address { postcode: Text, city: Text }
+
+fn main() {
+  addresses = [
+    Address { postcode: "LS1", city: "Leeds" },  // This one has been verified.
+    Address { postcode: "LS1", city: "York" },
+    Address { postcode: "LS1", city: "York" },
+  ]
+
+  two_cities =
+    Rule.over(addresses).same(address => address.postcode).different(address => address.city)
+
+  // allow(slow-guard): checking the trusted positions takes just one pass over them.
+  match forbidden.suspects_with_reasons([two_cities], trusted: [0]) {
+    :suspects(reasons) => for reason in reasons {
+      Console.print("{reason.suspect} breaks rule {reason.rule} with {reason.witness}")
+    }
+    :refused(refusal) => Console.print("can't trust both {refusal.earlier} and {refusal.later}")
+  }
+}
+```
+
+It prints:
+
+```text
+2 breaks rule 0 with 0
+1 breaks rule 0 with 0
+```
+
+Two records *conflict* if they violate any rule, in either order. Trusted records stay, and every other
+record that conflicts with one is a suspect, however many that makes. The remaining records are picked
+as `suspects` would if they were the whole list. Suspects with the most violations in the whole list
+come first, and of two that tie, the later does. With no rules there are none, whatever you trust.
+
+| A `Reason` has | Which is |
+|-|-|
+| `suspect` | The record to remove |
+| `witness` | A record that stays and conflicts with it: the earliest trusted one, or if there's none, the earliest |
+| `is_witness_trusted` | Whether you trusted the witness |
+| `rule` | The first of your rules that those two violate, counting from 0 |
+| `violation` | Their `Pair` under that rule. If both orders violate it, the suspect is first |
+
+If two trusted records conflict, you get a `Refusal` and no suspects. Its `earlier` is the earliest
+trusted record that conflicts with another, and `later` is the earliest trusted one that it conflicts
+with. It has their `rule` and `violation` too, with `earlier` first if both orders violate the rule.
 
 ## Speed
 A rule groups and sorts its records as you add each condition, so state it once and keep it. **Put a
@@ -93,6 +147,10 @@ takes 0.43 s, or 0.9 s on one, and 95 MB beyond the orders themselves.
 For half a million random records in one group, with two inequalities, counting took 0.08 s and
 suspects 0.5 s. With three, they took 0.4 s and 3 s.
 
+`suspects_with_reasons` searches each rule up to twice more, which can take up to log n times as many
+steps as counting does. With nothing trusted, it took 260 ms on the audit's orders, and 0.8 s and 4 s on
+those random records. On a million records that all conflict, it takes 0.7 s.
+
 ## What's proved
 These are proved of the code that you import, for lists of any length:
 - A pair is a violation exactly if its records are different ones and their fields meet every
@@ -106,6 +164,13 @@ These are proved of the code that you import, for lists of any length:
   suspects. That's a loose limit. That there are usually about k is only tested.
 - Each suspect is named once. Those in the most violations come first, and of two that tie, the later
   in the list does.
+- `suspects_with_reasons` refuses exactly if two trusted records conflict. Otherwise no trusted record
+  is a suspect, and removing the suspects leaves no violation. Among the records that neither are
+  trusted nor conflict with one that is, it names just those that `suspects` would if they were the
+  whole list. So what's said above about weights, and about how many suspects there are, only holds
+  among those. With nothing trusted, it gives the same list as `suspects`.
+- Each reason is a real violation of its rule, between its suspect and a record that stays. The order of
+  the reasons, and every field of a reason or a refusal, is as described above.
 - Every call ends, and so does a loop over the violations.
 - No index, sum or conversion in the package goes out of range, however narrow its type, apart from
   the limits under "What can still panic". Two counters that go up by one are only checked as they run.
@@ -119,18 +184,19 @@ first `stet prove` then takes a few minutes.
   `(Text, Int)`, a Moment, a `Decimal(2)` or an optional variant. Other fields run the same code, but
   aren't proved.
 - **Threads.** The proofs rely on std's claims, and take a parallel loop to give a plain loop's result.
-- **Which list a rule is over.** `conflict_counts` and `suspects` join rules by position. Nothing checks
+- **Which list a rule is over.** Calls that take several rules join them by position. Nothing checks
   that two lists of one size hold the same records, so don't pass a rule over a list together with one
   over a sorted copy of it.
 
 ### What's only tested
-- How long calls take. test/scale.stet runs them on a million records, where a step for each pair would
-  take hours. Memory is only measured by hand.
+- How long calls take. test/scale.stet and test/trust_scale.stet run them on a million records, where a
+  step for each pair would take far too long. Memory is only measured by hand.
 - That a few mistakes in a sound table give no more suspects than mistakes, in tests/mistakes.tests.
 - That fields are called once for each record, in order, and that violations come in the same order
   each time.
 - The built code on several threads. test/same_as_plain.stet and test/random_rules.stet compare it on
-  long lists with the slower version in tests/plain, using every kind of condition.
+  long lists with the slower version in tests/plain, using every kind of condition. That version has no
+  trust, so on those lists only a sample of the witnesses is checked.
 
 ### What can still panic
 - A caller's mistakes, which are checked at run time: a position outside the list, no rules for

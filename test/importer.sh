@@ -30,3 +30,14 @@ END
 rm -f src/main.tests
 stet prove
 test "$(stet run)" = "3 2 2 [2]"
+
+# The README's example of trusted records prints what the README says.
+readme_block() {
+  sed -n '/^## Trusted records/,/^## Speed/p' "$package/README.md" |
+    sed -n '/^```'"$1"'$/,/^```$/p' | sed '/^```/d'
+}
+
+readme_block stet > src/main.stet
+stet prove
+printed=$(stet run)
+test "$printed" = "$(readme_block text)"
