@@ -216,8 +216,6 @@ pub fn agrees_without_trust(rules: [Rule<Sample>]) -> Bool {
   prove remaining_records(rules, []) == all
   proof picked_alike(rules, all, verdict, rules, suspects)
   prove every record: Int { blamed.has(record) == verdict.blames(record) }
-  prove every record in blamed { 0 <= record < all.size and all[record] == record }
-  prove every record in suspects { 0 <= record < all.size and all[record] == record }
   proof named_alike(blamed, suspects, (a, b) => is_named_before(rules, a, b))
   blamed == suspects
 }

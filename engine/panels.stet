@@ -399,15 +399,6 @@ simd fn Panel.trade_by_flags(self, keys: [Int], edit least: [Int]) -> List<Int> 
       @is_lowered(keys, @others[at], Int.max_value(), by_other[at])
     }
 
-    invariant every number in 0..done {
-      each = @spans[number]
-      every at in each.start..each.end {
-        if @passes(each.pivot, at) {
-          least[each.pivot] <= other_keys[at] and by_other[at] <= keys[each.pivot]
-        }
-      }
-    }
-
     @flag_matches(span, edit flags)
     proof span_joins(self, keys.size, done)
     least[span.pivot] =

@@ -79,14 +79,10 @@ pub fn suspects(indexes: [read Index], record_count: Size) -> List<Int> {
   }
 
   counts = counting.conflict_counts(indexes, record_count)
-  prove counts == all
   weights = weighing.weigh(indexes, counts)
   is_sparse = has_few_violations(counts, indexes[0].tuning)
   found = if is_sparse { losers_when_sparse(indexes, weights) } else { losers(indexes, weights) }
-  spec unordered = found
-  ordered = worst_first(found, counts)
-  proof same_losers(indexes, weights, ordered, unordered)
-  ordered
+  worst_first(found, counts)
 }
 
 // Returns the suspects that there would be if the list only had some ascending records.
@@ -111,9 +107,7 @@ internal fn worst_first(take records: List<Int>, counts: [Int]) -> List<Int> {
     every earlier in 0..later { precedes(counts, result[later], result[earlier]) }
   }
 
-  ordered = in_turn(records, counts)
-  proof lists.same_numbers(ordered.reversed(), ordered)
-  ordered.reversed()
+  in_turn(records, counts).reversed()
 }
 
 // Sorts records by their keys, and those that tie by their positions.

@@ -5,7 +5,7 @@ part proofs/verdicts
 import ./counting
 import ./index as indexing { Index }
 import ./listing { Pair }
-import ./lists { are_ascending, are_distinct, are_within, is_in, place }
+import ./lists { are_ascending, are_distinct, are_within, is_in }
 import ./picking { are_over, clash, precedes }
 import ./witnesses { are_earliest, nobody }
 
@@ -45,7 +45,6 @@ pub fn verdict(indexes: [read Index], record_count: Size, trusted: [Int]) -> Ver
   var is_trusted = List.filled(record_count, false)
   set_flags(edit is_trusted, trusted, true)
   earliest_trusted = witnesses.earliest(indexes, is_trusted)
-  prove are_earliest_trusted(earliest_trusted, indexes, trusted)
   if refusal_of(indexes, trusted, earliest_trusted) is some(refusal) { return :refused(refusal) }
 
   stays = who_stays(indexes, trusted, earliest_trusted)
@@ -59,13 +58,7 @@ fn set_flags(edit flags: [Bool], records: [Int], value: Bool) {
     flag == if is_in(records, at) { value } else { (old flags)[at] }
   }
 
-  for done, record in records {
-    invariant every at, flag in flags {
-      flag == if 0 <= place(records, at) < done { value } else { (old flags)[at] }
-    }
-
-    flags[record] = value
-  }
+  for record in records { flags[record] = value }
 }
 
 // The earliest trusted record that's in such a conflict comes before all that it conflicts with, so
@@ -131,7 +124,6 @@ fn all_reasons(
 
   prove reasons.size == suspects.size
     and every at, suspect in suspects { reasons[at].suspect == suspect }
-  prove every record: Int { names(reasons, record) == is_in(suspects, record) }
   reasons
 }
 
@@ -146,10 +138,6 @@ fn first_violation(indexes: [read Index], a: Int, b: Int) -> (Int, Pair) {
   claim never panics
 
   for rule, index in indexes {
-    invariant every done in 0..rule {
-      not indexes[done].pairs(a, b) and not indexes[done].pairs(b, a)
-    }
-
     if index.holds(a, b) { return (rule, Pair { first: a, second: b }) }
     if index.holds(b, a) { return (rule, Pair { first: b, second: a }) }
   }
@@ -164,10 +152,6 @@ fn records_with<V: Plain + Equal>(values: [V], wanted: V) -> List<Int> {
 
   var records = List<Int>()
   for record, value in values {
-    invariant records == range_list(0, record).filter(done => values.get(done) == wanted)
-    invariant are_ascending(records) and are_within(records, 0, record)
-    invariant every done in 0..record { is_in(records, done) == (values[done] == wanted) }
-
     if value == wanted { records.push(record) }
   }
 

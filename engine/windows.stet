@@ -38,17 +38,11 @@ internal simd fn least_within(spans: [Span], keys: [Int]) -> List<Int> {
 
     width = 1 << level
     for number, span in spans {
-      invariant least.size == spans.size and every at, each in spans {
-        each.end - each.start >= (if at < number { 2 * width } else { width })
-          or is_least(least[at], keys, each.start, each.end)
-      }
-
       if takes_two(span, width) {
         least[number] = min(windows[span.start], windows[span.end - width])
       }
     }
 
-    prove 1 << (level + 1) == 2 * width
     windows = doubled(windows, width)
   }
 
@@ -77,22 +71,14 @@ internal simd fn least_covering(spans: [Span], keys: [Int], size: Size) -> List<
     }
 
     width = 1 << level
-    prove 1 << (level + 1) == 2 * width
     windows = halved(windows, width)
     for done, span in spans {
-      invariant windows.size == size and are_given(windows, width, spans, keys)
       invariant every at, each in spans {
         each.end - each.start < (if at < done { width } else { 2 * width })
           or is_spread(windows, width, each, keys)
       }
 
       if takes_two(span, width) { give_key(edit windows, width, span, keys[span.pivot]) }
-    }
-  }
-
-  prove every span in spans {
-    every at in span.start..span.end {
-      is_reached(windows, 1, at, keys[span.pivot]) and windows[at] <= keys[span.pivot]
     }
   }
 

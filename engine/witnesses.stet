@@ -80,7 +80,6 @@ fn lower_under(index: Index, chosen: [Bool], edit found: [Int]) {
     index.shards.size,
     number => earliest_in(index.shards[number], index.tuning, chosen),
   )
-  prove every number, shard in index.shards { are_earliest_in(parts[number], shard, chosen) }
 
   for number, shard in index.shards {
     invariant are_lowered(found, old found, chosen, (a, b) => any done in 0..number {

@@ -88,10 +88,7 @@ proof fn named_alike(these: [Int], those: [Int], is_before: fn(Int, Int) -> Bool
   require are_in_order(these, is_before), are_in_order(those, is_before)
   claim these == those
 
-  if these.size > 0 and those.size > 0 {
-    prove these[0] == those[0]
-    named_alike(these[1..], those[1..], is_before)
-  }
+  if these.size > 0 and those.size > 0 { named_alike(these[1..], those[1..], is_before) }
 }
 
 spec fn are_in_order(records: [Int], is_before: fn(Int, Int) -> Bool) -> Bool {

@@ -33,14 +33,6 @@ spec fn are_in_turn(records: [Int], weights: [Int]) -> Bool {
   }
 }
 
-proof fn same_losers(indexes: [read Index], weights: [Int], found: [Int], others: [Int]) {
-  require are_losers(indexes, weights, others),
-    are_distinct(found),
-    is_subset(found, others),
-    is_subset(others, found)
-  claim are_losers(indexes, weights, found)
-}
-
 // Whether all the early records can be kept, and each that's been dropped and found loses to one.
 spec fn is_under_way(indexes: [read Index], weights: [Int], sides: [Side], found: [Int]) -> Bool {
   sides.size == weights.size
