@@ -203,4 +203,4 @@ first `stet prove` then takes a few minutes.
   `conflict_counts`, or rules over lists of different sizes.
 - Billions of records: a count may not fit in an Int, and a condition may have more different values
   than a Map holds. Adding a condition is proved not to panic with fewer than 2^31 records.
-- Running out of memory, or of stack in `suspects`, which recurses about log2 n levels deep.
+- Running out of memory, or of stack while picking suspects, which recurses about log2 n levels deep.
