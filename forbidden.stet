@@ -306,9 +306,14 @@ pub fn suspects<T>(rules: [Rule<T>]) -> List<Int> {
 // Picks suspects without blaming the records at some trusted positions, and gives a reason for
 // each. Any record that conflicts with a trusted one is a suspect, and the rest are picked as
 // `suspects` would if they were the whole list. It refuses if two trusted records conflict.
-pub fn suspects_with_reasons<T>(rules: [Rule<T>], trusted: [Int]) -> Verdict {
+//
+// Records that are doubted, and not trusted, have no say in any of that. Those that conflict with
+// no undoubted record are picked next, on their own. The others are suspects, unless they conflict
+// with nothing that stays by then. Those are picked last, also on their own.
+pub fn suspects_with_reasons<T>(rules: [Rule<T>], trusted: [Int], doubted: [Int] = []) -> Verdict {
   require rules.all(rule => rule.records.size == rules[0].records.size)
   require rules.is_empty() or trusted.all(record => 0 <= record < rules[0].records.size)
+  require rules.is_empty() or doubted.all(record => 0 <= record < rules[0].records.size)
 
   // It refuses just if two trusted records conflict, and names the earliest that do.
   claim (result is :refused(_))
@@ -340,7 +345,7 @@ pub fn suspects_with_reasons<T>(rules: [Rule<T>], trusted: [Int]) -> Verdict {
 
   if rules.is_empty() { return :suspects([]) }
   (all, size) = (indexes_of(rules), rules[0].records.size)
-  verdict = verdicts.verdict(all, size, trusted)
+  verdict = verdicts.verdict(all, size, trusted, doubted)
 
   prove every at, rule in rules {
     every a: Int, b: Int { all[at].pairs(a, b) == rule.is_violation(a, b) }

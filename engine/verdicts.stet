@@ -1,4 +1,4 @@
-// Picks suspects around some trusted records, and says what's wrong with each.
+// Picks suspects around some trusted and doubted records, and says what's wrong with each.
 
 part proofs/verdicts
 
@@ -31,9 +31,15 @@ spec fn names(all: [Reason], record: Int) -> Bool {
   any reason in all { reason.suspect == record }
 }
 
-pub fn verdict(indexes: [read Index], record_count: Size, trusted: [Int]) -> Verdict {
+pub fn verdict(
+  indexes: [read Index],
+  record_count: Size,
+  trusted: [Int],
+  doubted: [Int],
+) -> Verdict {
   require indexes.size > 0, indexes.all(index => index.record_count() == record_count)
   require trusted.all(record => 0 <= record < record_count)
+  require doubted.all(record => 0 <= record < record_count)
   claim if result is :refused(refusal) {
     is_first_dispute(indexes, trusted, refusal)
   } else {
@@ -47,7 +53,7 @@ pub fn verdict(indexes: [read Index], record_count: Size, trusted: [Int]) -> Ver
   earliest_trusted = witnesses.earliest(indexes, is_trusted)
   if refusal_of(indexes, trusted, earliest_trusted) is some(refusal) { return :refused(refusal) }
 
-  stays = who_stays(indexes, trusted, earliest_trusted)
+  stays = who_stays(indexes, trusted, doubted, earliest_trusted)
   counts = counting.conflict_counts(indexes, record_count)
   :suspects(all_reasons(indexes, proof_only(trusted), earliest_trusted, stays, counts))
 }
@@ -78,22 +84,46 @@ fn refusal_of(indexes: [read Index], trusted: [Int], earliest_trusted: [Int]) ->
   Refusal { earlier, later, rule, violation }
 }
 
-// Keeps the trusted records, and those of the remaining ones that the usual picking would.
-fn who_stays(indexes: [read Index], trusted: [Int], earliest_trusted: [Int]) -> List<Bool> {
+// Keeps the trusted records, then what it can of the other undoubted ones, and then of the doubted.
+fn who_stays(
+  indexes: [read Index],
+  trusted: [Int],
+  doubted: [Int],
+  earliest_trusted: [Int],
+) -> List<Bool> {
   proved require indexes.size > 0 and are_earliest_trusted(earliest_trusted, indexes, trusted)
   proved require are_at_peace(indexes, trusted)
   claim result.size == earliest_trusted.size
   claim are_blamed(indexes, result.size, trusted, record => goes(result, record))
 
   size = earliest_trusted.size
-  remaining = records_with(earliest_trusted, nobody)
-  prove remaining == remaining_records(indexes, size, trusted)
-
-  var stays = List.filled(size, false)
+  var is_undoubted = List.filled(size, true), stays = List.filled(size, false)
+  set_flags(edit is_undoubted, doubted, false)
+  set_flags(edit is_undoubted, trusted, true)
   set_flags(edit stays, trusted, true)
-  set_flags(edit stays, remaining, true)
-  set_flags(edit stays, picking.suspects_among(indexes, remaining), false)
+
+  var remaining = records_with(earliest_trusted, nobody)
+  remaining.retain(record => is_undoubted[record])
+  keep_among(indexes, remaining, edit stays)
+  if doubted.is_empty() { return stays }
+
+  keep_among(indexes, clear_of(indexes, is_undoubted), edit stays)
+
+  // A doubted record that only conflicts with suspects would have no witness, so it gets a second
+  // chance.
+  keep_among(indexes, clear_of(indexes, stays), edit stays)
   stays
+}
+
+// Keeps those of some records that the usual picking would, if they were the whole list.
+fn keep_among(indexes: [read Index], records: [Int], edit stays: [Bool]) {
+  set_flags(edit stays, records, true)
+  set_flags(edit stays, picking.suspects_among(indexes, records), false)
+}
+
+// Returns the records that neither are chosen nor conflict with one that is, in their order.
+fn clear_of(indexes: [read Index], chosen: [Bool]) -> List<Int> {
+  records_with(witnesses.earliest(indexes, chosen), nobody)
 }
 
 fn all_reasons(

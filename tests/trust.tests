@@ -1,4 +1,4 @@
-// Worked cases for trusted records, reasons and refusals.
+// Worked cases for trusted and doubted records, reasons and refusals.
 import forbidden { Pair, Reason, Refusal, Rule, Verdict, suspects_with_reasons }
 import sim
 import tasks
@@ -100,11 +100,89 @@ test "the witness is chosen before the rule" {
   expect suspects_with_reasons(rules, [1]) == :suspects([by_trusted(2, 1, 0, pair(2, 1))])
 }
 
+const one_leeds: List<Address> = ["Leeds", "York", "York", "York"].map(city => address(1, city))
+
+test "an undoubted record outranks a doubted majority" {
+  expect suspects_with_reasons([two_cities(one_leeds)], [], doubted: [3, 1, 2, 1])
+    == :suspects([3, 2, 1].map(suspect => by_untrusted(suspect, 0, 0, pair(suspect, 0))))
+}
+
+test "doubting every record is like doubting none" {
+  (rules, usual) = ([two_cities(one_leeds)], [by_untrusted(0, 1, 0, pair(0, 1))])
+  expect suspects_with_reasons(rules, [], doubted: []) == :suspects(usual)
+  expect suspects_with_reasons(rules, [], doubted: [0, 1, 2, 3]) == :suspects(usual)
+}
+
+test "doubted and undoubted suspects are listed together" {
+  addresses = [
+    address(1, "Leeds"),
+    address(2, "York"),
+    address(2, "Hull"),
+    address(1, "York"),
+    address(3, "Bath"),
+  ]
+
+  expect suspects_with_reasons([two_cities(addresses)], [], doubted: [0, 4])
+    == :suspects([by_untrusted(2, 1, 0, pair(2, 1)), by_untrusted(0, 3, 0, pair(0, 3))])
+}
+
+test "a record that's trusted and doubted is just trusted" {
+  addresses = [address(1, "Leeds"), address(1, "Leeds"), address(1, "York")]
+  rules = [two_cities(addresses)]
+  expect suspects_with_reasons(rules, [1], doubted: [1, 2])
+    == :suspects([by_trusted(2, 1, 0, pair(2, 1))])
+  expect suspects_with_reasons(rules, [1, 2], doubted: [2]) == refused(1, 2, 0, pair(1, 2))
+}
+
+test "doubt outranks weight, even if that makes more suspects" {
+  expect suspects_with_reasons([larger_costs_less(three_orders)], [], doubted: [0, 1])
+    == :suspects([by_untrusted(1, 2, 0, pair(2, 1)), by_untrusted(0, 2, 0, pair(2, 0))])
+}
+
+test "the remaining doubted records are picked as if they were alone" {
+  addresses = [
+    address(1, "Leeds", "West"),
+    address(1, "York", "East"),
+    address(2, "York", "North"),
+    address(2, "Hull", "East"),
+  ]
+
+  rules = [two_cities(addresses), two_counties(addresses)]
+  expect suspects_with_reasons(rules, [], doubted: [1, 2, 3])
+    == :suspects([by_untrusted(1, 0, 0, pair(1, 0)), by_untrusted(3, 2, 0, pair(3, 2))])
+}
+
+test "a doubted record that only conflicts with a suspect stays, and can be its witness" {
+  addresses = ["Leeds", "Leeds", "Leeds", "Leds"].map(city => address(1, city))
+  rules = [two_cities(addresses)]
+  expect suspects_with_reasons(rules, [], doubted: [0])
+    == :suspects([by_untrusted(3, 0, 0, pair(3, 0))])
+  expect suspects_with_reasons(rules, [2], doubted: [0])
+    == :suspects([by_trusted(3, 2, 0, pair(3, 2))])
+}
+
+// The third order is the suspect among the first three.
+test "doubted records that get a second chance are picked among themselves" {
+  orders = [(1, 500), (2, 900), (9, 130), (5, 950), (3, 1000), (4, 1100)]
+  expect suspects_with_reasons([larger_costs_less(orders)], [], doubted: [3, 4, 5])
+    == :suspects([by_untrusted(2, 0, 0, pair(2, 0)), by_untrusted(3, 4, 0, pair(3, 4))])
+}
+
+test "a doubted record that conflicts with an undoubted suspect goes, if it has any witness" {
+  orders = [(1, 500), (2, 900), (3, 130), (2, 1000), (4, 950)]
+  expect suspects_with_reasons([larger_costs_less(orders)], [], doubted: [3, 4])
+    == :suspects([by_untrusted(2, 0, 0, pair(2, 0)), by_untrusted(3, 4, 0, pair(4, 3))])
+}
+
+test "with no rules there are no suspects, whatever is doubted" {
+  expect suspects_with_reasons<Address>([], [1], doubted: [-1, 1, Int.max_value()]) == :suspects([])
+}
+
 // Says whether the call panics, given a rule over three orders and another over `other_size`.
-fn is_mistake(other_size: Size, trusted: [Int]) -> Bool {
+fn is_mistake(other_size: Size, trusted: [Int], doubted: [Int] = []) -> Bool {
   _ = tasks.isolated(() => {
     rules = [larger_costs_less(three_orders), larger_costs_less(three_orders[..other_size])]
-    suspects_with_reasons(rules, trusted)
+    suspects_with_reasons(rules, trusted, doubted)
   }) catch tasks.StopReport(_) {
     return true
   }
@@ -117,4 +195,12 @@ test "a position outside the list, or lists of different sizes, is a caller's mi
   expect not is_mistake(3, [0, 2])
   expect is_mistake(3, [0, 2, each(-1, 3)])
   expect is_mistake(2, [])
+}
+
+test "a doubted position outside the list is a caller's mistake, even if it would be refused" {
+  sim.allow_panics(2)
+  outside = each(-1, 3)
+  expect not is_mistake(3, [0, 2], doubted: [0, 2])
+  expect is_mistake(3, [], doubted: [0, outside])
+  expect is_mistake(3, [0, 2], doubted: [outside])
 }
