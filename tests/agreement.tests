@@ -1,7 +1,7 @@
 // Runs the package and the model on the same random tables and rules.
 import random
 import ../engine/tuning { Tuning }
-import ../forbidden { Comparison, Rule }
+import ../forbidden { Comparison, Rule, Verdict }
 import ./model { Clause, Column, Row }
 
 // Tables are large enough to be split several times. The fewer values they have, the more tie.
@@ -167,6 +167,7 @@ test "rules agree with the model when few records are wrong" (
 }
 
 // Trusts nothing, then some random positions, which usually conflict, and then those that don't.
+// Each is tried without doubt, and then with anything from a few to nearly all records doubted.
 fn check_verdicts(rows: [Row], clause_lists: [[Clause]], is_scaled_down: Bool, seed: u32) {
   rules = clause_lists.map(clauses => rule_of(rows, clauses, is_scaled_down))
   violated = clause_lists.map(clauses => Set.of(model.violations(rows, clauses)))
@@ -179,11 +180,34 @@ fn check_verdicts(rows: [Row], clause_lists: [[Clause]], is_scaled_down: Bool, s
 
   for trusted in [List<Int>(), drawn, agreeing] {
     expect forbidden.suspects_with_reasons(rules, trusted)
-      == model.verdict(violated, rows.size, trusted)
+      == model.verdict(violated, rows.size, trusted, [])
+
+    doubted = List.filled_by((4 * rows.size) >> rng.below(6), _ => rng.below(rows.size))
+    verdict = forbidden.suspects_with_reasons(rules, trusted, doubted)
+    expect verdict == model.verdict(violated, rows.size, trusted, doubted)
+
+    // The doubted records change nothing for the others.
+    own = List.filled_by(rows.size, at => at).filter(at => trusted.has(at) or not doubted.has(at))
+    own_rows = own.map(at => rows[at])
+    alone = forbidden.suspects_with_reasons(
+      clause_lists.map(clauses => rule_of(own_rows, clauses, is_scaled_down)),
+      trusted.filter_map(record => own.find(record)),
+    )
+
+    expect (verdict is :refused(_)) == (alone is :refused(_))
+    expect named_in(verdict).filter(record => own.has(record)) == named_in(alone).map(at => own[at])
   }
 
   expect forbidden.suspects_with_reasons(rules, []) is :suspects(reasons)
     and reasons.map(reason => reason.suspect) == forbidden.suspects(rules)
+}
+
+// Returns a verdict's suspects, or the records that it refuses, in ascending order.
+fn named_in(verdict: Verdict) -> List<Int> {
+  match verdict {
+    :suspects(reasons) => reasons.map(reason => reason.suspect).sorted()
+    :refused(refusal) => [refusal.earlier, refusal.later]
+  }
 }
 
 test "verdicts agree with the model" (table: Table, drafts: [Draft; 3], seed: u32) {

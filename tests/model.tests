@@ -69,7 +69,7 @@ fn weights_of(take pairs: List<(Int, Int)>, size: Size) -> List<Int> {
 }
 
 // Each rule is given as its violations.
-pub fn verdict(rules: [Set<(Int, Int)>], size: Size, positions: [Int]) -> Verdict {
+pub fn verdict(rules: [Set<(Int, Int)>], size: Size, positions: [Int], doubts: [Int]) -> Verdict {
   all = List.filled_by(size, at => at)
   trusted = all.filter(record => positions.has(record))
   for earlier in trusted {
@@ -79,9 +79,16 @@ pub fn verdict(rules: [Set<(Int, Int)>], size: Size, positions: [Int]) -> Verdic
   }
 
   pairs = rules.flat_map(rule => rule.keys())
-  ruled_out = all.filter(record => first_partner(rules, record, trusted) is not none)
-  remaining = all.filter(record => not trusted.has(record) and not ruled_out.has(record))
-  blamed = ruled_out + suspects_among(pairs, remaining)
+  doubted = all.filter(record => doubts.has(record) and not trusted.has(record))
+  undoubted = all.filter(record => not doubted.has(record))
+  named = blamed_beside(rules, trusted, undoubted.filter(record => not trusted.has(record)))
+    + blamed_beside(rules, undoubted, doubted)
+
+  // That's the whole answer, unless it leaves a suspect with no witness.
+  unnamed = all.filter(record => not named.has(record))
+  unwitnessed =
+    doubted.filter(record => named.has(record) and first_partner(rules, record, unnamed) is none)
+  blamed = named.filter(record => not unwitnessed.has(record)) + suspects_among(pairs, unwitnessed)
   (staying, counts) = (all.filter(record => not blamed.has(record)), conflict_counts(pairs, size))
 
   :suspects(blamed.sorted_by(at => (counts[at], at)).reversed().map(suspect => {
@@ -89,6 +96,13 @@ pub fn verdict(rules: [Set<(Int, Int)>], size: Size, positions: [Int]) -> Verdic
       else panic("a suspect conflicts with a record that stays")
     Reason { suspect, witness, is_witness_trusted: trusted.has(witness), rule, violation }
   }))
+}
+
+// Blames those of some records that conflict with a better one, and picks among the rest.
+fn blamed_beside(rules: [Set<(Int, Int)>], better: [Int], records: [Int]) -> List<Int> {
+  ruled_out = records.filter(record => first_partner(rules, record, better) is not none)
+  remaining = records.filter(record => not ruled_out.has(record))
+  ruled_out + suspects_among(rules.flat_map(rule => rule.keys()), remaining)
 }
 
 // Returns the first of some others that a record conflicts with, their rule and their violation.
