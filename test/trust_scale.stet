@@ -7,9 +7,9 @@ const half = size / 2
 const last = size - 1
 const time_limit = 10s
 
-fn check<T>(name: Str, rule: Rule<T>, trusted: [Int], expected: Verdict) {
+fn check<T>(name: Str, rule: Rule<T>, trusted: [Int], expected: Verdict, doubted: [Int] = []) {
   start = Clock.monotonic()
-  verdict = forbidden.suspects_with_reasons([rule], trusted)
+  verdict = forbidden.suspects_with_reasons([rule], trusted, doubted)
   taken = Clock.monotonic() - start
   Console.print("{name}: {taken}")
   if verdict != expected { panic("the last answer is wrong") }
@@ -32,6 +32,10 @@ fn check_every_pair(all: [Int]) {
   check("every pair, one trusted", rule, [last], blames(all[..last], true, at => (last, at)))
   check("every pair, none trusted", rule, [], blames(all[1..], false, at => (at, 0)))
 
+  // The first half settle on record 0, and each of the rest conflicts with it.
+  check("every pair, half doubted", rule, [], blames(all[1..], false, at => (at, 0)), all[half..])
+  check("every pair, all doubted", rule, [], blames(all[1..], false, at => (at, 0)), all)
+
   refusal = Refusal { earlier: 0, later: 1, rule: 0, violation: Pair { first: 1, second: 0 } }
   check("every pair, all trusted", rule, all, :refused(refusal))
 }
@@ -45,6 +49,15 @@ fn check_two_cities(all: [Int]) {
     in_pairs,
     all[half..],
     blames(all[..half], true, at => (at, at + half)),
+  )
+
+  first_half = all[..half]
+  check(
+    "pairs, half doubted",
+    in_pairs,
+    [],
+    blames(first_half, false, at => (at, at + half)),
+    first_half,
   )
 
   // Here each suspect conflicts with every record that stays.
@@ -65,6 +78,21 @@ fn check_staircase(all: [Int]) {
   )
 }
 
+// The first two orders conflict, so the second is a suspect. All the others are doubted, and they
+// conflict with it and with each other, but not with the first. So they all get a second chance.
+fn check_second_chances(all: [Int]) {
+  orders = all.map(at => match at {
+    0 => (0, 1)
+    1 => (size, 0)
+    else => (at, 2 * size - at)
+  })
+
+  rule = Rule.over(orders).greater(order => order.0).less(order => order.1)
+  suspects = all[3..] + [1]
+  expected = blames(suspects, false, at => (at, if at == 1 { 0 } else { 2 }))
+  check("second chances", rule, [], expected, all[2..])
+}
+
 // A register of postcodes comes first. In one postcode of twenty, most of the later rows agree on a
 // wrong city.
 fn check_register(all: [Int]) {
@@ -80,5 +108,6 @@ fn main() {
   check_every_pair(all)
   check_two_cities(all)
   check_staircase(all)
+  check_second_chances(all)
   check_register(all)
 }
