@@ -327,8 +327,21 @@ pub fn suspects_with_reasons<T>(rules: [Rule<T>], trusted: [Int], doubted: [Int]
     result.blames(a) or result.blames(b) or not in_conflict(rules, a, b)
   }
 
-  // The remaining records are picked as if they were the whole list.
-  claim result is :refused(_) or is_picked_among(rules, remaining_records(rules, trusted), result)
+  // The remaining records that aren't doubted are picked as if they were the whole list.
+  claim result is :refused(_)
+    or is_picked_among(rules, remaining_undoubted(rules, trusted, doubted), result)
+  claim if doubted.is_empty() {
+    result is :refused(_) or is_picked_among(rules, remaining_records(rules, trusted), result)
+  }
+
+  // So are the doubted records that conflict with no undoubted one.
+  claim result is :refused(_)
+    or is_picked_among(rules, remaining_doubted(rules, trusted, doubted), result)
+
+  // So are the other doubted records that would have no witness. That leaves those that conflict
+  // with a record that stays, which are suspects since no violation is left.
+  claim result is :refused(_)
+    or is_picked_among(rules, second_chances(rules, trusted, doubted, result), result)
 
   // Each reason is a violation between its suspect and a record that stays.
   claim every reason in result.reasons() {
@@ -355,13 +368,7 @@ pub fn suspects_with_reasons<T>(rules: [Rule<T>], trusted: [Int], doubted: [Int]
     if in_conflict(rules, a, b) { 0 <= a < size and 0 <= b < size }
   }
 
-  prove every record in 0..size {
-    conflicts_with_any(rules, record, trusted) == verdicts.is_ruled_out(all, trusted, record)
-  }
-
-  spec remaining = remaining_records(rules, trusted)
-  prove remaining == verdicts.remaining_records(all, size, trusted)
-  prove violation_table_among(rules, remaining) == weighing.table_among(all, remaining)
+  proof if verdict is :suspects(_) { picks_carry_over(rules, all, trusted, doubted, verdict) }
   prove every reason in verdict.reasons() {
     picking.all_counts(all, size).get(reason.suspect) == conflict_count(rules, reason.suspect)
   }
@@ -403,6 +410,86 @@ proof fn degree_is_count<T>(rule: Rule<T>, record: Int) {
     other => counting.between(rule.index, [], record, other),
     other => Int(rule.is_violation(record, other)) + Int(rule.is_violation(other, record)),
   )
+}
+
+// The engine picks among the same three groups as the claims name.
+proof fn picks_carry_over<T>(
+  rules: [Rule<T>],
+  all: [read Index],
+  trusted: [Int],
+  doubted: [Int],
+  verdict: Verdict,
+) {
+  require rules.size > 0, are_alike(rules, all)
+
+  spec size = rules[0].records.size
+
+  require every a: Int, b: Int {
+    if in_conflict(rules, a, b) { 0 <= a < size and 0 <= b < size }
+  }
+
+  require verdicts.are_picked(all, size, trusted, doubted, record => verdict.blames(record))
+
+  claim is_picked_among(rules, remaining_undoubted(rules, trusted, doubted), verdict)
+  claim doubted.size > 0 or is_picked_among(rules, remaining_records(rules, trusted), verdict)
+  claim is_picked_among(rules, remaining_doubted(rules, trusted, doubted), verdict)
+  claim is_picked_among(rules, second_chances(rules, trusted, doubted, verdict), verdict)
+
+  prove every record in 0..size {
+    conflicts_with_any(rules, record, trusted) == verdicts.is_ruled_out(all, trusted, record)
+  }
+
+  spec remaining = remaining_undoubted(rules, trusted, doubted)
+  prove remaining_records(rules, trusted) == verdicts.remaining_records(all, size, trusted)
+  prove remaining == verdicts.without(remaining_records(rules, trusted), doubted)
+  prove doubted.size > 0 or remaining == remaining_records(rules, trusted)
+  pick_carries_over(rules, all, remaining, verdict)
+
+  spec undoubted = verdicts.undoubted_flags(size, trusted, doubted)
+  prove every record in 0..size {
+    undoubted[record] == not is_doubted(trusted, doubted, record)
+  }
+
+  prove every record in 0..size {
+    verdicts.is_clear(all, undoubted, record)
+      == (is_doubted(trusted, doubted, record)
+        and not is_outranked(rules, trusted, doubted, record))
+  }
+
+  prove remaining_doubted(rules, trusted, doubted) == verdicts.clear_records(all, undoubted)
+  pick_carries_over(rules, all, remaining_doubted(rules, trusted, doubted), verdict)
+
+  spec kept = verdicts.kept_at_first(all, undoubted, record => verdict.blames(record))
+  prove every record in 0..size {
+    kept[record] == not (verdict.blames(record) or is_outranked(rules, trusted, doubted, record))
+  }
+
+  prove every record in 0..size {
+    verdicts.is_clear(all, kept, record) == lacks_witness(rules, trusted, doubted, verdict, record)
+  }
+
+  prove second_chances(rules, trusted, doubted, verdict) == verdicts.clear_records(all, kept)
+  pick_carries_over(rules, all, second_chances(rules, trusted, doubted, verdict), verdict)
+}
+
+proof fn pick_carries_over<T>(
+  rules: [Rule<T>],
+  all: [read Index],
+  records: [Int],
+  verdict: Verdict,
+) {
+  require are_alike(rules, all)
+  require picking.are_losers_among(all, records, record => verdict.blames(record))
+  claim is_picked_among(rules, records, verdict)
+
+  prove violation_table_among(rules, records) == weighing.table_among(all, records)
+}
+
+spec fn are_alike<T>(rules: [Rule<T>], all: [read Index]) -> Bool {
+  every a: Int, b: Int {
+    picking.clash(all, a, b) == in_conflict(rules, a, b)
+      and weighing.total_between(all, a, b) == violations_between(rules, a, b)
+  }
 }
 
 // Whether two records violate any of the rules, in either order.
@@ -473,6 +560,53 @@ pub spec fn conflicts_with_any<T>(rules: [Rule<T>], record: Int, others: [Int]) 
 pub spec fn remaining_records<T>(rules: [Rule<T>], trusted: [Int]) -> [Int] {
   all = range_list(0, if rules.is_empty() { 0 } else { rules[0].records.size })
   all.filter(record => not trusted.has(record) and not conflicts_with_any(rules, record, trusted))
+}
+
+pub spec fn remaining_undoubted<T>(rules: [Rule<T>], trusted: [Int], doubted: [Int]) -> [Int] {
+  remaining_records(rules, trusted).filter(record => not doubted.has(record))
+}
+
+pub spec fn is_doubted(trusted: [Int], doubted: [Int], record: Int) -> Bool {
+  doubted.has(record) and not trusted.has(record)
+}
+
+// Whether a record is doubted, and conflicts with one that isn't.
+pub spec fn is_outranked<T>(rules: [Rule<T>], trusted: [Int], doubted: [Int], record: Int) -> Bool {
+  is_doubted(trusted, doubted, record) and any other: Int {
+    in_conflict(rules, record, other) and not is_doubted(trusted, doubted, other)
+  }
+}
+
+pub spec fn remaining_doubted<T>(rules: [Rule<T>], trusted: [Int], doubted: [Int]) -> [Int] {
+  all = range_list(0, if rules.is_empty() { 0 } else { rules[0].records.size })
+  all.filter(record => {
+    is_doubted(trusted, doubted, record) and not is_outranked(rules, trusted, doubted, record)
+  })
+}
+
+// Whether a record is outranked, and would have no witness if all such records were suspects.
+pub spec fn lacks_witness<T>(
+  rules: [Rule<T>],
+  trusted: [Int],
+  doubted: [Int],
+  verdict: Verdict,
+  record: Int,
+) -> Bool {
+  is_outranked(rules, trusted, doubted, record) and every other: Int {
+    not in_conflict(rules, record, other)
+      or verdict.blames(other)
+      or is_outranked(rules, trusted, doubted, other)
+  }
+}
+
+pub spec fn second_chances<T>(
+  rules: [Rule<T>],
+  trusted: [Int],
+  doubted: [Int],
+  verdict: Verdict,
+) -> [Int] {
+  all = range_list(0, if rules.is_empty() { 0 } else { rules[0].records.size })
+  all.filter(record => lacks_witness(rules, trusted, doubted, verdict, record))
 }
 
 // Whether each of some records is blamed just if it conflicts with one of them that stays and has a

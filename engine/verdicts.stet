@@ -6,7 +6,7 @@ import ./counting
 import ./index as indexing { Index }
 import ./listing { Pair }
 import ./lists { are_ascending, are_distinct, are_within, is_in }
-import ./picking { are_over, clash, precedes }
+import ./picking { are_losers_among, are_over, clash, precedes }
 import ./witnesses { are_earliest, nobody }
 
 pub type Verdict = suspects(List<Reason>) | refused(Refusal)
@@ -45,6 +45,7 @@ pub fn verdict(
   } else {
     are_at_peace(indexes, trusted)
       and are_blamed(indexes, record_count, trusted, record => result.blames(record))
+      and are_picked(indexes, record_count, trusted, doubted, record => result.blames(record))
       and are_reasons(indexes, record_count, trusted, result.reasons())
   }
 
@@ -92,37 +93,72 @@ fn who_stays(
   earliest_trusted: [Int],
 ) -> List<Bool> {
   proved require indexes.size > 0 and are_earliest_trusted(earliest_trusted, indexes, trusted)
-  proved require are_at_peace(indexes, trusted)
+  proved require are_at_peace(indexes, trusted) and are_within(doubted, 0, earliest_trusted.size)
   claim result.size == earliest_trusted.size
   claim are_blamed(indexes, result.size, trusted, record => goes(result, record))
+  claim are_picked(indexes, result.size, trusted, doubted, record => goes(result, record))
 
   size = earliest_trusted.size
   var is_undoubted = List.filled(size, true), stays = List.filled(size, false)
   set_flags(edit is_undoubted, doubted, false)
   set_flags(edit is_undoubted, trusted, true)
   set_flags(edit stays, trusted, true)
+  prove is_undoubted == undoubted_flags(size, trusted, doubted)
 
   var remaining = records_with(earliest_trusted, nobody)
+  prove remaining == remaining_records(indexes, size, trusted)
   remaining.retain(record => is_undoubted[record])
+  prove remaining == without(remaining_records(indexes, size, trusted), doubted)
   keep_among(indexes, remaining, edit stays)
-  if doubted.is_empty() { return stays }
+  prove every record in 0..size {
+    if is_undoubted[record] { not is_clear(indexes, stays, record) } else { not stays[record] }
+  }
+
+  if doubted.is_empty() {
+    prove kept_at_first(indexes, is_undoubted, record => goes(stays, record)) == stays
+    prove clear_records(indexes, is_undoubted).is_empty()
+      and clear_records(indexes, stays).is_empty()
+    return stays
+  }
 
   keep_among(indexes, clear_of(indexes, is_undoubted), edit stays)
+  spec kept = stays
+  prove every record in 0..size {
+    not is_clear(indexes, kept, record)
+      or not (is_undoubted[record] or is_clear(indexes, is_undoubted, record))
+  }
 
   // A doubted record that only conflicts with suspects would have no witness, so it gets a second
   // chance.
   keep_among(indexes, clear_of(indexes, stays), edit stays)
+  prove kept_at_first(indexes, is_undoubted, record => goes(stays, record)) == kept
+  prove every record in 0..size { not is_clear(indexes, stays, record) }
   stays
 }
 
 // Keeps those of some records that the usual picking would, if they were the whole list.
 fn keep_among(indexes: [read Index], records: [Int], edit stays: [Bool]) {
+  proved require indexes.size > 0 and are_over(indexes, stays.size) and can_all_stay(indexes, stays)
+  proved require are_ascending(records) and are_within(records, 0, stays.size)
+  proved require every record in records { is_clear(indexes, stays, record) }
+  claim every record, now in stays { is_in(records, record) or now == (old stays)[record] }
+  claim are_losers_among(indexes, records, record => goes(stays, record))
+  claim can_all_stay(indexes, stays)
+  claim every record in records { not is_clear(indexes, stays, record) }
+
   set_flags(edit stays, records, true)
   set_flags(edit stays, picking.suspects_among(indexes, records), false)
 }
 
 // Returns the records that neither are chosen nor conflict with one that is, in their order.
 fn clear_of(indexes: [read Index], chosen: [Bool]) -> List<Int> {
+  proved require are_over(indexes, chosen.size)
+  claim result == clear_records(indexes, chosen)
+  claim are_ascending(result) and are_within(result, 0, chosen.size)
+  claim every record in 0..chosen.size {
+    is_in(result, record) == is_clear(indexes, chosen, record)
+  }
+
   records_with(witnesses.earliest(indexes, chosen), nobody)
 }
 

@@ -54,9 +54,59 @@ pub spec fn remaining_records(indexes: [read Index], size: Int, trusted: [Int]) 
     .filter(record => not is_in(trusted, record) and not is_ruled_out(indexes, trusted, record))
 }
 
+pub spec fn without(records: [Int], others: [Int]) -> [Int] {
+  records.filter(record => not is_in(others, record))
+}
+
+pub spec fn undoubted_flags(size: Int, trusted: [Int], doubted: [Int]) -> [Bool] {
+  range_list(0, size).map(record => is_in(trusted, record) or not is_in(doubted, record))
+}
+
+// Whether a record neither is chosen nor conflicts with one that is.
+pub spec fn is_clear(indexes: [read Index], chosen: [Bool], record: Int) -> Bool {
+  opaque
+  every other in 0..chosen.size {
+    not (chosen[other] and (other == record or clash(indexes, record, other)))
+  }
+}
+
+pub spec fn clear_records(indexes: [read Index], chosen: [Bool]) -> [Int] {
+  range_list(0, chosen.size).filter(record => is_clear(indexes, chosen, record))
+}
+
+// Flags the records that stay before any gets a second chance.
+pub spec fn kept_at_first(
+  indexes: [read Index],
+  undoubted: [Bool],
+  blames: fn(Int) -> Bool,
+) -> [Bool] {
+  range_list(0, undoubted.size).map(record => {
+    not blames(record) and (undoubted.get(record) == true or is_clear(indexes, undoubted, record))
+  })
+}
+
 spec fn goes(stays: [Bool], record: Int) -> Bool { 0 <= record < stays.size and not stays[record] }
 
-// The three steps of picking, and then two things that follow from them.
+// Three groups are each picked on their own. The last only has doubted records that conflict with
+// an undoubted one.
+pub spec fn are_picked(
+  indexes: [read Index],
+  size: Int,
+  trusted: [Int],
+  doubted: [Int],
+  blames: fn(Int) -> Bool,
+) -> Bool {
+  undoubted = undoubted_flags(size, trusted, doubted)
+  kept = kept_at_first(indexes, undoubted, blames)
+  are_losers_among(indexes, without(remaining_records(indexes, size, trusted), doubted), blames)
+    and are_losers_among(indexes, clear_records(indexes, undoubted), blames)
+    and are_losers_among(indexes, clear_records(indexes, kept), blames)
+    and every record in clear_records(indexes, kept) {
+      undoubted.get(record) == false and not is_clear(indexes, undoubted, record)
+    }
+}
+
+// Trust is respected, no conflict is left, and no record is blamed for nothing.
 spec fn are_blamed(
   indexes: [read Index],
   size: Int,
@@ -65,13 +115,19 @@ spec fn are_blamed(
 ) -> Bool {
   (every record in trusted { not blames(record) })
     and (every record in 0..size { blames(record) or not is_ruled_out(indexes, trusted, record) })
-    and picking.are_losers_among(indexes, remaining_records(indexes, size, trusted), blames)
     and (every a in 0..size {
       every b in 0..size { blames(a) or blames(b) or not clash(indexes, a, b) }
     })
     and every a in 0..size {
       not blames(a) or any b in 0..size { clash(indexes, a, b) and not blames(b) }
     }
+}
+
+// Whether no two of the records that stay conflict.
+spec fn can_all_stay(indexes: [read Index], stays: [Bool]) -> Bool {
+  every a in 0..stays.size {
+    every b in 0..stays.size { not (stays[a] and stays[b] and clash(indexes, a, b)) }
+  }
 }
 
 spec fn has_witness(
