@@ -11,7 +11,8 @@ part proofs/proved
 import ./engine/picking { precedes }
 import ./engine/weighing
 import ./forbidden {
-  Comparison, Pair, Rule, Verdict, Violations, in_conflict, is_named_before, remaining_records,
+  Comparison, Pair, Rule, Verdict, Violations, conflicts_with_any, in_conflict, is_named_before,
+  remaining_records,
 }
 
 // A loop over a rule's violations meets each of them once, and nothing else.
@@ -177,7 +178,7 @@ pub fn other_calls(
   _ = violations.next()
   _ = forbidden.conflict_counts(rules)
   _ = forbidden.suspects(rules)
-  _ = forbidden.suspects_with_reasons(rules, [pair.first, pair.second])
+  _ = forbidden.suspects_with_reasons(rules, [pair.first, pair.second], [pair.second])
 }
 
 // The records that trust doesn't settle get the suspects that they would in a list of their own.
@@ -201,6 +202,53 @@ pub fn with_and_without_trusted(
   }
 
   (verdict, suspects)
+}
+
+// Doubted records never change which of the others are suspects, or whether there's a refusal.
+pub fn with_and_without_doubted(
+  rules: [Rule<Sample>],
+  trusted: [Int],
+  doubted: [Int],
+  alone: [Rule<Sample>],
+  trusted_alone: [Int],
+) -> (Verdict, Verdict) {
+  spec own = undoubted_records(rules, trusted, doubted)
+  spec is_same_list = are_just_for(alone, rules, own)
+    and every at, record in own { trusted_alone.has(at) == trusted.has(record) }
+
+  require rules.size > 0, rules.all(rule => rule.record_count() == rules[0].record_count())
+  require alone.size > 0, alone.all(rule => rule.record_count() == alone[0].record_count())
+  require trusted.all(record => 0 <= record < rules[0].record_count())
+  require doubted.all(record => 0 <= record < rules[0].record_count())
+  require trusted_alone.all(record => 0 <= record < alone[0].record_count())
+  claim if is_same_list { (result.0 is :refused(_)) == (result.1 is :refused(_)) }
+  claim if is_same_list {
+    every at, record in own { result.0.blames(record) == result.1.blames(at) }
+  }
+
+  verdict = forbidden.suspects_with_reasons(rules, trusted, doubted)
+  verdict_alone = forbidden.suspects_with_reasons(alone, trusted_alone)
+  proof if is_same_list {
+    trust_carries_over(rules, trusted, doubted, alone, trusted_alone)
+    prove (verdict is :refused(_)) == (verdict_alone is :refused(_))
+    if verdict is :suspects(_) {
+      blamed_alike(
+        rules,
+        own,
+        verdict,
+        alone,
+        remaining_records(alone, trusted_alone),
+        verdict_alone,
+      )
+    }
+  }
+
+  (verdict, verdict_alone)
+}
+
+pub spec fn undoubted_records(rules: [Rule<Sample>], trusted: [Int], doubted: [Int]) -> [Int] {
+  all = range_list(0, if rules.is_empty() { 0 } else { rules[0].record_count() })
+  all.filter(record => trusted.has(record) or not doubted.has(record))
 }
 
 // With nothing trusted, the suspects are the usual ones, in the usual order.

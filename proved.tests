@@ -19,8 +19,8 @@ fn one_value_each(samples: [Sample]) -> List<Rule<Sample>> {
   [Rule.over(samples).same(row => row.a).different(row => row.b)]
 }
 
-test "the records that trust doesn't settle are picked as if they were alone" {
-  samples = [(1, 5), (1, 6), (2, 5), (2, 6), (2, 6)].map(((a, b)) => Sample {
+fn five_samples() -> List<Sample> {
+  [(1, 5), (1, 6), (2, 5), (2, 6), (2, 6)].map(((a, b)) => Sample {
     a,
     b,
     name: "",
@@ -28,10 +28,21 @@ test "the records that trust doesn't settle are picked as if they were alone" {
     x: 0.0,
     y: 0.0,
   })
+}
 
+test "the records that trust doesn't settle are picked as if they were alone" {
+  samples = five_samples()
   (verdict, alone) =
     with_and_without_trusted(one_value_each(samples), [0], one_value_each(samples[2..]))
   expect verdict is :suspects(reasons) and reasons.map(reason => reason.suspect) == [2, 1]
   expect alone == [0]
   expect agrees_without_trust(one_value_each(samples))
+}
+
+test "a doubted record doesn't tip the balance between two others" {
+  samples = five_samples()
+  (rules, own) = (one_value_each(samples), one_value_each(samples[..4]))
+  (verdict, alone) = with_and_without_doubted(rules, [1], [4], own, [1])
+  expect verdict is :suspects(reasons) and reasons.map(reason => reason.suspect) == [4, 3, 0]
+  expect alone is :suspects(own_reasons) and own_reasons.map(reason => reason.suspect) == [3, 0]
 }

@@ -19,19 +19,7 @@ proof fn picked_alike(
   require rules.size > 0 or records.is_empty()
   claim every at, record in records { verdict.blames(record) == suspects.has(at) }
 
-  prove every a in 0..records.size {
-    every b in 0..records.size {
-      forbidden.violations_between(alone, a, b)
-        == forbidden.violations_between(rules, records[a], records[b])
-    }
-  }
-
-  prove every a in 0..records.size {
-    every b in 0..records.size {
-      in_conflict(alone, a, b) == in_conflict(rules, records[a], records[b])
-    }
-  }
-
+  conflicts_carry_over(rules, records, alone)
   prove forbidden.violation_table(alone) == forbidden.violation_table_among(rules, records)
 
   spec weights = weighing.weights(forbidden.violation_table(alone))
@@ -44,19 +32,152 @@ proof fn picked_alike(
   spec blamed = records.map(record => verdict.blames(record))
   spec suspected = range_list(0, records.size).map(at => suspects.has(at))
   prove weights.size == records.size
-  prove are_fates(blamed, alone, weights)
-  prove are_fates(suspected, alone, weights)
+  prove are_fates(blamed, rules, records, weights)
+  prove are_fates(suspected, rules, records, weights)
   prove every at in 0..records.size { blamed[at] == suspected[at] } by {
-    one_fate(blamed, suspected, alone, weights, at)
+    one_fate(blamed, suspected, rules, records, weights, at)
+  }
+}
+
+proof fn conflicts_carry_over(rules: [Rule<Sample>], records: [Int], alone: [Rule<Sample>]) {
+  require are_just_for(alone, rules, records)
+  claim every a in 0..records.size {
+    every b in 0..records.size {
+      forbidden.violations_between(alone, a, b)
+        == forbidden.violations_between(rules, records[a], records[b])
+    }
+  }
+
+  claim every a in 0..records.size {
+    every b in 0..records.size {
+      in_conflict(alone, a, b) == in_conflict(rules, records[a], records[b])
+    }
+  }
+}
+
+spec fn records_at(records: [Int], places: [Int]) -> [Int] {
+  places.map(at => records.get(at) else -1)
+}
+
+// Trust rules out the same undoubted records, and leaves the same ones, without the doubted.
+proof fn trust_carries_over(
+  rules: [Rule<Sample>],
+  trusted: [Int],
+  doubted: [Int],
+  alone: [Rule<Sample>],
+  trusted_alone: [Int],
+) {
+  spec own = undoubted_records(rules, trusted, doubted)
+
+  require rules.size > 0, are_just_for(alone, rules, own)
+  require every record in trusted { 0 <= record < rules[0].record_count() }
+  require every at in trusted_alone { 0 <= at < own.size }
+  require every at, record in own { trusted_alone.has(at) == trusted.has(record) }
+
+  spec remaining = forbidden.remaining_undoubted(rules, trusted, doubted)
+  spec places = remaining_records(alone, trusted_alone)
+  claim every record in trusted { own.has(record) }
+  claim every at, record in own {
+    conflicts_with_any(alone, at, trusted_alone) == conflicts_with_any(rules, record, trusted)
+  }
+
+  claim records_at(own, places) == remaining
+
+  spec size = rules[0].record_count()
+  filter_members(size, record => trusted.has(record) or not doubted.has(record))
+  filter_members(
+    size,
+    record => not trusted.has(record) and not conflicts_with_any(rules, record, trusted),
+  )
+  filter_members(
+    own.size,
+    at => not trusted_alone.has(at) and not conflicts_with_any(alone, at, trusted_alone),
+  )
+  prove every record in trusted { own.has(record) }
+  prove every at, record in own {
+    conflicts_with_any(alone, at, trusted_alone) == conflicts_with_any(rules, record, trusted)
+  } by {
+    ruled_out_alike(rules, own, trusted, alone, trusted_alone, at)
+  }
+
+  prove are_in_order(remaining, (a, b) => a < b)
+  prove every record in remaining { own.has(record) }
+  prove every at, record in own { places.has(at) == remaining.has(record) }
+  placed_alike(own, places, remaining)
+}
+
+proof fn filter_members(size: Int, passes: fn(Int) -> Bool) {
+  spec found = range_list(0, size).filter(record => passes(record))
+  claim are_in_order(found, (a, b) => a < b)
+  claim every record: Int { found.has(record) == (0 <= record < size and passes(record)) }
+}
+
+proof fn ruled_out_alike(
+  rules: [Rule<Sample>],
+  own: [Int],
+  trusted: [Int],
+  alone: [Rule<Sample>],
+  trusted_alone: [Int],
+  place: Int,
+) {
+  require are_just_for(alone, rules, own), 0 <= place < own.size
+  require every record in trusted { own.has(record) }
+  require every at in trusted_alone { 0 <= at < own.size }
+  require every at, record in own { trusted_alone.has(at) == trusted.has(record) }
+  claim conflicts_with_any(alone, place, trusted_alone)
+    == conflicts_with_any(rules, own[place], trusted)
+
+  conflicts_carry_over(rules, own, alone)
+}
+
+proof fn placed_alike(own: [Int], places: [Int], records: [Int]) {
+  require are_in_order(own, (a, b) => a < b), are_in_order(places, (a, b) => a < b)
+  require are_in_order(records, (a, b) => a < b), every record in records { own.has(record) }
+  require every at in places { 0 <= at < own.size }
+  require every at, record in own { places.has(at) == records.has(record) }
+  claim records_at(own, places) == records
+
+  named_alike(records_at(own, places), records, (a, b) => a < b)
+}
+
+// Records are picked alike from the whole list, and from their places in a part of it.
+proof fn blamed_alike(
+  rules: [Rule<Sample>],
+  own: [Int],
+  verdict: Verdict,
+  alone: [Rule<Sample>],
+  places: [Int],
+  verdict_alone: Verdict,
+) {
+  spec records = records_at(own, places)
+
+  require are_just_for(alone, rules, own), every at in places { 0 <= at < own.size }
+  require forbidden.is_picked_among(rules, records, verdict)
+  require forbidden.is_picked_among(alone, places, verdict_alone)
+
+  claim every at in places { verdict.blames(own[at]) == verdict_alone.blames(at) }
+
+  conflicts_carry_over(rules, own, alone)
+
+  spec table = forbidden.violation_table_among(rules, records)
+  prove forbidden.violation_table_among(alone, places) == table
+
+  spec weights = weighing.weights(table)
+  spec these = records.map(record => verdict.blames(record))
+  spec those = places.map(at => verdict_alone.blames(at))
+  prove are_fates(these, rules, records, weights)
+  prove are_fates(those, rules, records, weights)
+  prove every at in 0..records.size { these[at] == those[at] } by {
+    one_fate(these, those, rules, records, weights, at)
   }
 }
 
 // Whether each record loses just if it conflicts with one whose turn is earlier, and that doesn't.
-spec fn are_fates(loses: [Bool], rules: [Rule<Sample>], weights: [Int]) -> Bool {
+spec fn are_fates(loses: [Bool], rules: [Rule<Sample>], records: [Int], weights: [Int]) -> Bool {
   opaque
-  loses.size == weights.size and every a in 0..loses.size {
+  loses.size == weights.size and loses.size == records.size and every a in 0..loses.size {
     loses[a] == any b in 0..loses.size {
-      in_conflict(rules, a, b) and precedes(weights, b, a) and not loses[b]
+      in_conflict(rules, records[a], records[b]) and precedes(weights, b, a) and not loses[b]
     }
   }
 }
@@ -66,18 +187,19 @@ proof fn one_fate(
   these: [Bool],
   those: [Bool],
   rules: [Rule<Sample>],
+  records: [Int],
   weights: [Int],
   record: Int,
 ) {
   decreases range_list(0, weights.size).count(other => precedes(weights, other, record))
-  require are_fates(these, rules, weights), are_fates(those, rules, weights)
+  require are_fates(these, rules, records, weights), are_fates(those, rules, records, weights)
   require 0 <= record < weights.size
   claim these[record] == those[record]
 
   prove every other in 0..weights.size {
     if precedes(weights, other, record) { these[other] == those[other] }
   } by {
-    one_fate(these, those, rules, weights, other)
+    one_fate(these, those, rules, records, weights, other)
   }
 }
 
