@@ -2,7 +2,8 @@
 
 Checks rules that forbid combinations of two records, such as a larger order costing less, without
 comparing every pair. It counts the violations, lists them on demand, and picks a few suspect records
-whose removal leaves none. It can spare the records that you trust, and give a reason for each suspect.
+whose removal leaves none. It can spare the records that you trust, blame those that you doubt first,
+and give a reason for each suspect.
 
 Add it to a program with `stet add PATH/TO/THIS/FOLDER local/forbidden`.
 
@@ -63,6 +64,7 @@ Records are named by their positions in the list.
 | `forbidden.conflict_counts(rules)` | The number of violations that each record is in, for one or more rules |
 | `forbidden.suspects(rules)` | Records to remove, starting with those in the most violations |
 | `forbidden.suspects_with_reasons(rules, trusted)` | Suspects that leave out the trusted records, each with its reason, or else a refusal |
+| `forbidden.suspects_with_reasons(rules, trusted, doubted)` | The same, blaming the doubted records first |
 
 To pick suspects, it first *weighs* the records. It sets aside those in the most violations, down to
 the next power of two, and counts again without them, until no violation is left. A record's weight is
@@ -123,6 +125,62 @@ If two trusted records conflict, you get a `Refusal` and no suspects. Its `earli
 trusted record that conflicts with another, and `later` is the earliest trusted one that it conflicts
 with. It has their `rule` and `violation` too, with `earlier` first if both orders violate the rule.
 
+## Doubted records
+If some records come from an unreliable source, give their positions as `doubted`, and they can't
+outvote the rest. They may come in any order, and may repeat. One that's also trusted is just trusted.
+Your other records can still be suspects, so a typo among them won't get you refused.
+
+```stet
+import local/forbidden { Rule }
+
+data Address { postcode: Text, city: Text }
+
+fn main() {
+  addresses = [
+    Address { postcode: "LS1", city: "Leeds" },
+    Address { postcode: "LS1", city: "Leds" },
+
+    // The rest are from a feed.
+    Address { postcode: "LS1", city: "York" },
+    Address { postcode: "LS1", city: "York" },
+    Address { postcode: "LS1", city: "York" },
+    Address { postcode: "LS1", city: "Leeds" },
+  ]
+
+  two_cities =
+    Rule.over(addresses).same(address => address.postcode).different(address => address.city)
+
+  // allow(slow-guard): checking the doubted positions takes just one pass over them.
+  match forbidden.suspects_with_reasons([two_cities], trusted: [], doubted: [2, 3, 4, 5]) {
+    :suspects(reasons) => for reason in reasons {
+      Console.print("{reason.suspect} breaks rule {reason.rule} with {reason.witness}")
+    }
+    :refused(refusal) => Console.print("can't trust both {refusal.earlier} and {refusal.later}")
+  }
+}
+```
+
+It prints:
+
+```text
+1 breaks rule 0 with 0
+4 breaks rule 0 with 0
+3 breaks rule 0 with 0
+2 breaks rule 0 with 0
+```
+
+1. The records that you don't doubt get the suspects, or the refusal, that they would if they were the
+   whole list.
+2. A doubted record that conflicts with one that you don't doubt is a suspect, however many that makes.
+3. The remaining doubted records are picked as `suspects` would if they were the whole list.
+
+**No record is blamed without a witness,** so step 2 has one exception. Those of its suspects that
+conflict with nothing that stays get a *second chance*: they're picked last, as if they were the whole
+list. That's why record 5 stays above, though it conflicts with the typo in record 1.
+
+The order of the suspects and their reasons are as in the last section, so a witness may be a doubted
+record that stays. With no rules there are no suspects, whatever you doubt.
+
 ## Speed
 A rule groups and sorts its records as you add each condition, so state it once and keep it. **Put a
 `same` first,** since its groups are what's shared among the cores. Your fields are always read on
@@ -151,6 +209,9 @@ suspects 0.5 s. With three, they took 0.4 s and 3 s.
 steps as counting does. With nothing trusted, it took 260 ms on the audit's orders, and 0.8 s and 4 s on
 those random records. On a million records that all conflict, it takes 0.7 s.
 
+Doubting some records adds two more such searches, and two more pickings. With half of the audit's
+orders doubted, it still took about 260 ms. On a million records that all conflict, it takes 1.4 s.
+
 ## What's proved
 These are proved of the code that you import, for lists of any length:
 - A pair is a violation exactly if its records are different ones and their fields meet every
@@ -165,10 +226,16 @@ These are proved of the code that you import, for lists of any length:
 - Each suspect is named once. Those in the most violations come first, and of two that tie, the later
   in the list does.
 - `suspects_with_reasons` refuses exactly if two trusted records conflict. Otherwise no trusted record
-  is a suspect, and removing the suspects leaves no violation. Among the records that neither are
-  trusted nor conflict with one that is, it names just those that `suspects` would if they were the
-  whole list. So what's said above about weights, and about how many suspects there are, only holds
-  among those. With nothing trusted, it gives the same list as `suspects`.
+  is a suspect, and removing the suspects leaves no violation. With nothing doubted, among the records
+  that neither are trusted nor conflict with one that is, it names just those that `suspects` would if
+  they were the whole list. So what's said above about weights, and about how many suspects there are,
+  only holds among those. With nothing trusted or doubted, it gives the same list as `suspects`.
+- The records that you don't doubt are suspects, and you're refused, exactly as if the doubted ones
+  weren't in the list.
+- A doubted record that conflicts with an undoubted one is a suspect, unless it gets a second chance.
+  Those that do, and those that conflict with no undoubted record, are two groups. In each, a record is
+  a suspect exactly if it conflicts with one of the group that stays and weighs less, or weighs the same
+  and comes earlier, by the weights that the group would have on its own.
 - Each reason is a real violation of its rule, between its suspect and a record that stays. The order of
   the reasons, and every field of a reason or a refusal, is as described above.
 - Every call ends, and so does a loop over the violations.
@@ -196,7 +263,8 @@ first `stet prove` then takes a few minutes.
   each time.
 - The built code on several threads. test/same_as_plain.stet and test/random_rules.stet compare it on
   long lists with the slower version in tests/plain, using every kind of condition. That version has no
-  trust, so on those lists only a sample of the witnesses is checked.
+  trust or doubt, so on those lists only a sample of the witnesses is checked, with nothing doubted.
+  The long lists with doubted records are those in test/trust_scale.stet.
 
 ### What can still panic
 - A caller's mistakes, which are checked at run time: a position outside the list, no rules for

@@ -31,13 +31,15 @@ rm -f src/main.tests
 stet prove
 test "$(stet run)" = "3 2 2 [2]"
 
-# The README's example of trusted records prints what the README says.
+# The README's examples of trusted and doubted records print what the README says.
 readme_block() {
-  sed -n '/^## Trusted records/,/^## Speed/p' "$package/README.md" |
-    sed -n '/^```'"$1"'$/,/^```$/p' | sed '/^```/d'
+  sed -n '/^## '"$1"' records/,/^## /p' "$package/README.md" |
+    sed -n '/^```'"$2"'$/,/^```$/p' | sed '/^```/d'
 }
 
-readme_block stet > src/main.stet
-stet prove
-printed=$(stet run)
-test "$printed" = "$(readme_block text)"
+for section in Trusted Doubted; do
+  readme_block $section stet > src/main.stet
+  stet prove
+  printed=$(stet run)
+  test "$printed" = "$(readme_block $section text)"
+done
