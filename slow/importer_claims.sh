@@ -72,12 +72,31 @@ fn repeats_after_first(numbers: [Int]) -> forbidden.Verdict {
   forbidden.suspects_with_reasons([Rule.over(numbers).same(n => n)], [0])
 }
 
+// This is how a caller who knows nothing of doubt says which records are picked.
+fn picked_as_before(rules: [Rule<Int>]) -> forbidden.Verdict {
+  require rules.size == 1
+  claim forbidden.is_picked_among(rules, forbidden.remaining_records(rules, []), result)
+
+  forbidden.suspects_with_reasons(rules, [])
+}
+
+fn repeats_doubting_first(numbers: [Int]) -> forbidden.Verdict {
+  require numbers.size > 1
+  claim result is :suspects(_)
+  claim numbers[0] != numbers[1] or result.blames(0) or result.blames(1)
+
+  rules = [Rule.over(numbers).same(n => n)]
+  prove numbers[0] != numbers[1] or forbidden.in_conflict(rules, 0, 1)
+  forbidden.suspects_with_reasons(rules, [], doubted: [0])
+}
+
 fn main() {
   numbers = [1, 2, 1]
   rule = Rule.over(numbers)
   Console.print("{repeats(numbers)} {is_greater(numbers, 1, 0)} {is_inversion([("a", 1, 1.0)], 0, 0)}")
   Console.print("{totals(rule)} {any_violation(rule) is none}")
   Console.print("{repeats_after_first(numbers) is :suspects(_)}")
+  Console.print("{picked_as_before([rule]) == repeats_doubting_first(numbers)}")
 }
 END
 
