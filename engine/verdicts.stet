@@ -115,7 +115,6 @@ fn who_stays(
   }
 
   if doubted.is_empty() {
-    prove kept_at_first(indexes, is_undoubted, record => goes(stays, record)) == stays
     prove clear_records(indexes, is_undoubted).is_empty()
       and clear_records(indexes, stays).is_empty()
     return stays

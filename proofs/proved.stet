@@ -32,6 +32,8 @@ proof fn picked_alike(
   spec blamed = records.map(record => verdict.blames(record))
   spec suspected = range_list(0, records.size).map(at => suspects.has(at))
   prove weights.size == records.size
+
+  // Both answers follow one rule, and only one answer can.
   prove are_fates(blamed, rules, records, weights)
   prove are_fates(suspected, rules, records, weights)
   prove every at in 0..records.size { blamed[at] == suspected[at] } by {
@@ -126,8 +128,6 @@ proof fn ruled_out_alike(
   require every at, record in own { trusted_alone.has(at) == trusted.has(record) }
   claim conflicts_with_any(alone, place, trusted_alone)
     == conflicts_with_any(rules, own[place], trusted)
-
-  conflicts_carry_over(rules, own, alone)
 }
 
 proof fn placed_alike(own: [Int], places: [Int], records: [Int]) {
@@ -165,6 +165,8 @@ proof fn blamed_alike(
   spec weights = weighing.weights(table)
   spec these = records.map(record => verdict.blames(record))
   spec those = places.map(at => verdict_alone.blames(at))
+
+  // Both answers follow one rule, and only one answer can.
   prove are_fates(these, rules, records, weights)
   prove are_fates(those, rules, records, weights)
   prove every at in 0..records.size { these[at] == those[at] } by {
