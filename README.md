@@ -213,34 +213,46 @@ Doubting some records adds two more such searches, and two more pickings. With h
 orders doubted, it still took about 260 ms. On a million records that all conflict, it takes 1.4 s.
 
 ## What's proved
-These are proved of the code that you import, for lists of any length:
+These are proved for lists of any length, within the limits under "Where the proofs stop".
+
+**Violations**
 - A pair is a violation exactly if its records are different ones and their fields meet every
   condition, ties included. `forbids` says just that.
 - The iterator gives each violation once, and nothing else. No record is paired with itself.
 - `count` and `conflict_counts` are exact.
+
+**Suspects, from either call**
 - Removing the suspects leaves no violation.
-- A record is a suspect exactly if it conflicts with one that stays and weighs less, or weighs
-  the same and comes earlier in the list. So no suspect could be put back.
-- If removing k records would do, and every conflict count is below 2^b, there are at most k(2b + 1)
-  suspects. That's a loose limit. That there are usually about k is only tested.
+- No suspect could be put back, since each conflicts with a record that stays.
 - Each suspect is named once. Those in the most violations come first, and of two that tie, the later
   in the list does.
-- `suspects_with_reasons` refuses exactly if two trusted records conflict. Otherwise no trusted record
-  is a suspect, and removing the suspects leaves no violation. With nothing doubted, among the records
-  that neither are trusted nor conflict with one that is, it names just those that `suspects` would if
-  they were the whole list. So what's said above about weights, and about how many suspects there are,
-  only holds among those. With nothing trusted or doubted, it gives the same list as `suspects`.
-- The records that you don't doubt are suspects, and you're refused, exactly as if the doubted ones
-  weren't in the list.
+
+**How `suspects` picks**
+- A record is a suspect exactly if it conflicts with one that stays and weighs less, or weighs
+  the same and comes earlier in the list.
+- If removing k records would do, and every conflict count is below 2^b, there are at most k(2b + 1)
+  suspects. That's a loose limit. That there are usually about k is only tested.
+
+**Trust, doubt and reasons**
+- You're refused exactly if two trusted records conflict. Otherwise no trusted record is a suspect, and
+  every record that conflicts with one is.
+- Doubted records never change which of your other records are suspects, or whether you're refused.
+  They can change those suspects' order and witnesses.
 - A doubted record that conflicts with an undoubted one is a suspect, unless it gets a second chance.
-  Those that do, and those that conflict with no undoubted record, are two groups. In each, a record is
-  a suspect exactly if it conflicts with one of the group that stays and weighs less, or weighs the same
-  and comes earlier, by the weights that the group would have on its own.
-- Each reason is a real violation of its rule, between its suspect and a record that stays. The order of
-  the reasons, and every field of a reason or a refusal, is as described above.
+- The records that this leaves form three groups: the undoubted ones, the doubted ones that conflict
+  with no undoubted record, and those that get a second chance. Each group is picked as `suspects` would
+  if it were the whole list.
+- With nothing trusted or doubted, you get the same list as from `suspects`.
+- Each reason is a real violation of its rule, between its suspect and a record that stays. Every field
+  of a reason or a refusal is as described above.
+
+With trust or doubt, the limit on the number of suspects doesn't hold for the whole list. One wrong
+record that's trusted, or isn't doubted, can get any number of sound ones blamed.
+
+**Running**
 - Every call ends, and so does a loop over the violations.
 - No index, sum or conversion in the package goes out of range, however narrow its type, apart from
-  the limits under "What can still panic". Two counters that go up by one are only checked as they run.
+  the limits under "What can still panic". Two internal counters are only checked as they run.
 
 The claims are in forbidden.stet and proved.stet, and the one on each step of the iterator is in
 engine/listing.stet. `stet prove --list-claims` lists them. Your own claims can rely on them, and your
