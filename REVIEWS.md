@@ -36,3 +36,36 @@ These all do as README.md or NOTES.md says, but could hurt a user.
    - "It's far quicker if few records are wrong" didn't hold for three inequalities. On a million records
      with 1% of each field wrong, `count` took 0.5 s and `suspects` 12 s. On random records they took
      0.9 s and 7 s. With four inequalities and 1% wrong, `suspects` took 30 s.
+
+## 2027-01-08, at e1f104a
+**No bug was found.** This looked where the review above didn't, from programs that import the package.
+
+- **Where it runs.** Counts, the order of pairs, suspects and reasons were the same on one core and on
+  four, and as JavaScript and Wasm on up to 70,000 records. They were also the same from several tasks or
+  a parallel loop that shared the rules, and after calls that a memory or CPU limit had stopped.
+- **Reuse.** Two rules built on one base over a slice, an iterator copied midway, and 200,000 small calls
+  all gave consistent answers.
+- **Who gets blamed.** Eleven tables of 200,000 records had mistakes planted, such as shifted, scaled and
+  reversed blocks, 30% wrong, and postcodes with only two rows. None had more suspects than mistakes.
+- **Time and memory.** On a million records, no call took over 8 s and no run over 230 MB. That covered
+  every order of three conditions, constants, time windows, and records that each conflict with the next.
+  Twelve inequalities or 300 `same`s on 20,000 records were quick, as were 300,000 texts of 1 KB.
+  bench/audit.stet matched README.md's times.
+- **Shipping.** An importer's `stet release` and `stet prove deps` pass. So do `must only panic explicitly`,
+  and `claim never panics` on adding a `same`.
+
+### For the owner to decide
+1. **README.md's tip for leaving out `none`s can blame the only record that has a value.** It suits `same`,
+   but only tests the first record, so it's half of what `different` needs. Take users (id, email) of
+   (1, none), (1, none) and (1, "a@b"), and forbid the same id with a different email. With the tip, the
+   violations are (2, 0) and (2, 1), and the suspect is 2. Leaving `none`s out should give no violation,
+   which takes `.equal(_ => true, user => user.email is not none)` as well.
+2. **The tip to add `.less(id)`, "to get each once", loses violations if ids repeat.** Take addresses
+   (id, postcode, city) of (7, 1, Leeds) and (7, 1, York), and forbid the same postcode with a different
+   city. There are two violations and one suspect, and with the tip there are none. That's right for the
+   rule as it's stated, but README.md doesn't say that the ids have to be unique.
+3. **A program that says `must terminate` can't be released if it counts violations.** With just
+   `Rule.over(numbers).same(n => n).count()` on [1, 1, 2], `stet release` rejects two of the package's loops,
+   saying "Its author needs to fix it". For README.md's first example, `stet prove` names ten places, and
+   the user's own loop over the violations. The calls do end. But README.md says that this is proved, and
+   that your own claims can rely on the package's, so a user could expect it to pass.
