@@ -93,6 +93,17 @@ fn check_second_chances(all: [Int]) {
   check("second chances", rule, [], expected, all[2..])
 }
 
+// Four orders have one typo, and so does a long feed that's doubted.
+fn check_two_typos(all: [Int]) {
+  orders = [(1, 100), (2, 900_000_000), (3, 300), (4, 400)]
+    + all.map(at => (10 + at, 100 * (10 + at)))
+    + [(5, 950_000_000)]
+
+  rule = Rule.over(orders).greater(order => order.0).less(order => order.1)
+  expected = blames([size + 4, 1], false, at => (if at == 1 { 2 } else { 4 }, at))
+  check("two typos", rule, [], expected, List.filled_by(size + 1, at => 4 + at))
+}
+
 // A register of postcodes comes first. In one postcode of twenty, most of the later rows agree on a
 // wrong city.
 fn check_register(all: [Int]) {
@@ -109,5 +120,6 @@ fn main() {
   check_two_cities(all)
   check_staircase(all)
   check_second_chances(all)
+  check_two_typos(all)
   check_register(all)
 }

@@ -174,6 +174,40 @@ test "a doubted record that conflicts with an undoubted suspect goes, if it has 
     == :suspects([by_untrusted(2, 0, 0, pair(2, 0)), by_untrusted(3, 4, 0, pair(4, 3))])
 }
 
+test "my own typo doesn't get a sound feed blamed" {
+  orders = [(1, 100), (2, 9_000_000), (3, 300), (4, 400)]
+    + List.filled_by(1000, at => (10 + at, 100 * (10 + at)))
+    + [(5, 9_500_000)]
+  feed = List.filled_by(orders.size - 4, at => 4 + at)
+  expect suspects_with_reasons([larger_costs_less(orders)], [], doubted: feed)
+    == :suspects([by_untrusted(1, 2, 0, pair(2, 1)), by_untrusted(1004, 4, 0, pair(4, 1004))])
+}
+
+const two_typos: List<(Int, Int)> = [
+  (1, 100),
+  (2, 9000),
+  (3, 300),
+  (10, 1000),
+  (11, 1100),
+  (5, 9500),
+]
+
+test "a typo that a trusted record rules out gets no doubted record blamed" {
+  expect suspects_with_reasons([larger_costs_less(two_typos)], [2], doubted: [3, 4, 5])
+    == :suspects([by_trusted(1, 2, 0, pair(2, 1)), by_untrusted(5, 3, 0, pair(3, 5))])
+}
+
+test "an undoubted typo that stays does get sound doubted records blamed" {
+  expect suspects_with_reasons([larger_costs_less(two_typos)], [], doubted: [3, 4, 5])
+    == :suspects([4, 3, 2].map(suspect => by_untrusted(suspect, 1, 0, pair(suspect, 1))))
+}
+
+test "doubted records that repeat my typo go with it, and a sound one stays" {
+  addresses = ["Leeds", "Leds", "Leeds", "Leds", "Leds"].map(city => address(1, city))
+  expect suspects_with_reasons([two_cities(addresses)], [], doubted: [2, 3, 4])
+    == :suspects([4, 3, 1].map(suspect => by_untrusted(suspect, 0, 0, pair(suspect, 0))))
+}
+
 test "with no rules there are no suspects, whatever is doubted" {
   expect suspects_with_reasons<Address>([], [1], doubted: [-1, 1, Int.max_value()]) == :suspects([])
 }
