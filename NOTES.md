@@ -1,12 +1,7 @@
 # Notes
 
 ## Open questions
-- **Should a doubted record be blamed if it only conflicts with suspects?** I asked for every doubted
-  record that conflicts with an undoubted one to be a suspect. But if that one is a suspect too, such
-  as my own typo, there may be no witness, which rules 5 and 12 forbid. So just those that would have
-  no witness get a second chance, as "Other rules" says. One that also conflicts with a doubted record
-  that stays is still a suspect, even if that record weighs more. Would I rather that my own suspects
-  ruled out nothing, so that those two were weighed against each other?
+None.
 
 ## Rules that must always hold
 1. I get exactly the violations that comparing every pair would find, each once, even if values tie.
@@ -16,7 +11,7 @@
 5. No record is blamed for nothing. Each suspect conflicts with a record that stays, and that is
    trusted or weighs no more than it. Conflicts with far worse records add nothing to a record's
    weight, and nor do conflicts with a record that a trusted one rules out. Doubt outranks weight:
-   a doubted record that conflicts with an undoubted one may be blamed whatever its witness weighs.
+   a doubted record that conflicts with an undoubted one that stays is blamed whatever that one weighs.
 6. Counts, suspects, reasons and refusals don't take a step for each pair, even if nearly every pair
    is a violation, or half of the records are suspects.
 7. Every call ends, and none panics on a valid list of less than billions of records.
@@ -30,14 +25,13 @@
     stays.
 13. Doubted records never change which of my other records are suspects, or whether I'm refused.
 14. With nothing doubted, I get the answer that trust alone gives.
+15. A doubted record is never blamed on account of an undoubted suspect. It conflicts with an undoubted
+    record that stays, or else it loses among the doubted ones that don't.
 
 ## Other rules
 - A "small" set of suspects is one where none could be put back, and that's within a logarithmic
   factor of the smallest. Trust and doubt come first, even if that makes more suspects.
 - A record that's both trusted and doubted is just trusted.
-- Doubted records that conflict with no undoubted one are picked as if they were the whole list. The
-  other doubted records are suspects, unless they conflict with nothing that stays by then. Those get
-  a second chance, and are picked last, as if they were the whole list.
 - Of two conflicting records that weigh the same, the earlier in the list is kept if it can be.
 - Two records with equal fields are still two records, and can be paired.
 - A rule with no conditions forbids every pair.

@@ -334,14 +334,14 @@ pub fn suspects_with_reasons<T>(rules: [Rule<T>], trusted: [Int], doubted: [Int]
     result is :refused(_) or is_picked_among(rules, remaining_records(rules, trusted), result)
   }
 
-  // So are the doubted records that conflict with no undoubted one.
-  claim result is :refused(_)
-    or is_picked_among(rules, remaining_doubted(rules, trusted, doubted), result)
+  // A doubted record that conflicts with an undoubted one that stays is a suspect.
+  claim result is :refused(_) or every record in doubted {
+    result.blames(record) or not is_outranked(rules, trusted, doubted, result, record)
+  }
 
-  // So are the other doubted records that would have no witness. That leaves those that conflict
-  // with a record that stays, which are suspects since no violation is left.
+  // All the other doubted records are picked as if they were the whole list.
   claim result is :refused(_)
-    or is_picked_among(rules, second_chances(rules, trusted, doubted, result), result)
+    or is_picked_among(rules, remaining_doubted(rules, trusted, doubted, result), result)
 
   // Each reason is a violation between its suspect and a record that stays.
   claim every reason in result.reasons() {
@@ -412,7 +412,7 @@ proof fn degree_is_count<T>(rule: Rule<T>, record: Int) {
   )
 }
 
-// The engine picks among the same three groups as the claims name.
+// The engine picks among the same two groups as the claims name.
 proof fn picks_carry_over<T>(
   rules: [Rule<T>],
   all: [read Index],
@@ -432,8 +432,7 @@ proof fn picks_carry_over<T>(
 
   claim is_picked_among(rules, remaining_undoubted(rules, trusted, doubted), verdict)
   claim doubted.size > 0 or is_picked_among(rules, remaining_records(rules, trusted), verdict)
-  claim is_picked_among(rules, remaining_doubted(rules, trusted, doubted), verdict)
-  claim is_picked_among(rules, second_chances(rules, trusted, doubted, verdict), verdict)
+  claim is_picked_among(rules, remaining_doubted(rules, trusted, doubted, verdict), verdict)
 
   prove every record in 0..size {
     conflicts_with_any(rules, record, trusted) == verdicts.is_ruled_out(all, trusted, record)
@@ -450,26 +449,19 @@ proof fn picks_carry_over<T>(
     undoubted[record] == not is_doubted(trusted, doubted, record)
   }
 
+  spec kept = verdicts.staying_among(undoubted, record => verdict.blames(record))
   prove every record in 0..size {
-    verdicts.is_clear(all, undoubted, record)
+    kept[record] == not (verdict.blames(record) or is_doubted(trusted, doubted, record))
+  }
+
+  prove every record in 0..size {
+    verdicts.is_clear(all, kept, record)
       == (is_doubted(trusted, doubted, record)
-        and not is_outranked(rules, trusted, doubted, record))
+        and not is_outranked(rules, trusted, doubted, verdict, record))
   }
 
-  prove remaining_doubted(rules, trusted, doubted) == verdicts.clear_records(all, undoubted)
-  pick_carries_over(rules, all, remaining_doubted(rules, trusted, doubted), verdict)
-
-  spec kept = verdicts.kept_at_first(all, undoubted, record => verdict.blames(record))
-  prove every record in 0..size {
-    kept[record] == not (verdict.blames(record) or is_outranked(rules, trusted, doubted, record))
-  }
-
-  prove every record in 0..size {
-    verdicts.is_clear(all, kept, record) == lacks_witness(rules, trusted, doubted, verdict, record)
-  }
-
-  prove second_chances(rules, trusted, doubted, verdict) == verdicts.clear_records(all, kept)
-  pick_carries_over(rules, all, second_chances(rules, trusted, doubted, verdict), verdict)
+  prove remaining_doubted(rules, trusted, doubted, verdict) == verdicts.clear_records(all, kept)
+  pick_carries_over(rules, all, remaining_doubted(rules, trusted, doubted, verdict), verdict)
 }
 
 proof fn pick_carries_over<T>(
@@ -570,43 +562,32 @@ pub spec fn is_doubted(trusted: [Int], doubted: [Int], record: Int) -> Bool {
   doubted.has(record) and not trusted.has(record)
 }
 
-// Whether a record is doubted, and conflicts with one that isn't.
-pub spec fn is_outranked<T>(rules: [Rule<T>], trusted: [Int], doubted: [Int], record: Int) -> Bool {
-  is_doubted(trusted, doubted, record) and any other: Int {
-    in_conflict(rules, record, other) and not is_doubted(trusted, doubted, other)
-  }
-}
-
-pub spec fn remaining_doubted<T>(rules: [Rule<T>], trusted: [Int], doubted: [Int]) -> [Int] {
-  all = range_list(0, if rules.is_empty() { 0 } else { rules[0].records.size })
-  all.filter(record => {
-    is_doubted(trusted, doubted, record) and not is_outranked(rules, trusted, doubted, record)
-  })
-}
-
-// Whether a record is outranked, and would have no witness if all such records were suspects.
-pub spec fn lacks_witness<T>(
+// Whether a record is doubted, and conflicts with an undoubted one that stays.
+pub spec fn is_outranked<T>(
   rules: [Rule<T>],
   trusted: [Int],
   doubted: [Int],
   verdict: Verdict,
   record: Int,
 ) -> Bool {
-  is_outranked(rules, trusted, doubted, record) and every other: Int {
-    not in_conflict(rules, record, other)
-      or verdict.blames(other)
-      or is_outranked(rules, trusted, doubted, other)
+  is_doubted(trusted, doubted, record) and any other: Int {
+    in_conflict(rules, record, other)
+      and not is_doubted(trusted, doubted, other)
+      and not verdict.blames(other)
   }
 }
 
-pub spec fn second_chances<T>(
+pub spec fn remaining_doubted<T>(
   rules: [Rule<T>],
   trusted: [Int],
   doubted: [Int],
   verdict: Verdict,
 ) -> [Int] {
   all = range_list(0, if rules.is_empty() { 0 } else { rules[0].records.size })
-  all.filter(record => lacks_witness(rules, trusted, doubted, verdict, record))
+  all.filter(record => {
+    is_doubted(trusted, doubted, record)
+      and not is_outranked(rules, trusted, doubted, verdict, record)
+  })
 }
 
 // Whether each of some records is blamed just if it conflicts with one of them that stays and has a

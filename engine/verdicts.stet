@@ -130,7 +130,6 @@ fn who_stays(
   // A doubted record that only conflicts with suspects would have no witness, so it gets a second
   // chance.
   keep_among(indexes, clear_of(indexes, stays), edit stays)
-  prove kept_at_first(indexes, is_undoubted, record => goes(stays, record)) == kept
   prove every record in 0..size { not is_clear(indexes, stays, record) }
   stays
 }

@@ -196,6 +196,19 @@ fn check_verdicts(rows: [Row], clause_lists: [[Clause]], is_scaled_down: Bool, s
 
     expect (verdict is :refused(_)) == (alone is :refused(_))
     expect named_in(verdict).filter(record => own.has(record)) == named_in(alone).map(at => own[at])
+
+    // Nor do the undoubted suspects change anything for the doubted records.
+    if verdict is :refused(_) { continue }
+    blamed = named_in(verdict)
+    rest = List.filled_by(rows.size, at => at).filter(at => not (own.has(at) and blamed.has(at)))
+    rest_rows = rest.map(at => rows[at])
+    without = forbidden.suspects_with_reasons(
+      clause_lists.map(clauses => rule_of(rest_rows, clauses, is_scaled_down)),
+      trusted.filter_map(record => rest.find(record)),
+      doubted.filter_map(record => rest.find(record)),
+    )
+
+    expect blamed.filter(record => rest.has(record)) == named_in(without).map(at => rest[at])
   }
 
   expect forbidden.suspects_with_reasons(rules, []) is :suspects(reasons)

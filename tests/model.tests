@@ -81,14 +81,8 @@ pub fn verdict(rules: [Set<(Int, Int)>], size: Size, positions: [Int], doubts: [
   pairs = rules.flat_map(rule => rule.keys())
   doubted = all.filter(record => doubts.has(record) and not trusted.has(record))
   undoubted = all.filter(record => not doubted.has(record))
-  named = blamed_beside(rules, trusted, undoubted.filter(record => not trusted.has(record)))
-    + blamed_beside(rules, undoubted, doubted)
-
-  // That's the whole answer, unless it leaves a suspect with no witness.
-  unnamed = all.filter(record => not named.has(record))
-  unwitnessed =
-    doubted.filter(record => named.has(record) and first_partner(rules, record, unnamed) is none)
-  blamed = named.filter(record => not unwitnessed.has(record)) + suspects_among(pairs, unwitnessed)
+  own = blamed_beside(rules, trusted, undoubted.filter(record => not trusted.has(record)))
+  blamed = own + blamed_beside(rules, undoubted.filter(record => not own.has(record)), doubted)
   (staying, counts) = (all.filter(record => not blamed.has(record)), conflict_counts(pairs, size))
 
   :suspects(blamed.sorted_by(at => (counts[at], at)).reversed().map(suspect => {

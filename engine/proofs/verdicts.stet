@@ -74,21 +74,13 @@ pub spec fn clear_records(indexes: [read Index], chosen: [Bool]) -> [Int] {
   range_list(0, chosen.size).filter(record => is_clear(indexes, chosen, record))
 }
 
-// Flags the records that stay before any gets a second chance.
-pub spec fn kept_at_first(
-  indexes: [read Index],
-  undoubted: [Bool],
-  blames: fn(Int) -> Bool,
-) -> [Bool] {
-  range_list(0, undoubted.size).map(record => {
-    not blames(record) and (undoubted.get(record) == true or is_clear(indexes, undoubted, record))
-  })
+pub spec fn staying_among(chosen: [Bool], blames: fn(Int) -> Bool) -> [Bool] {
+  range_list(0, chosen.size).map(record => chosen.get(record) == true and not blames(record))
 }
 
 spec fn goes(stays: [Bool], record: Int) -> Bool { 0 <= record < stays.size and not stays[record] }
 
-// Three groups are each picked on their own. The last only has doubted records that conflict with
-// an undoubted one.
+// Two groups are each picked on their own. The second only has doubted records.
 pub spec fn are_picked(
   indexes: [read Index],
   size: Int,
@@ -97,13 +89,10 @@ pub spec fn are_picked(
   blames: fn(Int) -> Bool,
 ) -> Bool {
   undoubted = undoubted_flags(size, trusted, doubted)
-  kept = kept_at_first(indexes, undoubted, blames)
+  kept = staying_among(undoubted, blames)
   are_losers_among(indexes, without(remaining_records(indexes, size, trusted), doubted), blames)
-    and are_losers_among(indexes, clear_records(indexes, undoubted), blames)
     and are_losers_among(indexes, clear_records(indexes, kept), blames)
-    and every record in clear_records(indexes, kept) {
-      undoubted.get(record) == false and not is_clear(indexes, undoubted, record)
-    }
+    and every record in clear_records(indexes, kept) { undoubted.get(record) == false }
 }
 
 // Trust is respected, no conflict is left, and no record is blamed for nothing.
