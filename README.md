@@ -171,12 +171,17 @@ It prints:
 
 1. The records that you don't doubt get the suspects, or the refusal, that they would if they were the
    whole list.
-2. A doubted record that conflicts with one that you don't doubt is a suspect, however many that makes.
-3. The remaining doubted records are picked as `suspects` would if they were the whole list.
+2. A doubted record that conflicts with an undoubted one *that stays* is a suspect, however many that
+   makes. Trusted records count as undoubted.
+3. All the other doubted records are picked together, as `suspects` would if they were the whole list.
 
-**No record is blamed without a witness,** so step 2 has one exception. Those of its suspects that
-conflict with nothing that stays get a *second chance*: they're picked last, as if they were the whole
-list. That's why record 5 stays above, though it conflicts with the typo in record 1.
+So your own suspects rule out nothing. That's why record 5 stays above, though it conflicts with the
+typo in record 1.
+
+**A wrong record of yours that stays can still get any number of sound doubted ones blamed.** It may
+conflict with none of your others, or win a tie, and the doubted records can't outvote it. If "Leds" came
+first above, it would stay, and both "Leeds" would be suspects. So if many suspects share a witness,
+check that witness. Trusting a sound record that it conflicts with makes it a suspect instead.
 
 The order of the suspects and their reasons are as in the last section, so a witness may be a doubted
 record that stays. With no rules there are no suspects, whatever you doubt.
@@ -238,10 +243,9 @@ These are proved for lists of any length, within the limits under "Where the pro
   every record that conflicts with one is.
 - Doubted records never change which of your other records are suspects, or whether you're refused.
   They can change those suspects' order and witnesses.
-- A doubted record that conflicts with an undoubted one is a suspect, unless it gets a second chance.
-- The records that this leaves form three groups: the undoubted ones, the doubted ones that conflict
-  with no undoubted record, and those that get a second chance. Each group is picked as `suspects` would
-  if it were the whole list.
+- A doubted record that conflicts with an undoubted one that stays is a suspect.
+- The records that this leaves form two groups, the undoubted and the doubted. Each is picked as
+  `suspects` would if it were the whole list.
 - With nothing trusted or doubted, you get the same list as from `suspects`.
 - Each reason is a real violation of its rule, between its suspect and a record that stays. Every field
   of a reason or a refusal is as described above.

@@ -308,8 +308,7 @@ pub fn suspects<T>(rules: [Rule<T>]) -> List<Int> {
 // `suspects` would if they were the whole list. It refuses if two trusted records conflict.
 //
 // Records that are doubted, and not trusted, have no say in any of that. Those that conflict with
-// no undoubted record are picked next, on their own. The others are suspects, unless they conflict
-// with nothing that stays by then. Those are picked last, also on their own.
+// an undoubted record that stays are suspects, and the rest are picked last, on their own.
 pub fn suspects_with_reasons<T>(rules: [Rule<T>], trusted: [Int], doubted: [Int] = []) -> Verdict {
   require rules.all(rule => rule.records.size == rules[0].records.size)
   require rules.is_empty() or trusted.all(record => 0 <= record < rules[0].records.size)

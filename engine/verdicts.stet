@@ -115,21 +115,13 @@ fn who_stays(
   }
 
   if doubted.is_empty() {
-    prove clear_records(indexes, is_undoubted).is_empty()
-      and clear_records(indexes, stays).is_empty()
+    prove clear_records(indexes, stays).is_empty()
     return stays
   }
 
-  keep_among(indexes, clear_of(indexes, is_undoubted), edit stays)
   spec kept = stays
-  prove every record in 0..size {
-    not is_clear(indexes, kept, record)
-      or not (is_undoubted[record] or is_clear(indexes, is_undoubted, record))
-  }
-
-  // A doubted record that only conflicts with suspects would have no witness, so it gets a second
-  // chance.
   keep_among(indexes, clear_of(indexes, stays), edit stays)
+  prove staying_among(is_undoubted, record => goes(stays, record)) == kept
   prove every record in 0..size { not is_clear(indexes, stays, record) }
   stays
 }

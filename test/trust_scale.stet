@@ -79,8 +79,8 @@ fn check_staircase(all: [Int]) {
 }
 
 // The first two orders conflict, so the second is a suspect. All the others are doubted, and they
-// conflict with it and with each other, but not with the first. So they all get a second chance.
-fn check_second_chances(all: [Int]) {
+// conflict with it and with each other, but not with the first. So they are all picked together.
+fn check_own_suspect(all: [Int]) {
   orders = all.map(at => match at {
     0 => (0, 1)
     1 => (size, 0)
@@ -90,7 +90,7 @@ fn check_second_chances(all: [Int]) {
   rule = Rule.over(orders).greater(order => order.0).less(order => order.1)
   suspects = all[3..] + [1]
   expected = blames(suspects, false, at => (at, if at == 1 { 0 } else { 2 }))
-  check("second chances", rule, [], expected, all[2..])
+  check("all against an undoubted suspect", rule, [], expected, all[2..])
 }
 
 // Four orders have one typo, and so does a long feed that's doubted.
@@ -119,7 +119,7 @@ fn main() {
   check_every_pair(all)
   check_two_cities(all)
   check_staircase(all)
-  check_second_chances(all)
+  check_own_suspect(all)
   check_two_typos(all)
   check_register(all)
 }

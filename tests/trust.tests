@@ -162,16 +162,16 @@ test "a doubted record that only conflicts with a suspect stays, and can be its 
 }
 
 // The third order is the suspect among the first three.
-test "doubted records that get a second chance are picked among themselves" {
+test "doubted records that conflict with an undoubted suspect are picked among themselves" {
   orders = [(1, 500), (2, 900), (9, 130), (5, 950), (3, 1000), (4, 1100)]
   expect suspects_with_reasons([larger_costs_less(orders)], [], doubted: [3, 4, 5])
     == :suspects([by_untrusted(2, 0, 0, pair(2, 0)), by_untrusted(3, 4, 0, pair(3, 4))])
 }
 
-test "a doubted record that conflicts with an undoubted suspect goes, if it has any witness" {
+test "a conflict with an undoubted suspect doesn't break a tie between doubted records" {
   orders = [(1, 500), (2, 900), (3, 130), (2, 1000), (4, 950)]
   expect suspects_with_reasons([larger_costs_less(orders)], [], doubted: [3, 4])
-    == :suspects([by_untrusted(2, 0, 0, pair(2, 0)), by_untrusted(3, 4, 0, pair(4, 3))])
+    == :suspects([by_untrusted(2, 0, 0, pair(2, 0)), by_untrusted(4, 3, 0, pair(4, 3))])
 }
 
 test "my own typo doesn't get a sound feed blamed" {
