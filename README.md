@@ -246,6 +246,8 @@ These are proved for lists of any length, within the limits under "Where the pro
 - A doubted record that conflicts with an undoubted one that stays is a suspect.
 - The records that this leaves form two groups, the undoubted and the doubted. Each is picked as
   `suspects` would if it were the whole list.
+- No doubted record is blamed on account of an undoubted suspect. Take those suspects out of the list,
+  trust nothing, and the same doubted records are blamed.
 - With nothing trusted or doubted, you get the same list as from `suspects`.
 - Each reason is a real violation of its rule, between its suspect and a record that stays. Every field
   of a reason or a refusal is as described above.

@@ -11,8 +11,8 @@ part proofs/proved
 import ./engine/picking { precedes }
 import ./engine/weighing
 import ./forbidden {
-  Comparison, Pair, Rule, Verdict, Violations, conflicts_with_any, in_conflict, is_named_before,
-  remaining_records,
+  Comparison, Pair, Rule, Verdict, Violations, conflicts_with_any, in_conflict, is_doubted,
+  is_named_before, is_outranked, remaining_records,
 }
 
 // A loop over a rule's violations meets each of them once, and nothing else.
@@ -249,6 +249,59 @@ pub fn with_and_without_doubted(
 pub spec fn undoubted_records(rules: [Rule<Sample>], trusted: [Int], doubted: [Int]) -> [Int] {
   all = range_list(0, if rules.is_empty() { 0 } else { rules[0].record_count() })
   all.filter(record => trusted.has(record) or not doubted.has(record))
+}
+
+// No doubted record is blamed on account of an undoubted suspect: in a list without those, the same
+// records are blamed.
+pub fn with_and_without_own_suspects(
+  rules: [Rule<Sample>],
+  trusted: [Int],
+  doubted: [Int],
+  mended: [Rule<Sample>],
+  doubted_mended: [Int],
+) -> (Verdict, Verdict) {
+  require rules.size > 0, rules.all(rule => rule.record_count() == rules[0].record_count())
+  require mended.size > 0, mended.all(rule => rule.record_count() == mended[0].record_count())
+  require trusted.all(record => 0 <= record < rules[0].record_count())
+  require doubted.all(record => 0 <= record < rules[0].record_count())
+  require doubted_mended.all(record => 0 <= record < mended[0].record_count())
+  claim if result.0 is :suspects(_) {
+    rest = without_own_suspects(rules, trusted, doubted, result.0)
+    if are_just_for(mended, rules, rest) and doubts_alike(doubted_mended, rest, trusted, doubted) {
+      every at, record in rest { result.0.blames(record) == result.1.blames(at) }
+    }
+  }
+
+  verdict = forbidden.suspects_with_reasons(rules, trusted, doubted)
+  verdict_mended = forbidden.suspects_with_reasons(mended, [], doubted_mended)
+
+  spec rest = without_own_suspects(rules, trusted, doubted, verdict)
+  proof if verdict is :suspects(_)
+      and are_just_for(mended, rules, rest)
+      and doubts_alike(doubted_mended, rest, trusted, doubted) {
+    conflicts_carry_over(rules, rest, mended)
+    undoubted_all_stay(mended, doubted_mended, verdict_mended)
+    doubt_carries_over(rules, trusted, doubted, verdict, mended, doubted_mended, verdict_mended)
+    spec places = forbidden.remaining_doubted(mended, [], doubted_mended, verdict_mended)
+    blamed_alike(rules, rest, verdict, mended, places, verdict_mended)
+  }
+
+  (verdict, verdict_mended)
+}
+
+pub spec fn without_own_suspects(
+  rules: [Rule<Sample>],
+  trusted: [Int],
+  doubted: [Int],
+  verdict: Verdict,
+) -> [Int] {
+  all = range_list(0, if rules.is_empty() { 0 } else { rules[0].record_count() })
+  all.filter(record => is_doubted(trusted, doubted, record) or not verdict.blames(record))
+}
+
+// Whether these are the places of the doubted ones among some records.
+pub spec fn doubts_alike(places: [Int], records: [Int], trusted: [Int], doubted: [Int]) -> Bool {
+  every at, record in records { places.has(at) == is_doubted(trusted, doubted, record) }
 }
 
 // With nothing trusted, the suspects are the usual ones, in the usual order.

@@ -46,3 +46,11 @@ test "a doubted record doesn't tip the balance between two others" {
   expect verdict is :suspects(reasons) and reasons.map(reason => reason.suspect) == [4, 3, 0]
   expect alone is :suspects(own_reasons) and own_reasons.map(reason => reason.suspect) == [3, 0]
 }
+
+test "an undoubted suspect changes nothing for the doubted records" {
+  samples = five_samples()
+  (rules, mended) = (one_value_each(samples), one_value_each(samples[..2] + samples[3..]))
+  (verdict, without) = with_and_without_own_suspects(rules, [3], [0, 4], mended, [0, 3])
+  expect verdict is :suspects(reasons) and reasons.map(reason => reason.suspect) == [2, 0]
+  expect without is :suspects(others) and others.map(reason => reason.suspect) == [0]
+}

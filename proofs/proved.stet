@@ -108,6 +108,75 @@ proof fn trust_carries_over(
   placed_alike(own, places, remaining)
 }
 
+// Undoubted records that don't conflict with one another aren't blamed.
+proof fn undoubted_all_stay(rules: [Rule<Sample>], doubted: [Int], verdict: Verdict) {
+  spec own = forbidden.remaining_undoubted(rules, [], doubted)
+
+  require rules.size > 0, forbidden.is_picked_among(rules, own, verdict)
+
+  spec size = rules[0].record_count()
+
+  require every a in 0..size {
+    every b in 0..size {
+      doubted.has(a) or doubted.has(b) or not in_conflict(rules, a, b)
+    }
+  }
+
+  claim every record in 0..size { doubted.has(record) or not verdict.blames(record) }
+
+  prove remaining_records(rules, []) == range_list(0, size)
+  filter_members(size, record => not doubted.has(record))
+  prove every record in own { not verdict.blames(record) }
+}
+
+// The same doubted records are outranked, and the same are left, without the undoubted suspects.
+proof fn doubt_carries_over(
+  rules: [Rule<Sample>],
+  trusted: [Int],
+  doubted: [Int],
+  verdict: Verdict,
+  mended: [Rule<Sample>],
+  doubts: [Int],
+  verdict_mended: Verdict,
+) {
+  spec rest = without_own_suspects(rules, trusted, doubted, verdict)
+
+  require rules.size > 0, every rule in rules { rule.record_count() == rules[0].record_count() }
+  require are_just_for(mended, rules, rest), doubts_alike(doubts, rest, trusted, doubted)
+  require every at in 0..rest.size { doubts.has(at) or not verdict_mended.blames(at) }
+
+  spec remaining = forbidden.remaining_doubted(rules, trusted, doubted, verdict)
+  spec places = forbidden.remaining_doubted(mended, [], doubts, verdict_mended)
+  claim every at, record in rest {
+    is_outranked(mended, [], doubts, verdict_mended, at)
+      == is_outranked(rules, trusted, doubted, verdict, record)
+  }
+
+  claim records_at(rest, places) == remaining
+
+  spec size = rules[0].record_count()
+  conflicts_carry_over(rules, rest, mended)
+  filter_members(size, record => is_doubted(trusted, doubted, record) or not verdict.blames(record))
+  prove every at, record in rest {
+    is_outranked(mended, [], doubts, verdict_mended, at)
+      == is_outranked(rules, trusted, doubted, verdict, record)
+  }
+
+  filter_members(size, record => {
+    is_doubted(trusted, doubted, record)
+      and not is_outranked(rules, trusted, doubted, verdict, record)
+  })
+
+  filter_members(
+    rest.size,
+    at => is_doubted([], doubts, at) and not is_outranked(mended, [], doubts, verdict_mended, at),
+  )
+  prove are_in_order(remaining, (a, b) => a < b)
+  prove every record in remaining { rest.has(record) }
+  prove every at, record in rest { places.has(at) == remaining.has(record) }
+  placed_alike(rest, places, remaining)
+}
+
 proof fn filter_members(size: Int, passes: fn(Int) -> Bool) {
   spec found = range_list(0, size).filter(record => passes(record))
   claim are_in_order(found, (a, b) => a < b)
