@@ -1,0 +1,46 @@
+#!/bin/sh
+# Tests the README's tips for stating a rule, by pasting their code into a program that imports the
+# package.
+set -eu
+
+package=$PWD
+folder=$(mktemp -d)
+trap 'rm -rf "$folder"' EXIT
+cd "$folder"
+
+# Prints the calls in the tip whose title has some words.
+tip() {
+  awk -v title="$1" '/^(- |$)/ { found = /^- \*\*/ && index($0, title) } found' "$package/README.md" |
+    grep -o '`[^`]*`' | grep '=>' | tr -d '`\n'
+}
+
+stet new user tool empty
+cd user
+stet add "$package" local/forbidden
+cat > src/main.tests <<END
+import local/forbidden { Pair, Rule }
+
+data User { id: Int, email: Text? }
+
+fn without_missing(take rule: Rule<User>) -> Rule<User> {
+  rule$(tip 'are the same')
+}
+
+fn listed<T>(rule: Rule<T>) -> List<Pair> { rule.violations().list().sorted() }
+
+fn pair_of(first: Int, second: Int) -> Pair { Pair { first, second } }
+
+fn two_emails(users: [User]) -> Rule<User> {
+  without_missing(Rule.over(users).same(user => user.id).different(user => user.email))
+}
+
+test "missing emails don't get the only user who has one blamed" {
+  emails: List<Text?> = [none, none, "a@b", "c@d"]
+  users = emails.map(email => User { id: 1, email })
+  (three, four) = (two_emails(users[..3]), two_emails(users))
+  expect listed(three).is_empty() and forbidden.suspects([three]).is_empty()
+  expect listed(four) == [pair_of(2, 3), pair_of(3, 2)] and forbidden.suspects([four]) == [3]
+}
+END
+
+stet test --thorough
