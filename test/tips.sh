@@ -18,7 +18,7 @@ stet new user tool empty
 cd user
 stet add "$package" local/forbidden
 cat > src/main.tests <<END
-import local/forbidden { Pair, Rule }
+import local/forbidden { Comparison, Pair, Rule }
 
 data User { id: Int, email: Text? }
 
@@ -40,6 +40,30 @@ test "missing emails don't get the only user who has one blamed" {
   (three, four) = (two_emails(users[..3]), two_emails(users))
   expect listed(three).is_empty() and forbidden.suspects([three]).is_empty()
   expect listed(four) == [pair_of(2, 3), pair_of(3, 2)] and forbidden.suspects([four]) == [3]
+}
+
+// A clause compares one of a record's two numbers with one of another's. They often tie.
+type Small = Int where 0 <= it <= 2
+type Column = Int where 0 <= it <= 1
+data Clause { first: Column, comparison: Comparison, second: Column }
+
+fn narrowed<T>(take rule: Rule<T>, drawn: Clause?, numbers: pure fn(T) -> [Int; 2]) -> Rule<T> {
+  clause = drawn else return rule
+  rule.compare(a => numbers(a)[clause.first], clause.comparison, b => numbers(b)[clause.second])
+}
+
+fn numbers_of(user: User) -> [Int; 2] { [user.id, user.email?.size else -1] }
+
+test "just the violations with a missing email are left out, whatever the other conditions" (
+  rows: [(Small, Small?); 8],
+  before: Clause?,
+  after: Clause?,
+) {
+  users = rows.map(((id, size)) => User { id, email: size.map(n => "a".repeat(n)) })
+  start = narrowed(Rule.over(users), before, numbers_of)
+  all = listed(narrowed(start, after, numbers_of))
+  expect listed(narrowed(without_missing(start), after, numbers_of))
+    == all.filter(pair => [pair.first, pair.second].all(at => users[at].email is not none))
 }
 END
 
