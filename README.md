@@ -51,7 +51,10 @@ different records violate the rule if they meet all of them.
 - **A violation is an ordered pair.** If a rule reads the same both ways, it finds each pair twice.
   Add `.less(order => order.id)` to get each once.
 - **To test one record, compare it with a constant,** as in `.equal(order => order.product, _ => "tea")`.
-- **Two `none`s are the same.** To leave them out, add `.equal(user => user.email is not none, _ => true)`.
+  That only tests the first record of a pair. To test the second, put the constant first.
+- **Two `none`s are the same.** To leave such records out of a rule, add both of these conditions:
+  `.equal(user => user.email is not none, _ => true)` for the first record, and
+  `.equal(_ => true, user => user.email is not none)` for the second.
 
 ## Checking it
 Records are named by their positions in the list.
