@@ -65,6 +65,18 @@ test "just the violations with a missing email are left out, whatever the other 
   expect listed(narrowed(without_missing(start), after, numbers_of))
     == all.filter(pair => [pair.first, pair.second].all(at => users[at].email is not none))
 }
+
+data Address { id: Int, postcode: Int, city: Text }
+
+fn each_once(take rule: Rule<Address>) -> List<Pair> {
+  listed(rule$(tip 'is an ordered pair'))
+}
+
+test "two addresses that share an id are listed once" {
+  addresses = ["Leeds", "York"].map(city => Address { id: 7, postcode: 1, city })
+  rule = Rule.over(addresses).same(each => each.postcode).different(each => each.city)
+  expect each_once(rule) == [pair_of(0, 1)]
+}
 END
 
 stet test --thorough
