@@ -77,6 +77,24 @@ test "two addresses that share an id are listed once" {
   rule = Rule.over(addresses).same(each => each.postcode).different(each => each.city)
   expect each_once(rule) == [pair_of(0, 1)]
 }
+
+fn unordered(pairs: [Pair]) -> List<(Int, Int)> {
+  pairs.map(pair => (min(pair.first, pair.second), max(pair.first, pair.second))).sorted()
+}
+
+fn conflicts<T>(rule: Rule<T>) -> List<(Int, Int)> { Set.of(unordered(listed(rule))).keys() }
+
+test "any two records that conflict are listed once, whatever the rule and the ids" (
+  rows: [(Small, Small); 8],
+  clauses: [Clause?; 2],
+) {
+  addresses = rows.map(((id, postcode)) => Address { id, postcode, city: "" })
+  var rule = Rule.over(addresses)
+  for clause in clauses { rule = narrowed(rule, clause, each => [each.id, each.postcode]) }
+  pairs = each_once(rule)
+  expect unordered(pairs) == conflicts(rule)
+  expect pairs.all(pair => rule.forbids(pair.first, pair.second))
+}
 END
 
 stet test --thorough
