@@ -49,7 +49,11 @@ different records violate the rule if they meet all of them.
 | `compare_floats(f, :at_most, g)` | As `compare`. A NaN meets only `:not_equal` | F64 |
 
 - **A violation is an ordered pair.** If a rule reads the same both ways, it finds each pair twice.
-  Add `.less(order => order.id)` to get each once.
+  To list each once, whatever the rule and with no need for ids, write
+  `rule.violations().filter(pair => pair.first < pair.second or not rule.forbids(pair.second, pair.first))`.
+  That makes a list, so if there may be very many, make the same test in your loop instead.
+- **Only if every id is unique,** you can instead add `.less(order => order.id)` to a rule that reads the
+  same both ways, which halves its counts too. Records that share an id would then never conflict.
 - **To test one record, compare it with a constant,** as in `.equal(order => order.product, _ => "tea")`.
   That only tests the first record of a pair. To test the second, put the constant first.
 - **Two `none`s are the same.** To leave such records out of a rule, add both of these conditions:

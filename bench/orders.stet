@@ -71,7 +71,7 @@ pub fn four_rules(orders: [Order]) -> List<Rule<Order>> {
     Rule.over(orders)
       .same(order => order.postcode)
       .different(order => order.city)
-      .less(order => order.id),
+      .less(order => order.id),  // The ids are unique, so this finds each pair once.
     Rule.over(orders)
       .same(order => order.van)
       .compare(order => order.start, :less, order => order.end)

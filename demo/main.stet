@@ -12,8 +12,12 @@ const orders: List<Order> = [
 ]
 
 fn report(title: Str, rule: Rule<Order>) {
-  Console.print("{title}: {rule.count()}")
-  for pair in rule.violations().list().sorted() {
+  // Two records may violate a rule both ways round, so this keeps just one of those.
+  pairs = rule.violations()
+    .filter(pair => pair.first < pair.second or not rule.forbids(pair.second, pair.first))
+
+  Console.print("{title}: {pairs.size}")
+  for pair in pairs.sorted() {
     Console.print("  {orders[pair.first].id} and {orders[pair.second].id}")
   }
 }
@@ -24,11 +28,7 @@ fn main() {
     .greater(order => order.quantity)
     .less(order => order.cents)
 
-  // Without the last condition, each pair would be found both ways round.
-  two_cities = Rule.over(orders)
-    .same(order => order.postcode)
-    .different(order => order.city)
-    .less(order => order.id)
+  two_cities = Rule.over(orders).same(order => order.postcode).different(order => order.city)
 
   report("A larger order costs less", larger_costs_less)
   report("One postcode is in two cities", two_cities)

@@ -68,8 +68,8 @@ test "just the violations with a missing email are left out, whatever the other 
 
 data Address { id: Int, postcode: Int, city: Text }
 
-fn each_once(take rule: Rule<Address>) -> List<Pair> {
-  listed(rule$(tip 'is an ordered pair'))
+fn each_once<T>(rule: Rule<T>) -> List<Pair> {
+  $(tip 'is an ordered pair')
 }
 
 test "two addresses that share an id are listed once" {
@@ -94,6 +94,16 @@ test "any two records that conflict are listed once, whatever the rule and the i
   pairs = each_once(rule)
   expect unordered(pairs) == conflicts(rule)
   expect pairs.all(pair => rule.forbids(pair.first, pair.second))
+}
+
+test "unique ids do that too, for a rule that reads the same both ways" (rows: [(Small, Small); 8]) {
+  addresses = List.filled_by(8, at => {
+    Address { id: at * 5 % 8, postcode: rows[at].0, city: "{rows[at].1}" }
+  })
+
+  rule = Rule.over(addresses).same(each => each.postcode).different(each => each.city)
+  halved = rule$(tip 'every id is unique')
+  expect unordered(listed(halved)) == conflicts(rule) and 2 * halved.count() == rule.count()
 }
 END
 
