@@ -100,7 +100,7 @@ inline fn count_rest(edit search: Search) -> Int {
 
   var total = 0
   loop {
-    decreases search.work()
+    decreases search.steps_left
     invariant 2 * total + degrees_left(search) == degrees_left(old search)
 
     spec before = search
@@ -343,7 +343,7 @@ inline fn tally_rest(edit search: Search, edit counts: [Int]) {
   }
 
   loop {
-    decreases search.work()
+    decreases search.steps_left
     invariant search.slot_count == counts.size and every slot in 0..counts.size {
       counts[slot] + degree_left(search, slot) == (old counts)[slot] + degree_left(old search, slot)
     }

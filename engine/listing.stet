@@ -114,7 +114,7 @@ fn Violations.find_partners(edit self) -> Bool {
     decreases (
       @walk.shards_left(),
       @walk.groups_left(),
-      @walk.search.work(),
+      @walk.search.steps_left,
       @panel.spans.size - @spans_done,
     )
 

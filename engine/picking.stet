@@ -340,7 +340,7 @@ internal inline fn earliest_turns(shard: Shard, tuning: Tuning, turns: [Int]) ->
     proof grouping.next_group(shard.groups, shard.size(), number)
     _ = search.add_group(shard, group, :all, :all)
     while search.next() is some(panel) {
-      decreases search.work()
+      decreases search.steps_left
       invariant search.slot_count == turns.size and are_met_turns(earliest, shard, turns)
       invariant every a in 0..turns.size {
         every b in 0..turns.size {

@@ -12,6 +12,7 @@ import ./lists { are_ascending, are_distinct, are_within, is_in, is_subset, item
 import ./packed { Packed }
 import ./panels as paneling { Panel, Span, are_slots, are_spans_of, times_covered }
 import ./shards { Shard }
+import ./totals { Countdown }
 import ./tuning { Tuning }
 
 // Some of a shard's slots, with a flag for each of them.
@@ -46,6 +47,8 @@ spec fn Block.is_valid(self, size: Int) -> Bool {
     and every test in @tests { test.is_valid(size) }
 }
 
+spec fn Block.has_pairs(self) -> Bool { @pivots.size > 0 and @others.size > 0 }
+
 spec fn Block.is_sorted(self) -> Bool {
   @tests.last() is some(last)
     and is_by_rank(@pivots, last.pivot_ranks)
@@ -67,12 +70,16 @@ pub type Search {
   tuning: Tuning,
   pending: List<Block> = [],
   ready: List<Panel> = [],
+  // The most blocks and panels that it can still take. An importer's `must terminate` can't use
+  // this package's longer claims, but it can see this fall.
+  pub readonly steps_left: Countdown = 0,
   pub readonly slot_count: ProofOnly<Size> = proof_only(0),
 }
   claim every block in @pending {
-    block.is_valid(@slot_count) and block.is_sorted() and block.pivots.size > 0
+    block.is_valid(@slot_count) and block.is_sorted() and block.has_pairs()
   }
   claim every panel in @ready { panel.is_valid(@slot_count) }
+  claim work_in(@pending, @ready) <= @steps_left
 
 // The number of times that it has yet to give a pair of slots.
 internal spec fn Search.times(self, first: Int, second: Int) -> Int {
@@ -88,15 +95,6 @@ spec fn times_in(panels: [Panel], first: Int, second: Int) -> Int {
 }
 
 internal spec fn Search.is_done(self) -> Bool { @pending.is_empty() and @ready.is_empty() }
-
-// This falls at each step, which shows that a search ends. It's no measure of how long one takes.
-internal spec fn Search.work(self) -> Int {
-  opaque
-
-  claim result >= 0
-
-  @pending.sum(block => weight(block.level())) + @ready.size
-}
 
 internal fn Search.new(tuning: Tuning) -> Search {
   claim result.is_done()
@@ -207,6 +205,7 @@ inline fn Search.add_chain(
   // With too many pairs left to check, it's quicker to search the group as if it had no chain.
   most_checks = i128(group.end - group.start) * @tuning.checks_per_record
   if panels.sum(panel => i128(panel.pairs_to_check())) > most_checks { return group.start }
+  @steps_left = panels.size
   @ready.append(panels)
   group.start + chain.size
 }
@@ -393,7 +392,17 @@ fn Search.add_pairs(edit self, shard: Shard, take firsts: List<Int>, take second
     sort_by_rank(edit seconds, last.other_ranks)
   }
 
-  @add_block(Block { pivots: firsts, others: seconds, tests })
+  block = Block { pivots: firsts, others: seconds, tests }
+  @steps_left = plus_work(@steps_left, block) else panic("there are too many pairs to search")
+  @add_block(block)
+}
+
+// This only overflows with trillions of records.
+inline fn plus_work(steps: Countdown, block: Block) -> i128? {
+  claim if result is some(total) { total == steps + block.work() }
+
+  pairs = i128(block.pivots.size) * block.others.size
+  steps.checked_add(try pairs.checked_mul(block.pivots.size + block.others.size + block.tests.size))
 }
 
 inline fn all_tests(shard: Shard) -> List<Test> {
@@ -427,8 +436,9 @@ fn Search.add_block(edit self, take block: Block) {
   proved require block.tests.is_empty()
     or @is_small(block.pivots, block.others)
     or block.is_sorted()
-  claim @slot_count == old @slot_count
-  claim @work() <= (old self).work() + weight(block.level())
+  proved require @work() + block.work() <= @steps_left
+  claim @slot_count == old @slot_count and @steps_left == old @steps_left
+  claim @work() <= (old self).work() + block.work()
   claim every a: Int, b: Int {
     @times(a, b) == (old self).times(a, b) + Int(block.finds(a, b))
   }
@@ -457,7 +467,7 @@ inline fn every_pair(take block: Block, size: ProofOnly<Size>) -> Panel {
 }
 
 internal fn Search.next(edit self) -> Panel? {
-  claim @work() + Int(result is not none) <= (old self).work()
+  claim @steps_left <= old @steps_left and (result is none or @steps_left < old @steps_left)
   claim @slot_count == old @slot_count
   claim if result is some(panel) {
     panel.is_valid(@slot_count) and not (old self).is_done()
@@ -470,16 +480,18 @@ internal fn Search.next(edit self) -> Panel? {
   }
 
   while @ready.is_empty() {
-    decreases @work()
-    invariant @work() <= (old self).work()
+    decreases @steps_left
+    invariant @steps_left <= old @steps_left
     invariant @slot_count == old @slot_count and (@is_done() or not (old self).is_done())
     invariant every a: Int, b: Int { @times(a, b) == (old self).times(a, b) }
 
     block = try @pending.pop()
+    @steps_left -= 1
     if block.tests.size == 1 { return sweep(block, @slot_count) }
     @halve(block)
   }
 
+  @steps_left -= 1
   @ready.pop()
 }
 
@@ -489,9 +501,10 @@ fn Search.halve(edit self, take block: Block) {
   proved require block.is_valid(@slot_count)
     and block.is_sorted()
     and block.tests.size > 1
-    and block.pivots.size > 0
-  claim @slot_count == old @slot_count
-  claim @work() < (old self).work() + weight(block.level())
+    and block.has_pairs()
+  proved require @work() + block.work() - 1 <= @steps_left
+  claim @slot_count == old @slot_count and @steps_left == old @steps_left
+  claim @work() < (old self).work() + block.work()
   claim every a: Int, b: Int {
     @times(a, b) == (old self).times(a, b) + Int(block.finds(a, b))
   }
@@ -503,6 +516,7 @@ fn Search.halve(edit self, take block: Block) {
         and all_passed(rest, a, b))
   }
 
+  proof fewer_tests_are_less_work(block.pivots.size, block.others.size, tests.size)
   (pivot_ranks, other_ranks) =
     (test.pivot_ranks.gather(block.pivots), test.other_ranks.gather(block.others))
   (lowest, highest) = range_of(pivot_ranks, other_ranks)
@@ -525,7 +539,10 @@ fn Search.halve(edit self, take block: Block) {
     block.others, test.other_ranks, middle, last.other_ranks, low_others, high_others,
   )
 
-  prove low_pivots.size + low_others.size > 0 and high_pivots.size + high_others.size > 0
+  proof halves_are_less_work(
+    low_pivots.size, high_pivots.size, low_others.size, high_others.size, tests.size,
+  )
+
   @add_block(Block { pivots: low_pivots, others: low_others, tests })
   @add_block(Block { pivots: high_pivots, others: high_others, tests })
   if test.wanted.allows_less {

@@ -1,5 +1,8 @@
-// Adds up numbers of pairs. These are the only sums that a list can be long enough to overflow, and
-// that takes billions of records.
+// Adds up numbers of pairs. A list can be long enough to overflow these sums, though that takes
+// billions of records.
+
+// What's left of a limit that comes from a number of pairs, and so may not fit in an Int.
+pub type Countdown = i128 where it >= 0
 
 internal inline fn plus(count: Int, more: Int) -> Int {
   claim result == count + more

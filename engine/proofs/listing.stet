@@ -32,5 +32,5 @@ spec fn Walk.groups_left(self) -> Int {
 spec fn Walk.is_past(self, earlier: Walk) -> Bool {
   if @shards_left() != earlier.shards_left() { return @shards_left() < earlier.shards_left() }
   if @groups_left() != earlier.groups_left() { return @groups_left() < earlier.groups_left() }
-  @search.work() < earlier.search.work()
+  @search.steps_left < earlier.search.steps_left
 }

@@ -1,12 +1,54 @@
 part of search
 
-// Halving a block gives at most four, each of a lower level.
-spec fn Block.level(self) -> Int { @pivots.size + @others.size + @tests.size }
+// The most steps that a block can take, which shows that a search ends. It takes far fewer.
+spec fn work_for(pivots: Int, others: Int, tests: Int) -> Int {
+  opaque
 
-spec fn weight(level: Int) -> Int {
-  claim result >= 1 and every lower in 0..level { 5 * weight(lower) <= result }
+  claim if pivots >= 0 and others >= 0 and tests >= 0 { result >= Int(pivots > 0 and others > 0) }
 
-  if level <= 0 { 1 } else { 5 * weight(level - 1) }
+  pivots * others * (pivots + others + tests)
+}
+
+spec fn Block.work(self) -> Int { work_for(@pivots.size, @others.size, @tests.size) }
+
+spec fn work_in(blocks: [Block], panels: [Panel]) -> Int {
+  claim result >= panels.size
+
+  blocks.sum(block => block.work()) + panels.size
+}
+
+spec fn Search.work(self) -> Int { work_in(@pending, @ready) }
+
+proof fn fewer_tests_are_less_work(pivots: Int, others: Int, tests: Int) {
+  require pivots > 0, others > 0
+  claim work_for(pivots, others, tests - 1) < work_for(pivots, others, tests)
+}
+
+// The four blocks share out the pairs, and each has fewer slots or fewer tests than the whole.
+proof fn halves_are_less_work(
+  low_pivots: Int,
+  high_pivots: Int,
+  low_others: Int,
+  high_others: Int,
+  tests: Int,
+) {
+  spec (pivots, others) = (low_pivots + high_pivots, low_others + high_others)
+
+  require low_pivots >= 0, high_pivots >= 0, low_others >= 0, high_others >= 0
+  require pivots > 0, others > 0, low_pivots + low_others > 0, high_pivots + high_others > 0
+
+  claim work_for(low_pivots, low_others, tests)
+      + work_for(high_pivots, high_others, tests)
+      + work_for(low_pivots, high_others, tests - 1)
+      + work_for(high_pivots, low_others, tests - 1)
+    < work_for(pivots, others, tests)
+
+  spec lower = pivots + others + tests - 1
+  prove work_for(low_pivots, low_others, tests) <= low_pivots * low_others * lower
+  prove work_for(high_pivots, high_others, tests) <= high_pivots * high_others * lower
+  prove work_for(low_pivots, high_others, tests - 1) <= low_pivots * high_others * lower
+  prove work_for(high_pivots, low_others, tests - 1) <= high_pivots * low_others * lower
+  prove pivots * others * lower < work_for(pivots, others, tests)
 }
 
 spec fn is_in_chain(group: Group, chain: Chain, slot: Int) -> Bool {
