@@ -135,7 +135,7 @@ fn all_in_turn(weights: [Int]) -> List<Int> {
 // Returns the records that aren't kept. It settles the early ones, and then uses one search to drop
 // all the late ones that this rules out.
 fn losers(indexes: [read Index], weights: [Int]) -> List<Int> {
-  decreases (weights.size, 0)
+  decreases (weights.size, 2)
   proved require are_over(indexes, weights.size)
   claim are_losers(indexes, weights, result)
 
@@ -143,7 +143,7 @@ fn losers(indexes: [read Index], weights: [Int]) -> List<Int> {
 
   var sides = halves(weights)
 
-  // allow(may-not-terminate): proved.stet proves it, with the help of claims.
+  // allow(deep-input): each level has at most half of the records.
   found = losers_within(indexes, weights, sides, :early)
   drop(found, edit sides)
   with_late_losers(indexes, weights, sides, found)
@@ -155,16 +155,21 @@ fn losers_when_sparse(indexes: [read Index], weights: [Int]) -> List<Int> {
   proved require are_over(indexes, weights.size) and turns_fit(weights)
   claim are_losers(indexes, weights, result)
 
+  // The record with the first turn has no rival.
+  spec first = first_in_turn(weights, weights.size)
   rivals = all_rivals(indexes, weights)
   var sides = List.filled(weights.size, Side.early), found = List<Int>()
   for done, (record, _) in rivals {
     invariant sides.size == weights.size and every side in sides { side is not :dropped }
     invariant every at in 0..done { sides[rivals[at].0] is :late }
+    invariant sides.size == 0 or sides[first] is :early
 
     sides[record] = :late
   }
 
   for (record, rival) in rivals {
+    invariant sides.size == 0 or sides[first] is :early
+
     // An early record has no rival, so it's kept, and a record that it beats can be dropped.
     invariant is_under_way(indexes, weights, sides, found)
 
@@ -174,6 +179,7 @@ fn losers_when_sparse(indexes: [read Index], weights: [Int]) -> List<Int> {
     }
   }
 
+  proof if sides.size > 0 { not_all_on_side(sides, :late, first) }
   with_late_losers(indexes, weights, sides, found)
 }
 
@@ -369,8 +375,9 @@ fn with_late_losers(
   take sides: List<Side>,
   take found: List<Int>,
 ) -> List<Int> {
-  decreases (count_on(sides, :late), 2)
+  decreases (weights.size, 1)
   proved require are_over(indexes, weights.size) and is_under_way(indexes, weights, sides, found)
+  proved require sides.size == 0 or count_on(sides, :late) < sides.size
   claim are_losers(indexes, weights, result)
 
   ruled_out = in_conflict(indexes, sides, :late, :early)
@@ -379,7 +386,6 @@ fn with_late_losers(
   found.extend(ruled_out)
   prove is_under_way(indexes, weights, sides, found)
 
-  // allow(may-not-terminate): proved.stet proves it, with the help of claims.
   late = losers_within(indexes, weights, sides, :late)
   proof sides_join(indexes, weights, sides, found, late)
   found + late
@@ -403,8 +409,9 @@ inline fn drop(records: [Int], edit sides: [Side]) {
 
 // Returns the losers among just one side's records. Those with no conflict there are all kept.
 fn losers_within(indexes: [read Index], weights: [Int], sides: [Side], side: Side) -> List<Int> {
-  decreases (count_on(sides, side), 1)
+  decreases (weights.size, 0)
   proved require are_over(indexes, weights.size) and sides.size == weights.size
+  proved require sides.size == 0 or count_on(sides, side) < sides.size
   claim are_losers_on(indexes, weights, sides, side, result)
 
   contested = in_conflict(indexes, sides, side, side)
@@ -418,14 +425,18 @@ fn losers_within(indexes: [read Index], weights: [Int], sides: [Side], side: Sid
     }
   }
 
-  own_weights = pick(weights, contested)
-
   proof fewer_on_side(contested, sides, side)
-
-  // allow(may-not-terminate): proved.stet proves it, with the help of claims.
+  own_weights = pick_fewer(weights, contested)
   found = losers(borrowed, own_weights)
   proof losers_carry_over(indexes, weights, sides, side, contested, borrowed, found)
   pick(contested, found)
+}
+
+// With a plain `require`, an importer can see that the recursion ends.
+inline fn pick_fewer(weights: [Int], records: [Int]) -> List<Int> {
+  require records.size < weights.size
+
+  records.map(record => weights[record])
 }
 
 inline fn borrow_all(indexes: [Index]) -> List<read Index> {

@@ -400,7 +400,7 @@ inline fn part_of(
   claim result.start == start and start < result.end and result.fits(conditions, order)
   claim every at in 0..order.size { result.has(at) == group.has(order[at]) }
 
-  end = order.partition_point(slot => slot < group.end)
+  end = start + 1 + order[start + 1..].partition_point(slot => slot < group.end)
   whole = group.chain else return Group { start, end }
   positions = order[start..end].map(slot => slot - group.start)
   chain = whole.only(positions)

@@ -27,6 +27,16 @@ proof fn fewer_on_side(records: [Int], sides: [Side], side: Side) {
   lists.members_count(records, sides.size)
 }
 
+// Of the records below `size`, the one whose turn comes first.
+spec fn first_in_turn(weights: [Int], size: Int) -> Int {
+  claim size <= 0 or 0 <= result < size
+  claim every record in 0..size { not precedes(weights, record, result) }
+
+  if size <= 1 { return 0 }
+  first = first_in_turn(weights, size - 1)
+  if precedes(weights, size - 1, first) { size - 1 } else { first }
+}
+
 spec fn are_in_turn(records: [Int], weights: [Int]) -> Bool {
   every later in 0..records.size {
     every earlier in 0..later { precedes(weights, records[earlier], records[later]) }
