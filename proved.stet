@@ -25,64 +25,18 @@ pub fn all_violations(rule: Rule<Int>) -> List<Pair> {
   // A record is never paired with itself.
   claim every pair in result { pair.first != pair.second }
 
-  spec size = rule.record_count()
   var found = List<Pair>()
   for next in rule.violations() {
-    decreases unlisted(found, size)
     invariant every first: Int, second: Int {
       found.count(pair => pair.first == first and pair.second == second)
           + _rest.times_left(first, second)
         == Int(rule.is_violation(first, second))
     }
 
-    prove rule.is_violation(next.first, next.second)
-      and not is_listed(found, next.first, next.second)
-    proof one_fewer_unlisted(found, next, size)
     found.push(next)
   }
 
   found
-}
-
-spec fn is_listed(found: [Pair], first: Int, second: Int) -> Bool {
-  found.count(pair => pair.first == first and pair.second == second) > 0
-}
-
-spec fn unlisted_with(found: [Pair], size: Int, first: Int) -> Int {
-  claim result >= 0
-
-  range_list(0, size).count(second => not is_listed(found, first, second))
-}
-
-spec fn unlisted(found: [Pair], size: Int) -> Int {
-  range_list(0, size).sum(first => unlisted_with(found, size, first))
-}
-
-proof fn one_fewer_unlisted(found: [Pair], next: Pair, size: Int) {
-  require 0 <= next.first < size,
-    0 <= next.second < size,
-    not is_listed(found, next.first, next.second)
-
-  spec more = found + [next]
-  claim 0 <= unlisted(more, size) < unlisted(found, size)
-
-  spec all = range_list(0, size)
-  count_differs_at(
-    all,
-    next.second,
-    second => not is_listed(more, next.first, second),
-    second => not is_listed(found, next.first, second),
-  )
-  prove every first in 0..size {
-    first == next.first or unlisted_with(more, size, first) == unlisted_with(found, size, first)
-  }
-
-  sum_differs_at(
-    all,
-    next.first,
-    first => unlisted_with(more, size, first),
-    first => unlisted_with(found, size, first),
-  )
 }
 
 // A generic call is proved for the fields that it's given, so this gives each call several kinds.

@@ -8,6 +8,7 @@ import ./lists { are_distinct, item, place }
 import ./panels { Panel, Span, times_covered }
 import ./search as searching { Search }
 import ./shards { Shard }
+import ./totals { Countdown }
 
 // The positions of two different records, in the order in which they violate a rule.
 pub data Pair { first: Int, second: Int }
@@ -16,7 +17,19 @@ Pair is Ordered
 
 // An iterator over a rule's violations. It only ever holds one record's pairs, so its memory
 // doesn't grow with the number of violations.
-pub type Violations {
+//
+// `spans_left` is the most spans that can still have a violation. It lets an importer prove that a
+// loop over them ends, and counting the pairs instead would slow that loop.
+pub type Violations { cursor: Cursor, spans_left: Countdown, record_count: ProofOnly<Size> }
+  claim @cursor.has_at_most(@record_count, @spans_left)
+
+// The number of times that the iterator has yet to return a pair.
+pub spec fn Violations.times_left(self, first: Int, second: Int) -> Int {
+  @cursor.times_left(first, second)
+}
+
+// Goes through the spans of each of a walk's panels.
+type Cursor {
   walk: Walk,
   panel: Panel,
   spans_done: Size = 0,
@@ -37,8 +50,9 @@ spec fn are_named(partners: [Int], panel: Panel, records: [Int]) -> Bool {
     and every at in 0..panel.others.size { partners[at] == item(records, panel.others[at]) }
 }
 
-// The number of times that the iterator has yet to return a pair.
-pub spec fn Violations.times_left(self, first: Int, second: Int) -> Int {
+spec fn Cursor.times_left(self, first: Int, second: Int) -> Int {
+  claim result >= 0
+
   (pivot, partner) = if @panel.role is :first { (first, second) } else { (second, first) }
   in_hand = if pivot == @pivot { times_between(@partners, @start, @end, partner) } else { 0 }
   in_hand
@@ -77,11 +91,14 @@ pub fn violations(index: Index) -> Violations {
     result.times_left(first, second) == Int(index.pairs(first, second))
   }
 
-  Violations { walk: Walk(index), panel: Panel(:first, [], [], []) }
+  size = index.record_count()
+  cursor = Cursor { walk: Walk(index), panel: Panel(:first, [], [], []) }
+  proof total_at_most(size, (a, b) => cursor.times_left(a, b), 1)
+  Violations { cursor, spans_left: i128(size) * size, record_count: proof_only(size) }
 }
 
 pub Violations is Iterator {
-  inline fn next(edit self) -> Pair? {
+  fn next(edit self) -> Pair? {
     // Each step gives up just the pair that it returns, and it only stops when none is left.
     claim every first: Int, second: Int {
       (old self).times_left(first, second)
@@ -91,18 +108,47 @@ pub Violations is Iterator {
 
     claim result is not none or every first: Int, second: Int { @times_left(first, second) == 0 }
 
-    if @start == @end and not @find_partners() { return none }
-    @end -= 1
-    partner = @partners[@end]
-    match @panel.role {
-      :first => Pair { first: @pivot, second: partner }
-      :second => Pair { first: partner, second: @pivot }
+    // This shows that a caller's loop ends, so long as `next` isn't `inline`.
+    claim result is none
+      or @spans_left < old @spans_left
+      or (@spans_left == old @spans_left and 0 <= @cursor.end < old @cursor.end)
+
+    spec (before, size) = (@cursor, @record_count)
+    if @cursor.start == @cursor.end {
+      if not @cursor.find_partners() {
+        proof total_at_most(size, (a, b) => @cursor.times_left(a, b), 0)
+        return none
+      }
+
+      proof total_at_least(size, (a, b) => before.times_left(a, b), @cursor.next_pair())
+      @spans_left -= 1
     }
+
+    pair = @cursor.next_pair()
+    @cursor.end -= 1
+    proof one_fewer(
+      size,
+      (a, b) => before.times_left(a, b),
+      (a, b) => @cursor.times_left(a, b),
+      pair,
+    )
+    pair
+  }
+}
+
+inline fn Cursor.next_pair(self) -> Pair {
+  proved require @start < @end
+  claim @times_left(result.first, result.second) > 0
+
+  partner = @partners[@end - 1]
+  match @panel.role {
+    :first => Pair { first: @pivot, second: partner }
+    :second => Pair { first: partner, second: @pivot }
   }
 }
 
 // Moves on to the next span that has a violation, or returns false if there's none.
-fn Violations.find_partners(edit self) -> Bool {
+fn Cursor.find_partners(edit self) -> Bool {
   claim every a: Int, b: Int { @times_left(a, b) == (old self).times_left(a, b) }
   claim if result {
     @start < @end
@@ -121,17 +167,20 @@ fn Violations.find_partners(edit self) -> Bool {
     // Pairs only move from the walk to the panel, and from there to the partners.
     invariant every a: Int, b: Int { @times_left(a, b) == (old self).times_left(a, b) }
 
-    if @spans_done < @panel.spans.size { @next_span() } else if not @next_panel() { return false }
+    if @spans_done < @panel.spans.size {
+      @next_span()
+    } else if not @next_panel() and not @walk.move_on() {
+      return false
+    }
   }
 
   true
 }
 
-inline fn Violations.next_panel(edit self) -> Bool {
+inline fn Cursor.next_panel(edit self) -> Bool {
   proved require @start == @end and @spans_done == @panel.spans.size
-  claim not result or @walk.is_past(old @walk)
   claim every a: Int, b: Int { @times_left(a, b) == (old self).times_left(a, b) }
-  claim result or every a: Int, b: Int { @times_left(a, b) == 0 }
+  claim result or @walk.search.is_done()
 
   @panel = @walk.next_panel() else return false
   @partners = @panel.others.map(slot => @walk.records[slot])
@@ -148,7 +197,7 @@ inline fn Violations.next_panel(edit self) -> Bool {
   true
 }
 
-inline fn Violations.next_span(edit self) {
+inline fn Cursor.next_span(edit self) {
   proved require @start == @end and @spans_done < @panel.spans.size
   claim identical(@walk, old @walk)
     and identical(@panel, old @panel)
@@ -284,28 +333,32 @@ fn Walk.new(index: Index) -> Walk {
   Walk { index, search: Search(index.tuning) }
 }
 
-fn Walk.next_panel(edit self) -> Panel? {
-  claim result is none or @is_past(old self)
-  claim if result is some(panel) {
-    @gave(panel)
-  } else {
-    every a: Int, b: Int { @times_left(a, b) == 0 }
-  }
+fn Walk.shards_left(self) -> Int { max(@index.shards.size - @shard, 0) }
 
+fn Walk.groups_left(self) -> Int {
+  (@index.shards.get(@shard)?.groups.size else 0) - @groups_begun
+}
+
+// Returns the current group's next panel.
+inline fn Walk.next_panel(edit self) -> Panel? {
+  claim if result is some(panel) { @gave(panel) } else { @search.is_done() }
   claim every a: Int, b: Int {
     given = if a == b { 0 } else { result?.times(place(@records, a), place(@records, b)) else 0 }
     (old self).times_left(a, b) == @times_left(a, b) + given
   }
 
-  loop {
-    decreases (@shards_left(), @groups_left())
-    invariant not (old self).is_past(self)
-    invariant every a: Int, b: Int { @times_left(a, b) == (old self).times_left(a, b) }
+  @search.next()
+}
 
-    if take @search.next() is some(panel) { return panel }
-    shard = try @index.shards.get(@shard)
-    if @groups_begun < shard.groups.size { @begin_group() } else { @end_shard() }
-  }
+// Moves on to the next group or shard, or returns false if there's none.
+inline fn Walk.move_on(edit self) -> Bool {
+  proved require @search.is_done()
+  claim every a: Int, b: Int { @times_left(a, b) == (old self).times_left(a, b) }
+  claim result or every a: Int, b: Int { @times_left(a, b) == 0 }
+
+  shard = @index.shards.get(@shard) else return false
+  if @groups_begun < shard.groups.size { @begin_group() } else { @end_shard() }
+  true
 }
 
 inline fn Walk.end_shard(edit self) {
