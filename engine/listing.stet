@@ -2,6 +2,7 @@
 
 part proofs/listing
 
+import hint
 import ./groups as grouping { end_of }
 import ./index as indexes { Index, home }
 import ./lists { are_distinct, item, place }
@@ -156,6 +157,8 @@ fn Cursor.find_partners(edit self) -> Bool {
     every a: Int, b: Int { @times_left(a, b) == 0 }
   }
 
+  // This keeps `next` small enough for the compiler to inline it into a caller's loop.
+  hint.no_inline()
   while @start == @end {
     decreases (
       @walk.shards_left(),
