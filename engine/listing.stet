@@ -38,8 +38,8 @@ type Cursor {
   partners: List<Int> = [],
   // The record whose pairs are being given, and the part of `partners` that it has yet to meet.
   pivot: Int = 0,
-  start: Int = 0,
-  end: Int = 0,
+  start: Size = 0,
+  end: Size = 0,
 }
   claim @start == @end or 0 <= @start < @end <= @partners.size
   claim @spans_done <= @panel.spans.size
@@ -99,7 +99,7 @@ pub fn violations(index: Index) -> Violations {
 }
 
 pub Violations is Iterator {
-  fn next(edit self) -> Pair? {
+  inline fn next(edit self) -> Pair? {
     // Each step gives up just the pair that it returns, and it only stops when none is left.
     claim every first: Int, second: Int {
       (old self).times_left(first, second)
@@ -109,39 +109,49 @@ pub Violations is Iterator {
 
     claim result is not none or every first: Int, second: Int { @times_left(first, second) == 0 }
 
-    // This shows that a caller's loop ends, so long as `next` isn't `inline`.
-    claim result is none
-      or @spans_left < old @spans_left
-      or (@spans_left == old @spans_left and 0 <= @cursor.end < old @cursor.end)
-
-    spec (before, size) = (@cursor, @record_count)
-    if @cursor.start == @cursor.end {
-      if not @cursor.find_partners() {
-        proof total_at_most(size, (a, b) => @cursor.times_left(a, b), 0)
-        return none
-      }
-
-      proof total_at_least(size, (a, b) => before.times_left(a, b), @cursor.next_pair())
-      @spans_left -= 1
-    }
-
-    pair = @cursor.next_pair()
-    @cursor.end -= 1
-    proof one_fewer(
-      size,
-      (a, b) => before.times_left(a, b),
-      (a, b) => @cursor.times_left(a, b),
-      pair,
-    )
-    pair
+    if not @advance() { return none }
+    @cursor.pair_at(@cursor.end)
   }
 }
 
-inline fn Cursor.next_pair(self) -> Pair {
-  proved require @start < @end
-  claim @times_left(result.first, result.second) > 0
+// Gives up one pair, which is then the one at the cursor's `end`, or returns false if none is left.
+fn Violations.advance(edit self) -> Bool {
+  claim if result {
+    @cursor.end < @cursor.partners.size and every a: Int, b: Int {
+      pair = @cursor.pair_at(@cursor.end)
+      (old self).times_left(a, b) == @times_left(a, b) + Int(pair.first == a and pair.second == b)
+    }
+  } else {
+    every a: Int, b: Int { (old self).times_left(a, b) == 0 and @times_left(a, b) == 0 }
+  }
 
-  partner = @partners[@end - 1]
+  // This shows that a caller's loop ends, so long as the function isn't `inline`.
+  claim not result
+    or @spans_left < old @spans_left
+    or (@spans_left == old @spans_left and @cursor.end < old @cursor.end)
+
+  spec (before, size) = (@cursor, @record_count)
+  if @cursor.start >= @cursor.end {
+    if not @cursor.find_partners() {
+      proof total_at_most(size, (a, b) => @cursor.times_left(a, b), 0)
+      return false
+    }
+
+    proof total_at_least(size, (a, b) => before.times_left(a, b), @cursor.pair_at(@cursor.end - 1))
+    @spans_left -= 1
+  }
+
+  spec pair = @cursor.pair_at(@cursor.end - 1)
+  @cursor.end -= 1
+  proof one_fewer(size, (a, b) => before.times_left(a, b), (a, b) => @cursor.times_left(a, b), pair)
+  true
+}
+
+inline fn Cursor.pair_at(self, at: Int) -> Pair {
+  proved require 0 <= at < @partners.size
+  claim if @start <= at < @end { @times_left(result.first, result.second) > 0 }
+
+  partner = @partners[at]
   match @panel.role {
     :first => Pair { first: @pivot, second: partner }
     :second => Pair { first: partner, second: @pivot }
@@ -151,15 +161,12 @@ inline fn Cursor.next_pair(self) -> Pair {
 // Moves on to the next span that has a violation, or returns false if there's none.
 fn Cursor.find_partners(edit self) -> Bool {
   claim every a: Int, b: Int { @times_left(a, b) == (old self).times_left(a, b) }
-  claim if result {
-    @start < @end
-  } else {
-    every a: Int, b: Int { @times_left(a, b) == 0 }
-  }
+  claim not result or @start < @end
+  claim result or every a: Int, b: Int { @times_left(a, b) == 0 }
 
-  // This keeps `next` small enough for the compiler to inline it into a caller's loop.
+  // This keeps `advance` small enough for the compiler to inline it into a caller's loop.
   hint.no_inline()
-  while @start == @end {
+  while @start >= @end {
     decreases (
       @walk.shards_left(),
       @walk.groups_left(),
