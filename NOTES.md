@@ -14,7 +14,9 @@ None.
    a doubted record that conflicts with an undoubted one that stays is blamed whatever that one weighs.
 6. Counts, suspects, reasons and refusals don't take a step for each pair, even if nearly every pair
    is a violation, or half of the records are suspects.
-7. Every call ends, and none panics on a valid list of less than billions of records.
+7. Every call ends, and none panics on a valid list of less than billions of records. I can release a
+   program that says `must terminate`, whichever calls it makes. So a plain `stet check` has to see that
+   each loop and recursion ends, without the longer claims or any `proved require`.
 8. Importing the package doesn't make me prove it. So no `pub` function has a `proved require`, and
    the `must` lines stay in proved.stet.
 9. My own claims can rely on the package's. So the engine doesn't use `parallel.map`, whose claim isn't

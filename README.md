@@ -263,13 +263,16 @@ With trust or doubt, the limit on the number of suspects doesn't hold for the wh
 record that's trusted, or isn't doubted, can get any number of sound ones blamed.
 
 **Running**
-- Every call ends, and so does a loop over the violations.
+- Every call ends, and so does a loop over the violations. A program that says `must terminate` can use
+  any of them, and its release doesn't have to prove the package's claims.
 - No index, sum or conversion in the package goes out of range, however narrow its type, apart from
   the limits under "What can still panic". Two internal counters are only checked as they run.
 
 The claims are in forbidden.stet and proved.stet, and the one on each step of the iterator is in
 engine/listing.stet. `stet prove --list-claims` lists them. Your own claims can rely on them, and your
-first `stet prove` then takes a few minutes.
+first `stet prove` then takes a few minutes. To prove that your own code ends, use `must terminate`.
+Stet doesn't prove a `claim terminates` on a function that counts, since counting uses threads and can
+panic on billions of records.
 
 ### Where the proofs stop
 - **Your fields.** The conditions are proved for fields that just read an Int, a Text, an F64, a

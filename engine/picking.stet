@@ -143,7 +143,7 @@ fn losers(indexes: [read Index], weights: [Int]) -> List<Int> {
 
   var sides = halves(weights)
 
-  // allow(deep-input): each level has at most half of the records.
+  // allow(deep-input): each level has at most about half of the records.
   found = losers_within(indexes, weights, sides, :early)
   drop(found, edit sides)
   with_late_losers(indexes, weights, sides, found)
