@@ -199,9 +199,13 @@ A rule groups and sorts its records as you add each condition, so state it once 
 your own thread.
 
 With up to two conditions that aren't equalities, counting takes about n log n steps, and each further
-one multiplies that by up to log n. It's far quicker if few records are wrong. Listing adds a step for
-each pair that you take. Picking suspects counts again for each power of two up to the highest conflict
-count. Memory grows with the records, and not with the violations.
+one multiplies that by up to log n. Listing adds a step for each pair that you take. Picking suspects
+counts again for each power of two up to the highest conflict count. Memory grows with the records, and
+not with the violations.
+
+Counting is far quicker if few records are wrong, so long as a rule has just one `different` or two
+inequalities besides its equalities. Suspects and reasons gain less. With more conditions counting may
+gain little, and suspects and reasons can be *slower* than on random records.
 
 bench/audit.stet checks two million orders, 1% of them wrong, against four rules. On four cores it
 takes 0.43 s, or 0.9 s on one, and 95 MB beyond the orders themselves.
@@ -221,8 +225,21 @@ suspects 0.5 s. With three, they took 0.4 s and 3 s.
 steps as counting does. With nothing trusted, it took 260 ms on the audit's orders, and 0.8 s and 4 s on
 those random records. On a million records that all conflict, it takes 0.7 s.
 
-Doubting some records adds two more such searches, and two more pickings. With half of the audit's
-orders doubted, it still took about 260 ms. On a million records that all conflict, it takes 1.4 s.
+Doubting some records adds one more such search, and one more picking. On a million records that all
+conflict, with half of them doubted, it takes about as long as without doubt.
+
+**With three or more conditions that aren't equalities, suspects and reasons are slow on large groups,
+even if few records are wrong.** bench/inequalities.stet has one rule with no equality, on a million
+records. These times are on four cores, of a machine that's about half as fast as the one above.
+
+| Inequalities | Fields | Counting | Suspects | Suspects with reasons |
+|-|-|-|-|-|
+| 2 | 1% of each wrong | 0.01 s | 0.6 s | 0.9 s |
+| 2 | Random | 0.4 s | 2.7 s | 5 s |
+| 3 | 1% of each wrong | 1.4 s | 27 s | 31 s |
+| 3 | Random | 2.1 s | 17 s | 29 s |
+| 4 | 1% of each wrong | 2.3 s | 43 s | 46 s |
+| 4 | Random | 8 s | 78 s | 84 s |
 
 ## What's proved
 These are proved for lists of any length, within the limits under "Where the proofs stop".
