@@ -233,7 +233,6 @@ pub fn with_and_without_own_suspects(
   proof if verdict is :suspects(_)
       and are_just_for(mended, rules, rest)
       and doubts_alike(doubted_mended, rest, trusted, doubted) {
-    conflicts_carry_over(rules, rest, mended)
     undoubted_all_stay(mended, doubted_mended, verdict_mended)
     doubt_carries_over(rules, trusted, doubted, verdict, mended, doubted_mended, verdict_mended)
     spec places = forbidden.remaining_doubted(mended, [], doubted_mended, verdict_mended)

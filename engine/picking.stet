@@ -168,8 +168,6 @@ fn losers_when_sparse(indexes: [read Index], weights: [Int]) -> List<Int> {
   }
 
   for (record, rival) in rivals {
-    invariant sides.size == 0 or sides[first] is :early
-
     // An early record has no rival, so it's kept, and a record that it beats can be dropped.
     invariant is_under_way(indexes, weights, sides, found)
 

@@ -125,7 +125,6 @@ proof fn undoubted_all_stay(rules: [Rule<Sample>], doubted: [Int], verdict: Verd
   claim every record in 0..size { doubted.has(record) or not verdict.blames(record) }
 
   prove remaining_records(rules, []) == range_list(0, size)
-  filter_members(size, record => not doubted.has(record))
   prove every record in own { not verdict.blames(record) }
 }
 

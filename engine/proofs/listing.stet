@@ -66,11 +66,5 @@ proof fn one_fewer(size: Int, before: fn(Int, Int) -> Int, after: fn(Int, Int) -
 
   spec all = range_list(0, size)
   sum_differs_at(all, pair.second, b => after(pair.first, b), b => before(pair.first, b))
-  prove every a in 0..size {
-    if a != pair.first { row(size, after, a) == row(size, before, a) }
-  } by {
-    sum_same(all, b => after(a, b), b => before(a, b))
-  }
-
   sum_differs_at(all, pair.first, a => row(size, after, a), a => row(size, before, a))
 }

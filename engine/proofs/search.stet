@@ -42,13 +42,6 @@ proof fn halves_are_less_work(
       + work_for(low_pivots, high_others, tests - 1)
       + work_for(high_pivots, low_others, tests - 1)
     < work_for(pivots, others, tests)
-
-  spec lower = pivots + others + tests - 1
-  prove work_for(low_pivots, low_others, tests) <= low_pivots * low_others * lower
-  prove work_for(high_pivots, high_others, tests) <= high_pivots * high_others * lower
-  prove work_for(low_pivots, high_others, tests - 1) <= low_pivots * high_others * lower
-  prove work_for(high_pivots, low_others, tests - 1) <= high_pivots * low_others * lower
-  prove pivots * others * lower < work_for(pivots, others, tests)
 }
 
 spec fn is_in_chain(group: Group, chain: Chain, slot: Int) -> Bool {
