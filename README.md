@@ -283,7 +283,7 @@ record that's trusted, or isn't doubted, can get any number of sound ones blamed
 - Every call ends, and so does a loop over the violations. A program that says `must terminate` can use
   any of them, and its release doesn't have to prove the package's claims.
 - No index, sum or conversion in the package goes out of range, however narrow its type, apart from
-  the limits under "What can still panic". Two internal counters are only checked as they run.
+  the limits under "What can still panic". One internal counter is only checked as it runs.
 
 The claims are in forbidden.stet and proved.stet, and the one on each step of the iterator is in
 engine/listing.stet. `stet prove --list-claims` lists them. Your own claims can rely on them, and your
@@ -303,6 +303,8 @@ panic on billions of records.
 ### What's only tested
 - How long calls take. test/scale.stet and test/trust_scale.stet run them on a million records, where a
   step for each pair would take far too long. Memory is only measured by hand.
+- The tips on `none`s and on getting each pair once, which test/tips.sh runs as they're written here.
+- That a program with `must terminate` is released. test/must_terminate.sh tries one that makes every call.
 - That a few mistakes in a sound table give no more suspects than mistakes, in tests/mistakes.tests.
 - That fields are called once for each record, in order, and that violations come in the same order
   each time.
@@ -315,5 +317,6 @@ panic on billions of records.
 - A caller's mistakes, which are checked at run time: a position outside the list, no rules for
   `conflict_counts`, or rules over lists of different sizes.
 - Billions of records: a count may not fit in an Int, and a condition may have more different values
-  than a Map holds. Adding a condition is proved not to panic with fewer than 2^31 records.
+  than a Map holds. Adding a condition is proved not to panic with fewer than 2^31 records. With
+  trillions, a search may also have too many steps to count.
 - Running out of memory, or of stack while picking suspects, which recurses about log2 n levels deep.
