@@ -2,7 +2,6 @@
 
 part proofs/listing
 
-import hint
 import ./groups as grouping { end_of }
 import ./index as indexes { Index, home }
 import ./lists { are_distinct, item, place }
@@ -158,14 +157,13 @@ inline fn Cursor.pair_at(self, at: Int) -> Pair {
   }
 }
 
-// Moves on to the next span that has a violation, or returns false if there's none.
-fn Cursor.find_partners(edit self) -> Bool {
+// Moves on to the next span that has a violation, or returns false if there's none. A `simd`
+// function isn't inlined, which keeps `advance` small enough to go into a caller's loop.
+simd fn Cursor.find_partners(edit self) -> Bool {
   claim every a: Int, b: Int { @times_left(a, b) == (old self).times_left(a, b) }
   claim not result or @start < @end
   claim result or every a: Int, b: Int { @times_left(a, b) == 0 }
 
-  // This keeps `advance` small enough for the compiler to inline it into a caller's loop.
-  hint.no_inline()
   while @start >= @end {
     decreases (
       @walk.shards_left(),
