@@ -21,7 +21,8 @@ Pair is Ordered
 // `spans_left` is the most spans that can still have a violation. It lets an importer prove that a
 // loop over them ends, and counting the pairs instead would slow that loop.
 pub type Violations { cursor: Cursor, spans_left: Countdown, record_count: ProofOnly<Size> }
-  claim @cursor.has_at_most(@record_count, @spans_left)
+  claim @cursor.is_within(@record_count)
+  claim @cursor.pairs_left(@record_count) <= @spans_left
 
 // The number of times that the iterator has yet to return a pair.
 pub spec fn Violations.times_left(self, first: Int, second: Int) -> Int {
@@ -93,7 +94,7 @@ pub fn violations(index: Index) -> Violations {
 
   size = index.record_count()
   cursor = Cursor { walk: Walk(index), panel: Panel(:first, [], [], []) }
-  proof total_at_most(size, (a, b) => cursor.times_left(a, b), 1)
+  proof at_most_left(cursor, size, 1)
   Violations { cursor, spans_left: i128(size) * size, record_count: proof_only(size) }
 }
 
@@ -132,17 +133,17 @@ fn Violations.advance(edit self) -> Bool {
   spec (before, size) = (@cursor, @record_count)
   if @cursor.start >= @cursor.end {
     if not @cursor.find_partners() {
-      proof total_at_most(size, (a, b) => @cursor.times_left(a, b), 0)
+      proof at_most_left(@cursor, size, 0)
       return false
     }
 
-    proof total_at_least(size, (a, b) => before.times_left(a, b), @cursor.pair_at(@cursor.end - 1))
+    proof some_left(before, size, @cursor.pair_at(@cursor.end - 1))
     @spans_left -= 1
   }
 
   spec pair = @cursor.pair_at(@cursor.end - 1)
   @cursor.end -= 1
-  proof one_fewer(size, (a, b) => before.times_left(a, b), (a, b) => @cursor.times_left(a, b), pair)
+  proof one_fewer_left(before, @cursor, size, pair)
   true
 }
 

@@ -23,48 +23,70 @@ proof fn found_once(records: [Int], start: Int, end: Int, record: Int, at: Int) 
   if start < end { found_once(records, start, end - 1, record, at) }
 }
 
-// Whether the pairs that it has yet to give are of records below `size`, and at most so many.
-spec fn Cursor.has_at_most(self, size: Int, most: Int) -> Bool {
-  (every a: Int, b: Int { @times_left(a, b) == 0 or (0 <= a < size and 0 <= b < size) })
-    and total(size, (a, b) => @times_left(a, b)) <= most
+// Whether the pairs that it has yet to give are all of records below `size`.
+spec fn Cursor.is_within(self, size: Size) -> Bool {
+  every a: Int, b: Int { @times_left(a, b) == 0 or (0 <= a < size and 0 <= b < size) }
 }
 
-// The sum over all the pairs of records below `size`.
-spec fn total(size: Int, times: fn(Int, Int) -> Int) -> Int {
-  range_list(0, size).sum(a => row(size, times, a))
+spec fn Cursor.pairs_left(self, size: Size) -> Int {
+  opaque
+  range_list(0, size).sum(first => @pairs_left_with(size, first))
 }
 
-spec fn row(size: Int, times: fn(Int, Int) -> Int, a: Int) -> Int {
-  range_list(0, size).sum(b => times(a, b))
+spec fn Cursor.pairs_left_with(self, size: Size, first: Int) -> Int {
+  opaque
+
+  claim result >= 0
+
+  range_list(0, size).sum(second => @times_left(first, second))
 }
 
-proof fn total_at_most(size: Int, times: fn(Int, Int) -> Int, most: Int) {
-  require size >= 0, every a: Int, b: Int { times(a, b) <= most }
-  claim total(size, times) <= size * size * most
+proof fn at_most_left(cursor: Cursor, size: Size, times: Int) {
+  require every a: Int, b: Int { cursor.times_left(a, b) <= times }
+  claim cursor.pairs_left(size) <= size * size * times
 
-  prove every a in 0..size { row(size, times, a) <= size * most }
+  prove every first in 0..size { cursor.pairs_left_with(size, first) <= size * times }
 }
 
-proof fn total_at_least(size: Int, times: fn(Int, Int) -> Int, pair: Pair) {
-  require 0 <= pair.first < size, 0 <= pair.second < size
-  require every a: Int, b: Int { times(a, b) >= 0 }
-  claim total(size, times) >= times(pair.first, pair.second)
+proof fn some_left(cursor: Cursor, size: Size, pair: Pair) {
+  require cursor.is_within(size), cursor.times_left(pair.first, pair.second) > 0
+  claim cursor.pairs_left(size) > 0
 
-  prove every a in 0..size { row(size, times, a) >= 0 }
+  prove 0 <= pair.first < size and 0 <= pair.second < size
 
-  sum_without(range_list(0, size), pair.second, b => times(pair.first, b))
-  sum_without(range_list(0, size), pair.first, a => row(size, times, a))
+  sum_without(range_list(0, size), pair.second, second => cursor.times_left(pair.first, second))
+  sum_without(range_list(0, size), pair.first, first => cursor.pairs_left_with(size, first))
 }
 
-proof fn one_fewer(size: Int, before: fn(Int, Int) -> Int, after: fn(Int, Int) -> Int, pair: Pair) {
+proof fn one_fewer_left(before: Cursor, after: Cursor, size: Size, pair: Pair) {
   require 0 <= pair.first < size, 0 <= pair.second < size
   require every a: Int, b: Int {
-    before(a, b) == after(a, b) + Int(a == pair.first and b == pair.second)
+    before.times_left(a, b) == after.times_left(a, b) + Int(a == pair.first and b == pair.second)
   }
 
-  claim total(size, after) == total(size, before) - 1
+  claim after.pairs_left(size) == before.pairs_left(size) - 1
 
-  spec all = range_list(0, size)
-  sum_differs_at(all, pair.second, b => after(pair.first, b), b => before(pair.first, b))
-  sum_differs_at(all, pair.first, a => row(size, after, a), a => row(size, before, a))
+  spec (all, first) = (range_list(0, size), pair.first)
+  sum_differs_at(
+    all,
+    pair.second,
+    b => after.times_left(first, b),
+    b => before.times_left(first, b),
+  )
+
+  // Only one record's pairs have changed.
+  prove every a in 0..size {
+    if a != first {
+      after.pairs_left_with(size, a) == before.pairs_left_with(size, a)
+    }
+  } by {
+    sum_same(all, b => after.times_left(a, b), b => before.times_left(a, b))
+  }
+
+  sum_differs_at(
+    all,
+    first,
+    a => after.pairs_left_with(size, a),
+    a => before.pairs_left_with(size, a),
+  )
 }
