@@ -208,6 +208,23 @@ test "doubted records that repeat my typo go with it, and a sound one stays" {
     == :suspects([4, 3, 1].map(suspect => by_untrusted(suspect, 0, 0, pair(suspect, 0))))
 }
 
+test "under a rule with no conditions, just one record stays" {
+  rules = [Rule.over(three_orders)]
+  expect forbidden.suspects(rules) == [2, 1]
+  expect suspects_with_reasons(rules, [], doubted: [0])
+    == :suspects([2, 0].map(suspect => by_untrusted(suspect, 1, 0, pair(suspect, 1))))
+  expect suspects_with_reasons(rules, [2, 1]) == refused(1, 2, 0, pair(1, 2))
+}
+
+test "a typo that wins a tie stays, until a record that it conflicts with is trusted" {
+  addresses = ["Leds", "Leeds", "York", "York", "York", "Leeds"].map(city => address(1, city))
+  (rules, feed) = ([Rule.over(addresses).different(each => each.city)], [2, 3, 4, 5])
+  expect suspects_with_reasons(rules, [], doubted: feed)
+    == :suspects([5, 1, 4, 3, 2].map(suspect => by_untrusted(suspect, 0, 0, pair(suspect, 0))))
+  expect suspects_with_reasons(rules, [5], doubted: feed)
+    == :suspects([0, 4, 3, 2].map(suspect => by_trusted(suspect, 5, 0, pair(suspect, 5))))
+}
+
 test "with no rules there are no suspects, whatever is doubted" {
   expect suspects_with_reasons<Address>([], [1], doubted: [-1, 1, Int.max_value()]) == :suspects([])
 }
