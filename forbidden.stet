@@ -5,9 +5,12 @@
 //       .greater(order => order.quantity)
 //       .less(order => order.cents)
 //
-// A record is named by its position in the list that the rule is over.
+// A record is named by its position in the list that the rule is over. The terms that the claims
+// use, such as `in_conflict`, are defined in terms.stet.
 
 pub module
+
+part terms, proofs/forbidden
 
 import ./engine/comparisons { compares }
 import ./engine/counting
@@ -43,23 +46,6 @@ pub type Refusal = verdicts.Refusal
 // they meet all of its conditions.
 pub type Rule<T> { records: [T], index: Index } where index.record_count() == records.size
 
-// What the claims below mean by a violation. Each call that adds a condition says how it changes.
-pub spec fn Rule.is_violation(self, first: Int, second: Int) -> Bool {
-  0 <= first < @records.size
-    and 0 <= second < @records.size
-    and first != second
-    and @index.pairs(first, second)
-}
-
-// This rule's violations are just those of an earlier one whose records pass a test.
-pub spec fn Rule.narrows(self, earlier: Rule<T>, passes: fn(T, T) -> Bool) -> Bool {
-  identical(@records, earlier.records) and every first, a in @records {
-    every second, b in @records {
-      @is_violation(first, second) == (earlier.is_violation(first, second) and passes(a, b))
-    }
-  }
-}
-
 // Starts a rule with no conditions, which forbids every pair. Each condition then narrows it.
 pub fn Rule.over(records: [T]) -> Rule<T> {
   claim identical(result.records, records)
@@ -70,13 +56,6 @@ pub fn Rule.over(records: [T]) -> Rule<T> {
 
   Rule { records, index: Index(records.size, Tuning {}) }
 }
-
-// Does the same with other sizes, for the tests.
-internal fn Rule.tuned(records: [T], tuning: Tuning) -> Rule<T> {
-  Rule { records, index: Index(records.size, tuning) }
-}
-
-internal fn Rule.record_count(self) -> Size { @records.size }
 
 // Adds the condition that the two records have the same value in a field.
 pub fn Rule.same<T, K: Key + Copy>(take self, field: fn(T) -> K) -> Rule<T> {
@@ -375,6 +354,13 @@ pub fn suspects_with_reasons<T>(rules: [Rule<T>], trusted: [Int], doubted: [Int]
   verdict
 }
 
+// Does what `Rule.over` does with other sizes, for the tests.
+internal fn Rule.tuned(records: [T], tuning: Tuning) -> Rule<T> {
+  Rule { records, index: Index(records.size, tuning) }
+}
+
+internal fn Rule.record_count(self) -> Size { @records.size }
+
 fn indexes_of<T>(rules: [Rule<T>]) -> List<read Index> {
   claim result.size == rules.size and every at, rule in rules { identical(result[at], rule.index) }
   claim every a: Int, b: Int { picking.clash(result, a, b) == in_conflict(rules, a, b) }
@@ -399,255 +385,6 @@ fn indexes_of<T>(rules: [Rule<T>]) -> List<read Index> {
   }
 
   all
-}
-
-proof fn degree_is_count<T>(rule: Rule<T>, record: Int) {
-  claim counting.degree(rule.index, [], record) == rule.violations_with(record)
-
-  sum_same(
-    range_list(0, rule.records.size),
-    other => counting.between(rule.index, [], record, other),
-    other => Int(rule.is_violation(record, other)) + Int(rule.is_violation(other, record)),
-  )
-}
-
-// The engine picks among the same two groups as the claims name.
-proof fn picks_carry_over<T>(
-  rules: [Rule<T>],
-  all: [read Index],
-  trusted: [Int],
-  doubted: [Int],
-  verdict: Verdict,
-) {
-  require rules.size > 0, are_alike(rules, all)
-
-  spec size = rules[0].records.size
-
-  require every a: Int, b: Int {
-    if in_conflict(rules, a, b) { 0 <= a < size and 0 <= b < size }
-  }
-
-  require verdicts.are_picked(all, size, trusted, doubted, record => verdict.blames(record))
-
-  claim is_picked_among(rules, remaining_undoubted(rules, trusted, doubted), verdict)
-  claim doubted.size > 0 or is_picked_among(rules, remaining_records(rules, trusted), verdict)
-  claim is_picked_among(rules, remaining_doubted(rules, trusted, doubted, verdict), verdict)
-
-  prove every record in 0..size {
-    conflicts_with_any(rules, record, trusted) == verdicts.is_ruled_out(all, trusted, record)
-  }
-
-  spec remaining = remaining_undoubted(rules, trusted, doubted)
-  prove remaining_records(rules, trusted) == verdicts.remaining_records(all, size, trusted)
-  prove remaining == verdicts.without(remaining_records(rules, trusted), doubted)
-  prove doubted.size > 0 or remaining == remaining_records(rules, trusted)
-  pick_carries_over(rules, all, remaining, verdict)
-
-  spec undoubted = verdicts.undoubted_flags(size, trusted, doubted)
-  prove every record in 0..size {
-    undoubted[record] == not is_doubted(trusted, doubted, record)
-  }
-
-  spec kept = verdicts.staying_among(undoubted, record => verdict.blames(record))
-  prove every record in 0..size {
-    kept[record] == not (verdict.blames(record) or is_doubted(trusted, doubted, record))
-  }
-
-  prove every record in 0..size {
-    verdicts.is_clear(all, kept, record)
-      == (is_doubted(trusted, doubted, record)
-        and not is_outranked(rules, trusted, doubted, verdict, record))
-  }
-
-  prove remaining_doubted(rules, trusted, doubted, verdict) == verdicts.clear_records(all, kept)
-  pick_carries_over(rules, all, remaining_doubted(rules, trusted, doubted, verdict), verdict)
-}
-
-proof fn pick_carries_over<T>(
-  rules: [Rule<T>],
-  all: [read Index],
-  records: [Int],
-  verdict: Verdict,
-) {
-  require are_alike(rules, all)
-  require picking.are_losers_among(all, records, record => verdict.blames(record))
-  claim is_picked_among(rules, records, verdict)
-
-  prove violation_table_among(rules, records) == weighing.table_among(all, records)
-}
-
-spec fn are_alike<T>(rules: [Rule<T>], all: [read Index]) -> Bool {
-  every a: Int, b: Int {
-    picking.clash(all, a, b) == in_conflict(rules, a, b)
-      and weighing.total_between(all, a, b) == violations_between(rules, a, b)
-  }
-}
-
-// Whether two records violate any of the rules, in either order.
-pub spec fn in_conflict<T>(rules: [Rule<T>], a: Int, b: Int) -> Bool {
-  any rule in rules { rule.is_violation(a, b) or rule.is_violation(b, a) }
-}
-
-// Whether these are different records, whose removal leaves no violation.
-pub spec fn would_do<T>(rules: [Rule<T>], records: [Int]) -> Bool {
-  records.all_distinct(record => record)
-    and (every rule in rules {
-      every record in records { 0 <= record < rule.records.size }
-    })
-    and every a: Int, b: Int {
-      if in_conflict(rules, a, b) { records.has(a) or records.has(b) } else { true }
-    }
-}
-
-pub spec fn counts_fit_in<T>(rules: [Rule<T>], bits: Int) -> Bool {
-  0 <= bits < 64 and every record: Int { conflict_count(rules, record) < 1 << bits }
-}
-
-// Whether one record has a better claim to stay than another: it weighs less, or it weighs the same
-// and is earlier in the list.
-pub spec fn is_preferred<T>(rules: [Rule<T>], record: Int, other: Int) -> Bool {
-  (own, others) = (weight(rules, record), weight(rules, other))
-  own < others or (own == others and record < other)
-}
-
-// The violations that a record is in, apart from those that a far worse record accounts for.
-pub spec fn weight<T>(rules: [Rule<T>], record: Int) -> Int {
-  weighing.weights(violation_table(rules)).get(record) else 0
-}
-
-internal spec fn violation_table<T>(rules: [Rule<T>]) -> weighing.Table {
-  all = range_list(0, if rules.is_empty() { 0 } else { rules[0].records.size })
-  all.map(a => all.map(b => violations_between(rules, a, b)))
-}
-
-internal spec fn violations_between<T>(rules: [Rule<T>], a: Int, b: Int) -> Int {
-  rules.sum(rule => Int(rule.is_violation(a, b)) + Int(rule.is_violation(b, a)))
-}
-
-internal spec fn violation_table_among<T>(rules: [Rule<T>], records: [Int]) -> weighing.Table {
-  records.map(a => records.map(b => violations_between(rules, a, b)))
-}
-
-pub spec fn conflict_count<T>(rules: [Rule<T>], record: Int) -> Int {
-  rules.sum(rule => rule.violations_with(record))
-}
-
-pub spec fn Rule.violations_with(self, record: Int) -> Int {
-  all = range_list(0, @records.size)
-  all.count(other => @is_violation(record, other))
-    + all.count(other => @is_violation(other, record))
-}
-
-pub spec fn is_named_before<T>(rules: [Rule<T>], record: Int, other: Int) -> Bool {
-  (own, others) = (conflict_count(rules, record), conflict_count(rules, other))
-  own > others or (own == others and record > other)
-}
-
-pub spec fn conflicts_with_any<T>(rules: [Rule<T>], record: Int, others: [Int]) -> Bool {
-  any other in others { in_conflict(rules, record, other) }
-}
-
-// The records that neither are trusted nor conflict with one that is, in their order.
-pub spec fn remaining_records<T>(rules: [Rule<T>], trusted: [Int]) -> [Int] {
-  all = range_list(0, if rules.is_empty() { 0 } else { rules[0].records.size })
-  all.filter(record => not trusted.has(record) and not conflicts_with_any(rules, record, trusted))
-}
-
-pub spec fn remaining_undoubted<T>(rules: [Rule<T>], trusted: [Int], doubted: [Int]) -> [Int] {
-  remaining_records(rules, trusted).filter(record => not doubted.has(record))
-}
-
-pub spec fn is_doubted(trusted: [Int], doubted: [Int], record: Int) -> Bool {
-  doubted.has(record) and not trusted.has(record)
-}
-
-// Whether a record is doubted, and conflicts with an undoubted one that stays.
-pub spec fn is_outranked<T>(
-  rules: [Rule<T>],
-  trusted: [Int],
-  doubted: [Int],
-  verdict: Verdict,
-  record: Int,
-) -> Bool {
-  is_doubted(trusted, doubted, record) and any other: Int {
-    in_conflict(rules, record, other)
-      and not is_doubted(trusted, doubted, other)
-      and not verdict.blames(other)
-  }
-}
-
-pub spec fn remaining_doubted<T>(
-  rules: [Rule<T>],
-  trusted: [Int],
-  doubted: [Int],
-  verdict: Verdict,
-) -> [Int] {
-  all = range_list(0, if rules.is_empty() { 0 } else { rules[0].records.size })
-  all.filter(record => {
-    is_doubted(trusted, doubted, record)
-      and not is_outranked(rules, trusted, doubted, verdict, record)
-  })
-}
-
-// Whether each of some records is blamed just if it conflicts with one of them that stays and has a
-// better claim to, going by the weights that they'd have on their own.
-pub spec fn is_picked_among<T>(rules: [Rule<T>], records: [Int], verdict: Verdict) -> Bool {
-  weights = weighing.weights(violation_table_among(rules, records))
-  every a in 0..records.size {
-    verdict.blames(records[a]) == any b in 0..records.size {
-      in_conflict(rules, records[a], records[b])
-        and picking.precedes(weights, b, a)
-        and not verdict.blames(records[b])
-    }
-  }
-}
-
-// Whether a reason's witness stays and conflicts with its suspect. Of such records, it has to be
-// the earliest trusted one, or the earliest if none is trusted.
-pub spec fn has_earliest_witness<T>(
-  rules: [Rule<T>],
-  trusted: [Int],
-  verdict: Verdict,
-  reason: Reason,
-) -> Bool {
-  Reason { suspect, witness, is_witness_trusted, .. } = reason
-  not verdict.blames(witness)
-    and in_conflict(rules, suspect, witness)
-    and is_witness_trusted == trusted.has(witness)
-    and every other: Int {
-      verdict.blames(other)
-        or not in_conflict(rules, suspect, other)
-        or if trusted.has(other) {
-          is_witness_trusted and witness <= other
-        } else {
-          is_witness_trusted or witness <= other
-        }
-    }
-}
-
-// Whether this is the first rule that two records violate, and their violation of it, with `a`
-// first if it can be.
-pub spec fn is_first_violation<T>(rules: [Rule<T>], a: Int, b: Int, rule: Int, pair: Pair) -> Bool {
-  0 <= rule < rules.size
-    and rules[rule].is_violation(pair.first, pair.second)
-    and (pair.first, pair.second) == (if rules[rule].is_violation(a, b) { (a, b) } else { (b, a) })
-    and every before in 0..rule {
-      not rules[before].is_violation(a, b) and not rules[before].is_violation(b, a)
-    }
-}
-
-// Whether a refusal names the earliest trusted record that conflicts with another, the earliest of
-// those others, and their first violation.
-pub spec fn is_earliest_dispute<T>(rules: [Rule<T>], trusted: [Int], refusal: Refusal) -> Bool {
-  Refusal { earlier, later, rule, violation } = refusal
-  trusted.has(earlier)
-    and trusted.has(later)
-    and is_first_violation(rules, earlier, later, rule, violation)
-    and every a in trusted {
-      every b in trusted {
-        not in_conflict(rules, a, b) or earlier < a or (earlier == a and later <= b)
-      }
-    }
 }
 
 inline fn add_comparison<T, K: Ordered + Key + Copy>(
