@@ -242,43 +242,8 @@ pub fn suspects<T>(rules: [Rule<T>]) -> List<Int> {
   if rules.is_empty() { return [] }
   all = indexes_of(rules)
   found = picking.suspects(all, rules[0].records.size)
-
-  spec counts = picking.all_counts(all, rules[0].records.size)
-  spec weights = weighing.weights(weighing.table_of(all, counts.size))
-  prove every suspect in found {
-    0 <= suspect < counts.size and counts[suspect] == conflict_count(rules, suspect)
-  }
-
-  prove every a: Int, b: Int {
-    if in_conflict(rules, a, b) {
-      a != b and 0 <= a < counts.size and 0 <= b < counts.size and in_conflict(rules, b, a)
-    }
-  }
-
-  prove weighing.table_of(all, counts.size) == violation_table(rules)
-  prove every a in 0..counts.size {
-    every b in 0..counts.size { is_preferred(rules, a, b) == picking.precedes(weights, a, b) }
-  }
-
-  spec table = violation_table(rules)
-  proof weighing.rows_are_degrees(all, counts.size, [])
-  prove every a in 0..counts.size {
-    every b in 0..counts.size {
-      weighing.cell(table, a, b) >= 0
-        and weighing.cell(table, a, b) == weighing.cell(table, b, a)
-        and (weighing.cell(table, a, b) > 0) == in_conflict(rules, a, b)
-    }
-  }
-
-  prove weighing.are_outweighing(table, found)
-  prove every wrong: [Int], bits: Int {
-    if would_do(rules, wrong) and counts_fit_in(rules, bits) {
-      found.size <= wrong.size * (1 + 2 * bits)
-    }
-  } by {
-    weighing.few_outweigh(table, wrong, bits, found)
-  }
-
+  proof losers_are_suspects(rules, all, found)
+  proof suspects_are_few(rules, all, found)
   found
 }
 
@@ -337,20 +302,7 @@ pub fn suspects_with_reasons<T>(rules: [Rule<T>], trusted: [Int], doubted: [Int]
   if rules.is_empty() { return :suspects([]) }
   (all, size) = (indexes_of(rules), rules[0].records.size)
   verdict = verdicts.verdict(all, size, trusted, doubted)
-
-  prove every at, rule in rules {
-    every a: Int, b: Int { all[at].pairs(a, b) == rule.is_violation(a, b) }
-  }
-
-  prove every a: Int, b: Int {
-    if in_conflict(rules, a, b) { 0 <= a < size and 0 <= b < size }
-  }
-
-  proof if verdict is :suspects(_) { picks_carry_over(rules, all, trusted, doubted, verdict) }
-  prove every reason in verdict.reasons() {
-    picking.all_counts(all, size).get(reason.suspect) == conflict_count(rules, reason.suspect)
-  }
-
+  proof verdict_carries_over(rules, all, trusted, doubted, verdict)
   verdict
 }
 
@@ -362,28 +314,11 @@ internal fn Rule.tuned(records: [T], tuning: Tuning) -> Rule<T> {
 internal fn Rule.record_count(self) -> Size { @records.size }
 
 fn indexes_of<T>(rules: [Rule<T>]) -> List<read Index> {
-  claim result.size == rules.size and every at, rule in rules { identical(result[at], rule.index) }
-  claim every a: Int, b: Int { picking.clash(result, a, b) == in_conflict(rules, a, b) }
-  claim every a: Int, b: Int {
-    weighing.total_between(result, a, b) == violations_between(rules, a, b)
-  }
-
-  claim every record: Int {
-    counting.total_degree(result, [], record) == conflict_count(rules, record)
-  }
+  claim are_indexes_of(rules, result) and are_alike(rules, result)
 
   var all = List<read Index>()
   for rule in rules { all.push(rule.index) }
-  prove every record: Int {
-    counting.total_degree(all, [], record) == conflict_count(rules, record)
-  } by {
-    prove every at, rule in rules {
-      counting.degree(all[at], [], record) == rule.violations_with(record)
-    } by {
-      degree_is_count(rule, record)
-    }
-  }
-
+  proof indexes_are_alike(rules, all)
   all
 }
 
