@@ -197,23 +197,6 @@ pub fn suspects<T>(rules: [Rule<T>]) -> List<Int> {
     if in_conflict(rules, a, b) { result.has(a) or result.has(b) }
   }
 
-  // Each suspect conflicts with a record that stays, and weighs at least as much as it.
-  claim every suspect in result {
-    any other: Int {
-      not result.has(other)
-        and in_conflict(rules, suspect, other)
-        and weight(rules, suspect) >= weight(rules, other)
-    }
-  }
-
-  // Each is named once, and those in the most violations come first.
-  claim every later in 0..result.size {
-    every earlier in 0..later {
-      result[earlier] != result[later]
-        and conflict_count(rules, result[earlier]) >= conflict_count(rules, result[later])
-    }
-  }
-
   // A record is a suspect just if it conflicts with one that stays and has a better claim to.
   claim every record: Int {
     result.has(record) == any other: Int {
@@ -223,13 +206,9 @@ pub fn suspects<T>(rules: [Rule<T>]) -> List<Int> {
     }
   }
 
-  // Of two suspects that are in as many violations, the later in the list is named first.
+  // Each is named once. Those in the most violations come first, and of two that tie, the later.
   claim every later in 0..result.size {
-    every earlier in 0..later {
-      if conflict_count(rules, result[earlier]) == conflict_count(rules, result[later]) {
-        result[earlier] > result[later]
-      }
-    }
+    every earlier in 0..later { is_named_before(rules, result[earlier], result[later]) }
   }
 
   // If removing a few records would do, the suspects can't be many.
@@ -273,9 +252,6 @@ pub fn suspects_with_reasons<T>(rules: [Rule<T>], trusted: [Int], doubted: [Int]
   // The remaining records that aren't doubted are picked as if they were the whole list.
   claim result is :refused(_)
     or is_picked_among(rules, remaining_undoubted(rules, trusted, doubted), result)
-  claim if doubted.is_empty() {
-    result is :refused(_) or is_picked_among(rules, remaining_records(rules, trusted), result)
-  }
 
   // A doubted record that conflicts with an undoubted one that stays is a suspect.
   claim result is :refused(_) or every record in doubted {

@@ -97,6 +97,9 @@ pub spec fn remaining_records<T>(rules: [Rule<T>], trusted: [Int]) -> [Int] {
 }
 
 pub spec fn remaining_undoubted<T>(rules: [Rule<T>], trusted: [Int], doubted: [Int]) -> [Int] {
+  // A caller who doubts nothing can leave doubt out of their own claims.
+  claim if doubted.is_empty() { result == remaining_records(rules, trusted) }
+
   remaining_records(rules, trusted).filter(record => not doubted.has(record))
 }
 

@@ -148,7 +148,6 @@ proof fn verdict_carries_over<T>(
 
   claim if verdict is :suspects(_) {
     is_picked_among(rules, remaining_undoubted(rules, trusted, doubted), verdict)
-      and (doubted.size > 0 or is_picked_among(rules, remaining_records(rules, trusted), verdict))
       and is_picked_among(rules, remaining_doubted(rules, trusted, doubted, verdict), verdict)
   }
 
@@ -174,7 +173,6 @@ proof fn picks_carry_over<T>(
   require verdicts.are_picked(all, size, trusted, doubted, record => verdict.blames(record))
 
   claim is_picked_among(rules, remaining_undoubted(rules, trusted, doubted), verdict)
-  claim doubted.size > 0 or is_picked_among(rules, remaining_records(rules, trusted), verdict)
   claim is_picked_among(rules, remaining_doubted(rules, trusted, doubted, verdict), verdict)
 
   prove every record in 0..size {
@@ -184,7 +182,6 @@ proof fn picks_carry_over<T>(
   spec remaining = remaining_undoubted(rules, trusted, doubted)
   prove remaining_records(rules, trusted) == verdicts.remaining_records(all, size, trusted)
   prove remaining == verdicts.without(remaining_records(rules, trusted), doubted)
-  prove doubted.size > 0 or remaining == remaining_records(rules, trusted)
   pick_carries_over(rules, all, remaining, verdict)
 
   spec undoubted = verdicts.undoubted_flags(size, trusted, doubted)

@@ -27,6 +27,34 @@ fn repeats(numbers: [Int]) -> List<Int> {
   forbidden.suspects(rules)
 }
 
+// The package doesn't spell these out, since they follow from how it picks and orders suspects.
+fn worst_first(rules: [Rule<Int>]) -> List<Int> {
+  require rules.size == 1
+  claim every suspect in result {
+    any other: Int {
+      not result.has(other)
+        and forbidden.in_conflict(rules, suspect, other)
+        and forbidden.weight(rules, suspect) >= forbidden.weight(rules, other)
+    }
+  }
+
+  claim every later in 0..result.size {
+    every earlier in 0..later {
+      (a, b) = (result[earlier], result[later])
+      a != b and forbidden.conflict_count(rules, a) >= forbidden.conflict_count(rules, b)
+    }
+  }
+
+  claim every later in 0..result.size {
+    every earlier in 0..later {
+      (a, b) = (result[earlier], result[later])
+      forbidden.conflict_count(rules, a) != forbidden.conflict_count(rules, b) or a > b
+    }
+  }
+
+  forbidden.suspects(rules)
+}
+
 // Between them, the rest rely on every other call's claims.
 fn is_inversion(rows: [(Text, Int, F64)], a: Int, b: Int) -> Bool {
   require 0 <= a < rows.size, 0 <= b < rows.size
@@ -94,7 +122,7 @@ fn main() {
   numbers = [1, 2, 1]
   rule = Rule.over(numbers)
   Console.print("{repeats(numbers)} {is_greater(numbers, 1, 0)} {is_inversion([("a", 1, 1.0)], 0, 0)}")
-  Console.print("{totals(rule)} {any_violation(rule) is none}")
+  Console.print("{worst_first([rule])} {totals(rule)} {any_violation(rule) is none}")
   Console.print("{repeats_after_first(numbers) is :suspects(_)}")
   Console.print("{picked_as_before([rule]) == repeats_doubting_first(numbers)}")
 }
