@@ -12,6 +12,7 @@ pub module
 
 part terms, proofs/forbidden
 
+import ./engine/clashes
 import ./engine/comparisons { compares }
 import ./engine/counting
 import ./engine/index as indexes { Index }

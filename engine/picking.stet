@@ -7,15 +7,14 @@
 part proofs/picking
 
 import parallel
+import ./clashes { are_linked, are_over, clash, clashes_with_any }
 import ./counting { is_wanted, slot_degree }
-import ./groups as grouping { end_of }
 import ./index as indexing { Index }
 import ./lists {
   are_ascending, are_distinct, are_within, is_in, is_subset, item, pick, picked, place,
 }
-import ./search as searching { Choice, Search }
+import ./search as searching { Choice }
 import ./shards { Shard }
-import ./sums
 import ./totals as totaling { total_of }
 import ./tuning { Tuning, lookahead }
 import ./weighing
@@ -25,12 +24,6 @@ const few = 32
 
 // An early record never conflicts with a late one whose turn comes before its own.
 type Side = early | late | dropped
-
-// Whether two records violate any of the rules, in either order.
-pub spec fn clash(indexes: [read Index], a: Int, b: Int) -> Bool {
-  opaque
-  any index in indexes { index.pairs(a, b) or index.pairs(b, a) }
-}
 
 // Whether one record's turn comes before another's.
 pub spec fn precedes(weights: [Int], a: Int, b: Int) -> Bool {
@@ -261,7 +254,7 @@ fn rivals_in(shard: Shard, tuning: Tuning, weights: [Int]) -> List<(Int, Int)> {
   claim are_rivals(result, weights, (a, b) => shard.pairs(a, b))
 
   turns = turns_by_slot(shard, weights)
-  earliest = earliest_turns(shard, tuning, turns)
+  earliest = clashes.least_keys(shard, tuning, turns)
   proof shard.numbering()
 
   var rivals = List<(Int, Int)>()
@@ -328,41 +321,6 @@ inline fn turns_by_slot(shard: Shard, weights: [Int]) -> List<Int> {
   }
 
   turns
-}
-
-// Returns, for each slot, the earliest of its own turn and those of the slots that it conflicts
-// with.
-internal inline fn earliest_turns(shard: Shard, tuning: Tuning, turns: [Int]) -> List<Int> {
-  proved require shard.is_valid() and turns.size == shard.size()
-  claim are_met_turns(result, shard, turns) and are_earliest(result, shard, turns, turns.size)
-
-  var earliest = copy turns, search = Search(tuning)
-  for number, group in shard.groups {
-    invariant search.is_done() and are_met_turns(earliest, shard, turns)
-    invariant are_earliest(earliest, shard, turns, end_of(shard.groups, number))
-
-    proof grouping.next_group(shard.groups, shard.size(), number)
-    _ = search.add_group(shard, group, :all, :all)
-    while search.next() is some(panel) {
-      decreases search.steps_left
-      invariant search.slot_count == turns.size and are_met_turns(earliest, shard, turns)
-      invariant every a in 0..turns.size {
-        every b in 0..turns.size {
-          a == b
-            or if search.times(a, b) > 0 {
-              shard.links(a, b)
-            } else {
-              not (shard.links(a, b) and a < group.end)
-                or (earliest[a] <= turns[b] and earliest[b] <= turns[a])
-            }
-        }
-      }
-
-      panel.take_least(turns, edit earliest)
-    }
-  }
-
-  earliest
 }
 
 // Adds the late records that aren't kept to those that were found, given that all the early ones
@@ -467,22 +425,10 @@ fn losers_one_by_one(indexes: [read Index], weights: [Int]) -> List<Int> {
       }
     }
 
-    if clashes(indexes, record, kept) { found.push(record) } else { kept.push(record) }
+    if clashes_with_any(indexes, record, kept) { found.push(record) } else { kept.push(record) }
   }
 
   found
-}
-
-inline fn clashes(indexes: [read Index], record: Int, others: [Int]) -> Bool {
-  proved require not is_in(others, record) and every index in indexes {
-    0 <= record < index.record_count() and are_within(others, 0, index.record_count())
-  }
-
-  claim result == any other in others { clash(indexes, record, other) }
-
-  others.any(
-    other => indexes.any(index => index.holds(record, other) or index.holds(other, record))
-  )
 }
 
 fn halves(weights: [Int]) -> List<Side> {

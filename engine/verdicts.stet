@@ -2,11 +2,12 @@
 
 part proofs/verdicts
 
+import ./clashes { are_over, clash }
 import ./counting
 import ./index as indexing { Index }
 import ./listing { Pair }
 import ./lists { are_ascending, are_distinct, are_within, is_in }
-import ./picking { are_losers_among, are_over, clash, precedes }
+import ./picking { are_losers_among, precedes }
 import ./witnesses { are_earliest, nobody }
 
 pub type Verdict = suspects(List<Reason>) | refused(Refusal)

@@ -1,8 +1,8 @@
 // Finds, for every record at once, the earliest of some chosen records that it conflicts with.
 import parallel
+import ./clashes { are_over, clash }
 import ./index as indexing { Index }
 import ./lists { are_within, pick, place }
-import ./picking { are_over, clash }
 import ./shards { Shard }
 import ./tuning { Tuning }
 
@@ -112,14 +112,16 @@ fn earliest_in(shard: Shard, tuning: Tuning, chosen: [Bool]) -> List<Int> {
   claim are_earliest_in(result, shard, chosen)
 
   proof shard.numbering()
-  turns = shard.records_by_slot().map(record => if chosen[record] { record } else { nobody })
-  if turns.all(turn => turn == nobody) { return turns }
 
-  by_slot = picking.earliest_turns(shard, tuning, turns)
+  // A chosen record's key is its position, so the least key names the earliest one.
+  keys = shard.records_by_slot().map(record => if chosen[record] { record } else { nobody })
+  if keys.all(key => key == nobody) { return keys }
+
+  by_slot = clashes.least_keys(shard, tuning, keys)
   prove every a in 0..chosen.size {
     every b in 0..chosen.size {
       if chosen[b] and (shard.pairs(a, b) or shard.pairs(b, a)) {
-        by_slot[shard.slot_for(a)] <= turns[shard.slot_for(b)]
+        by_slot[shard.slot_for(a)] <= keys[shard.slot_for(b)]
       }
     }
   }

@@ -12,7 +12,7 @@ spec fn are_alike<T>(rules: [Rule<T>], all: [read Index]) -> Bool {
     counting.total_degree(all, [], record) == conflict_count(rules, record)
   })
     and every a: Int, b: Int {
-      picking.clash(all, a, b) == in_conflict(rules, a, b)
+      clashes.clash(all, a, b) == in_conflict(rules, a, b)
         and weighing.total_between(all, a, b) == violations_between(rules, a, b)
     }
 }

@@ -1,14 +1,5 @@
 part of picking
 
-internal spec fn are_over(indexes: [read Index], size: Int) -> Bool {
-  every index in indexes { index.record_count() == size }
-}
-
-proof fn clashes_both_ways(indexes: [read Index], a: Int, b: Int) {
-  about clash(indexes, a, b)
-  claim if clash(indexes, a, b) { a != b and clash(indexes, b, a) }
-}
-
 spec fn count_on(sides: [Side], side: Side) -> Int {
   range_list(0, sides.size).count(record => sides.get(record) == side)
 }
@@ -236,10 +227,6 @@ proof fn shards_pair_up(
   claim are_paired(records, sides, side, other_side, (a, b) => index.pairs(a, b))
 }
 
-spec fn are_linked(shard: Shard, a: Int, b: Int) -> Bool {
-  a != b and (shard.links(a, b) or shard.links(b, a))
-}
-
 proof fn degree_is_positive(shard: Shard, firsts: Choice, seconds: Choice) {
   claim every a in 0..shard.size() {
     (slot_degree(shard, firsts, seconds, a) > 0) == any b in 0..shard.size() {
@@ -283,22 +270,4 @@ proof fn turn_names_record(record: Int, weights: [Int]) {
 proof fn turns_are_in_order(a: Int, b: Int, weights: [Int]) {
   require turns_fit(weights), 0 <= a < weights.size, 0 <= b < weights.size
   claim (exact_turn(a, weights) < exact_turn(b, weights)) == precedes(weights, a, b)
-}
-
-// Whether each slot has its own turn, or an earlier one of a slot that it conflicts with.
-spec fn are_met_turns(earliest: [Int], shard: Shard, turns: [Int]) -> Bool {
-  earliest.size == turns.size and every a in 0..turns.size {
-    earliest[a] == turns[a] or any b in 0..turns.size {
-      are_linked(shard, a, b) and earliest[a] == turns[b] and turns[b] < turns[a]
-    }
-  }
-}
-
-spec fn are_earliest(earliest: [Int], shard: Shard, turns: [Int], end: Int) -> Bool {
-  earliest.size == turns.size and every a in 0..turns.size {
-    every b in 0..turns.size {
-      not (a != b and a < end and shard.links(a, b))
-        or (earliest[a] <= turns[b] and earliest[b] <= turns[a])
-    }
-  }
 }
