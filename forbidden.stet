@@ -20,6 +20,7 @@ import ./engine/listing
 import ./engine/narrowing { Direction }
 import ./engine/picking
 import ./engine/tuning { Tuning }
+import ./engine/turns
 import ./engine/verdicts
 import ./engine/weighing
 

@@ -8,7 +8,7 @@ must terminate
 
 part proofs/proved
 
-import ./engine/picking { precedes }
+import ./engine/turns { precedes }
 import ./engine/weighing
 import ./forbidden {
   Comparison, Pair, Rule, Verdict, Violations, conflicts_with_any, in_conflict, is_doubted,

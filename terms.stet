@@ -142,7 +142,7 @@ pub spec fn is_picked_among<T>(rules: [Rule<T>], records: [Int], verdict: Verdic
   every a in 0..records.size {
     verdict.blames(records[a]) == any b in 0..records.size {
       in_conflict(rules, records[a], records[b])
-        and picking.precedes(weights, b, a)
+        and turns.precedes(weights, b, a)
         and not verdict.blames(records[b])
     }
   }

@@ -10,13 +10,13 @@ import parallel
 import ./clashes { are_linked, are_over, clash, clashes_with_any }
 import ./counting { is_wanted, slot_degree }
 import ./index as indexing { Index }
-import ./lists {
-  are_ascending, are_distinct, are_within, is_in, is_subset, item, pick, picked, place,
-}
+import ./lists { are_ascending, are_distinct, are_within, is_in, is_subset, pick, picked, place }
 import ./search as searching { Choice }
 import ./shards { Shard }
 import ./totals as totaling { total_of }
-import ./tuning { Tuning, lookahead }
+import ./tuning { Tuning }
+import ./turn_keys { keys_by_slot, keys_fit, record_of }
+import ./turns { all_in_turn, first_in_turn, in_turn, precedes }
 import ./weighing
 
 // With so few records, comparing each pair is quicker than a search.
@@ -24,11 +24,6 @@ const few = 32
 
 // An early record never conflicts with a late one whose turn comes before its own.
 type Side = early | late | dropped
-
-// Whether one record's turn comes before another's.
-pub spec fn precedes(weights: [Int], a: Int, b: Int) -> Bool {
-  item(weights, a) < item(weights, b) or (item(weights, a) == item(weights, b) and a < b)
-}
 
 // Whether a record conflicts with one that comes before it, and that isn't among the losers.
 pub spec fn is_beaten(indexes: [read Index], weights: [Int], found: [Int], record: Int) -> Bool {
@@ -103,28 +98,6 @@ internal fn worst_first(take records: List<Int>, counts: [Int]) -> List<Int> {
   in_turn(records, counts).reversed()
 }
 
-// Sorts records by their keys, and those that tie by their positions.
-fn in_turn(take records: List<Int>, keys: [Int]) -> List<Int> {
-  proved require are_distinct(records) and are_within(records, 0, keys.size)
-  claim are_in_turn(result, keys) and result.size == records.size
-  claim is_subset(result, records) and is_subset(records, result)
-
-  if not records.is_sorted() { records.sort_by_int(record => record) }
-  proof lists.same_numbers(records, old records)
-  spec ascending = records
-  prove are_ascending(ascending)
-
-  records.sort_by_int(record => keys[record])
-  records
-}
-
-fn all_in_turn(weights: [Int]) -> List<Int> {
-  claim are_in_turn(result, weights) and lists.is_shuffle(result, weights.size)
-
-  turns = in_turn(List.filled_by(weights.size, record => record), weights)
-  turns
-}
-
 // Returns the records that aren't kept. It settles the early ones, and then uses one search to drop
 // all the late ones that this rules out.
 fn losers(indexes: [read Index], weights: [Int]) -> List<Int> {
@@ -145,7 +118,7 @@ fn losers(indexes: [read Index], weights: [Int]) -> List<Int> {
 // Does the same, by first looking at every violation. A record whose turn comes before those of all
 // that it conflicts with is sure to be kept, and such records usually rule out nearly all the rest.
 fn losers_when_sparse(indexes: [read Index], weights: [Int]) -> List<Int> {
-  proved require are_over(indexes, weights.size) and turns_fit(weights)
+  proved require are_over(indexes, weights.size) and keys_fit(weights)
   claim are_losers(indexes, weights, result)
 
   // The record with the first turn has no rival.
@@ -174,10 +147,10 @@ fn losers_when_sparse(indexes: [read Index], weights: [Int]) -> List<Int> {
   with_late_losers(indexes, weights, sides, found)
 }
 
-// Whether there are few enough violations to look at each, and for `rivals_in` to number the turns.
+// Whether there are few enough violations to look at each, and for every weight to fit in a key.
 fn has_few_violations(counts: [Int], tuning: Tuning) -> Bool {
   proved require every count in counts { count >= 0 }
-  claim if result { turns_fit(counts) }
+  claim if result { keys_fit(counts) }
 
   batch_size = tuning.batch_size()
   totals = parallel.filled_by(
@@ -203,7 +176,7 @@ inline fn bound_on(counts: [Int]) -> Int {
 
 // Pairs each record that conflicts with an earlier one with at least one of those, its rival.
 inline fn all_rivals(indexes: [read Index], weights: [Int]) -> List<(Int, Int)> {
-  proved require are_over(indexes, weights.size) and turns_fit(weights)
+  proved require are_over(indexes, weights.size) and keys_fit(weights)
   claim every each in result {
     clash(indexes, each.0, each.1) and precedes(weights, each.1, each.0)
   }
@@ -219,7 +192,7 @@ inline fn all_rivals(indexes: [read Index], weights: [Int]) -> List<(Int, Int)> 
 }
 
 inline fn rivals_under(index: Index, weights: [Int]) -> List<(Int, Int)> {
-  proved require index.record_count() == weights.size and turns_fit(weights)
+  proved require index.record_count() == weights.size and keys_fit(weights)
   claim are_rivals(result, weights, (a, b) => index.pairs(a, b))
 
   parts = parallel.filled_by(
@@ -250,77 +223,30 @@ inline fn joined<T: Plain + Equal>(parts: [List<T>]) -> List<T> {
 fn rivals_in(shard: Shard, tuning: Tuning, weights: [Int]) -> List<(Int, Int)> {
   proved require shard.is_valid()
     and are_within(shard.records.items(), 0, weights.size)
-    and turns_fit(weights)
+    and keys_fit(weights)
   claim are_rivals(result, weights, (a, b) => shard.pairs(a, b))
 
-  turns = turns_by_slot(shard, weights)
-  earliest = clashes.least_keys(shard, tuning, turns)
+  keys = keys_by_slot(shard, weights)
+  least = clashes.least_keys(shard, tuning, keys)
   proof shard.numbering()
 
   var rivals = List<(Int, Int)>()
-  for slot, turn in turns {
+  for slot, key in keys {
     invariant every each in rivals {
       (shard.pairs(each.0, each.1) or shard.pairs(each.1, each.0))
         and precedes(weights, each.1, each.0)
     }
 
     invariant every done in 0..slot {
-      earliest[done] >= turns[done] or has_rival(rivals, shard.record_in(done))
+      least[done] >= keys[done] or has_rival(rivals, shard.record_in(done))
     }
 
-    if earliest[slot] < turn {
-      rivals.push((record_of(turn, weights), record_of(earliest[slot], weights)))
+    if least[slot] < key {
+      rivals.push((record_of(key, weights), record_of(least[slot], weights)))
     }
   }
 
   rivals
-}
-
-// A turn has the weight in its high bits, and the record in its low bits.
-inline fn turn_of(record: Int, weights: [Int]) -> Int {
-  (weights[record] << weights.size.bit_width()) + record
-}
-
-inline fn record_of(turn: Int, weights: [Int]) -> Int {
-  turn & ((1 << weights.size.bit_width()) - 1)
-}
-
-inline fn turns_by_slot(shard: Shard, weights: [Int]) -> List<Int> {
-  proved require shard.is_numbered()
-    and are_within(shard.records.items(), 0, weights.size)
-    and turns_fit(weights)
-  claim result.size == shard.size()
-    and every slot, turn in result { record_of(turn, weights) == shard.record_in(slot) }
-  claim every a in 0..result.size {
-    every b in 0..result.size {
-      (result[a] < result[b]) == precedes(weights, shard.record_in(a), shard.record_in(b))
-    }
-  }
-
-  records = shard.records.unpack(0, shard.size())
-  var turns = List.filled(records.size, 0)
-  shard.slots.for_each((member, slot) => {
-    invariant turns.size == shard.size() and every each in 0..turns.size {
-      shard.member_in(each) >= member or turns[each] == exact_turn(shard.record_in(each), weights)
-    }
-
-    if records.get(member + lookahead) is some(later) { weights.prefetch(later) }
-    turns[slot] = turn_of(records[member], weights)
-  })
-
-  prove every slot, turn in turns { record_of(turn, weights) == shard.record_in(slot) } by {
-    turn_names_record(shard.record_in(slot), weights)
-  }
-
-  prove every a in 0..turns.size {
-    every b in 0..turns.size {
-      (turns[a] < turns[b]) == precedes(weights, shard.record_in(a), shard.record_in(b))
-    }
-  } by {
-    turns_are_in_order(shard.record_in(a), shard.record_in(b), weights)
-  }
-
-  turns
 }
 
 // Adds the late records that aren't kept to those that were found, given that all the early ones
@@ -408,11 +334,11 @@ fn losers_one_by_one(indexes: [read Index], weights: [Int]) -> List<Int> {
   proved require are_over(indexes, weights.size)
   claim are_losers(indexes, weights, result)
 
-  turns = all_in_turn(weights)
+  queue = all_in_turn(weights)
   var kept = List<Int>(), found = List<Int>()
-  for done, record in turns {
+  for done, record in queue {
     invariant every each: Int {
-      Int(is_in(kept, each)) + Int(is_in(found, each)) == Int(0 <= place(turns, each) < done)
+      Int(is_in(kept, each)) + Int(is_in(found, each)) == Int(0 <= place(queue, each) < done)
     }
 
     invariant every a in kept {
@@ -441,18 +367,18 @@ fn halves(weights: [Int]) -> List<Side> {
     }
   }
 
-  turns = all_in_turn(weights)
+  queue = all_in_turn(weights)
   var sides = List.filled(weights.size, Side.late)
-  for done in 0..turns.size / 2 {
+  for done in 0..queue.size / 2 {
     invariant every record in 0..sides.size {
-      sides[record] == if place(turns, record) < done { :early } else { :late }
+      sides[record] == if place(queue, record) < done { :early } else { :late }
     }
 
-    sides[turns[done]] = :early
+    sides[queue[done]] = :early
   }
 
-  proof not_all_on_side(sides, :late, turns[0])
-  proof not_all_on_side(sides, :early, turns[turns.size - 1])
+  proof not_all_on_side(sides, :late, queue[0])
+  proof not_all_on_side(sides, :early, queue[queue.size - 1])
   sides
 }
 

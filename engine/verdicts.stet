@@ -7,7 +7,8 @@ import ./counting
 import ./index as indexing { Index }
 import ./listing { Pair }
 import ./lists { are_ascending, are_distinct, are_within, is_in }
-import ./picking { are_losers_among, precedes }
+import ./picking { are_losers_among }
+import ./turns { precedes }
 import ./witnesses { are_earliest, nobody }
 
 pub type Verdict = suspects(List<Reason>) | refused(Refusal)

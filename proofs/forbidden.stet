@@ -75,7 +75,7 @@ proof fn losers_are_suspects<T>(rules: [Rule<T>], all: [read Index], found: [Int
   table_has_conflicts(rules)
   prove weighing.table_of(all, size) == violation_table(rules)
   prove every a in 0..size {
-    every b in 0..size { is_preferred(rules, a, b) == picking.precedes(weights, a, b) }
+    every b in 0..size { is_preferred(rules, a, b) == turns.precedes(weights, a, b) }
   }
 }
 

@@ -18,22 +18,6 @@ proof fn fewer_on_side(records: [Int], sides: [Side], side: Side) {
   lists.members_count(records, sides.size)
 }
 
-// Of the records below `size`, the one whose turn comes first.
-spec fn first_in_turn(weights: [Int], size: Int) -> Int {
-  claim size <= 0 or 0 <= result < size
-  claim every record in 0..size { not precedes(weights, record, result) }
-
-  if size <= 1 { return 0 }
-  first = first_in_turn(weights, size - 1)
-  if precedes(weights, size - 1, first) { size - 1 } else { first }
-}
-
-spec fn are_in_turn(records: [Int], weights: [Int]) -> Bool {
-  every later in 0..records.size {
-    every earlier in 0..later { precedes(weights, records[earlier], records[later]) }
-  }
-}
-
 // Whether all the early records can be kept, and each that's been dropped and found loses to one.
 spec fn is_under_way(indexes: [read Index], weights: [Int], sides: [Side], found: [Int]) -> Bool {
   sides.size == weights.size
@@ -132,12 +116,12 @@ proof fn losers_carry_over(
   smaller: [read Index],
   found: [Int],
 ) {
-  spec own_counts = picked(weights, contested)
+  spec own_weights = picked(weights, contested)
 
   require sides.size == weights.size,
     are_ascending(contested),
     are_contested(contested, indexes, sides, side, side)
-  require are_losers(smaller, own_counts, found),
+  require are_losers(smaller, own_weights, found),
     every a in 0..contested.size {
       every b in 0..contested.size {
         clash(smaller, a, b) == clash(indexes, contested[a], contested[b])
@@ -151,7 +135,7 @@ proof fn losers_carry_over(
   prove every a in 0..sides.size { is_in(records, a) == is_in(found, place(contested, a)) }
   prove every a in 0..contested.size {
     every b in 0..contested.size {
-      precedes(own_counts, a, b) == precedes(weights, contested[a], contested[b])
+      precedes(own_weights, a, b) == precedes(weights, contested[a], contested[b])
     }
   }
 
@@ -246,28 +230,4 @@ spec fn are_rivals(rivals: [(Int, Int)], weights: [Int], pairs: fn(Int, Int) -> 
     and every a: Int, b: Int {
       not ((pairs(a, b) or pairs(b, a)) and precedes(weights, b, a)) or has_rival(rivals, a)
     }
-}
-
-spec fn turns_fit(weights: [Int]) -> Bool {
-  weights.size <= 1 << 48 and are_within(weights, 0, 1 << (62 - weights.size.bit_width()))
-}
-
-spec fn exact_turn(record: Int, weights: [Int]) -> Int {
-  opaque
-  (item(weights, record) << weights.size.bit_width()) + record
-}
-
-proof fn turn_names_record(record: Int, weights: [Int]) {
-  require turns_fit(weights), 0 <= record < weights.size
-  claim 0 <= exact_turn(record, weights) < 1 << 62
-    and record_of(exact_turn(record, weights), weights) == record
-
-  spec bits = weights.size.bit_width()
-  prove record < 1 << bits and exact_turn(record, weights) == (weights[record] << bits) + record
-  prove (exact_turn(record, weights) & ((1 << bits) - 1)) == record by { cases bits }
-}
-
-proof fn turns_are_in_order(a: Int, b: Int, weights: [Int]) {
-  require turns_fit(weights), 0 <= a < weights.size, 0 <= b < weights.size
-  claim (exact_turn(a, weights) < exact_turn(b, weights)) == precedes(weights, a, b)
 }
