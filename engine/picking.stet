@@ -7,12 +7,14 @@
 part proofs/picking
 
 import parallel
-import ./clashes { are_linked, are_over, clash, clashes_with_any }
-import ./counting { is_wanted, slot_degree }
+import ./clashes { are_over, clash, clashes_with_any }
+import ./counting
 import ./index as indexing { Index }
 import ./lists { are_ascending, are_distinct, are_within, is_in, is_subset, pick, picked, place }
-import ./search as searching { Choice }
 import ./shards { Shard }
+import ./sides as siding {
+  Side, are_contested, contested_records, count_on, drop, fewer_on_side, not_all_on_side,
+}
 import ./totals as totaling { total_of }
 import ./tuning { Tuning }
 import ./turn_keys { keys_by_slot, keys_fit, record_of }
@@ -21,9 +23,6 @@ import ./weighing
 
 // With so few records, comparing each pair is quicker than a search.
 const few = 32
-
-// An early record never conflicts with a late one whose turn comes before its own.
-type Side = early | late | dropped
 
 // Whether a record conflicts with one that comes before it, and that isn't among the losers.
 pub spec fn is_beaten(indexes: [read Index], weights: [Int], found: [Int], record: Int) -> Bool {
@@ -203,18 +202,6 @@ inline fn rivals_under(index: Index, weights: [Int]) -> List<(Int, Int)> {
     are_rivals(parts[number], weights, (a, b) => shard.pairs(a, b))
   }
 
-  joined(parts)
-}
-
-inline fn joined<T: Plain + Equal>(parts: [List<T>]) -> List<T> {
-  claim every each in result {
-    any part in parts { part.has(each) }
-  }
-
-  claim every part in parts {
-    every each in part { result.has(each) }
-  }
-
   parts.flatten()
 }
 
@@ -262,7 +249,7 @@ fn with_late_losers(
   proved require sides.size == 0 or count_on(sides, :late) < sides.size
   claim are_losers(indexes, weights, result)
 
-  ruled_out = in_conflict(indexes, sides, :late, :early)
+  ruled_out = contested_records(indexes, sides, :late, :early)
   drop(ruled_out, edit sides)
   proof lists.joined_places(found, ruled_out)
   found.extend(ruled_out)
@@ -273,22 +260,6 @@ fn with_late_losers(
   found + late
 }
 
-inline fn drop(records: [Int], edit sides: [Side]) {
-  proved require are_within(records, 0, sides.size)
-  claim count_on(sides, :late) <= count_on(old sides, :late)
-  claim every record in 0..sides.size {
-    sides[record] == if is_in(records, record) { :dropped } else { (old sides)[record] }
-  }
-
-  for done, record in records {
-    invariant every each in 0..sides.size {
-      sides[each] == if 0 <= place(records, each) < done { :dropped } else { (old sides)[each] }
-    }
-
-    sides[record] = :dropped
-  }
-}
-
 // Returns the losers among just one side's records. Those with no conflict there are all kept.
 fn losers_within(indexes: [read Index], weights: [Int], sides: [Side], side: Side) -> List<Int> {
   decreases (weights.size, 0)
@@ -296,7 +267,7 @@ fn losers_within(indexes: [read Index], weights: [Int], sides: [Side], side: Sid
   proved require sides.size == 0 or count_on(sides, side) < sides.size
   claim are_losers_on(indexes, weights, sides, side, result)
 
-  contested = in_conflict(indexes, sides, side, side)
+  contested = contested_records(indexes, sides, side, side)
   if contested.is_empty() { return [] }
 
   smaller = indexes.map(index => index.only(contested))
@@ -380,113 +351,4 @@ fn halves(weights: [Int]) -> List<Side> {
   proof not_all_on_side(sides, :late, queue[0])
   proof not_all_on_side(sides, :early, queue[queue.size - 1])
   sides
-}
-
-// Returns the records on one side that conflict with any on another, in ascending order.
-fn in_conflict(indexes: [read Index], sides: [Side], side: Side, other_side: Side) -> List<Int> {
-  proved require are_over(indexes, sides.size)
-  claim are_ascending(result) and are_contested(result, indexes, sides, side, other_side)
-
-  var records = List<Int>()
-  for done, index in indexes {
-    invariant are_contested(records, indexes[..done], sides, side, other_side)
-
-    more = in_conflict_under(index, sides, side, other_side)
-    prove every a: Int, b: Int {
-      clash(indexes[..done + 1], a, b)
-        == (clash(indexes[..done], a, b) or index.pairs(a, b) or index.pairs(b, a))
-    }
-
-    records.append(more)
-  }
-
-  sort_and_dedup(edit records)
-  records
-}
-
-inline fn sort_and_dedup(edit records: List<Int>) {
-  claim are_ascending(records)
-    and is_subset(records, old records)
-    and is_subset(old records, records)
-
-  records.sort_by_int(record => record)
-  records.dedup()
-}
-
-inline fn in_conflict_under(
-  index: Index,
-  sides: [Side],
-  side: Side,
-  other_side: Side,
-) -> List<Int> {
-  proved require index.record_count() == sides.size
-  claim are_paired(result, sides, side, other_side, (a, b) => index.pairs(a, b))
-
-  parts = parallel.filled_by(
-    index.shards.size,
-    number => in_conflict_in(index.shards[number], index.tuning, sides, side, other_side),
-  )
-
-  records = joined(parts)
-  prove every record: Int {
-    is_in(records, record) == any part in parts { is_in(part, record) }
-  }
-
-  proof shards_pair_up(index, parts, records, sides, side, other_side)
-  records
-}
-
-fn in_conflict_in(
-  shard: Shard,
-  tuning: Tuning,
-  sides: [Side],
-  side: Side,
-  other_side: Side,
-) -> List<Int> {
-  proved require shard.is_valid() and are_within(shard.records.items(), 0, sides.size)
-  claim are_paired(result, sides, side, other_side, (a, b) => shard.pairs(a, b))
-
-  records = shard.records_by_slot()
-  own = records.map(record => sides[record] == side)
-  others = if side == other_side {
-    copy own
-  } else {
-    records.map(record => sides[record] == other_side)
-  }
-
-  counts = counts_between(shard, tuning, own, others)
-  proof shard.numbering()
-
-  var found = List<Int>()
-  for slot, count in counts {
-    invariant found.size <= slot and every record: Int {
-      is_in(found, record)
-        == (0 <= shard.slot_for(record) < slot
-          and counts[shard.slot_for(record)] > 0
-          and own[shard.slot_for(record)])
-    }
-
-    if count > 0 and own[slot] { found.push(records[slot]) }
-  }
-
-  found
-}
-
-// Counts each slot's violations, of those between one of its `own` slots and one of the `others`.
-inline fn counts_between(shard: Shard, tuning: Tuning, own: [Bool], others: [Bool]) -> List<Int> {
-  proved require shard.is_valid() and own.size == shard.size() and others.size == shard.size()
-  proved require own == others or every slot in 0..own.size { not (own[slot] and others[slot]) }
-  claim result.size == own.size and every a in 0..own.size {
-    not own[a] or (result[a] > 0) == any b in 0..own.size { others[b] and are_linked(shard, a, b) }
-  }
-
-  var counts = List.filled(own.size, 0)
-  counting.tally(shard, tuning, :flagged(own), :flagged(others), edit counts)
-  if own != others {
-    counting.tally(shard, tuning, :flagged(others), :flagged(own), edit counts)
-  }
-
-  proof degree_is_positive(shard, :flagged(own), :flagged(others))
-  proof degree_is_positive(shard, :flagged(others), :flagged(own))
-  counts
 }
