@@ -15,6 +15,7 @@ part terms, proofs/forbidden
 import ./engine/clashes
 import ./engine/comparisons { compares }
 import ./engine/counting
+import ./engine/halving
 import ./engine/index as indexes { Index }
 import ./engine/listing
 import ./engine/narrowing { Direction }

@@ -103,6 +103,15 @@ internal fn Index.only(self, records: [Int]) -> Index {
   Index { shard_of, shards, tuning: @tuning }
 }
 
+internal inline fn borrow_all(indexes: [Index]) -> List<read Index> {
+  claim result.size == indexes.size
+    and every at in 0..indexes.size { identical(result[at], indexes[at]) }
+
+  var borrowed = List<read Index>()
+  for index in indexes { borrowed.push(index) }
+  borrowed
+}
+
 // Returns the places in a list of each shard's records.
 inline fn Index.places_by_shard(self, records: [Int]) -> List<List<Int>> {
   proved require are_within(records, 0, @record_count())

@@ -53,7 +53,7 @@ proof fn losers_are_suspects<T>(rules: [Rule<T>], all: [read Index], found: [Int
   spec size = rules[0].records.size
   spec weights = weighing.weights(weighing.table_of(all, size))
 
-  require picking.are_losers(all, weights, found)
+  require halving.are_losers(all, weights, found)
 
   claim weighing.table_of(all, size) == violation_table(rules)
   claim every a: Int, b: Int {
@@ -85,7 +85,7 @@ proof fn suspects_are_few<T>(rules: [Rule<T>], all: [read Index], found: [Int]) 
   spec (size, table) = (rules[0].records.size, violation_table(rules))
 
   require weighing.table_of(all, size) == table
-  require picking.are_losers(all, weighing.weights(table), found)
+  require halving.are_losers(all, weighing.weights(table), found)
 
   claim every wrong: [Int], bits: Int {
     if would_do(rules, wrong) and counts_fit_in(rules, bits) {
