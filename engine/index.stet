@@ -443,34 +443,26 @@ fn Index.group(edit self, take labels: List<u32>, label_count: Size) {
   note_drops(edit @shard_of, @shards, size, @tuning)
 }
 
-// Each of the next five gives every shard its values, and frees them as soon as that's done.
+// Each kind of condition has a function here that hands the shards their values. These aren't
+// `inline`, so they're built and proved once for each type of value, and not for each field.
 
 fn Index.split(edit self, take labels: List<List<u32>>) {
   proved require @is_dealt(labels, @record_count())
   claim @narrows_by(old self, labels, labels, (a, b) => a == b)
 
-  spec (before, all) = (self, labels)
-  count = @member_count()
-  edit shards = @shards[..]
-  parallel.each_index(shards.size, at => narrowing.split(edit shards[at], labels[at].take()))
-
-  note_drops(edit @shard_of, @shards, count, @tuning)
-  proof shard_by_shard(self, before, all, all, (a, b) => a == b)
+  @narrow_shards(labels, none, (edit shard, own, _) => narrowing.split(edit shard, own))
+  proof shard_by_shard(self, old self, old labels, old labels, (a, b) => a == b)
 }
 
 fn Index.add_unequal(edit self, take labels: List<List<u32>>) {
   proved require @is_dealt(labels, @record_count())
   claim @narrows_by(old self, labels, labels, (a, b) => a != b)
 
-  spec (before, all) = (self, labels)
-  count = @member_count()
-  edit shards = @shards[..]
-  parallel.each_index(shards.size, at => {
-    narrowing.add_ranked(edit shards[at], :not_equal, labels[at].take(), none)
+  @narrow_shards(labels, none, (edit shard, own, _) => {
+    narrowing.add_ranked(edit shard, :not_equal, own, none)
   })
 
-  note_drops(edit @shard_of, @shards, count, @tuning)
-  proof shard_by_shard(self, before, all, all, (a, b) => a != b)
+  proof shard_by_shard(self, old self, old labels, old labels, (a, b) => a != b)
 }
 
 fn Index.add_ranked(
@@ -482,17 +474,11 @@ fn Index.add_ranked(
   proved require @is_dealt(firsts, @record_count()) and @is_dealt(seconds, @record_count())
   claim @narrows_by(old self, firsts, seconds, (a, b) => wanted.is_met(a, b))
 
-  spec (before, lefts, rights) = (self, firsts, seconds)
-  count = @member_count()
-  edit shards = @shards[..]
-  parallel.each_index(shards.size, at => {
-    invariant are_narrowed(shards, before.shards, at, lefts, rights, (a, b) => wanted.is_met(a, b))
-
-    (own_firsts, own_seconds) = (firsts[at].take(), seconds[at].take())
-    narrowing.add_ranked(edit shards[at], wanted, own_firsts, own_seconds)
+  @narrow_shards(firsts, seconds, (edit shard, own_firsts, own_seconds) => {
+    narrowing.add_ranked(edit shard, wanted, own_firsts, own_seconds)
   })
 
-  note_drops(edit @shard_of, @shards, count, @tuning)
+  proof shard_by_shard(self, old self, old firsts, old seconds, (a, b) => wanted.is_met(a, b))
 }
 
 fn Index.add_labeled(edit self, take labels: List<List<u16>>, ranks: [u16]) {
@@ -500,15 +486,11 @@ fn Index.add_labeled(edit self, take labels: List<List<u16>>, ranks: [u16]) {
   proved require @is_dealt(labels, @record_count()) and are_below(labels, ranks.size)
   claim @narrows_by(old self, labels, labels, (a, b) => ranks_below(ranks, a, b))
 
-  spec (before, all) = (self, labels)
-  count = @member_count()
-  edit shards = @shards[..]
-  parallel.each_index(shards.size, at => {
-    narrowing.add_labeled(edit shards[at], labels[at].take(), ranks)
+  @narrow_shards(labels, none, (edit shard, own, _) => {
+    narrowing.add_labeled(edit shard, own, ranks)
   })
 
-  note_drops(edit @shard_of, @shards, count, @tuning)
-  proof shard_by_shard(self, before, all, all, (a, b) => ranks_below(ranks, a, b))
+  proof shard_by_shard(self, old self, old labels, old labels, (a, b) => ranks_below(ranks, a, b))
 }
 
 fn Index.add_values<K: Ordered + Copy>(
@@ -519,15 +501,17 @@ fn Index.add_values<K: Ordered + Copy>(
   proved require @is_dealt(values, @record_count())
   claim @narrows_by(old self, values, values, (a, b) => direction.leads(a, false, b))
 
-  spec (before, all) = (self, values)
-  count = @member_count()
-  edit shards = @shards[..]
-  parallel.each_index(shards.size, at => {
-    narrowing.add_one_field(edit shards[at], direction, values[at].take())
+  @narrow_shards(values, none, (edit shard, own, _) => {
+    narrowing.add_one_field(edit shard, direction, own)
   })
 
-  note_drops(edit @shard_of, @shards, count, @tuning)
-  proof shard_by_shard(self, before, all, all, (a, b) => direction.leads(a, false, b))
+  proof shard_by_shard(
+    self,
+    old self,
+    old values,
+    old values,
+    (a, b) => direction.leads(a, false, b),
+  )
 }
 
 fn Index.add_value_pairs<K: Ordered + Copy>(
@@ -540,21 +524,53 @@ fn Index.add_value_pairs<K: Ordered + Copy>(
   proved require @is_dealt(firsts, @record_count()) and @is_dealt(seconds, @record_count())
   claim @narrows_by(old self, firsts, seconds, (a, b) => direction.leads(a, allows_tie, b))
 
-  spec (before, lefts, rights) = (self, firsts, seconds)
+  @narrow_shards(firsts, seconds, (edit shard, own_firsts, own_seconds) => {
+    narrowing.add_two_fields(edit shard, own_firsts, direction, allows_tie, own_seconds)
+  })
+
+  proof shard_by_shard(
+    self,
+    old self,
+    old firsts,
+    old seconds,
+    (a, b) => direction.leads(a, allows_tie, b),
+  )
+}
+
+// Narrows every shard by its own values, on all cores, and notes which records that drops. Each
+// shard's values are freed as soon as it's done. A condition on one field has no second values, so
+// `narrow` gets an empty list for those.
+inline fn Index.narrow_shards<V>(
+  edit self,
+  take firsts: List<List<V>>,
+  take any_seconds: List<List<V>>?,
+  narrow: pure fn(edit Shard, [V], [V]),
+) {
+  proved require @is_dealt(firsts, @record_count())
+  proved require if any_seconds is some(all) { @is_dealt(all, @record_count()) }
+
+  // So each shard has a value for each of its members.
+  prove every shard in @shards { members_below(shard, @record_count()) == shard.size() }
+
+  var seconds = (take any_seconds) else @shards.map(_ => List<V>())
+  spec (before, lefts, rights) = (@shards, firsts, seconds)
   count = @member_count()
   edit shards = @shards[..]
   parallel.each_index(shards.size, at => {
-    narrowing.add_two_fields(
-      edit shards[at],
-      firsts[at].take(),
-      direction,
-      allows_tie,
-      seconds[at].take(),
-    )
+    // The shards that are done have only lost records, and the rest are untouched.
+    invariant every done in 0..at { shards[done].is_part(before[done]) }
+    invariant firsts.size == shards.size and seconds.size == shards.size
+    invariant every later in at..shards.size {
+      identical(shards[later], before[later])
+        and identical(firsts[later], lefts[later])
+        and identical(seconds[later], rights[later])
+    }
+
+    narrow(edit shards[at], firsts[at].take(), seconds[at].take())
   })
 
+  proof parts_stay_named(@shard_of, before, @shards)
   note_drops(edit @shard_of, @shards, count, @tuning)
-  proof shard_by_shard(self, before, lefts, rights, (a, b) => direction.leads(a, allows_tie, b))
 }
 
 fn Index.member_count(self) -> Int {

@@ -148,6 +148,12 @@ spec fn are_named(shard_of: [u8], shards: [Shard]) -> Bool {
   }
 }
 
+proof fn parts_stay_named(shard_of: [u8], wholes: [Shard], parts: [Shard]) {
+  require are_named(shard_of, wholes), parts.size == wholes.size
+  require every at in 0..parts.size { parts[at].is_part(wholes[at]) }
+  claim are_named(shard_of, parts)
+}
+
 // If the shards have as many members as `shard_of` names, none has been dropped.
 proof fn members_are_counted(shard_of: [u8], shards: [Shard]) {
   require are_named(shard_of, shards)
