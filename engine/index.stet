@@ -1,8 +1,9 @@
 // What a rule knows about its records. The grouping and sorting are done once, as each condition is
 // added, and every search then shares them.
 //
-// A caller's `field` may have effects, so it's called on the caller's thread, once for each record
-// in order. The rest of the work is done shard by shard, on all cores.
+// A condition is added in two stages. An `add_` method reads a caller's fields, and deals the
+// values out by shard. A field may have effects, so it's called on the caller's thread, once for
+// each record in order. A `narrow_by_` method then has narrowing.stet do the rest, on all cores.
 
 part proofs/index
 
@@ -158,7 +159,7 @@ pub inline fn Index.add_same<T, K: Key + Copy>(edit self, records: [T], field: f
   claim @narrows(old self, (a, b) => field(records[a]) == field(records[b]))
 
   if not @is_whole() {
-    @split(@deal_labels(records, field))
+    @narrow_by_same_label(@deal_labels(records, field))
     return
   }
 
@@ -179,7 +180,7 @@ pub inline fn Index.add_different<T, K: Key + Copy>(edit self, records: [T], fie
   require records.size == @record_count()
   claim @narrows(old self, (a, b) => field(records[a]) != field(records[b]))
 
-  @add_unequal(@deal_labels(records, field))
+  @narrow_by_different_label(@deal_labels(records, field))
 }
 
 // Adds the condition that two fields are equal, or that they aren't.
@@ -210,7 +211,7 @@ pub inline fn Index.add_equality<T, K: Key + Copy>(
     @deal(edit seconds, at, label_of(edit seen, b))
   }
 
-  @add_ranked(firsts, if is_equal { :equal } else { :not_equal }, seconds)
+  @narrow_by_labels(firsts, if is_equal { :equal } else { :not_equal }, seconds)
 }
 
 // Adds a strict inequality on one field.
@@ -241,7 +242,7 @@ pub inline fn Index.add_one_field<T, K: Ordered + Key + Copy>(
   }
 
   if done == records.size {
-    @add_labeled(labels, narrowing.ranks_of(seen, direction))
+    @narrow_by_ranked_labels(labels, narrowing.ranks_of(seen, direction))
     return
   }
 
@@ -256,7 +257,7 @@ pub inline fn Index.add_one_field<T, K: Ordered + Key + Copy>(
     if @is_kept(at) { @deal(edit values, at, value) }
   }
 
-  @add_values(values, direction)
+  @narrow_by_values(values, direction)
 }
 
 // Adds an inequality between two fields.
@@ -291,7 +292,7 @@ pub inline fn Index.add_two_fields<T, K: Ordered + Copy>(
     @deal(edit seconds, at, b)
   }
 
-  @add_value_pairs(firsts, direction, allows_tie, seconds)
+  @narrow_by_value_pairs(firsts, direction, allows_tie, seconds)
 }
 
 // Returns a label for each member of each shard. Only equal values get the same label.
@@ -446,26 +447,26 @@ fn Index.group(edit self, take labels: List<u32>, label_count: Size) {
 // Each kind of condition has a function here that hands the shards their values. These aren't
 // `inline`, so they're built and proved once for each type of value, and not for each field.
 
-fn Index.split(edit self, take labels: List<List<u32>>) {
+fn Index.narrow_by_same_label(edit self, take labels: List<List<u32>>) {
   proved require @is_dealt(labels, @record_count())
   claim @narrows_by(old self, labels, labels, (a, b) => a == b)
 
-  @narrow_shards(labels, none, (edit shard, own, _) => narrowing.split(edit shard, own))
+  @narrow_shards(labels, none, (edit shard, own, _) => narrowing.by_same_label(edit shard, own))
   proof shard_by_shard(self, old self, old labels, old labels, (a, b) => a == b)
 }
 
-fn Index.add_unequal(edit self, take labels: List<List<u32>>) {
+fn Index.narrow_by_different_label(edit self, take labels: List<List<u32>>) {
   proved require @is_dealt(labels, @record_count())
   claim @narrows_by(old self, labels, labels, (a, b) => a != b)
 
   @narrow_shards(labels, none, (edit shard, own, _) => {
-    narrowing.add_ranked(edit shard, :not_equal, own, none)
+    narrowing.by_labels(edit shard, :not_equal, own, none)
   })
 
   proof shard_by_shard(self, old self, old labels, old labels, (a, b) => a != b)
 }
 
-fn Index.add_ranked(
+fn Index.narrow_by_labels(
   edit self,
   take firsts: List<List<u32>>,
   wanted: Wanted,
@@ -475,25 +476,25 @@ fn Index.add_ranked(
   claim @narrows_by(old self, firsts, seconds, (a, b) => wanted.is_met(a, b))
 
   @narrow_shards(firsts, seconds, (edit shard, own_firsts, own_seconds) => {
-    narrowing.add_ranked(edit shard, wanted, own_firsts, own_seconds)
+    narrowing.by_labels(edit shard, wanted, own_firsts, own_seconds)
   })
 
   proof shard_by_shard(self, old self, old firsts, old seconds, (a, b) => wanted.is_met(a, b))
 }
 
-fn Index.add_labeled(edit self, take labels: List<List<u16>>, ranks: [u16]) {
+fn Index.narrow_by_ranked_labels(edit self, take labels: List<List<u16>>, ranks: [u16]) {
   proved require ranks.size <= 1 << 16 and every rank in ranks { rank < ranks.size }
   proved require @is_dealt(labels, @record_count()) and are_below(labels, ranks.size)
   claim @narrows_by(old self, labels, labels, (a, b) => ranks_below(ranks, a, b))
 
   @narrow_shards(labels, none, (edit shard, own, _) => {
-    narrowing.add_labeled(edit shard, own, ranks)
+    narrowing.by_ranked_labels(edit shard, own, ranks)
   })
 
   proof shard_by_shard(self, old self, old labels, old labels, (a, b) => ranks_below(ranks, a, b))
 }
 
-fn Index.add_values<K: Ordered + Copy>(
+fn Index.narrow_by_values<K: Ordered + Copy>(
   edit self,
   take values: List<List<K>>,
   direction: Direction,
@@ -502,7 +503,7 @@ fn Index.add_values<K: Ordered + Copy>(
   claim @narrows_by(old self, values, values, (a, b) => direction.leads(a, false, b))
 
   @narrow_shards(values, none, (edit shard, own, _) => {
-    narrowing.add_one_field(edit shard, direction, own)
+    narrowing.by_values(edit shard, direction, own)
   })
 
   proof shard_by_shard(
@@ -514,7 +515,7 @@ fn Index.add_values<K: Ordered + Copy>(
   )
 }
 
-fn Index.add_value_pairs<K: Ordered + Copy>(
+fn Index.narrow_by_value_pairs<K: Ordered + Copy>(
   edit self,
   take firsts: List<List<K>>,
   direction: Direction,
@@ -525,7 +526,7 @@ fn Index.add_value_pairs<K: Ordered + Copy>(
   claim @narrows_by(old self, firsts, seconds, (a, b) => direction.leads(a, allows_tie, b))
 
   @narrow_shards(firsts, seconds, (edit shard, own_firsts, own_seconds) => {
-    narrowing.add_two_fields(edit shard, own_firsts, direction, allows_tie, own_seconds)
+    narrowing.by_value_pairs(edit shard, own_firsts, direction, allows_tie, own_seconds)
   })
 
   proof shard_by_shard(

@@ -28,7 +28,7 @@ pub spec fn Direction.leads<K: Ordered + Exact>(
 }
 
 // Splits each group into those of its records that have the same value.
-internal fn split(edit shard: Shard, values: [u32]) {
+internal fn by_same_label(edit shard: Shard, values: [u32]) {
   proved require shard.is_valid() and values.size == shard.size()
   claim shard.narrows(old shard, (a, b) => values[a] == values[b])
 
@@ -115,8 +115,8 @@ inline fn add_runs(group: Group, labels: [u32], order: [Int], edit groups: List<
   }
 }
 
-// Adds a condition whose values are ranks already.
-internal fn add_ranked(edit shard: Shard, wanted: Wanted, firsts: [u32], own_seconds: [u32]?) {
+// Adds a condition on labels, which serve as their own ranks.
+internal fn by_labels(edit shard: Shard, wanted: Wanted, firsts: [u32], own_seconds: [u32]?) {
   spec seconds = own_seconds else firsts
   proved require shard.is_valid() and firsts.size == shard.size() and seconds.size == shard.size()
   claim shard.narrows(old shard, (a, b) => wanted.is_met(firsts[a], seconds[b]))
@@ -151,7 +151,7 @@ inline fn ranks_by_slot(values: [u32], members: [Int]) -> Packed {
 }
 
 // Adds a strict inequality on one field.
-internal fn add_one_field<K: Ordered + Copy>(edit shard: Shard, direction: Direction, values: [K]) {
+internal fn by_values<K: Ordered + Copy>(edit shard: Shard, direction: Direction, values: [K]) {
   proved require shard.is_valid() and values.size == shard.size()
   claim shard.narrows(old shard, (a, b) => direction.leads(values[a], false, values[b]))
 
@@ -209,8 +209,8 @@ internal fn ranks_of<K: Ordered + Key>(values: Map<K, ()>, direction: Direction)
   ranks
 }
 
-// Does what `add_one_field` does, given a label for each member and a rank for each label.
-internal fn add_labeled(edit shard: Shard, labels: [u16], label_ranks: [u16]) {
+// Does what `by_values` does, given a label for each member and a rank for each label.
+internal fn by_ranked_labels(edit shard: Shard, labels: [u16], label_ranks: [u16]) {
   proved require label_ranks.size <= 1 << 16
     and every rank in label_ranks { rank < label_ranks.size }
   proved require shard.is_valid() and labels.size == shard.size()
@@ -280,7 +280,7 @@ inline fn slots_by_rank(ranks: [u16], rank_count: Size, groups: [Group]) -> List
 }
 
 // Adds an inequality between two fields.
-internal fn add_two_fields<K: Ordered + Copy>(
+internal fn by_value_pairs<K: Ordered + Copy>(
   edit shard: Shard,
   firsts: [K],
   direction: Direction,
