@@ -87,7 +87,7 @@ fn refusal_of(indexes: [read Index], trusted: [Int], earliest_trusted: [Int]) ->
   Refusal { earlier, later, rule, violation }
 }
 
-// Keeps the trusted records, then what it can of the other undoubted ones, and then of the doubted.
+// Follows the three steps in README.md, under "Doubted records".
 fn who_stays(
   indexes: [read Index],
   trusted: [Int],
@@ -104,14 +104,15 @@ fn who_stays(
   var is_undoubted = List.filled(size, true), stays = List.filled(size, false)
   set_flags(edit is_undoubted, doubted, false)
   set_flags(edit is_undoubted, trusted, true)
-  set_flags(edit stays, trusted, true)
   prove is_undoubted == undoubted_flags(size, trusted, doubted)
 
-  var remaining = records_with(earliest_trusted, nobody)
-  prove remaining == remaining_records(indexes, size, trusted)
-  remaining.retain(record => is_undoubted[record])
-  prove remaining == without(remaining_records(indexes, size, trusted), doubted)
-  keep_among(indexes, remaining, edit stays)
+  // 1. The undoubted records are settled as if they were the whole list. The trusted ones stay, and
+  // those that don't conflict with them are picked together.
+  set_flags(edit stays, trusted, true)
+  remaining_undoubted = candidates(earliest_trusted, record => is_undoubted[record])
+  prove records_with(earliest_trusted, nobody) == remaining_records(indexes, size, trusted)
+  prove remaining_undoubted == without(remaining_records(indexes, size, trusted), doubted)
+  keep_among(indexes, remaining_undoubted, edit stays)
   prove every record in 0..size {
     if is_undoubted[record] { not is_clear(indexes, stays, record) } else { not stays[record] }
   }
@@ -121,11 +122,29 @@ fn who_stays(
     return stays
   }
 
+  // 2. A doubted record that conflicts with an undoubted one that stays is a suspect.
   spec kept = stays
-  keep_among(indexes, clear_of(indexes, stays), edit stays)
+  earliest_staying = witnesses.earliest(indexes, stays)
+  remaining_doubted = candidates(earliest_staying, record => not is_undoubted[record])
+  prove every record in 0..size {
+    (earliest_staying[record] == nobody) == is_clear(indexes, stays, record)
+  }
+
+  prove remaining_doubted == clear_records(indexes, stays)
+
+  // 3. All the other doubted records are picked together.
+  keep_among(indexes, remaining_doubted, edit stays)
   prove staying_among(is_undoubted, record => goes(stays, record)) == kept
   prove every record in 0..size { not is_clear(indexes, stays, record) }
   stays
+}
+
+// Returns those of a group's records that could be kept next, since they neither stay already nor
+// conflict with one that does.
+inline fn candidates(earliest_staying: [Int], is_in_group: pure fn(Int) -> Bool) -> List<Int> {
+  var records = records_with(earliest_staying, nobody)
+  records.retain(record => is_in_group(record))
+  records
 }
 
 // Keeps those of some records that the usual picking would, if they were the whole list.
@@ -140,18 +159,6 @@ fn keep_among(indexes: [read Index], records: [Int], edit stays: [Bool]) {
 
   set_flags(edit stays, records, true)
   set_flags(edit stays, picking.suspects_among(indexes, records), false)
-}
-
-// Returns the records that neither are chosen nor conflict with one that is, in their order.
-fn clear_of(indexes: [read Index], chosen: [Bool]) -> List<Int> {
-  proved require are_over(indexes, chosen.size)
-  claim result == clear_records(indexes, chosen)
-  claim are_ascending(result) and are_within(result, 0, chosen.size)
-  claim every record in 0..chosen.size {
-    is_in(result, record) == is_clear(indexes, chosen, record)
-  }
-
-  records_with(witnesses.earliest(indexes, chosen), nobody)
 }
 
 fn all_reasons(
