@@ -166,9 +166,9 @@ pub fn with_and_without_doubted(
   alone: [Rule<Sample>],
   trusted_alone: [Int],
 ) -> (Verdict, Verdict) {
-  spec own = undoubted_records(rules, trusted, doubted)
-  spec is_same_list = are_just_for(alone, rules, own)
-    and every at, record in own { trusted_alone.has(at) == trusted.has(record) }
+  spec undoubted = undoubted_records(rules, trusted, doubted)
+  spec is_same_list = are_just_for(alone, rules, undoubted)
+    and every at, record in undoubted { trusted_alone.has(at) == trusted.has(record) }
 
   require rules.size > 0, rules.all(rule => rule.record_count() == rules[0].record_count())
   require alone.size > 0, alone.all(rule => rule.record_count() == alone[0].record_count())
@@ -177,7 +177,7 @@ pub fn with_and_without_doubted(
   require trusted_alone.all(record => 0 <= record < alone[0].record_count())
   claim if is_same_list { (result.0 is :refused(_)) == (result.1 is :refused(_)) }
   claim if is_same_list {
-    every at, record in own { result.0.blames(record) == result.1.blames(at) }
+    every at, record in undoubted { result.0.blames(record) == result.1.blames(at) }
   }
 
   verdict = forbidden.suspects_with_reasons(rules, trusted, doubted)
@@ -188,7 +188,7 @@ pub fn with_and_without_doubted(
     if verdict is :suspects(_) {
       blamed_alike(
         rules,
-        own,
+        undoubted,
         verdict,
         alone,
         remaining_records(alone, trusted_alone),
@@ -207,7 +207,7 @@ pub spec fn undoubted_records(rules: [Rule<Sample>], trusted: [Int], doubted: [I
 
 // No doubted record is blamed on account of an undoubted suspect: in a list without those, the same
 // records are blamed.
-pub fn with_and_without_own_suspects(
+pub fn with_and_without_undoubted_suspects(
   rules: [Rule<Sample>],
   trusted: [Int],
   doubted: [Int],
@@ -220,7 +220,7 @@ pub fn with_and_without_own_suspects(
   require doubted.all(record => 0 <= record < rules[0].record_count())
   require doubted_mended.all(record => 0 <= record < mended[0].record_count())
   claim if result.0 is :suspects(_) {
-    rest = without_own_suspects(rules, trusted, doubted, result.0)
+    rest = without_undoubted_suspects(rules, trusted, doubted, result.0)
     if are_just_for(mended, rules, rest) and doubts_alike(doubted_mended, rest, trusted, doubted) {
       every at, record in rest { result.0.blames(record) == result.1.blames(at) }
     }
@@ -229,7 +229,7 @@ pub fn with_and_without_own_suspects(
   verdict = forbidden.suspects_with_reasons(rules, trusted, doubted)
   verdict_mended = forbidden.suspects_with_reasons(mended, [], doubted_mended)
 
-  spec rest = without_own_suspects(rules, trusted, doubted, verdict)
+  spec rest = without_undoubted_suspects(rules, trusted, doubted, verdict)
   proof if verdict is :suspects(_)
       and are_just_for(mended, rules, rest)
       and doubts_alike(doubted_mended, rest, trusted, doubted) {
@@ -242,7 +242,7 @@ pub fn with_and_without_own_suspects(
   (verdict, verdict_mended)
 }
 
-pub spec fn without_own_suspects(
+pub spec fn without_undoubted_suspects(
   rules: [Rule<Sample>],
   trusted: [Int],
   doubted: [Int],

@@ -41,16 +41,16 @@ test "the records that trust doesn't settle are picked as if they were alone" {
 
 test "a doubted record doesn't tip the balance between two others" {
   samples = five_samples()
-  (rules, own) = (one_value_each(samples), one_value_each(samples[..4]))
-  (verdict, alone) = with_and_without_doubted(rules, [1], [4], own, [1])
+  (rules, undoubted) = (one_value_each(samples), one_value_each(samples[..4]))
+  (verdict, alone) = with_and_without_doubted(rules, [1], [4], undoubted, [1])
   expect verdict is :suspects(reasons) and reasons.map(reason => reason.suspect) == [4, 3, 0]
-  expect alone is :suspects(own_reasons) and own_reasons.map(reason => reason.suspect) == [3, 0]
+  expect alone is :suspects(others) and others.map(reason => reason.suspect) == [3, 0]
 }
 
 test "an undoubted suspect changes nothing for the doubted records" {
   samples = five_samples()
   (rules, mended) = (one_value_each(samples), one_value_each(samples[..2] + samples[3..]))
-  (verdict, without) = with_and_without_own_suspects(rules, [3], [0, 4], mended, [0, 3])
+  (verdict, without) = with_and_without_undoubted_suspects(rules, [3], [0, 4], mended, [0, 3])
   expect verdict is :suspects(reasons) and reasons.map(reason => reason.suspect) == [2, 0]
   expect without is :suspects(others) and others.map(reason => reason.suspect) == [0]
 }

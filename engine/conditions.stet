@@ -68,15 +68,19 @@ internal spec fn all_met(conditions: [Condition], first: Int, second: Int) -> Bo
 }
 
 // Whether this is another condition, with that one's `slots[at]` as its slot `at`.
-internal spec fn Condition.is_picked(self, other: Condition, slots: [Int]) -> Bool {
+internal spec fn Condition.is_taken_from(self, other: Condition, slots: [Int]) -> Bool {
   @is_valid(slots.size) and every a in 0..slots.size {
     every b in 0..slots.size { @is_met(a, b) == other.is_met(slots[a], slots[b]) }
   }
 }
 
-internal spec fn are_picked(conditions: [Condition], others: [Condition], slots: [Int]) -> Bool {
+internal spec fn are_taken_from(
+  conditions: [Condition],
+  others: [Condition],
+  slots: [Int],
+) -> Bool {
   conditions.size == others.size
-    and every at in 0..conditions.size { conditions[at].is_picked(others[at], slots) }
+    and every at in 0..conditions.size { conditions[at].is_taken_from(others[at], slots) }
 }
 
 internal fn Condition.holds(self, first: Int, second: Int) -> Bool {
@@ -89,7 +93,7 @@ internal fn Condition.holds(self, first: Int, second: Int) -> Bool {
 // Returns the condition for just some slots, numbered by their places in that list.
 internal fn Condition.pick(self, slots: [Int]) -> Condition {
   proved require @is_valid(@first_ranks.size()) and are_within(slots, 0, @first_ranks.size())
-  claim result.is_picked(self, slots)
+  claim result.is_taken_from(self, slots)
 
   Condition {
     wanted: @wanted,

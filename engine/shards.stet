@@ -7,7 +7,7 @@ part proofs/shards
 
 import ./buckets { below, bucket_starts, numbers_in, seen, sorted_places }
 import ./chains
-import ./conditions as conditioning { Condition, all_met, are_picked }
+import ./conditions as conditioning { Condition, all_met, are_taken_from }
 import ./groups as grouping { Group, add_group, are_groups, are_together }
 import ./lists {
   are_ascending, are_distinct, are_within, is_in, is_shuffle, is_subset, item, picked, place,
@@ -409,7 +409,7 @@ inline fn part_of(
 
 inline fn pick_all(conditions: [Condition], slots: [Int]) -> List<Condition> {
   proved require conditioning.have_ranks(conditions, slots)
-  claim are_picked(result, conditions, slots)
+  claim are_taken_from(result, conditions, slots)
 
   conditions.map(condition => condition.pick(slots))
 }
@@ -421,7 +421,7 @@ internal fn Shard.rearrange(edit self, order: [Int], take groups: List<Group>) {
     and are_distinct(order)
     and are_within(order, 0, @size())
   claim @is_numbered() and @size() == order.size and identical(@groups, old groups)
-  claim are_picked(@conditions, old @conditions, order)
+  claim are_taken_from(@conditions, old @conditions, order)
   claim is_subset(@records.items(), (old @records).items())
   claim every record in (old @records).items() {
     @slot_for(record) == place(order, (old self).slot_for(record))
@@ -441,7 +441,7 @@ internal fn Shard.rearrange(edit self, order: [Int], take groups: List<Group>) {
 // Each old list of ranks is freed before the next one is made.
 inline fn pick_in_place(edit conditions: [Condition], slots: [Int]) {
   proved require conditioning.have_ranks(conditions, slots)
-  claim are_picked(conditions, old conditions, slots)
+  claim are_taken_from(conditions, old conditions, slots)
 
   for edit condition in conditions { condition = condition.pick(slots) }
 }

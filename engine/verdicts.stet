@@ -26,11 +26,12 @@ pub spec fn Verdict.reasons(self) -> [Reason] {
   if self is :suspects(all) { all } else { [] }
 }
 
-pub spec fn Verdict.blames(self, record: Int) -> Bool { names(@reasons(), record) }
+// To *blame* a record is to make it a suspect.
+pub spec fn Verdict.blames(self, record: Int) -> Bool { any_blames(@reasons(), record) }
 
-spec fn names(all: [Reason], record: Int) -> Bool {
+spec fn any_blames(given: [Reason], record: Int) -> Bool {
   opaque
-  any reason in all { reason.suspect == record }
+  any reason in given { reason.suspect == record }
 }
 
 pub fn verdict(
@@ -46,7 +47,7 @@ pub fn verdict(
     is_first_dispute(indexes, trusted, refusal)
   } else {
     are_at_peace(indexes, trusted)
-      and are_blamed(indexes, record_count, trusted, record => result.blames(record))
+      and blames_fairly(indexes, record_count, trusted, record => result.blames(record))
       and are_picked(indexes, record_count, trusted, doubted, record => result.blames(record))
       and are_reasons(indexes, record_count, trusted, result.reasons())
   }
@@ -97,8 +98,8 @@ fn who_stays(
   proved require indexes.size > 0 and are_earliest_trusted(earliest_trusted, indexes, trusted)
   proved require are_at_peace(indexes, trusted) and are_within(doubted, 0, earliest_trusted.size)
   claim result.size == earliest_trusted.size
-  claim are_blamed(indexes, result.size, trusted, record => goes(result, record))
-  claim are_picked(indexes, result.size, trusted, doubted, record => goes(result, record))
+  claim blames_fairly(indexes, result.size, trusted, record => blames(result, record))
+  claim are_picked(indexes, result.size, trusted, doubted, record => blames(result, record))
 
   size = earliest_trusted.size
   var is_undoubted = List.filled(size, true), stays = List.filled(size, false)
@@ -134,7 +135,7 @@ fn who_stays(
 
   // 3. All the other doubted records are picked together.
   keep_among(indexes, remaining_doubted, edit stays)
-  prove staying_among(is_undoubted, record => goes(stays, record)) == kept
+  prove staying_among(is_undoubted, record => blames(stays, record)) == kept
   prove every record in 0..size { not is_clear(indexes, stays, record) }
   stays
 }
@@ -153,7 +154,7 @@ fn keep_among(indexes: [read Index], records: [Int], edit stays: [Bool]) {
   proved require are_ascending(records) and are_within(records, 0, stays.size)
   proved require every record in records { is_clear(indexes, stays, record) }
   claim every record, now in stays { is_in(records, record) or now == (old stays)[record] }
-  claim are_losers_among(indexes, records, record => goes(stays, record))
+  claim are_losers_among(indexes, records, record => blames(stays, record))
   claim can_all_stay(indexes, stays)
   claim every record in records { not is_clear(indexes, stays, record) }
 
@@ -171,13 +172,13 @@ fn all_reasons(
   proved require indexes.size > 0 and are_earliest_trusted(earliest_trusted, indexes, trusted)
   proved require stays.size == earliest_trusted.size
     and counts == picking.all_counts(indexes, stays.size)
-  proved require are_blamed(indexes, stays.size, trusted, record => goes(stays, record))
-  claim every record: Int { names(result, record) == goes(stays, record) }
+  proved require blames_fairly(indexes, stays.size, trusted, record => blames(stays, record))
+  claim every record: Int { any_blames(result, record) == blames(stays, record) }
   claim are_reasons(indexes, stays.size, trusted, result)
 
   suspects = picking.worst_first(records_with(stays, false), counts)
   earliest_staying = witnesses.earliest(indexes, stays)
-  prove every record: Int { is_in(suspects, record) == goes(stays, record) }
+  prove every record: Int { is_in(suspects, record) == blames(stays, record) }
   prove every suspect in suspects { earliest_staying[suspect] != nobody }
 
   reasons = suspects.map(suspect => {

@@ -69,21 +69,21 @@ proof fn trust_carries_over(
   alone: [Rule<Sample>],
   trusted_alone: [Int],
 ) {
-  spec own = undoubted_records(rules, trusted, doubted)
+  spec undoubted = undoubted_records(rules, trusted, doubted)
 
-  require rules.size > 0, are_just_for(alone, rules, own)
+  require rules.size > 0, are_just_for(alone, rules, undoubted)
   require every record in trusted { 0 <= record < rules[0].record_count() }
-  require every at in trusted_alone { 0 <= at < own.size }
-  require every at, record in own { trusted_alone.has(at) == trusted.has(record) }
+  require every at in trusted_alone { 0 <= at < undoubted.size }
+  require every at, record in undoubted { trusted_alone.has(at) == trusted.has(record) }
 
   spec remaining = forbidden.remaining_undoubted(rules, trusted, doubted)
   spec places = remaining_records(alone, trusted_alone)
-  claim every record in trusted { own.has(record) }
-  claim every at, record in own {
+  claim every record in trusted { undoubted.has(record) }
+  claim every at, record in undoubted {
     conflicts_with_any(alone, at, trusted_alone) == conflicts_with_any(rules, record, trusted)
   }
 
-  claim records_at(own, places) == remaining
+  claim records_at(undoubted, places) == remaining
 
   spec size = rules[0].record_count()
   filter_members(size, record => trusted.has(record) or not doubted.has(record))
@@ -92,27 +92,27 @@ proof fn trust_carries_over(
     record => not trusted.has(record) and not conflicts_with_any(rules, record, trusted),
   )
   filter_members(
-    own.size,
+    undoubted.size,
     at => not trusted_alone.has(at) and not conflicts_with_any(alone, at, trusted_alone),
   )
-  prove every record in trusted { own.has(record) }
-  prove every at, record in own {
+  prove every record in trusted { undoubted.has(record) }
+  prove every at, record in undoubted {
     conflicts_with_any(alone, at, trusted_alone) == conflicts_with_any(rules, record, trusted)
   } by {
-    ruled_out_alike(rules, own, trusted, alone, trusted_alone, at)
+    ruled_out_alike(rules, undoubted, trusted, alone, trusted_alone, at)
   }
 
   prove are_in_order(remaining, (a, b) => a < b)
-  prove every record in remaining { own.has(record) }
-  prove every at, record in own { places.has(at) == remaining.has(record) }
-  placed_alike(own, places, remaining)
+  prove every record in remaining { undoubted.has(record) }
+  prove every at, record in undoubted { places.has(at) == remaining.has(record) }
+  placed_alike(undoubted, places, remaining)
 }
 
 // Undoubted records that don't conflict with one another aren't blamed.
 proof fn undoubted_all_stay(rules: [Rule<Sample>], doubted: [Int], verdict: Verdict) {
-  spec own = forbidden.remaining_undoubted(rules, [], doubted)
+  spec undoubted = forbidden.remaining_undoubted(rules, [], doubted)
 
-  require rules.size > 0, forbidden.is_picked_among(rules, own, verdict)
+  require rules.size > 0, forbidden.is_picked_among(rules, undoubted, verdict)
 
   spec size = rules[0].record_count()
 
@@ -125,7 +125,7 @@ proof fn undoubted_all_stay(rules: [Rule<Sample>], doubted: [Int], verdict: Verd
   claim every record in 0..size { doubted.has(record) or not verdict.blames(record) }
 
   prove remaining_records(rules, []) == range_list(0, size)
-  prove every record in own { not verdict.blames(record) }
+  prove every record in undoubted { not verdict.blames(record) }
 }
 
 // The same doubted records are outranked, and the same are left, without the undoubted suspects.
@@ -135,19 +135,19 @@ proof fn doubt_carries_over(
   doubted: [Int],
   verdict: Verdict,
   mended: [Rule<Sample>],
-  doubts: [Int],
+  doubted_mended: [Int],
   verdict_mended: Verdict,
 ) {
-  spec rest = without_own_suspects(rules, trusted, doubted, verdict)
+  spec rest = without_undoubted_suspects(rules, trusted, doubted, verdict)
 
   require rules.size > 0, every rule in rules { rule.record_count() == rules[0].record_count() }
-  require are_just_for(mended, rules, rest), doubts_alike(doubts, rest, trusted, doubted)
-  require every at in 0..rest.size { doubts.has(at) or not verdict_mended.blames(at) }
+  require are_just_for(mended, rules, rest), doubts_alike(doubted_mended, rest, trusted, doubted)
+  require every at in 0..rest.size { doubted_mended.has(at) or not verdict_mended.blames(at) }
 
   spec remaining = forbidden.remaining_doubted(rules, trusted, doubted, verdict)
-  spec places = forbidden.remaining_doubted(mended, [], doubts, verdict_mended)
+  spec places = forbidden.remaining_doubted(mended, [], doubted_mended, verdict_mended)
   claim every at, record in rest {
-    is_outranked(mended, [], doubts, verdict_mended, at)
+    is_outranked(mended, [], doubted_mended, verdict_mended, at)
       == is_outranked(rules, trusted, doubted, verdict, record)
   }
 
@@ -157,7 +157,7 @@ proof fn doubt_carries_over(
   conflicts_carry_over(rules, rest, mended)
   filter_members(size, record => is_doubted(trusted, doubted, record) or not verdict.blames(record))
   prove every at, record in rest {
-    is_outranked(mended, [], doubts, verdict_mended, at)
+    is_outranked(mended, [], doubted_mended, verdict_mended, at)
       == is_outranked(rules, trusted, doubted, verdict, record)
   }
 
@@ -168,7 +168,8 @@ proof fn doubt_carries_over(
 
   filter_members(
     rest.size,
-    at => is_doubted([], doubts, at) and not is_outranked(mended, [], doubts, verdict_mended, at),
+    at => is_doubted([], doubted_mended, at)
+      and not is_outranked(mended, [], doubted_mended, verdict_mended, at),
   )
   prove are_in_order(remaining, (a, b) => a < b)
   prove every record in remaining { rest.has(record) }
@@ -184,48 +185,48 @@ proof fn filter_members(size: Int, passes: fn(Int) -> Bool) {
 
 proof fn ruled_out_alike(
   rules: [Rule<Sample>],
-  own: [Int],
+  undoubted: [Int],
   trusted: [Int],
   alone: [Rule<Sample>],
   trusted_alone: [Int],
   place: Int,
 ) {
-  require are_just_for(alone, rules, own), 0 <= place < own.size
-  require every record in trusted { own.has(record) }
-  require every at in trusted_alone { 0 <= at < own.size }
-  require every at, record in own { trusted_alone.has(at) == trusted.has(record) }
+  require are_just_for(alone, rules, undoubted), 0 <= place < undoubted.size
+  require every record in trusted { undoubted.has(record) }
+  require every at in trusted_alone { 0 <= at < undoubted.size }
+  require every at, record in undoubted { trusted_alone.has(at) == trusted.has(record) }
   claim conflicts_with_any(alone, place, trusted_alone)
-    == conflicts_with_any(rules, own[place], trusted)
+    == conflicts_with_any(rules, undoubted[place], trusted)
 }
 
-proof fn placed_alike(own: [Int], places: [Int], records: [Int]) {
-  require are_in_order(own, (a, b) => a < b), are_in_order(places, (a, b) => a < b)
-  require are_in_order(records, (a, b) => a < b), every record in records { own.has(record) }
-  require every at in places { 0 <= at < own.size }
-  require every at, record in own { places.has(at) == records.has(record) }
-  claim records_at(own, places) == records
+proof fn placed_alike(sublist: [Int], places: [Int], records: [Int]) {
+  require are_in_order(sublist, (a, b) => a < b), are_in_order(places, (a, b) => a < b)
+  require are_in_order(records, (a, b) => a < b), every record in records { sublist.has(record) }
+  require every at in places { 0 <= at < sublist.size }
+  require every at, record in sublist { places.has(at) == records.has(record) }
+  claim records_at(sublist, places) == records
 
-  named_alike(records_at(own, places), records, (a, b) => a < b)
+  named_alike(records_at(sublist, places), records, (a, b) => a < b)
 }
 
 // Records are picked alike from the whole list, and from their places in a part of it.
 proof fn blamed_alike(
   rules: [Rule<Sample>],
-  own: [Int],
+  sublist: [Int],
   verdict: Verdict,
   alone: [Rule<Sample>],
   places: [Int],
   verdict_alone: Verdict,
 ) {
-  spec records = records_at(own, places)
+  spec records = records_at(sublist, places)
 
-  require are_just_for(alone, rules, own), every at in places { 0 <= at < own.size }
+  require are_just_for(alone, rules, sublist), every at in places { 0 <= at < sublist.size }
   require forbidden.is_picked_among(rules, records, verdict)
   require forbidden.is_picked_among(alone, places, verdict_alone)
 
-  claim every at in places { verdict.blames(own[at]) == verdict_alone.blames(at) }
+  claim every at in places { verdict.blames(sublist[at]) == verdict_alone.blames(at) }
 
-  conflicts_carry_over(rules, own, alone)
+  conflicts_carry_over(rules, sublist, alone)
 
   spec table = forbidden.violation_table_among(rules, records)
   prove forbidden.violation_table_among(alone, places) == table

@@ -80,7 +80,7 @@ fn check_staircase(all: [Int]) {
 
 // The first two orders conflict, so the second is a suspect. All the others are doubted, and they
 // conflict with it and with each other, but not with the first. So they are all picked together.
-fn check_own_suspect(all: [Int]) {
+fn check_undoubted_suspect(all: [Int]) {
   orders = all.map(at => match at {
     0 => (0, 1)
     1 => (size, 0)
@@ -119,7 +119,7 @@ fn main() {
   check_every_pair(all)
   check_two_cities(all)
   check_staircase(all)
-  check_own_suspect(all)
+  check_undoubted_suspect(all)
   check_two_typos(all)
   check_register(all)
 }

@@ -69,20 +69,28 @@ fn weights_of(take pairs: List<(Int, Int)>, size: Size) -> List<Int> {
 }
 
 // Each rule is given as its violations.
-pub fn verdict(rules: [Set<(Int, Int)>], size: Size, positions: [Int], doubts: [Int]) -> Verdict {
+pub fn verdict(
+  rules: [Set<(Int, Int)>],
+  size: Size,
+  given_trusted: [Int],
+  given_doubted: [Int],
+) -> Verdict {
+  // The given records may come in any order, may repeat, and may be both trusted and doubted.
   all = List.filled_by(size, at => at)
-  trusted = all.filter(record => positions.has(record))
+  trusted = all.filter(record => given_trusted.has(record))
+  doubted = all.filter(record => given_doubted.has(record) and not trusted.has(record))
+  undoubted = all.filter(record => not doubted.has(record))
   for earlier in trusted {
     if first_partner(rules, earlier, trusted) is some((later, rule, violation)) {
       return :refused(Refusal { earlier, later, rule, violation })
     }
   }
 
+  blamed_undoubted =
+    blamed_beside(rules, trusted, undoubted.filter(record => not trusted.has(record)))
+  staying_undoubted = undoubted.filter(record => not blamed_undoubted.has(record))
+  blamed = blamed_undoubted + blamed_beside(rules, staying_undoubted, doubted)
   pairs = rules.flat_map(rule => rule.keys())
-  doubted = all.filter(record => doubts.has(record) and not trusted.has(record))
-  undoubted = all.filter(record => not doubted.has(record))
-  own = blamed_beside(rules, trusted, undoubted.filter(record => not trusted.has(record)))
-  blamed = own + blamed_beside(rules, undoubted.filter(record => not own.has(record)), doubted)
   (staying, counts) = (all.filter(record => not blamed.has(record)), conflict_counts(pairs, size))
 
   :suspects(blamed.sorted_by(at => (counts[at], at)).reversed().map(suspect => {
@@ -115,6 +123,6 @@ pub fn first_partner(rules: [Set<(Int, Int)>], record: Int, others: [Int]) -> (I
 // Picks suspects as if the list only had some records.
 fn suspects_among(pairs: [(Int, Int)], records: [Int]) -> List<Int> {
   places = Map.of_pairs(List.filled_by(records.size, at => (records[at], at)))
-  own_pairs = pairs.filter_map(((a, b)) => some((try places.get(a), try places.get(b))))
-  suspects(own_pairs, conflict_counts(own_pairs, records.size)).map(at => records[at])
+  pairs_among = pairs.filter_map(((a, b)) => some((try places.get(a), try places.get(b))))
+  suspects(pairs_among, conflict_counts(pairs_among, records.size)).map(at => records[at])
 }

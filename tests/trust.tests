@@ -174,7 +174,7 @@ test "a conflict with an undoubted suspect doesn't break a tie between doubted r
     == :suspects([by_untrusted(2, 0, 0, pair(2, 0)), by_untrusted(4, 3, 0, pair(4, 3))])
 }
 
-test "my own typo doesn't get a sound feed blamed" {
+test "an undoubted typo that's a suspect doesn't get a sound feed blamed" {
   orders = [(1, 100), (2, 9_000_000), (3, 300), (4, 400)]
     + List.filled_by(1000, at => (10 + at, 100 * (10 + at)))
     + [(5, 9_500_000)]
@@ -202,7 +202,7 @@ test "an undoubted typo that stays does get sound doubted records blamed" {
     == :suspects([4, 3, 2].map(suspect => by_untrusted(suspect, 1, 0, pair(suspect, 1))))
 }
 
-test "doubted records that repeat my typo go with it, and a sound one stays" {
+test "doubted records that repeat an undoubted typo are blamed with it, and a sound one stays" {
   addresses = ["Leeds", "Leds", "Leeds", "Leds", "Leds"].map(city => address(1, city))
   expect suspects_with_reasons([two_cities(addresses)], [], doubted: [2, 3, 4])
     == :suspects([4, 3, 1].map(suspect => by_untrusted(suspect, 0, 0, pair(suspect, 0))))

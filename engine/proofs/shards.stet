@@ -49,7 +49,7 @@ proof fn loners_are_no_loss(
 
 // A shard whose ranks were picked from others has the matches and the chains that those had.
 internal proof fn picking_keeps_matches(shard: Shard, conditions: [Condition], order: [Int]) {
-  require shard.size() == order.size, are_picked(shard.conditions, conditions, order)
+  require shard.size() == order.size, are_taken_from(shard.conditions, conditions, order)
   require every group in shard.groups { group.fits(conditions, order) }
   claim shard.has_ranks() and shard.has_chains()
   claim every a in 0..order.size {

@@ -74,11 +74,14 @@ pub spec fn clear_records(indexes: [read Index], chosen: [Bool]) -> [Int] {
   range_list(0, chosen.size).filter(record => is_clear(indexes, chosen, record))
 }
 
-pub spec fn staying_among(chosen: [Bool], blames: fn(Int) -> Bool) -> [Bool] {
-  range_list(0, chosen.size).map(record => chosen.get(record) == true and not blames(record))
+pub spec fn staying_among(chosen: [Bool], is_blamed: fn(Int) -> Bool) -> [Bool] {
+  range_list(0, chosen.size).map(record => chosen.get(record) == true and not is_blamed(record))
 }
 
-spec fn goes(stays: [Bool], record: Int) -> Bool { 0 <= record < stays.size and not stays[record] }
+// What `Verdict.blames` will say, given which records stay.
+spec fn blames(stays: [Bool], record: Int) -> Bool {
+  0 <= record < stays.size and not stays[record]
+}
 
 // Two groups are each picked on their own. The second only has doubted records.
 pub spec fn are_picked(
@@ -86,29 +89,31 @@ pub spec fn are_picked(
   size: Int,
   trusted: [Int],
   doubted: [Int],
-  blames: fn(Int) -> Bool,
+  is_blamed: fn(Int) -> Bool,
 ) -> Bool {
   undoubted = undoubted_flags(size, trusted, doubted)
-  kept = staying_among(undoubted, blames)
-  are_losers_among(indexes, without(remaining_records(indexes, size, trusted), doubted), blames)
-    and are_losers_among(indexes, clear_records(indexes, kept), blames)
+  kept = staying_among(undoubted, is_blamed)
+  are_losers_among(indexes, without(remaining_records(indexes, size, trusted), doubted), is_blamed)
+    and are_losers_among(indexes, clear_records(indexes, kept), is_blamed)
     and every record in clear_records(indexes, kept) { undoubted.get(record) == false }
 }
 
 // Trust is respected, no conflict is left, and no record is blamed for nothing.
-spec fn are_blamed(
+spec fn blames_fairly(
   indexes: [read Index],
   size: Int,
   trusted: [Int],
-  blames: fn(Int) -> Bool,
+  is_blamed: fn(Int) -> Bool,
 ) -> Bool {
-  (every record in trusted { not blames(record) })
-    and (every record in 0..size { blames(record) or not is_ruled_out(indexes, trusted, record) })
+  (every record in trusted { not is_blamed(record) })
+    and (every record in 0..size {
+      is_blamed(record) or not is_ruled_out(indexes, trusted, record)
+    })
     and (every a in 0..size {
-      every b in 0..size { blames(a) or blames(b) or not clash(indexes, a, b) }
+      every b in 0..size { is_blamed(a) or is_blamed(b) or not clash(indexes, a, b) }
     })
     and every a in 0..size {
-      not blames(a) or any b in 0..size { clash(indexes, a, b) and not blames(b) }
+      not is_blamed(a) or any b in 0..size { clash(indexes, a, b) and not is_blamed(b) }
     }
 }
 
@@ -127,7 +132,7 @@ spec fn has_witness(
   reason: Reason,
 ) -> Bool {
   (suspect, witness) = (reason.suspect, reason.witness)
-  not names(all, witness)
+  not any_blames(all, witness)
     and clash(indexes, suspect, witness)
     and reason.is_witness_trusted == is_in(trusted, witness)
     and (every other in trusted {
@@ -136,7 +141,7 @@ spec fn has_witness(
     and every other in 0..size {
       reason.is_witness_trusted
         or witness <= other
-        or names(all, other)
+        or any_blames(all, other)
         or not clash(indexes, suspect, other)
     }
 }
