@@ -1,5 +1,5 @@
 // The first half of a counting sort, and the words for saying where such a sort puts each item.
-import ./lists { are_within, is_shuffle }
+import ./lists { are_within, is_shuffle, most_items }
 
 // The types that keys are kept in.
 internal trait Narrow { wide(self) -> Int }
@@ -18,7 +18,7 @@ pub u32 is Narrow {
 
 // Returns where each key's items begin once they're sorted, and then where the last key's end.
 internal inline fn bucket_starts<N: Narrow>(keys: [N], key_count: Size) -> List<Int> {
-  proved require are_within(numbers_in(keys), 0, key_count) and key_count < 1 << 48
+  proved require are_within(numbers_in(keys), 0, key_count) and key_count < most_items
   claim result.size == key_count + 1
   claim every key in 0..result.size { result[key] == below(numbers_in(keys), key) }
 

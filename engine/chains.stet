@@ -5,7 +5,9 @@
 part proofs/chains
 
 import ./conditions as conditioning { Condition, Role, Test, Wanted, all_met, have_ranks }
-import ./lists { are_ascending, are_distinct, are_within, is_in, is_subset, item, picked, place }
+import ./lists {
+  are_ascending, are_distinct, are_within, is_in, is_subset, item, most_items, picked, place,
+}
 import ./panels { Span }
 import ./runs { Gap, are_gaps, find_gaps, inside, is_uncut, outside }
 
@@ -257,6 +259,10 @@ internal fn Finder.find(
   newest = try @newest
   (slots, up) = (@order[start..end], newest.part(start, end))
 
+  // Strays still have to be searched against each other, and their spans take memory, so a chain
+  // only pays while they're few. A quarter is a rule of thumb, which allows for an eighth of the
+  // records being wrong, since each can take a sound one out of the chain with it. Another limit
+  // would give the same violations, but maybe in another order.
   most_strays = slots.size / 4
   if newest.wanted is :not_equal {
     gaps = try level_gaps(up, most_strays)
@@ -474,7 +480,8 @@ fn close_up(
 }
 
 inline fn move_pivots(edit spans: [(Role, Span)], distance: Int) {
-  proved require 0 <= distance <= 1 << 48 and every each in spans { 0 <= each.1.pivot <= 1 << 48 }
+  proved require 0 <= distance <= most_items
+    and every each in spans { 0 <= each.1.pivot <= most_items }
   claim are_moved(spans, old spans, distance)
 
   for edit (_, span) in spans { span.pivot += distance }

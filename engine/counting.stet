@@ -5,7 +5,7 @@ part proofs/counting
 import parallel
 import ./groups as grouping { Group, end_of }
 import ./index as indexing { Index, home }
-import ./lists { are_distinct, are_within, is_in, item, place }
+import ./lists { are_distinct, are_within, is_in, item, most_items, place }
 import ./packed { Packed }
 import ./panels { Panel }
 import ./search as searching { Choice, Search }
@@ -175,7 +175,7 @@ fn add_up(
   start: Size,
   edit batch: [Int],
 ) {
-  proved require start + batch.size <= 1 << 48
+  proved require start + batch.size <= most_items
   proved require removed.is_empty() or start + batch.size <= removed.size
   proved require counts.size == indexes.size
     and every rule, index in indexes { are_counts(counts[rule], index, removed) }
@@ -223,7 +223,7 @@ inline fn add_rule(
   start: Size,
   edit batch: [Int],
 ) {
-  proved require are_counts(counts, index, removed) and start + batch.size <= 1 << 48
+  proved require are_counts(counts, index, removed) and start + batch.size <= most_items
   claim every offset in 0..batch.size {
     batch[offset] == (old batch)[offset] + degree(index, removed, start + offset)
   }

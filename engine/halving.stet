@@ -6,7 +6,7 @@ part proofs/halving
 
 import ./clashes { are_over, clash, clashes_with_any }
 import ./index as indexing { Index, borrow_all }
-import ./lists { are_ascending, are_distinct, are_within, is_in, pick, picked, place }
+import ./lists { are_ascending, are_distinct, are_within, is_in, most_items, pick, picked, place }
 import ./sides as siding {
   Side, are_contested, contested_records, count_on, drop, fewer_on_side, not_all_on_side,
 }

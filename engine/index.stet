@@ -9,7 +9,7 @@ part proofs/index
 
 import parallel
 import ./conditions { Wanted }
-import ./lists { are_ascending, are_within, counts_below, is_in, place }
+import ./lists { are_ascending, are_within, counts_below, is_in, most_items, place }
 import ./narrowing { Direction }
 import ./shards as sharding { Shard, are_records }
 import ./spreading { spread }
@@ -593,7 +593,7 @@ fn note_drops(edit shard_of: [u8], shards: [Shard], count: Int, tuning: Tuning) 
 
 // Works out `shard_of` from the shards.
 fn find_homes(edit shard_of: [u8], shards: [Shard], tuning: Tuning) {
-  proved require are_shards(shards, 1 << 48)
+  proved require are_shards(shards, most_items)
   claim are_homes(shard_of, shards)
 
   shard_of.parallel_chunks(tuning.batch_size(), (start, edit batch) => {
@@ -606,7 +606,7 @@ fn find_homes(edit shard_of: [u8], shards: [Shard], tuning: Tuning) {
 }
 
 inline fn find_homes_from(start: Size, edit batch: [u8], shards: [Shard]) {
-  proved require are_shards(shards, 1 << 48) and start <= 1 << 48
+  proved require are_shards(shards, most_items) and start <= most_items
   claim every offset in 0..batch.size { batch[offset] == home(shards, start + offset) }
 
   batch.fill(no_shard)

@@ -18,11 +18,12 @@ Pair is Ordered
 // An iterator over a rule's violations. It only ever holds one record's pairs, so its memory
 // doesn't grow with the number of violations.
 //
-// `spans_left` is the most spans that can still have a violation. It lets an importer prove that a
-// loop over them ends, and counting the pairs instead would slow that loop.
-pub type Violations { cursor: Cursor, spans_left: Countdown, record_count: ProofOnly<Size> }
+// `countdown` lets an importer prove that a loop over the violations ends. It falls by one for each
+// span that has a violation, since a step for each pair would slow that loop. There can't be more
+// such spans than pairs, so it starts at the number of records squared.
+pub type Violations { cursor: Cursor, countdown: Countdown, record_count: ProofOnly<Size> }
   claim @cursor.is_within(@record_count)
-  claim @cursor.pairs_left(@record_count) <= @spans_left
+  claim @cursor.pairs_left(@record_count) <= @countdown
 
 // The number of times that the iterator has yet to return a pair.
 pub spec fn Violations.times_left(self, first: Int, second: Int) -> Int {
@@ -95,7 +96,7 @@ pub fn violations(index: Index) -> Violations {
   size = index.record_count()
   cursor = Cursor { walk: Walk(index), panel: Panel(:first, [], [], []) }
   proof at_most_left(cursor, size, 1)
-  Violations { cursor, spans_left: i128(size) * size, record_count: proof_only(size) }
+  Violations { cursor, countdown: i128(size) * size, record_count: proof_only(size) }
 }
 
 pub Violations is Iterator {
@@ -127,8 +128,8 @@ fn Violations.advance(edit self) -> Bool {
 
   // This shows that a caller's loop ends, so long as the function isn't `inline`.
   claim not result
-    or @spans_left < old @spans_left
-    or (@spans_left == old @spans_left and @cursor.end < old @cursor.end)
+    or @countdown < old @countdown
+    or (@countdown == old @countdown and @cursor.end < old @cursor.end)
 
   spec (before, size) = (@cursor, @record_count)
   if @cursor.start >= @cursor.end {
@@ -138,7 +139,7 @@ fn Violations.advance(edit self) -> Bool {
     }
 
     proof some_left(before, size, @cursor.pair_at(@cursor.end - 1))
-    @spans_left -= 1
+    @countdown -= 1
   }
 
   spec pair = @cursor.pair_at(@cursor.end - 1)
@@ -200,7 +201,7 @@ inline fn Cursor.next_panel(edit self) -> Bool {
     times_from(@panel, 0, records, a, b)
       == if a == b { 0 } else { @panel.meetings(place(records, a), place(records, b)) }
   } by {
-    spans_left(@panel, 0, records, a, b)
+    times_from_is_coverage(@panel, 0, records, a, b)
   }
 
   true

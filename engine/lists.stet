@@ -1,5 +1,9 @@
 // Words and lemmas for claims about lists of numbers.
 
+// No list can be longer than this, which is 2^48. A proof's own lists and numbers have no limit, so
+// a claim that needs a size or a position to fit in an Int says that it's within this one.
+internal const most_items = Size.max_items()
+
 // The number at a position, or -1 outside the list.
 internal spec fn item(numbers: [Int], at: Int) -> Int {
   if 0 <= at < numbers.size { numbers[at] } else { -1 }

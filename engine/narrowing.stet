@@ -11,6 +11,10 @@ import ./packed { Packed, prefetch_all }
 import ./ranks as ranking { Entry, is_below, is_in_order, places_of, sorted_entries }
 import ./shards { Shard }
 
+// A cache line holds eight Ints. A field may be of any type, so prefetching takes its values to be
+// that wide. It's only a hint, so a wrong guess just asks for some lines twice, or skips some.
+const values_per_line = 8
+
 // Which way an inequality goes, from the first record's value to the second's.
 pub type Direction = rising | falling
 
@@ -146,7 +150,7 @@ inline fn ranks_by_slot(values: [u32], members: [Int]) -> Packed {
   claim result.size() == members.size
   claim every slot in 0..members.size { result.items()[slot] == values[members[slot]] }
 
-  prefetch_all(values, step: 8)
+  prefetch_all(values, step: values_per_line)
   Packed.of(members.map(member => Int(values[member])))
 }
 
@@ -155,7 +159,7 @@ internal fn by_values<K: Ordered + Copy>(edit shard: Shard, direction: Direction
   proved require shard.is_valid() and values.size == shard.size()
   claim shard.narrows(old shard, (a, b) => direction.leads(values[a], false, values[b]))
 
-  prefetch_all(values, step: 8)
+  prefetch_all(values, step: values_per_line)
   members = shard.members_by_slot()
   spec goal = Goal { direction, allows_tie: false, firsts: values, seconds: values, members }
   var order = List.filled(members.size, 0), ranks = List.filled(members.size, 0)
@@ -290,8 +294,8 @@ internal fn by_value_pairs<K: Ordered + Copy>(
   proved require shard.is_valid() and firsts.size == shard.size() and seconds.size == shard.size()
   claim shard.narrows(old shard, (a, b) => direction.leads(firsts[a], allows_tie, seconds[b]))
 
-  prefetch_all(firsts, step: 8)
-  prefetch_all(seconds, step: 8)
+  prefetch_all(firsts, step: values_per_line)
+  prefetch_all(seconds, step: values_per_line)
   members = shard.members_by_slot()
   spec goal = Goal { direction, allows_tie, firsts, seconds, members }
   var order = List.filled(members.size, 0)

@@ -31,8 +31,15 @@ internal spec fn differ_only_at(places: [Int], ranks: [Int], old_ranks: [Int]) -
 internal fn sorted_entries<K: Ordered + Copy>(take entries: List<Entry<K>>) -> List<Entry<K>> {
   claim is_in_order(result) and is_permutation(result, old entries)
 
-  size = entries.size
-  gaps = find_gaps(size, size / 8, (a, b) => entries[a].value <= entries[b].value) else {
+  // Misfits have to be sorted anyway, and then each costs a search to put back, so this only pays
+  // while they're few. An eighth is a rule of thumb, which also ends the look at shuffled entries
+  // early. Any limit gives the same result.
+  most_misfits = entries.size / 8
+  gaps = find_gaps(
+    entries.size,
+    most_misfits,
+    (a, b) => entries[a].value <= entries[b].value,
+  ) else {
     entries.sort_by(entry => entry.value)
     return entries
   }

@@ -10,7 +10,8 @@ import ./chains
 import ./conditions as conditioning { Condition, all_met, are_taken_from }
 import ./groups as grouping { Group, add_group, are_groups, are_together }
 import ./lists {
-  are_ascending, are_distinct, are_within, is_in, is_shuffle, is_subset, item, picked, place,
+  are_ascending, are_distinct, are_within, is_in, is_shuffle, is_subset, item, most_items, picked,
+  place,
 }
 import ./packed { Packed }
 
@@ -31,7 +32,7 @@ internal spec fn Shard.is_numbered(self) -> Bool {
 }
 
 internal spec fn are_records(records: [Int]) -> Bool {
-  are_ascending(records) and are_distinct(records) and are_within(records, 0, 1 << 48)
+  are_ascending(records) and are_distinct(records) and are_within(records, 0, most_items)
 }
 
 internal spec fn Shard.has_ranks(self) -> Bool {
@@ -82,7 +83,7 @@ internal spec fn Shard.is_part(self, whole: Shard) -> Bool {
 
 // Returns a shard with every record in one group.
 internal fn Shard.whole(size: Size) -> Shard {
-  proved require size <= 1 << 48
+  proved require size <= most_items
   claim result.is_valid() and result.records.items() == range_list(0, size)
   claim every a in 0..size {
     every b in 0..size { result.pairs(a, b) == (a != b) }
@@ -181,7 +182,7 @@ fn Shard.sorted(records: [Int], labels: [u32], take starts: List<Int>) -> Shard 
 
 // Returns a group for each label that's used.
 inline fn groups_between(starts: [Int], labels: ProofOnly<List<u32>>) -> List<Group> {
-  proved require labels.size <= 1 << 48
+  proved require labels.size <= most_items
   proved require are_starts(starts, labels)
   spec keys = numbers_in(labels)
   spec slots = sorted_places(keys)
@@ -257,6 +258,8 @@ internal fn Shard.records_by_slot(self) -> List<Int> {
   proved require @is_numbered()
   claim result.size == @size() and every slot in 0..@size() { result[slot] == @record_in(slot) }
 
+  // This is only for speed. Positions in a long list take 32 bits, so that width gets a loop that
+  // doesn't test the width again for each member, as `get` does.
   if @records is :medium(records) { return @by_slot(0, member => Int(records[member])) }
   @by_slot(0, member => @records.get(member))
 }

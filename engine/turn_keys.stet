@@ -1,13 +1,13 @@
 // Packs a record's weight and position into one Int, its *key*, so that a search can tell whose
 // turn comes first by comparing two numbers.
-import ./lists { are_within, item }
+import ./lists { are_within, item, most_items }
 import ./shards { Shard }
 import ./tuning { lookahead }
 import ./turns { precedes }
 
 // Whether every key is below 2^62.
 internal spec fn keys_fit(weights: [Int]) -> Bool {
-  weights.size <= 1 << 48 and are_within(weights, 0, 1 << (62 - weights.size.bit_width()))
+  weights.size <= most_items and are_within(weights, 0, 1 << (62 - weights.size.bit_width()))
 }
 
 // A key has the weight in its high bits, and the record in its low bits.

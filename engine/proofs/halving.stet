@@ -61,7 +61,7 @@ proof fn sides_join(
     }
   }
 
-  require sides.size <= 1 << 48
+  require sides.size <= most_items
   claim are_losers(indexes, weights, found + late)
 }
 

@@ -1,6 +1,13 @@
 part of listing
 
-proof fn spans_left(panel: Panel, start: Int, records: [Int], pivot: Int, partner: Int) {
+// The spans from `start` on give a pair that passes the tests once for each of them that covers it.
+proof fn times_from_is_coverage(
+  panel: Panel,
+  start: Int,
+  records: [Int],
+  pivot: Int,
+  partner: Int,
+) {
   require 0 <= start <= panel.spans.size
   decreases panel.spans.size - start
 
@@ -12,7 +19,9 @@ proof fn spans_left(panel: Panel, start: Int, records: [Int], pivot: Int, partne
       0
     }
 
-  if start < panel.spans.size { spans_left(panel, start + 1, records, pivot, partner) }
+  if start < panel.spans.size {
+    times_from_is_coverage(panel, start + 1, records, pivot, partner)
+  }
 }
 
 proof fn found_once(records: [Int], start: Int, end: Int, record: Int, at: Int) {
