@@ -1,16 +1,8 @@
 #!/bin/sh
 # A program can prove claims of its own from the package's. It then proves the package's too, without
 # the saved proofs, which takes minutes. Run this from the project's top after changing a proof.
-set -eu
+. test/helpers/new_importer.sh
 
-package=$PWD
-folder=$(mktemp -d)
-trap 'rm -rf "$folder"' EXIT
-cd "$folder"
-
-stet new user tool empty
-cd user
-stet add "$package" local/forbidden
 cat > src/main.stet <<'END'
 import local/forbidden { Rule }
 
@@ -128,5 +120,4 @@ fn main() {
 }
 END
 
-rm -f src/main.tests
 stet prove --thorough

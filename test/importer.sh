@@ -1,16 +1,8 @@
 #!/bin/sh
 # A program that imports the package isn't asked to prove any of it, even if its fields have effects
 # or types that the package's own proofs don't cover.
-set -eu
+. test/helpers/new_importer.sh
 
-package=$PWD
-folder=$(mktemp -d)
-trap 'rm -rf "$folder"' EXIT
-cd "$folder"
-
-stet new user tool empty
-cd user
-stet add "$package" local/forbidden
 cat > src/main.stet <<'END'
 import local/forbidden { Rule }
 
@@ -27,7 +19,6 @@ fn main() {
 }
 END
 
-rm -f src/main.tests
 stet prove
 test "$(stet run)" = "3 2 2 [2]"
 

@@ -1,20 +1,10 @@
 #!/bin/sh
 # A program that says `must terminate` can import the package, and be released.
-set -eu
-
-package=$PWD
-folder=$(mktemp -d)
-trap 'rm -rf "$folder"' EXIT
-cd "$folder"
-
-stet new user tool empty
-cd user
+. test/helpers/new_importer.sh
 
 # This covers every loop in the package, including those of calls that are added later.
-stet add "$package" local/forbidden > ../added.txt 2>&1
-if grep 'may not terminate' ../added.txt; then exit 1; fi
+if echo "$added" | grep 'may not terminate'; then exit 1; fi
 
-rm -f src/main.tests
 cat > src/main.stet <<'END'
 must terminate
 

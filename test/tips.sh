@@ -1,12 +1,7 @@
 #!/bin/sh
 # Tests the README's tips for stating a rule, by pasting their code into a program that imports the
 # package.
-set -eu
-
-package=$PWD
-folder=$(mktemp -d)
-trap 'rm -rf "$folder"' EXIT
-cd "$folder"
+. test/helpers/new_importer.sh
 
 # Prints the calls in the tip whose title has some words.
 tip() {
@@ -14,9 +9,6 @@ tip() {
     grep -o '`[^`]*`' | grep '=>' | tr -d '`\n'
 }
 
-stet new user tool empty
-cd user
-stet add "$package" local/forbidden
 cat > src/main.tests <<END
 import local/forbidden { Comparison, Pair, Rule }
 
