@@ -5,6 +5,7 @@ import arrays
 import forbidden { Comparison, Rule }
 import random
 import ../tests/plain/rules as plain
+import ./helpers/against_plain { check_totals, check_violations }
 
 // A row has each of its values as an Int, a Text and a float.
 const column_count = 5
@@ -136,11 +137,8 @@ fn check_rules(rows: [Row], clause_lists: [List<Clause>], edit rng: random.Rng) 
   for at, rule in rules {
     count = rule.count()
     Console.print("{count} violations")
-    if count != plain_rules[at].count() { panic("the counts differ") }
     if count <= most_listed {
-      expected = plain_rules[at].violations().map(pair => (pair.first, pair.second)).sorted()
-      listed = rule.violations().map(pair => (pair.first, pair.second)).sorted()
-      if listed != expected { panic("the violations differ") }
+      check_violations(rule, plain_rules[at])
 
       again = rule_of(rows, clause_lists[at])
       if again.violations().list() != rule.violations().list() { panic("the order has changed") }
@@ -154,11 +152,7 @@ fn check_rules(rows: [Row], clause_lists: [List<Clause>], edit rng: random.Rng) 
     )
   }
 
-  if forbidden.conflict_counts(rules) != plain.conflict_counts(plain_rules) {
-    panic("the conflict counts differ")
-  }
-
-  if forbidden.suspects(rules) != plain.suspects(plain_rules) { panic("the suspects differ") }
+  check_totals(rules, plain_rules)
   check_reasons(rules, rows.size, edit rng)
 }
 

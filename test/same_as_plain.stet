@@ -4,6 +4,7 @@ import forbidden { Rule }
 import random
 import ../bench/orders as sample { Order, four_rules, sample_orders }
 import ../tests/plain/rules as plain
+import ./helpers/against_plain { check_totals, check_violations }
 
 fn four_plain_rules(orders: [Order]) -> List<plain.Rule<Order>> {
   [
@@ -30,15 +31,7 @@ fn four_plain_rules(orders: [Order]) -> List<plain.Rule<Order>> {
 fn check_audit() {
   orders = sample_orders(200_000)
   (rules, plain_rules) = (four_rules(orders), four_plain_rules(orders))
-  for at, rule in rules {
-    expected = plain_rules[at].violations().map(pair => (pair.first, pair.second)).sorted()
-    listed = rule.violations().map(pair => (pair.first, pair.second)).sorted()
-    if listed != expected { panic("the violations differ") }
-    if not expected.all(((first, second)) => rule.forbids(first, second)) {
-      panic("a violation isn't forbidden")
-    }
-  }
-
+  for at, rule in rules { check_violations(rule, plain_rules[at]) }
   check_totals(rules, plain_rules)
 }
 
@@ -55,18 +48,6 @@ fn check_large_group(percent_wrong: Int) {
     [Rule.over(rows).less(row => row.0).greater(row => row.1).less(row => row.2)],
     [plain.Rule.over(rows).less(row => row.0).greater(row => row.1).less(row => row.2)],
   )
-}
-
-fn check_totals<T>(rules: [Rule<T>], plain_rules: [plain.Rule<T>]) {
-  if rules.map(rule => rule.count()) != plain_rules.map(rule => rule.count()) {
-    panic("the counts differ")
-  }
-
-  if forbidden.conflict_counts(rules) != plain.conflict_counts(plain_rules) {
-    panic("the conflict counts differ")
-  }
-
-  if forbidden.suspects(rules) != plain.suspects(plain_rules) { panic("the suspects differ") }
 }
 
 fn main() {

@@ -1,19 +1,14 @@
 // Asks for reasons and refusals on a million records, and checks every one against an answer that
 // was worked out by hand. A step for each pair would take minutes at best.
 import forbidden { Pair, Reason, Refusal, Rule, Verdict }
+import ./helpers/timing { check_timed }
 
 const size = 1_000_000
 const half = size / 2
 const last = size - 1
-const time_limit = 10s
 
 fn check<T>(name: Str, rule: Rule<T>, trusted: [Int], expected: Verdict, doubted: [Int] = []) {
-  start = Clock.monotonic()
-  verdict = forbidden.suspects_with_reasons([rule], trusted, doubted)
-  taken = Clock.monotonic() - start
-  Console.print("{name}: {taken}")
-  if verdict != expected { panic("the last answer is wrong") }
-  if taken > time_limit { panic("the last answer took too long") }
+  check_timed(name, expected, () => forbidden.suspects_with_reasons([rule], trusted, doubted))
 }
 
 // The verdict that blames some records, from the last to the first. Each suspect's violation also

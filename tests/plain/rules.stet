@@ -1,5 +1,6 @@
-// The package as it was before it was tuned, with its proofs. Tests compare the two on lists that
-// are too long to try every pair of.
+// A plain version of the package, with its own proofs and none of the engine's code. It counts and
+// lists violations, and weighs and picks suspects, but has no trust, doubt or reasons. Tests
+// compare the two on lists that are too long to try every pair of.
 
 import ./conflicts { Conflicts }
 import ./counting
