@@ -200,7 +200,7 @@ fn noted(number: Int, edit called: List<Int>) -> Int {
   number
 }
 
-test "that holds for each call, and where a field has too many values to label" {
+test "each condition on one field calls it once for each record in order, even with many values" {
   numbers = List.filled_by(10, n => n)
   whole = Rule.tuned(numbers, Tuning { few_values: 2 })
   rule = if each(false, true) { whole } else { whole.same(n => min(n, 2)) }

@@ -25,7 +25,7 @@ test "the numbers below a limit are counted" {
   expect [0, 2, 3, last, last + 1].map(limit => packed.count_below(limit)) == [0, 0, 1, 2, 3]
 }
 
-test "they're counted in a long list, however it's spread" {
+test "the numbers below a limit are counted in a long list, however it's spread" {
   power = each(1, 2, 4)
   numbers = List.filled_by(100, at => 3 * at.pow(power))
   packed = Packed.of(numbers)

@@ -88,7 +88,9 @@ test "any two records that conflict are listed once, whatever the rule and the i
   expect pairs.all(pair => rule.forbids(pair.first, pair.second))
 }
 
-test "unique ids do that too, for a rule that reads the same both ways" (rows: [(Small, Small); 8]) {
+test "unique ids list each conflict once, under a rule that reads the same both ways" (
+  rows: [(Small, Small); 8],
+) {
   addresses = List.filled_by(8, at => {
     Address { id: at * 5 % 8, postcode: rows[at].0, city: "{rows[at].1}" }
   })

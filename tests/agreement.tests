@@ -166,12 +166,82 @@ test "rules agree with the model when few records are wrong" (
   check_rules(table.rows(), [first, second], is_scaled_down)
 }
 
+// What one call of `suspects_with_reasons` is given.
+data Trial {
+  rows: List<Row>,
+  clause_lists: [[Clause]],
+  is_scaled_down: Bool,
+  trusted: List<Int> = [],
+  doubted: List<Int> = [],
+}
+
+fn Trial.rules(self) -> List<Rule<Row>> {
+  @clause_lists.map(clauses => rule_of(@rows, clauses, @is_scaled_down))
+}
+
+fn Trial.verdict(self) -> Verdict {
+  forbidden.suspects_with_reasons(@rules(), @trusted, @doubted)
+}
+
+fn Trial.records(self) -> List<Int> { List.filled_by(@rows.size, at => at) }
+
+fn Trial.is_doubted(self, record: Int) -> Bool { @doubted.has(record) and not @trusted.has(record) }
+
+// Returns the trial for a shorter list, which has just some of the records.
+fn Trial.only(self, records: [Int]) -> Trial {
+  from self
+
+  Trial {
+    ..self,
+    rows: records.map(record => @rows[record]),
+    trusted: @trusted.filter_map(record => records.find(record)),
+    doubted: @doubted.filter_map(record => records.find(record)),
+  }
+}
+
+fn check_same_as_suspects(trial: Trial) {
+  expect trial.verdict() is :suspects(reasons)
+    and reasons.map(reason => reason.suspect) == forbidden.suspects(trial.rules())
+}
+
+// Each rule is given to the model as its violations.
+fn check_same_as_model(trial: Trial, violated: [Set<(Int, Int)>]) {
+  expect trial.verdict() == model.verdict(violated, trial.rows.size, trial.trusted, trial.doubted)
+}
+
+// The doubted records change nothing for the others.
+fn check_without_doubted(trial: Trial) {
+  undoubted = trial.records().filter(record => not trial.is_doubted(record))
+  check_same_among(
+    undoubted,
+    trial.verdict(),
+    Trial { ..trial.only(undoubted), doubted: [] }.verdict(),
+  )
+}
+
+// The undoubted suspects change nothing for the doubted records.
+fn check_without_undoubted_suspects(trial: Trial) {
+  verdict = trial.verdict()
+  if verdict is :refused(_) { return }
+  blamed = records_in(verdict)
+  rest = trial.records().filter(record => trial.is_doubted(record) or not blamed.has(record))
+  check_same_among(rest, verdict, trial.only(rest).verdict())
+}
+
+// Some records get the same verdict in the whole list as they do alone.
+fn check_same_among(records: [Int], whole: Verdict, alone: Verdict) {
+  expect (whole is :refused(_)) == (alone is :refused(_))
+  expect records_in(whole).filter(record => records.has(record))
+    == records_in(alone).map(at => records[at])
+}
+
 // Trusts nothing, then some random positions, which usually conflict, and then those that don't.
 // Each is tried without doubt, and then with anything from a few to nearly all records doubted.
-fn check_verdicts(rows: [Row], clause_lists: [[Clause]], is_scaled_down: Bool, seed: u32) {
-  rules = clause_lists.map(clauses => rule_of(rows, clauses, is_scaled_down))
-  violated = clause_lists.map(clauses => Set.of(model.violations(rows, clauses)))
+fn run_trials(rows: [Row], clause_lists: [[Clause]], is_scaled_down: Bool, seed: u32) {
+  base = Trial { rows, clause_lists, is_scaled_down }
+  check_same_as_suspects(base)
 
+  violated = clause_lists.map(clauses => Set.of(model.violations(rows, clauses)))
   var rng = random.new(seed), agreeing = List<Int>()
   drawn = List.filled_by(rng.below(rows.size + 1) >> rng.below(5), _ => rng.below(rows.size))
   for record in drawn {
@@ -179,44 +249,18 @@ fn check_verdicts(rows: [Row], clause_lists: [[Clause]], is_scaled_down: Bool, s
   }
 
   for trusted in [List<Int>(), drawn, agreeing] {
-    expect forbidden.suspects_with_reasons(rules, trusted)
-      == model.verdict(violated, rows.size, trusted, [])
+    check_same_as_model(Trial { ..base, trusted }, violated)
 
     doubted = List.filled_by((4 * rows.size) >> rng.below(6), _ => rng.below(rows.size))
-    verdict = forbidden.suspects_with_reasons(rules, trusted, doubted)
-    expect verdict == model.verdict(violated, rows.size, trusted, doubted)
-
-    // The doubted records change nothing for the others.
-    own = List.filled_by(rows.size, at => at).filter(at => trusted.has(at) or not doubted.has(at))
-    own_rows = own.map(at => rows[at])
-    alone = forbidden.suspects_with_reasons(
-      clause_lists.map(clauses => rule_of(own_rows, clauses, is_scaled_down)),
-      trusted.filter_map(record => own.find(record)),
-    )
-
-    expect (verdict is :refused(_)) == (alone is :refused(_))
-    expect named_in(verdict).filter(record => own.has(record)) == named_in(alone).map(at => own[at])
-
-    // Nor do the undoubted suspects change anything for the doubted records.
-    if verdict is :refused(_) { continue }
-    blamed = named_in(verdict)
-    rest = List.filled_by(rows.size, at => at).filter(at => not (own.has(at) and blamed.has(at)))
-    rest_rows = rest.map(at => rows[at])
-    without = forbidden.suspects_with_reasons(
-      clause_lists.map(clauses => rule_of(rest_rows, clauses, is_scaled_down)),
-      trusted.filter_map(record => rest.find(record)),
-      doubted.filter_map(record => rest.find(record)),
-    )
-
-    expect blamed.filter(record => rest.has(record)) == named_in(without).map(at => rest[at])
+    trial = Trial { ..base, trusted, doubted }
+    check_same_as_model(trial, violated)
+    check_without_doubted(trial)
+    check_without_undoubted_suspects(trial)
   }
-
-  expect forbidden.suspects_with_reasons(rules, []) is :suspects(reasons)
-    and reasons.map(reason => reason.suspect) == forbidden.suspects(rules)
 }
 
 // Returns a verdict's suspects, or the records that it refuses, in ascending order.
-fn named_in(verdict: Verdict) -> List<Int> {
+fn records_in(verdict: Verdict) -> List<Int> {
   match verdict {
     :suspects(reasons) => reasons.map(reason => reason.suspect).sorted()
     :refused(refusal) => [refusal.earlier, refusal.later]
@@ -226,7 +270,7 @@ fn named_in(verdict: Verdict) -> List<Int> {
 test "verdicts agree with the model" (table: Table, drafts: [Draft; 3], seed: u32) {
   for count in 1..=drafts.size {
     clause_lists = drafts[..count].map(draft => draft.clauses[..draft.length])
-    check_verdicts(table.rows(), clause_lists, table.is_scaled_down, seed)
+    run_trials(table.rows(), clause_lists, table.is_scaled_down, seed)
   }
 }
 
@@ -236,5 +280,5 @@ test "verdicts agree with the model when few records are wrong" (
   is_scaled_down: Bool,
   seed: u32,
 ) {
-  check_verdicts(table.rows(), [audits[0].clauses(), audits[1].clauses()], is_scaled_down, seed)
+  run_trials(table.rows(), [audits[0].clauses(), audits[1].clauses()], is_scaled_down, seed)
 }
