@@ -1,11 +1,24 @@
 # forbidden
 
-Checks rules that forbid combinations of two records, such as a larger order costing less, without
-comparing every pair. It counts the violations, lists them on demand, and picks a few suspect records
-whose removal leaves none. It can spare the records that you trust, blame those that you doubt first,
-and give a reason for each suspect.
+Some mistakes only show when two records are set side by side, as when a larger order costs less than a
+smaller one. This Stet package finds such pairs in a list, without comparing every pair. You state the
+combination that's forbidden. The package counts the violations, lists them on demand, and picks a few
+*suspect* records whose removal leaves none. It can spare the records that you trust, blame those that
+you doubt first, and give a reason for each suspect.
 
-Add it to a program with `stet add PATH/TO/THIS/FOLDER local/forbidden`.
+It's proved that the violations are exactly those that comparing every pair would find, and that removing
+the suspects leaves none. Speed is only tested. [What's proved](#whats-proved) has the full lists, and the
+limits of the proofs.
+
+## Getting started
+In an empty folder, create a program and add this package to it.
+
+```sh
+stet new . tool empty
+stet add PATH/TO/THIS/FOLDER local/forbidden
+```
+
+Replace src/main.stet with this program.
 
 ```stet
 import local/forbidden { Rule }
@@ -25,15 +38,22 @@ fn main() {
     .greater(order => order.quantity)
     .less(order => order.cents)
 
-  Console.print("{rule.count()} violations")  // 2 violations
-  for pair in rule.violations() {
-    Console.print("{pair.first} and {pair.second}")  // 2 and 1, then 2 and 0
-  }
-
-  Console.print("suspects: {forbidden.suspects([rule])}")  // suspects: [2]
+  Console.print("{rule.count()} violations")
+  for pair in rule.violations() { Console.print("{pair.first} and {pair.second}") }
+  Console.print("suspects: {forbidden.suspects([rule])}")
 }
 ```
 
+Run it with `stet run`, and it prints:
+
+```text
+2 violations
+2 and 1
+2 and 0
+suspects: [2]
+```
+
+Records are named by their positions in the list, counting from 0, so the suspect is the last order.
 demo/main.stet has a longer example, with two rules.
 
 ## Stating a rule
@@ -59,9 +79,14 @@ different records violate the rule if they meet all of them.
 - **Two `none`s are the same.** To leave such records out of a rule, add both of these conditions:
   `.equal(user => user.email is not none, _ => true)` for the first record, and
   `.equal(_ => true, user => user.email is not none)` for the second.
+- **To allow a margin, use `compare`.** `less` forbids even the smallest drop, so ordinary noise gets
+  sound records blamed. One list of 20,000 orders, whose prices varied by 2%, had 5,497 suspects for 212
+  typos. To forbid only a drop of more than 5%, replace the example's `less` with
+  `.compare(order => 100 * order.cents, :less, order => 95 * order.cents)`.
+  If one item costs 1000 cents, two may then cost 950, but three for 949 is a violation.
 
 ## Checking it
-Records are named by their positions in the list.
+These calls take one rule, or a list of rules over the same records.
 
 | Call | Returns |
 |-|-|
@@ -114,6 +139,9 @@ It prints:
 2 breaks rule 0 with 0
 1 breaks rule 0 with 0
 ```
+
+The call checks that each position you give it is in the list, and Stet warns about a check that takes a
+loop, so the examples say `allow(slow-guard)` to accept that one pass.
 
 Two records *conflict* if they violate any rule, in either order. Trusted records stay, and every other
 record that conflicts with one is a suspect, however many that makes. The remaining records are picked
@@ -182,12 +210,12 @@ It prints:
    makes. Trusted records count as undoubted.
 3. All the other doubted records are picked together, as `suspects` would if they were the whole list.
 
-So your own suspects rule out nothing. That's why record 5 stays above, though it conflicts with the
+So an undoubted suspect rules out nothing. That's why record 5 stays above, though it conflicts with the
 typo in record 1.
 
-**A wrong record of yours that stays can still get any number of sound doubted ones blamed.** It may
-conflict with none of your others, or win a tie, and the doubted records can't outvote it. If "Leds" came
-first above, it would stay, and both "Leeds" would be suspects. So if many suspects share a witness,
+**A wrong undoubted record that stays can still get any number of sound doubted ones blamed.** It may
+conflict with no other undoubted record, or win a tie, and the doubted records can't outvote it. If "Leds"
+came first above, it would stay, and both "Leeds" would be suspects. So if many suspects share a witness,
 check that witness. Trusting a sound record that it conflicts with makes it a suspect instead.
 
 The order of the suspects and their reasons are as in the last section, so a witness may be a doubted
@@ -286,10 +314,10 @@ record that's trusted, or isn't doubted, can get any number of sound ones blamed
   the limits under "What can still panic". One internal counter is only checked as it runs.
 
 The claims are in forbidden.stet and proved.stet, and the one on each step of the iterator is in
-engine/listing.stet. `stet prove --list-claims` lists them. Your own claims can rely on them, and your
-first `stet prove` then takes a few minutes. To prove that your own code ends, use `must terminate`.
-Stet doesn't prove a `claim terminates` on a function that counts, since counting uses threads and can
-panic on billions of records.
+engine/listing.stet. `stet prove --list-claims` lists them, and terms.stet defines their terms. Your own
+claims can rely on them, and your first `stet prove` then takes a few minutes. To prove that your own
+code ends, use `must terminate`. Stet doesn't prove a `claim terminates` on a function that counts, since
+counting uses threads and can panic on billions of records.
 
 ### Where the proofs stop
 - **Your fields.** The conditions are proved for fields that just read an Int, a Text, an F64, a
@@ -301,22 +329,24 @@ panic on billions of records.
   over a sorted copy of it.
 
 ### What's only tested
-- How long calls take. test/scale.stet and test/trust_scale.stet run them on a million records, where a
-  step for each pair would take far too long. Memory is only measured by hand.
-- The tips on `none`s and on getting each pair once, which test/tips.sh runs as they're written here.
-- That a program with `must terminate` is released. test/must_terminate.sh tries one that makes every call.
-- That a few mistakes in a sound table give no more suspects than mistakes, in tests/mistakes.tests.
-- That fields are called once for each record, in order, and that violations come in the same order
-  each time.
-- The built code on several threads. test/same_as_plain.stet and test/random_rules.stet compare it on
-  long lists with the slower version in tests/plain, using every kind of condition. That version has no
-  trust or doubt, so on those lists only a sample of the witnesses is checked, with nothing doubted.
-  The long lists with doubted records are those in test/trust_scale.stet.
+- Calls don't take a step for each pair. test/scale.stet and test/trust_scale.stet give each ten seconds
+  on a million records. Memory is only measured by hand.
+- This page's examples and its tips on margins, `none`s and getting each pair once work as they're
+  written. test/readme.sh and test/tips.sh run them.
+- A program with `must terminate` can be released. test/must_terminate.sh tries one that makes every call.
+- A few mistakes in a sound table give no more suspects than mistakes. tests/mistakes.tests tries that.
+- Fields are called once for each record, in order, and violations come in the same order on every run.
+- The built code gives the right answers on several threads. test/same_as_plain.stet and
+  test/random_rules.stet compare it on long lists with the slower version in tests/plain, using every
+  kind of condition. That version has no trust or doubt, so on those lists only a sample of the
+  witnesses is checked, with nothing doubted. The long lists with doubted records are those in
+  test/trust_scale.stet.
 
 ### What can still panic
-- A caller's mistakes, which are checked at run time: a position outside the list, no rules for
-  `conflict_counts`, or rules over lists of different sizes.
-- Billions of records: a count may not fit in an Int, and a condition may have more different values
+- A call panics on a caller's mistake: a position outside the list, no rules for `conflict_counts`, or
+  rules over lists of different sizes.
+- With billions of records, a count may not fit in an Int, and a condition may have more different values
   than a Map holds. Adding a condition is proved not to panic with fewer than 2^31 records. With
   trillions, a search may also have too many steps to count.
-- Running out of memory, or of stack while picking suspects, which recurses about log2 n levels deep.
+- A call can run out of memory, or of stack while picking suspects, which recurses about log2 n levels
+  deep.

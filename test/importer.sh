@@ -21,16 +21,3 @@ END
 
 stet prove
 test "$(stet run)" = "3 2 2 [2]"
-
-# The README's examples of trusted and doubted records print what the README says.
-readme_block() {
-  sed -n '/^## '"$1"' records/,/^## /p' "$package/README.md" |
-    sed -n '/^```'"$2"'$/,/^```$/p' | sed '/^```/d'
-}
-
-for section in Trusted Doubted; do
-  readme_block $section stet > src/main.stet
-  stet prove
-  printed=$(stet run)
-  test "$printed" = "$(readme_block $section text)"
-done

@@ -99,6 +99,14 @@ test "unique ids list each conflict once, under a rule that reads the same both 
   halved = rule$(tip 'every id is unique')
   expect unordered(listed(halved)) == conflicts(rule) and 2 * halved.count() == rule.count()
 }
+
+data Order { quantity: Int, cents: Int }
+
+test "a margin of 5% allows a drop of just that much" {
+  orders = [(1, 1000), (2, 950), (3, 949)].map(((quantity, cents)) => Order { quantity, cents })
+  rule = Rule.over(orders).greater(order => order.quantity)$(tip 'allow a margin')
+  expect listed(rule) == [pair_of(2, 0)] and forbidden.suspects([rule]) == [2]
+}
 END
 
 stet test --thorough
