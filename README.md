@@ -228,46 +228,28 @@ your own thread.
 
 With up to two conditions that aren't equalities, counting takes about n log n steps, and each further
 one multiplies that by up to log n. Listing adds a step for each pair that you take. Picking suspects
-counts again for each power of two up to the highest conflict count. Memory grows with the records, and
-not with the violations.
+counts again for each power of two up to the highest conflict count. Reasons add up to two searches of
+each rule, and a search can take log n times as many steps as counting. Doubt adds one more search and
+one more picking. Memory grows with the records, and not with the violations.
 
 Counting is far quicker if few records are wrong, so long as a rule has just one `different` or two
-inequalities besides its equalities. Suspects and reasons gain less. With more conditions counting may
-gain little, and suspects and reasons can be *slower* than on random records.
+inequalities besides its equalities. Suspects and reasons gain less. **With three or more conditions that
+aren't equalities, suspects and reasons are slow on large groups, even if few records are wrong.** They
+can even be slower than on random records, and counting may gain little.
 
-bench/audit.stet checks two million orders, 1% of them wrong, against four rules. On four cores it
-takes 0.43 s, or 0.9 s on one, and 95 MB beyond the orders themselves.
-
-| Step | Time |
-|-|-|
-| Stating 13 conditions, which is mostly reading the fields | 250 ms |
-| Counting 15.5 million violations | 4 ms |
-| Listing them | 33 ms |
-| Conflict counts | 9 ms |
-| Suspects | 130 ms |
-
-For half a million random records in one group, with two inequalities, counting took 0.08 s and
-suspects 0.5 s. With three, they took 0.4 s and 3 s.
-
-`suspects_with_reasons` searches each rule up to twice more, which can take up to log n times as many
-steps as counting does. With nothing trusted, it took 260 ms on the audit's orders, and 0.8 s and 4 s on
-those random records. On a million records that all conflict, it takes 0.7 s.
-
-Doubting some records adds one more such search, and one more picking. On a million records that all
-conflict, with half of them doubted, it takes about as long as without doubt.
-
-**With three or more conditions that aren't equalities, suspects and reasons are slow on large groups,
-even if few records are wrong.** bench/inequalities.stet has one rule with no equality, on a million
-records. These times are on four cores, of a machine that's about half as fast as the one above.
+These rough times are all from one machine with four cores. bench/audit.stet checks two million orders,
+1% of them wrong, against four rules. That takes about 0.8 s, most of it to state the rules, and 95 MB
+beyond the orders themselves. bench/inequalities.stet checks a million records against one rule with no
+equality:
 
 | Inequalities | Fields | Counting | Suspects | Suspects with reasons |
 |-|-|-|-|-|
-| 2 | 1% of each wrong | 0.01 s | 0.6 s | 0.9 s |
-| 2 | Random | 0.4 s | 2.7 s | 5 s |
-| 3 | 1% of each wrong | 1.4 s | 27 s | 31 s |
-| 3 | Random | 2.1 s | 17 s | 29 s |
-| 4 | 1% of each wrong | 2.3 s | 43 s | 46 s |
-| 4 | Random | 8 s | 78 s | 84 s |
+| 2 | 1% of each wrong | 0.01 s | 0.5 s | 0.8 s |
+| 2 | Random | 0.4 s | 2 s | 4 s |
+| 3 | 1% of each wrong | 1 s | 30 s | 30 s |
+| 3 | Random | 2 s | 20 s | 30 s |
+| 4 | 1% of each wrong | 2 s | 45 s | 45 s |
+| 4 | Random | 5 s | 50 s | 70 s |
 
 ## What's proved
 These are proved for lists of any length, within the limits under "Where the proofs stop".
