@@ -487,9 +487,12 @@ fn Index.narrow_by_ranked_labels(edit self, take labels: List<List<u16>>, ranks:
   proved require @is_dealt(labels, @record_count()) and are_below(labels, ranks.size)
   claim @narrows_by(old self, labels, labels, (a, b) => ranks_below(ranks, a, b))
 
-  @narrow_shards(labels, none, (edit shard, own, _) => {
-    narrowing.by_ranked_labels(edit shard, own, ranks)
-  })
+  @narrow_shards(
+    labels,
+    none,
+    (edit shard, own, _) => narrowing.by_ranked_labels(edit shard, own, ranks),
+    needs: own => narrowing.are_ranked_by(own, ranks),
+  )
 
   proof shard_by_shard(self, old self, old labels, old labels, (a, b) => ranks_below(ranks, a, b))
 }
@@ -540,19 +543,27 @@ fn Index.narrow_by_value_pairs<K: Ordered + Copy>(
 
 // Narrows every shard by its own values, on all cores, and notes which records that drops. Each
 // shard's values are freed as soon as it's done. A condition on one field has no second values, so
-// `narrow` gets an empty list for those.
+// `narrow` gets the first ones twice.
+//
+// This is proved apart from its callers, so `needs` has to state anything more that `narrow`
+// requires of a shard's first values. It's never run.
 inline fn Index.narrow_shards<V>(
   edit self,
   take firsts: List<List<V>>,
   take any_seconds: List<List<V>>?,
   narrow: pure fn(edit Shard, [V], [V]),
+  needs: pure fn([V]) -> Bool = needs_nothing,
 ) {
+  // A plain `require` keeps the indexes below in range for any type of field that an importer has.
+  require firsts.size == @shards.size, (any_seconds?.size else firsts.size) == firsts.size
+  proved require every own in firsts { needs(own) }
   proved require @is_dealt(firsts, @record_count())
   proved require if any_seconds is some(all) { @is_dealt(all, @record_count()) }
 
   // So each shard has a value for each of its members.
   prove every shard in @shards { members_below(shard, @record_count()) == shard.size() }
 
+  has_seconds = any_seconds is not none
   var seconds = (take any_seconds) else @shards.map(_ => List<V>())
   spec (before, lefts, rights) = (@shards, firsts, seconds)
   count = @member_count()
@@ -567,12 +578,15 @@ inline fn Index.narrow_shards<V>(
         and identical(seconds[later], rights[later])
     }
 
-    narrow(edit shards[at], firsts[at].take(), seconds[at].take())
+    (own_firsts, own_seconds) = (firsts[at].take(), seconds[at].take())
+    narrow(edit shards[at], own_firsts, if has_seconds { own_seconds[..] } else { own_firsts[..] })
   })
 
   proof parts_stay_named(@shard_of, before, @shards)
   note_drops(edit @shard_of, @shards, count, @tuning)
 }
+
+fn needs_nothing<V>(_values: [V]) -> Bool { true }
 
 fn Index.member_count(self) -> Int {
   claim result == @shard_of.count(number => number != no_shard)

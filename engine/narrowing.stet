@@ -213,12 +213,17 @@ internal fn ranks_of<K: Ordered + Key>(values: Map<K, ()>, direction: Direction)
   ranks
 }
 
+// Whether each label has a rank, and the ranks are low enough to sort by counting.
+internal fn are_ranked_by(labels: [u16], label_ranks: [u16]) -> Bool {
+  label_ranks.size <= 1 << 16
+    and (label_ranks.all(rank => rank < label_ranks.size))
+    and labels.all(label => label < label_ranks.size)
+}
+
 // Does what `by_values` does, given a label for each member and a rank for each label.
 internal fn by_ranked_labels(edit shard: Shard, labels: [u16], label_ranks: [u16]) {
-  proved require label_ranks.size <= 1 << 16
-    and every rank in label_ranks { rank < label_ranks.size }
   proved require shard.is_valid() and labels.size == shard.size()
-  proved require every label in labels { label < label_ranks.size }
+  proved require are_ranked_by(labels, label_ranks)
   claim shard.narrows(old shard, (a, b) => label_ranks[labels[a]] < label_ranks[labels[b]])
 
   ranks = shard.by_slot(u16(0), member => label_ranks[labels[member]])
