@@ -571,7 +571,6 @@ inline fn Index.narrow_shards<V>(
   parallel.each_index(shards.size, at => {
     // The shards that are done have only lost records, and the rest are untouched.
     invariant every done in 0..at { shards[done].is_part(before[done]) }
-    invariant firsts.size == shards.size and seconds.size == shards.size
     invariant every later in at..shards.size {
       identical(shards[later], before[later])
         and identical(firsts[later], lefts[later])

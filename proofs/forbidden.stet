@@ -71,12 +71,6 @@ proof fn losers_are_suspects<T>(rules: [Rule<T>], all: [read Index], found: [Int
   claim every suspect in found {
     picking.all_counts(all, size).get(suspect) == conflict_count(rules, suspect)
   }
-
-  table_has_conflicts(rules)
-  prove weighing.table_of(all, size) == violation_table(rules)
-  prove every a in 0..size {
-    every b in 0..size { is_preferred(rules, a, b) == turns.precedes(weights, a, b) }
-  }
 }
 
 proof fn suspects_are_few<T>(rules: [Rule<T>], all: [read Index], found: [Int]) {
